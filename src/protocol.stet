@@ -1,0 +1,56 @@
+// The lines that clients send, and those that they get back. README.md describes them.
+import ./streets { MapError, Street, Turn }
+
+pub const max_line_size = 256 << 10
+
+// The client picks a number for each call, and every line of the answer begins with it.
+pub type CallId = u64
+
+pub data Call { id: CallId, command: Command }
+pub type Command = load(junction_count: u32)
+
+// The lines that follow a `load`.
+pub type MapLine = street(Street) | ban(Turn) | end
+
+pub fn parse_call(line: [u8]) -> Call? {
+  words = line.words().list()
+  [id, name, ..] = words else return none
+  Call { id: try id.to_u64(), command: try parse_command(name, words[2..]) }
+}
+
+fn parse_command(name: [u8], arguments: [[u8]]) -> Command? {
+  match (name, arguments) {
+    ("load", [count]) => :load(try parse_number(count))
+    else => none
+  }
+}
+
+pub fn parse_map_line(line: [u8]) -> MapLine? {
+  match line.words().list() {
+    ["end"] => :end
+    [kind, first, second, third] => {
+      (a, b, c) = (try parse_number(first), try parse_number(second), try parse_number(third))
+      match kind {
+        "oneway" => :street(Street { from: a, to: b, seconds: c, is_one_way: true })
+        "twoway" => :street(Street { from: a, to: b, seconds: c, is_one_way: false })
+        "ban" => :ban(Turn { from: a, via: b, onto: c })
+        else => none
+      }
+    }
+    else => none
+  }
+}
+
+fn parse_number(word: [u8]) -> u32? { u32.of(try word.to_u64()) }
+
+pub fn ok_line(id: CallId, version: Int) -> Text { "{id} ok {version}\n" }
+
+// The `load` line itself is line 0.
+pub fn load_error_line(id: CallId, reason: MapError, line_number: Int) -> Text {
+  "{id} error {reason.name} {line_number}\n"
+}
+
+// Why the server is closing a connection.
+pub type Goodbye = bad_line | line_too_long | too_slow | full | stopping
+
+pub fn goodbye_line(reason: Goodbye) -> Text { "bye {reason.name}\n" }

@@ -1,0 +1,24 @@
+expect parse_call("7 load 12") == Call { id: 7, command: :load(12) }
+
+expect parse_map_line("oneway 1 2 30")
+  == :street(Street { from: 1, to: 2, seconds: 30, is_one_way: true })
+
+expect parse_map_line("twoway 1 2 0")
+  == :street(Street { from: 1, to: 2, seconds: 0, is_one_way: false })
+
+expect parse_map_line("ban 4 5 6") == :ban(Turn { from: 4, via: 5, onto: 6 })
+
+test "a malformed call is rejected" {
+  line = each("", "1", "load 1", "x load 1", "1 load", "1 load -1", "1 load 4294967296", "1 go 2")
+  expect parse_call(line) is none
+}
+
+test "a malformed line of a map is rejected" {
+  line = each("", "end 1", "oneway 1 2", "oneway 1 2 -3", "twoway 1 2 3.5", "road 1 2 3")
+  expect parse_map_line(line) is none
+}
+
+test "no bytes make a parser panic" (line: List<u8>) {
+  _ = parse_call(line)
+  _ = parse_map_line(line)
+}

@@ -1,0 +1,64 @@
+// A street network as the app describes it.
+
+pub const max_junctions = 2_000_000
+pub const max_streets = 4_000_000
+pub const max_bans = 1_000_000
+
+// A search may try every turn at a junction, so its work there grows as the square of this.
+pub const max_streets_at_junction = 64
+
+// Junctions are numbered from 0, and so are streets, in the order that they were added.
+pub type Junction = u32
+pub type StreetId = u32
+
+pub data Street { from: Junction, to: Junction, seconds: u32, is_one_way: Bool }
+
+pub fn Street.touches(self, junction: Junction) -> Bool { @from == junction or @to == junction }
+
+// Arriving at `via` along one street, and leaving along another. In a U-turn they're the same.
+pub data Turn { from: StreetId, via: Junction, onto: StreetId }
+
+pub type MapError = no_such_junction | no_such_street | streets_do_not_meet | too_large
+
+pub type StreetMap {
+  pub readonly junction_count: Size,
+  pub readonly streets: List<Street> = [],
+  pub readonly bans: Set<Turn> = Set(),
+  street_counts: List<u8>,  // for each junction
+}
+  claim every street in @streets {
+    street.from < @junction_count and street.to < @junction_count
+  }
+
+pub fn StreetMap.new(junction_count: Size) -> StreetMap {
+  if junction_count > max_junctions { fail MapError.too_large }
+  StreetMap { junction_count, street_counts: List.filled(junction_count, u8(0)) }
+}
+
+pub fn StreetMap.has_junction(self, junction: Junction) -> Bool { junction < @junction_count }
+
+pub fn StreetMap.has_street(self, street: StreetId) -> Bool { street < @streets.size }
+
+pub fn StreetMap.add_street(edit self, street: Street) {
+  ends = [street.from, street.to]
+  if not ends.all(end => @has_junction(end)) { fail MapError.no_such_junction }
+  is_crowded = ends.any(end => @street_counts[end] >= max_streets_at_junction)
+  if is_crowded or @streets.size >= max_streets { fail MapError.too_large }
+
+  @streets.push(street)
+  @street_counts[street.from] += 1
+  if street.to != street.from { @street_counts[street.to] += 1 }
+}
+
+pub fn StreetMap.ban(edit self, turn: Turn) {
+  claim if succeeds { @bans.has(turn) and @bans.has_all(old @bans) }
+
+  if not @has_junction(turn.via) { fail MapError.no_such_junction }
+  for street in [turn.from, turn.onto] {
+    if not @has_street(street) { fail MapError.no_such_street }
+    if not @streets[street].touches(turn.via) { fail MapError.streets_do_not_meet }
+  }
+
+  if @bans.size >= max_bans and not @bans.has(turn) { fail MapError.too_large }
+  @bans.add(turn)
+}
