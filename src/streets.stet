@@ -62,3 +62,6 @@ pub fn StreetMap.ban(edit self, turn: Turn) {
   if @bans.size >= max_bans and not @bans.has(turn) { fail MapError.too_large }
   @bans.add(turn)
 }
+
+// One step of a route: the whole of a street, driven in one direction.
+pub data Leg { street: StreetId, from: Junction, to: Junction }
