@@ -1,4 +1,5 @@
 // These tests run the real main on a simulated network and clock.
+import tasks
 import server/scenarios { checkpoint, send_sigterm, write_bytes }
 
 with scenarios
@@ -35,6 +36,50 @@ fn with_town(scenario: fn()) {
 // Sends text on the named connection, which stays open, and returns what arrives within a second.
 fn send(connection: Str, text: Str) -> Text {
   write_bytes(connection, text, 1s).bytes().utf8_lossy()
+}
+
+test "a trip keeps to one-way streets and turn bans" {
+  with_town(() => {
+    expect send("app", "2 trip 1 2\n") == "2 route 1 30 1 1>2\n"
+    expect send("app", "3 trip 2 1\n") == "3 route 1 200 2 2>3 3>0 0>1\n"
+    expect send("app", "4 trip 0 2\n") == "4 route 1 140 0 3>3 2>2\n"
+    expect send("app", "5 trip 0 4\n") == "5 no_route 1\n"
+    expect send("app", "6 trip 4 4\r\n") == "6 route 1 0 4\n"
+  })
+}
+
+test "a closure from any connection counts until the street is reopened" {
+  with_town(() => {
+    expect send("feed", "1 close 1 1\n") == "1 ok 2\n"
+    expect send("app", "2 trip 1 2\n") == "2 route 2 200 1 0>0 3>3 2>2\n"
+    expect send("feed", "2 reopen 1 3\n") == "2 ok 3\n"
+    expect send("app", "3 trip 1 2\n") == "3 route 3 30 1 1>2\n"
+  })
+}
+
+test "clients that close streets at once each get a version, and no closure is lost" {
+  with_server(() => {
+    _ = send("app", "1 load 2\noneway 0 1 1\noneway 0 1 2\noneway 0 1 3\noneway 0 1 4\nend\n")
+    replies = simulate(only: [], () => tasks.map_index(3, i => send("feed-{i}", "1 close {i}\n")))
+    expect replies.sorted() == ["1 ok 2\n", "1 ok 3\n", "1 ok 4\n"]
+    expect send("app", "2 trip 0 1\n") == "2 route 4 4 0 3>1\n"
+  })
+}
+
+test "a new network has no closures" {
+  with_town(() => {
+    expect send("app", "2 close 1\n{town}3 trip 1 2\n") == "2 ok 2\n1 ok 3\n3 route 3 30 1 1>2\n"
+  })
+}
+
+test "a call about something that isn't there is refused, and changes nothing" {
+  with_server(() => {
+    expect send("app", "1 trip 0 0\n2 close 0\n") == "1 error no_network\n2 error no_network\n"
+    _ = send("app", town)
+    expect send("app", "3 trip {each("0 5", "5 0")}\n") == "3 error no_such_junction\n"
+    expect send("app", "4 close 1 4\n") == "4 error no_such_street\n"
+    expect send("app", "5 trip 1 2\n") == "5 route 1 30 1 1>2\n"
+  })
 }
 
 test "a faulty network is refused at its first fault, and the connection goes on" {

@@ -1,5 +1,7 @@
 // The lines that clients send, and those that they get back. README.md describes them.
-import ./streets { MapError, Street, Turn }
+import ./search { Route }
+import ./state { Refusal, Version }
+import ./streets { Junction, MapError, Street, StreetId, Turn }
 
 pub const max_line_size = 256 << 10
 
@@ -7,7 +9,12 @@ pub const max_line_size = 256 << 10
 pub type CallId = u64
 
 pub data Call { id: CallId, command: Command }
-pub type Command = load(junction_count: u32)
+
+pub type Command =
+  | load(junction_count: u32)
+  | close(List<StreetId>)
+  | reopen(List<StreetId>)
+  | trip(from: Junction, to: Junction)
 
 // The lines that follow a `load`.
 pub type MapLine = street(Street) | ban(Turn) | end
@@ -21,6 +28,9 @@ pub fn parse_call(line: [u8]) -> Call? {
 fn parse_command(name: [u8], arguments: [[u8]]) -> Command? {
   match (name, arguments) {
     ("load", [count]) => :load(try parse_number(count))
+    ("close", _) => :close(try parse_numbers(arguments))
+    ("reopen", _) => :reopen(try parse_numbers(arguments))
+    ("trip", [from, to]) => :trip(try parse_number(from), try parse_number(to))
     else => none
   }
 }
@@ -43,7 +53,22 @@ pub fn parse_map_line(line: [u8]) -> MapLine? {
 
 fn parse_number(word: [u8]) -> u32? { u32.of(try word.to_u64()) }
 
-pub fn ok_line(id: CallId, version: Int) -> Text { "{id} ok {version}\n" }
+fn parse_numbers(words: [[u8]]) -> List<u32>? {
+  var numbers = List<u32>()
+  for word in words { numbers.push(try parse_number(word)) }
+  numbers
+}
+
+pub fn ok_line(id: CallId, version: Version) -> Text { "{id} ok {version}\n" }
+
+pub fn trip_line(id: CallId, version: Version, from: Junction, found: Route?) -> Text {
+  route = found else return "{id} no_route {version}\n"
+  var line = "{id} route {version} {route.seconds} {from}"
+  for leg in route.legs { line.add(" {leg.street}>{leg.to}") }
+  line + "\n"
+}
+
+pub fn error_line(id: CallId, reason: Refusal) -> Text { "{id} error {reason.name}\n" }
 
 // The `load` line itself is line 0.
 pub fn load_error_line(id: CallId, reason: MapError, line_number: Int) -> Text {

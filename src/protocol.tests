@@ -22,3 +22,7 @@ test "no bytes make a parser panic" (line: List<u8>) {
   _ = parse_call(line)
   _ = parse_map_line(line)
 }
+
+expect parse_call("8 trip 3 4") == Call { id: 8, command: :trip(3, 4) }
+expect parse_call("9 close 3 4") == Call { id: 9, command: :close([3, 4]) }
+expect parse_call("9 reopen 3 x") is none

@@ -1,11 +1,14 @@
 // Handles one connection: it reads the calls, and sends their answers.
+import cores
 import net
 import shared_state
 import tasks
 import server/listener { Connection }
+import ./network { Network }
 import ./protocol { Call, CallId, Goodbye }
-import ./state { Roads }
-import ./streets { MapError, StreetMap }
+import ./search
+import ./state { Refusal, Roads }
+import ./streets { MapError, StreetId, StreetMap }
 
 pub const options: listener.Options = listener.Options {
   idle_timeout: forever,  // An app keeps its one connection. TCP keepalive drops a dead one.
@@ -27,13 +30,30 @@ fn serve_calls(edit connection: Connection) {
     line = connection.read_line(protocol.max_line_size)
 
     // A bad line closes the connection, since the client may be speaking some other protocol.
-    Call { id, command } = protocol.parse_call(line) else fail Goodbye.bad_line
-    answer = match command {
-      :load(junction_count) => load(edit connection, id, junction_count)
+    call = protocol.parse_call(line) else fail Goodbye.bad_line
+    answer = run(edit connection, call) catch Refusal(reason) {
+      protocol.error_line(call.id, reason)
     }
 
     connection.send(answer)
   }
+}
+
+fn run(edit connection: Connection, call: Call) -> Text {
+  match call.command {
+    :load(junction_count) => load(edit connection, call.id, junction_count)
+    :close(ids) => set_closed(call.id, ids, true)
+    :reopen(ids) => set_closed(call.id, ids, false)
+    :trip(from, to) => {
+      snapshot = shared_state.read(Roads, roads => roads.snapshot_for([from, to]))
+      route = search.trip(snapshot.network.value, snapshot.closed.value, from, to)
+      protocol.trip_line(call.id, snapshot.version, from, route)
+    }
+  }
+}
+
+fn set_closed(id: CallId, ids: [StreetId], is_closed: Bool) -> Text {
+  protocol.ok_line(id, shared_state.change(Roads, (roads, _) => roads.set_closed(ids, is_closed)))
 }
 
 fn load(edit connection: Connection, id: CallId, junction_count: Size) -> Text {
@@ -43,7 +63,7 @@ fn load(edit connection: Connection, id: CallId, junction_count: Size) -> Text {
     return protocol.load_error_line(id, reason, line_number)
   }
 
-  loaded = Frozen.of(map)
+  loaded = cores.compute(() => Frozen.of(Network(map))) else fail listener.EndReason.aborted
   protocol.ok_line(id, shared_state.change(Roads, (roads, _) => roads.load(loaded)))
 }
 
