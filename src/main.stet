@@ -4,10 +4,12 @@
 
 import cli
 import net
+import semaphore { Semaphore }
 import tasks
 import server/listener
 import ./state { Roads }
 import ./talk
+import ./workers { TripTurns }
 
 data Options is cli.Cli {
   listen: net.Address,  // where clients connect
@@ -16,7 +18,7 @@ data Options is cli.Cli {
 // The exit code is 2 for a bad option, and 1 for any other failure.
 fn main() {
   Options { listen: address } = cli.read<Options>("travel-times")
-  with Roads = state.new() {
+  with Roads = state.new(), TripTurns = Semaphore(workers.trips_at_once()) {
     has_listened = listener.serve(
       address.host,
       address.port,

@@ -1,6 +1,6 @@
 // These tests run the real main on a simulated network and clock.
 import tasks
-import server/scenarios { checkpoint, send_sigterm, write_bytes }
+import server/scenarios { checkpoint, close, send_sigterm, wait, write_bytes }
 
 with scenarios
 
@@ -79,6 +79,40 @@ test "a call about something that isn't there is refused, and changes nothing" {
     expect send("app", "3 trip {each("0 5", "5 0")}\n") == "3 error no_such_junction\n"
     expect send("app", "4 close 1 4\n") == "4 error no_such_street\n"
     expect send("app", "5 trip 1 2\n") == "5 route 1 30 1 1>2\n"
+  })
+}
+
+test "a trip uses the closures that were sent before it, and no later ones" {
+  with_town(() => {
+    calls = "2 trip 1 2\n3 close 1\n4 trip 1 2\n5 reopen 1\n"
+    expect simulate(only: [], () => send("app", calls)).lines().sorted()
+      == ["2 route 1 30 1 1>2", "3 ok 2", "4 route 2 200 1 0>0 3>3 2>2", "5 ok 3"]
+  })
+}
+
+test "a client may send more trips than can be open at once" {
+  with_town(() => {
+    replies = send("app", List.filled_by(1500, id => "{id} trip 0 4\n").join(""))
+    expected = List.filled_by(1500, id => "{id} no_route 1\n").join("")
+    expect replies.lines().sorted() == expected.lines().sorted()
+  })
+}
+
+test "a load that's unfinished or abandoned leaves the old network in use" {
+  with_town(() => {
+    expect send("loader", "1 load 3\ntwoway 1 2 5\n") == ""
+    expect send("app", "2 trip 1 2\n") == "2 route 1 30 1 1>2\n"
+    close("loader")
+    expect send("app", "3 trip 1 2\n") == "3 route 1 30 1 1>2\n"
+  })
+}
+
+test "a client may be silent between calls, but not in the middle of one" {
+  with_town(() => {
+    _ = send("stalled", each("1 load 3\n", "1 tri"))
+    wait(2m)
+    expect send("stalled", "") == "bye too_slow\n"
+    expect send("app", "2 trip 0 4\n") == "2 no_route 1\n"
   })
 }
 

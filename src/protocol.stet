@@ -76,6 +76,6 @@ pub fn load_error_line(id: CallId, reason: MapError, line_number: Int) -> Text {
 }
 
 // Why the server is closing a connection.
-pub type Goodbye = bad_line | line_too_long | too_slow | full | stopping
+pub type Goodbye = bad_line | id_in_use | line_too_long | too_slow | full | stopping
 
 pub fn goodbye_line(reason: Goodbye) -> Text { "bye {reason.name}\n" }

@@ -1,86 +1,136 @@
-// Handles one connection: it reads the calls, and sends their answers.
-import cores
+// Handles one connection. A single task reads its calls and sends their answers, and leaves the
+// searching to the connection's workers.
 import net
 import shared_state
-import tasks
+import tasks { Notify }
 import server/listener { Connection }
-import ./network { Network }
+import ./agenda { Agenda, Calls, Trip }
+import ./loading { Load }
 import ./protocol { Call, CallId, Goodbye }
-import ./search
 import ./state { Refusal, Roads }
-import ./streets { MapError, StreetId, StreetMap }
+import ./streets { StreetId }
+import ./workers
+
+// Reading and sending take turns, so that neither a flood of calls nor one of answers stops the
+// other.
+const max_lines_per_turn = 256
+
+// How much a client may send while it isn't reading its answers.
+const max_unread_input = 4 << 20
+
+const silence_timeout = 60s  // in the middle of a line or a load
 
 pub const options: listener.Options = listener.Options {
-  idle_timeout: forever,  // An app keeps its one connection. TCP keepalive drops a dead one.
-  read_timeout: 60s,
+  read_timeout: silence_timeout,
   shutdown_timeout: 4s,
   files_per_connection: 0,
-  limits: tasks.Limits { cpu: :per_slice(10s), memory: 1 << 30 },
+  memory_per_connection: 1 << 20,
+  limits: tasks.Limits { cpu: :per_slice(10s), memory: 4 << 30 },
 }
 
 pub fn handle_connection(edit connection: Connection) {
-  serve_calls(edit connection) catch Goodbye(reason) {
-    connection.send(protocol.goodbye_line(reason))
+  changed = Notify.new()
+  var session = Session { changed }
+  with Calls = Agenda() {
+    tasks.cancel_when(() => session.serve(edit connection), () => workers.run(changed))
   }
 }
 
-fn serve_calls(edit connection: Connection) {
-  loop {
-    connection.mark_idle()
-    line = connection.read_line(protocol.max_line_size)
+// `changed` is woken when the connection's agenda changes.
+type Session { changed: Notify, load: Load? = none, has_input_ended: Bool = false }
 
-    // A bad line closes the connection, since the client may be speaking some other protocol.
-    call = protocol.parse_call(line) else fail Goodbye.bad_line
-    answer = run(edit connection, call) catch Refusal(reason) {
-      protocol.error_line(call.id, reason)
+fn Session.serve(edit self, edit connection: Connection) {
+  loop {
+    if Calls.has_output() {
+      output = Calls.take_output()
+      @changed.wake_all()
+      connection.send_while_reading(output, max_unread_input)
     }
 
-    connection.send(answer)
+    if Calls.is_finished() {
+      if @has_input_ended { return }
+      if @load is none { connection.mark_idle() }
+    }
+
+    // A client that has only closed its sending side still gets its answers.
+    if @has_input_ended or not Calls.has_room() {
+      _ = connection.wait_for(@changed, forever, () => Calls.has_output())
+      continue
+    }
+
+    @read_lines(edit connection) catch Goodbye(reason) {
+      return connection.send(Calls.take_output() + protocol.goodbye_line(reason))
+    }
   }
 }
 
-fn run(edit connection: Connection, call: Call) -> Text {
-  match call.command {
-    :load(junction_count) => load(edit connection, call.id, junction_count)
-    :close(ids) => set_closed(call.id, ids, true)
-    :reopen(ids) => set_closed(call.id, ids, false)
+// Waits until there's input or output, and handles the lines that have arrived.
+fn Session.read_lines(edit self, edit connection: Connection) {
+  // An app keeps its one connection however quiet it is. TCP keepalive drops a dead one.
+  connection.idle_timeout = if @load is none { forever } else { silence_timeout }
+  for _ in 0..max_lines_per_turn {
+    line = @next_line(edit connection) else break
+    @handle_line(line)
+    if not connection.buffered().has('\n') { break }
+  }
+
+  @changed.wake_all()
+}
+
+fn Session.next_line(edit self, edit connection: Connection) -> List<u8>? {
+  connection.read_line_or(protocol.max_line_size, @changed, () => Calls.has_output()) catch reason {
+    if reason is :too_long { fail Goodbye.line_too_long }
+    if reason is not :closed { fail reason }
+    @has_input_ended = true
+    none
+  }
+}
+
+// A bad line closes the connection, since the client may be speaking some other protocol.
+fn Session.handle_line(edit self, line: [u8]) {
+  if @load.take() is some(load) {
+    @load = continue_load(load, protocol.parse_map_line(line) else fail Goodbye.bad_line)
+    return
+  }
+
+  call = protocol.parse_call(line) else fail Goodbye.bad_line
+
+  // An error under this id would pass for the open call's answer.
+  if Calls.is_open(call.id) { fail Goodbye.id_in_use }
+  @start(call) catch Refusal(reason) { Calls.reply(protocol.error_line(call.id, reason)) }
+}
+
+// Returns none once the load has ended.
+fn continue_load(take load: Load, line: protocol.MapLine) -> Load? {
+  match line {
+    :street(street) => load.add_line(map => map.add_street(street))
+    :ban(turn) => load.add_line(map => map.ban(turn))
+    :end => {
+      Calls.reply(load.finish())
+      return none
+    }
+  }
+
+  load
+}
+
+// A call takes its snapshot here, so it sees just the changes that were read before it.
+fn Session.start(edit self, call: Call) {
+  Call { id, command } = call
+  match command {
+    :load(junction_count) => @load = Load(id, junction_count)
+    :close(ids) => set_closed(id, ids, true)
+    :reopen(ids) => set_closed(id, ids, false)
     :trip(from, to) => {
       snapshot = shared_state.read(Roads, roads => roads.snapshot_for([from, to]))
-      route = search.trip(snapshot.network.value, snapshot.closed.value, from, to)
-      protocol.trip_line(call.id, snapshot.version, from, route)
+      Calls.add_trip(Trip { id, snapshot, from, to })
     }
   }
 }
 
-fn set_closed(id: CallId, ids: [StreetId], is_closed: Bool) -> Text {
-  protocol.ok_line(id, shared_state.change(Roads, (roads, _) => roads.set_closed(ids, is_closed)))
-}
-
-fn load(edit connection: Connection, id: CallId, junction_count: Size) -> Text {
-  var line_number = 0
-  map = read_map(edit connection, junction_count, edit line_number) catch MapError(reason) {
-    while read_map_line(edit connection) is not :end {}
-    return protocol.load_error_line(id, reason, line_number)
-  }
-
-  loaded = cores.compute(() => Frozen.of(Network(map))) else fail listener.EndReason.aborted
-  protocol.ok_line(id, shared_state.change(Roads, (roads, _) => roads.load(loaded)))
-}
-
-fn read_map(edit connection: Connection, junction_count: Size, edit line_number: Int) -> StreetMap {
-  var map = StreetMap(junction_count)
-  loop {
-    line_number += 1
-    match read_map_line(edit connection) {
-      :street(street) => map.add_street(street)
-      :ban(turn) => map.ban(turn)
-      :end => return map
-    }
-  }
-}
-
-fn read_map_line(edit connection: Connection) -> protocol.MapLine {
-  protocol.parse_map_line(connection.read_line(protocol.max_line_size)) else fail Goodbye.bad_line
+fn set_closed(id: CallId, ids: [StreetId], is_closed: Bool) {
+  version = shared_state.change(Roads, (roads, _) => roads.set_closed(ids, is_closed))
+  Calls.reply(protocol.ok_line(id, version))
 }
 
 // The listener calls this whenever a connection ends, unless handle_connection returned normally.

@@ -1,0 +1,36 @@
+// A network that is arriving, a line at a time. Nobody sees it until it's whole.
+import cores
+import shared_state
+import server/listener
+import ./network { Network }
+import ./protocol { CallId }
+import ./state { Roads }
+import ./streets { MapError, StreetMap }
+
+pub type Load { id: CallId, line_number: Int = 0, progress: Progress }
+
+// After a fault the remaining lines are still read, since they aren't calls.
+type Progress = building(StreetMap) | refused(MapError)
+
+pub fn Load.new(id: CallId, junction_count: Size) -> Load {
+  map = StreetMap(junction_count) catch reason { return Load { id, progress: :refused(reason) } }
+  Load { id, progress: :building(map) }
+}
+
+pub fn Load.add_line(edit self, change: fn(edit StreetMap) fails MapError) {
+  if edit @progress is :building(map) {
+    @line_number += 1
+    change(edit map) catch reason { @progress = :refused(reason) }
+  }
+}
+
+// Puts the network into use, unless it was refused, and returns the answer to the call.
+pub fn Load.finish(take self) -> Text {
+  match @progress {
+    :refused(reason) => protocol.load_error_line(@id, reason, @line_number)
+    :building(map) => {
+      loaded = cores.compute(() => Frozen.of(Network(map))) else fail listener.EndReason.aborted
+      protocol.ok_line(@id, shared_state.change(Roads, (roads, _) => roads.load(loaded)))
+    }
+  }
+}

@@ -1,0 +1,41 @@
+// The tasks that search for one connection. They take turns with those of other connections, and
+// search on helper threads, so that no search holds up reading or sending.
+import cores
+import semaphore { Semaphore }
+import tasks { Notify }
+import ./agenda { Calls, Trip }
+import ./protocol
+import ./search
+
+// All connections wait in one line. None has more workers than there are turns, so one with a long
+// backlog can't get far ahead of the others.
+pub shared port TripTurns = Semaphore
+
+// This also limits the tasks that each connection keeps.
+const max_cores = 16
+
+pub fn trips_at_once() -> Size { min(cores.count(), max_cores) }
+
+// Works on the connection's calls until it's canceled. `changed` is woken when its agenda changes.
+pub fn run(changed: Notify) {
+  tasks.each_index(trips_at_once(), _ => work_on_trips(changed))
+}
+
+fn work_on_trips(changed: Notify) {
+  while changed.wait_for_item(() => Calls.next_trip()) is :ok(trip) {
+    line = in_turn(TripTurns, () => answer_trip(trip)) else return
+    Calls.finish_trip(trip.id, line)
+    changed.wake_all()
+  }
+}
+
+// Returns none if the task is canceled.
+fn in_turn(turns: port Semaphore, answer: pure fn() -> Text) -> Text? {
+  semaphore.with_permit(turns, () => cores.compute(answer)) catch tasks.CancelReason(_) { none }
+}
+
+fn answer_trip(trip: Trip) -> Text {
+  Trip { id, snapshot, from, to } = trip
+  route = search.trip(snapshot.network.value, snapshot.closed.value, from, to)
+  protocol.trip_line(id, snapshot.version, from, route)
+}
