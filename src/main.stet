@@ -9,7 +9,7 @@ import tasks
 import server/listener
 import ./state { Roads }
 import ./talk
-import ./workers { TripTurns }
+import ./workers { RowTurns, TripTurns }
 
 data Options is cli.Cli {
   listen: net.Address,  // where clients connect
@@ -18,7 +18,9 @@ data Options is cli.Cli {
 // The exit code is 2 for a bad option, and 1 for any other failure.
 fn main() {
   Options { listen: address } = cli.read<Options>("travel-times")
-  with Roads = state.new(), TripTurns = Semaphore(workers.trips_at_once()) {
+  with Roads = state.new(),
+      TripTurns = Semaphore(workers.trips_at_once()),
+      RowTurns = Semaphore(workers.rows_at_once()) {
     has_listened = listener.serve(
       address.host,
       address.port,

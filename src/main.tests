@@ -116,6 +116,94 @@ test "a client may be silent between calls, but not in the middle of one" {
   })
 }
 
+test "a table has a row for each source, and then ends" {
+  with_town(() => {
+    reply = simulate(only: [], () => send("app", "2 table 0 1 2 0 to 1 2 4\n"))
+    expect reply.ends_with("2 done 1\n")
+    expect reply.lines().sorted() == [
+      "2 done 1", "2 row 1 0 60 140 -", "2 row 1 1 0 30 -", "2 row 1 2 200 0 -",
+      "2 row 1 3 60 140 -",
+    ]
+  })
+}
+
+test "a table may be empty, and has to name junctions that exist" {
+  with_town(() => {
+    expect send("app", "2 table to 1\n") == "2 done 1\n"
+    expect send("app", "2 table 1 to\n") == "2 row 1 0\n2 done 1\n"
+    expect send("app", "2 table {each("0 5 to 0", "0 to 0 5")}\n") == "2 error no_such_junction\n"
+  })
+}
+
+// This table's rows don't fit in a connection's buffer, so it stays open until they're read.
+const long_table_rows = 100
+
+fn long_table(id: Int) -> Text {
+  "{id} table{" 1".repeat(long_table_rows)} to{" 2".repeat(2000)}\n"
+}
+
+// Sends text, and returns the little that arrives before the client stops reading.
+fn send_and_stall(connection: Str, text: Str) -> Text {
+  write_bytes(connection, text, 0s).bytes().utf8_lossy()
+}
+
+// Whether the output has each row of `long_table(id)` once, as it is at version 1, and then its
+// end.
+fn has_long_table(output: Str, id: Int) -> Bool {
+  times = " 30".repeat(2000)
+  rows = List.filled_by(long_table_rows, row => "{id} row 1 {row}{times}\n").join("")
+  lines = output.lines().filter(line => line.starts_with("{id} "))
+  lines.last() == "{id} done 1" and lines[..lines.size - 1].sorted() == rows.lines().sorted()
+}
+
+test "a table keeps its closures, while later calls see new ones and finish first" {
+  with_town(() => {
+    var output = send_and_stall("app", long_table(2))
+    wait(1s)
+    output += send("app", "3 close 1\n4 trip 1 2\n5 table 1 to 2\n")
+    expect has_long_table(output, 2)
+    expect output.starts_with("2 row") and output.ends_with("2 done 1\n")
+    expect output.lines().filter(line => not line.starts_with("2 ")).sorted()
+      == ["3 ok 2", "4 route 2 200 1 0>0 3>3 2>2", "5 done 2", "5 row 2 0 200"]
+  })
+}
+
+test "a planner who stops reading holds nobody up, and keeps the table through a new load" {
+  with_town(() => {
+    start = send_and_stall("planner", long_table(1))
+    wait(1s)
+    expect send("app", "2 load 3\noneway 1 2 7\nend\n") == "2 ok 2\n"
+    expect send("app", "3 table 1 to 2\n") == "3 row 2 0 7\n3 done 2\n"
+    expect not start.contains("done")
+    expect has_long_table(start + send("planner", ""), 1)
+  })
+}
+
+test "planners who disconnect leave their turns to the others" {
+  with_town(() => {
+    for _ in 0..4 {
+      _ = send_and_stall("planner", long_table(1))
+      close("planner")
+    }
+
+    expect send("app", "2 table 1 to 2\n") == "2 row 1 0 30\n2 done 1\n"
+  })
+}
+
+test "a 65th open table is refused" {
+  with_town(() => {
+    output = send("app", List.filled_by(65, id => "{id} table 0 1 to 2\n").join(""))
+    expect output.lines().filter(line => line.contains("error")) == ["64 error too_many_tables"]
+    expect output.count("done") == 64
+  })
+}
+
+test "reusing an open call's id closes the connection" {
+  with_town(() => {
+    expect send("app", "2 {each("trip 0 1", "table 0 to 1")}\n2 close 1\n") == "bye id_in_use\n"
+  })
+}
+
 test "a faulty network is refused at its first fault, and the connection goes on" {
   with_town(() => {
     expect send("app", "2 load 2\ntwoway 0 1 5\noneway 1 2 5\nban 9 9 9\nend\n")

@@ -15,6 +15,7 @@ pub type Command =
   | close(List<StreetId>)
   | reopen(List<StreetId>)
   | trip(from: Junction, to: Junction)
+  | table(sources: List<Junction>, targets: List<Junction>)
 
 // The lines that follow a `load`.
 pub type MapLine = street(Street) | ban(Turn) | end
@@ -31,6 +32,10 @@ fn parse_command(name: [u8], arguments: [[u8]]) -> Command? {
     ("close", _) => :close(try parse_numbers(arguments))
     ("reopen", _) => :reopen(try parse_numbers(arguments))
     ("trip", [from, to]) => :trip(try parse_number(from), try parse_number(to))
+    ("table", _) => {
+      split = try arguments.find_where(word => word == "to")
+      :table(try parse_numbers(arguments[..split]), try parse_numbers(arguments[split + 1..]))
+    }
     else => none
   }
 }
@@ -67,6 +72,17 @@ pub fn trip_line(id: CallId, version: Version, from: Junction, found: Route?) ->
   for leg in route.legs { line.add(" {leg.street}>{leg.to}") }
   line + "\n"
 }
+
+pub fn row_line(id: CallId, version: Version, index: Size, times: [Int?]) -> Text {
+  var line = "{id} row {version} {index}"
+  for time in times {
+    if time is some(seconds) { line.add(" {seconds}") } else { line.add(" -") }
+  }
+
+  line + "\n"
+}
+
+pub fn done_line(id: CallId, version: Version) -> Text { "{id} done {version}\n" }
 
 pub fn error_line(id: CallId, reason: Refusal) -> Text { "{id} error {reason.name}\n" }
 

@@ -26,3 +26,6 @@ test "no bytes make a parser panic" (line: List<u8>) {
 expect parse_call("8 trip 3 4") == Call { id: 8, command: :trip(3, 4) }
 expect parse_call("9 close 3 4") == Call { id: 9, command: :close([3, 4]) }
 expect parse_call("9 reopen 3 x") is none
+expect parse_call("5 table 1 2 to 3") == Call { id: 5, command: :table([1, 2], [3]) }
+expect parse_call("5 table 1 2 3") is none
+expect parse_call("5 table 1 to 2 to 3") is none

@@ -16,11 +16,13 @@ pub type Snapshot {
   pub readonly closed: Frozen<BitSet>,
 }
 
-pub type Refusal = no_network | no_such_junction | no_such_street
+pub type Refusal = no_network | no_such_junction | no_such_street | too_many_tables
 
 pub type State { latest: Snapshot? = none }
 
-pub fn new() -> SharedState<State> { shared_state.new(State {}) }
+pub fn State.new() -> State { State {} }
+
+pub fn new() -> SharedState<State> { shared_state.new(State()) }
 
 fn State.version(self) -> Version { @latest?.version else 0 }
 

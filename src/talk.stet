@@ -4,7 +4,7 @@ import net
 import shared_state
 import tasks { Notify }
 import server/listener { Connection }
-import ./agenda { Agenda, Calls, Trip }
+import ./agenda { Agenda, Calls, Table, Trip }
 import ./loading { Load }
 import ./protocol { Call, CallId, Goodbye }
 import ./state { Refusal, Roads }
@@ -124,6 +124,11 @@ fn Session.start(edit self, call: Call) {
     :trip(from, to) => {
       snapshot = shared_state.read(Roads, roads => roads.snapshot_for([from, to]))
       Calls.add_trip(Trip { id, snapshot, from, to })
+    }
+    :table(sources, targets) => {
+      snapshot = shared_state.read(Roads, roads => roads.snapshot_for(sources + targets))
+      is_added = Calls.add_table(Frozen.of(Table { id, snapshot, sources, targets }))
+      if not is_added { fail Refusal.too_many_tables }
     }
   }
 }

@@ -3,22 +3,30 @@
 import cores
 import semaphore { Semaphore }
 import tasks { Notify }
-import ./agenda { Calls, Trip }
+import ./agenda { Calls, Row, Trip }
 import ./protocol
 import ./search
 
 // All connections wait in one line. None has more workers than there are turns, so one with a long
-// backlog can't get far ahead of the others.
+// backlog can't get far ahead of the others. Rows have a line of their own, so no trip is behind
+// one.
 pub shared port TripTurns = Semaphore
+pub shared port RowTurns = Semaphore
 
 // This also limits the tasks that each connection keeps.
 const max_cores = 16
 
 pub fn trips_at_once() -> Size { min(cores.count(), max_cores) }
 
+// Tables leave a core free for trips and for the sockets.
+pub fn rows_at_once() -> Size { max(trips_at_once() - 1, 1) }
+
 // Works on the connection's calls until it's canceled. `changed` is woken when its agenda changes.
 pub fn run(changed: Notify) {
-  tasks.each_index(trips_at_once(), _ => work_on_trips(changed))
+  _ = tasks.all(
+    () => tasks.each_index(trips_at_once(), _ => work_on_trips(changed)),
+    () => tasks.each_index(rows_at_once(), _ => work_on_rows(changed)),
+  )
 }
 
 fn work_on_trips(changed: Notify) {
@@ -29,13 +37,28 @@ fn work_on_trips(changed: Notify) {
   }
 }
 
+fn work_on_rows(changed: Notify) {
+  while changed.wait_for_item(() => Calls.next_row()) is :ok(row) {
+    line = in_turn(RowTurns, () => answer_row(row)) else return
+    Calls.finish_row(row.table.id, line)
+    changed.wake_all()
+  }
+}
+
 // Returns none if the task is canceled.
 fn in_turn(turns: port Semaphore, answer: pure fn() -> Text) -> Text? {
   semaphore.with_permit(turns, () => cores.compute(answer)) catch tasks.CancelReason(_) { none }
 }
 
-fn answer_trip(trip: Trip) -> Text {
+// These two use no port, so they can't see any closures but those of the version that they report.
+fn answer_trip(trip: Trip) -> Text uses nothing {
   Trip { id, snapshot, from, to } = trip
   route = search.trip(snapshot.network.value, snapshot.closed.value, from, to)
   protocol.trip_line(id, snapshot.version, from, route)
+}
+
+fn answer_row(row: Row) -> Text uses nothing {
+  agenda.Table { id, snapshot, sources, targets } = row.table.value
+  times = search.row(snapshot.network.value, snapshot.closed.value, sources[row.index], targets)
+  protocol.row_line(id, snapshot.version, row.index, times)
 }

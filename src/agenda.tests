@@ -1,0 +1,52 @@
+import ./network { Network }
+import ./streets { StreetMap }
+
+fn snapshot() -> Snapshot {
+  var roads = state.State()
+  _ = roads.load(Frozen.of(Network(StreetMap(1))))
+  roads.snapshot_for([])
+}
+
+fn table_of(id: CallId, rows: Size) -> Frozen<Table> {
+  Frozen.of(Table { id, snapshot: snapshot(), sources: List.filled(rows, u32(0)), targets: [0] })
+}
+
+fn Agenda.begin_row(edit self) -> (CallId, Size)? {
+  row = try @next_row()
+  (row.table.id, row.index)
+}
+
+fn Agenda.all_output(edit self) -> Text {
+  var output = ""
+  while @has_output() { output.add(@take_output()) }
+  output
+}
+
+test "tables take turns" {
+  var agenda = Agenda()
+  expect agenda.add_table(table_of(1, 4)) and agenda.add_table(table_of(2, 2))
+  var order = List<(CallId, Size)>()
+  while agenda.begin_row() is some(row) { order.push(row) }
+  expect order == [(1, 0), (2, 0), (1, 1), (2, 1), (1, 2), (1, 3)]
+}
+
+test "a table isn't done while one of its rows is being searched" {
+  var agenda = Agenda()
+  expect agenda.add_table(table_of(1, 2))
+  expect agenda.begin_row() == (1, 0) and agenda.begin_row() == (1, 1)
+  agenda.finish_row(1, "second\n")
+  expect agenda.all_output() == "second\n" and agenda.is_open(1) and not agenda.is_finished()
+  agenda.finish_row(1, "first\n")
+  expect agenda.all_output() == "first\n1 done 1\n" and agenda.is_finished()
+}
+
+test "unsent rows pause a table, and a trip overtakes them" {
+  var agenda = Agenda()
+  expect agenda.add_table(table_of(1, 100))
+  while agenda.begin_row() is not none { agenda.finish_row(1, "row\n") }
+  agenda.add_trip(Trip { id: 2, snapshot: snapshot(), from: 0, to: 0 })
+  expect agenda.next_trip()?.id == 2
+  agenda.finish_trip(2, "route\n")
+  expect agenda.all_output() == "route\n" + "row\n".repeat(16)
+  expect agenda.begin_row() == (1, 16)
+}
