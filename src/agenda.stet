@@ -25,6 +25,7 @@ pub shared port Calls = Agenda {
   add_table,
   next_row,
   finish_row,
+  cancel_table,
   reply,
   has_output,
   take_output,
@@ -36,7 +37,12 @@ pub data Table { id: CallId, snapshot: Snapshot, sources: List<Junction>, target
 // A row has no snapshot but its table's, which can't change.
 pub data Row { table: Frozen<Table>, index: Size }
 
-type OpenTable { table: Frozen<Table>, begun: Size = 0, finished: Size = 0 }
+type OpenTable {
+  table: Frozen<Table>,
+  begun: Size = 0,
+  finished: Size = 0,
+  is_canceled: Bool = false,
+}
 
 pub type Agenda {
   open_trips: Set<CallId> = Set(),
@@ -95,16 +101,25 @@ pub fn Agenda.finish_row(edit self, id: CallId, take line: Text) {
   @end_if_finished(at)
 }
 
+// The rows that have begun are still sent, so none can turn up after the id is used again.
+pub fn Agenda.cancel_table(edit self, id: CallId) {
+  at = @find_table(id) else return
+  @tables[at].is_canceled = true
+  @end_if_finished(at)
+}
+
 fn Agenda.find_table(self, id: CallId) -> Size? { @tables.find_where(it => it.table.id == id) }
 
-fn OpenTable.has_rows_to_begin(self) -> Bool { @begun < @table.sources.size }
+fn OpenTable.has_rows_to_begin(self) -> Bool { not @is_canceled and @begun < @table.sources.size }
 
 fn Agenda.end_if_finished(edit self, at: Size) {
   require at < @tables.size
 
   open = @tables[at]
   if open.has_rows_to_begin() or open.finished < open.begun { return }
-  @table_lines.push_back(protocol.done_line(open.table.id, open.table.snapshot.version))
+  @table_lines.push_back(
+    protocol.table_end_line(open.table.id, open.table.snapshot.version, open.is_canceled)
+  )
   _ = @tables.remove(at)
 }
 

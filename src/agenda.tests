@@ -50,3 +50,53 @@ test "unsent rows pause a table, and a trip overtakes them" {
   expect agenda.all_output() == "route\n" + "row\n".repeat(16)
   expect agenda.begin_row() == (1, 16)
 }
+
+test "a canceled table ends after the rows that it had begun" {
+  var agenda = Agenda()
+  expect agenda.add_table(table_of(1, 5))
+  expect agenda.begin_row() == (1, 0)
+  agenda.cancel_table(1)
+  expect agenda.begin_row() is none and agenda.is_open(1)
+  agenda.finish_row(1, "row\n")
+  expect agenda.all_output() == "row\n1 canceled 1\n" and agenda.is_finished()
+}
+
+type Step = add(rows: u8) | begin | finish(pick: u8) | cancel(pick: u8) | send
+
+test "in any order of events, a table ends once, and if it's done it has had each row once" (
+  steps: List<Step>,
+) {
+  var agenda = Agenda(), output = ""
+  var sizes = List<Size>(), canceled = Set<Int>(), running = List<(CallId, Size)>()
+  for step in steps {
+    match step {
+      :add(rows) => if agenda.add_table(table_of(u64(sizes.size), rows % 5)) {
+        sizes.push(rows % 5)
+      }
+      :begin => if agenda.begin_row() is some(row) { running.push(row) }
+      :finish(pick) => if not running.is_empty() {
+        (id, index) = running.remove(pick % running.size)
+        agenda.finish_row(id, "{id} row {index}\n")
+      }
+      :cancel(pick) => {
+        if agenda.is_open(pick % 4) { canceled.add(pick % 4) }
+        agenda.cancel_table(pick % 4)
+      }
+      :send => output.add(agenda.take_output())
+    }
+  }
+
+  loop {
+    output.add(agenda.all_output())
+    (id, index) = running.pop() else agenda.begin_row() else break
+    agenda.finish_row(id, "{id} row {index}\n")
+  }
+
+  expect agenda.is_finished()
+  for id, size in sizes {
+    var lines = output.lines().filter(line => line.starts_with("{id} ")).map(line => copy line)
+    expect lines.pop() == if canceled.has(id) { "{id} canceled 1" } else { "{id} done 1" }
+    expect lines.sorted() == List.filled_by(lines.size, index => "{id} row {index}")
+    expect lines.size == size or (canceled.has(id) and lines.size < size)
+  }
+}

@@ -190,6 +190,14 @@ test "planners who disconnect leave their turns to the others" {
   })
 }
 
+test "a canceled table stops early, and a late cancel does nothing" {
+  with_town(() => {
+    output = send_and_stall("app", long_table(2)) + send("app", "2 cancel\n")
+    expect output.ends_with("2 canceled 1\n") and output.count("row") < long_table_rows
+    expect send("app", "2 cancel\n2 table 1 to 2\n") == "2 row 1 0 30\n2 done 1\n"
+  })
+}
+
 test "a 65th open table is refused" {
   with_town(() => {
     output = send("app", List.filled_by(65, id => "{id} table 0 1 to 2\n").join(""))

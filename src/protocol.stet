@@ -16,6 +16,7 @@ pub type Command =
   | reopen(List<StreetId>)
   | trip(from: Junction, to: Junction)
   | table(sources: List<Junction>, targets: List<Junction>)
+  | cancel
 
 // The lines that follow a `load`.
 pub type MapLine = street(Street) | ban(Turn) | end
@@ -32,6 +33,7 @@ fn parse_command(name: [u8], arguments: [[u8]]) -> Command? {
     ("close", _) => :close(try parse_numbers(arguments))
     ("reopen", _) => :reopen(try parse_numbers(arguments))
     ("trip", [from, to]) => :trip(try parse_number(from), try parse_number(to))
+    ("cancel", []) => :cancel
     ("table", _) => {
       split = try arguments.find_where(word => word == "to")
       :table(try parse_numbers(arguments[..split]), try parse_numbers(arguments[split + 1..]))
@@ -82,7 +84,9 @@ pub fn row_line(id: CallId, version: Version, index: Size, times: [Int?]) -> Tex
   line + "\n"
 }
 
-pub fn done_line(id: CallId, version: Version) -> Text { "{id} done {version}\n" }
+pub fn table_end_line(id: CallId, version: Version, is_canceled: Bool) -> Text {
+  if is_canceled { "{id} canceled {version}\n" } else { "{id} done {version}\n" }
+}
 
 pub fn error_line(id: CallId, reason: Refusal) -> Text { "{id} error {reason.name}\n" }
 

@@ -96,7 +96,7 @@ fn Session.handle_line(edit self, line: [u8]) {
   call = protocol.parse_call(line) else fail Goodbye.bad_line
 
   // An error under this id would pass for the open call's answer.
-  if Calls.is_open(call.id) { fail Goodbye.id_in_use }
+  if Calls.is_open(call.id) and call.command is not :cancel { fail Goodbye.id_in_use }
   @start(call) catch Refusal(reason) { Calls.reply(protocol.error_line(call.id, reason)) }
 }
 
@@ -125,6 +125,7 @@ fn Session.start(edit self, call: Call) {
       snapshot = shared_state.read(Roads, roads => roads.snapshot_for([from, to]))
       Calls.add_trip(Trip { id, snapshot, from, to })
     }
+    :cancel => Calls.cancel_table(id)
     :table(sources, targets) => {
       snapshot = shared_state.read(Roads, roads => roads.snapshot_for(sources + targets))
       is_added = Calls.add_table(Frozen.of(Table { id, snapshot, sources, targets }))
