@@ -6,8 +6,9 @@ import ./protocol { CallId }
 import ./state { Snapshot }
 import ./streets { Junction }
 
-// With this many, the connection's input waits until a trip has been answered.
+// At either of these limits, the connection's input waits.
 const max_open_trips = 1024
+const max_unsent_reply_bytes = 64 << 10
 
 // One more is refused. If it waited, so would the trips behind it.
 const max_open_tables = 64
@@ -58,7 +59,9 @@ pub fn Agenda.is_open(self, id: CallId) -> Bool {
   @open_trips.has(id) or @find_table(id) is not none
 }
 
-pub fn Agenda.has_room(self) -> Bool { @open_trips.size < max_open_trips }
+pub fn Agenda.has_room(self) -> Bool {
+  @open_trips.size < max_open_trips and @replies.size < max_unsent_reply_bytes
+}
 
 pub fn Agenda.is_finished(self) -> Bool {
   @open_trips.is_empty() and @tables.is_empty() and not @has_output()

@@ -66,6 +66,14 @@ test "clients that close streets at once each get a version, and no closure is l
   })
 }
 
+test "the version in an answer can be looked up" {
+  with_town(() => {
+    _ = send("app", "2 close 3 1\n3 reopen 1\n")
+    expect send("app", "4 closures 1\n5 closures 2\n6 closures 3\n7 closures 4\n")
+      == "4 closed 1\n5 closed 2 1 3\n6 closed 3 3\n7 error no_such_version\n"
+  })
+}
+
 test "a new network has no closures" {
   with_town(() => {
     expect send("app", "2 close 1\n{town}3 trip 1 2\n") == "2 ok 2\n1 ok 3\n3 route 3 30 1 1>2\n"

@@ -14,6 +14,7 @@ pub type Command =
   | load(junction_count: u32)
   | close(List<StreetId>)
   | reopen(List<StreetId>)
+  | closures(Version)
   | trip(from: Junction, to: Junction)
   | table(sources: List<Junction>, targets: List<Junction>)
   | cancel
@@ -32,6 +33,7 @@ fn parse_command(name: [u8], arguments: [[u8]]) -> Command? {
     ("load", [count]) => :load(try parse_number(count))
     ("close", _) => :close(try parse_numbers(arguments))
     ("reopen", _) => :reopen(try parse_numbers(arguments))
+    ("closures", [version]) => :closures(try Int.of(try version.to_u64()))
     ("trip", [from, to]) => :trip(try parse_number(from), try parse_number(to))
     ("cancel", []) => :cancel
     ("table", _) => {
@@ -67,6 +69,12 @@ fn parse_numbers(words: [[u8]]) -> List<u32>? {
 }
 
 pub fn ok_line(id: CallId, version: Version) -> Text { "{id} ok {version}\n" }
+
+pub fn closed_line(id: CallId, version: Version, closed: [Size]) -> Text {
+  var line = "{id} closed {version}"
+  for street in closed { line.add(" {street}") }
+  line + "\n"
+}
 
 pub fn trip_line(id: CallId, version: Version, from: Junction, found: Route?) -> Text {
   route = found else return "{id} no_route {version}\n"

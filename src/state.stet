@@ -1,6 +1,7 @@
 // The state that all connections share: the network, and which of its streets are closed.
 import bitset { BitSet }
-import shared_state { SharedState }
+import shared_state { SharedState, Visitor }
+import ./history { History }
 import ./network { Network }
 import ./streets { Junction, StreetId }
 
@@ -16,21 +17,27 @@ pub type Snapshot {
   pub readonly closed: Frozen<BitSet>,
 }
 
-pub type Refusal = no_network | no_such_junction | no_such_street | too_many_tables
+pub type Refusal =
+  | no_network
+  | no_such_junction
+  | no_such_street
+  | no_such_version
+  | version_forgotten
+  | too_many_tables
 
-pub type State { latest: Snapshot? = none }
+pub type State { latest: Snapshot? = none, history: History = History() }
 
 pub fn State.new() -> State { State {} }
 
-pub fn new() -> SharedState<State> { shared_state.new(State()) }
+pub fn new() -> SharedState<State> { shared_state.new(State(), State.visit_tables) }
+
+fn State.visit_tables(edit self, edit visitor: Visitor) { @history.visit_tables(edit visitor) }
 
 fn State.version(self) -> Version { @latest?.version else 0 }
 
 // Replaces the network. Street numbers now mean something else, so nothing stays closed.
 pub fn State.load(edit self, network: Frozen<Network>) -> Version {
-  version = @version() + 1
-  @latest = Snapshot { version, network, closed: Frozen.of(BitSet.new()) }
-  version
+  @publish(network, BitSet.new())
 }
 
 // Closes or reopens all of these streets in one step.
@@ -43,9 +50,23 @@ pub fn State.set_closed(edit self, ids: [StreetId], is_closed: Bool) -> Version 
     if is_closed { closed.add(id) } else { closed.remove(id) }
   }
 
-  version = before.version + 1
-  @latest = Snapshot { version, network: before.network, closed: Frozen.of(closed) }
+  @publish(before.network, closed)
+}
+
+fn State.publish(edit self, network: Frozen<Network>, take closed: BitSet) -> Version {
+  if @latest is some(before) { @history.record(before.closed.value, closed) }
+  version = @version() + 1
+  @latest = Snapshot { version, network, closed: Frozen.of(closed) }
   version
+}
+
+// The streets that were closed at a version, numbered as in that version's network.
+pub fn State.closed_at(self, version: Version) -> List<Size> {
+  latest = @latest else fail Refusal.no_network
+  if not (1 <= version <= latest.version) { fail Refusal.no_such_version }
+  closed = @history.rewind(latest.closed.value, latest.version - version)
+    else fail Refusal.version_forgotten
+  closed.list()
 }
 
 // The snapshot that a new call about these junctions is to use.

@@ -71,7 +71,7 @@ fn Session.read_lines(edit self, edit connection: Connection) {
   for _ in 0..max_lines_per_turn {
     line = @next_line(edit connection) else break
     @handle_line(line)
-    if not connection.buffered().has('\n') { break }
+    if not Calls.has_room() or not connection.buffered().has('\n') { break }
   }
 
   @changed.wake_all()
@@ -121,6 +121,10 @@ fn Session.start(edit self, call: Call) {
     :load(junction_count) => @load = Load(id, junction_count)
     :close(ids) => set_closed(id, ids, true)
     :reopen(ids) => set_closed(id, ids, false)
+    :closures(version) => {
+      closed = shared_state.read(Roads, roads => roads.closed_at(version))
+      Calls.reply(protocol.closed_line(id, version, closed))
+    }
     :trip(from, to) => {
       snapshot = shared_state.read(Roads, roads => roads.snapshot_for([from, to]))
       Calls.add_trip(Trip { id, snapshot, from, to })
