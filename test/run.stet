@@ -1,7 +1,118 @@
-// Runs the built server on real sockets.
+// Runs the built server on the largest network that it allows, for what a simulation can't show:
+// real sockets, and searches that take time.
 import exec
 import net
+import random
 import settings
+import streams
+
+// The network is a grid whose edges wrap around, so every junction has four streets.
+const width = 2000
+const junction_count = 2_000_000
+
+type Client { socket: net.Conn, lines: streams.LineReader }
+
+fn Client.new(port: net.Port) -> Client {
+  Client { socket: net.connect("127.0.0.1", port), lines: streams.LineReader.new(64 << 20) }
+}
+
+fn Client.send(self, text: Str) { @socket.add(text.bytes) }
+
+fn Client.receive(edit self) -> Text? {
+  if @socket.next_line(edit @lines) { @lines.line().utf8_lossy() } else { none }
+}
+
+fn Client.line(edit self) -> Text { @receive() else panic("the server closed the connection") }
+
+fn Client.ask(edit self, text: Str) -> Text {
+  @send(text)
+  @line()
+}
+
+fn verify(holds: Bool, what: Str) {
+  if not holds { panic("expected that {what}") }
+}
+
+fn word(line: Str, at: Size) -> Text { line.words().get(at) else panic("a line is too short") }
+
+fn load_largest_network(edit client: Client) {
+  var rng = random.new(1), text = "1 load {junction_count}\n"
+  for j in 0..junction_count {
+    kind = if rng.below(5) == 0 { "oneway" } else { "twoway" }
+    text.add("{kind} {j} {(j + 1) % junction_count} {5 + rng.below(60)}\n")
+    text.add("twoway {j} {(j + width) % junction_count} {5 + rng.below(60)}\n")
+    if j % 2 == 0 { text.add("ban {2 * j + 1} {j} {2 * j}\n") }
+  }
+
+  for extra in ["oneway 0 1 1", "ban 0 0 0"] {
+    verify(client.ask("{text}{extra}\nend\n") == "1 error too_large 5000001", "{extra} is too much")
+  }
+
+  verify(client.ask("{text}end\n") == "1 ok 1", "the largest network loads")
+}
+
+// A table whose line is nearly as long as a line may be, and which would take hours.
+fn endless_table(id: Int) -> Text {
+  sources = List.filled_by(16_000, i => "{i * 125}").join(" ")
+  "{id} table {sources} to {sources}\n"
+}
+
+fn trips_overtake_a_table(edit client: Client) {
+  first_row = client.ask(endless_table(2))
+  from = (word(first_row, 3).to_int() else panic("a row has no index")) * 125
+  var row_count = 0
+  for id in 100..120 {
+    answer = ask_beside_table(edit client, "{id} trip {id} {id + 20 * width}\n", edit row_count)
+    verify(answer.starts_with("{id} route 1 "), "a short trip is answered")
+  }
+
+  // If trips waited in line with rows, there would be a row for each.
+  verify(row_count < 15, "trips don't wait for rows, but {row_count} rows came first")
+
+  far = ask_beside_table(edit client, "3 trip {from} 1001000\n", edit row_count)
+  verify(word(far, 3) == word(first_row, 4 + 1_001_000 / 125), "a table's entry is the trip's time")
+
+  // A step that divided the grid's width would cut it into strips.
+  closure = "4 close {List.filled_by(32_000, i => "{i * 123}").join(" ")}\n"
+  verify(ask_beside_table(edit client, closure, edit row_count) == "4 ok 2", "streets close")
+  for _ in 0..4 {
+    verify(client.line().starts_with("2 row 1 "), "the table keeps its closures")
+  }
+
+  verify(ask_beside_table(edit client, "2 cancel\n", edit row_count) == "2 canceled 1", "it stops")
+  verify(client.ask("5 closures 2\n").words().count() == 3 + 32_000, "the closures are listed")
+}
+
+fn ask_beside_table(edit client: Client, call: Str, edit row_count: Int) -> Text {
+  var line = client.ask(call)
+  while line.starts_with("2 row 1 ") {
+    verify(line.words().count() == 4 + 16_000, "a row is whole")
+    row_count += 1
+    line = client.line()
+  }
+
+  line
+}
+
+fn answers_follow_a_half_close(port: net.Port) {
+  var client = Client(port), count = 0
+  client.send(List.filled_by(1100, id => "{id} trip {id} 0\n").join("") + "5000 table 1 2 to 3\n")
+  Net.shutdown(client.socket)
+  while client.receive() is some(line) {
+    verify(word(line, 1) is "route" | "row" | "done", "\"{line}\" is an answer")
+    count += 1
+  }
+
+  verify(count == 1103, "every call is answered")
+}
+
+fn many_clients_agree(port: net.Port) {
+  var clients = List<Client>(), answers = Set<Text>()
+  for _ in 0..100 { clients.push(Client(port)) }
+  for client in clients { client.send("1 trip 7 40007\n") }
+  for edit client in clients { answers.add(client.line()) }
+  verify(answers.size == 1 and answers.all(it => it.starts_with("1 route 2 ")), "all get one route")
+}
 
 fn main() {
   program = Env.get("PROGRAM") else panic("PROGRAM isn't set")
@@ -11,9 +122,12 @@ fn main() {
     else panic("the server didn't start")
   if Exec.stream(server, :output)?.next() is none { panic("the server didn't start") }
 
-  client = net.connect("127.0.0.1", port)
-  client.add("1 load 2\ntwoway 0 1 60\nend\n".bytes)
-  if (client.next() else []) != "1 ok 1\n" { panic("the network wasn't loaded") }
+  var client = Client(port)
+  load_largest_network(edit client)
+  trips_overtake_a_table(edit client)
+  answers_follow_a_half_close(port)
+  many_clients_agree(port)
 
-  if exec.stop(server, :term, 10s) is not :exited(0) { panic("the server didn't stop cleanly") }
+  _ = client.ask(endless_table(2))
+  verify(exec.stop(server, :term, 20s) is :exited(0), "the server stops with a table open")
 }
