@@ -1,6 +1,7 @@
 // Finds quickest routes, by Dijkstra's algorithm over a network's arrivals.
 import bitset { BitSet }
 import ./network { ArrivalId, Network }
+import ./sparse { SparseList }
 import ./streets { Junction, Leg, StreetId }
 
 pub data Route { seconds: Int, legs: List<Leg> }
@@ -11,7 +12,7 @@ pub fn trip(net: Network, closed: BitSet, from: Junction, to: Junction) -> Route
 
   var search = Search(net, closed, from)
   arrival = try search.reach(to)
-  Route { seconds: search.labels[arrival].seconds, legs: search.legs_to(arrival) }
+  Route { seconds: search.labels.at(arrival).seconds, legs: search.legs_to(arrival) }
 }
 
 // The time to each target, from a single search that goes no further than the last of them.
@@ -21,7 +22,7 @@ pub fn row(net: Network, closed: BitSet, from: Junction, targets: [Junction]) ->
   var search = Search(net, closed, from), times = List<Int?>()
   for to in targets {
     arrival = search.reach(to)
-    times.push(arrival.map(id => search.labels[id].seconds))
+    times.push(arrival.map(id => search.labels.at(id).seconds))
   }
 
   times
@@ -40,23 +41,23 @@ type Search {
   net: read Network,
   closed: read BitSet,
   start: Junction,
-  labels: List<Label>,         // for each arrival
-  earliest: List<ArrivalId?>,  // for each junction, the first of its arrivals to be visited
+  labels: SparseList<Label>,         // for each arrival
+  earliest: SparseList<ArrivalId?>,  // for each junction, the first of its arrivals to be visited
   queue: Heap<Visit>,
 }
 
 fn Search.new(net: read Network, closed: read BitSet, start: Junction) -> Search {
-  var labels = List.filled(net.arrivals.size, Label {}), queue = Heap<Visit>()
-  labels[start].seconds = 0
+  var labels = SparseList(net.arrivals.size, Label {}), queue = Heap<Visit>()
+  labels.set(start, Label { seconds: 0 })
   queue.push(Visit { seconds: 0, arrival: start }, is_earlier)
-  earliest = List<ArrivalId?>.filled(net.map.junction_count, none)
+  earliest = SparseList<ArrivalId?>(net.map.junction_count, none)
   Search { net, closed, start, labels, earliest, queue }
 }
 
 // Carries the search on until it gets to a junction, and returns the earliest arrival there.
 fn Search.reach(edit self, junction: Junction) -> ArrivalId? {
   loop {
-    if @earliest[junction] is some(arrival) { return arrival }
+    if @earliest.at(junction) is some(arrival) { return arrival }
     if not @visit_next() { return none }
   }
 }
@@ -66,15 +67,15 @@ fn Search.visit_next(edit self) -> Bool {
   visit = @queue.pop(is_earlier) else return false
 
   // A visit stays in the queue when a quicker way to its arrival turns up.
-  if visit.seconds > @labels[visit.arrival].seconds { return true }
+  if visit.seconds > @labels.at(visit.arrival).seconds { return true }
 
   arrival = @net.arrivals[visit.arrival]
-  if @earliest[arrival.junction] is none { @earliest[arrival.junction] = visit.arrival }
+  if @earliest.at(arrival.junction) is none { @earliest.set(arrival.junction, visit.arrival) }
   for exit in @net.exits[arrival.junction] {
     seconds = visit.seconds + exit.seconds
-    if seconds >= @labels[exit.arrival].seconds { continue }
+    if seconds >= @labels.at(exit.arrival).seconds { continue }
     if @closed.has(exit.street) or not arrival.may_turn(@net.map, exit.street) { continue }
-    @labels[exit.arrival] = Label { seconds, previous: visit.arrival, street: exit.street }
+    @labels.set(exit.arrival, Label { seconds, previous: visit.arrival, street: exit.street })
     @queue.push(Visit { seconds, arrival: exit.arrival }, is_earlier)
   }
 
@@ -84,7 +85,7 @@ fn Search.visit_next(edit self) -> Bool {
 fn Search.legs_to(self, end: ArrivalId) -> List<Leg> {
   var backward = List<Leg>(), at = end
   while at != @start {
-    Label { previous, street, .. } = @labels[at]
+    Label { previous, street, .. } = @labels.at(at)
     backward.push(Leg {
       street,
       from: @net.arrivals[previous].junction,
