@@ -96,7 +96,10 @@ fn ask_beside_table(edit client: Client, call: Str, edit row_count: Int) -> Text
 
 fn answers_follow_a_half_close(port: net.Port) {
   var client = Client(port), count = 0
-  client.send(List.filled_by(1100, id => "{id} trip {id} 0\n").join("") + "5000 table 1 2 to 3\n")
+  client.send(
+    List.filled_by(1100, id => "{id} trip {id} {id + 5 * width}\n").join("")
+      + "5000 table 1 2 to 3\n"
+  )
   Net.shutdown(client.socket)
   while client.receive() is some(line) {
     verify(word(line, 1) is "route" | "row" | "done", "\"{line}\" is an answer")
