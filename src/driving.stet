@@ -1,0 +1,77 @@
+// The rules of the road, in terms of the map as it was loaded. Only claims use them.
+import bitset { BitSet }
+import ./streets { Junction, Leg, StreetMap, Turn }
+
+// The leg follows a street from end to end, and not against a one-way street.
+pub spec fn can_drive(map: StreetMap, leg: Leg) -> Bool {
+  if leg.street >= map.streets.size { return false }
+  street = map.streets[leg.street]
+  (leg.from == street.from and leg.to == street.to)
+    or (leg.from == street.to and leg.to == street.from and not street.is_one_way)
+}
+
+// The second leg starts where the first ends, and the turn between them isn't banned.
+pub spec fn can_follow(map: StreetMap, first: Leg, second: Leg) -> Bool {
+  first.to == second.from
+    and not map.bans.has(Turn { from: first.street, via: first.to, onto: second.street })
+}
+
+pub spec fn is_route(
+  map: StreetMap,
+  closed: BitSet,
+  from: Junction,
+  to: Junction,
+  legs: [Leg],
+) -> Bool {
+  if legs.size == 0 { return from == to }
+  legs[0].from == from
+    and legs[legs.size - 1].to == to
+    and (every i in 0..legs.size { can_drive(map, legs[i]) and not closed.has(legs[i].street) })
+    and (every i in 1..legs.size { can_follow(map, legs[i - 1], legs[i]) })
+}
+
+pub spec fn leg_seconds(map: StreetMap, leg: Leg) -> Int {
+  claim result >= 0
+
+  if leg.street < map.streets.size { map.streets[leg.street].seconds } else { 0 }
+}
+
+pub spec fn total_seconds(map: StreetMap, legs: [Leg]) -> Int {
+  claim result >= 0
+
+  legs.sum(leg => leg_seconds(map, leg))
+}
+
+// Any legs at all, however many.
+pub spec data Walk { legs: List<Leg> }
+
+pub spec fn no_route_exists(map: StreetMap, closed: BitSet, from: Junction, to: Junction) -> Bool {
+  every walk: Walk { not is_route(map, closed, from, to, walk.legs) }
+}
+
+// Some route takes this long, and none is quicker.
+pub spec fn is_best_time(
+  map: StreetMap,
+  closed: BitSet,
+  from: Junction,
+  to: Junction,
+  seconds: Int,
+) -> Bool {
+  (any walk: Walk {
+    is_route(map, closed, from, to, walk.legs) and total_seconds(map, walk.legs) == seconds
+  })
+    and every walk: Walk {
+      if is_route(map, closed, from, to, walk.legs) { seconds <= total_seconds(map, walk.legs) }
+    }
+}
+
+pub spec fn is_travel_time(
+  map: StreetMap,
+  closed: BitSet,
+  from: Junction,
+  to: Junction,
+  time: Int?,
+) -> Bool {
+  seconds = time else return no_route_exists(map, closed, from, to)
+  is_best_time(map, closed, from, to, seconds)
+}
