@@ -1,8 +1,14 @@
 // Finds quickest routes, by Dijkstra's algorithm over a network's arrivals.
+part proofs/search
+
 import bitset { BitSet }
-import ./network { ArrivalId, Network }
+import ./driving {
+  Walk, can_drive, is_best_time, is_route, is_travel_time, leg_seconds, no_route_exists,
+  total_seconds,
+}
+import ./network { Arrival, ArrivalId, Exit, Network, has_exit_for, is_true_exit }
 import ./sparse { SparseList }
-import ./streets { Junction, Leg, StreetId }
+import ./streets { Junction, Leg, StreetId, Turn }
 
 pub data Route { seconds: Int, legs: List<Leg> }
 
@@ -10,17 +16,46 @@ pub data Route { seconds: Int, legs: List<Leg> }
 pub fn trip(net: Network, closed: BitSet, from: Junction, to: Junction) -> Route? {
   require net.map.has_junction(from), net.map.has_junction(to)
 
+  claim is_travel_time(net.map, closed, from, to, result?.seconds)
+  claim if result is some(route) {
+    is_route(net.map, closed, from, to, route.legs)
+      and route.seconds == total_seconds(net.map, route.legs)
+  }
+
+  // What would harm a driver, said without the help of driving.stet.
+  claim if result is some(route) {
+    every i, leg in route.legs {
+      street = net.map.streets[leg.street]
+      not closed.has(leg.street)
+        and not (street.is_one_way and leg.to != street.to)
+        and not (i > 0 and net.map.bans.has(Turn {
+          from: route.legs[i - 1].street,
+          via: leg.from,
+          onto: leg.street,
+        }))
+    }
+  }
+
   var search = Search(net, closed, from)
   arrival = try search.reach(to)
-  Route { seconds: search.labels.at(arrival).seconds, legs: search.legs_to(arrival) }
+  legs = search.legs_to(arrival)
+  prove is_route(net.map, closed, from, to, Walk { legs }.legs)
+  Route { seconds: search.labels.at(arrival).seconds, legs }
 }
 
 // The time to each target, from a single search that goes no further than the last of them.
 pub fn row(net: Network, closed: BitSet, from: Junction, targets: [Junction]) -> List<Int?> {
   require net.map.has_junction(from), targets.all(to => net.map.has_junction(to))
 
+  claim result.size == targets.size
+  claim every i in 0..targets.size { is_travel_time(net.map, closed, from, targets[i], result[i]) }
+
   var search = Search(net, closed, from), times = List<Int?>()
-  for to in targets {
+  for done, to in targets {
+    invariant search.is_sound() and search.start == from and times.size == done
+    invariant identical(search.net, net) and identical(search.closed, closed)
+    invariant every i in 0..done { is_travel_time(net.map, closed, from, targets[i], times[i]) }
+
     arrival = search.reach(to)
     times.push(arrival.map(id => search.labels.at(id).seconds))
   }
@@ -28,12 +63,30 @@ pub fn row(net: Network, closed: BitSet, from: Junction, targets: [Junction]) ->
   times
 }
 
+// A table entry equals the time of the single trip, and is blank just when the trip has no route.
+pub proof fn entry_is_trip_time(
+  net: Network,
+  closed: BitSet,
+  from: Junction,
+  targets: [Junction],
+  column: Size,
+) {
+  require net.map.has_junction(from), targets.all(to => net.map.has_junction(to))
+  require column < targets.size
+
+  claim if row(net, closed, from, targets) returns times {
+    if trip(net, closed, from, targets[column]) returns route { times[column] == route?.seconds }
+  }
+}
+
 const unreached = Int.max_value()
 
-// The quickest way to an arrival that has been found so far, and its last step.
-data Label { seconds: Int = unreached, previous: ArrivalId = 0, street: StreetId = 0 }
+type Time = Int where it >= 0
 
-data Visit { seconds: Int, arrival: ArrivalId }
+// The quickest way to an arrival that has been found so far, and its last step.
+data Label { seconds: Time = unreached, previous: ArrivalId = 0, street: StreetId = 0 }
+
+data Visit { seconds: Size, arrival: ArrivalId }
 
 fn is_earlier(a: Visit, b: Visit) -> Bool { a.seconds < b.seconds }
 
@@ -47,6 +100,16 @@ type Search {
 }
 
 fn Search.new(net: read Network, closed: read BitSet, start: Junction) -> Search {
+  require net.map.has_junction(start)
+  claim result.is_sound()
+  claim identical(result.net, net) and identical(result.closed, closed) and result.start == start
+
+  prove is_reachable(net, closed, start, start, 0) by {
+    empty = Walk { legs: [] }
+    prove leads_to(net, closed, start, start, empty.legs)
+      and total_seconds(net.map, empty.legs) == 0
+  }
+
   var labels = SparseList(net.arrivals.size, Label {}), queue = Heap<Visit>()
   labels.set(start, Label { seconds: 0 })
   queue.push(Visit { seconds: 0, arrival: start }, is_earlier)
@@ -56,42 +119,122 @@ fn Search.new(net: read Network, closed: read BitSet, start: Junction) -> Search
 
 // Carries the search on until it gets to a junction, and returns the earliest arrival there.
 fn Search.reach(edit self, junction: Junction) -> ArrivalId? {
+  proved require @is_sound() and junction < @net.map.junction_count
+  claim @is_sound() and @continues(old self)
+  claim if result is some(id) {
+    @is_earliest(id, junction) and is_best_time(@net.map, @closed, @start, junction, @time(id))
+  } else {
+    no_route_exists(@net.map, @closed, @start, junction)
+  }
+
   loop {
-    if @earliest.at(junction) is some(arrival) { return arrival }
-    if not @visit_next() { return none }
+    invariant @is_sound() and @continues(old self)
+
+    if @earliest.at(junction) is some(arrival) {
+      prove is_reachable(@net, @closed, @start, arrival, @time(arrival))
+      return arrival
+    }
+
+    if @queue.is_empty() {
+      proof unvisited_is_beyond_queue(self, junction)
+      return none
+    }
+
+    @visit_next()
   }
 }
 
-// Returns false if there's nothing left to visit.
-fn Search.visit_next(edit self) -> Bool {
-  visit = @queue.pop(is_earlier) else return false
+fn Search.visit_next(edit self) {
+  proved require @is_sound() and @queue.size > 0
+  claim @is_sound() and @continues(old self)
+
+  visit = @pop_visit()
 
   // A visit stays in the queue when a quicker way to its arrival turns up.
-  if visit.seconds > @labels.at(visit.arrival).seconds { return true }
+  if visit.seconds > @labels.at(visit.arrival).seconds { return }
 
-  arrival = @net.arrivals[visit.arrival]
-  if @earliest.at(arrival.junction) is none { @earliest.set(arrival.junction, visit.arrival) }
-  for exit in @net.exits[arrival.junction] {
-    seconds = visit.seconds + exit.seconds
-    if seconds >= @labels.at(exit.arrival).seconds { continue }
-    if @closed.has(exit.street) or not arrival.may_turn(@net.map, exit.street) { continue }
-    @labels.set(exit.arrival, Label { seconds, previous: visit.arrival, street: exit.street })
-    @queue.push(Visit { seconds, arrival: exit.arrival }, is_earlier)
+  junction = @net.arrivals[visit.arrival].junction
+  if @earliest.at(junction) is none {
+    prove @is_earliest(visit.arrival, junction) by { unvisited_is_beyond_queue(old self, junction) }
+    @earliest.set(junction, visit.arrival)
   }
 
-  true
+  exits = @net.exits[junction]
+  for done, exit in exits {
+    invariant @is_sound_except(visit.arrival) and @continues(old self)
+    invariant @time(visit.arrival) == visit.seconds and @earliest.item(junction) is not none
+    invariant every i in 0..done { @has_tried(visit.arrival, exits[i]) }
+
+    @try_exit(visit, exit)
+  }
+}
+
+fn Search.pop_visit(edit self) -> Visit {
+  proved require @is_sound() and @queue.size > 0
+  claim identical(self, Search { ..old self, queue: @queue })
+  claim result.arrival < @net.arrivals.size and @time(result.arrival) <= result.seconds
+  claim every visit in (old @queue).items() { result.seconds <= visit.seconds }
+  claim @is_sound_except(result.arrival)
+  claim if @time(result.arrival) < result.seconds { @is_sound() }
+
+  visit = @queue.pop(is_earlier) else panic("the queue isn't empty")
+  prove every other in (old @queue).items() { other == visit or @queue.items().has(other) }
+  visit
+}
+
+fn Search.try_exit(edit self, visit: Visit, exit: Exit) {
+  proved require @is_sound_except(visit.arrival) and visit.arrival < @net.arrivals.size
+  proved require @time(visit.arrival) == visit.seconds
+  proved require is_true_exit(@net.map, @net.arrivals, @net.arrivals[visit.arrival].junction, exit)
+  claim @continues(old self) and identical(@earliest, old @earliest)
+  claim every id in 0..@net.arrivals.size { @time(id) <= (old self).time(id) }
+  claim @time(visit.arrival) == visit.seconds and @has_tried(visit.arrival, exit)
+  claim @is_sound_except(visit.arrival)
+
+  seconds: Size = visit.seconds + exit.seconds
+  if seconds >= @labels.at(exit.arrival).seconds or @closed.has(exit.street) { return }
+  if not @net.arrivals[visit.arrival].may_turn(@net.map, exit.street) { return }
+
+  proof step_extends_route(
+    @net, @closed, @start, visit.arrival, exit.street, exit.arrival, visit.seconds,
+  )
+  @labels.set(exit.arrival, Label { seconds, previous: visit.arrival, street: exit.street })
+  @queue.push(Visit { seconds, arrival: exit.arrival }, is_earlier)
+  prove every id in 0..@net.arrivals.size { @time(id) <= (old self).time(id) }
+  prove every other in (old @queue).items() { @queue.items().has(other) }
+  prove @is_queued(exit.arrival)
+  prove @has_true_queue()
+  prove @points_back(exit.arrival)
+  prove @has_true_labels()
+  prove @has_true_earliest()
 }
 
 fn Search.legs_to(self, end: ArrivalId) -> List<Leg> {
+  proved require @has_true_labels() and end < @net.arrivals.size and @time(end) != unreached
+  claim is_route(@net.map, @closed, @start, @net.arrivals[end].junction, result)
+  claim total_seconds(@net.map, result) <= @time(end)
+
   var backward = List<Leg>(), at = end
   while at != @start {
-    Label { previous, street, .. } = @labels.at(at)
-    backward.push(Leg {
-      street,
-      from: @net.arrivals[previous].junction,
-      to: @net.arrivals[at].junction,
-    })
+    invariant at < @net.arrivals.size
+    invariant is_route(
+      @net.map,
+      @closed,
+      @net.arrivals[at].junction,
+      @net.arrivals[end].junction,
+      backward.reversed(),
+    )
+    invariant @time(at) + total_seconds(@net.map, backward.reversed()) <= @time(end)
+    invariant if backward.last() is some(next) {
+      may_enter(@net, @closed, @net.arrivals[at], next.street)
+    }
 
+    prove @points_back(at)
+    Label { previous, street, .. } = @labels.at(at)
+    leg = Leg { street, from: @net.arrivals[previous].junction, to: @net.arrivals[at].junction }
+    spec rest = backward.reversed()
+    backward.push(leg)
+    prove backward.reversed() == [leg] + rest
     at = previous
   }
 

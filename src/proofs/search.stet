@@ -1,0 +1,210 @@
+// Why a search's answers are right.
+part of search
+
+// The legs are a route from the start, and leave a driver with this arrival's choice of turns.
+spec fn leads_to(net: Network, closed: BitSet, start: Junction, id: Int, legs: [Leg]) -> Bool {
+  0 <= id < net.arrivals.size
+    and is_route(net.map, closed, start, net.arrivals[id].junction, legs)
+    and if legs.size == 0 {
+      id == start
+    } else {
+      net.arrivals[id].stands_for(net.map, legs[legs.size - 1].street)
+    }
+}
+
+spec fn is_reachable(net: Network, closed: BitSet, start: Junction, id: Int, seconds: Int) -> Bool {
+  opaque
+  any walk: Walk {
+    leads_to(net, closed, start, id, walk.legs) and total_seconds(net.map, walk.legs) == seconds
+  }
+}
+
+// A driver may get from one arrival to the other by this street.
+spec fn is_step(net: Network, closed: BitSet, from: Int, street: StreetId, to: Int) -> Bool {
+  0 <= from < net.arrivals.size
+    and 0 <= to < net.arrivals.size
+    and can_drive(net.map, Leg {
+      street,
+      from: net.arrivals[from].junction,
+      to: net.arrivals[to].junction,
+    })
+    and may_enter(net, closed, net.arrivals[from], street)
+    and net.arrivals[to].stands_for(net.map, street)
+}
+
+spec fn may_enter(net: Network, closed: BitSet, arrival: Arrival, onto: StreetId) -> Bool {
+  if closed.has(onto) { return false }
+  from = arrival.street else return true
+  not net.map.bans.has(Turn { from, via: arrival.junction, onto })
+}
+
+spec fn Search.time(self, id: Int) -> Int { @labels.item(id).seconds }
+
+// Each time is that of a real route, and each label points back along a step that's allowed.
+spec fn Search.has_true_labels(self) -> Bool {
+  @labels.size == @net.arrivals.size
+    and @start < @net.map.junction_count
+    and @time(@start) == 0
+    and (every id in 0..@labels.size {
+      if @time(id) != unreached { is_reachable(@net, @closed, @start, id, @time(id)) }
+    })
+    and every id in 0..@labels.size {
+      if @time(id) != unreached and id != @start { @points_back(id) }
+    }
+}
+
+spec fn Search.points_back(self, id: Int) -> Bool {
+  label = @labels.item(id)
+  is_step(@net, @closed, label.previous, label.street, id)
+    and @time(label.previous) + @net.map.streets[label.street].seconds <= label.seconds
+}
+
+spec fn Search.has_true_queue(self) -> Bool {
+  is_heap(@queue.items(), is_earlier) and every visit in @queue.items() {
+    visit.arrival < @labels.size and @time(visit.arrival) <= visit.seconds
+  }
+}
+
+spec fn Search.is_queued(self, id: Int) -> Bool {
+  any visit in @queue.items() { visit.arrival == id and visit.seconds == @time(id) }
+}
+
+// Taking this exit from the arrival wouldn't improve on what's known.
+spec fn Search.has_tried(self, id: Int, exit: Exit) -> Bool {
+  require 0 <= id < @net.arrivals.size
+
+  not may_enter(@net, @closed, @net.arrivals[id], exit.street)
+    or (@time(exit.arrival) != unreached and @time(exit.arrival) <= @time(id) + exit.seconds)
+}
+
+spec fn Search.is_accounted_for(self, id: Int) -> Bool {
+  require 0 <= id < @net.arrivals.size
+
+  junction = @net.arrivals[id].junction
+  @time(id) == unreached
+    or @is_queued(id)
+    or (@earliest.item(junction) is not none
+      and every exit in @net.exits[junction] { @has_tried(id, exit) })
+}
+
+spec fn Search.is_earliest(self, id: Int, junction: Int) -> Bool {
+  0 <= id < @net.arrivals.size
+    and @net.arrivals[id].junction == junction
+    and @time(id) != unreached
+    and every walk: Walk {
+      if is_route(@net.map, @closed, @start, @net.arrivals[id].junction, walk.legs) {
+        @time(id) <= total_seconds(@net.map, walk.legs)
+      }
+    }
+}
+
+spec fn Search.has_true_earliest(self) -> Bool {
+  @earliest.size == @net.map.junction_count and every junction in 0..@earliest.size {
+    if @earliest.item(junction) is some(id) { @is_earliest(id, junction) }
+  }
+}
+
+// What holds during a visit.
+spec fn Search.is_sound_except(self, visited: Int) -> Bool {
+  @has_true_labels()
+    and @has_true_queue()
+    and @has_true_earliest()
+    and every id in 0..@net.arrivals.size { id == visited or @is_accounted_for(id) }
+}
+
+// What holds between visits.
+spec fn Search.is_sound(self) -> Bool { @is_sound_except(-1) }
+
+spec fn Search.continues(self, before: Search) -> Bool {
+  identical(@net, before.net) and identical(@closed, before.closed) and @start == before.start
+}
+
+proof fn step_extends_route(
+  net: Network,
+  closed: BitSet,
+  start: Junction,
+  from: Int,
+  street: StreetId,
+  to: Int,
+  seconds: Int,
+) {
+  require is_reachable(net, closed, start, from, seconds), is_step(net, closed, from, street, to)
+  claim is_reachable(net, closed, start, to, seconds + net.map.streets[street].seconds)
+
+  leg = Leg { street, from: net.arrivals[from].junction, to: net.arrivals[to].junction }
+  prove every walk: Walk {
+    if leads_to(net, closed, start, from, walk.legs)
+        and total_seconds(net.map, walk.legs) == seconds {
+      is_reachable(net, closed, start, to, seconds + net.map.streets[street].seconds)
+    }
+  } by {
+    longer = Walk { legs: walk.legs + [leg] }
+    prove leads_to(net, closed, start, to, longer.legs)
+    prove total_seconds(net.map, longer.legs) == seconds + net.map.streets[street].seconds
+  }
+}
+
+// Follow a route that's quicker than everything in the queue. No arrival along it can be queued, so
+// each has had its exits tried, and the search has kept up with the route to its end.
+proof fn quick_route_is_known(search: Search, to: Junction, legs: [Leg]) {
+  require search.is_sound(), is_route(search.net.map, search.closed, search.start, to, legs)
+  require every visit in search.queue.items() {
+    total_seconds(search.net.map, legs) < visit.seconds
+  }
+
+  claim any id in 0..search.net.arrivals.size { search.keeps_up(id, legs) }
+  decreases legs.size
+
+  if legs.size == 0 {
+    prove search.keeps_up(search.start, legs)
+    return
+  }
+
+  (net, before, last) = (search.net, legs[..legs.size - 1], legs[legs.size - 1])
+  prove total_seconds(net.map, legs) == total_seconds(net.map, before) + leg_seconds(net.map, last)
+  quick_route_is_known(search, last.from, before)
+  prove has_exit_for(net.arrivals, net.exits, last)
+  prove every id in 0..net.arrivals.size {
+    if search.keeps_up(id, before) {
+      any next in 0..net.arrivals.size { search.keeps_up(next, legs) }
+    }
+  } by {
+    prove search.is_accounted_for(id)
+    prove not search.is_queued(id)
+    prove may_enter(net, search.closed, net.arrivals[id], last.street)
+    prove every exit in net.exits[last.from] {
+      if exit.street == last.street
+          and exit.arrival < net.arrivals.size
+          and net.arrivals[exit.arrival].junction == last.to {
+        search.keeps_up(exit.arrival, legs)
+      }
+    } by {
+      prove search.has_tried(id, exit)
+      prove is_true_exit(net.map, net.arrivals, last.from, exit)
+    }
+  }
+}
+
+spec fn Search.keeps_up(self, id: Int, legs: [Leg]) -> Bool {
+  leads_to(@net, @closed, @start, id, legs)
+    and @time(id) != unreached
+    and @time(id) <= total_seconds(@net.map, legs)
+}
+
+// A route to a junction that hasn't been visited takes at least as long as something in the queue.
+proof fn unvisited_is_beyond_queue(search: Search, to: Junction) {
+  require search.is_sound(), search.earliest.item(to) is none
+  claim every walk: Walk {
+    if is_route(search.net.map, search.closed, search.start, to, walk.legs) {
+      any visit in search.queue.items() {
+        visit.seconds <= total_seconds(search.net.map, walk.legs)
+      }
+    }
+  } by {
+    if every visit in search.queue.items() {
+      total_seconds(search.net.map, walk.legs) < visit.seconds
+    } {
+      quick_route_is_known(search, to, walk.legs)
+    }
+  }
+}
