@@ -35,18 +35,38 @@ fn State.visit_tables(edit self, edit visitor: Visitor) { @history.visit_tables(
 
 fn State.version(self) -> Version { @latest?.version else 0 }
 
+spec fn State.has_closed(self, id: StreetId) -> Bool { @latest is some(it) and it.closed.has(id) }
+
 // Replaces the network. Street numbers now mean something else, so nothing stays closed.
 pub fn State.load(edit self, network: Frozen<Network>) -> Version {
+  claim result == @version() == old @version() + 1
+  claim every id: StreetId { not @has_closed(id) }
+
   @publish(network, BitSet.new())
 }
 
 // Closes or reopens all of these streets in one step.
 pub fn State.set_closed(edit self, ids: [StreetId], is_closed: Bool) -> Version {
+  claim succeeds
+    == (old @latest is some(it) and every id in ids { id < it.network.map.streets.size })
+  claim if fails { identical(self, old self) }
+  claim identical(@latest?.network, old @latest?.network)
+  claim if succeeds { result == @version() == old @version() + 1 }
+  claim if succeeds {
+    every id: StreetId {
+      @has_closed(id) == if ids.has(id) { is_closed } else { (old self).has_closed(id) }
+    }
+  }
+
   before = @latest else fail Refusal.no_network
   if not ids.all(id => before.network.map.has_street(id)) { fail Refusal.no_such_street }
 
   var closed = copy before.closed.value
-  for id in ids {
+  for done, id in ids {
+    invariant every other: StreetId {
+      closed.has(other) == if ids[..done].has(other) { is_closed } else { before.closed.has(other) }
+    }
+
     if is_closed { closed.add(id) } else { closed.remove(id) }
   }
 
@@ -71,6 +91,8 @@ pub fn State.closed_at(self, version: Version) -> List<Size> {
 
 // The snapshot that a new call about these junctions is to use.
 pub fn State.snapshot_for(self, junctions: [Junction]) -> Snapshot {
+  claim if succeeds { identical(some(result), @latest) }
+
   snapshot = @latest else fail Refusal.no_network
   if not junctions.all(it => snapshot.network.map.has_junction(it)) {
     fail Refusal.no_such_junction
