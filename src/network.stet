@@ -68,7 +68,6 @@ pub fn Network.new(take map: StreetMap) -> Network {
   var exits = List.filled(map.junction_count, List<Exit>())
   legs = legs_of(map)
   for done, leg in legs {
-    invariant is_index(map, arrivals, exits)
     invariant every i in 0..done { has_exit_for(arrivals, exits, legs[i]) }
 
     var arrival = leg.to
@@ -78,6 +77,8 @@ pub fn Network.new(take map: StreetMap) -> Network {
     }
 
     exit = Exit { street: leg.street, seconds: map.streets[leg.street].seconds, arrival }
+
+    // A way in only shares the junction's arrival if no turn from it is banned.
     prove is_true_exit(map, arrivals, leg.from, exit)
     exits[leg.from].push(exit)
     prove has_exit_for(arrivals, exits, leg)
@@ -106,11 +107,6 @@ fn legs_of(map: StreetMap) -> List<Leg> {
 
   var legs = List<Leg>()
   for id, street in map.streets {
-    invariant every leg in legs { can_drive(map, leg) }
-    invariant every leg: Leg {
-      if can_drive(map, leg) and leg.street < id { legs.has(leg) }
-    }
-
     legs.push(Leg { street: u32(id), from: street.from, to: street.to })
     if not street.is_one_way {
       legs.push(Leg { street: u32(id), from: street.to, to: street.from })

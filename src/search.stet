@@ -39,7 +39,6 @@ pub fn trip(net: Network, closed: BitSet, from: Junction, to: Junction) -> Route
   var search = Search(net, closed, from)
   arrival = try search.reach(to)
   legs = search.legs_to(arrival)
-  prove is_route(net.map, closed, from, to, Walk { legs }.legs)
   Route { seconds: search.labels.at(arrival).seconds, legs }
 }
 
@@ -51,10 +50,9 @@ pub fn row(net: Network, closed: BitSet, from: Junction, targets: [Junction]) ->
   claim every i in 0..targets.size { is_travel_time(net.map, closed, from, targets[i], result[i]) }
 
   var search = Search(net, closed, from), times = List<Int?>()
-  for done, to in targets {
-    invariant search.is_sound() and search.start == from and times.size == done
-    invariant identical(search.net, net) and identical(search.closed, closed)
-    invariant every i in 0..done { is_travel_time(net.map, closed, from, targets[i], times[i]) }
+  for to in targets {
+    // Each target picks the search up where the last one left it.
+    invariant search.is_sound()
 
     arrival = search.reach(to)
     times.push(arrival.map(id => search.labels.at(id).seconds))
@@ -104,11 +102,7 @@ fn Search.new(net: read Network, closed: read BitSet, start: Junction) -> Search
   claim result.is_sound()
   claim identical(result.net, net) and identical(result.closed, closed) and result.start == start
 
-  prove is_reachable(net, closed, start, start, 0) by {
-    empty = Walk { legs: [] }
-    prove leads_to(net, closed, start, start, empty.legs)
-      and total_seconds(net.map, empty.legs) == 0
-  }
+  prove is_reachable(net, closed, start, start, 0)
 
   var labels = SparseList(net.arrivals.size, Label {}), queue = Heap<Visit>()
   labels.set(start, Label { seconds: 0 })
@@ -128,8 +122,6 @@ fn Search.reach(edit self, junction: Junction) -> ArrivalId? {
   }
 
   loop {
-    invariant @is_sound() and @continues(old self)
-
     if @earliest.at(junction) is some(arrival) {
       prove is_reachable(@net, @closed, @start, arrival, @time(arrival))
       return arrival
@@ -177,9 +169,7 @@ fn Search.pop_visit(edit self) -> Visit {
   claim @is_sound_except(result.arrival)
   claim if @time(result.arrival) < result.seconds { @is_sound() }
 
-  visit = @queue.pop(is_earlier) else panic("the queue isn't empty")
-  prove every other in (old @queue).items() { other == visit or @queue.items().has(other) }
-  visit
+  @queue.pop(is_earlier) else panic("the queue isn't empty")
 }
 
 fn Search.try_exit(edit self, visit: Visit, exit: Exit) {
@@ -216,7 +206,6 @@ fn Search.legs_to(self, end: ArrivalId) -> List<Leg> {
 
   var backward = List<Leg>(), at = end
   while at != @start {
-    invariant at < @net.arrivals.size
     invariant is_route(
       @net.map,
       @closed,

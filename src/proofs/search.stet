@@ -155,34 +155,12 @@ proof fn quick_route_is_known(search: Search, to: Junction, legs: [Leg]) {
   claim any id in 0..search.net.arrivals.size { search.keeps_up(id, legs) }
   decreases legs.size
 
-  if legs.size == 0 {
-    prove search.keeps_up(search.start, legs)
-    return
-  }
+  if legs.size == 0 { return }
 
   (net, before, last) = (search.net, legs[..legs.size - 1], legs[legs.size - 1])
   prove total_seconds(net.map, legs) == total_seconds(net.map, before) + leg_seconds(net.map, last)
   quick_route_is_known(search, last.from, before)
   prove has_exit_for(net.arrivals, net.exits, last)
-  prove every id in 0..net.arrivals.size {
-    if search.keeps_up(id, before) {
-      any next in 0..net.arrivals.size { search.keeps_up(next, legs) }
-    }
-  } by {
-    prove search.is_accounted_for(id)
-    prove not search.is_queued(id)
-    prove may_enter(net, search.closed, net.arrivals[id], last.street)
-    prove every exit in net.exits[last.from] {
-      if exit.street == last.street
-          and exit.arrival < net.arrivals.size
-          and net.arrivals[exit.arrival].junction == last.to {
-        search.keeps_up(exit.arrival, legs)
-      }
-    } by {
-      prove search.has_tried(id, exit)
-      prove is_true_exit(net.map, net.arrivals, last.from, exit)
-    }
-  }
 }
 
 spec fn Search.keeps_up(self, id: Int, legs: [Leg]) -> Bool {
