@@ -13,3 +13,19 @@
 4. Every row of one table uses the same closures, and a finished table has had each row once.
 5. Each answer says which closures it took into account, and those include every closure that was confirmed before the call was sent.
 6. A driver's trip never waits for a table to finish, and no table waits for another to finish.
+
+## Other rules that a user would notice
+- Trips begin and end at junctions. A driver may set off along any street, and turns take no time.
+- A route may pass a junction twice, if that's the quickest way round a ban. Of equally quick routes, any may be given.
+- A closure shuts both directions. To close just one, load the street as two one-way streets.
+- Closing a closed street, or reopening an open one, is accepted and still makes a new version.
+- A load clears all closures, including those sent while it was arriving, and street numbers then mean the new network's. Open calls finish on the old network.
+- A connection that is sending a load can make no other call until `end`, and its answers pause while the network is indexed. Other connections carry on.
+- `closures` reaches back 100,000 versions, or a million changes to single streets if that's fewer. An older version's table still finishes with its own closures.
+- A table may repeat junctions, or have no sources or no targets.
+- `cancel` does nothing to a trip, or to a table whose rows have all been found. That table still ends with `done`.
+- With 1,024 trips open, a connection's further calls wait until one is answered. They also wait while the client isn't reading its answers.
+- A client that closes only its sending side still gets its answers. A last line with no newline is ignored.
+- A connection may be idle forever between calls. It's closed after 60 s of silence inside a line or a load, or 60 s of not reading.
+- A load that doesn't fit in memory resets its connection, and the old network stays in use.
+- After SIGTERM, open calls get about 3 s to finish.
