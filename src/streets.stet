@@ -24,7 +24,7 @@ pub type StreetMap {
   pub readonly junction_count: Size,
   pub readonly streets: List<Street> = [],
   pub readonly bans: Set<Turn> = Set(),
-  street_counts: List<u8>,  // for each junction
+  pub readonly street_counts: List<u8>,  // for each junction
 }
   claim every street in @streets {
     street.from < @junction_count and street.to < @junction_count

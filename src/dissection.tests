@@ -1,0 +1,34 @@
+import ./towns { Town, random_grid, random_town, two_way }
+
+fn dissect(town: Town, limits: Limits) -> Frozen<Region> {
+  links = Links(town.map())
+  var cutter = Cutter(links, limits)
+  cutter.dissect(all_points(links))
+}
+
+fn Region.junctions(self) -> List<Junction> { @own + @halves.flat_map(half => half.junctions()) }
+
+fn Region.is_sound(self, town: Town, leaf_size: Size) -> Bool {
+  [first, second] = @halves.map(half => Set.of(half.junctions())) else return @own.size <= leaf_size
+  5 * max(first.size, second.size) <= 4 * @junctions().size
+    and not town.streets.any(it => first.has(it.from) and second.has(it.to))
+    and not town.streets.any(it => first.has(it.to) and second.has(it.from))
+    and @halves.all(half => half.is_sound(town, leaf_size))
+}
+
+test "each junction is in one region, and no street joins two halves" (seed: u64) {
+  town = if seed % 2 == 0 { random_town(seed) } else { random_grid(seed, 20, 12, 9) }
+  region = dissect(town, Limits { leaf_size: 2, cut_size: 1000 })
+  expect region.junctions().sorted() == town.junctions()
+  expect region.is_sound(town, 2)
+}
+
+test "a grid's cut is shorter than its side" {
+  region = dissect(random_grid(1, 40, 40, 9), Limits { leaf_size: 1000, cut_size: 1000 })
+  expect region.own.size < 30
+}
+
+test "a map with no short cut is given up on" {
+  streets = List.filled_by(400, i => two_way(u32(i / 20), u32(i % 20), 1))
+  expect dissect(Town { size: 20, streets }, Limits { leaf_size: 2, cut_size: 9 }) fails Tangled {}
+}

@@ -1,0 +1,36 @@
+// The streets that meet at each junction, whichever way they may be driven.
+import ./streets { Junction, StreetId, StreetMap }
+
+pub type Links { starts: List<u32>, neighbors: List<Junction>, streets: List<StreetId> }
+
+pub fn Links.new(map: StreetMap) -> Links {
+  var starts = List.filled(map.junction_count + 1, u32(0)), total = u32(0)
+  for junction, count in map.street_counts {
+    total += count
+    starts[junction] = total
+  }
+
+  // Each start begins at the end of its junction's links, and moves down as they're filled in.
+  starts[map.junction_count] = total
+  var neighbors = List.filled(total, u32(0)), streets = List.filled(total, u32(0))
+  for id, street in map.streets {
+    for (here, there) in [(street.from, street.to), (street.to, street.from)] {
+      starts[here] -= 1
+      neighbors[starts[here]] = there
+      streets[starts[here]] = u32(id)
+      if here == there { break }
+    }
+  }
+
+  Links { starts, neighbors, streets }
+}
+
+pub fn Links.junction_count(self) -> Size { @starts.size - 1 }
+
+pub fn Links.neighbors_of(self, junction: Junction) -> [Junction] {
+  @neighbors[@starts[junction]..@starts[junction + 1]]
+}
+
+pub fn Links.streets_at(self, junction: Junction) -> [StreetId] {
+  @streets[@starts[junction]..@starts[junction + 1]]
+}

@@ -1,0 +1,120 @@
+// Towns for tests, and a model of driving in them.
+import random
+import ./streets { Junction, Leg, Street, StreetId, StreetMap, Turn }
+
+pub fn one_way(from: Junction, to: Junction, seconds: u32) -> Street {
+  Street { from, to, seconds, is_one_way: true }
+}
+
+pub fn two_way(from: Junction, to: Junction, seconds: u32) -> Street {
+  Street { from, to, seconds, is_one_way: false }
+}
+
+pub data Town { size: Size, streets: List<Street>, bans: List<Turn> = [], closed: List<Size> = [] }
+
+pub fn Town.map(self) -> StreetMap {
+  var map = StreetMap(@size)
+  for street in @streets { map.add_street(street) }
+  for turn in @bans { map.ban(turn) }
+  map
+}
+
+pub fn Town.junctions(self) -> List<Junction> { List.filled_by(@size, junction => u32(junction)) }
+
+// The model, which shares no code with the search. A driver is at a junction, and came by a street.
+data Driver { at: Junction, came_by: StreetId? = none }
+
+fn Town.drive(self, driver: Driver, onto: StreetId) -> Driver? {
+  if @closed.has(onto) { return none }
+  if driver.came_by is some(from) and @bans.has(Turn { from, via: driver.at, onto }) { return none }
+  street = @streets[onto]
+  if street.from == driver.at { return Driver { at: street.to, came_by: onto } }
+  if street.to != driver.at or street.is_one_way { return none }
+  Driver { at: street.from, came_by: onto }
+}
+
+// The time that these legs take, or none if they break a rule or don't join the two junctions.
+pub fn Town.time_along(self, from: Junction, to: Junction, legs: [Leg]) -> Int? {
+  var driver = Driver { at: from }
+  for leg in legs {
+    if leg.from != driver.at { return none }
+    driver = try @drive(driver, leg.street)
+    if leg.to != driver.at { return none }
+  }
+
+  if driver.at == to { legs.sum(leg => Int(@streets[leg.street].seconds)) } else { none }
+}
+
+// Tries every street from everywhere that a driver can be, until no time gets any better.
+pub fn Town.model_times(self, from: Junction) -> List<Int?> {
+  var best = Map.of_pairs([(Driver { at: from }, 0)]), has_improved = true
+  while replace(edit has_improved, false) {
+    for entry in best.entry_list() {
+      for id, street in @streets {
+        next = @drive(entry.key, u32(id)) else continue
+        seconds = entry.value + street.seconds
+        if best.get(next) is some(known) and known <= seconds { continue }
+        best[next] = seconds
+        has_improved = true
+      }
+    }
+  }
+
+  entries = best.entry_list()
+  List.filled_by(@size, to => entries.filter(it => it.key.at == to).map(it => it.value).min())
+}
+
+// Times are short, so that there are ties and streets that take no time. There are also loops.
+pub fn random_town(seed: u64) -> Town {
+  var rng = random.new(seed)
+  var town = Town { size: 1 + rng.below(9), streets: [] }
+  for id in 0..rng.below(20) {
+    (from, to) = (u32(rng.below(town.size)), u32(rng.below(town.size)))
+    town.streets.push(Street {
+      from,
+      to,
+      seconds: u32(rng.below(8)),
+      is_one_way: rng.below(3) == 0,
+    })
+
+    if rng.below(6) == 0 { town.closed.push(id) }
+  }
+
+  for from, first in town.streets {
+    for onto, second in town.streets {
+      via = if rng.below(2) == 0 { first.from } else { first.to }
+      if second.touches(via) {
+        town.bans.push(Turn { from: u32(from), via, onto: u32(onto) })
+      }
+    }
+  }
+
+  rng.shuffle(edit town.bans)
+  town.bans.truncate(rng.below(town.bans.size + 1))
+  town
+}
+
+// A grid with missing, one-way and closed streets and banned turns, at up to `slowest` a block.
+pub fn random_grid(seed: u64, width: Size, height: Size, slowest: u32) -> Town {
+  var rng = random.new(seed), town = Town { size: width * height, streets: [] }
+  var streets_at = List.filled(town.size, List<StreetId>())
+  for here in 0..town.size {
+    for next in [here + 1, here + width] {
+      if next >= town.size or (next == here + 1 and next % width == 0) { continue }
+      if rng.below(5) == 0 { continue }
+      (from, to) = if rng.below(2) == 0 { (u32(here), u32(next)) } else { (u32(next), u32(here)) }
+      for end in [from, to] { streets_at[end].push(u32(town.streets.size)) }
+      if rng.below(30) == 0 { town.closed.push(town.streets.size) }
+      seconds = u32(rng.below(Int(slowest) + 1))
+      town.streets.push(Street { from, to, seconds, is_one_way: rng.below(5) == 0 })
+    }
+  }
+
+  for _ in 0..town.size / 3 {
+    via = u32(rng.below(town.size))
+    from = rng.choice(streets_at[via]) else continue
+    town.bans.push(Turn { from, via, onto: rng.choice(streets_at[via]) else continue })
+  }
+
+  town
+}
