@@ -1,0 +1,90 @@
+// Turns a map with banned turns into a plain graph.
+//
+// A junction has a node for each way in from which some turn is banned, and a first node for all
+// the other ways in and for setting off. Nodes are numbered region by region, with a region's own
+// after those of its halves.
+import ./dissection { Region }
+import ./links { Links }
+import ./streets { Junction, StreetId, StreetMap }
+
+pub type Node = u32
+
+// `banned` has a bit for each of the junction's streets, in the order of its links.
+data Restriction { way_in: StreetId, banned: u64 }
+
+// For each junction, what's banned from each of its nodes but the first.
+pub type Restrictions { starts: List<u32>, all: List<Restriction>, pub readonly turn_count: Int }
+
+pub fn Restrictions.new(map: StreetMap, links: Links) -> Restrictions {
+  var bans = map.bans.keys()
+  bans.sort_by_int(turn => Int(turn.via) * streets.max_streets + turn.from)
+
+  var starts = List<u32>(), all = List<Restriction>(), turn_count = 0
+  starts.reserve_exact(map.junction_count + 1)
+  for group in bans.chunks_by(turn => (turn.via, turn.from)) {
+    ways_out = links.streets_at(group[0].via)
+    var banned = u64(0)
+    for turn in group {
+      banned |= u64(1) << (ways_out.find(turn.onto) else panic("a ban's streets meet"))
+    }
+
+    starts.grow_to(group[0].via + 1, u32(all.size))
+    all.push(Restriction { way_in: group[0].from, banned })
+    turn_count += ways_out.size
+  }
+
+  starts.grow_to(map.junction_count + 1, u32(all.size))
+  Restrictions { starts, all, turn_count }
+}
+
+pub fn Restrictions.node_count(self, junction: Junction) -> u32 {
+  1 + @starts[junction + 1] - @starts[junction]
+}
+
+// Which of the junction's nodes this street leads to.
+pub inline fn Restrictions.arrival(self, junction: Junction, street: StreetId) -> u32 {
+  for i, restriction in @all[@starts[junction]..@starts[junction + 1]] {
+    if restriction.way_in == street { return u32(i + 1) }
+  }
+
+  0
+}
+
+pub fn Restrictions.allows(self, junction: Junction, arrival: u32, link: Size) -> Bool {
+  arrival == 0 or (@all[@starts[junction] + arrival - 1].banned >> link) & 1 == 0
+}
+
+pub type Numbering { first_nodes: List<Node>, junctions: List<Junction> }
+
+pub fn Numbering.new(map: StreetMap, restrictions: Restrictions, whole: Region) -> Numbering {
+  var numbering = Numbering { first_nodes: List.filled(map.junction_count, u32(0)), junctions: [] }
+  numbering.junctions.reserve_exact(map.junction_count + restrictions.all.size)
+  numbering.add(restrictions, whole)
+  numbering
+}
+
+fn Numbering.add(edit self, restrictions: Restrictions, region: Region) {
+  for half in region.halves { @add(restrictions, half.value) }
+  for junction in region.own {
+    @first_nodes[junction] = u32(@junctions.size)
+    for _ in 0..restrictions.node_count(junction) { @junctions.push(junction) }
+  }
+}
+
+pub fn Numbering.first_node(self, junction: Junction) -> Node { @first_nodes[junction] }
+
+pub fn Numbering.junction_of(self, node: Int) -> Junction { @junctions[node] }
+
+// Consecutive nodes, or consecutive places in a cell.
+pub data Span { start: u32, end: u32 }
+
+pub fn Span.size(self) -> Size { @end - @start }
+
+pub fn Span.has(self, item: Int) -> Bool { @start <= item < @end }
+
+pub fn Numbering.nodes_at(self, junction: Junction) -> Span {
+  start = @first_nodes[junction]
+  var end = start + 1
+  while @junctions.get(end) == junction { end += 1 }
+  Span { start, end }
+}

@@ -1,0 +1,159 @@
+// What each region of the graph consists of, apart from its travel times. No closure changes this.
+//
+// A region's *border* is the nodes outside it that it's joined to. Its own nodes and then its
+// border are numbered from 0, and those numbers are its *places*.
+import ./dissection { Region, Tangled }
+import ./links { Links }
+import ./nodes { Node, Numbering, Restrictions, Span }
+import ./streets { Junction, StreetId, StreetMap }
+
+pub type Place = u16
+
+// A street in one direction. It belongs to the smallest region that owns one of its ends.
+pub data Arc { from: Place, to: Place, street: StreetId }
+
+// A half's border begins with all of the whole's own nodes, in order. `outer_places` has the
+// whole's places for the rest of it, which are in order too.
+pub data Half { shape: Frozen<Shape>, outer_places: List<Place> }
+
+pub data Shape {
+  own: Span,
+  own_count: Place,
+  border_count: Place,
+  arcs: List<Arc>,        // in order of `from`
+  arc_starts: List<u32>,  // for each place, and one more
+  halves: List<Half>,
+  time_count: Int,  // about how many times it takes to describe the region and its parts
+}
+
+pub fn Shape.place_count(self) -> Size { Int(@own_count) + @border_count }
+
+pub fn Shape.is_leaf(self) -> Bool { @halves.is_empty() }
+
+// Which half has a node that's in the region and isn't its own.
+pub fn Shape.half_with(self, node: Node) -> Size { Int(node >= @halves[0].shape.own.end) }
+
+pub data Outline { shape: Frozen<Shape>, border: List<Node> }
+
+pub data Graph {
+  map: read StreetMap,
+  links: read Links,
+  restrictions: read Restrictions,
+  numbering: read Numbering,
+  max_places: Place,
+}
+
+pub fn Graph.nodes_of(self, region: Region) -> Span {
+  last = region.own.last() else return Span { start: 0, end: 0 }
+  Span { start: @numbering.first_node(region.own[0]), end: @numbering.nodes_at(last).end }
+}
+
+// `above` is the own nodes of the region that this one is a half of.
+pub fn Graph.outline(self, region: Region, above: Span) -> Outline {
+  own = @nodes_of(region)
+  @join(region, above, region.halves.map(half => @outline(half.value, own)))
+}
+
+// Outlines a region whose halves have been outlined.
+pub fn Graph.join(self, region: Region, above: Span, halves: [Outline]) -> Outline {
+  inner_end = halves.map(half => half.shape.own.end).max() else 0
+  own = if region.own.is_empty() {
+    Span { start: inner_end, end: inner_end }
+  } else {
+    @nodes_of(region)
+  }
+
+  (outward, inward) = @edges_of(region.own, own)
+
+  var border = inward.map(edge => edge.from)
+  for edge in outward {
+    if edge.to >= own.end { border.push(edge.to) }
+  }
+
+  for node in above.start..above.end { border.push(node) }
+  for half in halves { border.extend(half.border[own.size()..]) }
+  border.sort()
+  border.dedup()
+
+  place_count = own.size() + border.size
+  if place_count > @max_places { fail Tangled {} }
+
+  var arcs = List<Arc>(), arc_starts = List.filled(place_count + 1, u32(0))
+  arcs.reserve_exact(outward.size + inward.size)
+  for edges in [outward[..], inward[..]] {
+    for edge in edges {
+      from = place_of(edge.from, own, border)
+      arcs.push(Arc { from, to: place_of(edge.to, own, border), street: edge.street })
+      arc_starts[from + 1] = u32(arcs.size)
+    }
+  }
+
+  for place in 0..place_count {
+    arc_starts[place + 1] = max(arc_starts[place + 1], arc_starts[place])
+  }
+
+  shape = Shape {
+    own,
+    own_count: u16(own.size()),
+    border_count: u16(border.size),
+    arcs,
+    arc_starts,
+    halves: halves.map(half => Half {
+      shape: half.shape,
+      outer_places: half.border[own.size()..].map(node => place_of(node, own, border)),
+    }),
+    time_count: halves.sum(half => half.shape.time_count)
+      + place_count * if halves.is_empty() { border.size } else { place_count },
+  }
+
+  Outline { shape: Frozen.of(shape), border }
+}
+
+inline fn place_of(node: Node, own: Span, border: [Node]) -> Place {
+  if node < own.end { return u16(node - own.start) }
+  u16(own.size() + border.partition_point(it => it < node))
+}
+
+data Edge { from: Node, to: Node, street: StreetId }
+
+// A region's arcs from its own nodes, and those from its border, each in order of `from`.
+fn Graph.edges_of(self, junctions: [Junction], own: Span) -> (List<Edge>, List<Edge>) {
+  var outward = List<Edge>(), inward = List<Edge>()
+  outward.reserve(4 * own.size())
+  for here in junctions {
+    (first, neighbors) = (@numbering.first_node(here), @links.neighbors_of(here))
+    for arrival in 0..@restrictions.node_count(here) {
+      for link, street in @links.streets_at(here) {
+        there = neighbors[link]
+        first_there = @numbering.first_node(there)
+        if first_there < own.start { continue }
+        if first_there >= own.end and arrival == 0 { @add_edges(there, street, here, edit inward) }
+        if @leads_from(street, here) and @restrictions.allows(here, arrival, link) {
+          to = first_there + @restrictions.arrival(there, street)
+          outward.push(Edge { from: first + arrival, to, street })
+        }
+      }
+    }
+  }
+
+  inward.sort_by(edge => edge.from)
+  (outward, inward)
+}
+
+fn Graph.add_edges(self, start: Junction, street: StreetId, end: Junction, edit edges: List<Edge>) {
+  if not @leads_from(street, start) { return }
+  to = @numbering.first_node(end) + @restrictions.arrival(end, street)
+  first = @numbering.first_node(start)
+  edges.push(Edge { from: first, to, street })
+  for arrival in 1..@restrictions.node_count(start) {
+    link = @links.streets_at(start).find(street) else panic("a street is linked to both its ends")
+    if @restrictions.allows(start, arrival, link) {
+      edges.push(Edge { from: first + arrival, to, street })
+    }
+  }
+}
+
+fn Graph.leads_from(self, id: StreetId, junction: Junction) -> Bool {
+  street = @map.streets[id]
+  (street.from == junction) | (not street.is_one_way)
+}
