@@ -1,0 +1,190 @@
+// Matrices of travel times, and the vector loops that combine them.
+
+// A number of seconds, or `no_way`. Its top bit is spare, so any two add up without overflow.
+pub trait Time: Plain + Ordered {
+  const no_way: Int
+  of(seconds: Int) -> Self
+  seconds(self) -> Int
+  or_sum(self, first: Self, second: Self) -> Self  // whichever is less
+}
+
+pub type Narrow = u16 where it < 1 << 15
+pub type Wide = u32 where it < 1 << 31
+
+Narrow is Time {
+  no_way = (1 << 15) - 1
+  inline fn of(seconds: Int) -> Narrow { u16(seconds) }
+  inline fn seconds(self) -> Int { self }
+  inline fn or_sum(self, first: Narrow, second: Narrow) -> Narrow { min(self, first + second) }
+}
+
+Wide is Time {
+  no_way = (1 << 31) - 1
+  inline fn of(seconds: Int) -> Wide { u32(seconds) }
+  inline fn seconds(self) -> Int { self }
+  inline fn or_sum(self, first: Wide, second: Wide) -> Wide { min(self, first + second) }
+}
+
+pub inline fn no_way<T: Time>() -> T { T.of(T.no_way) }
+
+// A time is over half of `no_way`, so that a sum with it could pass for there being no way. Every
+// time is checked for that before it's added to another.
+pub data TooLong {}
+
+pub fn checked<T: Time>(seconds: Int) -> T {
+  if seconds > T.no_way / 2 { fail TooLong {} }
+  T.of(seconds)
+}
+
+pub simd fn check<T: Time>(times: [T]) {
+  var longest = T.of(0)
+  for time in times {
+    if time < no_way<T>() and time > longest { longest = time }
+  }
+
+  _ = checked<T>(longest.seconds())
+}
+
+pub simd fn least<T: Time>(times: [T]) -> T {
+  var best = no_way<T>()
+  for time in times {
+    if time < best { best = time }
+  }
+
+  best
+}
+
+pub simd fn least_sum<T: Time>(firsts: [T], seconds: [T]) -> T {
+  require firsts.size == seconds.size
+
+  var best = no_way<T>()
+  for i, first in firsts { best = best.or_sum(first, seconds[i]) }
+  best
+}
+
+// The loops read and write whole vectors, so a list of times ends with this many spare ones.
+pub const lanes = 32
+
+pub fn blank<T: Time>(count: Size) -> List<T> { List.filled(count + lanes, no_way<T>()) }
+
+type Extent = Int where 0 <= it < 1 << 24
+
+// A matrix, from one of its items on.
+pub data Rows<T> { times: [T], stride: Extent }
+
+pub inline fn Rows.at<T: Time>(self, row: Int, column: Int) -> T { @times[row * @stride + column] }
+
+pub data Product<T> {
+  left: Rows<T>,   // `height` by `depth`
+  right: Rows<T>,  // `depth` by `width`
+  height: Extent,
+  depth: Extent,
+  width: Extent,
+}
+
+// Lowers each `out[row][column]` to the least `left[row][k] + right[k][column]`.
+pub simd fn Product.lower<T: Time>(self, edit out: [T], stride: Extent) {
+  var row: Extent = 0
+  while row + 4 <= @height {
+    @lower_rows<4>(edit out, stride, row)
+    row += 4
+  }
+
+  if row + 2 <= @height {
+    @lower_rows<2>(edit out, stride, row)
+    row += 2
+  }
+
+  if row < @height { @lower_rows<1>(edit out, stride, row) }
+}
+
+inline fn Product.lower_rows<T: Time, rows>(self, edit out: [T], stride: Extent, row: Extent) {
+  var column: Size = 0
+  while column < @width {
+    if has_avx512() and column + lanes < @width {
+      @lower_tile<rows, 2>(edit out, stride, row, column)
+      column += 2 * lanes
+    } else {
+      @lower_tile<rows, 1>(edit out, stride, row, column)
+      column += lanes
+    }
+  }
+}
+
+// A tile's totals stay in registers.
+inline fn Product.lower_tile<T: Time, rows, vectors>(
+  self,
+  edit out: [T],
+  stride: Extent,
+  row: Extent,
+  column: Extent,
+) {
+  var best = [[no_way<T>(); lanes]; rows * vectors]
+  for k in 0..@depth {
+    right = @right.times[k * @right.stride + column..][..vectors * lanes]
+    for i in 0..rows * vectors {
+      left = @left.at(row + i / vectors, k)
+      for lane in 0..lanes {
+        best[i][lane] = best[i][lane].or_sum(left, right[i % vectors * lanes + lane])
+      }
+    }
+  }
+
+  for i in 0..rows * vectors {
+    start = column + i % vectors * lanes
+    count = u16(min(@width - start, lanes))
+    edit part = out[(row + i / vectors) * stride + start..][..lanes]
+    for lane in 0..lanes {
+      found = if u16(lane) < count { best[i][lane] } else { no_way<T>() }
+      part[lane] = if found < part[lane] { found } else { part[lane] }
+    }
+  }
+}
+
+// Lowers each `out[column]` to `first + onward[column]`, a whole vector at a time.
+pub inline fn lower_row<T: Time>(edit out: [T], first: T, onward: [T], width: Size) {
+  for column in 0..width by lanes {
+    edit part = out[column..][..lanes]
+    seconds = onward[column..][..lanes]
+    for lane in 0..lanes { part[lane] = part[lane].or_sum(first, seconds[lane]) }
+  }
+}
+
+const pivots_at_once = 16
+
+// Lowers a square matrix to the times of routes that may stop at any of its first `stop_count`
+// places (Floyd-Warshall, in blocks).
+pub simd fn close<T: Time>(edit square: [T], size: Extent, stride: Extent, stop_count: Extent) {
+  require stride % lanes == 0, stop_count <= size <= stride
+
+  var to_pivots = List.filled(size * pivots_at_once, T.of(0))
+  for first in 0..stop_count by pivots_at_once {
+    depth = min(pivots_at_once, stop_count - first)
+    var from_pivots = copy square[first * stride..(first + depth) * stride]
+    for pivot in 0..depth {
+      for column in 0..size by lanes {
+        var onward = [no_way<T>(); lanes]
+        onward.copy_from(from_pivots[pivot * stride + column..][..lanes])
+        for row in 0..depth {
+          to_pivot = from_pivots[row * stride + first + pivot]
+          lower_row(edit from_pivots[row * stride + column..], to_pivot, onward, lanes)
+        }
+      }
+    }
+
+    for row in 0..size {
+      to_pivots.chunk(row, pivots_at_once)
+        .copy_from(square[row * stride + first..][..pivots_at_once])
+    }
+
+    product = Product {
+      left: Rows { times: to_pivots, stride: pivots_at_once },
+      right: Rows { times: from_pivots, stride },
+      height: size,
+      depth,
+      width: size,
+    }
+
+    product.lower(edit square, stride)
+  }
+}
