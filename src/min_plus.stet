@@ -11,14 +11,14 @@ pub trait Time: Plain + Ordered {
 pub type Narrow = u16 where it < 1 << 15
 pub type Wide = u32 where it < 1 << 31
 
-Narrow is Time {
+pub Narrow is Time {
   no_way = (1 << 15) - 1
   inline fn of(seconds: Int) -> Narrow { u16(seconds) }
   inline fn seconds(self) -> Int { self }
   inline fn or_sum(self, first: Narrow, second: Narrow) -> Narrow { min(self, first + second) }
 }
 
-Wide is Time {
+pub Wide is Time {
   no_way = (1 << 31) - 1
   inline fn of(seconds: Int) -> Wide { u32(seconds) }
   inline fn seconds(self) -> Int { self }
@@ -73,6 +73,18 @@ type Extent = Int where 0 <= it < 1 << 24
 pub data Rows<T> { times: [T], stride: Extent }
 
 pub inline fn Rows.at<T: Time>(self, row: Int, column: Int) -> T { @times[row * @stride + column] }
+
+pub fn Rows.transposed<T: Time>(self, height: Size) -> List<T> {
+  var out = blank<T>(height * @stride)
+  for first in 0..height by lanes {
+    for column in 0..@stride {
+      edit part = out.chunk(column, height)[first..].first_items(lanes)
+      for i in 0..part.size { part[i] = @at(first + i, column) }
+    }
+  }
+
+  out
+}
 
 pub data Product<T> {
   left: Rows<T>,   // `height` by `depth`

@@ -1,0 +1,191 @@
+// The travel times within each region, under one set of closures.
+//
+// A cell has the times of routes that only pass through its region. They follow from its own arcs
+// and from the times across its halves. So a closure only changes the cells above its street, as
+// far as one whose times across stay the same, and two versions share all their other cells.
+import bitset { BitSet }
+import ./min_plus { Rows, Time, blank, lanes, no_way }
+import ./nodes { Node, Span }
+import ./shapes { Arc, Half, Shape }
+import ./streets { Street }
+
+// `times` has the arcs' times, and then the matrices `across`, `outward` and `inward`.
+pub type Cell<T: Time> {
+  pub readonly shape: Frozen<Shape>,
+  pub readonly halves: List<Frozen<Cell<T>>>,
+  times: Frozen<List<T>>,
+}
+
+pub fn Cell.arc_times<T: Time>(self) -> [T] { @times.value[..@shape.arcs.size] }
+
+// From each border node to each other.
+pub fn Cell.across<T: Time>(self) -> Rows<T> {
+  Rows { times: @times.value[@shape.arcs.size..], stride: @shape.border_count }
+}
+
+// From each own node to every place, or in a leaf just to the border.
+pub fn Cell.outward<T: Time>(self) -> Rows<T> {
+  border: Int = @shape.border_count
+  Rows {
+    times: @across().times[border * border..],
+    stride: if @shape.is_leaf() { border } else { @shape.place_count() },
+  }
+}
+
+// For each own node, the times to it from the border. A leaf has `times_to` instead.
+pub fn Cell.inward<T: Time>(self) -> Rows<T> {
+  Rows {
+    times: @outward().times[@shape.own_count * @shape.place_count()..],
+    stride: @shape.border_count,
+  }
+}
+
+pub data Traffic { streets: [Street], closed: read BitSet }
+
+pub fn measure<T: Time>(shape: Frozen<Shape>, traffic: Traffic) -> Frozen<Cell<T>> {
+  join(shape, shape.halves.map(half => measure<T>(half.shape, traffic)), traffic)
+}
+
+// Measures a region whose halves have been measured.
+pub fn join<T: Time>(
+  shape: Frozen<Shape>,
+  take halves: List<Frozen<Cell<T>>>,
+  traffic: Traffic,
+) -> Frozen<Cell<T>> {
+  columns: Int = if shape.is_leaf() { shape.border_count } else { shape.place_count() }
+  var times = List<T>()
+  times.reserve_exact(shape.arcs.size + shape.place_count() * columns + lanes)
+  for arc in shape.arcs {
+    time = min_plus.checked<T>(traffic.streets[arc.street].seconds)
+    times.push(if traffic.closed.has(arc.street) { no_way<T>() } else { time })
+  }
+
+  if shape.is_leaf() {
+    add_leaf_matrices(edit times, shape.value)
+  } else {
+    add_matrices(edit times, shape.value, halves)
+  }
+
+  times.grow_by(lanes, no_way<T>())
+  min_plus.check(times)
+  Frozen.of(Cell { shape, halves, times: Frozen.of(times) })
+}
+
+// The cell after a change to some streets. `changed` has the lower-numbered end of each, in order.
+pub fn update<T: Time>(
+  cell: Frozen<Cell<T>>,
+  changed: [Node],
+  traffic: Traffic,
+) -> Frozen<Cell<T>> {
+  var rest = changed, halves = List<Frozen<Cell<T>>>(), is_same_inside = true
+  for half in cell.halves {
+    count = rest.partition_point(node => node < half.shape.own.end)
+    updated = if count == 0 { half } else { update(half, rest[..count], traffic) }
+    if count > 0 and not updated.is_same_across(half.value) { is_same_inside = false }
+    halves.push(updated)
+    rest = rest[count..]
+  }
+
+  if is_same_inside and rest.is_empty() {
+    return Frozen.of(Cell { shape: cell.shape, halves, times: cell.times })
+  }
+
+  join(cell.shape, halves, traffic)
+}
+
+fn Cell.is_same_across<T: Time>(self, other: Cell<T>) -> Bool {
+  count = Int(@shape.border_count) * @shape.border_count
+  @across().times[..count] == other.across().times[..count]
+}
+
+fn add_matrices<T: Time>(edit times: List<T>, shape: Shape, halves: [Frozen<Cell<T>>]) {
+  (own, size) = (Int(shape.own_count), shape.place_count())
+  stride = size.round_up(lanes)
+  var square = blank<T>(size * stride)
+  for i, half in halves {
+    add_half(edit square, stride, own, shape.halves[i], half.across())
+  }
+
+  for i, arc in shape.arcs {
+    edit time = square[arc.from * stride + arc.to]
+    if times[i] < time { time = times[i] }
+  }
+
+  for place in 0..size { square[place * stride + place] = T.of(0) }
+  min_plus.close(edit square, size, stride, own)
+
+  for from in own..size { times.extend(square[from * stride..][own..size]) }
+  for from in 0..own { times.extend(square[from * stride..][..size]) }
+  for to in 0..own {
+    for from in own..size { times.push(square[from * stride + to]) }
+  }
+}
+
+fn add_half<T: Time>(edit square: [T], stride: Size, own: Size, half: Half, across: Rows<T>) {
+  for from in 0..across.stride {
+    place: Int = if from < own { from } else { half.outer_places[from - own] }
+    edit row = square.chunk(place, stride)
+    times = across.times.chunk(from, across.stride)
+    for to, time in times[..own] { row[to] = min(row[to], time) }
+    for i, to in half.outer_places { row[to] = min(row[to], times[own + i]) }
+  }
+}
+
+// A leaf has few arcs, so it's quickest to go over them until nothing changes (Bellman-Ford), with
+// a border node in each lane.
+simd fn add_leaf_matrices<T: Time>(edit times: List<T>, shape: Shape) {
+  (own, border) = (Int(shape.own_count), Int(shape.border_count))
+  own_arcs = shape.arcs[..shape.arc_starts[own]]
+  times.grow_by((border + own) * border, no_way<T>())
+  for first in 0..border by lanes {
+    count = min(lanes, border - first)
+    var rows = List.filled(own + border, [no_way<T>(); lanes])
+    for lane in 0..count { rows[own + first + lane][lane] = T.of(0) }
+    settle(own_arcs.size, i => follow(edit rows, own_arcs[i], times[i]))
+    for i in own_arcs.size..shape.arcs.size { _ = follow(edit rows, shape.arcs[i], times[i]) }
+
+    for place, row in rows {
+      position = if place < own { border + place } else { place - own }
+      times[shape.arcs.size + position * border + first..][..count].copy_from(row[..count])
+    }
+  }
+}
+
+// Returns whether the arc is the start of a quicker way, in any lane.
+inline fn follow<T: Time>(edit rows: [[T; lanes]], arc: Arc, time: T) -> Bool {
+  onward = rows[arc.to]
+  edit row = rows[arc.from]
+  var quicker = u32(0)
+  for lane in 0..lanes {
+    best = row[lane].or_sum(time, onward[lane])
+    quicker |= if best < row[lane] { u32(1) << lane } else { 0 }
+    row[lane] = best
+  }
+
+  quicker != 0
+}
+
+// Goes back and forth over some arcs, until none of them improves anything.
+inline fn settle(count: Size, improves: fn(Int) -> Bool) {
+  loop {
+    var has_improved = false
+    for i in 0..count { has_improved |= improves(i) }
+    if not replace(edit has_improved, false) { return }
+    for i in reverse 0..count { has_improved |= improves(i) }
+    if not has_improved { return }
+  }
+}
+
+// Fills in a leaf's times from each of its places to the nearest of those whose time is 0.
+pub fn Cell.times_to<T: Time>(self, edit times: [T]) {
+  (arcs, arc_times) = (@shape.arcs[..], @arc_times())
+  own_arc_count = @shape.arc_starts[@shape.own_count]
+  settle(own_arc_count, i => follow_one(edit times, arcs[i], arc_times[i]))
+  for i in own_arc_count..arcs.size { _ = follow_one(edit times, arcs[i], arc_times[i]) }
+}
+
+inline fn follow_one<T: Time>(edit times: [T], arc: Arc, time: T) -> Bool {
+  before = times[arc.from]
+  times[arc.from] = before.or_sum(time, times[arc.to])
+  times[arc.from] < before
+}

@@ -1,0 +1,104 @@
+// A map's nested regions, and their travel times under one set of closures.
+//
+// Building either takes several cores. Each step works on a region's two halves at once, until
+// they're small enough to be one job each.
+import bitset { BitSet }
+import cores
+import tasks
+import ./cells { Cell, Traffic }
+import ./dissection { Cutter, Limits, Point, Region, Tangled }
+import ./links { Links }
+import ./min_plus { Time }
+import ./nodes { Numbering, Restrictions, Span }
+import ./shapes { Graph, Outline, Shape }
+import ./streets { StreetMap }
+
+const usual_leaf_size = 64
+
+// A city needs well under half of each of these. A map that needs more would take too much memory,
+// or too long after each closure.
+fn max_places(map: StreetMap) -> u16 { u16(128 + 4 * map.junction_count.isqrt()) }
+fn max_turn_count(map: StreetMap) -> Int { 4096 + 2 * map.streets.size }
+fn max_time_count(map: StreetMap) -> Int { min(65_536 + 400 * map.junction_count, 1 << 28) }
+
+// How many times a map is halved to share the work out.
+fn shared_depth(map: StreetMap) -> Size { min((map.junction_count / 512).bit_width(), 4) }
+
+pub data Canceled {}
+
+inline fn compute<R: Copy + Owned, E: Copy>(job: pure fn() -> R fails E) -> R fails E | Canceled {
+  cores.compute(job) else fail Canceled {}
+}
+
+pub data Layout { map: Frozen<StreetMap>, numbering: Frozen<Numbering>, whole: Frozen<Shape> }
+
+pub fn Layout.new(map: Frozen<StreetMap>, leaf_size: Size = usual_leaf_size) -> Layout {
+  links = compute(() => Frozen.of(Links(map.value)))
+  limits = Limits { leaf_size, cut_size: max_places(map.value) }
+  depth = shared_depth(map.value)
+  (whole, restrictions) = tasks.all(
+    () => {
+      points = compute(() => Frozen.of(dissection.all_points(links.value)))
+      dissect(links.value, limits, points.value, depth)
+    },
+    () => compute(() => Frozen.of(Restrictions(map.value, links.value))),
+  )
+
+  if restrictions.turn_count > max_turn_count(map.value) { fail Tangled {} }
+  numbering = compute(() => Frozen.of(Numbering(map.value, restrictions.value, whole.value)))
+  graph = Graph {
+    map: map.value,
+    links: links.value,
+    restrictions: restrictions.value,
+    numbering: numbering.value,
+    max_places: max_places(map.value),
+  }
+
+  shape = outline(graph, whole.value, Span { start: 0, end: 0 }, depth).shape
+  if shape.time_count > max_time_count(map.value) { fail Tangled {} }
+  Layout { map, numbering, whole: shape }
+}
+
+fn dissect(links: Links, limits: Limits, points: [Point], depth: Size) -> Frozen<Region> {
+  if depth == 0 or points.size <= limits.leaf_size {
+    return compute(() => Cutter(links, limits).dissect(points))
+  }
+
+  split = compute(() => Frozen.of(Cutter(links, limits).split(points)))
+  halves = tasks.map(split.halves, half => dissect(links, limits, half, depth - 1))
+  Frozen.of(Region { own: split.cut, halves })
+}
+
+fn outline(graph: Graph, region: Region, above: Span, depth: Size) -> Outline {
+  if depth == 0 { return compute(() => graph.outline(region, above)) }
+  own = graph.nodes_of(region)
+  halves = tasks.map(region.halves, half => outline(graph, half.value, own, depth - 1))
+  compute(() => graph.join(region, above, halves))
+}
+
+pub data Hierarchy<T: Time> { layout: Layout, closed: Frozen<BitSet>, whole: Frozen<Cell<T>> }
+
+pub fn Hierarchy.new<T: Time>(layout: Layout, closed: Frozen<BitSet>) -> Hierarchy<T> {
+  traffic = Traffic { streets: layout.map.streets, closed: closed.value }
+  whole = measure<T>(layout.whole, traffic, shared_depth(layout.map.value))
+  Hierarchy { layout, closed, whole }
+}
+
+fn measure<T: Time>(shape: Frozen<Shape>, traffic: Traffic, depth: Size) -> Frozen<Cell<T>> {
+  if depth == 0 { return compute(() => cells.measure<T>(shape, traffic)) }
+  halves = tasks.map(shape.halves, half => measure<T>(half.shape, traffic, depth - 1))
+  compute(() => cells.join(shape, halves, traffic))
+}
+
+// The same map under other closures, whether they're newer or older.
+pub fn Hierarchy.under<T: Time>(self, closed: Frozen<BitSet>) -> Hierarchy<T> {
+  Layout { map, numbering, .. } = @layout
+  var flipped = copy closed.value
+  flipped.toggle_all(@closed.value)
+  changed = flipped.list().map(id => {
+    min(numbering.first_node(map.streets[id].from), numbering.first_node(map.streets[id].to))
+  })
+
+  traffic = Traffic { streets: map.streets, closed: closed.value }
+  Hierarchy { layout: @layout, closed, whole: cells.update(@whole, changed.sorted(), traffic) }
+}

@@ -1,0 +1,173 @@
+// Finds a table's rows from a hierarchy.
+//
+// A route stays inside some smallest region, and so passes one of that region's own nodes. So its
+// time is the least, over the own nodes of each region that has both its ends, of the time to that
+// node and the time from it. The times from them are worked out once for a whole table.
+import ./cells { Cell }
+import ./hierarchy { Hierarchy }
+import ./min_plus { Product, Rows, Time, blank, no_way }
+import ./nodes { Node, Span }
+import ./shapes { Half }
+import ./streets { Junction }
+
+// A table's targets. Each different one has a *slot*, and those in a region are consecutive.
+pub type Targets<T: Time> {
+  hierarchy: Hierarchy<T>,
+  whole: Block<T>,
+  pub readonly slots: List<u32>,  // for each column
+}
+
+// The targets in one region. `times` has a row for each own node, and a column for each of them.
+data Block<T> { first_slot: Size, count: Size, times: List<T> = [], halves: List<Block<T>> = [] }
+
+pub fn Targets.new<T: Time>(hierarchy: Hierarchy<T>, junctions: [Junction]) -> Targets<T> {
+  numbering = hierarchy.layout.numbering
+  var columns = List.filled_by(junctions.size, i => (numbering.nodes_at(junctions[i]), i))
+  columns.sort_by_int(((goal, _)) => goal.start)
+
+  var goals = List<Span>(), slots = List.filled(junctions.size, u32(0))
+  for (goal, column) in columns {
+    if goals.last() != goal { goals.push(goal) }
+    slots[column] = u32(goals.size - 1)
+  }
+
+  Targets { hierarchy, whole: gather(hierarchy.whole.value, goals, 0).0, slots }
+}
+
+pub fn Targets.time_count<T: Time>(self) -> Int { @whole.time_count() }
+
+fn Block.time_count<T>(self) -> Int { @times.size + @halves.sum(half => half.time_count()) }
+
+// The times between some stops and the places of one cell, with a row for each stop.
+data Reach<T> { own: List<T>, own_count: Size, border: List<T>, border_count: Size }
+
+fn Reach.new<T: Time>(cell: Cell<T>, stop_count: Size) -> Reach<T> {
+  (own_count, border_count) = (Int(cell.shape.own_count), Int(cell.shape.border_count))
+  Reach {
+    own: blank<T>(stop_count * own_count),
+    own_count,
+    border: blank<T>(stop_count * border_count),
+    border_count,
+  }
+}
+
+// Fills in some rows from the times between their stops and a half's border.
+fn Reach.lift<T: Time>(edit self, first_row: Size, count: Size, half: Half, inner: [T]) {
+  for row in 0..count {
+    times = inner.chunk(row, half.shape.border_count)
+    @own.chunk(first_row + row, @own_count).copy_from(times[..@own_count])
+    edit border = @border.chunk(first_row + row, @border_count)
+    for i, place in half.outer_places { border[place - @own_count] = times[@own_count + i] }
+  }
+}
+
+// Lowers `out` by the routes that go on from the own nodes.
+fn pass<T: Time>(own: Rows<T>, count: Size, onward: Rows<T>, edit out: [T], width: Size) {
+  Product { left: own, right: onward, height: count, depth: own.stride, width }.lower(
+    edit out,
+    width,
+  )
+}
+
+// Returns the goals' block, and the times to each of them from the cell's border.
+fn gather<T: Time>(cell: Cell<T>, goals: [Span], first_slot: Size) -> (Block<T>, List<T>) {
+  var block = Block<T> { first_slot, count: goals.size }
+  if goals.is_empty() { return (block, []) }
+
+  shape = cell.shape
+  var reach = Reach(cell, goals.size), done: Size = 0
+  for i, half in cell.halves {
+    end = goals.partition_point(goal => goal.start < half.shape.own.end)
+    count = max(end - done, 0)
+    (inner, border) = gather(half.value, goals[done..][..count], first_slot + done)
+    block.halves.push(inner)
+    reach.lift(done, count, shape.halves[i], border)
+    done += count
+  }
+
+  for row in done..goals.size {
+    var times = List.filled(shape.place_count(), no_way<T>())
+    for node in goals[row].start..goals[row].end { times[node - shape.own.start] = T.of(0) }
+    if shape.is_leaf() { cell.times_to(edit times) }
+    reach.own.chunk(row, shape.own_count).copy_from(times[..shape.own_count])
+    reach.border.chunk(row, shape.border_count).copy_from(times[shape.own_count..])
+  }
+
+  own = Rows { times: reach.own, stride: shape.own_count }
+  if shape.is_leaf() {
+    min_plus.check(reach.own)
+  } else {
+    pass(own, goals.size, cell.inward(), edit reach.border, shape.border_count)
+  }
+
+  min_plus.check(reach.border)
+  block.times = own.transposed(goals.size)
+  (block, reach.border)
+}
+
+// A row for each source, and a column for each slot.
+pub data Sheet<T> { times: List<T>, slot_count: Size }
+
+// Sources that are close together share most of their work, so they have to come in node order.
+pub fn Targets.times_from<T: Time>(self, sources: [Junction]) -> Sheet<T> {
+  starts = sources.map(source => @hierarchy.layout.numbering.first_node(source))
+  if not starts.is_sorted() { panic("the sources are out of order") }
+  var sheet = Sheet { times: blank<T>(sources.size * @whole.count), slot_count: @whole.count }
+  _ = sheet.climb(@hierarchy.whole.value, @whole, starts, 0)
+  sheet
+}
+
+// Adds the routes that stay in this cell, and returns the times from each start to its border.
+fn Sheet.climb<T: Time>(
+  edit self,
+  cell: Cell<T>,
+  block: Block<T>,
+  starts: [Node],
+  first_row: Size,
+) -> List<T> {
+  (shape, outward) = (cell.shape, cell.outward())
+  var reach = Reach(cell, starts.size), done: Size = 0
+  for i, half in cell.halves {
+    end = starts.partition_point(start => start < half.shape.own.end)
+    if end <= done { continue }
+    inner: read Block<T> = if block.count == 0 { block } else { block.halves[i] }
+    border = @climb(half.value, inner, starts[done..end], first_row + done)
+    reach.lift(done, end - done, shape.halves[i], border)
+    done = end
+  }
+
+  for row in done..starts.size {
+    place = starts[row] - shape.own.start
+    reach.own[row * shape.own_count + place] = T.of(0)
+    if shape.is_leaf() {
+      reach.border.chunk(row, outward.stride).copy_from(outward.times.chunk(place, outward.stride))
+    }
+  }
+
+  // A leaf's block already allows for the ways between its own nodes.
+  if not shape.is_leaf() {
+    entered = copy reach.own
+    entries = Rows { times: entered, stride: shape.own_count }
+    to_border = Rows { ..outward, times: outward.times[shape.own_count..] }
+    pass(entries, starts.size, to_border, edit reach.border, shape.border_count)
+    min_plus.check(reach.border)
+    if block.count > 0 {
+      pass(entries, starts.size, outward, edit reach.own, shape.own_count)
+      min_plus.check(reach.own)
+    }
+  }
+
+  if block.count > 0 {
+    product = Product {
+      left: Rows { times: reach.own, stride: shape.own_count },
+      right: Rows { times: block.times, stride: block.count },
+      height: starts.size,
+      depth: shape.own_count,
+      width: block.count,
+    }
+
+    product.lower(edit @times[first_row * @slot_count + block.first_slot..], @slot_count)
+  }
+
+  reach.border
+}

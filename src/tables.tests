@@ -1,0 +1,61 @@
+import bitset { BitSet }
+import random
+import ./hierarchy { Layout }
+import ./min_plus { Narrow, TooLong, Wide }
+import ./network { Network }
+import ./search
+import ./towns { Town, one_way, random_grid, random_town }
+
+fn hierarchy_of<T: Time>(town: Town, leaf_size: Size) -> Hierarchy<T> {
+  Hierarchy<T>.new(Layout(Frozen.of(town.map()), leaf_size), Frozen.of(BitSet.of(town.closed)))
+}
+
+fn rows<T: Time>(
+  roads: Hierarchy<T>,
+  sources: [Junction],
+  junctions: [Junction],
+) -> List<(Junction, List<Int?>)> {
+  targets = Targets(roads, junctions)
+  ordered = sources.sorted_by(source => roads.layout.numbering.first_node(source))
+  sheet = targets.times_from(ordered)
+  List.filled_by(ordered.size, row => {
+    times = targets.slots.map(slot => sheet.times[row * sheet.slot_count + slot].seconds())
+    (ordered[row], times.map(time => if time == T.no_way { none } else { some(time) }))
+  })
+}
+
+test "rows agree with the model" (seed: u64) {
+  town = random_town(seed)
+  (roads, junctions) = (hierarchy_of<Narrow>(town, 1 + Int(seed % 4)), town.junctions())
+  for (from, times) in rows(roads, junctions + junctions, junctions + junctions) {
+    expect times == town.model_times(from).repeat(2)
+  }
+}
+
+test "rows agree with the plain search, as streets close and reopen" (seed: u64) {
+  town = random_grid(seed, 14, 11, 30)
+  net = Network(town.map())
+  var roads = hierarchy_of<Narrow>(town, 8), closed = BitSet.of(town.closed), rng = random.new(seed)
+  for _ in 0..4 {
+    stops = List.filled_by(16, _ => u32(rng.below(town.size)))
+    for (from, times) in rows(roads, stops[..5], stops[4..]) {
+      expect times == search.row(net, closed, from, stops[4..])
+    }
+
+    closed.toggle_all(BitSet.of(List.filled_by(rng.below(9), _ => rng.below(town.streets.size))))
+    roads = roads.under(Frozen.of(closed))
+  }
+}
+
+test "a time is exact or too long, and never passes for no route" {
+  (length, seconds) = (each(2..12), each(2000, 4000, 8191, 8192, 16_383, 16_384))
+  streets = List.filled_by(length, i => one_way(u32(i), u32(i + 1), u32(seconds)))
+  town = Town { size: length + 1, streets }
+  expected: List<Int?> = [length * seconds]
+  expect rows(hierarchy_of<Wide>(town, 2), [0], [u32(length)])[0].1 == expected
+  found = rows(hierarchy_of<Narrow>(town, each(2, 8)), [0], [u32(length)]) catch TooLong(_) {
+    return
+  }
+
+  expect found[0].1 == expected
+}
