@@ -16,6 +16,19 @@ pub data Arc { from: Place, to: Place, street: StreetId }
 // whole's places for the rest of it, which are in order too.
 pub data Half { shape: Frozen<Shape>, outer_places: List<Place> }
 
+// Where one of the whole's places comes in the half's border.
+pub inline fn Half.position_of(self, place: Size) -> Size? {
+  shared = @shape.border_count - @outer_places.size
+  if place < shared { return place }
+  at = @outer_places.partition_point(it => it < place)
+  if at < @outer_places.size and @outer_places[at] == place { shared + at } else { none }
+}
+
+// The half's place for one of the whole's that's on its border.
+pub fn Half.inner_place(self, place: Size) -> Size {
+  @shape.own_count + (@position_of(place) else panic("the place is on the half's border"))
+}
+
 pub data Shape {
   own: Span,
   own_count: Place,

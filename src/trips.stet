@@ -1,0 +1,240 @@
+// Finds a single trip's route from a hierarchy.
+//
+// It climbs from each end toward the whole map, a cell at a time, and looks for the quickest place
+// to meet in each cell that has both ends.
+import ./cells { Cell }
+import ./hierarchy { Hierarchy }
+import ./min_plus { Rows, Time, blank, no_way }
+import ./nodes { Span }
+import ./search { Route }
+import ./streets { Junction, Leg, StreetId, StreetMap, Turn }
+import ./unpacking { Goal }
+
+pub fn trip<T: Time>(hierarchy: Hierarchy<T>, from: Junction, to: Junction) -> Route? {
+  if from == to { return Route { seconds: 0, legs: [] } }
+
+  numbering = hierarchy.layout.numbering
+  start = numbering.first_node(from)
+  var out = Climb(hierarchy.whole.value, Span { start, end: start + 1 })
+  var back = Climb(hierarchy.whole.value, numbering.nodes_at(to))
+  meeting = meet(edit out, edit back) else {
+    // A time that fits is exact, so only the lack of one can be down to overflow.
+    out.check()
+    back.check()
+    return none
+  }
+
+  var streets = List<StreetId>()
+  out.add_streets_to(meeting.depth, meeting.place, edit streets)
+  back.add_streets_from(meeting.depth, meeting.place, edit streets)
+  Route {
+    seconds: meeting.seconds,
+    legs: legs_along(hierarchy.layout.map.value, from, to, streets),
+  }
+}
+
+// The times between one end of the trip and a cell's places: `entered` by way of one half alone,
+// and `reached` by way of the own nodes too.
+data Level<T: Time> {
+  cell: read Cell<T>,
+  half: Size?,
+  entered: List<T> = [],
+  reached: List<T> = [],
+}
+
+// `levels` go from the whole map down to the cell that owns the nodes at the trip's end.
+type Climb<T: Time> { levels: List<Level<T>>, end_places: Span }
+
+fn Climb.new<T: Time>(whole: read Cell<T>, end: Span) -> Climb<T> {
+  var levels = List<Level<T>>(), cell: read Cell<T> = whole
+  levels.reserve(20)
+  while not cell.shape.own.has(end.start) {
+    half = cell.shape.half_with(end.start)
+    levels.push(Level { cell, half })
+    cell = cell.halves[half].value
+  }
+
+  levels.push(Level { cell, half: none })
+  first = cell.shape.own.start
+  Climb { levels, end_places: Span { start: end.start - first, end: end.end - first } }
+}
+
+data Meeting { depth: Size, place: Size, seconds: Int }
+
+fn meet<T: Time>(edit out: Climb<T>, edit back: Climb<T>) -> Meeting? {
+  var last_shared: Size = 0
+  while out.levels[last_shared].half is some(half) and back.levels[last_shared].half == half {
+    last_shared += 1
+  }
+
+  for depth in reverse last_shared + 1..out.levels.size {
+    out.enter(depth)
+    out.levels[depth].go_on(T.no_way)
+  }
+
+  for depth in reverse last_shared + 1..back.levels.size {
+    back.enter(depth)
+    back.levels[depth].go_back(T.no_way)
+  }
+
+  var best: Meeting? = none, best_seconds = T.no_way
+  for depth in reverse 0..last_shared + 1 {
+    out.enter(depth)
+    back.enter(depth)
+    edit near = out.levels[depth]
+    edit far = back.levels[depth]
+    (own, size) = (near.cell.shape.own_count, near.cell.shape.place_count())
+
+    // Any route that's still to be found takes at least this long at each end.
+    near_least = min_plus.least(near.entered[..size]).seconds()
+    far_least = min_plus.least(far.entered[..size]).seconds()
+    if best is not none and near_least + far_least >= best_seconds { break }
+
+    near.go_on(best_seconds - far_least)
+    if far.cell.shape.is_leaf() { far.go_back(T.no_way) }
+    seconds = min_plus.least_sum(near.reached[..own], far.reached[..own]).seconds()
+    if seconds < best_seconds {
+      place =
+        find_place(own, it => near.reached[it].seconds() + far.reached[it].seconds() == seconds)
+      (best, best_seconds) = (Meeting { depth, place, seconds }, seconds)
+    }
+
+    if not far.cell.shape.is_leaf() { far.go_back(best_seconds - near_least) }
+  }
+
+  best
+}
+
+inline fn find_place(count: Size, is_wanted: fn(Size) -> Bool) -> Size {
+  for place in 0..count {
+    if is_wanted(place) { return place }
+  }
+
+  panic("a least time is that of some place")
+}
+
+fn Climb.enter<T: Time>(edit self, depth: Size) {
+  shape = @levels[depth].cell.shape
+  var times = blank<T>(shape.place_count())
+  if @levels[depth].half is some(i) {
+    half = shape.halves[i]
+    border = @levels[depth + 1].reached[half.shape.own_count..]
+    times[..shape.own_count].copy_from(border[..shape.own_count])
+    for k, place in half.outer_places { times[place] = border[shape.own_count + k] }
+  } else {
+    times[@end_places.start..@end_places.end].fill(T.of(0))
+  }
+
+  @levels[depth].entered = times
+  @levels[depth].reached = times
+}
+
+// Goes on from each own node that's reached in under `limit` seconds.
+simd fn Level.go_on<T: Time>(edit self, limit: Int) {
+  (shape, outward) = (@cell.shape, @cell.outward())
+  first = shape.place_count() - outward.stride
+  for place, time in @entered[..shape.own_count] {
+    // If it's quicker to come by another own node, that one's row has covered all of this one's.
+    if time.seconds() >= limit or @reached[place] < time { continue }
+    onward = outward.times[place * outward.stride..]
+    min_plus.lower_row(edit @reached[first..], time, onward, outward.stride)
+  }
+}
+
+// Goes back from each own node that's under `limit` seconds from the end.
+simd fn Level.go_back<T: Time>(edit self, limit: Int) {
+  if @cell.shape.is_leaf() { return @cell.times_to(edit @reached) }
+  (own, inward) = (@cell.shape.own_count, @cell.inward())
+  for place, time in @entered[..own] {
+    if time.seconds() >= limit { continue }
+    min_plus.lower_row(
+      edit @reached[own..],
+      time,
+      inward.times[place * inward.stride..],
+      inward.stride,
+    )
+  }
+}
+
+fn Climb.check<T: Time>(self) {
+  for level in @levels {
+    min_plus.check(level.reached[..level.cell.shape.place_count()])
+  }
+}
+
+fn Climb.add_streets_to<T: Time>(self, depth: Size, place: Size, edit streets: List<StreetId>) {
+  Level { cell, half, entered, reached } = @levels[depth]
+  seconds = reached[place].seconds()
+  entry: Size = if half is none {
+    @end_places.start
+  } else if entered[place] == reached[place] {
+    place
+  } else {
+    outward = cell.outward()
+    find_place(cell.shape.own_count, it => {
+      entered[it].seconds() + outward.at(it, place).seconds() == seconds
+    })
+  }
+
+  if half is some(i) {
+    @add_streets_to(depth + 1, cell.shape.halves[i].inner_place(entry), edit streets)
+  }
+
+  if entry != place {
+    unpacking.cross(cell, entry, place, seconds - entered[entry].seconds(), edit streets)
+  }
+}
+
+fn Climb.add_streets_from<T: Time>(self, depth: Size, place: Size, edit streets: List<StreetId>) {
+  Level { cell, half, entered, reached } = @levels[depth]
+  seconds = reached[place].seconds()
+  if cell.shape.is_leaf() {
+    goal = Goal { places: @end_places, times: Rows { times: reached, stride: 1 } }
+    return unpacking.walk(cell, place, goal, seconds, edit streets)
+  }
+
+  var exit = place
+  if entered[place] != reached[place] {
+    (own, inward) = (cell.shape.own_count, cell.inward())
+    exit =
+      find_place(own, it => inward.at(it, place - own).seconds() + entered[it].seconds() == seconds)
+    unpacking.cross(cell, place, exit, seconds - entered[exit].seconds(), edit streets)
+  }
+
+  if half is some(i) {
+    @add_streets_from(depth + 1, cell.shape.halves[i].inner_place(exit), edit streets)
+  }
+}
+
+fn legs_along(map: StreetMap, from: Junction, to: Junction, streets: [StreetId]) -> List<Leg> {
+  var at = from, least_seconds = u32.max_value()
+  legs = streets.map(id => {
+    street = map.streets[id]
+    least_seconds = min(least_seconds, street.seconds)
+    other_end = street.from ^ street.to ^ at
+    Leg { street: id, from: replace(edit at, other_end), to: other_end }
+  })
+
+  if least_seconds == 0 { without_loops(map, to, legs) } else { legs }
+}
+
+// A loop that takes no time leaves a route as quick, but no driver wants it unless a ban does.
+fn without_loops(map: StreetMap, to: Junction, legs: [Leg]) -> List<Leg> {
+  var kept = List<Leg>(), departures = Map<Junction, List<Size>>()
+  for leg in legs {
+    if leg.from == to { break }
+    shortcut = copy departures.get_or_insert(leg.from, []).first_where(at => {
+      at == 0
+        or not map.bans.has(Turn { from: kept[at - 1].street, via: leg.from, onto: leg.street })
+    })
+
+    if shortcut is some(at) {
+      for dropped in kept.split_off(at) { departures.get_or_insert(dropped.from, []).pop() }
+    }
+
+    departures.get_or_insert(leg.from, []).push(kept.size)
+    kept.push(leg)
+  }
+
+  kept
+}

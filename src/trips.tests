@@ -1,0 +1,55 @@
+import bitset { BitSet }
+import random
+import ./hierarchy { Layout }
+import ./min_plus { Narrow, TooLong, Wide }
+import ./network { Network }
+import ./towns { Town, one_way, random_grid, random_town }
+
+fn hierarchy_of<T: Time>(town: Town, leaf_size: Size) -> Hierarchy<T> {
+  Hierarchy<T>.new(Layout(Frozen.of(town.map()), leaf_size), Frozen.of(BitSet.of(town.closed)))
+}
+
+test "trips agree with the model, and every route can be driven" (seed: u64) {
+  town = random_town(seed)
+  roads = hierarchy_of<Narrow>(town, 1 + Int(seed % 4))
+  for from in town.junctions() {
+    for to, time in town.model_times(from) {
+      found = trip(roads, from, u32(to))
+      expect found?.seconds == time
+      if found is some(route) { expect town.time_along(from, u32(to), route.legs) == time }
+    }
+  }
+}
+
+test "trips agree with the plain search, even if most streets take no time" (seed: u64) {
+  town = random_grid(seed, 14, 11, [u32(0), 1, 30][Int(seed % 3)])
+  (roads, net) = (hierarchy_of<Narrow>(town, 8), Network(town.map()))
+  var rng = random.new(seed)
+  for _ in 0..20 {
+    (from, to) = (u32(rng.below(town.size)), u32(rng.below(town.size)))
+    found = trip(roads, from, to)
+    expect found?.seconds == search.trip(net, roads.closed.value, from, to)?.seconds
+    if found is some(route) {
+      expect town.time_along(from, to, route.legs) == route.seconds
+    }
+  }
+}
+
+test "with no bans, no route passes a junction twice" (seed: u64) {
+  town = Town { ..random_grid(seed, 8, 8, u32(seed % 2)), bans: [] }
+  roads = hierarchy_of<Narrow>(town, 4)
+  from = u32(seed % 64)
+  for to in town.junctions() {
+    route = trip(roads, from, to) else continue
+    expect Set.of(route.legs.map(leg => leg.to) + [from]).size == route.legs.size + 1
+  }
+}
+
+test "a time is exact or too long, and never passes for no route" {
+  (length, seconds) = (each(2..12), each(2000, 4000, 8191, 8192, 16_383, 16_384))
+  streets = List.filled_by(length, i => one_way(u32(i), u32(i + 1), u32(seconds)))
+  town = Town { size: length + 1, streets }
+  expect trip(hierarchy_of<Wide>(town, 2), 0, u32(length))?.seconds == length * seconds
+  found = trip(hierarchy_of<Narrow>(town, each(2, 8)), 0, u32(length)) catch TooLong(_) { return }
+  expect found?.seconds == length * seconds
+}
