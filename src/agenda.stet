@@ -3,6 +3,7 @@
 must only panic explicitly  // A panic in a shared value would end the whole server.
 
 import ./protocol { CallId }
+import ./router { Plan }
 import ./state { Snapshot }
 import ./streets { Junction }
 
@@ -10,22 +11,30 @@ import ./streets { Junction }
 const max_open_trips = 1024
 const max_unsent_reply_bytes = 64 << 10
 
+const max_trips_at_once = 4
+
 // One more is refused. If it waited, so would the trips behind it.
 const max_open_tables = 64
 
-// No row is begun while this many are unsent, so a slow reader costs neither memory nor searches.
-const max_unsent_rows = 16
+// No rows are begun while this much of them is unsent, so a slow reader costs neither memory nor
+// searches.
+const max_unsent_batches = 16
+const max_unsent_row_bytes = 64 << 10
+
+// A larger plan is only kept by a table or two. The others make theirs again for each batch.
+const max_large_plans = 2
 
 pub shared port Calls = Agenda {
   is_open,
   has_room,
   is_finished,
   add_trip,
-  next_trip,
-  finish_trip,
+  next_trips,
+  finish_trips,
   add_table,
-  next_row,
-  finish_row,
+  next_table_job,
+  finish_planning,
+  finish_batch,
   cancel_table,
   reply,
   has_output,
@@ -33,15 +42,30 @@ pub shared port Calls = Agenda {
 }
 
 pub data Trip { id: CallId, snapshot: Snapshot, from: Junction, to: Junction }
-pub data Table { id: CallId, snapshot: Snapshot, sources: List<Junction>, targets: List<Junction> }
 
-// A row has no snapshot but its table's, which can't change.
-pub data Row { table: Frozen<Table>, index: Size }
+pub data Table {
+  id: CallId,
+  snapshot: Snapshot,
+  sources: List<Junction>,
+  targets: List<Junction>,
+  row_order: List<Size>,
+}
+
+pub data Planned { plan: Frozen<Plan>, batch_size: Size, is_large: Bool }
+
+// Some rows, from a position in `row_order`. They have no snapshot but their table's, which can't
+// change.
+pub data Batch { table: Frozen<Table>, planned: Planned, first: Size, count: Size }
+
+pub type TableJob = plan(Frozen<Table>) | rows(Batch)
+
+type Stage = unplanned | planning | planned(Planned)
 
 type OpenTable {
   table: Frozen<Table>,
+  stage: Stage = :unplanned,
   begun: Size = 0,
-  finished: Size = 0,
+  open_batches: Int = 0,
   is_canceled: Bool = false,
 }
 
@@ -72,11 +96,24 @@ pub fn Agenda.add_trip(edit self, take trip: Trip) {
   @waiting_trips.push_back(trip)
 }
 
-pub fn Agenda.next_trip(edit self) -> Trip? { @waiting_trips.pop_front() }
+// One worker's share of the oldest trips, which all have the same version.
+pub fn Agenda.next_trips(edit self, worker_count: Size) -> List<Trip>? {
+  var trips: List<Trip> = [try @waiting_trips.pop_front()]
 
-pub fn Agenda.finish_trip(edit self, id: CallId, line: Str) {
-  @open_trips.swap_remove(id)
-  @reply(line)
+  // The plain search is too slow for one trip to wait for another.
+  if trips[0].snapshot.network.router is :plain(_, _) { return trips }
+  version = trips[0].snapshot.version
+  for _ in 0..min(@waiting_trips.size / max(worker_count, 1), max_trips_at_once - 1) {
+    if @waiting_trips.first()?.snapshot.version != version { break }
+    trips.push(@waiting_trips.pop_front() else break)
+  }
+
+  trips
+}
+
+pub fn Agenda.finish_trips(edit self, trips: [Trip], lines: Str) {
+  for trip in trips { @open_trips.swap_remove(trip.id) }
+  @reply(lines)
 }
 
 // Returns false if too many tables are open.
@@ -87,20 +124,58 @@ pub fn Agenda.add_table(edit self, table: Frozen<Table>) -> Bool {
   true
 }
 
-// Tables take turns, a row each.
-pub fn Agenda.next_row(edit self) -> Row? {
-  if @table_lines.size >= max_unsent_rows { return none }
-  var open = @tables.remove(try @tables.find_where(it => it.has_rows_to_begin()))
-  row = Row { table: open.table, index: open.begun }
-  open.begun += 1
+// Tables take turns, a batch each.
+pub fn Agenda.next_table_job(edit self) -> TableJob? {
+  if @has_backlog() { return none }
+  var open = @tables.remove(
+    try @tables.find_where(it => it.has_rows_to_begin() and it.stage is not :planning)
+  )
+  job = if open.stage is :planned(planned) {
+    TableJob.rows(open.begin_batch(planned))
+  } else {
+    open.stage = :planning
+    TableJob.plan(open.table)
+  }
+
   @tables.push(open)
-  row
+  job
 }
 
-pub fn Agenda.finish_row(edit self, id: CallId, take line: Text) {
+fn Agenda.has_backlog(self) -> Bool {
+  var room = max_unsent_row_bytes
+  for lines in @table_lines {
+    if lines.size >= room { return true }
+    room -= lines.size
+  }
+
+  @table_lines.size >= max_unsent_batches
+}
+
+// Returns the batch that's left of the table's turn, unless it has been canceled.
+pub fn Agenda.finish_planning(edit self, id: CallId, planned: Planned) -> Batch? {
+  at = @find_table(id) else panic("a table stays open while it's being planned")
+  large_count = @tables.count(it => it.stage is :planned(other) and other.is_large)
+  is_kept = not planned.is_large or large_count < max_large_plans
+  @tables[at].stage = if is_kept { :planned(planned) } else { :unplanned }
+  if @tables[at].has_rows_to_begin() { return @tables[at].begin_batch(planned) }
+  @end_if_finished(at)
+  none
+}
+
+fn OpenTable.begin_batch(edit self, planned: Planned) -> Batch {
+  first = @begun
+  @begun = max(min(first + planned.batch_size, @table.sources.size), first)
+  @open_batches += 1
+  Batch { table: @table, planned, first, count: @begun - first }
+}
+
+// `needs_new_plan` means that the batch's times were too long for the plan that it was given.
+pub fn Agenda.finish_batch(edit self, id: CallId, take lines: Text, needs_new_plan: Bool) {
   at = @find_table(id) else panic("a table stays open until every row that it began is finished")
-  @tables[at].finished += 1
-  @table_lines.push_back(line)
+  edit open = @tables[at]
+  open.open_batches -= 1
+  if needs_new_plan and open.stage is :planned(_) { open.stage = :unplanned }
+  @table_lines.push_back(lines)
   @end_if_finished(at)
 }
 
@@ -119,7 +194,7 @@ fn Agenda.end_if_finished(edit self, at: Size) {
   require at < @tables.size
 
   open = @tables[at]
-  if open.has_rows_to_begin() or open.finished < open.begun { return }
+  if open.has_rows_to_begin() or open.open_batches > 0 or open.stage is :planning { return }
   @table_lines.push_back(
     protocol.table_end_line(open.table.id, open.table.snapshot.version, open.is_canceled)
   )
@@ -130,8 +205,8 @@ pub fn Agenda.reply(edit self, line: Str) { @replies.add(line) }
 
 pub fn Agenda.has_output(self) -> Bool { not @replies.is_empty() or not @table_lines.is_empty() }
 
-// Every reply, and then just one line of a table, so that the next reply waits for no more than
-// that.
+// Every reply, and then just one batch of rows, so that the next reply waits for no more than that.
 pub fn Agenda.take_output(edit self) -> Text {
-  replace(edit @replies, "") + (@table_lines.pop_front() else "")
+  rows = @table_lines.pop_front() else ""
+  if @replies.is_empty() { rows } else { replace(edit @replies, "") + rows }
 }

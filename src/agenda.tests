@@ -1,20 +1,32 @@
-import ./network { Network }
+import ./router { Router }
 import ./streets { StreetMap }
 
 fn snapshot() -> Snapshot {
   var roads = state.State()
-  _ = roads.load(Frozen.of(Network(StreetMap(1))))
+  _ = roads.load(Router(Frozen.of(StreetMap(1))))
   roads.snapshot_for([])
 }
 
 fn table_of(id: CallId, rows: Size) -> Frozen<Table> {
-  Frozen.of(Table { id, snapshot: snapshot(), sources: List.filled(rows, u32(0)), targets: [0] })
+  (sources, row_order) = (List.filled(rows, u32(0)), List<Size>.filled_by(rows, row => row))
+  Frozen.of(Table { id, snapshot: snapshot(), sources, targets: [0], row_order })
 }
 
-fn Agenda.begin_row(edit self) -> (CallId, Size)? {
-  row = try @next_row()
-  (row.table.id, row.index)
+fn plan_of(table: Table, batch_size: Size, is_large: Bool) -> Planned {
+  Planned { plan: Frozen.of(table.snapshot.network.router.plan([0])), batch_size, is_large }
 }
+
+// Begins a batch of one row.
+fn Agenda.begin_row(edit self) -> (CallId, Size)? {
+  batch = match try @next_table_job() {
+    :rows(batch) => batch
+    :plan(table) => try @finish_planning(table.id, plan_of(table.value, 1, table.id % 4 != 1))
+  }
+
+  (batch.table.id, batch.first)
+}
+
+fn Agenda.finish_row(edit self, id: CallId, line: Str) { @finish_batch(id, line, id % 3 == 0) }
 
 fn Agenda.all_output(edit self) -> Text {
   var output = ""
@@ -45,8 +57,9 @@ test "unsent rows pause a table, and a trip overtakes them" {
   expect agenda.add_table(table_of(1, 100))
   while agenda.begin_row() is not none { agenda.finish_row(1, "row\n") }
   agenda.add_trip(Trip { id: 2, snapshot: snapshot(), from: 0, to: 0 })
-  expect agenda.next_trip()?.id == 2
-  agenda.finish_trip(2, "route\n")
+  trips = try agenda.next_trips(1)
+  expect trips.map(trip => trip.id) == [2]
+  agenda.finish_trips(trips, "route\n")
   expect agenda.all_output() == "route\n" + "row\n".repeat(16)
   expect agenda.begin_row() == (1, 16)
 }
@@ -59,6 +72,31 @@ test "a canceled table ends after the rows that it had begun" {
   expect agenda.begin_row() is none and agenda.is_open(1)
   agenda.finish_row(1, "row\n")
   expect agenda.all_output() == "row\n1 canceled 1\n" and agenda.is_finished()
+}
+
+test "a table that's canceled while it's being planned ends after that, with no rows" {
+  var agenda = Agenda()
+  expect agenda.add_table(table_of(1, 5))
+  :plan(table) = (try agenda.next_table_job()) else panic("a table begins with a plan")
+  expect agenda.next_table_job() is none
+  agenda.cancel_table(1)
+  expect agenda.is_open(1) and agenda.finish_planning(1, plan_of(table.value, 4, false)) is none
+  expect agenda.all_output() == "1 canceled 1\n" and agenda.is_finished()
+}
+
+test "only two tables keep large plans, and the last batch has the rows that are left" {
+  var agenda = Agenda()
+  for id in 0..3 { expect agenda.add_table(table_of(u64(id), 6)) }
+  for _ in 0..3 {
+    :plan(table) = (try agenda.next_table_job()) else panic("a table begins with a plan")
+    expect agenda.finish_planning(table.id, plan_of(table.value, 4, true))?.count == 4
+  }
+
+  for _ in 0..2 {
+    expect agenda.next_table_job() is some(:rows(Batch { first: 4, count: 2, .. }))
+  }
+
+  expect agenda.next_table_job() is some(:plan(_))
 }
 
 type Step = add(rows: u8) | begin | finish(pick: u8) | cancel(pick: u8) | send

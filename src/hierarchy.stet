@@ -3,10 +3,10 @@
 // Building either takes several cores. Each step works on a region's two halves at once, until
 // they're small enough to be one job each.
 import bitset { BitSet }
-import cores
 import tasks
 import ./cells { Cell, Traffic }
 import ./dissection { Cutter, Limits, Point, Region, Tangled }
+import ./jobs { compute }
 import ./links { Links }
 import ./min_plus { Time }
 import ./nodes { Numbering, Restrictions, Span }
@@ -23,12 +23,6 @@ fn max_time_count(map: StreetMap) -> Int { min(65_536 + 400 * map.junction_count
 
 // How many times a map is halved to share the work out.
 fn shared_depth(map: StreetMap) -> Size { min((map.junction_count / 512).bit_width(), 4) }
-
-pub data Canceled {}
-
-inline fn compute<R: Copy + Owned, E: Copy>(job: pure fn() -> R fails E) -> R fails E | Canceled {
-  cores.compute(job) else fail Canceled {}
-}
 
 pub data Layout { map: Frozen<StreetMap>, numbering: Frozen<Numbering>, whole: Frozen<Shape> }
 

@@ -1,9 +1,8 @@
 // A network that is arriving, a line at a time. Nobody sees it until it's whole.
-import cores
 import shared_state
 import server/listener
-import ./network { Network }
 import ./protocol { CallId }
+import ./router { Router }
 import ./state { Roads }
 import ./streets { MapError, StreetMap }
 
@@ -26,10 +25,10 @@ pub fn Load.add_line(edit self, change: fn(edit StreetMap) fails MapError) {
 
 // Puts the network into use, unless it was refused, and returns the answer to the call.
 pub fn Load.finish(take self) -> Text {
-  match @progress {
+  match take @progress {
     :refused(reason) => protocol.load_error_line(@id, reason, @line_number)
     :building(map) => {
-      loaded = cores.compute(() => Frozen.of(Network(map))) else fail listener.EndReason.aborted
+      loaded = Router(Frozen.of(map)) catch _ { fail listener.EndReason.aborted }
       protocol.ok_line(@id, shared_state.change(Roads, (roads, _) => roads.load(loaded)))
     }
   }

@@ -9,7 +9,7 @@ import tasks
 import server/listener
 import ./state { Roads }
 import ./talk
-import ./workers { RowTurns, TripTurns }
+import ./workers { RouterTurns, RowTurns, TripTurns }
 
 data Options is cli.Cli {
   listen: net.Address,  // where clients connect
@@ -19,6 +19,7 @@ data Options is cli.Cli {
 fn main() {
   Options { listen: address } = cli.read<Options>("travel-times")
   with Roads = state.new(),
+      RouterTurns = Semaphore(1),
       TripTurns = Semaphore(workers.trips_at_once()),
       RowTurns = Semaphore(workers.rows_at_once()) {
     has_listened = listener.serve(

@@ -48,6 +48,21 @@ test "a trip keeps to one-way streets and turn bans" {
   })
 }
 
+test "times stay exact however long they get, when loaded, closed or added up" {
+  // A ring of one-way streets, and a short cut from its start to its middle.
+  seconds = each(60, 120, 150, 400, 4_000_000, 8_000_000, 4_294_967_295)
+  ring = List.filled_by(200, i => "oneway {i} {(i + 1) % 200} {seconds}\n").join("")
+  with_server(() => {
+    expect send("app", "1 load 201\n{ring}twoway 0 100 1\nend\n") == "1 ok 1\n"
+    for (version, time) in [(1, 1 + 99 * seconds), (2, 199 * seconds)] {
+      expect send("app", "2 table 0 to 199 200\n")
+        == "2 row {version} 0 {time} -\n2 done {version}\n"
+      expect send("app", "3 trip 0 199\n").starts_with("3 route {version} {time} 0 ")
+      _ = send("app", "4 close 200\n")
+    }
+  })
+}
+
 test "a closure from any connection counts until the street is reopened" {
   with_town(() => {
     expect send("feed", "1 close 1 1\n") == "1 ok 2\n"

@@ -113,7 +113,7 @@ pub simd fn Product.lower<T: Time>(self, edit out: [T], stride: Extent) {
 inline fn Product.lower_rows<T: Time, rows>(self, edit out: [T], stride: Extent, row: Extent) {
   var column: Size = 0
   while column < @width {
-    if has_avx512() and column + lanes < @width {
+    if column + lanes < @width {
       @lower_tile<rows, 2>(edit out, stride, row, column)
       column += 2 * lanes
     } else {

@@ -1,7 +1,9 @@
 // The lines that clients send, and those that they get back. README.md describes them.
+import ./min_plus { Time }
 import ./search { Route }
 import ./state { Refusal, Version }
 import ./streets { Junction, MapError, Street, StreetId, Turn }
+import ./tables { Sheet }
 
 pub const max_line_size = 256 << 10
 
@@ -90,6 +92,26 @@ pub fn row_line(id: CallId, version: Version, index: Size, times: [Int?]) -> Tex
   }
 
   line + "\n"
+}
+
+pub fn row_lines<T: Time>(
+  id: CallId,
+  version: Version,
+  indexes: [Size],
+  sheet: Sheet<T>,
+  slots: [u32],
+) -> Text {
+  var lines = ""
+  for row, index in indexes {
+    times = slots.map(slot => sheet.times[row * sheet.slot_count + slot].seconds())
+    lines.add(row_line(id, version, index, times.map(it => if it == T.no_way {
+      none
+    } else {
+      some(it)
+    })))
+  }
+
+  lines
 }
 
 pub fn table_end_line(id: CallId, version: Version, is_canceled: Bool) -> Text {

@@ -2,7 +2,7 @@
 import bitset { BitSet }
 import shared_state { SharedState, Visitor }
 import ./history { History }
-import ./network { Network }
+import ./router { Router }
 import ./streets { Junction, StreetId }
 
 pub shared port Roads = SharedState<State>
@@ -10,10 +10,13 @@ pub shared port Roads = SharedState<State>
 // Every load, closure and reopening makes a new version. The first load is version 1.
 pub type Version = Int
 
+// A router for the closures of one version.
+pub data Prepared { version: Version, router: Router }
+
 // The roads at one version. A call keeps the snapshot that it began with, whatever changes later.
 pub type Snapshot {
   pub readonly version: Version,
-  pub readonly network: Frozen<Network>,
+  pub readonly network: Frozen<Prepared>,  // as it was loaded
   pub readonly closed: Frozen<BitSet>,
 }
 
@@ -25,7 +28,12 @@ pub type Refusal =
   | version_forgotten
   | too_many_tables
 
-pub type State { latest: Snapshot? = none, history: History = History() }
+// `prepared` is the newest router that any call has needed for the latest network.
+pub type State {
+  latest: Snapshot? = none,
+  history: History = History(),
+  prepared: Frozen<Prepared>? = none,
+}
 
 pub fn State.new() -> State { State {} }
 
@@ -38,17 +46,18 @@ fn State.version(self) -> Version { @latest?.version else 0 }
 spec fn State.has_closed(self, id: StreetId) -> Bool { @latest is some(it) and it.closed.has(id) }
 
 // Replaces the network. Street numbers now mean something else, so nothing stays closed.
-pub fn State.load(edit self, network: Frozen<Network>) -> Version {
+pub fn State.load(edit self, router: Router) -> Version {
   claim result == @version() == old @version() + 1
   claim every id: StreetId { not @has_closed(id) }
 
-  @publish(network, BitSet.new())
+  @prepared = none
+  @publish(Frozen.of(Prepared { version: @version() + 1, router }), BitSet.new())
 }
 
 // Closes or reopens all of these streets in one step.
 pub fn State.set_closed(edit self, ids: [StreetId], is_closed: Bool) -> Version {
   claim succeeds
-    == (old @latest is some(it) and every id in ids { id < it.network.map.streets.size })
+    == (old @latest is some(it) and every id in ids { id < it.network.router.map().streets.size })
   claim if fails { identical(self, old self) }
   claim identical(@latest?.network, old @latest?.network)
   claim if succeeds { result == @version() == old @version() + 1 }
@@ -59,7 +68,7 @@ pub fn State.set_closed(edit self, ids: [StreetId], is_closed: Bool) -> Version 
   }
 
   before = @latest else fail Refusal.no_network
-  if not ids.all(id => before.network.map.has_street(id)) { fail Refusal.no_such_street }
+  if not ids.all(id => before.network.router.map().has_street(id)) { fail Refusal.no_such_street }
 
   var closed = copy before.closed.value
   for done, id in ids {
@@ -73,7 +82,7 @@ pub fn State.set_closed(edit self, ids: [StreetId], is_closed: Bool) -> Version 
   @publish(before.network, closed)
 }
 
-fn State.publish(edit self, network: Frozen<Network>, take closed: BitSet) -> Version {
+fn State.publish(edit self, network: Frozen<Prepared>, take closed: BitSet) -> Version {
   if @latest is some(before) { @history.record(before.closed.value, closed) }
   version = @version() + 1
   @latest = Snapshot { version, network, closed: Frozen.of(closed) }
@@ -94,9 +103,27 @@ pub fn State.snapshot_for(self, junctions: [Junction]) -> Snapshot {
   claim if succeeds { identical(some(result), @latest) }
 
   snapshot = @latest else fail Refusal.no_network
-  if not junctions.all(it => snapshot.network.map.has_junction(it)) {
+  if not junctions.all(it => snapshot.network.router.map().has_junction(it)) {
     fail Refusal.no_such_junction
   }
 
   snapshot
+}
+
+// A router for the snapshot's network, though perhaps not for its closures.
+pub fn State.nearest_router(self, snapshot: Snapshot) -> Frozen<Prepared> {
+  if @has_network_of(snapshot) { @prepared else snapshot.network } else { snapshot.network }
+}
+
+// Keeps a router that was made for this snapshot, if later calls can use it.
+pub fn State.offer_router(edit self, snapshot: Snapshot, router: Router) {
+  kept = @nearest_router(snapshot)
+  is_better = (router.time_bits(), snapshot.version) > (kept.router.time_bits(), kept.version)
+  if is_better and @has_network_of(snapshot) {
+    @prepared = Frozen.of(Prepared { version: snapshot.version, router })
+  }
+}
+
+fn State.has_network_of(self, snapshot: Snapshot) -> Bool {
+  @latest?.network.version == snapshot.network.version
 }

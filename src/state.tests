@@ -1,12 +1,12 @@
 import ./streets { Street, StreetMap }
 
-fn three_streets() -> Frozen<Network> {
+fn three_streets() -> Router {
   var map = StreetMap(2)
   for _ in 0..3 {
     map.add_street(Street { from: 0, to: 1, seconds: 1, is_one_way: true })
   }
 
-  Frozen.of(Network(map))
+  Router(Frozen.of(map))
 }
 
 type SomeStreet = u32 where it <= 3  // There's no street 3.

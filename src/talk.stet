@@ -132,7 +132,8 @@ fn Session.start(edit self, call: Call) {
     :cancel => Calls.cancel_table(id)
     :table(sources, targets) => {
       snapshot = shared_state.read(Roads, roads => roads.snapshot_for(sources + targets))
-      is_added = Calls.add_table(Frozen.of(Table { id, snapshot, sources, targets }))
+      row_order = snapshot.network.router.row_order(sources)
+      is_added = Calls.add_table(Frozen.of(Table { id, snapshot, sources, targets, row_order }))
       if not is_added { fail Refusal.too_many_tables }
     }
   }

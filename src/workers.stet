@@ -2,16 +2,30 @@
 // search on helper threads, so that no search holds up reading or sending.
 import cores
 import semaphore { Semaphore }
+import shared_state
 import tasks { Notify }
-import ./agenda { Calls, Row, Trip }
+import ./agenda { Batch, Calls, Planned, Table, Trip }
+import ./jobs { Canceled, compute }
+import ./min_plus { TooLong }
 import ./protocol
+import ./router { Plan, Router }
 import ./search
+import ./state { Roads, Snapshot }
 
 // All connections wait in one line. None has more workers than there are turns, so one with a long
 // backlog can't get far ahead of the others. Rows have a line of their own, so no trip is behind
 // one.
 pub shared port TripTurns = Semaphore
 pub shared port RowTurns = Semaphore
+
+// Routers are made one at a time, since those who wait mostly need the same one.
+pub shared port RouterTurns = Semaphore
+
+// A batch of rows has about this many entries.
+const batch_entries = 16_384
+const max_batch_size = 256
+
+const large_plan_bytes = 8 << 20
 
 // This also limits the tasks that each connection keeps.
 const max_cores = 16
@@ -24,41 +38,133 @@ pub fn rows_at_once() -> Size { max(trips_at_once() - 1, 1) }
 // Works on the connection's calls until it's canceled. `changed` is woken when its agenda changes.
 pub fn run(changed: Notify) {
   _ = tasks.all(
-    () => tasks.each_index(trips_at_once(), _ => work_on_trips(changed)),
-    () => tasks.each_index(rows_at_once(), _ => work_on_rows(changed)),
+    () => tasks.each_index(trips_at_once(), _ => work_on_trips(changed) catch Canceled(_) {}),
+    () => tasks.each_index(rows_at_once(), _ => work_on_tables(changed) catch Canceled(_) {}),
   )
 }
 
 fn work_on_trips(changed: Notify) {
-  while changed.wait_for_item(() => Calls.next_trip()) is :ok(trip) {
-    line = in_turn(TripTurns, () => answer_trip(trip)) else return
-    Calls.finish_trip(trip.id, line)
+  worker_count = trips_at_once()
+  while changed.wait_for_item(() => Calls.next_trips(worker_count)) is :ok(trips) {
+    lines = with_router(trips[0].snapshot, router => {
+      in_turn(TripTurns, () => compute(() => answer_trips(router, trips)))
+    })
+
+    Calls.finish_trips(trips, lines)
     changed.wake_all()
   }
 }
 
-fn work_on_rows(changed: Notify) {
-  while changed.wait_for_item(() => Calls.next_row()) is :ok(row) {
-    line = in_turn(RowTurns, () => answer_row(row)) else return
-    Calls.finish_row(row.table.id, line)
+fn work_on_tables(changed: Notify) {
+  while changed.wait_for_item(() => Calls.next_table_job()) is :ok(job) {
+    match job {
+      :rows(batch) => work_on_batch(batch)
+      :plan(table) => {
+        planned = with_router(table.snapshot, router => plan(router, table.value))
+        batch = Calls.finish_planning(table.id, planned)
+        changed.wake_all()
+        work_on_batch(batch else continue)
+      }
+    }
+
     changed.wake_all()
   }
 }
 
-// Returns none if the task is canceled.
-fn in_turn(turns: port Semaphore, answer: pure fn() -> Text) -> Text? {
-  semaphore.with_permit(turns, () => cores.compute(answer)) catch tasks.CancelReason(_) { none }
+fn plan(router: Router, table: Table) -> Planned {
+  in_turn(RowTurns, () => compute(() => {
+    plan = router.plan(table.targets)
+
+    // The vector loops take rows four at a time.
+    row_count = 4 * max(batch_entries / 4 / max(table.targets.size, 1), 1)
+    Planned {
+      batch_size: if plan is :plain(_, _) { 1 } else { min(row_count, max_batch_size) },
+      is_large: plan.byte_count() >= large_plan_bytes,
+      plan: Frozen.of(plan),
+    }
+  }))
 }
 
-// These two use no port, so they can't see any closures but those of the version that they report.
-fn answer_trip(trip: Trip) -> Text uses nothing {
-  Trip { id, snapshot, from, to } = trip
-  route = search.trip(snapshot.network.value, snapshot.closed.value, from, to)
-  protocol.trip_line(id, snapshot.version, from, route)
+fn work_on_batch(batch: Batch) {
+  table = batch.table.value
+  indexes = table.row_order[batch.first..][..batch.count]
+  var needs_new_plan = false
+  lines = find_rows(table, batch.planned, indexes) catch TooLong(_) {
+    needs_new_plan = true
+    with_router(table.snapshot, router => {
+      planned = plan(router, table)
+      indexes.chunks(planned.batch_size).map(part => find_rows(table, planned, part)).join("")
+    })
+  }
+
+  Calls.finish_batch(table.id, lines, needs_new_plan)
 }
 
-fn answer_row(row: Row) -> Text uses nothing {
-  agenda.Table { id, snapshot, sources, targets } = row.table.value
-  times = search.row(snapshot.network.value, snapshot.closed.value, sources[row.index], targets)
-  protocol.row_line(id, snapshot.version, row.index, times)
+fn find_rows(table: Table, planned: Planned, indexes: [Size]) -> Text {
+  in_turn(RowTurns, () => compute(() => answer_rows(table, planned.plan.value, indexes)))
+}
+
+fn in_turn<R, E>(turns: port Semaphore, work: fn() -> R fails E | Canceled) -> R
+    fails E | Canceled {
+  semaphore.with_permit(turns, () => work()) catch tasks.CancelReason(_) { fail Canceled {} }
+}
+
+// Does some work with a router for the snapshot's closures, and one that's wide enough for it.
+fn with_router<R: Owned>(snapshot: Snapshot, work: fn(Router) -> R fails TooLong | Canceled) -> R {
+  var failed_bits = 0
+  loop {
+    router = ready_router(snapshot, failed_bits) else in_turn(
+      RouterTurns,
+      () => ready_router(snapshot, failed_bits) else make_router(snapshot, failed_bits),
+    )
+    failed_bits = router.time_bits()
+    return work(router) catch TooLong(_) { continue }
+  }
+}
+
+fn ready_router(snapshot: Snapshot, failed_bits: Int) -> Router? {
+  nearest = shared_state.read(Roads, roads => roads.nearest_router(snapshot))
+  is_ready = nearest.version == snapshot.version and nearest.router.time_bits() > failed_bits
+  if is_ready { nearest.router } else { none }
+}
+
+fn make_router(snapshot: Snapshot, failed_bits: Int) -> Router {
+  nearest = shared_state.read(Roads, roads => roads.nearest_router(snapshot))
+  router = if nearest.router.time_bits() > failed_bits {
+    compute(() => nearest.router.under(snapshot.closed)) catch TooLong(_) {
+      nearest.router.widened(snapshot.closed)
+    }
+  } else {
+    nearest.router.widened(snapshot.closed)
+  }
+
+  shared_state.change(Roads, (roads, _) => roads.offer_router(snapshot, router))
+  router
+}
+
+// These two use no port, so they can't see any closures but those that they're given.
+fn answer_trips(router: Router, trips: [Trip]) -> Text uses nothing {
+  var lines = ""
+  for Trip { id, snapshot, from, to } in trips {
+    lines.add(protocol.trip_line(id, snapshot.version, from, router.trip(from, to)))
+  }
+
+  lines
+}
+
+fn answer_rows(table: Table, plan: Plan, indexes: [Size]) -> Text uses nothing {
+  (id, version) = (table.id, table.snapshot.version)
+  sources = indexes.map(index => table.sources[index])
+  match plan {
+    :narrow(targets) =>
+      protocol.row_lines(id, version, indexes, targets.times_from(sources), targets.slots)
+    :wide(targets) =>
+      protocol.row_lines(id, version, indexes, targets.times_from(sources), targets.slots)
+    :plain(net, closed) => indexes
+      .map(index => {
+        times = search.row(net.value, closed.value, table.sources[index], table.targets)
+        protocol.row_line(id, version, index, times)
+      })
+      .join("")
+  }
 }

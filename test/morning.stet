@@ -1,5 +1,5 @@
 // Plays a delivery app's morning against the built server, over one connection, and prints how long
-// it took. By itself: PROGRAM=tmp/main PORT=7400 tmp/morning, after `stet build slow/morning.stet`.
+// it took. By itself: PROGRAM=tmp/main PORT=7400 tmp/morning, after `stet build test/morning.stet`.
 //
 // SIDE sets the city's width in junctions, ROUNDS repeats the calls, and SLOWDOWN multiplies the
 // streets' times.

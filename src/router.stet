@@ -1,0 +1,114 @@
+// Answers trips and tables on one network under one set of closures, by the fastest means that's
+// exact for it.
+//
+// That's usually a hierarchy with 16-bit times. If a time turns out too long for those, it has
+// 32-bit ones. The plain search is for times too long for either, and for a map with no short cuts.
+import bitset { BitSet }
+import ./dissection { Tangled }
+import ./hierarchy { Hierarchy, Layout }
+import ./jobs { compute }
+import ./min_plus { Narrow, TooLong, Wide }
+import ./network { Network }
+import ./search { Route }
+import ./streets { Junction, StreetMap }
+import ./tables { Targets }
+import ./trips
+
+pub type Router =
+  | narrow(Hierarchy<Narrow>)
+  | wide(Hierarchy<Wide>)
+  | plain(Frozen<Network>, closed: Frozen<BitSet>)
+
+pub fn Router.new(take map: Frozen<StreetMap>) -> Router {
+  closed = Frozen.of(BitSet.new())
+  layout = Layout(map) catch Tangled(_) { return plain_router(map, closed) }
+  Router.narrow(Hierarchy<Narrow>.new(layout, closed)) catch TooLong(_) {
+    wide_router(layout, closed)
+  }
+}
+
+fn wide_router(layout: Layout, closed: Frozen<BitSet>) -> Router {
+  Router.wide(Hierarchy<Wide>.new(layout, closed)) catch TooLong(_) {
+    plain_router(layout.map, closed)
+  }
+}
+
+fn plain_router(map: Frozen<StreetMap>, closed: Frozen<BitSet>) -> Router {
+  :plain(compute(() => Frozen.of(Network(map.value))), closed)
+}
+
+// What to use in place of a router that has failed with TooLong.
+pub fn Router.widened(self, closed: Frozen<BitSet>) -> Router {
+  match self {
+    :narrow(roads) => wide_router(roads.layout, closed)
+    :wide(roads) => plain_router(roads.layout.map, closed)
+    :plain(net, _) => :plain(net, closed)
+  }
+}
+
+pub fn Router.under(self, closed: Frozen<BitSet>) -> Router {
+  match self {
+    :narrow(roads) => :narrow(roads.under(closed))
+    :wide(roads) => :wide(roads.under(closed))
+    :plain(net, _) => :plain(net, closed)
+  }
+}
+
+pub fn Router.time_bits(self) -> Int {
+  match self {
+    :narrow(_) => 16
+    :wide(_) => 32
+    :plain(_, _) => 64
+  }
+}
+
+pub fn Router.map(self) -> read StreetMap {
+  match self {
+    :narrow(roads) => roads.layout.map.value
+    :wide(roads) => roads.layout.map.value
+    :plain(net, _) => net.map
+  }
+}
+
+pub fn Router.trip(self, from: Junction, to: Junction) -> Route? {
+  match self {
+    :narrow(roads) => trips.trip(roads, from, to)
+    :wide(roads) => trips.trip(roads, from, to)
+    :plain(net, closed) => search.trip(net.value, closed.value, from, to)
+  }
+}
+
+// The positions of a table's sources, in the order in which their rows have to be found.
+pub fn Router.row_order(self, sources: [Junction]) -> List<Size> {
+  var order = List<Size>.filled_by(sources.size, index => index)
+  numbering = match self {
+    :narrow(roads) => roads.layout.numbering
+    :wide(roads) => roads.layout.numbering
+    :plain(_, _) => return order
+  }
+
+  order.sort_by_int(index => numbering.first_node(sources[index]))
+  order
+}
+
+// The work that all of a table's rows share.
+pub type Plan =
+  | narrow(Targets<Narrow>)
+  | wide(Targets<Wide>)
+  | plain(Frozen<Network>, closed: Frozen<BitSet>)
+
+pub fn Router.plan(self, targets: [Junction]) -> Plan {
+  match self {
+    :narrow(roads) => :narrow(Targets(roads, targets))
+    :wide(roads) => :wide(Targets(roads, targets))
+    :plain(net, closed) => :plain(net, closed)
+  }
+}
+
+pub fn Plan.byte_count(self) -> Int {
+  match self {
+    :narrow(targets) => 2 * targets.time_count()
+    :wide(targets) => 4 * targets.time_count()
+    :plain(_, _) => 0
+  }
+}
