@@ -23,6 +23,30 @@ pub fn Load.add_line(edit self, change: fn(edit StreetMap) fails MapError) {
   }
 }
 
+// Adds the lines that some input begins with, and returns their size. It leaves the load's end, and
+// any line that's unfinished or can't be read.
+pub fn Load.add_lines(edit self, input: [u8]) -> Size {
+  var rest = input
+  loop {
+    if protocol.read_usual_street(rest) is some((street, size)) {
+      @add_line(map => map.add_street(street))
+      rest = rest[size..]
+      continue
+    }
+
+    end = rest.first_items(protocol.max_line_size).find('\n') else break
+    match protocol.parse_map_line(rest[..end]) else break {
+      :street(street) => @add_line(map => map.add_street(street))
+      :ban(turn) => @add_line(map => map.ban(turn))
+      :end => break
+    }
+
+    rest = rest[end + 1..]
+  }
+
+  input.size - rest.size
+}
+
 // Puts the network into use, unless it was refused, and returns the answer to the call.
 pub fn Load.finish(take self) -> Text {
   match take @progress {

@@ -1,4 +1,5 @@
 // The lines that clients send, and those that they get back. README.md describes them.
+import ./digits
 import ./min_plus { Time }
 import ./search { Route }
 import ./state { Refusal, Version }
@@ -62,6 +63,30 @@ pub fn parse_map_line(line: [u8]) -> MapLine? {
   }
 }
 
+// The street that some input begins with, and the size of its line, if that's written in the usual
+// way: with single spaces, and numbers of up to seven digits.
+pub inline fn read_usual_street(input: [u8]) -> (Street, Size)? {
+  if input.size < 32 { return none }
+  kind = input.load_le64(0) & 0x00ff_ffff_ffff_ffff
+  is_one_way = kind == one_way_word
+  if not (is_one_way | (kind == two_way_word)) { return none }
+
+  var numbers = [u32(0); 3], at: Size = 6
+  for i in 0..3 {
+    if input[at] != ' ' { return none }
+    (number, length) = try digits.read_short(input.load_le64(at + 1))
+    numbers[i] = number
+    at += 1 + length
+  }
+
+  if input[at] == '\r' { at += 1 }
+  if input[at] != '\n' { return none }
+  (Street { from: numbers[0], to: numbers[1], seconds: numbers[2], is_one_way }, at + 1)
+}
+
+const one_way_word: u64 = "oneway ".bytes.load_le64_padded()
+const two_way_word: u64 = "twoway ".bytes.load_le64_padded()
+
 fn parse_number(word: [u8]) -> u32? { u32.of(try word.to_u64()) }
 
 fn parse_numbers(words: [[u8]]) -> List<u32>? {
@@ -80,9 +105,20 @@ pub fn closed_line(id: CallId, version: Version, closed: [Size]) -> Text {
 
 pub fn trip_line(id: CallId, version: Version, from: Junction, found: Route?) -> Text {
   route = found else return "{id} no_route {version}\n"
-  var line = "{id} route {version} {route.seconds} {from}"
-  for leg in route.legs { line.add(" {leg.street}>{leg.to}") }
-  line + "\n"
+  var line = "{id} route {version} {route.seconds} {from}".into_bytes(), at = line.size
+  line.grow_by(route.legs.size * 2 * digits.max_size + 1, 0)
+  for leg in route.legs {
+    at = digits.write(edit line, at, ' ', leg.street)
+    at = digits.write(edit line, at, '>', leg.to)
+  }
+
+  line[at] = '\n'
+  into_text(line, at + 1)
+}
+
+fn into_text(take bytes: List<u8>, size: Size) -> Text {
+  bytes.truncate(size)
+  bytes.into_text() else panic("an answer is ASCII")
 }
 
 pub fn row_line(id: CallId, version: Version, index: Size, times: [Int?]) -> Text {
@@ -101,17 +137,34 @@ pub fn row_lines<T: Time>(
   sheet: Sheet<T>,
   slots: [u32],
 ) -> Text {
-  var lines = ""
+  start = "{id} row {version}"
+  var lines = List<u8>(), at: Size = 0
+  lines.reserve(indexes.size * (start.size + 6 * slots.size))
   for row, index in indexes {
-    times = slots.map(slot => sheet.times[row * sheet.slot_count + slot].seconds())
-    lines.add(row_line(id, version, index, times.map(it => if it == T.no_way {
-      none
-    } else {
-      some(it)
-    })))
+    lines.grow_to(at + start.size + (1 + slots.size) * digits.max_size + 1, 0)
+    lines[at..][..start.size].copy_from(start.bytes)
+    at = digits.write_spaced(edit lines, at + start.size, u32(index))
+    at = write_times(edit lines, at, sheet.times.chunk(row, sheet.slot_count), slots)
   }
 
-  lines
+  into_text(lines, at)
+}
+
+// Finishes a row, and returns where it ends.
+fn write_times<T: Time>(edit out: [u8], start: Size, times: [T], slots: [u32]) -> Size {
+  var at = start
+  for slot in slots {
+    seconds = times[slot].seconds()
+    if seconds < T.no_way {
+      at = digits.write_spaced(edit out, at, u32(seconds))
+    } else {
+      out[at..][..2].copy_from(" -")
+      at += 2
+    }
+  }
+
+  out[at] = '\n'
+  at + 1
 }
 
 pub fn table_end_line(id: CallId, version: Version, is_canceled: Bool) -> Text {

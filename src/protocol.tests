@@ -29,3 +29,18 @@ expect parse_call("9 reopen 3 x") is none
 expect parse_call("5 table 1 2 to 3") == Call { id: 5, command: :table([1, 2], [3]) }
 expect parse_call("5 table 1 2 3") is none
 expect parse_call("5 table 1 to 2 to 3") is none
+
+test "the quick reader of streets agrees with the plain one" (
+  numbers: [u32; 3],
+  is_one_way: Bool,
+  slip: (u8, u8)?,
+) {
+  words = numbers.map(number => "{number >> (number % 32)}").join(" ")
+  var input = "{if is_one_way { "oneway" } else { "twoway" }} {words}\n".repeat(4).into_bytes()
+  if slip is some((at, byte)) { input[at % 32] = byte }
+  (street, size) = read_usual_street(input) else return
+  expect input.find('\n') == size - 1 and parse_map_line(input[..size]) == :street(street)
+}
+
+expect read_usual_street("twoway 1234567 0 0000007\r\n".repeat(2))
+  == (Street { from: 1_234_567, to: 0, seconds: 7, is_one_way: false }, 26)

@@ -71,6 +71,7 @@ fn Session.read_lines(edit self, edit connection: Connection) {
   for _ in 0..max_lines_per_turn {
     line = @next_line(edit connection) else break
     @handle_line(line)
+    if edit @load is some(load) { connection.skip(load.add_lines(connection.buffered())) }
     if not Calls.has_room() or not connection.buffered().has('\n') { break }
   }
 
