@@ -3,10 +3,13 @@
 // A road routing server, which answers single trips while tables of travel times stream out.
 
 import cli
+import cores
 import net
 import semaphore { Semaphore }
 import tasks
 import server/listener
+import server/mailbox
+import ./searchers { RowSearches, TripSearches }
 import ./state { Roads }
 import ./talk
 import ./workers { RouterTurns, RowTurns, TripTurns }
@@ -18,6 +21,24 @@ data Options is cli.Cli {
 // The exit code is 2 for a bad option, and 1 for any other failure.
 fn main() {
   Options { listen: address } = cli.read<Options>("travel-times")
+  searcher_count = workers.rows_at_once()
+  with TripSearches = mailbox.new(), RowSearches = mailbox.new() {
+    cores.each(1 + 2 * searcher_count, thread => {
+      if thread == 0 {
+        serve(address)
+        TripSearches.close()
+        RowSearches.close()
+      } else if thread <= searcher_count {
+        searchers.serve(TripSearches)
+      } else {
+        searchers.serve(RowSearches)
+      }
+    })
+  }
+}
+
+fn serve(address: net.Address) {
+  // allow(per-core-state): only one thread serves connections.
   with Roads = state.new(),
       RouterTurns = Semaphore(1),
       TripTurns = Semaphore(workers.trips_at_once()),

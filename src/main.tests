@@ -26,9 +26,11 @@ fn with_server(scenario: fn()) {
   scenarios.run(main, settings: ["--listen", "127.0.0.1:8090"], scenario)
 }
 
+// With many more junctions, though no more streets, the searches go to threads of their own.
 fn with_town(scenario: fn()) {
+  load = town.replace("load 5", each("load 5", "load 2000"))
   with_server(() => {
-    expect send("app", town) == "1 ok 1\n"
+    expect send("app", load) == "1 ok 1\n"
     scenario()
   })
 }
@@ -151,7 +153,8 @@ test "a table has a row for each source, and then ends" {
 }
 
 test "a table may be empty, and has to name junctions that exist" {
-  with_town(() => {
+  with_server(() => {
+    _ = send("app", town)
     expect send("app", "2 table to 1\n") == "2 done 1\n"
     expect send("app", "2 table 1 to\n") == "2 row 1 0\n2 done 1\n"
     expect send("app", "2 table {each("0 5 to 0", "0 to 0 5")}\n") == "2 error no_such_junction\n"

@@ -7,9 +7,8 @@ import tasks { Notify }
 import ./agenda { Batch, Calls, Planned, Table, Trip }
 import ./jobs { Canceled, compute }
 import ./min_plus { TooLong }
-import ./protocol
-import ./router { Plan, Router }
-import ./search
+import ./router { Router }
+import ./searchers { RowSearches, TripSearches }
 import ./state { Roads, Snapshot }
 
 // All connections wait in one line. None has more workers than there are turns, so one with a long
@@ -47,7 +46,7 @@ fn work_on_trips(changed: Notify) {
   worker_count = trips_at_once()
   while changed.wait_for_item(() => Calls.next_trips(worker_count)) is :ok(trips) {
     lines = with_router(trips[0].snapshot, router => {
-      in_turn(TripTurns, () => compute(() => answer_trips(router, trips)))
+      in_turn(TripTurns, () => searchers.ask(TripSearches, :trips(router, trips)))
     })
 
     Calls.finish_trips(trips, lines)
@@ -86,13 +85,13 @@ fn plan(router: Router, table: Table) -> Planned {
 }
 
 fn work_on_batch(batch: Batch) {
-  table = batch.table.value
+  table = batch.table
   indexes = table.row_order[batch.first..][..batch.count]
   var needs_new_plan = false
   lines = find_rows(table, batch.planned, indexes) catch TooLong(_) {
     needs_new_plan = true
     with_router(table.snapshot, router => {
-      planned = plan(router, table)
+      planned = plan(router, table.value)
       indexes.chunks(planned.batch_size).map(part => find_rows(table, planned, part)).join("")
     })
   }
@@ -100,8 +99,8 @@ fn work_on_batch(batch: Batch) {
   Calls.finish_batch(table.id, lines, needs_new_plan)
 }
 
-fn find_rows(table: Table, planned: Planned, indexes: [Size]) -> Text {
-  in_turn(RowTurns, () => compute(() => answer_rows(table, planned.plan.value, indexes)))
+fn find_rows(table: Frozen<Table>, planned: Planned, indexes: [Size]) -> Text {
+  in_turn(RowTurns, () => searchers.ask(RowSearches, :rows(table, planned.plan, indexes)))
 }
 
 fn in_turn<R, E>(turns: port Semaphore, work: fn() -> R fails E | Canceled) -> R
@@ -140,31 +139,4 @@ fn make_router(snapshot: Snapshot, failed_bits: Int) -> Router {
 
   shared_state.change(Roads, (roads, _) => roads.offer_router(snapshot, router))
   router
-}
-
-// These two use no port, so they can't see any closures but those that they're given.
-fn answer_trips(router: Router, trips: [Trip]) -> Text uses nothing {
-  var lines = ""
-  for Trip { id, snapshot, from, to } in trips {
-    lines.add(protocol.trip_line(id, snapshot.version, from, router.trip(from, to)))
-  }
-
-  lines
-}
-
-fn answer_rows(table: Table, plan: Plan, indexes: [Size]) -> Text uses nothing {
-  (id, version) = (table.id, table.snapshot.version)
-  sources = indexes.map(index => table.sources[index])
-  match plan {
-    :narrow(targets) =>
-      protocol.row_lines(id, version, indexes, targets.times_from(sources), targets.slots)
-    :wide(targets) =>
-      protocol.row_lines(id, version, indexes, targets.times_from(sources), targets.slots)
-    :plain(net, closed) => indexes
-      .map(index => {
-        times = search.row(net.value, closed.value, table.sources[index], table.targets)
-        protocol.row_line(id, version, index, times)
-      })
-      .join("")
-  }
 }
