@@ -23,20 +23,65 @@ pub fn Cell.across<T: Time>(self) -> Rows<T> {
   Rows { times: @times.value[@shape.arcs.size..], stride: @shape.border_count }
 }
 
-// From each own node to every place, or in a leaf just to the border.
+// From each own node to every place. A leaf has `from_leaf` and `times_to` in place of this and
+// `inward`.
 pub fn Cell.outward<T: Time>(self) -> Rows<T> {
   border: Int = @shape.border_count
-  Rows {
-    times: @across().times[border * border..],
-    stride: if @shape.is_leaf() { border } else { @shape.place_count() },
-  }
+  Rows { times: @across().times[border * border..], stride: @shape.place_count() }
 }
 
-// For each own node, the times to it from the border. A leaf has `times_to` instead.
+// For each own node, the times to it from the border.
 pub fn Cell.inward<T: Time>(self) -> Rows<T> {
   Rows {
     times: @outward().times[@shape.own_count * @shape.place_count()..],
     stride: @shape.border_count,
+  }
+}
+
+// The times from the own nodes to one place, which in a leaf has to be on the border.
+pub inline fn Cell.column<T: Time>(self, place: Size) -> Rows<T> {
+  (outward, own) = (@outward(), Int(@shape.own_count))
+  if @shape.is_leaf() {
+    return Rows { times: outward.times[(place - own) * own..], stride: 1 }
+  }
+
+  Rows { ..outward, times: outward.times[place..] }
+}
+
+// Fills in the times from one of a leaf's own nodes to its border.
+pub fn Cell.from_leaf<T: Time>(self, place: Size, edit border: [T]) {
+  columns = Rows { times: @outward().times, stride: @shape.own_count }
+  for i in 0..@shape.border_count { border[i] = columns.at(i, place) }
+}
+
+// These three begin to fetch what a walk through the cell will read. Each needs the one before.
+pub inline fn Cell.prefetch_outline<T: Time>(self) {
+  @halves.prefetch(0)
+  @shape.halves.prefetch(0)
+  @shape.arc_starts.prefetch(0)
+  @times.value.prefetch(0)
+}
+
+pub inline fn Cell.prefetch_halves<T: Time>(self) {
+  for half in @halves { half.times.value.prefetch(half.shape.arcs.size) }
+  for half in @shape.halves { half.outer_places.prefetch(0) }
+}
+
+pub inline fn Cell.prefetch_way<T: Time>(self, from: Size, to: Size) {
+  column = @column(to)
+  if @shape.is_leaf() {
+    for i in 0..@shape.arcs.size by 8 { @shape.arcs.prefetch(i) }
+    for i in 0..@shape.arcs.size by 32 { @times.value.prefetch(i) }
+    for i in 0..@shape.arc_starts.size by 16 { @shape.arc_starts.prefetch(i) }
+    for i in 0..3 { column.times.prefetch(32 * i) }
+  } else {
+    for i in 0..min(@shape.own_count, 6) { column.times.prefetch(i * column.stride) }
+    @shape.arc_starts.prefetch(from)
+    for i, half in @shape.halves {
+      across = @halves[i].across()
+      row = across.times[(half.position_of(from) else continue) * across.stride..]
+      for k in 0..across.stride + 31 by 32 { row.prefetch(k) }
+    }
   }
 }
 
@@ -144,9 +189,14 @@ simd fn add_leaf_matrices<T: Time>(edit times: List<T>, shape: Shape) {
     settle(own_arcs.size, i => follow(edit rows, own_arcs[i], times[i]))
     for i in own_arcs.size..shape.arcs.size { _ = follow(edit rows, shape.arcs[i], times[i]) }
 
-    for place, row in rows {
-      position = if place < own { border + place } else { place - own }
-      times[shape.arcs.size + position * border + first..][..count].copy_from(row[..count])
+    edit across = times[shape.arcs.size..]
+    for from, row in rows[own..] {
+      across[from * border + first..][..count].copy_from(row[..count])
+    }
+
+    for lane in 0..count {
+      edit column = across[border * border..].chunk(first + lane, own)
+      for place in 0..own { column[place] = rows[place][lane] }
     }
   }
 }

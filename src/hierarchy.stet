@@ -13,7 +13,7 @@ import ./nodes { Numbering, Restrictions, Span }
 import ./shapes { Graph, Outline, Shape }
 import ./streets { StreetMap }
 
-const usual_leaf_size = 64
+const usual_leaf_size = 96
 
 // A city needs well under half of each of these. A map that needs more would take too much memory,
 // or too long after each closure.

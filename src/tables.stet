@@ -140,7 +140,7 @@ fn Sheet.climb<T: Time>(
     place = starts[row] - shape.own.start
     reach.own[row * shape.own_count + place] = T.of(0)
     if shape.is_leaf() {
-      reach.border.chunk(row, outward.stride).copy_from(outward.times.chunk(place, outward.stride))
+      cell.from_leaf(place, edit reach.border.chunk(row, shape.border_count))
     }
   }
 

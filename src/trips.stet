@@ -8,7 +8,7 @@ import ./min_plus { Rows, Time, blank, no_way }
 import ./nodes { Span }
 import ./search { Route }
 import ./streets { Junction, Leg, StreetId, StreetMap, Turn }
-import ./unpacking { Goal }
+import ./unpacking { Goal, Hop, Piece }
 
 pub fn trip<T: Time>(hierarchy: Hierarchy<T>, from: Junction, to: Junction) -> Route? {
   if from == to { return Route { seconds: 0, legs: [] } }
@@ -24,12 +24,12 @@ pub fn trip<T: Time>(hierarchy: Hierarchy<T>, from: Junction, to: Junction) -> R
     return none
   }
 
-  var streets = List<StreetId>()
-  out.add_streets_to(meeting.depth, meeting.place, edit streets)
-  back.add_streets_from(meeting.depth, meeting.place, edit streets)
+  var pieces = List<Piece<T>>()
+  out.add_pieces_to(meeting.depth, meeting.place, edit pieces)
+  back.add_pieces_from(meeting.depth, meeting.place, edit pieces)
   Route {
     seconds: meeting.seconds,
-    legs: legs_along(hierarchy.layout.map.value, from, to, streets),
+    legs: legs_along(hierarchy.layout.map.value, from, to, unpacking.streets_of(pieces)),
   }
 }
 
@@ -132,12 +132,16 @@ fn Climb.enter<T: Time>(edit self, depth: Size) {
 // Goes on from each own node that's reached in under `limit` seconds.
 simd fn Level.go_on<T: Time>(edit self, limit: Int) {
   (shape, outward) = (@cell.shape, @cell.outward())
-  first = shape.place_count() - outward.stride
+  if shape.is_leaf() {
+    start = find_place(shape.own_count, place => @entered[place] == T.of(0))
+    return @cell.from_leaf(start, edit @reached[shape.own_count..])
+  }
+
   for place, time in @entered[..shape.own_count] {
     // If it's quicker to come by another own node, that one's row has covered all of this one's.
     if time.seconds() >= limit or @reached[place] < time { continue }
     onward = outward.times[place * outward.stride..]
-    min_plus.lower_row(edit @reached[first..], time, onward, outward.stride)
+    min_plus.lower_row(edit @reached, time, onward, outward.stride)
   }
 }
 
@@ -162,7 +166,9 @@ fn Climb.check<T: Time>(self) {
   }
 }
 
-fn Climb.add_streets_to<T: Time>(self, depth: Size, place: Size, edit streets: List<StreetId>) {
+fn Climb.add_pieces_to<T: Time>(self, depth: Size, place: Size, edit pieces: List<Piece<T>>) {
+  from self
+
   Level { cell, half, entered, reached } = @levels[depth]
   seconds = reached[place].seconds()
   entry: Size = if half is none {
@@ -177,20 +183,22 @@ fn Climb.add_streets_to<T: Time>(self, depth: Size, place: Size, edit streets: L
   }
 
   if half is some(i) {
-    @add_streets_to(depth + 1, cell.shape.halves[i].inner_place(entry), edit streets)
+    @add_pieces_to(depth + 1, cell.shape.halves[i].inner_place(entry), edit pieces)
   }
 
   if entry != place {
-    unpacking.cross(cell, entry, place, seconds - entered[entry].seconds(), edit streets)
+    pieces.push(hop(cell, entry, place, seconds - entered[entry].seconds()))
   }
 }
 
-fn Climb.add_streets_from<T: Time>(self, depth: Size, place: Size, edit streets: List<StreetId>) {
+fn Climb.add_pieces_from<T: Time>(self, depth: Size, place: Size, edit pieces: List<Piece<T>>) {
+  from self
+
   Level { cell, half, entered, reached } = @levels[depth]
   seconds = reached[place].seconds()
   if cell.shape.is_leaf() {
     goal = Goal { places: @end_places, times: Rows { times: reached, stride: 1 } }
-    return unpacking.walk(cell, place, goal, seconds, edit streets)
+    return unpacking.walk(cell, place, goal, seconds, step => pieces.push(step.piece(cell)))
   }
 
   var exit = place
@@ -198,15 +206,20 @@ fn Climb.add_streets_from<T: Time>(self, depth: Size, place: Size, edit streets:
     (own, inward) = (cell.shape.own_count, cell.inward())
     exit =
       find_place(own, it => inward.at(it, place - own).seconds() + entered[it].seconds() == seconds)
-    unpacking.cross(cell, place, exit, seconds - entered[exit].seconds(), edit streets)
+    pieces.push(hop(cell, place, exit, seconds - entered[exit].seconds()))
   }
 
   if half is some(i) {
-    @add_streets_from(depth + 1, cell.shape.halves[i].inner_place(exit), edit streets)
+    @add_pieces_from(depth + 1, cell.shape.halves[i].inner_place(exit), edit pieces)
   }
 }
 
+fn hop<T: Time>(cell: read Cell<T>, from: Size, to: Size, seconds: Int) -> Piece<T> {
+  :hop(Hop { cell, from: u16(from), to: u16(to), seconds: T.of(seconds) })
+}
+
 fn legs_along(map: StreetMap, from: Junction, to: Junction, streets: [StreetId]) -> List<Leg> {
+  for id in streets { map.streets.prefetch(id) }
   var at = from, least_seconds = u32.max_value()
   legs = streets.map(id => {
     street = map.streets[id]

@@ -1,68 +1,124 @@
-// Turns a time between two places of a cell back into the streets that take that long.
+// Turns times between the places of cells back into the streets that take that long.
+//
+// Most of the time here would go in waiting for memory. So a whole route is unpacked one level at a
+// time, and all of that level's cells are fetched before any is used.
 import ./cells { Cell }
 import ./min_plus { Rows, Time }
 import ./nodes { Span }
+import ./shapes { Place }
 import ./streets { StreetId }
+
+// The quickest way from one of a cell's places to another.
+pub data Hop<T: Time> { cell: read Cell<T>, from: Place, to: Place, seconds: T }
+
+pub type Piece<T: Time> = street(StreetId) | hop(Hop<T>)
+
+pub fn streets_of<T: Time>(take pieces: List<Piece<T>>) -> List<StreetId> {
+  var route = Unpacking<T> {}
+  route.parts.reserve(1024)
+  top_count = pieces.size
+  for piece in take pieces { route.add(piece) }
+  while not route.hops.is_empty() {
+    hops = route.hops.take()
+    route.hops.reserve(2 * hops.size)
+    for (_, hop) in hops { hop.cell.prefetch_outline() }
+    for (_, hop) in hops { hop.cell.prefetch_halves() }
+    for (_, hop) in hops { hop.cell.prefetch_way(hop.from, hop.to) }
+    for (part, hop) in hops {
+      start = u32(route.parts.size)
+      goal = Goal {
+        places: Span { start: hop.to, end: hop.to + 1 },
+        times: hop.cell.column(hop.to),
+      }
+
+      walk(hop.cell, hop.from, goal, hop.seconds.seconds(), step => route.add(step.piece(hop.cell)))
+      route.parts[part] = :parts(Span { start, end: u32(route.parts.size) })
+    }
+  }
+
+  route.streets(top_count)
+}
+
+// A tree of a route's parts, and the hops that have yet to be broken into theirs.
+data Unpacking<T: Time> { parts: List<Part> = [], hops: List<(Size, Hop<T>)> = [] }
+
+type Part = street(StreetId) | parts(Span)
+
+inline fn Unpacking.add<T: Time>(edit self, take piece: Piece<T>) {
+  from piece
+
+  match take piece {
+    :street(street) => @parts.push(:street(street))
+    :hop(hop) => {
+      @hops.push((@parts.size, hop))
+      @parts.push(:parts(Span { start: 0, end: 0 }))
+    }
+  }
+}
+
+fn Unpacking.streets<T: Time>(self, top_count: Size) -> List<StreetId> {
+  var streets = List<StreetId>()
+  var outer = List<Span>()
+  var rest = Span { start: 0, end: u32(top_count) }
+  streets.reserve(@parts.size)
+  loop {
+    if rest.start == rest.end {
+      rest = outer.pop() else return streets
+      continue
+    }
+
+    rest.start += 1
+    match @parts[rest.start - 1] {
+      :street(street) => streets.push(street)
+      :parts(inner) => outer.push(replace(edit rest, inner))
+    }
+  }
+}
 
 // Where a walk is going. `times` has one column, with each own node's time to get there.
 pub data Goal<T> { places: Span, times: Rows<T> }
 
-// `half` and `border` mean crossing that half, between those two nodes of its border.
-type Way = street(StreetId) | half(half: Size, border: (Size, Size))
+// `half` means crossing that half, between two positions in its border.
+type Way = street(StreetId) | half(half: Size, from: Size, to: Size)
 
-data Step { to: Size, seconds: Int, way: Way }
+pub type Step { to: Size, seconds: Int, way: Way }
 
-// Adds the streets from one place to another, which are `seconds` apart.
-pub fn cross<T: Time>(
-  cell: Cell<T>,
-  from: Size,
-  to: Size,
-  seconds: Int,
-  edit streets: List<StreetId>,
-) {
-  outward = cell.outward()
-  column = if cell.shape.is_leaf() { to - cell.shape.own_count } else { to }
-  goal = Goal {
-    places: Span { start: u32(to), end: u32(to + 1) },
-    times: Rows { ..outward, times: outward.times[column..] },
+pub inline fn Step.piece<T: Time>(self, cell: read Cell<T>) -> Piece<T> {
+  from cell
+
+  match @way {
+    :street(street) => :street(street)
+    :half(half, from, to) => {
+      inner: read Cell<T> = cell.halves[half].value
+      own = inner.shape.own_count
+      :hop(Hop { cell: inner, from: u16(own + from), to: u16(own + to), seconds: T.of(@seconds) })
+    }
   }
-
-  walk(cell, from, goal, seconds, edit streets)
 }
 
-pub fn walk<T: Time>(
+// Takes each step of a quickest way from a place to a goal, which is `seconds` away.
+pub inline fn walk<T: Time>(
   cell: Cell<T>,
   from: Size,
   goal: Goal<T>,
   seconds: Int,
-  edit streets: List<StreetId>,
+  take_step: fn(Step),
 ) {
   var at = from, left = seconds
   while not goal.places.has(at) {
     step = find_step(cell, at, goal, left, step => step.gets_on(goal)) else {
       var steps = leave_plateau(cell, at, goal, left)
       last = steps.pop() else panic("a step leaves the plateau")
-      for step in steps { step.add_streets(cell, edit streets) }
+      for step in steps { take_step(step) }
       last
     }
 
-    step.add_streets(cell, edit streets)
+    take_step(step)
     (at, left) = (step.to, left - step.seconds)
   }
 }
 
 fn Step.gets_on<T>(self, goal: Goal<T>) -> Bool { @seconds > 0 or goal.places.has(@to) }
-
-inline fn Step.add_streets<T: Time>(self, cell: Cell<T>, edit streets: List<StreetId>) {
-  match @way {
-    :street(street) => streets.push(street)
-    :half(half, (from, to)) => {
-      inner = cell.halves[half]
-      own = inner.shape.own_count
-      cross(inner.value, own + from, own + to, @seconds, edit streets)
-    }
-  }
-}
 
 // The first acceptable step of a quickest way to the goal, which is `left` seconds away.
 inline fn find_step<T: Time>(
@@ -90,7 +146,7 @@ inline fn find_step<T: Time>(
   for i, half in shape.halves {
     from = half.position_of(at) else continue
     to = half.position_of(goal.places.start) else continue
-    step = Step { to: goal.places.start, seconds: left, way: :half(i, (from, to)) }
+    step = Step { to: goal.places.start, seconds: left, way: :half(i, from, to) }
     if cell.halves[i].across().at(from, to).seconds() == left and accepts(step) { return step }
   }
 
@@ -99,8 +155,8 @@ inline fn find_step<T: Time>(
     across = cell.halves[i].across()
     for to, time in across.times[from * across.stride..][..own] {
       seconds = time.seconds()
-      if seconds + goal.times.at(to, 0).seconds() != left { continue }
-      step = Step { to, seconds, way: :half(i, (from, to)) }
+      if seconds > left or seconds + goal.times.at(to, 0).seconds() != left { continue }
+      step = Step { to, seconds, way: :half(i, from, to) }
       if accepts(step) { return step }
     }
   }
