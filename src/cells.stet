@@ -64,7 +64,7 @@ pub inline fn Cell.prefetch_outline<T: Time>(self) {
 
 pub inline fn Cell.prefetch_halves<T: Time>(self) {
   for half in @halves { half.times.value.prefetch(half.shape.arcs.size) }
-  for half in @shape.halves { half.outer_places.prefetch(0) }
+  for half in @shape.halves { half.runs.prefetch(0) }
 }
 
 pub inline fn Cell.prefetch_way<T: Time>(self, from: Size, to: Size) {
@@ -148,7 +148,7 @@ fn add_matrices<T: Time>(edit times: List<T>, shape: Shape, halves: [Frozen<Cell
   stride = size.round_up(lanes)
   var square = blank<T>(size * stride)
   for i, half in halves {
-    add_half(edit square, stride, own, shape.halves[i], half.across())
+    add_half(edit square, stride, shape.halves[i], half.across())
   }
 
   for i, arc in shape.arcs {
@@ -161,18 +161,17 @@ fn add_matrices<T: Time>(edit times: List<T>, shape: Shape, halves: [Frozen<Cell
 
   for from in own..size { times.extend(square[from * stride..][own..size]) }
   for from in 0..own { times.extend(square[from * stride..][..size]) }
-  for to in 0..own {
-    for from in own..size { times.push(square[from * stride + to]) }
-  }
+  start = times.size
+  times.grow_by(own * (size - own), no_way<T>())
+  Rows { times: square, stride }.from(own, 0).transpose(edit times[start..], size - own, own)
 }
 
-fn add_half<T: Time>(edit square: [T], stride: Size, own: Size, half: Half, across: Rows<T>) {
-  for from in 0..across.stride {
-    place: Int = if from < own { from } else { half.outer_places[from - own] }
-    edit row = square.chunk(place, stride)
-    times = across.times.chunk(from, across.stride)
-    for to, time in times[..own] { row[to] = min(row[to], time) }
-    for i, to in half.outer_places { row[to] = min(row[to], times[own + i]) }
+fn add_half<T: Time>(edit square: [T], stride: Size, half: Half, across: Rows<T>) {
+  for from in half.runs {
+    for to in half.runs {
+      block = across.from(from.position, to.position)
+      block.lower(edit square[from.place * stride + to.place..], stride, from.count, to.count)
+    }
   }
 }
 

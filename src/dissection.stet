@@ -128,7 +128,7 @@ fn Cutter.split_near(edit self, points: [Point], line: Line) -> Split {
     @band_of(members, line.below[first + 1] - start, line.below[last] - start).sides()
   }
 
-  var cut = List<Junction>(), far = List<Point>(), near_size = start
+  var cut = List<Point>(), far = List<Point>(), near_size = start
   far.reserve(points.size - start)
   for member, side in sides {
     point = sorted[start + member]
@@ -137,7 +137,7 @@ fn Cutter.split_near(edit self, points: [Point], line: Line) -> Split {
         sorted[near_size] = point
         near_size += 1
       }
-      :cut => cut.push(point.junction)
+      :cut => cut.push(point)
       :far => far.push(point)
     }
   }
@@ -145,7 +145,10 @@ fn Cutter.split_near(edit self, points: [Point], line: Line) -> Split {
   if cut.size > @limits.cut_size { fail Tangled {} }
   far.extend(sorted[end..])
   sorted.truncate(near_size)
-  Split { cut, halves: [sorted, far] }
+
+  // In order along the cut, the junctions that a smaller region borders on are mostly consecutive.
+  cut.sort_by(point => point.levels[1 - line.axis])
+  Split { cut: cut.map(point => point.junction), halves: [sorted, far] }
 }
 
 fn Cutter.band_of(edit self, members: [Point], near_end: Size, far_start: Size) -> Band {

@@ -36,13 +36,25 @@ pub fn checked<T: Time>(seconds: Int) -> T {
   T.of(seconds)
 }
 
-pub simd fn check<T: Time>(times: [T]) {
-  var longest = T.of(0)
-  for time in times {
-    if time < no_way<T>() and time > longest { longest = time }
+pub fn check<T: Time>(times: [T]) {
+  if times.size < lanes { check_vectors(times.list() + blank<T>(0)) } else { check_vectors(times) }
+}
+
+simd fn check_vectors<T: Time>(times: [T]) {
+  require times.size >= lanes
+
+  var longest = [T.of(0); lanes]
+  for start in 0..times.size by lanes {
+    part = times[min(start, times.size - lanes)..][..lanes]
+    for lane in 0..lanes {
+      time = if part[lane] < no_way<T>() { part[lane] } else { T.of(0) }
+      longest[lane] = max(longest[lane], time)
+    }
   }
 
-  _ = checked<T>(longest.seconds())
+  var most = T.of(0)
+  for lane in 0..lanes { most = max(most, longest[lane]) }
+  _ = checked<T>(most.seconds())
 }
 
 pub simd fn least<T: Time>(times: [T]) -> T {
@@ -74,16 +86,51 @@ pub data Rows<T> { times: [T], stride: Extent }
 
 pub inline fn Rows.at<T: Time>(self, row: Int, column: Int) -> T { @times[row * @stride + column] }
 
-pub fn Rows.transposed<T: Time>(self, height: Size) -> List<T> {
-  var out = blank<T>(height * @stride)
-  for first in 0..height by lanes {
-    for column in 0..@stride {
-      edit part = out.chunk(column, height)[first..].first_items(lanes)
-      for i in 0..part.size { part[i] = @at(first + i, column) }
+pub inline fn Rows.from<T>(self, row: Int, column: Int) -> Rows<T> {
+  Rows { times: @times[row * @stride + column..], stride: @stride }
+}
+
+// Writes the first `width` columns as the rows of `out`.
+pub fn Rows.transpose<T: Time>(self, edit out: [T], height: Extent, width: Extent) {
+  var row: Extent = 0
+  while row + 8 <= height {
+    rows = @from(row, 0)
+    for column in 0..width {
+      edit part = out[column * height + row..][..8]
+      for i in 0..8 { part[i] = rows.at(i, column) }
     }
+
+    row += 8
   }
 
-  out
+  for last in row..height {
+    for column in 0..width { out[column * height + last] = @at(last, column) }
+  }
+}
+
+// Lowers each `out[row][column]` to this matrix's time.
+pub simd fn Rows.lower<T: Time>(
+  self,
+  edit out: [T],
+  stride: Extent,
+  height: Extent,
+  width: Extent,
+) {
+  for column in 0..width by lanes {
+    for row in 0..height {
+      times = @times[row * @stride + column..][..lanes]
+      lower_first(edit out[row * stride + column..][..lanes], times, width - column)
+    }
+  }
+}
+
+inline fn lower_first<T: Time>(edit out: [T], times: [T], count: Int) {
+  end = u16(min(count, lanes))
+  var found = [no_way<T>(); lanes]
+  for lane in 0..lanes { found[lane] = times[lane] }
+  for lane in 0..lanes {
+    out[lane] = min(out[lane], if u16(lane) < end { found[lane] } else { no_way<T>() })
+  }
 }
 
 pub data Product<T> {
@@ -144,12 +191,7 @@ inline fn Product.lower_tile<T: Time, rows, vectors>(
 
   for i in 0..rows * vectors {
     start = column + i % vectors * lanes
-    count = u16(min(@width - start, lanes))
-    edit part = out[(row + i / vectors) * stride + start..][..lanes]
-    for lane in 0..lanes {
-      found = if u16(lane) < count { best[i][lane] } else { no_way<T>() }
-      part[lane] = if found < part[lane] { found } else { part[lane] }
-    }
+    lower_first(edit out[(row + i / vectors) * stride + start..][..lanes], best[i], @width - start)
   }
 }
 

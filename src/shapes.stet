@@ -12,16 +12,16 @@ pub type Place = u16
 // A street in one direction. It belongs to the smallest region that owns one of its ends.
 pub data Arc { from: Place, to: Place, street: StreetId }
 
-// A half's border begins with all of the whole's own nodes, in order. `outer_places` has the
-// whole's places for the rest of it, which are in order too.
-pub data Half { shape: Frozen<Shape>, outer_places: List<Place> }
+// Some consecutive nodes of a half's border, which are at consecutive places of the whole.
+pub data Run { position: Place, place: Place, count: Place }
+
+// A half's first run is all of the whole's own nodes, and the others are on the whole's border.
+pub data Half { shape: Frozen<Shape>, runs: List<Run> }
 
 // Where one of the whole's places comes in the half's border.
 pub inline fn Half.position_of(self, place: Size) -> Size? {
-  shared = @shape.border_count - @outer_places.size
-  if place < shared { return place }
-  at = @outer_places.partition_point(it => it < place)
-  if at < @outer_places.size and @outer_places[at] == place { shared + at } else { none }
+  run = @runs[@runs.count(it => it.place <= place) - 1]
+  if place - run.place < run.count { run.position + place - run.place } else { none }
 }
 
 // The half's place for one of the whole's that's on its border.
@@ -111,15 +111,25 @@ pub fn Graph.join(self, region: Region, above: Span, halves: [Outline]) -> Outli
     border_count: u16(border.size),
     arcs,
     arc_starts,
-    halves: halves.map(half => Half {
-      shape: half.shape,
-      outer_places: half.border[own.size()..].map(node => place_of(node, own, border)),
-    }),
+    halves: halves.map(half => Half { shape: half.shape, runs: runs_of(half.border, own, border) }),
     time_count: halves.sum(half => half.shape.time_count)
       + place_count * if halves.is_empty() { border.size } else { place_count },
   }
 
   Outline { shape: Frozen.of(shape), border }
+}
+
+fn runs_of(inner: [Node], own: Span, border: [Node]) -> List<Run> {
+  var runs: List<Run> = [Run { position: 0, place: 0, count: u16(own.size()) }]
+  var position = own.size()
+  while position < inner.size {
+    place = place_of(inner[position], own, border)
+    count = inner[position..].common_prefix(border[place - own.size()..]).size
+    runs.push(Run { position: u16(position), place, count: u16(count) })
+    position += count
+  }
+
+  runs
 }
 
 inline fn place_of(node: Node, own: Span, border: [Node]) -> Place {

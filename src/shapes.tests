@@ -7,7 +7,9 @@ fn Shape.edges(self, border: [Node]) -> List<Edge> {
   own = List.filled_by(@own_count, place => @own.start + u32(place))
   places = own + border.list()
   @arcs.map(arc => Edge { from: places[arc.from], to: places[arc.to], street: arc.street })
-    + @halves.flat_map(half => half.shape.edges(own + half.outer_places.map(it => places[it])))
+    + @halves.flat_map(
+      half => half.shape.edges(half.runs.flat_map(run => places[run.place..][..run.count].list()))
+    )
 }
 
 test "one arc follows another just where the turn is legal" (seed: u64) {

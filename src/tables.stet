@@ -53,11 +53,12 @@ fn Reach.new<T: Time>(cell: Cell<T>, stop_count: Size) -> Reach<T> {
 
 // Fills in some rows from the times between their stops and a half's border.
 fn Reach.lift<T: Time>(edit self, first_row: Size, count: Size, half: Half, inner: [T]) {
-  for row in 0..count {
-    times = inner.chunk(row, half.shape.border_count)
-    @own.chunk(first_row + row, @own_count).copy_from(times[..@own_count])
-    edit border = @border.chunk(first_row + row, @border_count)
-    for i, place in half.outer_places { border[place - @own_count] = times[@own_count + i] }
+  if count == 0 { return }
+  times = Rows { times: inner, stride: half.shape.border_count }
+  times.lower(edit @own[first_row * @own_count..], @own_count, count, @own_count)
+  for run in half.runs[1..] {
+    edit border = @border[first_row * @border_count + run.place - @own_count..]
+    times.from(0, run.position).lower(edit border, @border_count, count, run.count)
   }
 }
 
@@ -101,7 +102,8 @@ fn gather<T: Time>(cell: Cell<T>, goals: [Span], first_slot: Size) -> (Block<T>,
   }
 
   min_plus.check(reach.border)
-  block.times = own.transposed(goals.size)
+  block.times = blank<T>(goals.size * shape.own_count)
+  own.transpose(edit block.times, goals.size, shape.own_count)
   (block, reach.border)
 }
 
@@ -148,7 +150,7 @@ fn Sheet.climb<T: Time>(
   if not shape.is_leaf() {
     entered = copy reach.own
     entries = Rows { times: entered, stride: shape.own_count }
-    to_border = Rows { ..outward, times: outward.times[shape.own_count..] }
+    to_border = outward.from(0, shape.own_count)
     pass(entries, starts.size, to_border, edit reach.border, shape.border_count)
     min_plus.check(reach.border)
     if block.count > 0 {

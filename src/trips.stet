@@ -119,8 +119,9 @@ fn Climb.enter<T: Time>(edit self, depth: Size) {
   if @levels[depth].half is some(i) {
     half = shape.halves[i]
     border = @levels[depth + 1].reached[half.shape.own_count..]
-    times[..shape.own_count].copy_from(border[..shape.own_count])
-    for k, place in half.outer_places { times[place] = border[shape.own_count + k] }
+    for run in half.runs {
+      times[run.place..][..run.count].copy_from(border[run.position..][..run.count])
+    }
   } else {
     times[@end_places.start..@end_places.end].fill(T.of(0))
   }
