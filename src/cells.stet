@@ -122,20 +122,30 @@ pub fn update<T: Time>(
   changed: [Node],
   traffic: Traffic,
 ) -> Frozen<Cell<T>> {
-  var rest = changed, halves = List<Frozen<Cell<T>>>(), is_same_inside = true
-  for half in cell.halves {
-    count = rest.partition_point(node => node < half.shape.own.end)
-    updated = if count == 0 { half } else { update(half, rest[..count], traffic) }
-    if count > 0 and not updated.is_same_across(half.value) { is_same_inside = false }
-    halves.push(updated)
-    rest = rest[count..]
+  if changed.is_empty() { return cell }
+  halves = List.filled_by(cell.halves.size, i => {
+    update(cell.halves[i], cell.shape.nodes_in_half(i, changed), traffic)
+  })
+
+  rejoin(cell.value, halves, changed, traffic)
+}
+
+// Updates a cell whose halves have been updated.
+pub fn rejoin<T: Time>(
+  cell: Cell<T>,
+  take halves: List<Frozen<Cell<T>>>,
+  changed: [Node],
+  traffic: Traffic,
+) -> Frozen<Cell<T>> {
+  var is_same = not changed.last_items(1).any(node => cell.shape.own.has(node))
+  for i, half in halves {
+    if not cell.shape.nodes_in_half(i, changed).is_empty() {
+      is_same = is_same and half.is_same_across(cell.halves[i].value)
+    }
   }
 
-  if is_same_inside and rest.is_empty() {
-    return Frozen.of(Cell { shape: cell.shape, halves, times: cell.times })
-  }
-
-  join(cell.shape, halves, traffic)
+  if not is_same { return join(cell.shape, halves, traffic) }
+  Frozen.of(Cell { shape: cell.shape, halves, times: cell.times })
 }
 
 fn Cell.is_same_across<T: Time>(self, other: Cell<T>) -> Bool {

@@ -9,7 +9,7 @@ import ./dissection { Cutter, Limits, Point, Region, Tangled }
 import ./jobs { compute }
 import ./links { Links }
 import ./min_plus { Time }
-import ./nodes { Numbering, Restrictions, Span }
+import ./nodes { Node, Numbering, Restrictions, Span }
 import ./shapes { Graph, Outline, Shape }
 import ./streets { StreetMap }
 
@@ -94,5 +94,26 @@ pub fn Hierarchy.under<T: Time>(self, closed: Frozen<BitSet>) -> Hierarchy<T> {
   })
 
   traffic = Traffic { streets: map.streets, closed: closed.value }
-  Hierarchy { layout: @layout, closed, whole: cells.update(@whole, changed.sorted(), traffic) }
+  whole = update(@whole, changed.sorted(), traffic, shared_depth(map.value))
+  Hierarchy { layout: @layout, closed, whole }
+}
+
+// A few changes seldom give both halves much to do.
+const min_shared_changes = 8
+
+fn update<T: Time>(
+  cell: Frozen<Cell<T>>,
+  changed: [Node],
+  traffic: Traffic,
+  depth: Size,
+) -> Frozen<Cell<T>> {
+  if depth == 0 or changed.size < min_shared_changes {
+    return compute(() => cells.update(cell, changed, traffic))
+  }
+
+  halves = tasks.map_index(cell.halves.size, i => {
+    update(cell.halves[i], cell.shape.nodes_in_half(i, changed), traffic, depth - 1)
+  })
+
+  compute(() => cells.rejoin(cell.value, halves, changed, traffic))
 }

@@ -6,6 +6,7 @@ pub trait Time: Plain + Ordered {
   of(seconds: Int) -> Self
   seconds(self) -> Int
   or_sum(self, first: Self, second: Self) -> Self  // whichever is less
+  excess_over(self, other: Self) -> Self
 }
 
 pub type Narrow = u16 where it < 1 << 15
@@ -16,6 +17,7 @@ pub Narrow is Time {
   inline fn of(seconds: Int) -> Narrow { u16(seconds) }
   inline fn seconds(self) -> Int { self }
   inline fn or_sum(self, first: Narrow, second: Narrow) -> Narrow { min(self, first + second) }
+  inline fn excess_over(self, other: Narrow) -> Narrow { self - min(self, other) }
 }
 
 pub Wide is Time {
@@ -23,6 +25,7 @@ pub Wide is Time {
   inline fn of(seconds: Int) -> Wide { u32(seconds) }
   inline fn seconds(self) -> Int { self }
   inline fn or_sum(self, first: Wide, second: Wide) -> Wide { min(self, first + second) }
+  inline fn excess_over(self, other: Wide) -> Wide { self - min(self, other) }
 }
 
 pub inline fn no_way<T: Time>() -> T { T.of(T.no_way) }
@@ -64,6 +67,24 @@ pub simd fn least<T: Time>(times: [T]) -> T {
   }
 
   best
+}
+
+// The most by which a time is over its floor, or `no_way` if only the floor has a way.
+pub simd fn largest_gap<T: Time>(times: [T], floors: [T]) -> T {
+  require times.size == floors.size
+
+  var largest = T.of(0)
+  for i, time in times {
+    gap = if (time == no_way<T>()) & (floors[i] < time) {
+      time
+    } else {
+      time.excess_over(floors[i])
+    }
+
+    largest = max(largest, gap)
+  }
+
+  largest
 }
 
 pub simd fn least_sum<T: Time>(firsts: [T], seconds: [T]) -> T {

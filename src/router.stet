@@ -48,8 +48,8 @@ pub fn Router.widened(self, closed: Frozen<BitSet>) -> Router {
 
 pub fn Router.under(self, closed: Frozen<BitSet>) -> Router {
   match self {
-    :narrow(roads) => :narrow(roads.under(closed))
-    :wide(roads) => :wide(roads.under(closed))
+    :narrow(roads) => Router.narrow(roads.under(closed)) catch TooLong(_) { @widened(closed) }
+    :wide(roads) => Router.wide(roads.under(closed)) catch TooLong(_) { @widened(closed) }
     :plain(net, _) => :plain(net, closed)
   }
 }

@@ -46,6 +46,15 @@ pub fn Shape.is_leaf(self) -> Bool { @halves.is_empty() }
 // Which half has a node that's in the region and isn't its own.
 pub fn Shape.half_with(self, node: Node) -> Size { Int(node >= @halves[0].shape.own.end) }
 
+// The ones that a half has, of some of the region's nodes that are in order.
+pub fn Shape.nodes_in_half(self, half: Size, nodes: [Node]) -> [Node] {
+  from nodes
+
+  middle = nodes.partition_point(node => node < @halves[0].shape.own.end)
+  if half == 0 { return nodes[..middle] }
+  nodes[middle..nodes.partition_point(node => node < @own.start)]
+}
+
 pub data Outline { shape: Frozen<Shape>, border: List<Node> }
 
 pub data Graph {

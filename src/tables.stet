@@ -17,8 +17,14 @@ pub type Targets<T: Time> {
   pub readonly slots: List<u32>,  // for each column
 }
 
-// The targets in one region. `times` has a row for each own node, and a column for each of them.
-data Block<T> { first_slot: Size, count: Size, times: List<T> = [], halves: List<Block<T>> = [] }
+// The targets in one region.
+data Block<T> {
+  first_slot: Size,
+  count: Size,
+  times: List<T> = [],    // a row for each own node, and a column for each target
+  nearest: List<T> = [],  // each target's least time from any of the region's places
+  halves: List<Block<T>> = [],
+}
 
 pub fn Targets.new<T: Time>(hierarchy: Hierarchy<T>, junctions: [Junction]) -> Targets<T> {
   numbering = hierarchy.layout.numbering
@@ -62,12 +68,25 @@ fn Reach.lift<T: Time>(edit self, first_row: Size, count: Size, half: Half, inne
   }
 }
 
-// Lowers `out` by the routes that go on from the own nodes.
-fn pass<T: Time>(own: Rows<T>, count: Size, onward: Rows<T>, edit out: [T], width: Size) {
-  Product { left: own, right: onward, height: count, depth: own.stride, width }.lower(
-    edit out,
+// Lowers `out` by the routes that go on from some of the own nodes.
+fn pass<T: Time>(
+  own: Rows<T>,
+  count: Size,
+  stops: Span,
+  onward: Rows<T>,
+  width: Size,
+  edit out: [T],
+  stride: Size,
+) {
+  product = Product {
+    left: own.from(0, stops.start),
+    right: onward.from(stops.start, 0),
+    height: count,
+    depth: stops.size(),
     width,
-  )
+  }
+
+  if stops.size() > 0 { product.lower(edit out, stride) }
 }
 
 // Returns the goals' block, and the times to each of them from the cell's border.
@@ -98,10 +117,16 @@ fn gather<T: Time>(cell: Cell<T>, goals: [Span], first_slot: Size) -> (Block<T>,
   if shape.is_leaf() {
     min_plus.check(reach.own)
   } else {
-    pass(own, goals.size, cell.inward(), edit reach.border, shape.border_count)
+    (stops, width) = (Span { start: 0, end: shape.own_count }, shape.border_count)
+    pass(own, goals.size, stops, cell.inward(), width, edit reach.border, width)
   }
 
   min_plus.check(reach.border)
+  block.nearest = List.filled_by(goals.size, row => {
+    from_own = min_plus.least(reach.own.chunk(row, shape.own_count))
+    min(from_own, min_plus.least(reach.border.chunk(row, shape.border_count)))
+  })
+
   block.times = blank<T>(goals.size * shape.own_count)
   own.transpose(edit block.times, goals.size, shape.own_count)
   (block, reach.border)
@@ -146,30 +171,65 @@ fn Sheet.climb<T: Time>(
     }
   }
 
+  (own_count, border_count) = (shape.own_count, shape.border_count)
+  limits = List.filled_by(starts.size, row => @limit(first_row + row, block))
+
   // A leaf's block already allows for the ways between its own nodes.
   if not shape.is_leaf() {
     entered = copy reach.own
-    entries = Rows { times: entered, stride: shape.own_count }
-    to_border = outward.from(0, shape.own_count)
-    pass(entries, starts.size, to_border, edit reach.border, shape.border_count)
-    min_plus.check(reach.border)
+    entries = Rows { times: entered, stride: own_count }
+    stops = reach.own_nodes_within(limits)
+    pass(
+      entries,
+      starts.size,
+      stops,
+      outward.from(0, own_count),
+      border_count,
+      edit reach.border,
+      border_count,
+    )
     if block.count > 0 {
-      pass(entries, starts.size, outward, edit reach.own, shape.own_count)
+      pass(entries, starts.size, stops, outward, own_count, edit reach.own, own_count)
+    }
+
+    // Overflow can only hide a route from a row that lacks one, and that row has no limit.
+    if limits.has(no_way<T>()) {
       min_plus.check(reach.own)
+      min_plus.check(reach.border)
     }
   }
 
   if block.count > 0 {
-    product = Product {
-      left: Rows { times: reach.own, stride: shape.own_count },
-      right: Rows { times: block.times, stride: block.count },
-      height: starts.size,
-      depth: shape.own_count,
-      width: block.count,
-    }
-
-    product.lower(edit @times[first_row * @slot_count + block.first_slot..], @slot_count)
+    pass(
+      Rows { times: reach.own, stride: own_count },
+      starts.size,
+      reach.own_nodes_within(limits),
+      Rows { times: block.times, stride: block.count },
+      block.count,
+      edit @times[first_row * @slot_count + block.first_slot..],
+      @slot_count,
+    )
   }
 
   reach.border
+}
+
+// A route that takes this long to get to one of the block's places can't improve the row. That
+// spares a table of one district most of the work on the city around it.
+fn Sheet.limit<T: Time>(self, row: Size, block: Block<T>) -> T {
+  if block.count < @slot_count { return no_way<T>() }
+  min_plus.largest_gap(@times.chunk(row, @slot_count), block.nearest)
+}
+
+// A span with every own node that some stop gets to in less than its limit.
+fn Reach.own_nodes_within<T: Time>(self, limits: [T]) -> Span {
+  var start = @own_count, end: Size = 0
+  for row, limit in limits {
+    times = @own.chunk(row, @own_count)
+    if min_plus.least(times) >= limit { continue }
+    start = times[..start].find_where(time => time < limit) else start
+    if times[end..].find_last_where(time => time < limit) is some(last) { end += last + 1 }
+  }
+
+  Span { start: u32(min(start, end)), end: u32(end) }
 }

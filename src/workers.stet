@@ -130,9 +130,7 @@ fn ready_router(snapshot: Snapshot, failed_bits: Int) -> Router? {
 fn make_router(snapshot: Snapshot, failed_bits: Int) -> Router {
   nearest = shared_state.read(Roads, roads => roads.nearest_router(snapshot))
   router = if nearest.router.time_bits() > failed_bits {
-    compute(() => nearest.router.under(snapshot.closed)) catch TooLong(_) {
-      nearest.router.widened(snapshot.closed)
-    }
+    nearest.router.under(snapshot.closed)
   } else {
     nearest.router.widened(snapshot.closed)
   }
