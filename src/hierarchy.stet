@@ -86,16 +86,28 @@ fn measure<T: Time>(shape: Frozen<Shape>, traffic: Traffic, depth: Size) -> Froz
 
 // The same map under other closures, whether they're newer or older.
 pub fn Hierarchy.under<T: Time>(self, closed: Frozen<BitSet>) -> Hierarchy<T> {
+  traffic = Traffic { streets: @layout.map.streets, closed: closed.value }
+  changed = compute(() => @changes_for(closed.value))
+  whole = update(@whole, changed, traffic, shared_depth(@layout.map.value))
+  Hierarchy { layout: @layout, closed, whole }
+}
+
+// The same on the caller's thread, or none if so much has changed that it's better shared out.
+pub fn Hierarchy.under_similar<T: Time>(self, closed: Frozen<BitSet>) -> Hierarchy<T>? {
+  changed = @changes_for(closed.value)
+  if changed.size >= min_shared_changes { return none }
+  traffic = Traffic { streets: @layout.map.streets, closed: closed.value }
+  Hierarchy { layout: @layout, closed, whole: cells.update(@whole, changed, traffic) }
+}
+
+fn Hierarchy.changes_for<T: Time>(self, take closed: BitSet) -> List<Node> {
   Layout { map, numbering, .. } = @layout
-  var flipped = copy closed.value
-  flipped.toggle_all(@closed.value)
-  changed = flipped.list().map(id => {
+  closed.toggle_all(@closed.value)
+  ends = closed.list().map(id => {
     min(numbering.first_node(map.streets[id].from), numbering.first_node(map.streets[id].to))
   })
 
-  traffic = Traffic { streets: map.streets, closed: closed.value }
-  whole = update(@whole, changed.sorted(), traffic, shared_depth(map.value))
-  Hierarchy { layout: @layout, closed, whole }
+  ends.sorted()
 }
 
 // A few changes seldom give both halves much to do.

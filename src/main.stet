@@ -9,7 +9,7 @@ import semaphore { Semaphore }
 import tasks
 import server/listener
 import server/mailbox
-import ./searchers { RowSearches, TripSearches }
+import ./searchers { Searchers }
 import ./state { Roads }
 import ./talk
 import ./workers { RouterTurns, RowTurns, TripTurns }
@@ -21,18 +21,11 @@ data Options is cli.Cli {
 // The exit code is 2 for a bad option, and 1 for any other failure.
 fn main() {
   Options { listen: address } = cli.read<Options>("travel-times")
-  searcher_count = workers.rows_at_once()
-  with TripSearches = mailbox.new(), RowSearches = mailbox.new() {
-    cores.each(1 + 2 * searcher_count, thread => {
-      if thread == 0 {
-        serve(address)
-        TripSearches.close()
-        RowSearches.close()
-      } else if thread <= searcher_count {
-        searchers.serve(TripSearches)
-      } else {
-        searchers.serve(RowSearches)
-      }
+  with Searchers = mailbox.new() {
+    cores.each(1 + workers.rows_at_once(), thread => {
+      if thread > 0 { return searchers.serve() }
+      serve(address)
+      Searchers.close()
     })
   }
 }

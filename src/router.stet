@@ -54,6 +54,15 @@ pub fn Router.under(self, closed: Frozen<BitSet>) -> Router {
   }
 }
 
+// The same on the caller's thread, if few streets have changed.
+pub fn Router.under_similar(self, closed: Frozen<BitSet>) -> Router? {
+  match self {
+    :narrow(roads) => :narrow(try roads.under_similar(closed))
+    :wide(roads) => :wide(try roads.under_similar(closed))
+    :plain(net, _) => :plain(net, closed)
+  }
+}
+
 pub fn Router.time_bits(self) -> Int {
   match self {
     :narrow(_) => 16

@@ -7,8 +7,10 @@ import tasks { Notify }
 import ./agenda { Batch, Calls, Planned, Table, Trip }
 import ./jobs { Canceled, compute }
 import ./min_plus { TooLong }
-import ./router { Router }
-import ./searchers { RowSearches, TripSearches }
+import ./protocol
+import ./router { Plan, Router }
+import ./search
+import ./searchers
 import ./state { Roads, Snapshot }
 
 // All connections wait in one line. None has more workers than there are turns, so one with a long
@@ -46,10 +48,10 @@ fn work_on_trips(changed: Notify) {
   worker_count = trips_at_once()
   while changed.wait_for_item(() => Calls.next_trips(worker_count)) is :ok(trips) {
     lines = with_router(trips[0].snapshot, router => {
-      in_turn(TripTurns, () => searchers.ask(TripSearches, :trips(router, trips)))
+      in_turn(TripTurns, () => searchers.answer_trips(router, trips))
     })
 
-    Calls.finish_trips(trips, lines)
+    Calls.finish_trips(trips, lines.value)
     changed.wake_all()
   }
 }
@@ -85,13 +87,13 @@ fn plan(router: Router, table: Table) -> Planned {
 }
 
 fn work_on_batch(batch: Batch) {
-  table = batch.table
+  table = batch.table.value
   indexes = table.row_order[batch.first..][..batch.count]
   var needs_new_plan = false
   lines = find_rows(table, batch.planned, indexes) catch TooLong(_) {
     needs_new_plan = true
     with_router(table.snapshot, router => {
-      planned = plan(router, table.value)
+      planned = plan(router, table)
       indexes.chunks(planned.batch_size).map(part => find_rows(table, planned, part)).join("")
     })
   }
@@ -99,8 +101,8 @@ fn work_on_batch(batch: Batch) {
   Calls.finish_batch(table.id, lines, needs_new_plan)
 }
 
-fn find_rows(table: Frozen<Table>, planned: Planned, indexes: [Size]) -> Text {
-  in_turn(RowTurns, () => searchers.ask(RowSearches, :rows(table, planned.plan, indexes)))
+fn find_rows(table: Table, planned: Planned, indexes: [Size]) -> Text {
+  in_turn(RowTurns, () => compute(() => answer_rows(table, planned.plan.value, indexes)))
 }
 
 fn in_turn<R, E>(turns: port Semaphore, work: fn() -> R fails E | Canceled) -> R
@@ -130,11 +132,29 @@ fn ready_router(snapshot: Snapshot, failed_bits: Int) -> Router? {
 fn make_router(snapshot: Snapshot, failed_bits: Int) -> Router {
   nearest = shared_state.read(Roads, roads => roads.nearest_router(snapshot))
   router = if nearest.router.time_bits() > failed_bits {
-    nearest.router.under(snapshot.closed)
+    searchers.router_under(nearest.router, snapshot.closed)
   } else {
     nearest.router.widened(snapshot.closed)
   }
 
   shared_state.change(Roads, (roads, _) => roads.offer_router(snapshot, router))
   router
+}
+
+// This uses no port, so it can't see any closures but those of its plan.
+fn answer_rows(table: Table, plan: Plan, indexes: [Size]) -> Text uses nothing {
+  (id, version) = (table.id, table.snapshot.version)
+  sources = indexes.map(index => table.sources[index])
+  match plan {
+    :narrow(targets) =>
+      protocol.row_lines(id, version, indexes, targets.times_from(sources), targets.slots)
+    :wide(targets) =>
+      protocol.row_lines(id, version, indexes, targets.times_from(sources), targets.slots)
+    :plain(net, closed) => indexes
+      .map(index => {
+        times = search.row(net.value, closed.value, table.sources[index], table.targets)
+        protocol.row_line(id, version, index, times)
+      })
+      .join("")
+  }
 }
