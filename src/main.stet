@@ -9,7 +9,7 @@ import semaphore { Semaphore }
 import tasks
 import server/listener
 import server/mailbox
-import ./searchers { Searchers }
+import ./searchers { RowJobs, TripJobs }
 import ./state { Roads }
 import ./talk
 import ./workers { RouterTurns, RowTurns, TripTurns }
@@ -21,11 +21,14 @@ data Options is cli.Cli {
 // The exit code is 2 for a bad option, and 1 for any other failure.
 fn main() {
   Options { listen: address } = cli.read<Options>("travel-times")
-  with Searchers = mailbox.new() {
-    cores.each(1 + workers.rows_at_once(), thread => {
-      if thread > 0 { return searchers.serve() }
+  (trip_threads, row_threads) = (workers.trip_thread_count(), workers.row_thread_count())
+  with TripJobs = mailbox.new(), RowJobs = mailbox.new() {
+    cores.each(1 + trip_threads + row_threads, thread => {
+      if thread > trip_threads { return searchers.serve(RowJobs) }
+      if thread > 0 { return searchers.serve(TripJobs) }
       serve(address)
-      Searchers.close()
+      TripJobs.close()
+      RowJobs.close()
     })
   }
 }

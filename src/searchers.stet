@@ -1,70 +1,104 @@
-// Threads that wait to do the work that drivers are waiting for.
+// Threads that wait for searches to do.
 //
-// `cores.compute` suits tables, but not this. It begins each job on its caller's thread and only
-// moves a long one, so most trips would share the thread that serves the sockets. And the system
-// lets its helpers wait while other threads are busy.
+// `cores.compute` doesn't suit such short jobs. It begins each on its caller's thread and only
+// moves a long one, so most would share the thread that serves the sockets. And the system lets its
+// helpers wait while other threads are busy.
 import bitset { BitSet }
 import tasks
 import server/mailbox { Mailbox }
-import ./agenda { Trip }
+import ./agenda { Table, Trip }
 import ./jobs { Canceled, compute }
 import ./min_plus { TooLong }
 import ./protocol
-import ./router { Router }
+import ./router { Plan, Router }
+import ./search
 
-pub data Request { router: Router, job: Job }
-pub type Job = answer(List<Trip>) | change_to(closed: Frozen<BitSet>)
+pub type Job =
+  | trips(Router, List<Trip>)
+  | rows(Frozen<Table>, Frozen<Plan>, indexes: List<Size>)
+  | change(Router, closed: Frozen<BitSet>)
+
 pub type Reply = lines(Frozen<Text>) | changed(Router?) | too_long | stopped
 
-pub locked port Searchers = Mailbox<Request, Reply>
+pub locked port TripJobs = Mailbox<Job, Reply>
+pub locked port RowJobs = Mailbox<Job, Reply>
 
 // Works until the mailbox is closed. A panic ends only the connection that asked.
-pub fn serve() {
-  mailbox.serve(Searchers, request => tasks.isolated(() => request.reply()) catch _ { :stopped })
+pub fn serve(jobs: port Mailbox<Job, Reply>) {
+  mailbox.serve(jobs, job => tasks.isolated(() => job.reply()) catch _ { :stopped })
 }
 
 pub fn answer_trips(router: Router, trips: [Trip]) -> Frozen<Text> {
-  :lines(lines) = ask(Request { router, job: :answer(trips) }) else fail TooLong {}
+  :lines(lines) = ask(TripJobs, :trips(router, trips)) else fail TooLong {}
+  lines
+}
+
+pub fn answer_rows(table: Frozen<Table>, plan: Frozen<Plan>, indexes: [Size]) -> Frozen<Text> {
+  :lines(lines) = ask(RowJobs, :rows(table, plan, indexes)) else fail TooLong {}
   lines
 }
 
 pub fn router_under(router: Router, closed: Frozen<BitSet>) -> Router {
-  :changed(some(changed)) =
-    ask(Request { router, job: :change_to(closed) }) else return router.under(closed)
+  :changed(some(changed)) = ask(TripJobs, :change(router, closed)) else return router.under(closed)
   changed
+}
+
+fn ask(jobs: port Mailbox<Job, Reply>, take job: Job) -> Reply {
+  if not job.is_worth_sending() { return compute(() => job.reply()) }
+  reply = mailbox.call(jobs, job, is_read_only: true) catch _ { fail Canceled {} }
+  if reply is :stopped { panic("a searcher was stopped") }
+  reply
 }
 
 // In a smaller network, a search takes less time than waking a thread.
 const min_junctions = 2000
 
-fn ask(take request: Request) -> Reply {
-  // The plain search takes so long that it has to stop when its connection does.
-  if request.router is :plain(_, _) or request.router.map().junction_count < min_junctions {
-    return compute(() => request.reply())
+// The plain search takes so long that it has to stop when its connection does.
+fn Job.is_worth_sending(self) -> Bool {
+  match self {
+    :trips(router, _) | :change(router, _) => router is not :plain(_, _) and is_large(router)
+    :rows(table, plan, _) => plan is not :plain(_, _) and is_large(table.snapshot.network.router)
   }
-
-  reply = mailbox.call(Searchers, request, is_read_only: true) catch _ { fail Canceled {} }
-  if reply is :stopped { panic("a searcher was stopped") }
-  reply
 }
+
+fn is_large(router: Router) -> Bool { router.map().junction_count >= min_junctions }
 
 // This uses no port, so it can't see any closures but those that it's given.
-fn Request.reply(self) -> Reply uses nothing {
-  match @job {
-    :answer(trips) => Reply.lines(Frozen.of(lines_for(@router, trips))) catch TooLong(_) {
-      :too_long
+fn Job.reply(self) -> Reply uses nothing {
+  {
+    match self {
+      :trips(router, trips) => Reply.lines(Frozen.of(trip_lines(router, trips)))
+      :rows(table, plan, indexes) =>
+        Reply.lines(Frozen.of(row_lines(table.value, plan.value, indexes)))
+      :change(router, closed) => Reply.changed(router.under_similar(closed))
     }
-    :change_to(closed) => Reply.changed(@router.under_similar(closed)) catch TooLong(_) {
-      :too_long
-    }
+  } catch TooLong(_) {
+    :too_long
   }
 }
 
-fn lines_for(router: Router, trips: [Trip]) -> Text {
+fn trip_lines(router: Router, trips: [Trip]) -> Text {
   var lines = ""
   for Trip { id, snapshot, from, to } in trips {
     lines.add(protocol.trip_line(id, snapshot.version, from, router.trip(from, to)))
   }
 
   lines
+}
+
+fn row_lines(table: Table, plan: Plan, indexes: [Size]) -> Text {
+  (id, version) = (table.id, table.snapshot.version)
+  sources = indexes.map(index => table.sources[index])
+  match plan {
+    :narrow(targets) =>
+      protocol.row_lines(id, version, indexes, targets.times_from(sources), targets.slots)
+    :wide(targets) =>
+      protocol.row_lines(id, version, indexes, targets.times_from(sources), targets.slots)
+    :plain(net, closed) => indexes
+      .map(index => {
+        times = search.row(net.value, closed.value, table.sources[index], table.targets)
+        protocol.row_line(id, version, index, times)
+      })
+      .join("")
+  }
 }

@@ -1,5 +1,5 @@
 // The tasks that search for one connection. They take turns with those of other connections, and
-// search on helper threads, so that no search holds up reading or sending.
+// search on other threads, so that no search holds up reading or sending.
 import cores
 import semaphore { Semaphore }
 import shared_state
@@ -7,15 +7,12 @@ import tasks { Notify }
 import ./agenda { Batch, Calls, Planned, Table, Trip }
 import ./jobs { Canceled, compute }
 import ./min_plus { TooLong }
-import ./protocol
-import ./router { Plan, Router }
-import ./search
+import ./router { Router }
 import ./searchers
 import ./state { Roads, Snapshot }
 
-// All connections wait in one line. None has more workers than there are turns, so one with a long
-// backlog can't get far ahead of the others. Rows have a line of their own, so no trip is behind
-// one.
+// All connections wait in one line. Each has just a few workers, so one with a long backlog can't
+// get far ahead of the others. Rows have a line of their own, so no trip is behind one.
 pub shared port TripTurns = Semaphore
 pub shared port RowTurns = Semaphore
 
@@ -36,10 +33,15 @@ pub fn trips_at_once() -> Size { min(cores.count(), max_cores) }
 // Tables leave a core free for trips and for the sockets.
 pub fn rows_at_once() -> Size { max(trips_at_once() - 1, 1) }
 
+// With fewer threads than turns, a thread often finds its next job waiting.
+pub fn trip_thread_count() -> Size { max(trips_at_once() - 1, 1) }
+pub fn row_thread_count() -> Size { max(rows_at_once() - 1, 1) }
+
 // Works on the connection's calls until it's canceled. `changed` is woken when its agenda changes.
 pub fn run(changed: Notify) {
+  // While some trips are searched, the spare workers get the next version's router ready.
   _ = tasks.all(
-    () => tasks.each_index(trips_at_once(), _ => work_on_trips(changed) catch Canceled(_) {}),
+    () => tasks.each_index(2 * trips_at_once(), _ => work_on_trips(changed) catch Canceled(_) {}),
     () => tasks.each_index(rows_at_once(), _ => work_on_tables(changed) catch Canceled(_) {}),
   )
 }
@@ -87,13 +89,13 @@ fn plan(router: Router, table: Table) -> Planned {
 }
 
 fn work_on_batch(batch: Batch) {
-  table = batch.table.value
+  table = batch.table
   indexes = table.row_order[batch.first..][..batch.count]
   var needs_new_plan = false
   lines = find_rows(table, batch.planned, indexes) catch TooLong(_) {
     needs_new_plan = true
     with_router(table.snapshot, router => {
-      planned = plan(router, table)
+      planned = plan(router, table.value)
       indexes.chunks(planned.batch_size).map(part => find_rows(table, planned, part)).join("")
     })
   }
@@ -101,8 +103,8 @@ fn work_on_batch(batch: Batch) {
   Calls.finish_batch(table.id, lines, needs_new_plan)
 }
 
-fn find_rows(table: Table, planned: Planned, indexes: [Size]) -> Text {
-  in_turn(RowTurns, () => compute(() => answer_rows(table, planned.plan.value, indexes)))
+fn find_rows(table: Frozen<Table>, planned: Planned, indexes: [Size]) -> Text {
+  in_turn(RowTurns, () => searchers.answer_rows(table, planned.plan, indexes).value)
 }
 
 fn in_turn<R, E>(turns: port Semaphore, work: fn() -> R fails E | Canceled) -> R
@@ -139,22 +141,4 @@ fn make_router(snapshot: Snapshot, failed_bits: Int) -> Router {
 
   shared_state.change(Roads, (roads, _) => roads.offer_router(snapshot, router))
   router
-}
-
-// This uses no port, so it can't see any closures but those of its plan.
-fn answer_rows(table: Table, plan: Plan, indexes: [Size]) -> Text uses nothing {
-  (id, version) = (table.id, table.snapshot.version)
-  sources = indexes.map(index => table.sources[index])
-  match plan {
-    :narrow(targets) =>
-      protocol.row_lines(id, version, indexes, targets.times_from(sources), targets.slots)
-    :wide(targets) =>
-      protocol.row_lines(id, version, indexes, targets.times_from(sources), targets.slots)
-    :plain(net, closed) => indexes
-      .map(index => {
-        times = search.row(net.value, closed.value, table.sources[index], table.targets)
-        protocol.row_line(id, version, index, times)
-      })
-      .join("")
-  }
 }
