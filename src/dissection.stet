@@ -29,8 +29,8 @@ pub fn Cutter.new(links: read Links, limits: Limits) -> Cutter {
   Cutter { links, limits, marks: List.filled(links.junction_count(), u32(0)) }
 }
 
-pub fn all_points(links: Links) -> List<Point> {
-  List.filled_by(links.junction_count(), junction => Point { junction: u32(junction) })
+pub fn Cutter.all_points(edit self) -> List<Point> {
+  @survey(List.filled_by(@links.junction_count(), junction => u32(junction)))
 }
 
 pub fn Cutter.dissect(edit self, points: [Point]) -> Frozen<Region> {
@@ -53,7 +53,7 @@ pub fn Cutter.split(edit self, points: [Point]) -> Split {
     return @split_near(points, line)
   }
 
-  surveyed = @survey(points)
+  surveyed = @survey(points.map(point => point.junction))
   @split_near(surveyed, best_line(surveyed))
 }
 
@@ -65,26 +65,34 @@ type Axis = Int where 0 <= it < 2
 fn Line.size(self) -> Int { @below[@at + 1] - @below[@at] }
 
 fn best_line(points: [Point]) -> Line {
-  (first, second) = (best_line_on(points, 0), best_line_on(points, 1))
+  var lowest = [u32.max_value(); 2], highest = [u32(0); 2]
+  for point in points {
+    for axis in 0..2 {
+      lowest[axis] = min(lowest[axis], point.levels[axis])
+      highest[axis] = max(highest[axis], point.levels[axis])
+    }
+  }
+
+  var first_counts = List.filled(highest[0] - lowest[0] + 2, u32(0))
+  var second_counts = List.filled(highest[1] - lowest[1] + 2, u32(0))
+  for point in points {
+    first_counts[point.levels[0] - lowest[0] + 1] += 1
+    second_counts[point.levels[1] - lowest[1] + 1] += 1
+  }
+
+  first = best_line_on(0, lowest[0], first_counts, points.size)
+  second = best_line_on(1, lowest[1], second_counts, points.size)
   if first.cost <= second.cost { first } else { second }
 }
 
-fn best_line_on(points: [Point], axis: Axis) -> Line {
-  var lowest = u32.max_value(), highest = u32(0)
-  for point in points {
-    lowest = min(lowest, point.levels[axis])
-    highest = max(highest, point.levels[axis])
-  }
-
-  var below = List.filled(highest - lowest + 2, u32(0))
-  for point in points { below[point.levels[axis] - lowest + 1] += 1 }
-
+// `below` begins with a 0 and then the count for each level, and is added up along the way.
+fn best_line_on(axis: Axis, lowest: u32, take below: List<u32>, total: Size) -> Line {
   var at: Size = 0, least_cost = F64.infinity()
   for level in 0..below.size - 1 {
     (under, size) = (Int(below[level]), Int(below[level + 1]))
-    over = points.size - under - size
+    over = total - under - size
     below[level + 1] += below[level]
-    if 3 * max(under, over) > 2 * points.size { continue }
+    if 3 * max(under, over) > 2 * total { continue }
     cost = F64(size) / F64((under + 1) * (over + 1))
     if cost < least_cost { (at, least_cost) = (level, cost) }
   }
@@ -92,9 +100,12 @@ fn best_line_on(points: [Point], axis: Axis) -> Line {
   Line { axis, lowest, below, at, cost: least_cost }
 }
 
-// A wider band has a shorter cut, but takes longer to search.
-const band_share = 12
-const max_band_levels = 24
+// A wider band has a shorter cut, but takes longer to search. That pays best in a large region.
+fn band_size(total: Int) -> Int {
+  if total >= 5000 { total / 12 } else { total / 20 }
+}
+
+const max_band_levels = 32
 
 // The first and last levels of the band in which to look for a better cut than this line.
 fn Line.band(self) -> (Size, Size) {
@@ -103,7 +114,7 @@ fn Line.band(self) -> (Size, Size) {
   if @size() == 0 { return (first, last) }
   for _ in 0..max_band_levels / 2 {
     if 5 * (total - @below[last + 1]) >= total { last += 1 }
-    if band_share * (@below[last + 1] - @below[first]) >= total { break }
+    if @below[last + 1] - @below[first] >= band_size(total) { break }
     if 5 * @below[first] >= total { first -= 1 }
   }
 
@@ -111,44 +122,44 @@ fn Line.band(self) -> (Size, Size) {
 }
 
 fn Cutter.split_near(edit self, points: [Point], line: Line) -> Split {
-  // Sorting by level leaves the band in one piece, with the rest of each half on its side of it.
-  var sorted = List.filled(points.size, Point { junction: 0 }), next = copy line.below
-  for point in points {
-    edit position = next[point.levels[line.axis] - line.lowest]
-    sorted[position] = point
-    position += 1
-  }
-
   (first, last) = line.band()
   (start, end) = (line.below[first], line.below[last + 1])
-  members = sorted[start..end]
+  var near = List<Point>(), far = List<Point>(), next = copy line.below
+  var members = List.filled(end - start, Point { junction: 0 })
+  near.reserve_exact(end)
+  far.reserve_exact(points.size - start)
+  for point in points {
+    level = point.levels[line.axis] - line.lowest
+    if level < first {
+      near.push(point)
+    } else if level > last {
+      far.push(point)
+    } else {
+      members[next[level] - start] = point
+      next[level] += 1
+    }
+  }
+
   sides = if first == last {
     List.filled(members.size, Side.cut)
   } else {
     @band_of(members, line.below[first + 1] - start, line.below[last] - start).sides()
   }
 
-  var cut = List<Point>(), far = List<Point>(), near_size = start
-  far.reserve(points.size - start)
-  for member, side in sides {
-    point = sorted[start + member]
-    match side {
-      :near => {
-        sorted[near_size] = point
-        near_size += 1
-      }
+  var cut = List<Point>()
+  for member, point in members {
+    match sides[member] {
+      :near => near.push(point)
       :cut => cut.push(point)
       :far => far.push(point)
     }
   }
 
   if cut.size > @limits.cut_size { fail Tangled {} }
-  far.extend(sorted[end..])
-  sorted.truncate(near_size)
 
   // In order along the cut, the junctions that a smaller region borders on are mostly consecutive.
   cut.sort_by(point => point.levels[1 - line.axis])
-  Split { cut: cut.map(point => point.junction), halves: [sorted, far] }
+  Split { cut: cut.map(point => point.junction), halves: [near, far] }
 }
 
 fn Cutter.band_of(edit self, members: [Point], near_end: Size, far_start: Size) -> Band {
@@ -179,42 +190,52 @@ fn Cutter.band_of(edit self, members: [Point], near_end: Size, far_start: Size) 
 const unvisited = 1
 const first_level = 2
 
-// Gives the points new levels. Parts that no street joins get levels with a gap between them.
-fn Cutter.survey(edit self, points: [Point]) -> List<Point> {
-  for point in points { @marks[point.junction] = unvisited }
+// Finds levels for some junctions. Parts that no street joins get levels with a gap between them.
+fn Cutter.survey(edit self, junctions: [Junction]) -> List<Point> {
+  for junction in junctions { @marks[junction] = unvisited }
 
-  var surveyed = List<Point>(), queue = List.filled(points.size + 1, u32(0))
+  var points = List<Point>(), queue = List.filled(junctions.size + 1, u32(0))
   var base = u32(first_level)
-  surveyed.reserve(points.size)
-  for seed in points {
-    if @marks[seed.junction] != unvisited { continue }
+  points.reserve_exact(junctions.size)
+  for seed in junctions {
+    if @marks[seed] != unvisited { continue }
 
     // The farthest junction from anywhere is a corner.
-    size = @spread(seed.junction, base, edit queue)
+    size = @spread(seed, base, edit queue)
     for junction in queue[..size] { @marks[junction] = unvisited }
     _ = @spread(queue[size - 1], base, edit queue)
     for junction in queue[..size] {
-      surveyed.push(Point { junction, levels: [replace(edit @marks[junction], unvisited), 0] })
+      points.push(Point { junction, levels: [@marks[junction], 0] })
     }
 
-    // The next corner is at one end of the level that's halfway across from the first.
-    edit part = surveyed.last_items(size)
-    middle = part[size / 2]
-    var corner = middle.junction
-    _ = @spread(corner, base, edit queue)
-    for point in part {
-      if point.levels[0] == middle.levels[0] and @marks[point.junction] > @marks[corner] {
-        corner = point.junction
-      }
-    }
-
+    edit part = points.last_items(size)
+    corner = @next_corner(part, edit queue)
     for point in part { @marks[point.junction] = unvisited }
     _ = @spread(corner, base, edit queue)
     base = max(part[size - 1].levels[0], @marks[queue[size - 1]]) + 2
     for edit point in part { point.levels[1] = replace(edit @marks[point.junction], 0) }
   }
 
-  surveyed
+  points
+}
+
+// One end of the level that's halfway across a part, whose points are in order of their first
+// level.
+fn Cutter.next_corner(edit self, part: [Point], edit queue: [Junction]) -> Junction {
+  middle = part[part.size / 2]
+  margin = max(part.size / 2 - part.size / 16 - 1000, 0)
+  belt = part[margin..part.size - margin]
+  for point in belt { @marks[point.junction] = unvisited }
+  _ = @spread(middle.junction, first_level, edit queue)
+
+  var corner = middle.junction
+  for point in belt {
+    if point.levels[0] == middle.levels[0] and @marks[point.junction] > @marks[corner] {
+      corner = point.junction
+    }
+  }
+
+  corner
 }
 
 // Marks levels breadth first, and returns how many junctions that puts in the queue.
@@ -222,19 +243,18 @@ fn Cutter.spread(edit self, start: Junction, level: u32, edit queue: [Junction])
   edit marks = @marks[..]
   marks[start] = level
   queue[0] = start
-  var done: Size = 0, size: Size = 1
+  var done: Size = 0, size: Size = 1, next_level = level
   while done < size {
-    next_level = marks[queue[done]] + 1
-    for neighbor in @links.neighbors_of(queue[done]) {
+    next_level += 1
+    for position in replace(edit done, size)..size {
       // A branch here would often be mispredicted.
-      mark = marks[neighbor]
-      is_new = u32(Int(mark == unvisited))
-      marks[neighbor] = mark + is_new * (next_level - unvisited)
-      queue[size] = neighbor
-      size += is_new
+      @links.visit_around(queue[position], neighbor => {
+        mark = marks[neighbor]
+        marks[neighbor] = if mark == unvisited { next_level } else { mark }
+        queue[size] = neighbor
+        size += Int(mark == unvisited)
+      })
     }
-
-    done += 1
   }
 
   size

@@ -3,7 +3,7 @@ import ./towns { Town, random_grid, random_town, two_way }
 fn dissect(town: Town, limits: Limits) -> Frozen<Region> {
   links = Links(town.map())
   var cutter = Cutter(links, limits)
-  cutter.dissect(all_points(links))
+  cutter.dissect(cutter.all_points())
 }
 
 fn Region.junctions(self) -> List<Junction> { @own + @halves.flat_map(half => half.junctions()) }

@@ -31,10 +31,7 @@ pub fn Layout.new(map: Frozen<StreetMap>, leaf_size: Size = usual_leaf_size) -> 
   limits = Limits { leaf_size, cut_size: max_places(map.value) }
   depth = shared_depth(map.value)
   (whole, restrictions) = tasks.all(
-    () => {
-      points = compute(() => Frozen.of(dissection.all_points(links.value)))
-      dissect(links.value, limits, points.value, depth)
-    },
+    () => dissect(links.value, limits, none, depth),
     () => compute(() => Frozen.of(Restrictions(map.value, links.value))),
   )
 
@@ -53,14 +50,31 @@ pub fn Layout.new(map: Frozen<StreetMap>, leaf_size: Size = usual_leaf_size) -> 
   Layout { map, numbering, whole: shape }
 }
 
-fn dissect(links: Links, limits: Limits, points: [Point], depth: Size) -> Frozen<Region> {
-  if depth == 0 or points.size <= limits.leaf_size {
-    return compute(() => Cutter(links, limits).dissect(points))
+// Dissects some points, or else the whole map.
+fn dissect(links: Links, limits: Limits, part: [Point]?, depth: Size) -> Frozen<Region> {
+  if depth == 0 or (part?.size else links.junction_count()) <= limits.leaf_size {
+    return compute(
+      () => with_cutter(links, limits, part, (cutter, points) => cutter.dissect(points))
+    )
   }
 
-  split = compute(() => Frozen.of(Cutter(links, limits).split(points)))
+  split = compute(
+    () => with_cutter(links, limits, part, (cutter, points) => Frozen.of(cutter.split(points)))
+  )
   halves = tasks.map(split.halves, half => dissect(links, limits, half, depth - 1))
   Frozen.of(Region { own: split.cut, halves })
+}
+
+inline fn with_cutter<R: Owned, E>(
+  links: Links,
+  limits: Limits,
+  part: [Point]?,
+  cut: fn(edit Cutter, [Point]) -> R fails E,
+) -> R fails E {
+  var cutter = Cutter(links, limits)
+  if part is some(points) { return cut(edit cutter, points) }
+  points = cutter.all_points()
+  cut(edit cutter, points)
 }
 
 fn outline(graph: Graph, region: Region, above: Span, depth: Size) -> Outline {

@@ -3,6 +3,9 @@ import ./streets { Junction, StreetId, StreetMap }
 
 pub type Links { starts: List<u32>, neighbors: List<Junction>, streets: List<StreetId> }
 
+// Few junctions have more streets than this.
+const usual_count = 4
+
 pub fn Links.new(map: StreetMap) -> Links {
   var starts = List.filled(map.junction_count + 1, u32(0)), total = u32(0)
   for junction, count in map.street_counts {
@@ -12,7 +15,7 @@ pub fn Links.new(map: StreetMap) -> Links {
 
   // Each start begins at the end of its junction's links, and moves down as they're filled in.
   starts[map.junction_count] = total
-  var neighbors = List.filled(total, u32(0)), streets = List.filled(total, u32(0))
+  var neighbors = List.filled(total + usual_count, u32(0)), streets = List.filled(total, u32(0))
   for id, street in map.streets {
     for (here, there) in [(street.from, street.to), (street.to, street.from)] {
       starts[here] -= 1
@@ -29,6 +32,19 @@ pub fn Links.junction_count(self) -> Size { @starts.size - 1 }
 
 pub fn Links.neighbors_of(self, junction: Junction) -> [Junction] {
   @neighbors[@starts[junction]..@starts[junction + 1]]
+}
+
+// Visits each neighbor, and the junction itself as often as it takes to make up the usual count. So
+// how many neighbors there are seldom decides a branch.
+pub inline fn Links.visit_around(self, junction: Junction, visit: fn(Junction)) {
+  (start, end) = (Int(@starts[junction]), Int(@starts[junction + 1]))
+  usual = @neighbors[start..start + usual_count]
+  for i in 0..usual_count {
+    neighbor = usual[i]
+    visit(if start + i < end { neighbor } else { junction })
+  }
+
+  for i in start + usual_count..end { visit(@neighbors[i]) }
 }
 
 pub fn Links.streets_at(self, junction: Junction) -> [StreetId] {

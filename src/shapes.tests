@@ -18,7 +18,7 @@ test "one arc follows another just where the turn is legal" (seed: u64) {
   links = Links(map)
   restrictions = Restrictions(map, links)
   var cutter = Cutter(links, Limits { leaf_size: 2, cut_size: 100 })
-  whole = cutter.dissect(dissection.all_points(links))
+  whole = cutter.dissect(cutter.all_points())
   numbering = Numbering(map, restrictions, whole.value)
   graph = Graph { map, links, restrictions, numbering, max_places: 1000 }
   edges = graph.outline(whole.value, Span { start: 0, end: 0 }).shape.edges([])
