@@ -45,7 +45,7 @@ pub inline fn Cell.column<T: Time>(self, place: Size) -> Rows<T> {
     return Rows { times: outward.times[(place - own) * own..], stride: 1 }
   }
 
-  Rows { ..outward, times: outward.times[place..] }
+  if own == 0 { outward } else { outward.from(0, place) }
 }
 
 // Fills in the times from one of a leaf's own nodes to its border.

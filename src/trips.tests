@@ -1,8 +1,12 @@
 import bitset { BitSet }
 import random
+import ./dissection { Region }
 import ./hierarchy { Layout }
+import ./links { Links }
 import ./min_plus { Narrow, TooLong, Wide }
 import ./network { Network }
+import ./nodes { Numbering, Restrictions }
+import ./shapes { Graph }
 import ./towns { Town, one_way, random_grid, random_town }
 
 fn hierarchy_of<T: Time>(town: Town, leaf_size: Size) -> Hierarchy<T> {
@@ -52,4 +56,20 @@ test "a time is exact or too long, and never passes for no route" {
   expect trip(hierarchy_of<Wide>(town, 2), 0, u32(length))?.seconds == length * seconds
   found = trip(hierarchy_of<Narrow>(town, each(2, 8)), 0, u32(length)) catch TooLong(_) { return }
   expect found?.seconds == length * seconds
+}
+
+test "a route crosses a region that has a long border and no junctions of its own" {
+  map = Frozen.of(Town { size: 43, streets: [one_way(38, 40, 1), one_way(40, 39, 2)] }.map())
+  leaves = [u32(40), 41, 42].map(junction => Frozen.of(Region { own: [junction] }))
+  apart = Frozen.of(Region { own: [], halves: leaves[..2] })
+  whole = Region { own: List.filled_by(40, junction => u32(junction)), halves: [apart, leaves[2]] }
+
+  links = Links(map.value)
+  restrictions = Restrictions(map.value, links)
+  numbering = Numbering(map.value, restrictions, whole)
+  graph = Graph { map: map.value, links, restrictions, numbering, max_places: 100 }
+  shape = graph.outline(whole, Span { start: 0, end: 0 }).shape
+  layout = Layout { map, numbering: Frozen.of(numbering), whole: shape }
+  route = try trip(Hierarchy<Narrow>.new(layout, Frozen.of(BitSet.new())), 38, 39)
+  expect route.legs.map(leg => leg.street) == [0, 1]
 }
