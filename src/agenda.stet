@@ -4,7 +4,7 @@ must only panic explicitly  // A panic in a shared value would end the whole ser
 
 import ./protocol { CallId }
 import ./router { Plan }
-import ./state { Snapshot }
+import ./state { Loaded, Prepared, Snapshot }
 import ./streets { Junction }
 
 // At either of these limits, the connection's input waits.
@@ -28,6 +28,8 @@ pub shared port Calls = Agenda {
   is_open,
   has_room,
   is_finished,
+  keep_router,
+  router_for,
   add_trip,
   next_trips,
   finish_trips,
@@ -70,7 +72,8 @@ type OpenTable {
 }
 
 pub type Agenda {
-  open_trips: Set<CallId> = Set(),
+  routers: Map<Loaded, Frozen<Prepared>> = Map(),
+  open_trips: Map<CallId, Loaded> = Map(),
   waiting_trips: Deque<Trip> = Deque(),
   tables: List<OpenTable> = [],  // The one that has waited longest for a turn is first.
   replies: Text = "",
@@ -91,8 +94,25 @@ pub fn Agenda.is_finished(self) -> Bool {
   @open_trips.is_empty() and @tables.is_empty() and not @has_output()
 }
 
+// Open calls need a router even if their network is replaced. They share one for each network, as
+// keeping one for each version could take a great deal of memory.
+pub fn Agenda.keep_router(edit self, network: Loaded, offered: Frozen<Prepared>) {
+  edit kept = @routers.get_or_insert(network, offered)
+  if offered.replaces(kept.value) { kept = offered }
+  @drop_unused_routers()
+}
+
+pub fn Agenda.router_for(self, network: Loaded) -> Frozen<Prepared>? { @routers.get(network) }
+
+fn Agenda.drop_unused_routers(edit self) {
+  @routers.retain((network, _) => {
+    @open_trips.any((_, it) => it == network)
+      or @tables.any(it => it.table.snapshot.network == network)
+  })
+}
+
 pub fn Agenda.add_trip(edit self, take trip: Trip) {
-  @open_trips.add(trip.id)
+  @open_trips[trip.id] = trip.snapshot.network
   @waiting_trips.push_back(trip)
 }
 
@@ -101,7 +121,7 @@ pub fn Agenda.next_trips(edit self, worker_count: Size) -> List<Trip>? {
   var trips: List<Trip> = [try @waiting_trips.pop_front()]
 
   // The plain search is too slow for one trip to wait for another.
-  if trips[0].snapshot.network.router is :plain(_, _) { return trips }
+  if @routers.get(trips[0].snapshot.network)?.router is some(:plain(_, _)) { return trips }
   version = trips[0].snapshot.version
   for _ in 0..min(@waiting_trips.size / max(worker_count, 1), max_trips_at_once - 1) {
     if @waiting_trips.first()?.snapshot.version != version { break }
@@ -113,6 +133,7 @@ pub fn Agenda.next_trips(edit self, worker_count: Size) -> List<Trip>? {
 
 pub fn Agenda.finish_trips(edit self, trips: [Trip], lines: Str) {
   for trip in trips { @open_trips.swap_remove(trip.id) }
+  @drop_unused_routers()
   @reply(lines)
 }
 
@@ -199,6 +220,7 @@ fn Agenda.end_if_finished(edit self, at: Size) {
     protocol.table_end_line(open.table.id, open.table.snapshot.version, open.is_canceled)
   )
   _ = @tables.remove(at)
+  @drop_unused_routers()
 }
 
 pub fn Agenda.reply(edit self, line: Str) { @replies.add(line) }

@@ -97,6 +97,20 @@ test "a new network has no closures" {
   })
 }
 
+test "calls that were sent just before a load finish on the old network" {
+  with_town(() => {
+    calls = "2 close 1\n3 trip 1 2\n4 table 1 to 2\n5 load 3\noneway 1 2 7\nend\n6 trip 1 2\n"
+    expect simulate(only: [], () => send("app", calls)).lines().sorted() == [
+      "2 ok 2",
+      "3 route 2 200 1 0>0 3>3 2>2",
+      "4 done 2",
+      "4 row 2 0 200",
+      "5 ok 3",
+      "6 route 3 7 1 0>2",
+    ]
+  })
+}
+
 test "a call about something that isn't there is refused, and changes nothing" {
   with_server(() => {
     expect send("app", "1 trip 0 0\n2 close 0\n") == "1 error no_network\n2 error no_network\n"

@@ -56,12 +56,12 @@ const min_junctions = 2000
 // The plain search takes so long that it has to stop when its connection does.
 fn Job.is_worth_sending(self) -> Bool {
   match self {
-    :trips(router, _) | :change(router, _) => router is not :plain(_, _) and is_large(router)
-    :rows(table, plan, _) => plan is not :plain(_, _) and is_large(table.snapshot.network.router)
+    :trips(router, _) | :change(router, _) =>
+      router is not :plain(_, _) and router.map().junction_count >= min_junctions
+    :rows(table, plan, _) =>
+      plan is not :plain(_, _) and table.snapshot.network.junction_count >= min_junctions
   }
 }
-
-fn is_large(router: Router) -> Bool { router.map().junction_count >= min_junctions }
 
 // This uses no port, so it can't see any closures but those that it's given.
 fn Job.reply(self) -> Reply uses nothing {

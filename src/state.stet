@@ -13,10 +13,18 @@ pub type Version = Int
 // A router for the closures of one version.
 pub data Prepared { version: Version, router: Router }
 
+// Once a network has needed wider times, it keeps them.
+pub fn Prepared.replaces(self, other: Prepared) -> Bool {
+  (@router.time_bits(), @version) > (other.router.time_bits(), other.version)
+}
+
+// A network is known by the version that its load made.
+pub data Loaded { version: Version, junction_count: Size, street_count: Size }
+
 // The roads at one version. A call keeps the snapshot that it began with, whatever changes later.
 pub type Snapshot {
   pub readonly version: Version,
-  pub readonly network: Frozen<Prepared>,  // as it was loaded
+  pub readonly network: Loaded,
   pub readonly closed: Frozen<BitSet>,
 }
 
@@ -50,14 +58,16 @@ pub fn State.load(edit self, router: Router) -> Version {
   claim result == @version() == old @version() + 1
   claim every id: StreetId { not @has_closed(id) }
 
-  @prepared = none
-  @publish(Frozen.of(Prepared { version: @version() + 1, router }), BitSet.new())
+  version = @version() + 1
+  map = router.map()
+  network = Loaded { version, junction_count: map.junction_count, street_count: map.streets.size }
+  @prepared = Frozen.of(Prepared { version, router })
+  @publish(network, BitSet.new())
 }
 
 // Closes or reopens all of these streets in one step.
 pub fn State.set_closed(edit self, ids: [StreetId], is_closed: Bool) -> Version {
-  claim succeeds
-    == (old @latest is some(it) and every id in ids { id < it.network.router.map().streets.size })
+  claim succeeds == (old @latest is some(it) and every id in ids { id < it.network.street_count })
   claim if fails { identical(self, old self) }
   claim identical(@latest?.network, old @latest?.network)
   claim if succeeds { result == @version() == old @version() + 1 }
@@ -68,7 +78,7 @@ pub fn State.set_closed(edit self, ids: [StreetId], is_closed: Bool) -> Version 
   }
 
   before = @latest else fail Refusal.no_network
-  if not ids.all(id => before.network.router.map().has_street(id)) { fail Refusal.no_such_street }
+  if not ids.all(id => id < before.network.street_count) { fail Refusal.no_such_street }
 
   var closed = copy before.closed.value
   for done, id in ids {
@@ -82,7 +92,7 @@ pub fn State.set_closed(edit self, ids: [StreetId], is_closed: Bool) -> Version 
   @publish(before.network, closed)
 }
 
-fn State.publish(edit self, network: Frozen<Prepared>, take closed: BitSet) -> Version {
+fn State.publish(edit self, network: Loaded, take closed: BitSet) -> Version {
   if @latest is some(before) { @history.record(before.closed.value, closed) }
   version = @version() + 1
   @latest = Snapshot { version, network, closed: Frozen.of(closed) }
@@ -103,27 +113,17 @@ pub fn State.snapshot_for(self, junctions: [Junction]) -> Snapshot {
   claim if succeeds { identical(some(result), @latest) }
 
   snapshot = @latest else fail Refusal.no_network
-  if not junctions.all(it => snapshot.network.router.map().has_junction(it)) {
-    fail Refusal.no_such_junction
-  }
+  if not junctions.all(it => it < snapshot.network.junction_count) { fail Refusal.no_such_junction }
 
   snapshot
 }
 
-// A router for the snapshot's network, though perhaps not for its closures.
-pub fn State.nearest_router(self, snapshot: Snapshot) -> Frozen<Prepared> {
-  if @has_network_of(snapshot) { @prepared else snapshot.network } else { snapshot.network }
+// The newest router for a network, unless that has been replaced.
+pub fn State.router_for(self, network: Loaded) -> Frozen<Prepared>? {
+  if @latest?.network == network { @prepared } else { none }
 }
 
-// Keeps a router that was made for this snapshot, if later calls can use it.
-pub fn State.offer_router(edit self, snapshot: Snapshot, router: Router) {
-  kept = @nearest_router(snapshot)
-  is_better = (router.time_bits(), snapshot.version) > (kept.router.time_bits(), kept.version)
-  if is_better and @has_network_of(snapshot) {
-    @prepared = Frozen.of(Prepared { version: snapshot.version, router })
-  }
-}
-
-fn State.has_network_of(self, snapshot: Snapshot) -> Bool {
-  @latest?.network.version == snapshot.network.version
+// Keeps a router that was made for a network, if later calls can use it.
+pub fn State.offer_router(edit self, network: Loaded, offered: Frozen<Prepared>) {
+  if @router_for(network) is some(kept) and offered.replaces(kept.value) { @prepared = offered }
 }

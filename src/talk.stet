@@ -7,8 +7,8 @@ import server/listener { Connection }
 import ./agenda { Agenda, Calls, Table, Trip }
 import ./loading { Load }
 import ./protocol { Call, CallId, Goodbye }
-import ./state { Refusal, Roads }
-import ./streets { StreetId }
+import ./state { Prepared, Refusal, Roads, Snapshot }
+import ./streets { Junction, StreetId }
 import ./workers
 
 // Reading and sending take turns, so that neither a flood of calls nor one of answers stops the
@@ -127,17 +127,27 @@ fn Session.start(edit self, call: Call) {
       Calls.reply(protocol.closed_line(id, version, closed))
     }
     :trip(from, to) => {
-      snapshot = shared_state.read(Roads, roads => roads.snapshot_for([from, to]))
+      (snapshot, prepared) = roads_for([from, to])
       Calls.add_trip(Trip { id, snapshot, from, to })
+      Calls.keep_router(snapshot.network, prepared)
     }
     :cancel => Calls.cancel_table(id)
     :table(sources, targets) => {
-      snapshot = shared_state.read(Roads, roads => roads.snapshot_for(sources + targets))
-      row_order = snapshot.network.router.row_order(sources)
+      (snapshot, prepared) = roads_for(sources + targets)
+      row_order = prepared.router.row_order(sources)
       is_added = Calls.add_table(Frozen.of(Table { id, snapshot, sources, targets, row_order }))
       if not is_added { fail Refusal.too_many_tables }
+      Calls.keep_router(snapshot.network, prepared)
     }
   }
+}
+
+fn roads_for(junctions: [Junction]) -> (Snapshot, Frozen<Prepared>) {
+  shared_state.read(Roads, roads => {
+    snapshot = roads.snapshot_for(junctions)
+    prepared = roads.router_for(snapshot.network) else panic("the latest network has a router")
+    (snapshot, prepared)
+  })
 }
 
 fn set_closed(id: CallId, ids: [StreetId], is_closed: Bool) {

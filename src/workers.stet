@@ -9,7 +9,7 @@ import ./jobs { Canceled, compute }
 import ./min_plus { TooLong }
 import ./router { Router }
 import ./searchers
-import ./state { Roads, Snapshot }
+import ./state { Loaded, Prepared, Roads, Snapshot }
 
 // All connections wait in one line. Each has just a few workers, so one with a long backlog can't
 // get far ahead of the others. Rows have a line of their own, so no trip is behind one.
@@ -125,20 +125,28 @@ fn with_router<R: Owned>(snapshot: Snapshot, work: fn(Router) -> R fails TooLong
   }
 }
 
+fn nearest_router(network: Loaded) -> Frozen<Prepared> {
+  shared_state.read(Roads, roads => roads.router_for(network))
+    else Calls.router_for(network)
+    else panic("an open call's network has a router")
+}
+
 fn ready_router(snapshot: Snapshot, failed_bits: Int) -> Router? {
-  nearest = shared_state.read(Roads, roads => roads.nearest_router(snapshot))
+  nearest = nearest_router(snapshot.network)
   is_ready = nearest.version == snapshot.version and nearest.router.time_bits() > failed_bits
   if is_ready { nearest.router } else { none }
 }
 
 fn make_router(snapshot: Snapshot, failed_bits: Int) -> Router {
-  nearest = shared_state.read(Roads, roads => roads.nearest_router(snapshot))
+  nearest = nearest_router(snapshot.network)
   router = if nearest.router.time_bits() > failed_bits {
     searchers.router_under(nearest.router, snapshot.closed)
   } else {
     nearest.router.widened(snapshot.closed)
   }
 
-  shared_state.change(Roads, (roads, _) => roads.offer_router(snapshot, router))
+  prepared = Frozen.of(Prepared { version: snapshot.version, router })
+  shared_state.change(Roads, (roads, _) => roads.offer_router(snapshot.network, prepared))
+  Calls.keep_router(snapshot.network, prepared)
   router
 }
