@@ -3,11 +3,13 @@
 // A cell has the times of routes that only pass through its region. They follow from its own arcs
 // and from the times across its halves. So a closure only changes the cells above its street, as
 // far as one whose times across stay the same, and two versions share all their other cells.
+part repairs
+
 import bitset { BitSet }
-import ./min_plus { Rows, Time, blank, lanes, no_way }
+import ./min_plus { Product, Rows, Time, blank, lanes, no_way }
 import ./nodes { Node, Span }
-import ./shapes { Arc, Half, Shape }
-import ./streets { Street }
+import ./shapes { Arc, Half, Place, Shape }
+import ./streets { Street, StreetId }
 
 // `times` has the arcs' times, and then the matrices `across`, `outward` and `inward`.
 pub type Cell<T: Time> {
@@ -52,6 +54,17 @@ pub inline fn Cell.column<T: Time>(self, place: Size) -> Rows<T> {
 pub fn Cell.from_leaf<T: Time>(self, place: Size, edit border: [T]) {
   columns = Rows { times: @outward().times, stride: @shape.own_count }
   for i in 0..@shape.border_count { border[i] = columns.at(i, place) }
+}
+
+// Moves a time for each of a half's places to the cell's places. Only its border's are needed.
+pub fn Cell.lift<T: Time>(self, half: Size, inner: [T]) -> List<T> {
+  var times = blank<T>(@shape.place_count())
+  border = inner[@halves[half].shape.own_count..]
+  for run in @shape.halves[half].runs {
+    times[run.place..][..run.count].copy_from(border[run.position..][..run.count])
+  }
+
+  times
 }
 
 // These three begin to fetch what a walk through the cell will read. Each needs the one before.
@@ -100,11 +113,7 @@ pub fn join<T: Time>(
   columns: Int = if shape.is_leaf() { shape.border_count } else { shape.place_count() }
   var times = List<T>()
   times.reserve_exact(shape.arcs.size + shape.place_count() * columns + lanes)
-  for arc in shape.arcs {
-    time = min_plus.checked<T>(traffic.streets[arc.street].seconds)
-    times.push(if traffic.closed.has(arc.street) { no_way<T>() } else { time })
-  }
-
+  add_arc_times(edit times, shape.value, traffic)
   if shape.is_leaf() {
     add_leaf_matrices(edit times, shape.value)
   } else {
@@ -144,13 +153,23 @@ pub fn rejoin<T: Time>(
     }
   }
 
-  if not is_same { return join(cell.shape, halves, traffic) }
-  Frozen.of(Cell { shape: cell.shape, halves, times: cell.times })
+  if is_same { cell.with_halves(halves) } else { join(cell.shape, halves, traffic) }
+}
+
+fn Cell.with_halves<T: Time>(self, take halves: List<Frozen<Cell<T>>>) -> Frozen<Cell<T>> {
+  Frozen.of(Cell { shape: @shape, halves, times: @times })
 }
 
 fn Cell.is_same_across<T: Time>(self, other: Cell<T>) -> Bool {
   count = Int(@shape.border_count) * @shape.border_count
   @across().times[..count] == other.across().times[..count]
+}
+
+fn add_arc_times<T: Time>(edit times: List<T>, shape: Shape, traffic: Traffic) {
+  for arc in shape.arcs {
+    time = min_plus.checked<T>(traffic.streets[arc.street].seconds)
+    times.push(if traffic.closed.has(arc.street) { no_way<T>() } else { time })
+  }
 }
 
 fn add_matrices<T: Time>(edit times: List<T>, shape: Shape, halves: [Frozen<Cell<T>>]) {

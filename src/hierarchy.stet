@@ -101,7 +101,7 @@ fn measure<T: Time>(shape: Frozen<Shape>, traffic: Traffic, depth: Size) -> Froz
 // The same map under other closures, whether they're newer or older.
 pub fn Hierarchy.under<T: Time>(self, closed: Frozen<BitSet>) -> Hierarchy<T> {
   traffic = Traffic { streets: @layout.map.streets, closed: closed.value }
-  changed = compute(() => @changes_for(closed.value))
+  changed = compute(() => @changes_for(closed.value).map(id => @layout.lower_end(id)).sorted())
   whole = update(@whole, changed, traffic, shared_depth(@layout.map.value))
   Hierarchy { layout: @layout, closed, whole }
 }
@@ -110,18 +110,24 @@ pub fn Hierarchy.under<T: Time>(self, closed: Frozen<BitSet>) -> Hierarchy<T> {
 pub fn Hierarchy.under_similar<T: Time>(self, closed: Frozen<BitSet>) -> Hierarchy<T>? {
   changed = @changes_for(closed.value)
   if changed.size >= min_shared_changes { return none }
-  traffic = Traffic { streets: @layout.map.streets, closed: closed.value }
-  Hierarchy { layout: @layout, closed, whole: cells.update(@whole, changed, traffic) }
+  var whole = @whole, so_far = copy @closed.value
+  for id in changed {
+    if not so_far.remove(id) { so_far.add(id) }
+    traffic = Traffic { streets: @layout.map.streets, closed: so_far }
+    whole = cells.repair(whole, u32(id), @layout.lower_end(id), traffic)
+  }
+
+  Hierarchy { layout: @layout, closed, whole }
 }
 
-fn Hierarchy.changes_for<T: Time>(self, take closed: BitSet) -> List<Node> {
-  Layout { map, numbering, .. } = @layout
+fn Hierarchy.changes_for<T: Time>(self, take closed: BitSet) -> List<Size> {
   closed.toggle_all(@closed.value)
-  ends = closed.list().map(id => {
-    min(numbering.first_node(map.streets[id].from), numbering.first_node(map.streets[id].to))
-  })
+  closed.list()
+}
 
-  ends.sorted()
+fn Layout.lower_end(self, id: Size) -> Node {
+  street = @map.streets[id]
+  min(@numbering.first_node(street.from), @numbering.first_node(street.to))
 }
 
 // A few changes seldom give both halves much to do.

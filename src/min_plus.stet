@@ -87,12 +87,21 @@ pub simd fn largest_gap<T: Time>(times: [T], floors: [T]) -> T {
   largest
 }
 
-pub simd fn least_sum<T: Time>(firsts: [T], seconds: [T]) -> T {
-  require firsts.size == seconds.size
+// The least `first[i] + second[i]`, for `i` below `count`.
+pub simd fn least_sum<T: Time>(first: [T], second: [T], count: Size) -> T {
+  var best = [no_way<T>(); lanes]
+  for start in 0..count by lanes {
+    (a, b) = (first[start..][..lanes], second[start..][..lanes])
+    end = u16(min(count - start, lanes))
+    for lane in 0..lanes {
+      lowered = best[lane].or_sum(a[lane], b[lane])
+      best[lane] = if u16(lane) < end { lowered } else { best[lane] }
+    }
+  }
 
-  var best = no_way<T>()
-  for i, first in firsts { best = best.or_sum(first, seconds[i]) }
-  best
+  var least_of_all = no_way<T>()
+  for lane in 0..lanes { least_of_all = min(least_of_all, best[lane]) }
+  least_of_all
 }
 
 // The loops read and write whole vectors, so a list of times ends with this many spare ones.
@@ -109,6 +118,30 @@ pub inline fn Rows.at<T: Time>(self, row: Int, column: Int) -> T { @times[row * 
 
 pub inline fn Rows.from<T>(self, row: Int, column: Int) -> Rows<T> {
   Rows { times: @times[row * @stride + column..], stride: @stride }
+}
+
+// Each row and column whose time is at least `for_rows[row] + for_columns[column]`, if that's a
+// way.
+pub simd fn Rows.at_least_sums<T: Time>(self, for_rows: [T], for_columns: [T]) -> List<(u16, u16)> {
+  padded = for_columns.list() + blank<T>(0)
+  var found = List<(u16, u16)>()
+  for row, first in for_rows {
+    for start in 0..for_columns.size by lanes {
+      (times, second) = (@from(row, start).times[..lanes], padded[start..][..lanes])
+      var mask = u32(0)
+      for lane in 0..lanes {
+        sum = no_way<T>().or_sum(first, second[lane])
+        mask |= if (sum <= times[lane]) & (sum < no_way<T>()) { u32(1) << lane } else { 0 }
+      }
+
+      while mask != 0 {
+        found.push((u16(row), u16(start + mask.trailing_zeros())))
+        mask &= mask - 1
+      }
+    }
+  }
+
+  found
 }
 
 // Writes the first `width` columns as the rows of `out`.

@@ -92,7 +92,7 @@ fn meet<T: Time>(edit out: Climb<T>, edit back: Climb<T>) -> Meeting? {
 
     near.go_on(best_seconds - far_least)
     if far.cell.shape.is_leaf() { far.go_back(T.no_way) }
-    seconds = min_plus.least_sum(near.reached[..own], far.reached[..own]).seconds()
+    seconds = min_plus.least_sum(near.reached, far.reached, own).seconds()
     if seconds < best_seconds {
       place =
         find_place(own, it => near.reached[it].seconds() + far.reached[it].seconds() == seconds)
@@ -114,16 +114,13 @@ inline fn find_place(count: Size, is_wanted: fn(Size) -> Bool) -> Size {
 }
 
 fn Climb.enter<T: Time>(edit self, depth: Size) {
-  shape = @levels[depth].cell.shape
-  var times = blank<T>(shape.place_count())
-  if @levels[depth].half is some(i) {
-    half = shape.halves[i]
-    border = @levels[depth + 1].reached[half.shape.own_count..]
-    for run in half.runs {
-      times[run.place..][..run.count].copy_from(border[run.position..][..run.count])
-    }
+  cell = @levels[depth].cell
+  times = if @levels[depth].half is some(half) {
+    cell.lift(half, @levels[depth + 1].reached)
   } else {
-    times[@end_places.start..@end_places.end].fill(T.of(0))
+    var at_end = blank<T>(cell.shape.place_count())
+    at_end[@end_places.start..@end_places.end].fill(T.of(0))
+    at_end
   }
 
   @levels[depth].entered = times

@@ -1,0 +1,25 @@
+import random
+import ./hierarchy { Hierarchy, Layout }
+import ./min_plus { Narrow }
+import ./towns { random_grid, random_town }
+
+fn Cell.all_times<T: Time>(self) -> List<T> {
+  @times.value + @halves.flat_map(half => half.all_times())
+}
+
+test "cells that are repaired or updated are the same as new ones" (seed: u64) {
+  slowest = [u32(0), 1, 30][Int(seed % 3)]
+  town = if seed % 4 == 0 { random_town(seed) } else { random_grid(seed, 16, 14, slowest) }
+  if town.streets.is_empty() { return }
+  layout = Layout(Frozen.of(town.map()), 1 + Int(seed % 7))
+  var closed = BitSet.of(town.closed), rng = random.new(seed)
+  var roads = Hierarchy<Narrow>.new(layout, Frozen.of(closed))
+  streets = List<Size>.filled_by(8, _ => rng.below(town.streets.size))
+  for _ in 0..6 {
+    closed.toggle_all(BitSet.of(streets.filter(_ => rng.below(2) == 0).first_items(7)))
+    expected = Hierarchy<Narrow>.new(layout, Frozen.of(closed)).whole.all_times()
+    expect roads.under(Frozen.of(closed)).whole.all_times() == expected
+    roads = roads.under_similar(Frozen.of(closed)) else panic("these are few enough changes")
+    expect roads.whole.all_times() == expected
+  }
+}
