@@ -1,0 +1,81 @@
+import random
+import ./min_plus { Time }
+import ./streets { Street }
+import ./towns { Town, random_grid, two_way }
+
+// Large enough to be built by several jobs, and mostly not a plain grid.
+fn odd_town(seed: u64) -> Town {
+  var rng = random.new(seed)
+  width = [2, 12, 40][rng.below(3)]
+  slowest = [u32(0), 2, 30, 400, 100_000, 4_000_000_000][rng.below(6)]
+  var town = random_grid(seed, width, 1200 / width, slowest)
+  for _ in 0..[0, 3, 30, 1500][rng.below(4)] {
+    (from, to) = (u32(rng.below(town.size)), u32(rng.below(town.size)))
+    town.streets.push(Street { from, to, seconds: slowest, is_one_way: rng.below(2) == 0 })
+  }
+
+  town.size += [0, 700][rng.below(2)]
+  town
+}
+
+fn rows_of<T: Time>(targets: Targets<T>, sources: [Junction]) -> List<List<Int?>> {
+  sheet = targets.times_from(sources)
+  List.filled_by(sources.size, row => targets.slots.map(slot => {
+    time = sheet.times[row * sheet.slot_count + slot].seconds()
+    if time == T.no_way { none } else { some(time) }
+  }))
+}
+
+fn Router.rows(self, sources: [Junction], junctions: [Junction]) -> List<List<Int?>> {
+  match @plan(junctions) {
+    :narrow(targets) => rows_of(targets, sources)
+    :wide(targets) => rows_of(targets, sources)
+    :plain(net, closed) => sources.map(from => search.row(net.value, closed.value, from, junctions))
+  }
+}
+
+test "on any map, rows and trips agree with the plain search as closures change" (seed: u64) {
+  var town = odd_town(seed), rng = random.new(seed)
+  net = Network(town.map())
+  var router = Router(Frozen.of(town.map()))
+  for spread in [town.size, 90, 9] {
+    closed = Frozen.of(BitSet.of(town.closed))
+    router = (router.under_similar(closed) catch TooLong(_) { none }) else router.under(closed)
+    first = rng.below(town.size - spread + 1)
+    stops = List.filled_by(12, _ => u32(first + rng.below(spread)))
+    sources = router.row_order(stops[..5]).map(index => stops[index])
+    loop {
+      (rows, routes) = (
+        router.rows(sources, stops),
+        stops.map(to => router.trip(sources[0], to)),
+      ) catch TooLong(_) {
+        router = router.widened(closed)
+        continue
+      }
+
+      expect rows == sources.map(from => search.row(net, closed.value, from, stops))
+      expect routes.map(route => route?.seconds) == rows[0]
+      var used = List<Size>()
+      for i, found in routes {
+        route = found else continue
+        expect town.time_along(sources[0], stops[i], route.legs) == route.seconds
+        for leg in route.legs { used.push(leg.street) }
+      }
+
+      // The next closures are ones that matter.
+      town.closed.pop()
+      for _ in 0..3 { town.closed.push(rng.choice(used) else break) }
+      break
+    }
+  }
+}
+
+test "a map gets the quickest kind of router that suits it" {
+  for (slowest, bits) in [(30, 16), (100_000, 32), (4_000_000_000, 64)] {
+    expect Router(Frozen.of(random_grid(1, 20, 20, u32(slowest)).map())).time_bits() == bits
+  }
+
+  var rng = random.new(1)
+  streets = List.filled_by(4000, _ => two_way(u32(rng.below(1000)), u32(rng.below(1000)), 1))
+  expect Router(Frozen.of(Town { size: 1000, streets }.map())) is :plain(_, _)
+}
