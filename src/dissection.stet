@@ -39,6 +39,8 @@ pub fn Cutter.dissect(edit self, points: [Point]) -> Frozen<Region> {
   }
 
   Split { cut, halves } = @split(points)
+
+  // allow(may-not-terminate): a half has at most four fifths of the points.
   Frozen.of(Region { own: cut, halves: halves.map(half => @dissect(half)) })
 }
 

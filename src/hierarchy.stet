@@ -15,8 +15,8 @@ import ./streets { StreetMap }
 
 const usual_leaf_size = 96
 
-// A city needs well under half of each of these. A map that needs more would take too much memory,
-// or too long after each closure.
+// A city needs up to about half of each of these. A map that needs more would take too much memory,
+// or too long after each closure, so it's left to the plain search.
 fn max_places(map: StreetMap) -> u16 { u16(128 + 4 * map.junction_count.isqrt()) }
 fn max_turn_count(map: StreetMap) -> Int { 4096 + 2 * map.streets.size }
 fn max_time_count(map: StreetMap) -> Int { min(65_536 + 400 * map.junction_count, 1 << 28) }
@@ -61,6 +61,8 @@ fn dissect(links: Links, limits: Limits, part: [Point]?, depth: Size) -> Frozen<
   split = compute(
     () => with_cutter(links, limits, part, (cutter, points) => Frozen.of(cutter.split(points)))
   )
+
+  // allow(may-not-terminate): the depth counts down.
   halves = tasks.map(split.halves, half => dissect(links, limits, half, depth - 1))
   Frozen.of(Region { own: split.cut, halves })
 }

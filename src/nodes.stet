@@ -73,8 +73,6 @@ fn Numbering.add(edit self, restrictions: Restrictions, region: Region) {
 
 pub fn Numbering.first_node(self, junction: Junction) -> Node { @first_nodes[junction] }
 
-pub fn Numbering.junction_of(self, node: Int) -> Junction { @junctions[node] }
-
 // Consecutive nodes, or consecutive places in a cell.
 pub data Span { start: u32, end: u32 }
 

@@ -28,7 +28,7 @@ test "one arc follows another just where the turn is legal" (seed: u64) {
     for second in edges.filter(edge => edge.from == first.to) {
       turns.add(Turn {
         from: first.street,
-        via: numbering.junction_of(first.to),
+        via: try town.junctions().first_where(it => numbering.nodes_at(it).has(first.to)),
         onto: second.street,
       })
     }

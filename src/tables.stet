@@ -68,25 +68,21 @@ fn Reach.lift<T: Time>(edit self, first_row: Size, count: Size, half: Half, inne
   }
 }
 
-// Lowers `out` by the routes that go on from some of the own nodes.
-fn pass<T: Time>(
+// The routes that go on from some of the own nodes, by the first `width` columns of `onward`.
+fn by_way_of<T: Time>(
   own: Rows<T>,
   count: Size,
-  stops: Span,
+  nodes: Span,
   onward: Rows<T>,
   width: Size,
-  edit out: [T],
-  stride: Size,
-) {
-  product = Product {
-    left: own.from(0, stops.start),
-    right: onward.from(stops.start, 0),
-    height: count,
-    depth: stops.size(),
+) -> Product<T> {
+  Product {
+    left: own.from(0, nodes.start),
+    right: onward.from(nodes.start, 0),
+    height: if nodes.size() == 0 { 0 } else { count },
+    depth: nodes.size(),
     width,
   }
-
-  if stops.size() > 0 { product.lower(edit out, stride) }
 }
 
 // Returns the goals' block, and the times to each of them from the cell's border.
@@ -117,8 +113,8 @@ fn gather<T: Time>(cell: Cell<T>, goals: [Span], first_slot: Size) -> (Block<T>,
   if shape.is_leaf() {
     min_plus.check(reach.own)
   } else {
-    (stops, width) = (Span { start: 0, end: shape.own_count }, shape.border_count)
-    pass(own, goals.size, stops, cell.inward(), width, edit reach.border, width)
+    (nodes, width) = (Span { start: 0, end: shape.own_count }, shape.border_count)
+    by_way_of(own, goals.size, nodes, cell.inward(), width).lower(edit reach.border, width)
   }
 
   min_plus.check(reach.border)
@@ -152,7 +148,7 @@ fn Sheet.climb<T: Time>(
   starts: [Node],
   first_row: Size,
 ) -> List<T> {
-  (shape, outward) = (cell.shape, cell.outward())
+  shape = cell.shape
   var reach = Reach(cell, starts.size), done: Size = 0
   for i, half in cell.halves {
     end = starts.partition_point(start => start < half.shape.own.end)
@@ -171,47 +167,35 @@ fn Sheet.climb<T: Time>(
     }
   }
 
-  (own_count, border_count) = (shape.own_count, shape.border_count)
   limits = List.filled_by(starts.size, row => @limit(first_row + row, block))
 
   // A leaf's block already allows for the ways between its own nodes.
-  if not shape.is_leaf() {
-    entered = copy reach.own
-    entries = Rows { times: entered, stride: own_count }
-    stops = reach.own_nodes_within(limits)
-    pass(
-      entries,
-      starts.size,
-      stops,
-      outward.from(0, own_count),
-      border_count,
-      edit reach.border,
-      border_count,
-    )
-    if block.count > 0 {
-      pass(entries, starts.size, stops, outward, own_count, edit reach.own, own_count)
-    }
-
-    // Overflow can only hide a route from a row that lacks one, and that row has no limit.
-    if limits.has(no_way<T>()) {
-      min_plus.check(reach.own)
-      min_plus.check(reach.border)
-    }
-  }
-
+  if not shape.is_leaf() { reach.go_on(cell.outward(), limits, block.count > 0) }
   if block.count > 0 {
-    pass(
-      Rows { times: reach.own, stride: own_count },
-      starts.size,
-      reach.own_nodes_within(limits),
-      Rows { times: block.times, stride: block.count },
-      block.count,
-      edit @times[first_row * @slot_count + block.first_slot..],
-      @slot_count,
-    )
+    own = Rows { times: reach.own, stride: shape.own_count }
+    onward = Rows { times: block.times, stride: block.count }
+    routes = by_way_of(own, starts.size, reach.own_nodes_within(limits), onward, block.count)
+    routes.lower(edit @times[first_row * @slot_count + block.first_slot..], @slot_count)
   }
 
   reach.border
+}
+
+// Goes on from the own nodes to the border, and if the cell has targets, to each other.
+fn Reach.go_on<T: Time>(edit self, outward: Rows<T>, limits: [T], has_targets: Bool) {
+  (entered, nodes) = (copy @own, @own_nodes_within(limits))
+  own = Rows { times: entered, stride: @own_count }
+  to_border = by_way_of(own, limits.size, nodes, outward.from(0, @own_count), @border_count)
+  to_border.lower(edit @border, @border_count)
+  if has_targets {
+    by_way_of(own, limits.size, nodes, outward, @own_count).lower(edit @own, @own_count)
+  }
+
+  // Overflow can only hide a route from a row that lacks one, and that row has no limit.
+  if limits.has(no_way<T>()) {
+    min_plus.check(@own)
+    min_plus.check(@border)
+  }
 }
 
 // A route that takes this long to get to one of the block's places can't improve the row. That

@@ -181,6 +181,7 @@ fn Climb.add_pieces_to<T: Time>(self, depth: Size, place: Size, edit pieces: Lis
   }
 
   if half is some(i) {
+    // allow(may-not-terminate): each call is a level further down.
     @add_pieces_to(depth + 1, cell.shape.halves[i].inner_place(entry), edit pieces)
   }
 
@@ -208,6 +209,7 @@ fn Climb.add_pieces_from<T: Time>(self, depth: Size, place: Size, edit pieces: L
   }
 
   if half is some(i) {
+    // allow(may-not-terminate): each call is a level further down.
     @add_pieces_from(depth + 1, cell.shape.halves[i].inner_place(exit), edit pieces)
   }
 }
