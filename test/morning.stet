@@ -2,7 +2,7 @@
 // it took. By itself: PROGRAM=tmp/main PORT=7400 tmp/morning, after `stet build test/morning.stet`.
 //
 // SIDE sets the city's width in junctions, ROUNDS repeats the calls, and SLOWDOWN multiplies the
-// streets' times.
+// streets' times. With none of them, it plays the mornings whose answers are known.
 import crc
 import exec
 import net
@@ -10,14 +10,15 @@ import random { Rng }
 import settings
 import streams
 
-// A checksum of the default morning's rows and trip times, as the proved plain search gave them.
-const known_checksum = 26_248_767_415_952
+// For the usual city and the largest, a checksum of the rows and trip times that the proved plain
+// search gave.
+const known_checksums: List<(Size, Int)> = [(500, 26_248_767_415_952), (1414, 26_221_748_466_011)]
 
 const trips_per_round = 3000
 const trips_at_once = 16
 const district_width = 40
 
-data Settings { side: Size = 500, rounds: Size = 1, slowdown: Size = 1 }
+data Settings { side: Size, rounds: Size = 1, slowdown: Size = 1 }
 
 data City { load: Text, street_count: Size }
 
@@ -137,16 +138,10 @@ fn Client.play(edit self, calls: [Text]) -> Outcome {
   Outcome { checksum, waits: waits.sorted() }
 }
 
-fn main() {
+// Returns the answers' checksum.
+fn play_morning(options: Settings) -> Int {
   program = Env.get("PROGRAM") else panic("PROGRAM isn't set")
   port = settings.port("PORT") else panic("PORT isn't set")
-  usual = Settings {}
-  options = Settings {
-    side: settings.int("SIDE", 2) else usual.side,
-    rounds: settings.int("ROUNDS", 1) else usual.rounds,
-    slowdown: settings.int("SLOWDOWN", 0) else usual.slowdown,
-  }
-
   var rng = random.new(1)
   city = make_city(options, edit rng)
   calls = make_calls(options, city.street_count, edit rng)
@@ -171,6 +166,24 @@ fn main() {
       + "{waits[waits.size - 1]} (most); checksum {checksum}"
   )
 
-  _ = exec.stop(server, :term, 20s)
-  if options == usual and checksum != known_checksum { panic("the answers have changed") }
+  if exec.stop(server, :term, 20s) is not :exited(0) { panic("the server didn't stop cleanly") }
+  checksum
+}
+
+fn main() {
+  (side, rounds) = (settings.int("SIDE", 2), settings.int("ROUNDS", 1))
+  slowdown = settings.int("SLOWDOWN", 0)
+  if (side else rounds else slowdown) is not none {
+    _ = play_morning(Settings {
+      side: side else 500,
+      rounds: rounds else 1,
+      slowdown: slowdown else 1,
+    })
+
+    return
+  }
+
+  for (known_side, checksum) in known_checksums {
+    if play_morning(Settings { side: known_side }) != checksum { panic("the answers have changed") }
+  }
 }
