@@ -57,36 +57,48 @@ When the server ends a connection it sends `bye REASON` if it can: `bad_line`, `
 
 **Limits.** A network has up to 2 million junctions, 4 million streets, 1 million bans, and 64 streets at a junction. A line has up to 256 KiB, which is a table of at least 16,000 by 16,000. A connection has up to 64 open tables. Junctions, streets and a street's seconds are below 2^32, and IDs below 2^64.
 
+## How it finds routes
+As a network loads, it's cut in two at a few junctions, and so is each half, down to regions of under 100. Each region keeps matrices of the times between its cut and its border. A trip climbs from both its ends to the regions that have them both, and a batch of rows is a few products of those matrices, in vector instructions. A closure changes only the regions around its street, and versions share the rest. That work is done when a trip or a table first needs the version, so that call waits for it.
+
+Times are kept in 16 bits, or in 32 if one is over about 4.5 hours, which takes nearly twice the memory. A plain search (Dijkstra's) takes over for times too long for that, and for a map where no short cuts are found or most ways into junctions have bans. It gives the same times, but hundreds of times more slowly.
+
 ## How the effort is shared
-A trip is one search, and so is a row. Searches run on helper threads. Trips and rows wait in separate lines, and rows leave one core free if there are several. Connections take turns, and so do a connection's tables, a row each. A finished trip is sent ahead of any unsent rows, and a table pauses while its rows aren't being read. A trip can't overtake rows that are already in TCP's buffers, so read promptly.
+Trips and rows wait in separate lines, and run on separate threads. Connections take turns, and so do a connection's tables, a batch each. A batch has about 16,000 entries and at least four rows, or with the plain search one row. A finished trip is sent ahead of any unsent batches, and a table pauses while its rows aren't being read. A trip can't overtake rows that are already in TCP's buffers, so read promptly. An open table keeps its version's matrices, so many tables with large closures between them can take several times the memory below.
 
-Measured on four cores, on grids with random times:
+test/morning.stet times a delivery app's morning on one connection. It loads a grid with main roads and expressways, and asks for three tables of 1,000 by 1,000, 40 of 150 by 150 and 3,000 trips, 16 at a time, with a closure after every 20. On four cores, whose speed drifts by a third:
 
-| | 250,000 junctions | The largest network |
+| | 250,000 junctions | 2 million |
 |-|-|-|
-| Loading | 0.2 s | 2.3 s |
-| A trip of 40 blocks, with or without 64 tables open | 0.5 ms | 0.8 ms |
-| A trip between random junctions (median) | 30 ms | 0.5 s |
-| Rows a second, with targets all over the network | 57 | 3 |
-| Peak memory, while a network is replaced | 115 MB | 915 MB |
+| Loading | 0.13 s | 1.2 s |
+| All the calls | 0.23 s | 0.75 s |
+| A trip's wait (median) | 0.9 ms | 2.5 ms |
+| A trip's wait (99%) | 5 ms | 23 ms |
+| Peak memory | 87 MB | 550 MB |
+| All the calls, with just the plain search | 120 s | about 40 minutes |
 
 ## What's proved, and what's tested
-**Proved,** for every network and set of closures, of each search that returns:
+**The routes and tables of an ordinary city are only tested.** Tests compare them with the plain search's, on generated maps with bans, closures, streets that take no time and times at each limit.
+
+**Proved of the plain search,** for every network and set of closures, if it returns:
 - A route leads from its start to its end. It takes no banned turn, never goes the wrong way down a street and uses no closed street.
 - Its time is the sum of its streets' times, and no legal route is quicker. A trip gets no route only if there is none.
 - Each entry of a row equals the time of the single trip under the same closures.
 
-It's also proved that closing or reopening changes exactly the streets that were named and adds one to the version, or is refused and changes nothing.
+It's also proved that closing or reopening changes exactly the streets that were named and adds one to the version, or is refused and changes nothing. Bringing the matrices into line with those closures is only tested.
 
-**Only tested:** that searches finish; reading calls and networks, and writing answers; that every row of a table uses the same closures and comes once; that an answer names the version that it used, and `closures` lists that version's streets; that trips overtake tables and tables take turns; canceling, limits, slow clients and shutdown. Indexes and sums that aren't proved safe are checked at run time.
+**Also only tested:** that searches finish; reading calls and networks, and writing answers; that every row of a table uses the same closures and comes once; that an answer names the version that it used, and `closures` lists that version's streets; that trips overtake tables and tables take turns; canceling, limits, slow clients and shutdown. Indexes and sums that aren't proved safe are checked at run time.
 
 ## The source
 | In src/ | |
 |-|-|
 | streets, driving | The map as it's loaded, and the rules of the road that the claims are stated in |
-| network, search, sparse, proofs/search | The index, the search and its proof |
+| network, search, sparse, proofs/search | The plain search and its proof |
+| links, dissection, bands, nodes, shapes | Cutting a map into regions, and each region's graph |
+| min_plus, cells, repairs, hierarchy | The regions' times, and how closures change them |
+| trips, unpacking, tables | Routes and rows from those times |
+| router | Choosing 16 bits, 32 or the plain search |
 | state, history | The shared network, its closures and their versions |
-| agenda, workers | What a connection is owed, and the tasks that work on it |
-| protocol, loading, talk, main | The lines, a connection's loop, and starting up |
+| agenda, workers, searchers, jobs | What a connection is owed, and the tasks and threads that work on it |
+| protocol, digits, loading, talk, main | The lines, a connection's loop, and starting up |
 
-src/main.tests runs the server on a simulated network, and test/run.stet runs the built one on the largest network.
+src/main.tests runs the server on a simulated network. test/run.stet runs the built one on the largest network, which needs the plain search, and test/morning.stet checks its answers for two whole mornings.
