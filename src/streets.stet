@@ -29,8 +29,22 @@ pub type StreetMap {
   claim every street in @streets {
     street.from < @junction_count and street.to < @junction_count
   }
+  claim @junction_count <= max_junctions and @streets.size <= max_streets and @bans.size <= max_bans
+  // The counts are true, and no junction is too crowded.
+  claim @street_counts.size == @junction_count and every junction in 0..@junction_count {
+    @street_counts[junction] == count_at(@streets, junction) <= max_streets_at_junction
+  }
+
+pub spec fn count_at(streets: [Street], junction: Int) -> Int {
+  streets.count(street => street.from == junction or street.to == junction)
+}
 
 pub fn StreetMap.new(junction_count: Size) -> StreetMap {
+  claim succeeds == (junction_count <= max_junctions)
+  claim if succeeds {
+    result.junction_count == junction_count and result.streets.size == 0 and result.bans.size == 0
+  }
+
   if junction_count > max_junctions { fail MapError.too_large }
   StreetMap { junction_count, street_counts: List.filled(junction_count, u8(0)) }
 }
@@ -40,6 +54,14 @@ pub fn StreetMap.has_junction(self, junction: Junction) -> Bool { junction < @ju
 pub fn StreetMap.has_street(self, street: StreetId) -> Bool { street < @streets.size }
 
 pub fn StreetMap.add_street(edit self, street: Street) {
+  // The street gets the next number, and nothing else changes.
+  claim if succeeds { @streets == old @streets + [street] } else { identical(self, old self) }
+  claim @junction_count == old @junction_count and identical(@bans, old @bans)
+  claim succeeds
+    == (old @streets.size < max_streets and every end in [street.from, street.to] {
+      end < @junction_count and count_at(old @streets, end) < max_streets_at_junction
+    })
+
   ends = [street.from, street.to]
   if not ends.all(end => @has_junction(end)) { fail MapError.no_such_junction }
   is_crowded = ends.any(end => @street_counts[end] >= max_streets_at_junction)
@@ -51,7 +73,16 @@ pub fn StreetMap.add_street(edit self, street: Street) {
 }
 
 pub fn StreetMap.ban(edit self, turn: Turn) {
+  // Just this turn is banned, and nothing else changes.
   claim if succeeds { @bans.has(turn) and @bans.has_all(old @bans) }
+  claim every other: Turn { other == turn or @bans.has(other) == (old @bans).has(other) }
+  claim @junction_count == old @junction_count and @streets == old @streets
+  claim if fails { identical(self, old self) }
+  claim succeeds
+    == ((old @bans.size < max_bans or (old @bans).has(turn))
+      and every id in [turn.from, turn.onto] {
+        id < @streets.size and @streets[id].touches(turn.via)
+      })
 
   if not @has_junction(turn.via) { fail MapError.no_such_junction }
   for street in [turn.from, turn.onto] {
