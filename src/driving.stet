@@ -42,6 +42,18 @@ pub spec fn total_seconds(map: StreetMap, legs: [Leg]) -> Int {
   legs.sum(leg => leg_seconds(map, leg))
 }
 
+// The legs are a route, and take exactly this long.
+pub spec fn is_timed_route(
+  map: StreetMap,
+  closed: BitSet,
+  from: Junction,
+  to: Junction,
+  legs: [Leg],
+  seconds: Int,
+) -> Bool {
+  is_route(map, closed, from, to, legs) and seconds == total_seconds(map, legs)
+}
+
 // Any legs at all, however many.
 pub spec data Walk { legs: List<Leg> }
 

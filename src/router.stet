@@ -5,12 +5,13 @@
 // 32-bit ones. The plain search is for times too long for either, and for a map with no short cuts.
 import bitset { BitSet }
 import ./dissection { Tangled }
+import ./driving { is_timed_route }
 import ./hierarchy { Hierarchy, Layout }
 import ./jobs { compute }
 import ./min_plus { Narrow, TooLong, Wide }
 import ./network { Network }
 import ./search { Route }
-import ./streets { Junction, StreetMap }
+import ./streets { Junction, StreetMap, Turn }
 import ./tables { Targets }
 import ./trips
 
@@ -79,7 +80,30 @@ pub fn Router.map(self) -> read StreetMap {
   }
 }
 
+pub fn Router.closed(self) -> read BitSet {
+  match self {
+    :narrow(roads) => roads.closed.value
+    :wide(roads) => roads.closed.value
+    :plain(_, closed) => closed.value
+  }
+}
+
 pub fn Router.trip(self, from: Junction, to: Junction) -> Route? {
+  claim if succeeds and result is some(route) {
+    is_timed_route(@map(), @closed(), from, to, route.legs, route.seconds)
+  }
+
+  // What would harm a driver, said without the help of driving.stet.
+  claim if succeeds and result is some(route) {
+    every i, leg in route.legs {
+      street = @map().streets[leg.street]
+      not @closed().has(leg.street)
+        and not (street.is_one_way and leg.to != street.to)
+        and not (i > 0 and @map().bans
+          .has(Turn { from: route.legs[i - 1].street, via: leg.from, onto: leg.street }))
+    }
+  }
+
   match self {
     :narrow(roads) => trips.trip(roads, from, to)
     :wide(roads) => trips.trip(roads, from, to)

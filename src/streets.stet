@@ -1,4 +1,5 @@
 // A street network as the app describes it.
+import bitset { BitSet }
 
 pub const max_junctions = 2_000_000
 pub const max_streets = 4_000_000
@@ -24,7 +25,8 @@ pub type StreetMap {
   pub readonly junction_count: Size,
   pub readonly streets: List<Street> = [],
   pub readonly bans: Set<Turn> = Set(),
-  pub readonly street_counts: List<u8>,  // for each junction
+  pub readonly street_counts: List<u8>,            // for each junction
+  pub readonly restricted: BitSet = BitSet.new(),  // the streets from which some turn is banned
 }
   claim every street in @streets {
     street.from < @junction_count and street.to < @junction_count
@@ -33,6 +35,9 @@ pub type StreetMap {
   // The counts are true, and no junction is too crowded.
   claim @street_counts.size == @junction_count and every junction in 0..@junction_count {
     @street_counts[junction] == count_at(@streets, junction) <= max_streets_at_junction
+  }
+  claim every turn: Turn {
+    if @bans.has(turn) { @restricted.has(turn.from) }
   }
 
 pub spec fn count_at(streets: [Street], junction: Int) -> Int {
@@ -92,6 +97,14 @@ pub fn StreetMap.ban(edit self, turn: Turn) {
 
   if @bans.size >= max_bans and not @bans.has(turn) { fail MapError.too_large }
   @bans.add(turn)
+  @restricted.add(turn.from)
+}
+
+// Few streets are restricted, so this seldom has to look among the bans.
+pub inline fn StreetMap.forbids(self, turn: Turn) -> Bool {
+  claim result == @bans.has(turn)
+
+  @restricted.has(turn.from) and @bans.has(turn)
 }
 
 // One step of a route: the whole of a street, driven in one direction.

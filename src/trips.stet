@@ -3,14 +3,34 @@
 // It climbs from each end toward the whole map, a cell at a time, and looks for the quickest place
 // to meet in each cell that has both ends.
 import ./cells { Cell }
+import ./driving { is_timed_route }
 import ./hierarchy { Hierarchy }
 import ./min_plus { Rows, Time, blank, no_way }
 import ./nodes { Span }
 import ./search { Route }
 import ./streets { Junction, Leg, StreetId, StreetMap, Turn }
 import ./unpacking { Goal, Hop, Piece }
+import ./vetting
 
+// The matrices aren't proved right, so each route is checked against the map and the closures.
 pub fn trip<T: Time>(hierarchy: Hierarchy<T>, from: Junction, to: Junction) -> Route? {
+  claim if succeeds and result is some(route) {
+    is_timed_route(
+      hierarchy.layout.map.value, hierarchy.closed.value, from, to, route.legs, route.seconds,
+    )
+  }
+
+  route = try find_route(hierarchy, from, to)
+  seconds =
+    vetting.time_along(hierarchy.layout.map.value, hierarchy.closed.value, from, to, route.legs)
+  if seconds != route.seconds {
+    panic("a route can be driven, in the time that was found for it")
+  }
+
+  route
+}
+
+fn find_route<T: Time>(hierarchy: Hierarchy<T>, from: Junction, to: Junction) -> Route? {
   if from == to { return Route { seconds: 0, legs: [] } }
 
   numbering = hierarchy.layout.numbering

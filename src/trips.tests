@@ -1,5 +1,7 @@
 import bitset { BitSet }
 import random
+import sim
+import tasks
 import ./dissection { Region }
 import ./hierarchy { Layout }
 import ./links { Links }
@@ -72,4 +74,11 @@ test "a route crosses a region that has a long border and no junctions of its ow
   layout = Layout { map, numbering: Frozen.of(numbering), whole: shape }
   route = try trip(Hierarchy<Narrow>.new(layout, Frozen.of(BitSet.new())), 38, 39)
   expect route.legs.map(leg => leg.street) == [0, 1]
+}
+
+test "a route from matrices that have missed a closure is never returned" {
+  town = Town { size: 2, streets: [one_way(0, 1, 1), one_way(0, 1, 9)] }
+  stale = Hierarchy { ..hierarchy_of<Narrow>(town, 2), closed: Frozen.of(BitSet.of([0])) }
+  sim.allow_panics(1)
+  expect tasks.isolated(() => trip(stale, 0, 1)) fails tasks.StopReport { .. }
 }

@@ -1,0 +1,22 @@
+import random
+import ./towns { random_town }
+
+test "a route passes just when the model can drive it" (seed: u64) {
+  town = random_town(seed)
+  var rng = random.new(seed)
+  (map, closed) = (town.map(), BitSet.of(town.closed))
+  for from in town.junctions() {
+    // A walk that pays no heed to the rules of the road.
+    var legs = List<Leg>(), at = from
+    for _ in 0..4 {
+      for to in town.junctions() {
+        expect time_along(map, closed, from, to, legs) == town.time_along(from, to, legs)
+      }
+
+      ids = List<Size>.filled_by(town.streets.size, id => id)
+      id = rng.choice(ids.filter(it => town.streets[it].touches(at))) else break
+      next = town.streets[id].from ^ town.streets[id].to ^ at
+      legs.push(Leg { street: u32(id), from: replace(edit at, next), to: next })
+    }
+  }
+}
