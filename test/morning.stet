@@ -1,14 +1,14 @@
-// Plays a delivery app's morning against the built server, over one connection, and prints how long
-// it took. By itself: PROGRAM=tmp/main PORT=7400 tmp/morning, after `stet build test/morning.stet`.
+// Plays a delivery app's morning against the built server, over one connection, and checks its
+// answers and prints how long they took.
+// By itself: PROGRAM=tmp/main PORT=7400 tmp/morning, after `stet build test/morning.stet`.
 //
 // SIDE sets the city's width in junctions, ROUNDS repeats the calls, and SLOWDOWN multiplies the
 // streets' times. With none of them, it plays the mornings whose answers are known.
 import crc
-import exec
-import net
 import random { Rng }
 import settings
-import streams
+import ./city { City, number, stops }
+import ./server { Client, Server, verify }
 
 // For the usual city and the largest, a checksum of the rows and trip times that the proved plain
 // search gave.
@@ -19,57 +19,6 @@ const trips_at_once = 16
 const district_width = 40
 
 data Settings { side: Size, rounds: Size = 1, slowdown: Size = 1 }
-
-data City { load: Text, street_count: Size }
-
-fn make_city(options: Settings, edit rng: Rng) -> City {
-  side = options.side
-  var load = "0 load {side * side}\n", street_count = 0
-
-  // For each junction, its streets along each axis.
-  var streets_at = List.filled(side * side, [List<Int>(), List<Int>()])
-  for here in 0..side * side {
-    (x, y) = (here % side, here / side)
-    for axis, (along, line, next) in [(x, y, here + 1), (y, x, here + side)] {
-      is_side_street = line % 10 != 0
-      if along == side - 1 or (is_side_street and rng.below(10) < 3) { continue }
-      (least, most) = if is_side_street {
-        (10, 25)
-      } else if line % 50 != 0 {
-        (6, 9)
-      } else {
-        (3, 5)
-      }
-
-      seconds = (least + rng.below(most - least + 1)) * options.slowdown
-      load.add(match if is_side_street { rng.below(10) } else { 9 } {
-        0 => "oneway {here} {next} {seconds}\n"
-        1 => "oneway {next} {here} {seconds}\n"
-        else => "twoway {here} {next} {seconds}\n"
-      })
-
-      for end in [here, next] { streets_at[end][axis].push(street_count) }
-      street_count += 1
-    }
-  }
-
-  for via, streets in streets_at {
-    if rng.below(25) >= 2 { continue }
-    axis = rng.below(2)
-    from = rng.choice(streets[axis]) else continue
-    onto = rng.choice(streets[1 - axis]) else continue
-    load.add("ban {from} {via} {onto}\n")
-  }
-
-  City { load: load + "end\n", street_count }
-}
-
-// Junctions from one square of the city.
-fn stops(side: Size, width: Size, count: Size, edit rng: Rng) -> List<Text> {
-  across = min(width, side)
-  corner = rng.below(side - across + 1) * side + rng.below(side - across + 1)
-  List.filled_by(count, _ => "{corner + rng.below(across) * side + rng.below(across)}")
-}
 
 // Each trip's line, followed by any other calls that go out with it. A trip's id is its position.
 fn make_calls(options: Settings, street_count: Size, edit rng: Rng) -> List<Text> {
@@ -104,70 +53,86 @@ fn make_calls(options: Settings, street_count: Size, edit rng: Rng) -> List<Text
   calls
 }
 
-type Client { socket: net.Conn, lines: streams.LineReader }
-
-fn Client.read_line(edit self) {
-  if not @socket.next_line(edit @lines) { panic("the server closed the connection") }
-}
-
-data Outcome { checksum: Int, waits: List<Duration> }
+data Outcome { checksum: Int, waits: List<Duration>, routes: List<Text> }
 
 // Of equally quick routes any may be given, so just their times go into the checksum.
-fn Client.play(edit self, calls: [Text]) -> Outcome {
+fn play(edit client: Client, calls: [Text]) -> Outcome {
   var open_count = calls.sum(lines => lines.count("\n")), checksum = 0
-  var sent_at = List<MonotonicTime>(), waits = List<Duration>()
+  var sent_at = List<MonotonicTime>(), waits = List<Duration>(), routes = List<Text>()
   while open_count > 0 {
     while sent_at.size < min(waits.size + trips_at_once, calls.size) {
       sent_at.push(Clock.monotonic())
-      @socket.add(calls[sent_at.size - 1].bytes)
+      client.send(calls[sent_at.size - 1])
     }
 
-    @read_line()
-    line = @lines.line()
+    line = client.line()
     words = line.words_n(5)
-    if words[1] == "error" { panic("a call was refused") }
+    verify(words[1] != "error", "no call is refused")
     if words[1] != "row" { open_count -= 1 }
     if words[1] is "route" | "no_route" {
-      waits.push(Clock.monotonic() - sent_at[words[0].to_int() else panic("an id is a number")])
+      waits.push(Clock.monotonic() - sent_at[number(words[0])])
     }
 
-    checked = if words[1] == "route" { line[..line.size - words[4].size] } else { line }
+    checked = if words[1] == "route" { line[..line.size - words[4].size] } else { line[..] }
     checksum += crc.crc32c(0, checked)
+    if words[1] == "route" { routes.push(line) }
   }
 
-  Outcome { checksum, waits: waits.sorted() }
+  Outcome { checksum, waits: waits.sorted(), routes }
 }
 
-// Returns the answers' checksum.
-fn play_morning(options: Settings) -> Int {
-  program = Env.get("PROGRAM") else panic("PROGRAM isn't set")
-  port = settings.port("PORT") else panic("PORT isn't set")
-  var rng = random.new(1)
-  city = make_city(options, edit rng)
-  calls = make_calls(options, city.street_count, edit rng)
-
-  command = exec.any_program(program, ["--listen", "127.0.0.1:{port}"])
-  :started(server) = exec.start(command, exec.Start { output: :pipe, error: :inherit })
-    else panic("the server didn't start")
-  if Exec.stream(server, :output)?.next() is none { panic("the server didn't start") }
-  var client = Client {
-    socket: net.connect("127.0.0.1", port),
-    lines: streams.LineReader.new(64 << 20),
+// Goes through the calls in order, and drives each trip's route under the closures sent before it.
+fn drive_routes(roads: City, calls: [Text], routes: [Text]) {
+  by_id = Map.of(routes, line => (number(line.words_n(2)[0]), copy line))
+  var closed = Set<Int>(), version = 1, driven_count = 0
+  for call in calls.join("").lines() {
+    words = call.words().list()
+    if words[1] is "close" | "reopen" {
+      version += 1
+      for id in words[2..].map(number) {
+        if words[1] == "close" { closed.add(id) } else { closed.swap_remove(id) }
+      }
+    } else if by_id.get(number(words[0])) is some(line) {
+      route = line.words().list()
+      verify(
+        number(route[2]) == version and route[4] == words[2],
+        "a route has its trip's version and start",
+      )
+      (end, seconds) = roads.drive(closed, number(route[4]), route[5..])
+      verify(end == number(words[3]) and seconds == number(route[3]), "a route gets there on time")
+      driven_count += 1
+    }
   }
 
+  verify(
+    driven_count == routes.size > calls.size / 2,
+    "most trips have a route, and all are driven",
+  )
+}
+
+// Returns the answers' checksum, and whether the trips were prompt.
+fn play_morning(options: Settings) -> (Int, Bool) {
+  var rng = random.new(1)
+  roads = City(options.side, options.slowdown, edit rng)
+  calls = make_calls(options, roads.street_count(), edit rng)
+  running = Server.start()
+  var client = running.connect()
+
   start = Clock.monotonic()
-  client.socket.add(city.load.bytes)
-  client.read_line()
+  _ = client.ask(roads.load)
   loaded = Clock.monotonic()
-  Outcome { checksum, waits } = client.play(calls)
+  Outcome { checksum, waits, routes } = play(edit client, calls)
+  (total, long_wait) = (Clock.monotonic() - loaded, waits[waits.size * 99 / 100])
   Console.print(
-    "load {loaded - start}, calls {Clock.monotonic() - loaded}; a trip waits "
-      + "{waits[waits.size / 2]} (median), {waits[waits.size * 99 / 100]} (99%), "
-      + "{waits[waits.size - 1]} (most); checksum {checksum}"
+    "load {loaded - start}, calls {total}; a trip waits {waits[waits.size / 2]} (median), "
+      + "{long_wait} (99%), {waits[waits.size - 1]} (most); checksum {checksum}"
   )
 
-  if exec.stop(server, :term, 20s) is not :exited(0) { panic("the server didn't stop cleanly") }
-  checksum
+  running.stop()
+  drive_routes(roads, calls, routes)
+
+  // 99 trips in 100 usually take under a fortieth of the morning.
+  (checksum, long_wait < total / 10)
 }
 
 fn main() {
@@ -184,6 +149,8 @@ fn main() {
   }
 
   for (known_side, checksum) in known_checksums {
-    if play_morning(Settings { side: known_side }) != checksum { panic("the answers have changed") }
+    (found, is_prompt) = play_morning(Settings { side: known_side })
+    verify(found == checksum, "the answers haven't changed")
+    verify(is_prompt, "trips are answered promptly")
   }
 }

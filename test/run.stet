@@ -1,37 +1,11 @@
 // Runs the built server on the largest network that it allows, for what a simulation can't show:
 // real sockets, and searches that take time.
-import exec
-import net
 import random
-import settings
-import streams
+import ./server { Client, Server, verify }
 
 // The network is a grid whose edges wrap around, so every junction has four streets.
 const width = 2000
 const junction_count = 2_000_000
-
-type Client { socket: net.Conn, lines: streams.LineReader }
-
-fn Client.new(port: net.Port) -> Client {
-  Client { socket: net.connect("127.0.0.1", port), lines: streams.LineReader.new(64 << 20) }
-}
-
-fn Client.send(self, text: Str) { @socket.add(text.bytes) }
-
-fn Client.receive(edit self) -> Text? {
-  if @socket.next_line(edit @lines) { @lines.line().utf8_lossy() } else { none }
-}
-
-fn Client.line(edit self) -> Text { @receive() else panic("the server closed the connection") }
-
-fn Client.ask(edit self, text: Str) -> Text {
-  @send(text)
-  @line()
-}
-
-fn verify(holds: Bool, what: Str) {
-  if not holds { panic("expected that {what}") }
-}
 
 fn word(line: Str, at: Size) -> Text { line.words().get(at) else panic("a line is too short") }
 
@@ -94,13 +68,13 @@ fn ask_beside_table(edit client: Client, call: Str, edit row_count: Int) -> Text
   line
 }
 
-fn answers_follow_a_half_close(port: net.Port) {
-  var client = Client(port), count = 0
+fn answers_follow_a_half_close(running: Server) {
+  var client = running.connect(), count = 0
   client.send(
     List.filled_by(1100, id => "{id} trip {id} {id + 5 * width}\n").join("")
       + "5000 table 1 2 to 3\n"
   )
-  Net.shutdown(client.socket)
+  client.stop_sending()
   while client.receive() is some(line) {
     verify(word(line, 1) is "route" | "row" | "done", "\"{line}\" is an answer")
     count += 1
@@ -109,28 +83,22 @@ fn answers_follow_a_half_close(port: net.Port) {
   verify(count == 1103, "every call is answered")
 }
 
-fn many_clients_agree(port: net.Port) {
+fn many_clients_agree(running: Server) {
   var clients = List<Client>(), answers = Set<Text>()
-  for _ in 0..100 { clients.push(Client(port)) }
+  for _ in 0..100 { clients.push(running.connect()) }
   for client in clients { client.send("1 trip 7 40007\n") }
   for edit client in clients { answers.add(client.line()) }
   verify(answers.size == 1 and answers.all(it => it.starts_with("1 route 2 ")), "all get one route")
 }
 
 fn main() {
-  program = Env.get("PROGRAM") else panic("PROGRAM isn't set")
-  port = settings.port("PORT") else panic("PORT isn't set")
-  command = exec.any_program(program, ["--listen", "127.0.0.1:{port}"])
-  :started(server) = exec.start(command, exec.Start { output: :pipe, error: :inherit })
-    else panic("the server didn't start")
-  if Exec.stream(server, :output)?.next() is none { panic("the server didn't start") }
-
-  var client = Client(port)
+  running = Server.start()
+  var client = running.connect()
   load_largest_network(edit client)
   trips_overtake_a_table(edit client)
-  answers_follow_a_half_close(port)
-  many_clients_agree(port)
+  answers_follow_a_half_close(running)
+  many_clients_agree(running)
 
   _ = client.ask(endless_table(2))
-  verify(exec.stop(server, :term, 20s) is :exited(0), "the server stops with a table open")
+  running.stop()  // with a table open
 }

@@ -1,0 +1,46 @@
+// Starts the built server for a script, and talks to it.
+import exec
+import net
+import settings
+import streams
+
+pub type Server { process: exec.Child, port: net.Port }
+
+pub fn Server.start() -> Server {
+  program = Env.get("PROGRAM") else panic("PROGRAM isn't set")
+  port = settings.port("PORT") else panic("PORT isn't set")
+  command = exec.any_program(program, ["--listen", "127.0.0.1:{port}"])
+  :started(process) = exec.start(command, exec.Start { output: :pipe, error: :inherit })
+    else panic("the server didn't start")
+  if Exec.stream(process, :output)?.next() is none { panic("the server didn't start") }
+  Server { process, port }
+}
+
+pub fn Server.stop(self) {
+  verify(exec.stop(@process, :term, 20s) is :exited(0), "the server stops cleanly")
+}
+
+pub type Client { socket: net.Conn, lines: streams.LineReader }
+
+pub fn Server.connect(self) -> Client {
+  Client { socket: net.connect("127.0.0.1", @port), lines: streams.LineReader.new(64 << 20) }
+}
+
+pub fn Client.send(self, text: Str) { @socket.add(text.bytes) }
+
+pub fn Client.stop_sending(self) { Net.shutdown(@socket) }
+
+pub fn Client.receive(edit self) -> Text? {
+  if @socket.next_line(edit @lines) { @lines.line().utf8_lossy() } else { none }
+}
+
+pub fn Client.line(edit self) -> Text { @receive() else panic("the server closed the connection") }
+
+pub fn Client.ask(edit self, text: Str) -> Text {
+  @send(text)
+  @line()
+}
+
+pub fn verify(holds: Bool, what: Str) {
+  if not holds { panic("expected that {what}") }
+}
