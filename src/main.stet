@@ -12,7 +12,7 @@ import server/mailbox
 import ./searchers { RowJobs, TripJobs }
 import ./state { Roads }
 import ./talk
-import ./workers { RouterTurns, RowTurns, TripTurns }
+import ./workers { RowTurns, TableRouterTurns, TripRouterTurns, TripTurns }
 
 data Options is cli.Cli {
   listen: net.Address,  // where clients connect
@@ -36,7 +36,8 @@ fn main() {
 fn serve(address: net.Address) {
   // allow(per-core-state): only one thread serves connections.
   with Roads = state.new(),
-      RouterTurns = Semaphore(1),
+      TripRouterTurns = Semaphore(1),
+      TableRouterTurns = Semaphore(1),
       TripTurns = Semaphore(workers.trips_at_once()),
       RowTurns = Semaphore(workers.rows_at_once()) {
     has_listened = listener.serve(

@@ -38,8 +38,12 @@ pub fn answer_rows(table: Frozen<Table>, plan: Frozen<Plan>, indexes: [Size]) ->
   lines
 }
 
-pub fn router_under(router: Router, closed: Frozen<BitSet>) -> Router {
-  :changed(some(changed)) = ask(TripJobs, :change(router, closed)) else return router.under(closed)
+pub fn router_under(
+  jobs: port Mailbox<Job, Reply>,
+  router: Router,
+  closed: Frozen<BitSet>,
+) -> Router {
+  :changed(some(changed)) = ask(jobs, :change(router, closed)) else return router.under(closed)
   changed
 }
 

@@ -4,11 +4,12 @@ import cores
 import semaphore { Semaphore }
 import shared_state
 import tasks { Notify }
+import server/mailbox { Mailbox }
 import ./agenda { Batch, Calls, Planned, Table, Trip }
 import ./jobs { Canceled, compute }
 import ./min_plus { TooLong }
 import ./router { Router }
-import ./searchers
+import ./searchers { Job, Reply, RowJobs, TripJobs }
 import ./state { Loaded, Prepared, Roads, Snapshot }
 
 // All connections wait in one line. Each has just a few workers, so one with a long backlog can't
@@ -16,8 +17,10 @@ import ./state { Loaded, Prepared, Roads, Snapshot }
 pub shared port TripTurns = Semaphore
 pub shared port RowTurns = Semaphore
 
-// Routers are made one at a time, since those who wait mostly need the same one.
-pub shared port RouterTurns = Semaphore
+// Routers are made one at a time, since those who wait mostly need the same one. A table may need
+// one for a version long past, so tables have their own line for that too.
+pub shared port TripRouterTurns = Semaphore
+pub shared port TableRouterTurns = Semaphore
 
 // A batch of rows has about this many entries.
 const batch_entries = 16_384
@@ -47,9 +50,14 @@ pub fn run(changed: Notify) {
 }
 
 fn work_on_trips(changed: Notify) {
+  // A trip never joins a line that tables wait in.
+  claim never uses RowTurns
+  claim never uses TableRouterTurns
+  claim never uses RowJobs
+
   worker_count = trips_at_once()
   while changed.wait_for_item(() => Calls.next_trips(worker_count)) is :ok(trips) {
-    lines = with_router(trips[0].snapshot, router => {
+    lines = with_router(trips[0].snapshot, router_for_trips, router => {
       in_turn(TripTurns, () => searchers.answer_trips(router, trips))
     })
 
@@ -63,7 +71,7 @@ fn work_on_tables(changed: Notify) {
     match job {
       :rows(batch) => work_on_batch(batch)
       :plan(table) => {
-        planned = with_router(table.snapshot, router => plan(router, table.value))
+        planned = with_router(table.snapshot, router_for_table, router => plan(router, table.value))
         batch = Calls.finish_planning(table.id, planned)
         changed.wake_all()
         work_on_batch(batch else continue)
@@ -94,7 +102,7 @@ fn work_on_batch(batch: Batch) {
   var needs_new_plan = false
   lines = find_rows(table, batch.planned, indexes) catch TooLong(_) {
     needs_new_plan = true
-    with_router(table.snapshot, router => {
+    with_router(table.snapshot, router_for_table, router => {
       planned = plan(router, table.value)
       indexes.chunks(planned.batch_size).map(part => find_rows(table, planned, part)).join("")
     })
@@ -113,16 +121,27 @@ fn in_turn<R, E>(turns: port Semaphore, work: fn() -> R fails E | Canceled) -> R
 }
 
 // Does some work with a router for the snapshot's closures, and one that's wide enough for it.
-fn with_router<R: Owned>(snapshot: Snapshot, work: fn(Router) -> R fails TooLong | Canceled) -> R {
+fn with_router<R: Owned>(
+  snapshot: Snapshot,
+  wait_for_router: fn(Snapshot, Int) -> Router fails Canceled,
+  work: fn(Router) -> R fails TooLong | Canceled,
+) -> R {
   var failed_bits = 0
   loop {
-    router = ready_router(snapshot, failed_bits) else in_turn(
-      RouterTurns,
-      () => ready_router(snapshot, failed_bits) else make_router(snapshot, failed_bits),
-    )
+    router = ready_router(snapshot, failed_bits) else wait_for_router(snapshot, failed_bits)
     failed_bits = router.time_bits()
     return work(router) catch TooLong(_) { continue }
   }
+}
+
+fn router_for_trips(snapshot: Snapshot, failed_bits: Int) -> Router {
+  in_turn(TripRouterTurns, () => make_router(snapshot, failed_bits, TripJobs))
+}
+
+fn router_for_table(snapshot: Snapshot, failed_bits: Int) -> Router {
+  // A router that's being made for trips is often the one that's needed.
+  in_turn(TripRouterTurns, () => {})
+  in_turn(TableRouterTurns, () => make_router(snapshot, failed_bits, RowJobs))
 }
 
 fn nearest_router(network: Loaded) -> Frozen<Prepared> {
@@ -137,10 +156,11 @@ fn ready_router(snapshot: Snapshot, failed_bits: Int) -> Router? {
   if is_ready { nearest.router } else { none }
 }
 
-fn make_router(snapshot: Snapshot, failed_bits: Int) -> Router {
+fn make_router(snapshot: Snapshot, failed_bits: Int, jobs: port Mailbox<Job, Reply>) -> Router {
+  if ready_router(snapshot, failed_bits) is some(made_meanwhile) { return made_meanwhile }
   nearest = nearest_router(snapshot.network)
   router = if nearest.router.time_bits() > failed_bits {
-    searchers.router_under(nearest.router, snapshot.closed)
+    searchers.router_under(jobs, nearest.router, snapshot.closed)
   } else {
     nearest.router.widened(snapshot.closed)
   }
