@@ -27,6 +27,8 @@ fn shared_depth(map: StreetMap) -> Size { min((map.junction_count / 512).bit_wid
 pub data Layout { map: Frozen<StreetMap>, numbering: Frozen<Numbering>, whole: Frozen<Shape> }
 
 pub fn Layout.new(map: Frozen<StreetMap>, leaf_size: Size = usual_leaf_size) -> Layout {
+  claim if succeeds { identical(result.map, map) }
+
   links = compute(() => Frozen.of(Links(map.value)))
   limits = Limits { leaf_size, cut_size: max_places(map.value) }
   depth = shared_depth(map.value)
@@ -89,6 +91,10 @@ fn outline(graph: Graph, region: Region, above: Span, depth: Size) -> Outline {
 pub data Hierarchy<T: Time> { layout: Layout, closed: Frozen<BitSet>, whole: Frozen<Cell<T>> }
 
 pub fn Hierarchy.new<T: Time>(layout: Layout, closed: Frozen<BitSet>) -> Hierarchy<T> {
+  claim if succeeds {
+    identical(result.layout, layout) and identical(result.closed, closed)
+  }
+
   traffic = Traffic { streets: layout.map.streets, closed: closed.value }
   whole = measure<T>(layout.whole, traffic, shared_depth(layout.map.value))
   Hierarchy { layout, closed, whole }
@@ -102,6 +108,10 @@ fn measure<T: Time>(shape: Frozen<Shape>, traffic: Traffic, depth: Size) -> Froz
 
 // The same map under other closures, whether they're newer or older.
 pub fn Hierarchy.under<T: Time>(self, closed: Frozen<BitSet>) -> Hierarchy<T> {
+  claim if succeeds {
+    identical(result.layout, @layout) and identical(result.closed, closed)
+  }
+
   traffic = Traffic { streets: @layout.map.streets, closed: closed.value }
   changed = compute(() => @changes_for(closed.value).map(id => @layout.lower_end(id)).sorted())
   whole = update(@whole, changed, traffic, shared_depth(@layout.map.value))
@@ -110,6 +120,10 @@ pub fn Hierarchy.under<T: Time>(self, closed: Frozen<BitSet>) -> Hierarchy<T> {
 
 // The same on the caller's thread, or none if so much has changed that it's better shared out.
 pub fn Hierarchy.under_similar<T: Time>(self, closed: Frozen<BitSet>) -> Hierarchy<T>? {
+  claim if succeeds and result is some(it) {
+    identical(it.layout, @layout) and identical(it.closed, closed)
+  }
+
   changed = @changes_for(closed.value)
   if changed.size >= min_shared_changes { return none }
   var whole = @whole, so_far = copy @closed.value

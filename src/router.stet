@@ -20,7 +20,13 @@ pub type Router =
   | wide(Hierarchy<Wide>)
   | plain(Frozen<Network>, closed: Frozen<BitSet>)
 
+pub spec fn Router.is_for(self, map: StreetMap, closed: BitSet) -> Bool {
+  identical(@map(), map) and identical(@closed(), closed)
+}
+
 pub fn Router.new(take map: Frozen<StreetMap>) -> Router {
+  claim if succeeds { result.is_for((old map).value, BitSet.new()) }
+
   closed = Frozen.of(BitSet.new())
   layout = Layout(map) catch Tangled(_) { return plain_router(map, closed) }
   Router.narrow(Hierarchy<Narrow>.new(layout, closed)) catch TooLong(_) {
@@ -29,17 +35,28 @@ pub fn Router.new(take map: Frozen<StreetMap>) -> Router {
 }
 
 fn wide_router(layout: Layout, closed: Frozen<BitSet>) -> Router {
+  claim if succeeds {
+    result.is_for(layout.map.value, closed.value) and result.time_bits() > 16
+  }
+
   Router.wide(Hierarchy<Wide>.new(layout, closed)) catch TooLong(_) {
     plain_router(layout.map, closed)
   }
 }
 
 fn plain_router(map: Frozen<StreetMap>, closed: Frozen<BitSet>) -> Router {
+  claim if succeeds {
+    result.is_for(map.value, closed.value) and result is :plain(_, _)
+  }
+
   :plain(compute(() => Frozen.of(Network(map.value))), closed)
 }
 
 // What to use in place of a router that has failed with TooLong.
 pub fn Router.widened(self, closed: Frozen<BitSet>) -> Router {
+  claim if succeeds { result.is_for(@map(), closed.value) }
+  claim if succeeds { result.time_bits() > @time_bits() or result is :plain(_, _) }
+
   match self {
     :narrow(roads) => wide_router(roads.layout, closed)
     :wide(roads) => plain_router(roads.layout.map, closed)
@@ -48,6 +65,10 @@ pub fn Router.widened(self, closed: Frozen<BitSet>) -> Router {
 }
 
 pub fn Router.under(self, closed: Frozen<BitSet>) -> Router {
+  claim if succeeds {
+    result.is_for(@map(), closed.value) and result.time_bits() >= @time_bits()
+  }
+
   match self {
     :narrow(roads) => Router.narrow(roads.under(closed)) catch TooLong(_) { @widened(closed) }
     :wide(roads) => Router.wide(roads.under(closed)) catch TooLong(_) { @widened(closed) }
@@ -57,6 +78,10 @@ pub fn Router.under(self, closed: Frozen<BitSet>) -> Router {
 
 // The same on the caller's thread, if few streets have changed.
 pub fn Router.under_similar(self, closed: Frozen<BitSet>) -> Router? {
+  claim if succeeds and result is some(it) {
+    it.is_for(@map(), closed.value) and it.time_bits() == @time_bits()
+  }
+
   match self {
     :narrow(roads) => :narrow(try roads.under_similar(closed))
     :wide(roads) => :wide(try roads.under_similar(closed))
@@ -113,6 +138,8 @@ pub fn Router.trip(self, from: Junction, to: Junction) -> Route? {
 
 // The positions of a table's sources, in the order in which their rows have to be found.
 pub fn Router.row_order(self, sources: [Junction]) -> List<Size> {
+  claim is_permutation(result, range_list(0, sources.size))
+
   var order = List<Size>.filled_by(sources.size, index => index)
   numbering = match self {
     :narrow(roads) => roads.layout.numbering
@@ -130,7 +157,17 @@ pub type Plan =
   | wide(Targets<Wide>)
   | plain(Frozen<Network>, closed: Frozen<BitSet>)
 
+pub spec fn Plan.is_from(self, router: Router) -> Bool {
+  match self {
+    :narrow(targets) => identical(router, Router.narrow(targets.hierarchy))
+    :wide(targets) => identical(router, Router.wide(targets.hierarchy))
+    :plain(net, closed) => identical(router, Router.plain(net, closed))
+  }
+}
+
 pub fn Router.plan(self, targets: [Junction]) -> Plan {
+  claim if succeeds { result.is_from(self) }
+
   match self {
     :narrow(roads) => :narrow(Targets(roads, targets))
     :wide(roads) => :wide(Targets(roads, targets))

@@ -12,7 +12,7 @@ import ./streets { Junction }
 
 // A table's targets. Each different one has a *slot*, and those in a region are consecutive.
 pub type Targets<T: Time> {
-  hierarchy: Hierarchy<T>,
+  pub readonly hierarchy: Hierarchy<T>,
   whole: Block<T>,
   pub readonly slots: List<u32>,  // for each column
 }
@@ -27,6 +27,10 @@ data Block<T> {
 }
 
 pub fn Targets.new<T: Time>(hierarchy: Hierarchy<T>, junctions: [Junction]) -> Targets<T> {
+  claim if succeeds {
+    identical(result.hierarchy, hierarchy) and result.slots.size == junctions.size
+  }
+
   numbering = hierarchy.layout.numbering
   var columns = List.filled_by(junctions.size, i => (numbering.nodes_at(junctions[i]), i))
   columns.sort_by_int(((goal, _)) => goal.start)
