@@ -2,10 +2,10 @@
 // what is worked on next and what is sent next. Nothing here waits or searches.
 must only panic explicitly  // A panic in a shared value would end the whole server.
 
+import ./answers { Table, TablePlan, Trip }
+import ./prepared { Prepared }
 import ./protocol { CallId }
-import ./router { Plan }
-import ./state { Loaded, Prepared, Snapshot }
-import ./streets { Junction }
+import ./state { Loaded, Version }
 
 // At either of these limits, the connection's input waits.
 const max_open_trips = 1024
@@ -43,21 +43,10 @@ pub shared port Calls = Agenda {
   take_output,
 }
 
-pub data Trip { id: CallId, snapshot: Snapshot, from: Junction, to: Junction }
+pub data Planned { plan: Frozen<TablePlan>, batch_size: Size, is_large: Bool }
 
-pub data Table {
-  id: CallId,
-  snapshot: Snapshot,
-  sources: List<Junction>,
-  targets: List<Junction>,
-  row_order: List<Size>,
-}
-
-pub data Planned { plan: Frozen<Plan>, batch_size: Size, is_large: Bool }
-
-// Some rows, from a position in `row_order`. They have no snapshot but their table's, which can't
-// change.
-pub data Batch { table: Frozen<Table>, planned: Planned, first: Size, count: Size }
+// Some rows of the plan's table, from a position in its `row_order`.
+pub data Batch { planned: Planned, first: Size, count: Size }
 
 pub type TableJob = plan(Frozen<Table>) | rows(Batch)
 
@@ -72,8 +61,8 @@ type OpenTable {
 }
 
 pub type Agenda {
-  routers: Map<Loaded, Frozen<Prepared>> = Map(),
-  open_trips: Map<CallId, Loaded> = Map(),
+  routers: Map<Version, Frozen<Prepared>> = Map(),  // by their networks' versions
+  open_trips: Map<CallId, Version> = Map(),         // each one's network
   waiting_trips: Deque<Trip> = Deque(),
   tables: List<OpenTable> = [],  // The one that has waited longest for a turn is first.
   replies: Text = "",
@@ -96,23 +85,25 @@ pub fn Agenda.is_finished(self) -> Bool {
 
 // Open calls need a router even if their network is replaced. They share one for each network, as
 // keeping one for each version could take a great deal of memory.
-pub fn Agenda.keep_router(edit self, network: Loaded, offered: Frozen<Prepared>) {
-  edit kept = @routers.get_or_insert(network, offered)
+pub fn Agenda.keep_router(edit self, offered: Frozen<Prepared>) {
+  edit kept = @routers.get_or_insert(offered.network.version, offered)
   if offered.replaces(kept.value) { kept = offered }
   @drop_unused_routers()
 }
 
-pub fn Agenda.router_for(self, network: Loaded) -> Frozen<Prepared>? { @routers.get(network) }
+pub fn Agenda.router_for(self, network: Loaded) -> Frozen<Prepared>? {
+  @routers.get(network.version)
+}
 
 fn Agenda.drop_unused_routers(edit self) {
   @routers.retain((network, _) => {
     @open_trips.any((_, it) => it == network)
-      or @tables.any(it => it.table.snapshot.network == network)
+      or @tables.any(it => it.table.snapshot.network.version == network)
   })
 }
 
 pub fn Agenda.add_trip(edit self, take trip: Trip) {
-  @open_trips[trip.id] = trip.snapshot.network
+  @open_trips[trip.id] = trip.snapshot.network.version
   @waiting_trips.push_back(trip)
 }
 
@@ -121,7 +112,7 @@ pub fn Agenda.next_trips(edit self, worker_count: Size) -> List<Trip>? {
   var trips: List<Trip> = [try @waiting_trips.pop_front()]
 
   // The plain search is too slow for one trip to wait for another.
-  if @routers.get(trips[0].snapshot.network)?.router is some(:plain(_, _)) { return trips }
+  if @router_for(trips[0].snapshot.network)?.router is some(:plain(_, _)) { return trips }
   version = trips[0].snapshot.version
   for _ in 0..min(@waiting_trips.size / max(worker_count, 1), max_trips_at_once - 1) {
     if @waiting_trips.first()?.snapshot.version != version { break }
@@ -187,7 +178,7 @@ fn OpenTable.begin_batch(edit self, planned: Planned) -> Batch {
   first = @begun
   @begun = max(min(first + planned.batch_size, @table.sources.size), first)
   @open_batches += 1
-  Batch { table: @table, planned, first, count: @begun - first }
+  Batch { planned, first, count: @begun - first }
 }
 
 // `needs_new_plan` means that the batch's times were too long for the plan that it was given.

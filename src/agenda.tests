@@ -1,4 +1,5 @@
 import ./router { Router }
+import ./state { Snapshot }
 import ./streets { StreetMap }
 
 fn small_router() -> Router { Router(Frozen.of(StreetMap(1))) }
@@ -14,18 +15,20 @@ fn table_of(id: CallId, rows: Size) -> Frozen<Table> {
   Frozen.of(Table { id, snapshot: snapshot(), sources, targets: [0], row_order })
 }
 
-fn plan_of(batch_size: Size, is_large: Bool) -> Planned {
-  Planned { plan: Frozen.of(small_router().plan([0])), batch_size, is_large }
+fn prepared() -> Frozen<Prepared> { Frozen.of(Prepared(snapshot(), small_router())) }
+
+fn plan_of(table: Frozen<Table>, batch_size: Size, is_large: Bool) -> Planned {
+  Planned { plan: Frozen.of(TablePlan(prepared().value, table)), batch_size, is_large }
 }
 
 // Begins a batch of one row.
 fn Agenda.begin_row(edit self) -> (CallId, Size)? {
   batch = match try @next_table_job() {
     :rows(batch) => batch
-    :plan(table) => try @finish_planning(table.id, plan_of(1, table.id % 4 != 1))
+    :plan(table) => try @finish_planning(table.id, plan_of(table, 1, table.id % 4 != 1))
   }
 
-  (batch.table.id, batch.first)
+  (batch.planned.plan.table.id, batch.first)
 }
 
 fn Agenda.finish_row(edit self, id: CallId, line: Str) { @finish_batch(id, line, id % 3 == 0) }
@@ -82,7 +85,7 @@ test "a table that's canceled while it's being planned ends after that, with no 
   :plan(table) = (try agenda.next_table_job()) else panic("a table begins with a plan")
   expect agenda.next_table_job() is none
   agenda.cancel_table(1)
-  expect agenda.is_open(1) and agenda.finish_planning(1, plan_of(4, false)) is none
+  expect agenda.is_open(1) and agenda.finish_planning(1, plan_of(table, 4, false)) is none
   expect agenda.all_output() == "1 canceled 1\n" and agenda.is_finished()
 }
 
@@ -91,7 +94,7 @@ test "only two tables keep large plans, and the last batch has the rows that are
   for id in 0..3 { expect agenda.add_table(table_of(u64(id), 6)) }
   for _ in 0..3 {
     :plan(table) = (try agenda.next_table_job()) else panic("a table begins with a plan")
-    expect agenda.finish_planning(table.id, plan_of(4, true))?.count == 4
+    expect agenda.finish_planning(table.id, plan_of(table, 4, true))?.count == 4
   }
 
   for _ in 0..2 {
@@ -106,7 +109,7 @@ test "a network's router is kept for just as long as it has open calls" {
   network = snapshot().network
   agenda.add_trip(Trip { id: 1, snapshot: snapshot(), from: 0, to: 0 })
   expect agenda.add_table(table_of(2, 1))
-  agenda.keep_router(network, Frozen.of(Prepared { version: 1, router: small_router() }))
+  agenda.keep_router(prepared())
   trips = try agenda.next_trips(1)
   agenda.finish_trips(trips, "route\n")
   expect agenda.router_for(network) is not none

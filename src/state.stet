@@ -2,24 +2,23 @@
 import bitset { BitSet }
 import shared_state { SharedState, Visitor }
 import ./history { History }
+import ./prepared { Prepared }
 import ./router { Router }
-import ./streets { Junction, StreetId }
+import ./streets { Junction, StreetId, StreetMap }
 
 pub shared port Roads = SharedState<State>
 
 // Every load, closure and reopening makes a new version. The first load is version 1.
 pub type Version = Int
 
-// A router for the closures of one version.
-pub data Prepared { version: Version, router: Router }
-
-// Once a network has needed wider times, it keeps them.
-pub fn Prepared.replaces(self, other: Prepared) -> Bool {
-  (@router.time_bits(), @version) > (other.router.time_bits(), other.version)
-}
-
 // A network is known by the version that its load made.
-pub data Loaded { version: Version, junction_count: Size, street_count: Size }
+pub type Loaded {
+  pub readonly version: Version,
+  pub readonly junction_count: Size,
+  pub readonly street_count: Size,
+  pub readonly map: ProofOnly<StreetMap>,
+}
+  claim @junction_count == @map.junction_count and @street_count == @map.streets.size
 
 // The roads at one version. A call keeps the snapshot that it began with, whatever changes later.
 pub type Snapshot {
@@ -42,6 +41,21 @@ pub type State {
   history: History = History(),
   prepared: Frozen<Prepared>? = none,
 }
+  claim if @latest is some(snapshot) {
+    snapshot.network.version <= snapshot.version
+      and @prepared is some(it)
+      and it.shares_network(snapshot)
+  }
+  // No number is given to two different snapshots, or to two different networks.
+  claim every method { @follows(old self) }
+
+spec fn State.follows(self, earlier: State) -> Bool {
+  if identical(@latest, earlier.latest) { return true }
+  now = @latest else return false
+  before = earlier.latest else return true
+  now.version > before.version
+    and (identical(now.network, before.network) or now.network.version == now.version)
+}
 
 pub fn State.new() -> State { State {} }
 
@@ -55,14 +69,25 @@ spec fn State.has_closed(self, id: StreetId) -> Bool { @latest is some(it) and i
 
 // Replaces the network. Street numbers now mean something else, so nothing stays closed.
 pub fn State.load(edit self, router: Router) -> Version {
+  proved require identical(router.closed(), BitSet.new())
   claim result == @version() == old @version() + 1
+  claim @latest is some(it) and identical(it.network.map, router.map())
   claim every id: StreetId { not @has_closed(id) }
 
   version = @version() + 1
   map = router.map()
-  network = Loaded { version, junction_count: map.junction_count, street_count: map.streets.size }
-  @prepared = Frozen.of(Prepared { version, router })
-  @publish(network, BitSet.new())
+  network = Loaded {
+    version,
+    junction_count: map.junction_count,
+    street_count: map.streets.size,
+    map: proof_only(map),
+  }
+
+  snapshot = Snapshot { version, network, closed: Frozen.of(BitSet.new()) }
+  if @latest is some(before) { @history.record(before.closed.value, snapshot.closed.value) }
+  @prepared = Frozen.of(Prepared(snapshot, router))
+  @latest = snapshot
+  version
 }
 
 // Closes or reopens all of these streets in one step.
@@ -89,13 +114,9 @@ pub fn State.set_closed(edit self, ids: [StreetId], is_closed: Bool) -> Version 
     if is_closed { closed.add(id) } else { closed.remove(id) }
   }
 
-  @publish(before.network, closed)
-}
-
-fn State.publish(edit self, network: Loaded, take closed: BitSet) -> Version {
-  if @latest is some(before) { @history.record(before.closed.value, closed) }
-  version = @version() + 1
-  @latest = Snapshot { version, network, closed: Frozen.of(closed) }
+  version = before.version + 1
+  @history.record(before.closed.value, closed)
+  @latest = Snapshot { version, network: before.network, closed: Frozen.of(closed) }
   version
 }
 
@@ -120,10 +141,14 @@ pub fn State.snapshot_for(self, junctions: [Junction]) -> Snapshot {
 
 // The newest router for a network, unless that has been replaced.
 pub fn State.router_for(self, network: Loaded) -> Frozen<Prepared>? {
-  if @latest?.network == network { @prepared } else { none }
+  claim if result is some(it) { it.network.version == network.version }
+
+  if @latest?.network.version == network.version { @prepared } else { none }
 }
 
 // Keeps a router that was made for a network, if later calls can use it.
-pub fn State.offer_router(edit self, network: Loaded, offered: Frozen<Prepared>) {
-  if @router_for(network) is some(kept) and offered.replaces(kept.value) { @prepared = offered }
+pub fn State.offer_router(edit self, offered: Frozen<Prepared>) {
+  if @router_for(offered.network) is some(kept) and offered.replaces(kept.value) {
+    @prepared = offered
+  }
 }

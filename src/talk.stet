@@ -4,10 +4,12 @@ import net
 import shared_state
 import tasks { Notify }
 import server/listener { Connection }
-import ./agenda { Agenda, Calls, Table, Trip }
+import ./agenda { Agenda, Calls }
+import ./answers { Table, Trip }
 import ./loading { Load }
+import ./prepared { Prepared }
 import ./protocol { Call, CallId, Goodbye }
-import ./state { Prepared, Refusal, Roads, Snapshot }
+import ./state { Refusal, Roads, Snapshot }
 import ./streets { Junction, StreetId }
 import ./workers
 
@@ -129,7 +131,7 @@ fn Session.start(edit self, call: Call) {
     :trip(from, to) => {
       (snapshot, prepared) = roads_for([from, to])
       Calls.add_trip(Trip { id, snapshot, from, to })
-      Calls.keep_router(snapshot.network, prepared)
+      Calls.keep_router(prepared)
     }
     :cancel => Calls.cancel_table(id)
     :table(sources, targets) => {
@@ -137,7 +139,7 @@ fn Session.start(edit self, call: Call) {
       row_order = prepared.router.row_order(sources)
       is_added = Calls.add_table(Frozen.of(Table { id, snapshot, sources, targets, row_order }))
       if not is_added { fail Refusal.too_many_tables }
-      Calls.keep_router(snapshot.network, prepared)
+      Calls.keep_router(prepared)
     }
   }
 }

@@ -5,12 +5,13 @@ import semaphore { Semaphore }
 import shared_state
 import tasks { Notify }
 import server/mailbox { Mailbox }
-import ./agenda { Batch, Calls, Planned, Table, Trip }
+import ./agenda { Batch, Calls, Planned }
+import ./answers { Table, TablePlan }
 import ./jobs { Canceled, compute }
 import ./min_plus { TooLong }
-import ./router { Router }
+import ./prepared { Prepared }
 import ./searchers { Job, Reply, RowJobs, TripJobs }
-import ./state { Loaded, Prepared, Roads, Snapshot }
+import ./state { Loaded, Roads, Snapshot }
 
 // All connections wait in one line. Each has just a few workers, so one with a long backlog can't
 // get far ahead of the others. Rows have a line of their own, so no trip is behind one.
@@ -71,7 +72,7 @@ fn work_on_tables(changed: Notify) {
     match job {
       :rows(batch) => work_on_batch(batch)
       :plan(table) => {
-        planned = with_router(table.snapshot, router_for_table, router => plan(router, table.value))
+        planned = with_router(table.snapshot, router_for_table, router => plan(router, table))
         batch = Calls.finish_planning(table.id, planned)
         changed.wake_all()
         work_on_batch(batch else continue)
@@ -82,37 +83,37 @@ fn work_on_tables(changed: Notify) {
   }
 }
 
-fn plan(router: Router, table: Table) -> Planned {
+fn plan(router: Frozen<Prepared>, table: Frozen<Table>) -> Planned {
   in_turn(RowTurns, () => compute(() => {
-    plan = router.plan(table.targets)
+    made = TablePlan(router.value, table)
 
     // The vector loops take rows four at a time.
     row_count = 4 * max(batch_entries / 4 / max(table.targets.size, 1), 1)
     Planned {
-      batch_size: if plan is :plain(_, _) { 1 } else { min(row_count, max_batch_size) },
-      is_large: plan.byte_count() >= large_plan_bytes,
-      plan: Frozen.of(plan),
+      batch_size: if made.plan is :plain(_, _) { 1 } else { min(row_count, max_batch_size) },
+      is_large: made.plan.byte_count() >= large_plan_bytes,
+      plan: Frozen.of(made),
     }
   }))
 }
 
 fn work_on_batch(batch: Batch) {
-  table = batch.table
+  table = batch.planned.plan.table
   indexes = table.row_order[batch.first..][..batch.count]
   var needs_new_plan = false
-  lines = find_rows(table, batch.planned, indexes) catch TooLong(_) {
+  lines = find_rows(batch.planned, indexes) catch TooLong(_) {
     needs_new_plan = true
     with_router(table.snapshot, router_for_table, router => {
-      planned = plan(router, table.value)
-      indexes.chunks(planned.batch_size).map(part => find_rows(table, planned, part)).join("")
+      planned = plan(router, table)
+      indexes.chunks(planned.batch_size).map(part => find_rows(planned, part)).join("")
     })
   }
 
   Calls.finish_batch(table.id, lines, needs_new_plan)
 }
 
-fn find_rows(table: Frozen<Table>, planned: Planned, indexes: [Size]) -> Text {
-  in_turn(RowTurns, () => searchers.answer_rows(table, planned.plan, indexes).value)
+fn find_rows(planned: Planned, indexes: [Size]) -> Text {
+  in_turn(RowTurns, () => searchers.answer_rows(planned.plan, indexes).value)
 }
 
 fn in_turn<R, E>(turns: port Semaphore, work: fn() -> R fails E | Canceled) -> R
@@ -123,22 +124,22 @@ fn in_turn<R, E>(turns: port Semaphore, work: fn() -> R fails E | Canceled) -> R
 // Does some work with a router for the snapshot's closures, and one that's wide enough for it.
 fn with_router<R: Owned>(
   snapshot: Snapshot,
-  wait_for_router: fn(Snapshot, Int) -> Router fails Canceled,
-  work: fn(Router) -> R fails TooLong | Canceled,
+  wait_for_router: fn(Snapshot, Int) -> Frozen<Prepared> fails Canceled,
+  work: fn(Frozen<Prepared>) -> R fails TooLong | Canceled,
 ) -> R {
   var failed_bits = 0
   loop {
-    router = ready_router(snapshot, failed_bits) else wait_for_router(snapshot, failed_bits)
-    failed_bits = router.time_bits()
-    return work(router) catch TooLong(_) { continue }
+    prepared = ready_router(snapshot, failed_bits) else wait_for_router(snapshot, failed_bits)
+    failed_bits = prepared.router.time_bits()
+    return work(prepared) catch TooLong(_) { continue }
   }
 }
 
-fn router_for_trips(snapshot: Snapshot, failed_bits: Int) -> Router {
+fn router_for_trips(snapshot: Snapshot, failed_bits: Int) -> Frozen<Prepared> {
   in_turn(TripRouterTurns, () => make_router(snapshot, failed_bits, TripJobs))
 }
 
-fn router_for_table(snapshot: Snapshot, failed_bits: Int) -> Router {
+fn router_for_table(snapshot: Snapshot, failed_bits: Int) -> Frozen<Prepared> {
   // A router that's being made for trips is often the one that's needed.
   in_turn(TripRouterTurns, () => {})
   in_turn(TableRouterTurns, () => make_router(snapshot, failed_bits, RowJobs))
@@ -150,23 +151,28 @@ fn nearest_router(network: Loaded) -> Frozen<Prepared> {
     else panic("an open call's network has a router")
 }
 
-fn ready_router(snapshot: Snapshot, failed_bits: Int) -> Router? {
+fn ready_router(snapshot: Snapshot, failed_bits: Int) -> Frozen<Prepared>? {
   nearest = nearest_router(snapshot.network)
-  is_ready = nearest.version == snapshot.version and nearest.router.time_bits() > failed_bits
-  if is_ready { nearest.router } else { none }
+  is_ready = nearest.serves(snapshot) and nearest.router.time_bits() > failed_bits
+  if is_ready { nearest } else { none }
 }
 
-fn make_router(snapshot: Snapshot, failed_bits: Int, jobs: port Mailbox<Job, Reply>) -> Router {
+fn make_router(
+  snapshot: Snapshot,
+  failed_bits: Int,
+  jobs: port Mailbox<Job, Reply>,
+) -> Frozen<Prepared> {
   if ready_router(snapshot, failed_bits) is some(made_meanwhile) { return made_meanwhile }
   nearest = nearest_router(snapshot.network)
-  router = if nearest.router.time_bits() > failed_bits {
-    searchers.router_under(jobs, nearest.router, snapshot.closed)
-  } else {
-    nearest.router.widened(snapshot.closed)
-  }
+  prepared = Frozen.of(
+    if nearest.router.time_bits() > failed_bits {
+      searchers.router_under(jobs, nearest, snapshot)
+    } else {
+      nearest.widened(snapshot)
+    }
+  )
 
-  prepared = Frozen.of(Prepared { version: snapshot.version, router })
-  shared_state.change(Roads, (roads, _) => roads.offer_router(snapshot.network, prepared))
-  Calls.keep_router(snapshot.network, prepared)
-  router
+  shared_state.change(Roads, (roads, _) => roads.offer_router(prepared))
+  Calls.keep_router(prepared)
+  prepared
 }

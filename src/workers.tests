@@ -1,4 +1,6 @@
 import ./agenda { Agenda }
+import ./answers { Trip }
+import ./router { Router }
 import ./towns { Town, one_way }
 
 with Roads = state.new(),

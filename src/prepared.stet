@@ -1,0 +1,55 @@
+// A router that knows which version it's for. There's no way to make one for other closures or
+// another network than that version's.
+import ./router { Router }
+import ./state { Loaded, Snapshot }
+
+// A number is only ever given to one snapshot or network (see State), so they're compared by it.
+pub type Prepared {
+  pub readonly network: Loaded,
+  pub readonly snapshot: Snapshot,
+  pub readonly router: Router,
+}
+  claim @network.version == @snapshot.network.version
+  claim @router.is_for(@network.map, @snapshot.closed.value)
+
+pub fn Prepared.new(take snapshot: Snapshot, take router: Router) -> Prepared {
+  proved require router.is_for(snapshot.network.map, snapshot.closed.value)
+  claim identical(result.snapshot, old snapshot)
+    and identical(result.network, (old snapshot).network)
+
+  Prepared { network: snapshot.network, snapshot, router }
+}
+
+pub fn Prepared.serves(self, snapshot: Snapshot) -> Bool { @snapshot.version == snapshot.version }
+
+pub fn Prepared.shares_network(self, snapshot: Snapshot) -> Bool {
+  @network.version == snapshot.network.version
+}
+
+// Once a network has needed wider times, it keeps them.
+pub fn Prepared.replaces(self, other: Prepared) -> Bool {
+  (@router.time_bits(), @snapshot.version) > (other.router.time_bits(), other.snapshot.version)
+}
+
+pub fn Prepared.under(self, snapshot: Snapshot) -> Prepared {
+  require @shares_network(snapshot)
+  claim if succeeds { identical(result.snapshot, snapshot) }
+
+  Prepared { network: @network, snapshot, router: @router.under(snapshot.closed) }
+}
+
+// The same on the caller's thread, if few streets have changed.
+pub fn Prepared.under_similar(self, snapshot: Snapshot) -> Prepared? {
+  require @shares_network(snapshot)
+  claim if succeeds and result is some(it) { identical(it.snapshot, snapshot) }
+
+  Prepared { network: @network, snapshot, router: try @router.under_similar(snapshot.closed) }
+}
+
+// What to use in place of a router that has failed with TooLong.
+pub fn Prepared.widened(self, snapshot: Snapshot) -> Prepared {
+  require @shares_network(snapshot)
+  claim if succeeds { identical(result.snapshot, snapshot) }
+
+  Prepared { network: @network, snapshot, router: @router.widened(snapshot.closed) }
+}
