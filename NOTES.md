@@ -22,7 +22,8 @@
 - A load clears all closures, including those sent while it was arriving, and street numbers then mean the new network's. Open calls finish on the old network.
 - A connection that is sending a load can make no other call until `end`, and its answers pause while the network is indexed. Other connections carry on.
 - `closures` reaches back 100,000 versions, or a million changes to single streets if that's fewer. An older version's table still finishes with its own closures.
-- The first trip or table after a closure waits while the closure is worked in, and so do others that need a version worked in, on any connection.
+- The first trip or table after a closure waits while the closure is worked in, and so do others that need a version worked in, on any connection. A trip never waits for a version that's being worked in for a table.
+- A connection works on three long tables at a time, and on three short ones of up to 65,536 entries. The others wait for a turn, which lasts four times as long as it took to get that table ready.
 - A table may repeat junctions, or have no sources or no targets.
 - `cancel` does nothing to a trip, or to a table whose rows have all been found. That table still ends with `done`.
 - With 1,024 trips open, a connection's further calls wait until one is answered. They also wait while the client isn't reading its answers.

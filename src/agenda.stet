@@ -21,8 +21,10 @@ const max_open_tables = 64
 const max_unsent_batches = 16
 const max_unsent_row_bytes = 64 << 10
 
-// A larger plan is only kept by a table or two. The others make theirs again for each batch.
-const max_large_plans = 2
+// A plan can be large, and it keeps its version's matrices. So just this many long tables have one
+// at a time, and the others wait for a turn. Short tables have as many places of their own.
+const max_plans = 3
+const max_short_table_entries = 1 << 16
 
 pub shared port Calls = Agenda {
   is_open,
@@ -30,6 +32,8 @@ pub shared port Calls = Agenda {
   is_finished,
   keep_router,
   router_for,
+  keep_table_router,
+  last_table_router,
   add_trip,
   next_trips,
   finish_trips,
@@ -43,10 +47,13 @@ pub shared port Calls = Agenda {
   take_output,
 }
 
-pub data Planned { plan: Frozen<TablePlan>, batch_size: Size, is_large: Bool }
+pub data Planned { plan: Frozen<TablePlan>, batch_size: Size, turn_end: MonotonicTime }
 
 // Some rows of the plan's table, from a position in its `row_order`.
 pub data Batch { planned: Planned, first: Size, count: Size }
+
+// What a batch has found out about its plan.
+pub type PlanState = good | turn_is_over | too_narrow
 
 pub type TableJob = plan(Frozen<Table>) | rows(Batch)
 
@@ -54,6 +61,7 @@ type Stage = unplanned | planning | planned(Planned)
 
 type OpenTable {
   table: Frozen<Table>,
+  is_short: Bool,
   stage: Stage = :unplanned,
   begun: Size = 0,
   open_batches: Int = 0,
@@ -63,10 +71,17 @@ type OpenTable {
 pub type Agenda {
   routers: Map<Version, Frozen<Prepared>> = Map(),  // by their networks' versions
   open_trips: Map<CallId, Version> = Map(),         // each one's network
+  table_router: Frozen<Prepared>? = none,
   waiting_trips: Deque<Trip> = Deque(),
   tables: List<OpenTable> = [],  // The one that has waited longest for a turn is first.
   replies: Text = "",
   table_lines: Deque<Text> = Deque(),
+}
+  // However many tables are open, few plans are kept.
+  claim plan_count(@tables, true) <= max_plans and plan_count(@tables, false) <= max_plans
+
+fn plan_count(tables: [OpenTable], is_short: Bool) -> Size {
+  tables.count(it => it.is_short == is_short and it.stage is not :unplanned)
 }
 
 pub fn Agenda.new() -> Agenda { Agenda {} }
@@ -95,11 +110,20 @@ pub fn Agenda.router_for(self, network: Loaded) -> Frozen<Prepared>? {
   @routers.get(network.version)
 }
 
+// Tables fall behind the trips, so the next one's router is often best made from the last one's.
+pub fn Agenda.keep_table_router(edit self, made: Frozen<Prepared>) { @table_router = made }
+
+pub fn Agenda.last_table_router(self) -> Frozen<Prepared>? { @table_router }
+
 fn Agenda.drop_unused_routers(edit self) {
   @routers.retain((network, _) => {
     @open_trips.any((_, it) => it == network)
       or @tables.any(it => it.table.snapshot.network.version == network)
   })
+
+  if @table_router is some(kept) and not @tables.any(it => kept.shares_network(it.table.snapshot)) {
+    @table_router = none
+  }
 }
 
 pub fn Agenda.add_trip(edit self, take trip: Trip) {
@@ -131,7 +155,8 @@ pub fn Agenda.finish_trips(edit self, trips: [Trip], lines: Str) {
 // Returns false if too many tables are open.
 pub fn Agenda.add_table(edit self, table: Frozen<Table>) -> Bool {
   if @tables.size >= max_open_tables { return false }
-  @tables.push(OpenTable { table })
+  is_short = table.sources.size <= max_short_table_entries / max(table.targets.size, 1)
+  @tables.push(OpenTable { table, is_short })
   @end_if_finished(@tables.size - 1)
   true
 }
@@ -140,8 +165,15 @@ pub fn Agenda.add_table(edit self, table: Frozen<Table>) -> Bool {
 pub fn Agenda.next_table_job(edit self) -> TableJob? {
   if @has_backlog() { return none }
   var open = @tables.remove(
-    try @tables.find_where(it => it.has_rows_to_begin() and it.stage is not :planning)
+    try @tables.find_where(
+      it => it.has_rows_to_begin() and match it.stage {
+        :unplanned => plan_count(@tables, it.is_short) < max_plans
+        :planning => false
+        :planned(_) => true
+      }
+    )
   )
+
   job = if open.stage is :planned(planned) {
     TableJob.rows(open.begin_batch(planned))
   } else {
@@ -163,12 +195,11 @@ fn Agenda.has_backlog(self) -> Bool {
   @table_lines.size >= max_unsent_batches
 }
 
-// Returns the batch that's left of the table's turn, unless it has been canceled.
-pub fn Agenda.finish_planning(edit self, id: CallId, planned: Planned) -> Batch? {
-  at = @find_table(id) else panic("a table stays open while it's being planned")
-  large_count = @tables.count(it => it.stage is :planned(other) and other.is_large)
-  is_kept = not planned.is_large or large_count < max_large_plans
-  @tables[at].stage = if is_kept { :planned(planned) } else { :unplanned }
+// Returns the plan's first batch, unless the table has been canceled.
+pub fn Agenda.finish_planning(edit self, planned: Planned) -> Batch? {
+  at = @tables.find_where(it => it.table.id == planned.plan.table.id and it.stage is :planning)
+    else panic("a table stays open while it's being planned")
+  @tables[at].stage = :planned(planned)
   if @tables[at].has_rows_to_begin() { return @tables[at].begin_batch(planned) }
   @end_if_finished(at)
   none
@@ -181,12 +212,16 @@ fn OpenTable.begin_batch(edit self, planned: Planned) -> Batch {
   Batch { planned, first, count: @begun - first }
 }
 
-// `needs_new_plan` means that the batch's times were too long for the plan that it was given.
-pub fn Agenda.finish_batch(edit self, id: CallId, take lines: Text, needs_new_plan: Bool) {
+// A table whose turn is over only gives its plan up if another is waiting for the place.
+pub fn Agenda.finish_batch(edit self, id: CallId, take lines: Text, plan: PlanState) {
   at = @find_table(id) else panic("a table stays open until every row that it began is finished")
+  is_wanted = @tables.any(it => it.is_short == @tables[at].is_short and it.waits_for_plan())
   edit open = @tables[at]
   open.open_batches -= 1
-  if needs_new_plan and open.stage is :planned(_) { open.stage = :unplanned }
+  if open.stage is :planned(_) and (plan is :too_narrow or (plan is :turn_is_over and is_wanted)) {
+    open.stage = :unplanned
+  }
+
   @table_lines.push_back(lines)
   @end_if_finished(at)
 }
@@ -201,6 +236,8 @@ pub fn Agenda.cancel_table(edit self, id: CallId) {
 fn Agenda.find_table(self, id: CallId) -> Size? { @tables.find_where(it => it.table.id == id) }
 
 fn OpenTable.has_rows_to_begin(self) -> Bool { not @is_canceled and @begun < @table.sources.size }
+
+fn OpenTable.waits_for_plan(self) -> Bool { @has_rows_to_begin() and @stage is :unplanned }
 
 fn Agenda.end_if_finished(edit self, at: Size) {
   require at < @tables.size

@@ -17,21 +17,27 @@ fn table_of(id: CallId, rows: Size) -> Frozen<Table> {
 
 fn prepared() -> Frozen<Prepared> { Frozen.of(Prepared(snapshot(), small_router())) }
 
-fn plan_of(table: Frozen<Table>, batch_size: Size, is_large: Bool) -> Planned {
-  Planned { plan: Frozen.of(TablePlan(prepared().value, table)), batch_size, is_large }
+fn plan_of(table: Frozen<Table>, batch_size: Size) -> Planned {
+  Planned {
+    plan: Frozen.of(TablePlan(prepared().value, table)),
+    batch_size,
+    turn_end: Clock.monotonic(),
+  }
 }
 
 // Begins a batch of one row.
 fn Agenda.begin_row(edit self) -> (CallId, Size)? {
   batch = match try @next_table_job() {
     :rows(batch) => batch
-    :plan(table) => try @finish_planning(table.id, plan_of(table, 1, table.id % 4 != 1))
+    :plan(table) => try @finish_planning(plan_of(table, 1))
   }
 
   (batch.planned.plan.table.id, batch.first)
 }
 
-fn Agenda.finish_row(edit self, id: CallId, line: Str) { @finish_batch(id, line, id % 3 == 0) }
+fn Agenda.finish_row(edit self, id: CallId, line: Str) {
+  @finish_batch(id, line, PlanState.all[Int(id % 3)])
+}
 
 fn Agenda.all_output(edit self) -> Text {
   var output = ""
@@ -85,23 +91,40 @@ test "a table that's canceled while it's being planned ends after that, with no 
   :plan(table) = (try agenda.next_table_job()) else panic("a table begins with a plan")
   expect agenda.next_table_job() is none
   agenda.cancel_table(1)
-  expect agenda.is_open(1) and agenda.finish_planning(1, plan_of(table, 4, false)) is none
+  expect agenda.is_open(1) and agenda.finish_planning(plan_of(table, 4)) is none
   expect agenda.all_output() == "1 canceled 1\n" and agenda.is_finished()
 }
 
-test "only two tables keep large plans, and the last batch has the rows that are left" {
+test "three long tables have plans at once, and one whose turn is over makes way for another" {
   var agenda = Agenda()
-  for id in 0..3 { expect agenda.add_table(table_of(u64(id), 6)) }
-  for _ in 0..3 {
-    :plan(table) = (try agenda.next_table_job()) else panic("a table begins with a plan")
-    expect agenda.finish_planning(table.id, plan_of(table, 4, true))?.count == 4
-  }
+  for id in 0..4 { expect agenda.add_table(table_of(u64(id), 70_000)) }
+  for id in [u64(0), 1, 2] { expect agenda.begin_row() == (id, 0) }
+  for id in [u64(0), 1, 2] { expect agenda.begin_row() == (id, 1) }
 
-  for _ in 0..2 {
-    expect agenda.next_table_job() is some(:rows(Batch { first: 4, count: 2, .. }))
-  }
+  agenda.finish_batch(0, "", :good)
+  agenda.finish_batch(1, "", :turn_is_over)
+  for row in [(u64(3), 0), (0, 2), (2, 2), (3, 1)] { expect agenda.begin_row() == row }
 
-  expect agenda.next_table_job() is some(:plan(_))
+  agenda.finish_batch(3, "", :turn_is_over)
+  expect agenda.begin_row() == (1, 2)
+}
+
+test "a short table doesn't wait for long ones, and nor do they give up their plans for it" {
+  var agenda = Agenda()
+  for id in 0..3 { expect agenda.add_table(table_of(u64(id), 70_000)) }
+  for _ in 0..3 { _ = agenda.begin_row() }
+  expect agenda.add_table(table_of(3, 1))
+  agenda.finish_batch(0, "", :turn_is_over)
+  for _ in 0..3 { expect agenda.next_table_job() is some(:rows(_)) }
+  expect agenda.begin_row() == (3, 0)
+}
+
+test "the last batch has the rows that are left" {
+  var agenda = Agenda()
+  expect agenda.add_table(table_of(1, 6))
+  :plan(table) = (try agenda.next_table_job()) else panic("a table begins with a plan")
+  expect agenda.finish_planning(plan_of(table, 4))?.count == 4
+  expect agenda.next_table_job() is some(:rows(Batch { first: 4, count: 2, .. }))
 }
 
 test "a network's router is kept for just as long as it has open calls" {
@@ -110,11 +133,12 @@ test "a network's router is kept for just as long as it has open calls" {
   agenda.add_trip(Trip { id: 1, snapshot: snapshot(), from: 0, to: 0 })
   expect agenda.add_table(table_of(2, 1))
   agenda.keep_router(prepared())
+  agenda.keep_table_router(prepared())
   trips = try agenda.next_trips(1)
   agenda.finish_trips(trips, "route\n")
-  expect agenda.router_for(network) is not none
+  expect agenda.router_for(network) is not none and agenda.last_table_router() is not none
   agenda.cancel_table(2)
-  expect agenda.router_for(network) is none
+  expect agenda.router_for(network) is none and agenda.last_table_router() is none
 }
 
 type Step = add(rows: u8) | begin | finish(pick: u8) | cancel(pick: u8) | send

@@ -31,6 +31,15 @@ pub fn Prepared.replaces(self, other: Prepared) -> Bool {
   (@router.time_bits(), @snapshot.version) > (other.router.time_bits(), other.snapshot.version)
 }
 
+// Whether this is the better one to make the snapshot's router from. It's never the narrower, since
+// a table's rows are only in order for its first router and wider ones.
+pub fn Prepared.is_nearer(self, other: Prepared, snapshot: Snapshot) -> Bool {
+  @shares_network(snapshot)
+    and @router.time_bits() >= other.router.time_bits()
+    and (@snapshot.version - snapshot.version).abs()
+      < (other.snapshot.version - snapshot.version).abs()
+}
+
 pub fn Prepared.under(self, snapshot: Snapshot) -> Prepared {
   require @shares_network(snapshot)
   claim if succeeds { identical(result.snapshot, snapshot) }

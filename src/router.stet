@@ -174,11 +174,3 @@ pub fn Router.plan(self, targets: [Junction]) -> Plan {
     :plain(net, closed) => :plain(net, closed)
   }
 }
-
-pub fn Plan.byte_count(self) -> Int {
-  match self {
-    :narrow(targets) => 2 * targets.time_count()
-    :wide(targets) => 4 * targets.time_count()
-    :plain(_, _) => 0
-  }
-}

@@ -44,10 +44,6 @@ pub fn Targets.new<T: Time>(hierarchy: Hierarchy<T>, junctions: [Junction]) -> T
   Targets { hierarchy, whole: gather(hierarchy.whole.value, goals, 0).0, slots }
 }
 
-pub fn Targets.time_count<T: Time>(self) -> Int { @whole.time_count() }
-
-fn Block.time_count<T>(self) -> Int { @times.size + @halves.sum(half => half.time_count()) }
-
 // The times between some stops and the places of one cell, with a row for each stop.
 data Reach<T> { own: List<T>, own_count: Size, border: List<T>, border_count: Size }
 

@@ -5,7 +5,7 @@ import semaphore { Semaphore }
 import shared_state
 import tasks { Notify }
 import server/mailbox { Mailbox }
-import ./agenda { Batch, Calls, Planned }
+import ./agenda { Batch, Calls, PlanState, Planned }
 import ./answers { Table, TablePlan }
 import ./jobs { Canceled, compute }
 import ./min_plus { TooLong }
@@ -27,7 +27,9 @@ pub shared port TableRouterTurns = Semaphore
 const batch_entries = 16_384
 const max_batch_size = 256
 
-const large_plan_bytes = 8 << 20
+// A table's turn lasts this many times as long as its planning did, so that little of the work goes
+// into making plans again.
+const turn_length = 4
 
 // This also limits the tasks that each connection keeps.
 const max_cores = 16
@@ -72,8 +74,10 @@ fn work_on_tables(changed: Notify) {
     match job {
       :rows(batch) => work_on_batch(batch)
       :plan(table) => {
-        planned = with_router(table.snapshot, router_for_table, router => plan(router, table))
-        batch = Calls.finish_planning(table.id, planned)
+        start = Clock.monotonic()
+        planned =
+          with_router(table.snapshot, router_for_table, router => plan(router, table, start))
+        batch = Calls.finish_planning(planned)
         changed.wake_all()
         work_on_batch(batch else continue)
       }
@@ -83,33 +87,40 @@ fn work_on_tables(changed: Notify) {
   }
 }
 
-fn plan(router: Frozen<Prepared>, table: Frozen<Table>) -> Planned {
-  in_turn(RowTurns, () => compute(() => {
-    made = TablePlan(router.value, table)
+fn plan(router: Frozen<Prepared>, table: Frozen<Table>, start: MonotonicTime) -> Planned {
+  made = in_turn(RowTurns, () => compute(() => Frozen.of(TablePlan(router.value, table))))
+  now = Clock.monotonic()
 
-    // The vector loops take rows four at a time.
-    row_count = 4 * max(batch_entries / 4 / max(table.targets.size, 1), 1)
-    Planned {
-      batch_size: if made.plan is :plain(_, _) { 1 } else { min(row_count, max_batch_size) },
-      is_large: made.plan.byte_count() >= large_plan_bytes,
-      plan: Frozen.of(made),
-    }
-  }))
+  // The vector loops take rows four at a time.
+  row_count = 4 * max(batch_entries / 4 / max(table.targets.size, 1), 1)
+  Planned {
+    plan: made,
+    batch_size: if made.plan is :plain(_, _) { 1 } else { min(row_count, max_batch_size) },
+    turn_end: now + (now - start) * turn_length,
+  }
 }
 
 fn work_on_batch(batch: Batch) {
   table = batch.planned.plan.table
   indexes = table.row_order[batch.first..][..batch.count]
-  var needs_new_plan = false
+  var is_too_narrow = false
   lines = find_rows(batch.planned, indexes) catch TooLong(_) {
-    needs_new_plan = true
+    is_too_narrow = true
     with_router(table.snapshot, router_for_table, router => {
-      planned = plan(router, table)
+      planned = plan(router, table, Clock.monotonic())
       indexes.chunks(planned.batch_size).map(part => find_rows(planned, part)).join("")
     })
   }
 
-  Calls.finish_batch(table.id, lines, needs_new_plan)
+  plan_state: PlanState = if is_too_narrow {
+    :too_narrow
+  } else if Clock.monotonic() >= batch.planned.turn_end {
+    :turn_is_over
+  } else {
+    :good
+  }
+
+  Calls.finish_batch(table.id, lines, plan_state)
 }
 
 fn find_rows(planned: Planned, indexes: [Size]) -> Text {
@@ -129,41 +140,57 @@ fn with_router<R: Owned>(
 ) -> R {
   var failed_bits = 0
   loop {
-    prepared = ready_router(snapshot, failed_bits) else wait_for_router(snapshot, failed_bits)
+    newest = newest_router(snapshot.network)
+    prepared = if is_ready(newest.value, snapshot, failed_bits) {
+      newest
+    } else {
+      wait_for_router(snapshot, failed_bits)
+    }
+
     failed_bits = prepared.router.time_bits()
     return work(prepared) catch TooLong(_) { continue }
   }
 }
 
 fn router_for_trips(snapshot: Snapshot, failed_bits: Int) -> Frozen<Prepared> {
-  in_turn(TripRouterTurns, () => make_router(snapshot, failed_bits, TripJobs))
+  in_turn(
+    TripRouterTurns,
+    () => make_router(newest_router(snapshot.network), snapshot, failed_bits, TripJobs),
+  )
 }
 
 fn router_for_table(snapshot: Snapshot, failed_bits: Int) -> Frozen<Prepared> {
   // A router that's being made for trips is often the one that's needed.
   in_turn(TripRouterTurns, () => {})
-  in_turn(TableRouterTurns, () => make_router(snapshot, failed_bits, RowJobs))
+  in_turn(TableRouterTurns, () => {
+    var nearest = newest_router(snapshot.network)
+    if Calls.last_table_router() is some(last) and last.is_nearer(nearest.value, snapshot) {
+      nearest = last
+    }
+
+    made = make_router(nearest, snapshot, failed_bits, RowJobs)
+    Calls.keep_table_router(made)
+    made
+  })
 }
 
-fn nearest_router(network: Loaded) -> Frozen<Prepared> {
+fn newest_router(network: Loaded) -> Frozen<Prepared> {
   shared_state.read(Roads, roads => roads.router_for(network))
     else Calls.router_for(network)
     else panic("an open call's network has a router")
 }
 
-fn ready_router(snapshot: Snapshot, failed_bits: Int) -> Frozen<Prepared>? {
-  nearest = nearest_router(snapshot.network)
-  is_ready = nearest.serves(snapshot) and nearest.router.time_bits() > failed_bits
-  if is_ready { nearest } else { none }
+fn is_ready(prepared: Prepared, snapshot: Snapshot, failed_bits: Int) -> Bool {
+  prepared.serves(snapshot) and prepared.router.time_bits() > failed_bits
 }
 
 fn make_router(
+  nearest: Frozen<Prepared>,
   snapshot: Snapshot,
   failed_bits: Int,
   jobs: port Mailbox<Job, Reply>,
 ) -> Frozen<Prepared> {
-  if ready_router(snapshot, failed_bits) is some(made_meanwhile) { return made_meanwhile }
-  nearest = nearest_router(snapshot.network)
+  if is_ready(nearest.value, snapshot, failed_bits) { return nearest }
   prepared = Frozen.of(
     if nearest.router.time_bits() > failed_bits {
       searchers.router_under(jobs, nearest, snapshot)

@@ -1,5 +1,6 @@
 // Starts the built server for a script, and talks to it.
 import exec
+import io
 import net
 import settings
 import streams
@@ -18,6 +19,18 @@ pub fn Server.start() -> Server {
 
 pub fn Server.stop(self) {
   verify(exec.stop(@process, :term, 20s) is :exited(0), "the server stops cleanly")
+}
+
+// The most memory that the server has had so far, in megabytes. Only Linux tells us.
+pub fn Server.peak_memory(self) -> Int? {
+  status = io.read_text(
+    "/proc/{Exec.pid(@process)}/status"
+  ) catch io.Error { reason: :missing, .. } {
+    return none
+  }
+
+  line = try status.lines().first_where(it => it.starts_with("VmHWM:"))
+  (try (try line.words().get(1)).to_int()) / 1024
 }
 
 pub type Client { socket: net.Conn, lines: streams.LineReader }
