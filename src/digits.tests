@@ -11,5 +11,5 @@ test "a short number is read up to whatever follows it" (number: u32, length: u8
   bytes = concat([number.zero_pad(10).last_bytes(length % 9), rest])
   size = bytes.skip(0, ascii_set("0123456789"))
   expected = if 1 <= size <= 7 { some((u32(try bytes[..size].to_u64()), size)) } else { none }
-  expect read_short(bytes.load_le64(0)) == expected
+  expect read_short(bytes, 0) == expected
 }

@@ -74,7 +74,7 @@ pub inline fn read_usual_street(input: [u8]) -> (Street, Size)? {
   var numbers = [u32(0); 3], at: Size = 6
   for i in 0..3 {
     if input[at] != ' ' { return none }
-    (number, length) = try digits.read_short(input.load_le64(at + 1))
+    (number, length) = try digits.read_short(input, at + 1)
     numbers[i] = number
     at += 1 + length
   }
