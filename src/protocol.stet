@@ -4,7 +4,8 @@ import ./min_plus { Time }
 import ./search { Route }
 import ./state { Refusal, Version }
 import ./streets { Junction, MapError, Street, StreetId, Turn }
-import ./tables { Sheet }
+import ./tables { Sheet, entry_at }
+import ./wording { entry_text, leg_text, row_text, trip_text }
 
 pub const max_line_size = 256 << 10
 
@@ -104,12 +105,20 @@ pub fn closed_line(id: CallId, version: Version, closed: [Size]) -> Text {
 }
 
 pub fn trip_line(id: CallId, version: Version, from: Junction, found: Route?) -> Text {
+  claim result.bytes == trip_text(id, version, from, found)
+
   route = found else return "{id} no_route {version}\n"
   var line = "{id} route {version} {route.seconds} {from}".into_bytes(), at = line.size
   line.grow_by(route.legs.size * 2 * digits.max_size + 1, 0)
-  for leg in route.legs {
+  spec start = copy line[..at]
+  for done, leg in route.legs {
+    invariant at <= line.size
+      and line[..at] == start + route.legs[..done].flat_map(it => leg_text(it))
+
+    spec before = line[..at]
     at = digits.write(edit line, at, ' ', leg.street)
     at = digits.write(edit line, at, '>', leg.to)
+    prove line[..at] == before + leg_text(leg)
   }
 
   line[at] = '\n'
@@ -117,13 +126,21 @@ pub fn trip_line(id: CallId, version: Version, from: Junction, found: Route?) ->
 }
 
 fn into_text(take bytes: List<u8>, size: Size) -> Text {
+  proved require size <= bytes.size
+  claim result.bytes == (old bytes)[..size]
+
   bytes.truncate(size)
   bytes.into_text() else panic("an answer is ASCII")
 }
 
 pub fn row_line(id: CallId, version: Version, index: Size, times: [Int?]) -> Text {
+  claim result.bytes == row_text(id, version, index, times)
+
   var line = "{id} row {version} {index}"
-  for time in times {
+  spec start = copy line
+  for done, time in times {
+    invariant line.bytes == start.bytes + times[..done].flat_map(it => entry_text(it))
+
     if time is some(seconds) { line.add(" {seconds}") } else { line.add(" -") }
   }
 
@@ -137,23 +154,56 @@ pub fn row_lines<T: Time>(
   sheet: Sheet<T>,
   slots: [u32],
 ) -> Text {
+  claim result.bytes == rows_text(id, version, indexes, sheet, slots, indexes.size)
+
   start = "{id} row {version}"
   var lines = List<u8>(), at: Size = 0
   lines.reserve(indexes.size * (start.size + 6 * slots.size))
   for row, index in indexes {
+    invariant at <= lines.size and lines[..at] == rows_text(id, version, indexes, sheet, slots, row)
+
+    spec before = lines[..at]
     lines.grow_to(at + start.size + (1 + slots.size) * digits.max_size + 1, 0)
     lines[at..][..start.size].copy_from(start.bytes)
+    prove lines[..at + start.size] == before + start.bytes
     at = digits.write_spaced(edit lines, at + start.size, u32(index))
     at = write_times(edit lines, at, sheet.times.chunk(row, sheet.slot_count), slots)
+    prove lines[..at] == before + row_text(id, version, index, sheet.row(row, slots))
   }
 
   into_text(lines, at)
 }
 
+// The lines for the sheet's first `count` rows.
+pub spec fn rows_text<T: Time>(
+  id: CallId,
+  version: Version,
+  indexes: [Size],
+  sheet: Sheet<T>,
+  slots: [u32],
+  count: Int,
+) -> [u8] {
+  if not (0 < count <= indexes.size) { return [] }
+  rows_text(id, version, indexes, sheet, slots, count - 1)
+    + row_text(id, version, indexes[count - 1], sheet.row(count - 1, slots))
+}
+
 // Finishes a row, and returns where it ends.
 fn write_times<T: Time>(edit out: [u8], start: Size, times: [T], slots: [u32]) -> Size {
+  proved require start <= out.size
+  claim out.size == old out.size and result <= out.size
+  claim out[..result]
+    == (old out)[..start]
+      + slots.map(slot => entry_at(times, slot)).flat_map(it => entry_text(it))
+      + ['\n']
+
+  spec entries = slots.map(slot => entry_at(times, slot))
   var at = start
-  for slot in slots {
+  for done, slot in slots {
+    invariant out.size == old out.size and at <= out.size
+    invariant out[..at] == (old out)[..start] + entries[..done].flat_map(it => entry_text(it))
+
+    spec before = out[..at]
     seconds = times[slot].seconds()
     if seconds < T.no_way {
       at = digits.write_spaced(edit out, at, u32(seconds))
@@ -161,6 +211,8 @@ fn write_times<T: Time>(edit out: [u8], start: Size, times: [T], slots: [u32]) -
       out[at..][..2].copy_from(" -")
       at += 2
     }
+
+    prove out[..at] == before + entry_text(entries[done])
   }
 
   out[at] = '\n'

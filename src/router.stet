@@ -5,7 +5,7 @@
 // 32-bit ones. The plain search is for times too long for either, and for a map with no short cuts.
 import bitset { BitSet }
 import ./dissection { Tangled }
-import ./driving { is_timed_route }
+import ./driving { is_timed_route, is_travel_time }
 import ./hierarchy { Hierarchy, Layout }
 import ./jobs { compute }
 import ./min_plus { Narrow, TooLong, Wide }
@@ -116,6 +116,10 @@ pub fn Router.closed(self) -> read BitSet {
 pub fn Router.trip(self, from: Junction, to: Junction) -> Route? {
   claim if succeeds and result is some(route) {
     is_timed_route(@map(), @closed(), from, to, route.legs, route.seconds)
+  }
+
+  claim if succeeds and self is :plain(_, _) {
+    is_travel_time(@map(), @closed(), from, to, result?.seconds)
   }
 
   // What would harm a driver, said without the help of driving.stet.

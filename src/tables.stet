@@ -131,6 +131,17 @@ fn gather<T: Time>(cell: Cell<T>, goals: [Span], first_slot: Size) -> (Block<T>,
 // A row for each source, and a column for each slot.
 pub data Sheet<T> { times: List<T>, slot_count: Size }
 
+// The entries of a row, for the columns that have these slots.
+pub spec fn Sheet.row<T: Time>(self, row: Int, slots: [u32]) -> List<Int?> {
+  start = row * @slot_count
+  if start < 0 or start + @slot_count > @times.size { return [] }
+  slots.map(slot => entry_at(@times[start..start + @slot_count], slot))
+}
+
+pub spec fn entry_at<T: Time>(times: [T], slot: u32) -> Int? {
+  if slot < times.size and times[slot].seconds() < T.no_way { times[slot].seconds() } else { none }
+}
+
 // Sources that are close together share most of their work, so they have to come in node order.
 pub fn Targets.times_from<T: Time>(self, sources: [Junction]) -> Sheet<T> {
   starts = sources.map(source => @hierarchy.layout.numbering.first_node(source))
