@@ -1,11 +1,16 @@
 // The lines that clients send, and those that they get back. README.md describes them.
-import ./digits
+part proofs/protocol
+
+import ./digits { spells }
 import ./min_plus { Time }
 import ./search { Route }
 import ./state { Refusal, Version }
 import ./streets { Junction, MapError, Street, StreetId, Turn }
 import ./tables { Sheet, entry_at }
-import ./wording { entry_text, leg_text, row_text, trip_text }
+import ./wording {
+  entry_text, kind_of, leg_text, row_text, says_call, says_command, says_map_line, says_street,
+  spell_all, trip_text,
+}
 
 pub const max_line_size = 256 << 10
 
@@ -27,12 +32,19 @@ pub type Command =
 pub type MapLine = street(Street) | ban(Turn) | end
 
 pub fn parse_call(line: [u8]) -> Call? {
+  claim every meant: Call { (result == meant) == says_call(line.word_list(), meant) }
+
   words = line.words().list()
   [id, name, ..] = words else return none
   Call { id: try id.to_u64(), command: try parse_command(name, words[2..]) }
 }
 
 fn parse_command(name: [u8], arguments: [[u8]]) -> Command? {
+  claim if result is some(command) { says_command(name, arguments, command) }
+  claim every meant: Command {
+    if says_command(name, arguments, meant) { result == meant }
+  }
+
   match (name, arguments) {
     ("load", [count]) => :load(try parse_number(count))
     ("close", _) => :close(try parse_numbers(arguments))
@@ -49,6 +61,8 @@ fn parse_command(name: [u8], arguments: [[u8]]) -> Command? {
 }
 
 pub fn parse_map_line(line: [u8]) -> MapLine? {
+  claim every meant: MapLine { (result == meant) == says_map_line(line.word_list(), meant) }
+
   match line.words().list() {
     ["end"] => :end
     [kind, first, second, third] => {
@@ -67,30 +81,58 @@ pub fn parse_map_line(line: [u8]) -> MapLine? {
 // The street that some input begins with, and the size of its line, if that's written in the usual
 // way: with single spaces, and numbers of up to seven digits.
 pub inline fn read_usual_street(input: [u8]) -> (Street, Size)? {
+  claim if result is some((street, size)) {
+    0 < size <= input.size
+      and input[size - 1] == '\n'
+      and (every i in 0..size - 1 { input[i] != '\n' })
+      and says_street(input[..size - 1].word_list(), street)
+  }
+
   if input.size < 32 { return none }
   kind = input.load_le64(0) & 0x00ff_ffff_ffff_ffff
   is_one_way = kind == one_way_word
   if not (is_one_way | (kind == two_way_word)) { return none }
 
-  var numbers = [u32(0); 3], at: Size = 6
-  for i in 0..3 {
-    if input[at] != ' ' { return none }
-    (number, length) = try digits.read_short(input, at + 1)
-    numbers[i] = number
-    at += 1 + length
-  }
+  (from, second) = try read_field(input, 6)
+  (to, third) = try read_field(input, second)
+  (seconds, end) = try read_field(input, third)
+  line_end = if input[end] == '\r' { end + 1 } else { end }
+  if input[line_end] != '\n' { return none }
 
-  if input[at] == '\r' { at += 1 }
-  if input[at] != '\n' { return none }
-  (Street { from: numbers[0], to: numbers[1], seconds: numbers[2], is_one_way }, at + 1)
+  street = Street { from, to, seconds, is_one_way }
+  spec line = input[..line_end]
+  proof kind_is_read(input, kind)
+  prove line[..6] == input[..6] and line[7..second] == input[7..second]
+  prove line[second + 1..third] == input[second + 1..third]
+    and line[third + 1..end] == input[third + 1..end]
+  proof usual_line_says_street(line, street, second, third, end)
+  (street, line_end + 1)
+}
+
+// The number after a space, and where it ends.
+inline fn read_field(input: [u8], at: Size) -> (u32, Size)? {
+  claim if result is some((number, end)) { has_number(input, at, end, number) }
+
+  if input[at] != ' ' { return none }
+  (number, length) = try digits.read_short(input, at + 1)
+  (number, at + 1 + length)
 }
 
 const one_way_word: u64 = "oneway ".bytes.load_le64_padded()
 const two_way_word: u64 = "twoway ".bytes.load_le64_padded()
 
-fn parse_number(word: [u8]) -> u32? { u32.of(try word.to_u64()) }
+fn parse_number(word: [u8]) -> u32? {
+  claim every number: u32 { (result == number) == spells(word, number) }
+
+  u32.of(try word.to_u64())
+}
 
 fn parse_numbers(words: [[u8]]) -> List<u32>? {
+  claim if result is some(numbers) { spell_all(words, numbers) }
+  claim every meant: List<u32> {
+    if spell_all(words, meant) { result == meant }
+  }
+
   var numbers = List<u32>()
   for word in words { numbers.push(try parse_number(word)) }
   numbers

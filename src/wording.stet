@@ -1,8 +1,59 @@
-// What each line of an answer has to be, byte for byte. Only claims use this.
-import ./protocol { CallId }
+// What the words of each call mean, and what a route or a row has to be, byte for byte. Only claims
+// use this.
+import ./digits { spells }
+import ./protocol { Call, CallId, Command, MapLine }
 import ./search { Route }
 import ./state { Version }
-import ./streets { Junction, Leg }
+import ./streets { Junction, Leg, Street }
+
+pub spec fn says_call(words: [List<u8>], call: Call) -> Bool {
+  words.size >= 2 and spells(words[0], call.id) and says_command(words[1], words[2..], call.command)
+}
+
+pub spec fn says_command(name: [u8], rest: [List<u8>], command: Command) -> Bool {
+  match command {
+    :load(count) => name == "load" and rest.size == 1 and spells(rest[0], count)
+    :close(ids) => name == "close" and spell_all(rest, ids)
+    :reopen(ids) => name == "reopen" and spell_all(rest, ids)
+    :closures(version) => name == "closures" and rest.size == 1 and spells(rest[0], version)
+    :trip(from, to) =>
+      name == "trip" and rest.size == 2 and spells(rest[0], from) and spells(rest[1], to)
+    :table(sources, targets) => name == "table"
+      and sources.size < rest.size
+      and rest[sources.size] == "to"
+      and spell_all(rest[..sources.size], sources)
+      and spell_all(rest[sources.size + 1..], targets)
+    :cancel => name == "cancel" and rest.size == 0
+  }
+}
+
+pub spec fn spell_all(words: [List<u8>], numbers: [u32]) -> Bool {
+  words.size == numbers.size and every i in 0..words.size { spells(words[i], numbers[i]) }
+}
+
+pub spec fn says_map_line(words: [List<u8>], line: MapLine) -> Bool {
+  match line {
+    :street(street) => says_street(words, street)
+    :ban(turn) => words.size == 4
+      and words[0] == "ban"
+      and spells(words[1], turn.from)
+      and spells(words[2], turn.via)
+      and spells(words[3], turn.onto)
+    :end => words.size == 1 and words[0] == "end"
+  }
+}
+
+pub spec fn says_street(words: [List<u8>], street: Street) -> Bool {
+  words.size == 4
+    and words[0] == kind_of(street)
+    and spells(words[1], street.from)
+    and spells(words[2], street.to)
+    and spells(words[3], street.seconds)
+}
+
+pub spec fn kind_of(street: Street) -> [u8] {
+  if street.is_one_way { "oneway" } else { "twoway" }
+}
 
 pub spec fn trip_text(id: CallId, version: Version, from: Junction, found: Route?) -> [u8] {
   route = found else return "{id} no_route {version}\n".bytes

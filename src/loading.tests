@@ -1,0 +1,25 @@
+import random
+import ./towns { random_town }
+
+test "a load builds the map that its lines describe, however they're spelled or split" (seed: u64) {
+  town = random_town(seed)
+  var rng = random.new(seed), text = ""
+  street_lines = town.streets.map(
+    it => "{if it.is_one_way { "oneway" } else { "twoway" }} {it.from} {it.to} {it.seconds}"
+  )
+  for line in street_lines + town.bans.map(it => "ban {it.from} {it.via} {it.onto}") {
+    text.add(line.replace(" ", [" ", " ", " 0", "  ", " 0000000"][rng.below(5)]))
+    text.add(["\n", "\n", "\r\n", " \n"][rng.below(4)])
+  }
+
+  input = text + "end\noneway 0 0 1\n".repeat(4)
+  var load = Load(1, town.size), done: Size = 0, arrived: Size = 0
+  while arrived < input.size {
+    arrived = min(arrived + rng.below(120), input.size)
+    done += load.add_lines(input[done..arrived])
+  }
+
+  :building(map) = load.progress else panic("the town is valid")
+  expect done == text.size and load.line_number == town.streets.size + town.bans.size
+  expect map.streets == town.streets and map.bans == Set.of(town.bans)
+}
