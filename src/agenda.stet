@@ -206,6 +206,11 @@ pub fn Agenda.finish_planning(edit self, planned: Planned) -> Batch? {
 }
 
 fn OpenTable.begin_batch(edit self, planned: Planned) -> Batch {
+  // Each batch takes up where the last left off, so no row is skipped or begun twice.
+  claim result.first == old @begun and @begun == result.first + result.count
+  claim if old @begun <= @table.sources.size { @begun <= @table.sources.size }
+  claim @open_batches == old @open_batches + 1
+
   first = @begun
   @begun = max(min(first + planned.batch_size, @table.sources.size), first)
   @open_batches += 1
@@ -241,6 +246,15 @@ fn OpenTable.waits_for_plan(self) -> Bool { @has_rows_to_begin() and @stage is :
 
 fn Agenda.end_if_finished(edit self, at: Size) {
   require at < @tables.size
+
+  // A table is only done once every row has been begun, and every batch has come back.
+  spec ending = (old @tables)[at]
+  claim before protocol.table_end_line(id, version, is_canceled) {
+    id == ending.table.id
+      and version == ending.table.snapshot.version
+      and ending.open_batches <= 0
+      and (is_canceled or ending.begun >= ending.table.sources.size)
+  }
 
   open = @tables[at]
   if open.has_rows_to_begin() or open.open_batches > 0 or open.stage is :planning { return }
