@@ -1,6 +1,12 @@
 // These tests run the real main on a simulated network and clock.
+import bitset { BitSet }
+import random { Rng }
 import tasks
 import server/scenarios { checkpoint, close, send_sigterm, wait, write_bytes }
+import ./network { Network }
+import ./search
+import ./streets { Leg, Turn }
+import ./towns { Town, one_way, two_way }
 
 with scenarios
 
@@ -282,4 +288,86 @@ test "a shutdown doesn't wait for an idle client" {
     expect since.exit_codes() == [0]
     expect checkpoint().at - since.at < 1000
   })
+}
+
+// A ring with streets across it. Closing those makes its times too long for 16 bits, or for 32.
+fn ring_town(seconds: u32, edit rng: Rng) -> Town {
+  var ring = Town { size: 120, streets: List.filled_by(12, i => two_way(0, u32(10 * i + 5), 1)) }
+  for i in 0..120 {
+    ring.streets.push(one_way(u32(i), u32((i + 1) % 120), seconds + u32(rng.below(9))))
+  }
+
+  Town { ..ring, bans: [Turn { from: 0, via: 0, onto: 1 }] }
+}
+
+// Trips and tables, with a closure after each. A call's id is its position.
+fn mixed_calls(edit rng: Rng) -> List<Text> {
+  List.filled_by(12, id => {
+    stops = List.filled_by(6, _ => "{rng.below(120)}")
+    streets = List.filled_by([1, 3, 30][rng.below(3)], _ => "{rng.below(12)}")
+    match id % 4 {
+      0 => "{id} table {stops[..3].join(" ")} to {stops[3..].join(" ")}"
+      2 => "{id} trip {stops[0]} {stops[1]}"
+      else => "{id} {["close", "close", "reopen"][rng.below(3)]} {streets.join(" ")}"
+    }
+  })
+}
+
+fn number(word: Str) -> u32 { u32(word.to_int() else panic("\"{word}\" isn't a number")) }
+
+test "while clients close streets at once, each answer is right for the version that it names" (
+  seed: u64,
+) {
+  set_time_limit(120s)
+  var rng = random.new(seed)
+  ring = ring_town([u32(20), 150, 400, 20_000_000][rng.below(4)], edit rng)
+  (net, calls) = (Network(ring.map()), List.filled_by(3, _ => mixed_calls(edit rng)))
+  street_lines = ring.streets.map(
+    it => "{if it.is_one_way { "oneway" } else { "twoway" }} {it.from} {it.to} {it.seconds}\n"
+  )
+  with_server(() => {
+    expect send(
+      "app",
+      "1 load {[120, 2000][Int(seed % 2)]}\n{street_lines.join("")}ban 0 0 1\nend\n",
+    ) == "1 ok 1\n"
+    replies = tasks.map_index(3, i => send("client-{i}", calls[i].join("\n") + "\n"))
+    for i, reply in replies {
+      expect reply.lines().size == 6 + 3 + 3 * 4
+      for line in reply.lines() {
+        words = line.words().list()
+        if words[1] is "ok" | "done" { continue }
+        (id, version) = (number(words[0]), number(words[2]))
+        expect id == 0 or is_confirmed_by(reply, id - 1, version)
+        closed =
+          send("app", "1 closures {version}\n").words().list()[3..].map(it => Size(number(it)))
+        expect_right(Town { ..ring, closed }, net, calls[i][id].words().list(), words)
+      }
+    }
+  })
+}
+
+// Whether this closure was confirmed with a version no later than the given one.
+fn is_confirmed_by(reply: Str, id: u32, version: u32) -> Bool {
+  reply.lines().any(line => line.strip_prefix("{id} ok ") is some(rest) and number(rest) <= version)
+}
+
+fn expect_right(now: Town, net: Network, call: [Str], answer: [Str]) {
+  closed = BitSet.of(now.closed)
+  if answer[1] == "row" {
+    times = search.row(net, closed, number(call[2 + number(answer[3])]), call[6..].map(number))
+    expect answer[4..].map(it => it.to_int()) == times
+    return
+  }
+
+  (from, to) = (number(call[2]), number(call[3]))
+  seconds = search.trip(net, closed, from, to)?.seconds
+  expect answer[1] == if seconds is none { "no_route" } else { "route" }
+  if seconds is none { return }
+  var at = from
+  legs = answer[5..].map(step => {
+    (street, next) = step.cut('>')
+    Leg { street: number(street), from: replace(edit at, number(next else "")), to: at }
+  })
+
+  expect answer[3].to_int() == seconds and now.time_along(from, to, legs) == seconds
 }
