@@ -6,7 +6,7 @@
 part repairs
 
 import bitset { BitSet }
-import ./min_plus { Product, Rows, Time, blank, lanes, no_way }
+import ./min_plus { Product, Rows, Time, are_safe, blank, lanes, no_way }
 import ./nodes { Node, Span }
 import ./shapes { Arc, Half, Place, Shape }
 import ./streets { Street, StreetId }
@@ -17,6 +17,8 @@ pub type Cell<T: Time> {
   pub readonly halves: List<Frozen<Cell<T>>>,
   times: Frozen<List<T>>,
 }
+  // No cell keeps a time that's too long to add to another, whether it's measured or repaired.
+  claim are_safe(@times.value)
 
 pub fn Cell.arc_times<T: Time>(self) -> [T] { @times.value[..@shape.arcs.size] }
 
@@ -166,6 +168,8 @@ fn Cell.is_same_across<T: Time>(self, other: Cell<T>) -> Bool {
 }
 
 fn add_arc_times<T: Time>(edit times: List<T>, shape: Shape, traffic: Traffic) {
+  claim if succeeds and are_safe(old times) { are_safe(times) }
+
   for arc in shape.arcs {
     time = min_plus.checked<T>(traffic.streets[arc.street].seconds)
     times.push(if traffic.closed.has(arc.street) { no_way<T>() } else { time })

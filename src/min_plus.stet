@@ -34,30 +34,78 @@ pub inline fn no_way<T: Time>() -> T { T.of(T.no_way) }
 // time is checked for that before it's added to another.
 pub data TooLong {}
 
+pub spec fn is_safe<T: Time>(time: T) -> Bool {
+  time.seconds() == T.no_way or time.seconds() <= T.no_way / 2
+}
+
+pub spec fn are_safe<T: Time>(times: [T]) -> Bool {
+  every i in 0..times.size { is_safe(times[i]) }
+}
+
+// A sum of safe times is exact, and never passes for there being no way.
+pub proof fn safe_times_add_up(a: Narrow, b: Narrow, c: Wide, d: Wide) {
+  require is_safe(a), is_safe(b), is_safe(c), is_safe(d)
+  claim is_exact_sum(a, b) and is_exact_sum(c, d)
+}
+
+spec fn is_exact_sum<T: Time>(first: T, second: T) -> Bool {
+  sum = no_way<T>().or_sum(first, second).seconds()
+  if max(first.seconds(), second.seconds()) == T.no_way { return sum == T.no_way }
+  sum == first.seconds() + second.seconds() < T.no_way
+}
+
 pub fn checked<T: Time>(seconds: Int) -> T {
+  claim succeeds == (seconds <= T.no_way / 2)
+  claim if succeeds { result.seconds() == seconds }
+
   if seconds > T.no_way / 2 { fail TooLong {} }
   T.of(seconds)
 }
 
 pub fn check<T: Time>(times: [T]) {
+  claim succeeds == are_safe(times)
+
   if times.size < lanes { check_vectors(times.list() + blank<T>(0)) } else { check_vectors(times) }
 }
 
 simd fn check_vectors<T: Time>(times: [T]) {
   require times.size >= lanes
+  claim succeeds == are_safe(times)
 
   var longest = [T.of(0); lanes]
   for start in 0..times.size by lanes {
+    invariant if are_safe(times) { are_short(longest) }
+    invariant if are_short(longest) {
+      every i in 0..min(start, times.size) { is_safe(times[i]) }
+    }
+
+    spec (before, first) = (longest, min(start, times.size - lanes))
     part = times[min(start, times.size - lanes)..][..lanes]
     for lane in 0..lanes {
+      invariant every k in 0..lanes { before[k] <= longest[k] }
+      invariant if are_safe(times) { are_short(longest) }
+      invariant every i in first..first + lane {
+        is_safe(times[i]) or times[i] <= longest[i - first]
+      }
+
       time = if part[lane] < no_way<T>() { part[lane] } else { T.of(0) }
       longest[lane] = max(longest[lane], time)
     }
   }
 
   var most = T.of(0)
-  for lane in 0..lanes { most = max(most, longest[lane]) }
+  for lane in 0..lanes {
+    invariant (most.seconds() <= T.no_way / 2)
+      == every k in 0..lane { longest[k].seconds() <= T.no_way / 2 }
+
+    most = max(most, longest[lane])
+  }
+
   _ = checked<T>(most.seconds())
+}
+
+spec fn are_short<T: Time>(longest: [T; lanes]) -> Bool {
+  every k in 0..lanes { longest[k].seconds() <= T.no_way / 2 }
 }
 
 pub simd fn least<T: Time>(times: [T]) -> T {
