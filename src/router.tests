@@ -79,3 +79,10 @@ test "a map gets the quickest kind of router that suits it" {
   streets = List.filled_by(4000, _ => two_way(u32(rng.below(1000)), u32(rng.below(1000)), 1))
   expect Router(Frozen.of(Town { size: 1000, streets }.map())) is :plain(_, _)
 }
+
+test "a map where most ways into junctions have bans is left to the plain search" {
+  streets = List.filled_by(3000, i => two_way(u32(i / 30), u32(i / 30 + 1), 1))
+  bans = List.filled_by(3000, i => Turn { from: u32(i), via: u32(i / 30), onto: u32(i) })
+  router = Router(Frozen.of(Town { size: 101, streets, bans }.map()))
+  expect router is :plain(_, _) and router.trip(0, 100)?.seconds == 100
+}

@@ -109,10 +109,66 @@ fn wide_tables(side: Size, roads: City) {
   verify(times[1] < max(times[0], times[2]) * 12, "eight take about four times as long as two")
 }
 
+// Planners on two connections each keep more endless tables open than there are places for plans.
+fn nobody_waits_for_a_table(side: Size, roads: City) {
+  running = Server.start()
+  var rng = random.new(5), client = running.connect()
+  _ = client.ask(roads.load)
+  endless = Table { version: 1, source_count: 16_000, target_count: 16_000 }
+  calls = List.filled_by(4, id => endless.call(id, side, edit rng)).join("")
+  tasks.cancel_when(
+    () => {
+      client.send(calls)
+      var begun = Set<Int>()
+      while begun.size < 4 { begun.add(endless_row(client.line())) }
+
+      client.send(
+        Table { version: 1, source_count: 100, target_count: 100 }.call(4, side, edit rng)
+      )
+      client.send(
+        Table { version: 1, source_count: 300, target_count: 300 }.call(5, side, edit rng)
+      )
+      for id in 100..150 {
+        client.send("{id} trip {stops(side, side, 2, edit rng).join(" ")}\n")
+      }
+
+      var open_count = 52
+      while open_count > 0 {
+        line = client.line()
+        words = line.words_n(3)
+        if number(words[0]) < 4 {
+          _ = endless_row(line)
+        } else if words[1] != "row" {
+          open_count -= 1
+        }
+      }
+    },
+    () => read_endlessly(running, calls) catch _ {
+      verify(tasks.is_canceled(), "the other planner is answered")
+    },
+  )
+
+  running.stop()
+}
+
+// Returns the table's id.
+fn endless_row(line: Str) -> Int {
+  words = line.words_n(3)
+  verify(words[1] == "row", "everything else is answered before an endless table is done")
+  number(words[0])
+}
+
+fn read_endlessly(running: Server, calls: Str) {
+  var client = running.connect()
+  client.send(calls)
+  while not tasks.is_canceled() { _ = endless_row(client.line()) }
+}
+
 fn main() {
   side = settings.int("SIDE", 2) else 500
   var rng = random.new(1)
   roads = City(side, 1, edit rng)
   tables_between_closures(side, roads)
   wide_tables(side, roads)
+  nobody_waits_for_a_table(side, roads)
 }
