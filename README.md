@@ -63,7 +63,9 @@ As a network loads, it's cut in two at a few junctions, and so is each half, dow
 Times are kept in 16 bits, or in 32 if one is over about 4.5 hours, which takes nearly twice the memory. A plain search (Dijkstra's) takes over for times too long for that, and for a map where no short cuts are found or most ways into junctions have bans. It gives the same times, but hundreds of times more slowly.
 
 ## How the effort is shared
-Trips and rows wait in separate lines, and run on separate threads. Connections take turns, and so do a connection's tables, a batch each. A batch has about 16,000 entries and at least four rows, or with the plain search one row. A finished trip is sent ahead of any unsent batches, and a table pauses while its rows aren't being read. A trip can't overtake rows that are already in TCP's buffers, so read promptly. An open table keeps its version's matrices, so many tables with large closures between them can take several times the memory below.
+Trips and tables wait in separate lines, for searches and for closures to be worked in, and search on separate threads. Connections take turns, and so do a connection's tables, a batch each. A batch has about 16,000 entries and at least four rows, or with the plain search one row. A finished trip is sent ahead of any unsent batches, and a table pauses while its rows aren't being read. A trip can't overtake rows that are already in TCP's buffers, so read promptly.
+
+A table that's being worked on has a *plan*, which keeps its version's matrices. A connection has plans for at most three long tables and three short ones. If more are open, a table gives its plan up after a turn, which lasts four times as long as making it did. So 60 tables of 2,000 by 2,000, with 200 streets closed after each, peak at 190 MB in a city of 250,000 junctions that loads in 60 MB, and at 1,170 MB in one of 2 million that loads in 450 MB. That limit is for each connection, so more connections can take more. A network that has been replaced also stays in memory until its calls end.
 
 test/morning.stet times a delivery app's morning on one connection. It loads a grid with main roads and expressways, and asks for three tables of 1,000 by 1,000, 40 of 150 by 150 and 3,000 trips, 16 at a time, with a closure after every 20. On four cores, whose speed drifts by a third:
 
@@ -77,16 +79,28 @@ test/morning.stet times a delivery app's morning on one connection. It loads a g
 | All the calls, with just the plain search | 120 s | about 40 minutes |
 
 ## What's proved, and what's tested
-**The routes and tables of an ordinary city are only tested.** Tests compare them with the plain search's, on generated maps with bans, closures, streets that take no time and times at each limit.
+The proofs are about calls that return. That a search finishes is only tested, and indexes and sums that aren't proved safe are checked at run time.
 
-**Proved of the plain search,** for every network and set of closures, if it returns:
-- A route leads from its start to its end. It takes no banned turn, never goes the wrong way down a street and uses no closed street.
-- Its time is the sum of its streets' times, and no legal route is quicker. A trip gets no route only if there is none.
-- Each entry of a row equals the time of the single trip under the same closures.
+**Checked on every trip, by a check that's proved.** A route leads from its start to its end. It takes no banned turn, never goes the wrong way down a street and uses no closed street, and its time is the sum of its streets'. Each route from the matrices is driven over the loaded map before it's sent. The check is proved to pass just the legal routes, and one that failed it would end its connection and not be sent.
 
-It's also proved that closing or reopening changes exactly the streets that were named and adds one to the version, or is refused and changes nothing. Bringing the matrices into line with those closures is only tested.
+**Only tested, for an ordinary city:** that the route is the *quickest*, that `no_route` means that there is none, and that *a table's entries* are right and equal its trips' times. All three rest on the cuts, the matrices and their repair after closures, which aren't proved. Tests compare them with the plain search, on generated maps with bans, closures, streets that take no time and times at each limit, and in two whole mornings.
 
-**Also only tested:** that searches finish; reading calls and networks, and writing answers; that every row of a table uses the same closures and comes once; that an answer names the version that it used, and `closures` lists that version's streets; that trips overtake tables and tables take turns; canceling, limits, slow clients and shutdown. Indexes and sums that aren't proved safe are checked at run time.
+**Proved of the plain search,** for every network and set of closures: its routes are legal and quickest, a trip gets no route only if there is none, and each entry of a row equals the time of the single trip.
+
+**Also proved:**
+
+| What | Where the proof stops |
+|-|-|
+| A route is checked against the network and closures of the version that its line names. A router holds its version's map and closures however it was made or widened, and each plan of a table comes from a router for that table's version | Routers and calls are matched by version number, at run time. The state is proved never to give a number twice, and main makes just one state. That a router's matrices follow its closures is only tested, as is that a call takes the latest version |
+| Closing or reopening changes exactly the streets that were named and adds one to the version, or is refused and changes nothing. A load leaves nothing closed | That `closures` lists an earlier version's streets is only tested |
+| No region keeps a time that's too long for its 16 or 32 bits, and any two that it keeps add up exactly. Each move to wider times, or to the plain search, keeps the map | That a search notices when its own totals get too long is only tested |
+| A map takes just the street or ban that it's given if that's valid and within the limits, and otherwise stays as it was | Which error it gives is only tested |
+| A line is read as a call, a street or a ban just when its words say so. The quick reader of streets takes one whole line and gives it the same meaning | Splitting the input into lines, and acting on each, are only tested |
+| A `route`, `no_route` or `row` line is, byte for byte, the one for what was found, under its call's ID and version | The other lines, and passing lines between threads and to the socket, are only tested |
+| A table's row order has each source once. Each batch starts where the last ended, and `done` is only written when every row has been begun and no batch is counted as open | That the workers then send each row once is only tested |
+| A connection's agenda keeps at most six plans. The trips' workers never use the tables' lines or row threads | Memory and waiting times are only tested. A worker may hold one more plan while it finishes a batch, and large jobs of both kinds share the helper threads |
+
+**Also only tested:** that trips overtake tables and tables take turns; canceling, limits, slow clients and shutdown.
 
 ## The source
 | In src/ | |
@@ -96,9 +110,12 @@ It's also proved that closing or reopening changes exactly the streets that were
 | links, dissection, bands, nodes, shapes | Cutting a map into regions, and each region's graph |
 | min_plus, cells, repairs, hierarchy | The regions' times, and how closures change them |
 | trips, unpacking, tables | Routes and rows from those times |
+| vetting | The check on each route |
 | router | Choosing 16 bits, 32 or the plain search |
+| prepared, answers | A router for one version, and the answers from it |
 | state, history | The shared network, its closures and their versions |
 | agenda, workers, searchers, jobs | What a connection is owed, and the tasks and threads that work on it |
 | protocol, digits, loading, talk, main | The lines, a connection's loop, and starting up |
+| wording, proofs/protocol, proofs/digits | What the lines have to say, and the proofs that they do |
 
-src/main.tests runs the server on a simulated network. test/run.stet runs the built one on the largest network, which needs the plain search, and test/morning.stet checks its answers for two whole mornings.
+src/main.tests runs the server on a simulated network. test/run.stet runs the built one on the largest network, which needs the plain search, and test/morning.stet checks the answers and the trips' waits of two whole mornings, and drives every route. test/crowds.stet sends many large tables at once, and bounds their time and, on Linux, their memory.
