@@ -180,3 +180,14 @@ test "in any order of events, a table ends once, and if it's done it has had eac
     expect lines.size == size or (canceled.has(id) and lines.size < size)
   }
 }
+
+test "trips are only searched together if they have the same version" {
+  var roads = state.State(), agenda = Agenda()
+  for id in 0..6 {
+    if id is 0 | 2 { _ = roads.load(small_router()) }
+    agenda.add_trip(Trip { id: u64(id), snapshot: roads.snapshot_for([]), from: 0, to: 0 })
+  }
+
+  expect (try agenda.next_trips(1)).map(trip => trip.id) == [0, 1]
+  expect (try agenda.next_trips(1)).map(trip => trip.id) == [2, 3, 4, 5]
+}

@@ -371,3 +371,47 @@ fn expect_right(now: Town, net: Network, call: [Str], answer: [Str]) {
 
   expect answer[3].to_int() == seconds and now.time_along(from, to, legs) == seconds
 }
+
+test "calls whose totals outgrow their router go on with a wider one, under their own closures" {
+  // Each region's times fit in 16 bits, or in 32, but those from end to end of the chain don't.
+  seconds = each(110, 7_200_000)
+  chain = List.filled_by(300, i => "oneway {i} {i + 1} {seconds}\n").join("")
+  sources = List.filled_by(300, i => "{i}").join(" ")
+  (table, trip) = ("2 table {sources} to 300\n", "3 trip 0 300\n")
+  with_server(() => {
+    expect send("app", "1 load 301\n{chain}end\n") == "1 ok 1\n"
+    reply = send(
+      "app",
+      each(table + "4 close 150\n5 reopen 150\n" + trip, trip + table + "4 close 150\n"),
+    ).lines()
+    rows =
+      List.filled_by(300, row => "2 row 1 {row} {(300 - row) * seconds}\n").join("") + "2 done 1\n"
+    expect reply.filter(line => line.starts_with("2 ")).sorted() == rows.lines().sorted()
+    expect reply.count(
+      line => line.starts_with("3 route ") and line.contains(" {300 * seconds} 0 0>1 ")
+    ) == 1
+
+    _ = send("app", "6 close 150\n")
+    expect send("app", "7 table 0 to 150 300\n").words().list()[4..6] == ["{150 * seconds}", "-"]
+  })
+}
+
+test "more tables than can have plans each keep their closures, as trips run ahead of them" {
+  with_town(() => {
+    calls = List.filled_by(
+      8,
+      id => long_table(id) + "9 {if id % 2 == 0 { "close" } else { "reopen" }} 1\n",
+    )
+    var output = send_and_stall("app", calls.join(""))
+    wait(1s)
+    expect send("driver", "1 trip 1 2\n") == "1 route 9 30 1 1>2\n"
+    output += send("app", "")
+    for id in 0..8 {
+      times = (if id % 2 == 0 { " 30" } else { " 200" }).repeat(2000)
+      rows = List.filled_by(long_table_rows, row => "{id} row {id + 1} {row}{times}\n").join("")
+      lines = output.lines().filter(line => line.starts_with("{id} "))
+      expect lines.last() == "{id} done {id + 1}"
+      expect lines[..lines.size - 1].sorted() == rows.lines().sorted()
+    }
+  })
+}
