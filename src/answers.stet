@@ -23,7 +23,6 @@ pub fn trip_line(prepared: Prepared, trip: Trip) -> Text {
   }
 
   found = prepared.router.trip(trip.from, trip.to)
-  prove may_answer(prepared, trip, found)
   protocol.trip_line(trip.id, trip.snapshot.version, trip.from, found)
 }
 

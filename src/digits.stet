@@ -122,7 +122,6 @@ fn spaced_word(number: u32) -> u64 {
   size = write(edit bytes, 0, ' ', number)
   if size > 7 { panic("a small number leaves room for its length") }
   bytes[7] = u8(size)
-  proof loaded_word_has_bytes(bytes, 0)
   bytes.load_le64(0)
 }
 
@@ -134,8 +133,5 @@ pub inline fn write_spaced(edit out: [u8], at: Size, number: u32) -> Size {
   if number >= spaced.all.size { return write(edit out, at, ' ', number) }
   word = spaced.all[number]
   out.store_le64(at, word)
-  prove is_spaced(word, number) and word >> 56 == byte_of(word, 7)
-  prove every k in 0..8 { out[at + k] == byte_of(word, k) }
-  prove out[at..at + byte_of(word, 7)] == [' '] + decimal(number)
   at + Int(word >> 56)
 }

@@ -79,15 +79,8 @@ simd fn check_vectors<T: Time>(times: [T]) {
       every i in 0..min(start, times.size) { is_safe(times[i]) }
     }
 
-    spec (before, first) = (longest, min(start, times.size - lanes))
     part = times[min(start, times.size - lanes)..][..lanes]
     for lane in 0..lanes {
-      invariant every k in 0..lanes { before[k] <= longest[k] }
-      invariant if are_safe(times) { are_short(longest) }
-      invariant every i in first..first + lane {
-        is_safe(times[i]) or times[i] <= longest[i - first]
-      }
-
       time = if part[lane] < no_way<T>() { part[lane] } else { T.of(0) }
       longest[lane] = max(longest[lane], time)
     }

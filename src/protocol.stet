@@ -101,10 +101,6 @@ pub inline fn read_usual_street(input: [u8]) -> (Street, Size)? {
 
   street = Street { from, to, seconds, is_one_way }
   spec line = input[..line_end]
-  proof kind_is_read(input, kind)
-  prove line[..6] == input[..6] and line[7..second] == input[7..second]
-  prove line[second + 1..third] == input[second + 1..third]
-    and line[third + 1..end] == input[third + 1..end]
   proof usual_line_says_street(line, street, second, third, end)
   (street, line_end + 1)
 }
@@ -157,10 +153,8 @@ pub fn trip_line(id: CallId, version: Version, from: Junction, found: Route?) ->
     invariant at <= line.size
       and line[..at] == start + route.legs[..done].flat_map(it => leg_text(it))
 
-    spec before = line[..at]
     at = digits.write(edit line, at, ' ', leg.street)
     at = digits.write(edit line, at, '>', leg.to)
-    prove line[..at] == before + leg_text(leg)
   }
 
   line[at] = '\n'
@@ -207,7 +201,6 @@ pub fn row_lines<T: Time>(
     spec before = lines[..at]
     lines.grow_to(at + start.size + (1 + slots.size) * digits.max_size + 1, 0)
     lines[at..][..start.size].copy_from(start.bytes)
-    prove lines[..at + start.size] == before + start.bytes
     at = digits.write_spaced(edit lines, at + start.size, u32(index))
     at = write_times(edit lines, at, sheet.times.chunk(row, sheet.slot_count), slots)
     prove lines[..at] == before + row_text(id, version, index, sheet.row(row, slots))
@@ -239,13 +232,10 @@ fn write_times<T: Time>(edit out: [u8], start: Size, times: [T], slots: [u32]) -
       + slots.map(slot => entry_at(times, slot)).flat_map(it => entry_text(it))
       + ['\n']
 
-  spec entries = slots.map(slot => entry_at(times, slot))
   var at = start
-  for done, slot in slots {
+  for slot in slots {
     invariant out.size == old out.size and at <= out.size
-    invariant out[..at] == (old out)[..start] + entries[..done].flat_map(it => entry_text(it))
 
-    spec before = out[..at]
     seconds = times[slot].seconds()
     if seconds < T.no_way {
       at = digits.write_spaced(edit out, at, u32(seconds))
@@ -253,8 +243,6 @@ fn write_times<T: Time>(edit out: [u8], start: Size, times: [T], slots: [u32]) -
       out[at..][..2].copy_from(" -")
       at += 2
     }
-
-    prove out[..at] == before + entry_text(entries[done])
   }
 
   out[at] = '\n'

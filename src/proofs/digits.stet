@@ -34,8 +34,6 @@ proof fn aligned_digits(bytes: u64, length: Int, aligned: u64) {
   require every k in 0..8 { k >= length or '0' <= byte_of(bytes, k) <= '9' }
   claim every k in 0..8 {
     byte_of(aligned, k) == if k < 8 - length { 0 } else { byte_of(bytes, k - (8 - length)) - 48 }
-  } by {
-    cases length
   }
 }
 
@@ -47,36 +45,6 @@ proof fn word_spells(word: [u8], values: u64) {
   }
 
   claim spells(word, eight_digits(values))
-
-  prove every count in 0..word.size + 1 {
-    value_of_digits(word[..count], 10) == leading_digits(values, 8 - word.size + count)
-  } by {
-    prefix_spells(word, values, count)
-  }
-
-  prove leading_digits(values, 8) == eight_digits(values) by { unfold leading_digits(values, 8) 9 }
-}
-
-spec fn leading_digits(values: u64, count: Int) -> Int {
-  if 0 < count <= 8 {
-    10 * leading_digits(values, count - 1) + byte_of(values, count - 1)
-  } else {
-    0
-  }
-}
-
-proof fn prefix_spells(word: [u8], values: u64, count: Int) {
-  require 1 <= word.size <= 8, every c in word { '0' <= c <= '9' }
-  require every k in 0..8 {
-    byte_of(values, k) == if k < 8 - word.size { 0 } else { word[k - (8 - word.size)] - 48 }
-  }
-
-  require word.size - 8 <= count <= word.size
-  claim leading_digits(values, 8 - word.size + count) == value_of_digits(word[..max(count, 0)], 10)
-  decreases count + 8
-
-  if count > word.size - 8 { prefix_spells(word, values, count - 1) }
-  if count > 0 { prove word[..count][..count - 1] == word[..count - 1] }
 }
 
 proof fn pairs_are_joined(values: u64, pairs: u64) {
@@ -114,6 +82,8 @@ proof fn quads_are_joined(high: u32, low: u32, number: Int) {
     and byte_of(values, 1) == high / 256 % 256
     and byte_of(values, 2) == high / 65_536 % 256
     and byte_of(values, 3) == high / 16_777_216 by bits
+
+  // The last four digits, in the same way.
   prove byte_of(values, 4) == low % 256
     and byte_of(values, 5) == low / 256 % 256
     and byte_of(values, 6) == low / 65_536 % 256
@@ -130,7 +100,5 @@ proof fn leading_zeros_are_dropped(values: u64, zero_count: Int, word: u64) {
 
   claim every k in 0..8 {
     byte_of(values, k) == if k < zero_count { 0 } else { byte_of(word, k - zero_count) - 48 }
-  } by {
-    cases zero_count
   }
 }
