@@ -56,3 +56,44 @@ fn expect_trip_first(changed: Notify) {
   changed.wake_all()
   expect output_after_a_while() == "2 route 3 3 0 2>1\n"
 }
+
+// With this many junctions, routers are made on the searchers' threads. Street i takes i seconds.
+fn load_city(street_count: Size) {
+  town = Town { size: 2000, streets: List.filled_by(street_count, i => one_way(0, 1, u32(i))) }
+  router = Router(Frozen.of(town.map()))
+  _ = shared_state.change(Roads, (roads, _) => roads.load(router))
+}
+
+// Runs the workers during a scene, and returns the version of each router that's made for trips.
+fn versions_worked_in(changed: Notify, scene: concurrent fn()) -> List<Int> {
+  var versions = List<Int>()
+  tasks.cancel_when(
+    () => mailbox.serve(TripJobs, job => {
+      if job is :change(_, snapshot) { versions.push(snapshot.version) }
+      _ = tasks.sleep(1ms)
+      mailbox.call(RowJobs, job) catch _ { :stopped }
+    }),
+    () => tasks.cancel_when(scene, () => {
+      _ = tasks.all(() => run(changed), () => searchers.serve(RowJobs))
+    }),
+  )
+
+  versions
+}
+
+test "trips that a later table has passed have their closures worked in just once" {
+  load_city(3)
+  snapshot = close(0)
+  for id in 0..100 {
+    Calls.add_trip(Trip { id: u64(id), snapshot, from: 0, to: 1 })
+  }
+
+  table = Table { id: 100, snapshot: close(1), sources: [0], targets: [1], row_order: [0] }
+  expect Calls.add_table(Frozen.of(table))
+
+  versions = versions_worked_in(Notify.new(), () => {
+    expect output_after_a_while().count(" route 2 1 0 1>1\n") == 100
+  })
+
+  expect versions == [2]
+}
