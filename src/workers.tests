@@ -97,3 +97,55 @@ test "trips that a later table has passed have their closures worked in just onc
 
   expect versions == [2]
 }
+
+type Event = trips(count: u8) | closure | table | trip_elsewhere | pause(ms: u8)
+type Events = List<Event> where it.size <= 30
+
+test "whatever else is asked for, a connection's trips have no version worked in twice" (
+  events: Events,
+) {
+  load_city(events.size + 1)
+  changed = Notify.new()
+  versions = versions_worked_in(changed, () => {
+    var expected = ""
+    for at, event in events {
+      // Each version has closed the quickest street that was left.
+      snapshot = shared_state.read(Roads, roads => roads.snapshot_for([]))
+      (version, street) = (snapshot.version, snapshot.version - 1)
+      match event {
+        :trips(count) => for id in 100 * at..100 * at + count % 40 {
+          Calls.add_trip(Trip { id: u64(id), snapshot, from: 0, to: 1 })
+          expected.add("{id} route {version} {street} 0 {street}>1\n")
+        }
+        :closure => _ = close(u32(street))
+        :table => {
+          id = u64(100 * at)
+          table = Table { id, snapshot, sources: [0], targets: [1], row_order: [0] }
+          expect Calls.add_table(Frozen.of(table))
+          expected.add("{id} row {version} 0 {street}\n{id} done {version}\n")
+        }
+        :trip_elsewhere => {
+          made = Frozen.of(newest_router(snapshot.network).under(snapshot))
+          shared_state.change(Roads, (roads, _) => roads.offer_router(made))
+        }
+        :pause(ms) => _ = tasks.sleep(Duration.from_ms(ms % 8))
+      }
+
+      changed.wake_all()
+    }
+
+    expect all_output(changed).lines().sorted() == expected.lines().sorted()
+  })
+
+  expect Set.of(versions).size == versions.size
+}
+
+fn all_output(changed: Notify) -> Text {
+  var output = ""
+  while not Calls.is_finished() {
+    changed.wake_all()
+    output.add(output_after_a_while())
+  }
+
+  output
+}
