@@ -58,7 +58,7 @@ When the server ends a connection it sends `bye REASON` if it can: `bad_line`, `
 **Limits.** A network has up to 2 million junctions, 4 million streets, 1 million bans, and 64 streets at a junction. A line has up to 256 KiB, which is a table of at least 16,000 by 16,000. A connection has up to 64 open tables. Junctions, streets and a street's seconds are below 2^32, and IDs below 2^64.
 
 ## How it finds routes
-As a network loads, it's cut in two at a few junctions, and so is each half, down to regions of under 100. Each region keeps matrices of the times between its cut and its border. A trip climbs from both its ends to the regions that have them both, and a batch of rows is a few products of those matrices, in vector instructions. A closure changes only the regions around its street, and versions share the rest. That work is done when a trip or a table first needs the version, so that call waits for it.
+As a network loads, it's cut in two at a few junctions, and so is each half, down to regions of under 100. Each region keeps matrices of the times between its cut and its border. A trip climbs from both its ends to the regions that have them both, and a batch of rows is a few products of those matrices, in vector instructions. A closure changes only the regions around its street, and versions share the rest. That work is done when a trip or a table first needs the version, so that call waits for it. A connection keeps the matrices that its open trips last needed, so they don't repeat the work when later calls move on to newer closures.
 
 Times are kept in 16 bits, or in 32 if one is over about 4.5 hours, which takes nearly twice the memory. A plain search (Dijkstra's) takes over for times too long for that, and for a map where no short cuts are found or most ways into junctions have bans. It gives the same times, but hundreds of times more slowly.
 

@@ -32,6 +32,8 @@ pub shared port Calls = Agenda {
   is_finished,
   keep_router,
   router_for,
+  keep_trip_router,
+  last_trip_router,
   keep_table_router,
   last_table_router,
   add_trip,
@@ -71,6 +73,7 @@ type OpenTable {
 pub type Agenda {
   routers: Map<Version, Frozen<Prepared>> = Map(),  // by their networks' versions
   open_trips: Map<CallId, Version> = Map(),         // each one's network
+  trip_router: Frozen<Prepared>? = none,
   table_router: Frozen<Prepared>? = none,
   waiting_trips: Deque<Trip> = Deque(),
   tables: List<OpenTable> = [],  // The one that has waited longest for a turn is first.
@@ -110,7 +113,12 @@ pub fn Agenda.router_for(self, network: Loaded) -> Frozen<Prepared>? {
   @routers.get(network.version)
 }
 
-// Tables fall behind the trips, so the next one's router is often best made from the last one's.
+// Trips and tables can each fall behind the newest router, so the next one's is often the last
+// one's, or best made from it.
+pub fn Agenda.keep_trip_router(edit self, made: Frozen<Prepared>) { @trip_router = made }
+
+pub fn Agenda.last_trip_router(self) -> Frozen<Prepared>? { @trip_router }
+
 pub fn Agenda.keep_table_router(edit self, made: Frozen<Prepared>) { @table_router = made }
 
 pub fn Agenda.last_table_router(self) -> Frozen<Prepared>? { @table_router }
@@ -121,14 +129,21 @@ fn Agenda.drop_unused_routers(edit self) {
       or @tables.any(it => it.table.snapshot.network.version == network)
   })
 
+  if @trip_router is some(kept) and not @open_trips.any((_, it) => it == kept.network.version) {
+    @trip_router = none
+  }
+
   if @table_router is some(kept) and not @tables.any(it => kept.shares_network(it.table.snapshot)) {
     @table_router = none
   }
 }
 
-pub fn Agenda.add_trip(edit self, take trip: Trip) {
+// `newest` is the newest router as the trip arrives. There may be a newer one by its turn.
+pub fn Agenda.add_trip(edit self, take trip: Trip, newest: Frozen<Prepared>) {
   @open_trips[trip.id] = trip.snapshot.network.version
   @waiting_trips.push_back(trip)
+  if @trip_router is none { @trip_router = newest }
+  @keep_router(newest)
 }
 
 // One worker's share of the oldest trips, which all have the same version.

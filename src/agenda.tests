@@ -67,7 +67,7 @@ test "unsent rows pause a table, and a trip overtakes them" {
   var agenda = Agenda()
   expect agenda.add_table(table_of(1, 100))
   while agenda.begin_row() is not none { agenda.finish_row(1, "row\n") }
-  agenda.add_trip(Trip { id: 2, snapshot: snapshot(), from: 0, to: 0 })
+  agenda.add_trip(Trip { id: 2, snapshot: snapshot(), from: 0, to: 0 }, prepared())
   trips = try agenda.next_trips(1)
   expect trips.map(trip => trip.id) == [2]
   agenda.finish_trips(trips, "route\n")
@@ -130,12 +130,13 @@ test "the last batch has the rows that are left" {
 test "a network's router is kept for just as long as it has open calls" {
   var agenda = Agenda()
   network = snapshot().network
-  agenda.add_trip(Trip { id: 1, snapshot: snapshot(), from: 0, to: 0 })
+  agenda.add_trip(Trip { id: 1, snapshot: snapshot(), from: 0, to: 0 }, prepared())
   expect agenda.add_table(table_of(2, 1))
-  agenda.keep_router(prepared())
   agenda.keep_table_router(prepared())
+  expect agenda.last_trip_router() is not none
   trips = try agenda.next_trips(1)
   agenda.finish_trips(trips, "route\n")
+  expect agenda.last_trip_router() is none
   expect agenda.router_for(network) is not none and agenda.last_table_router() is not none
   agenda.cancel_table(2)
   expect agenda.router_for(network) is none and agenda.last_table_router() is none
@@ -185,7 +186,10 @@ test "trips are only searched together if they have the same version" {
   var roads = state.State(), agenda = Agenda()
   for id in 0..6 {
     if id is 0 | 2 { _ = roads.load(small_router()) }
-    agenda.add_trip(Trip { id: u64(id), snapshot: roads.snapshot_for([]), from: 0, to: 0 })
+    agenda.add_trip(
+      Trip { id: u64(id), snapshot: roads.snapshot_for([]), from: 0, to: 0 },
+      prepared(),
+    )
   }
 
   expect (try agenda.next_trips(1)).map(trip => trip.id) == [0, 1]

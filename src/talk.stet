@@ -130,8 +130,7 @@ fn Session.start(edit self, call: Call) {
     }
     :trip(from, to) => {
       (snapshot, prepared) = roads_for([from, to])
-      Calls.add_trip(Trip { id, snapshot, from, to })
-      Calls.keep_router(prepared)
+      Calls.add_trip(Trip { id, snapshot, from, to }, prepared)
     }
     :cancel => Calls.cancel_table(id)
     :table(sources, targets) => {

@@ -153,25 +153,32 @@ fn with_router<R: Owned>(
 }
 
 fn router_for_trips(snapshot: Snapshot, failed_bits: Int) -> Frozen<Prepared> {
-  in_turn(
-    TripRouterTurns,
-    () => make_router(newest_router(snapshot.network), snapshot, failed_bits, TripJobs),
-  )
+  if Calls.last_trip_router() is some(last) and is_ready(last.value, snapshot, failed_bits) {
+    return last
+  }
+
+  in_turn(TripRouterTurns, () => {
+    nearest = nearest_router(Calls.last_trip_router(), snapshot)
+    made = make_router(nearest, snapshot, failed_bits, TripJobs)
+    Calls.keep_trip_router(made)
+    made
+  })
 }
 
 fn router_for_table(snapshot: Snapshot, failed_bits: Int) -> Frozen<Prepared> {
   // A router that's being made for trips is often the one that's needed.
   in_turn(TripRouterTurns, () => {})
   in_turn(TableRouterTurns, () => {
-    var nearest = newest_router(snapshot.network)
-    if Calls.last_table_router() is some(last) and last.is_nearer(nearest.value, snapshot) {
-      nearest = last
-    }
-
+    nearest = nearest_router(Calls.last_table_router(), snapshot)
     made = make_router(nearest, snapshot, failed_bits, RowJobs)
     Calls.keep_table_router(made)
     made
   })
+}
+
+fn nearest_router(last: Frozen<Prepared>?, snapshot: Snapshot) -> Frozen<Prepared> {
+  newest = newest_router(snapshot.network)
+  if last is some(it) and it.is_nearer(newest.value, snapshot) { it } else { newest }
 }
 
 fn newest_router(network: Loaded) -> Frozen<Prepared> {

@@ -20,6 +20,10 @@ fn close(street: u32) -> Snapshot {
   })
 }
 
+fn add_trip(id: Int, snapshot: Snapshot) {
+  Calls.add_trip(Trip { id: u64(id), snapshot, from: 0, to: 1 }, newest_router(snapshot.network))
+}
+
 fn output_after_a_while() -> Text {
   _ = tasks.sleep(1s)
   var output = ""
@@ -52,7 +56,7 @@ test "a trip is answered while a table waits for its router or its rows" {
 
 fn expect_trip_first(changed: Notify) {
   expect output_after_a_while() == ""
-  Calls.add_trip(Trip { id: 2, snapshot: close(1), from: 0, to: 1 })
+  add_trip(2, close(1))
   changed.wake_all()
   expect output_after_a_while() == "2 route 3 3 0 2>1\n"
 }
@@ -84,9 +88,7 @@ fn versions_worked_in(changed: Notify, scene: concurrent fn()) -> List<Int> {
 test "trips that a later table has passed have their closures worked in just once" {
   load_city(3)
   snapshot = close(0)
-  for id in 0..100 {
-    Calls.add_trip(Trip { id: u64(id), snapshot, from: 0, to: 1 })
-  }
+  for id in 0..100 { add_trip(id, snapshot) }
 
   table = Table { id: 100, snapshot: close(1), sources: [0], targets: [1], row_order: [0] }
   expect Calls.add_table(Frozen.of(table))
@@ -114,7 +116,7 @@ test "whatever else is asked for, a connection's trips have no version worked in
       (version, street) = (snapshot.version, snapshot.version - 1)
       match event {
         :trips(count) => for id in 100 * at..100 * at + count % 40 {
-          Calls.add_trip(Trip { id: u64(id), snapshot, from: 0, to: 1 })
+          add_trip(id, snapshot)
           expected.add("{id} route {version} {street} 0 {street}>1\n")
         }
         :closure => _ = close(u32(street))
