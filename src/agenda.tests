@@ -75,6 +75,19 @@ test "unsent rows pause a table, and a trip overtakes them" {
   expect agenda.begin_row() == (1, 16)
 }
 
+test "unsent routes pause the trips, until they're taken" {
+  var agenda = Agenda()
+  for id in [u64(1), 2] {
+    agenda.add_trip(Trip { id, snapshot: snapshot(), from: 0, to: 0 }, prepared())
+  }
+
+  long_route = " 1>1".repeat(100_000)
+  agenda.finish_trips(try agenda.next_trips(8), long_route)
+  expect agenda.next_trips(8)?.size is none
+  expect agenda.take_output() == long_route
+  expect (try agenda.next_trips(8)).map(trip => trip.id) == [2]
+}
+
 test "a canceled table ends after the rows that it had begun" {
   var agenda = Agenda()
   expect agenda.add_table(table_of(1, 5))
