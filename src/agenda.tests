@@ -208,3 +208,47 @@ test "trips are only searched together if they have the same version" {
   expect (try agenda.next_trips(1)).map(trip => trip.id) == [0, 1]
   expect (try agenda.next_trips(1)).map(trip => trip.id) == [2, 3, 4, 5]
 }
+
+type Asked = trips(count: u8) | table(rows: u8)
+
+// Does all the work that the agenda gives out, a job at a time, with this for each route and row.
+fn Agenda.work_until_paused(edit self, answer: Str) {
+  loop {
+    if @next_trips(1) is some(trips) {
+      @finish_trips(trips, answer.repeat(trips.size))
+    } else {
+      (id, _) = @begin_row() else return
+      @finish_row(id, answer)
+    }
+  }
+}
+
+test "whatever a client asks for, little is kept while it isn't reading, and all comes later" (
+  calls: List<Asked>,
+  answer_size: u16,
+) {
+  var agenda = Agenda(), answer_count = 0
+  (roads, router, answer) = (snapshot(), prepared(), "x".repeat(answer_size) + "!")
+  for at, call in calls {
+    match call {
+      :trips(count) => for id in 100 * at..100 * at + count % 30 {
+        agenda.add_trip(Trip { id: u64(id), snapshot: roads, from: 0, to: 0 }, router)
+        answer_count += 1
+      }
+      :table(rows) => if agenda.add_table(table_of(u64(100 * at), rows % 30)) {
+        answer_count += rows % 30
+      }
+    }
+  }
+
+  while not agenda.is_finished() {
+    agenda.work_until_paused(answer)
+    unsent = agenda.all_output()
+
+    // The last jobs, of four trips and of a row, may go over the limit.
+    expect 0 < unsent.size <= 150_000 + 5 * answer.size
+    answer_count -= unsent.count("!")
+  }
+
+  expect answer_count == 0
+}
