@@ -26,7 +26,7 @@
 - A connection works on three long tables at a time, and on three short ones of up to 65,536 entries. The others wait for a turn, which lasts four times as long as it took to get that table ready.
 - A table may repeat junctions, or have no sources or no targets.
 - `cancel` does nothing to a trip, or to a table whose rows have all been found. That table still ends with `done`.
-- With 1,024 trips open, a connection's further calls wait until one is answered. They also wait while the client isn't reading its answers.
+- With 1,024 trips open, a connection's further calls wait until one is answered. While the client isn't reading its answers, its further calls wait and so do its open ones.
 - A client that closes only its sending side still gets its answers. A last line with no newline is ignored.
 - A connection may be idle forever between calls. It's closed after 60 s of silence inside a line or a load, or 60 s of not reading.
 - A load that doesn't fit in memory resets its connection, and the old network stays in use.

@@ -7,8 +7,10 @@ import ./prepared { Prepared }
 import ./protocol { CallId }
 import ./state { Loaded, Version }
 
-// At either of these limits, the connection's input waits.
+// At this limit, the connection's input waits.
 const max_open_trips = 1024
+
+// At this one its open trips wait too, since a route can be far longer than its call.
 const max_unsent_reply_bytes = 64 << 10
 
 const max_trips_at_once = 4
@@ -148,6 +150,7 @@ pub fn Agenda.add_trip(edit self, take trip: Trip, newest: Frozen<Prepared>) {
 
 // One worker's share of the oldest trips, which all have the same version.
 pub fn Agenda.next_trips(edit self, worker_count: Size) -> List<Trip>? {
+  if @replies.size >= max_unsent_reply_bytes { return none }
   var trips: List<Trip> = [try @waiting_trips.pop_front()]
 
   // The plain search is too slow for one trip to wait for another.

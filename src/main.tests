@@ -225,6 +225,19 @@ test "a planner who stops reading holds nobody up, and keeps the table through a
   })
 }
 
+test "a driver who stops reading holds nobody up, and gets every route later" {
+  chain = List.filled_by(300, i => "oneway {i} {i + 1} 1\n").join("")
+  route = "route 1 300 0" + List.filled_by(300, i => " {i}>{i + 1}").join("")
+  with_server(() => {
+    expect send("app", "1 load {each(301, 2000)}\n{chain}end\n") == "1 ok 1\n"
+    start = send_and_stall("driver", List.filled_by(200, id => "{id} trip 0 300\n").join(""))
+    wait(1s)
+    expect send("app", "2 trip 0 300\n") == "2 {route}\n"
+    expected = List.filled_by(200, id => "{id} {route}\n").join("")
+    expect (start + send("driver", "")).lines().sorted() == expected.lines().sorted()
+  })
+}
+
 test "planners who disconnect leave their turns to the others" {
   with_town(() => {
     for _ in 0..4 {
