@@ -93,12 +93,12 @@ The proofs are about calls that return. That a search finishes is only tested, a
 |-|-|
 | A route is checked against the network and closures of the version that its line names. A router holds its version's map and closures however it was made or widened, and each plan of a table comes from a router for that table's version | Routers and calls are matched by version number, at run time. A state is proved never to give a number twice, and that relies on main making just one. That a router's matrices follow its closures is only tested, as is that a call takes the latest version |
 | Closing or reopening changes exactly the streets that were named and adds one to the version, or is refused and changes nothing. A load leaves nothing closed | That `closures` lists an earlier version's streets is only tested |
-| No region keeps a time that's too long for its 16 or 32 bits, and any two that it keeps add up exactly. Each move to wider times, or to the plain search, keeps the map | That a search notices when its own totals get too long is only tested |
+| No region keeps a time that's too long for its 16 or 32 bits, and any two that it keeps add up exactly. Each move to wider times, or to the plain search, keeps the map | That a region or a search notices when its totals get too long, and doesn't take one for there being no way, is only tested |
 | A map takes just the street or ban that it's given if that's valid and within the limits, and otherwise stays as it was | Which error it gives is only tested |
 | A line is read as a call, a street or a ban just when its words say so. The quick reader of streets takes one whole line and gives it the same meaning | Splitting the input into lines, and acting on each, are only tested |
 | A `route`, `no_route` or `row` line is written, byte for byte, as what was found, under its call's ID and version | The other lines, and joining lines and passing them on to the socket, are only tested |
-| A table's row order has each source once. Each batch starts where the last ended, and `done` is only written when every row has been begun and no batch is counted as open | That the workers then send each row once is only tested |
-| A connection's agenda keeps at most six plans. The trips' workers never use the tables' lines or row threads | Memory and waiting times are only tested. A worker may hold one more plan while it finishes a batch, and large jobs of both kinds share the helper threads |
+| A table's row order has each source once. Each batch starts where the last ended, and a table only ends as done when every row has been begun and no batch is counted as open, and as canceled when it's marked so | That the workers then send each row once is only tested |
+| A connection's agenda keeps at most six plans. The trips' workers never use the tables' lines or row threads, and the tables' workers never take a trip's turn at searching or its threads | Memory and waiting times are only tested, as is that a table does no work in the trips' line for closures. A worker may hold one more plan while it finishes a batch, and large jobs of both kinds share the helper threads |
 
 **Also only tested:** that trips overtake tables and tables take turns; canceling, limits, slow clients and shutdown.
 

@@ -82,8 +82,10 @@ pub type Agenda {
   replies: Text = "",
   table_lines: Deque<Text> = Deque(),
 }
-  // However many tables are open, few plans are kept.
-  claim plan_count(@tables, true) <= max_plans and plan_count(@tables, false) <= max_plans
+  // However many tables are open, few plans are kept. This uses neither the code's limit nor its
+  // count, so that a slip in one of those can't change the claim too.
+  claim @tables.count(it => it.is_short and it.stage is not :unplanned) <= 3
+    and @tables.count(it => not it.is_short and it.stage is not :unplanned) <= 3
 
 fn plan_count(tables: [OpenTable], is_short: Bool) -> Size {
   tables.count(it => it.is_short == is_short and it.stage is not :unplanned)
@@ -270,6 +272,7 @@ fn Agenda.end_if_finished(edit self, at: Size) {
   claim before protocol.table_end_line(id, version, is_canceled) {
     id == ending.table.id
       and version == ending.table.snapshot.version
+      and is_canceled == ending.is_canceled
       and ending.open_batches <= 0
       and (is_canceled or ending.begun >= ending.table.sources.size)
   }

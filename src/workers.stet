@@ -70,6 +70,10 @@ fn work_on_trips(changed: Notify) {
 }
 
 fn work_on_tables(changed: Notify) {
+  // Nor does a table take a trip's turn at searching, or its thread.
+  claim never uses TripTurns
+  claim never uses TripJobs
+
   while changed.wait_for_item(() => Calls.next_table_job()) is :ok(job) {
     match job {
       :rows(batch) => work_on_batch(batch)
