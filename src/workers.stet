@@ -47,9 +47,17 @@ pub fn row_thread_count() -> Size { max(rows_at_once() - 1, 1) }
 pub fn run(changed: Notify) {
   // While some trips are searched, the spare workers get the next version's router ready.
   _ = tasks.all(
-    () => tasks.each_index(2 * trips_at_once(), _ => work_on_trips(changed) catch Canceled(_) {}),
-    () => tasks.each_index(rows_at_once(), _ => work_on_tables(changed) catch Canceled(_) {}),
+    () => tasks.each_index(2 * trips_at_once(), _ => until_canceled(() => work_on_trips(changed))),
+    () => tasks.each_index(rows_at_once(), _ => until_canceled(() => work_on_tables(changed))),
   )
+}
+
+// If a worker quit while its connection went on, the calls that it had taken would never be
+// answered.
+fn until_canceled(work: fn() fails Canceled) {
+  work() catch Canceled(_) {
+    if not tasks.is_canceled() { panic("a job is only dropped when its connection ends") }
+  }
 }
 
 fn work_on_trips(changed: Notify) {

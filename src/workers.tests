@@ -1,3 +1,4 @@
+import sim
 import ./agenda { Agenda }
 import ./answers { Trip }
 import ./router { Router }
@@ -150,4 +151,13 @@ fn all_output(changed: Notify) -> Text {
   }
 
   output
+}
+
+test "a job that's dropped ends its connection, and doesn't leave the call unanswered" {
+  load_city(1)
+  add_trip(1, close(0))
+  TripJobs.close()
+  sim.allow_panics(1)
+  changed = Notify.new()
+  expect tasks.isolated(() => tasks.within(1s, () => run(changed))) fails tasks.StopReport { .. }
 }
