@@ -4,7 +4,8 @@
 - **Who may load a network or close a street?** The spec names no users, so anyone who can reach the port may. Listen on a private address.
 - **Is there one network, or one for each connection?** One, shared by all, so that closures can come from a feed of their own and an app can reconnect without loading again.
 - **Should anything survive a restart?** Nothing does. The app loads its network and sends its closures again.
-- **May a driver make a U-turn at a junction?** Yes, unless the network bans it like any other turn.
+- **May a driver make a U-turn at a junction?** Yes, unless the network bans it like any other turn. But banning them everywhere leaves a city to the plain search, where a trip takes 0.2 s and not 1 ms at 250,000 junctions, and a large city would need more bans than are allowed. If your drivers never may, that needs a rule of its own.
+- **How many planners may have large tables open at once?** Any number, since the spec has one connection. Memory is only limited for each: at 2 million junctions, 16 connections that each ask for three tables with 30,000 targets, and don't read, take 6 GB. At the process's memory limit (STET_MEMORY, or a cgroup's), connections that need more are reset. A limit for all of them would stop that, but then planners would wait for each other, or be refused.
 
 ## Rules that must always hold
 1. No route takes a banned turn, goes the wrong way down a street or uses a closed one.
