@@ -1,14 +1,10 @@
 # Notes
 
 ## Open questions for the owner
-- **Who may load a network or close a street?** The spec names no users, so anyone who can reach the port may. Listen on a private address.
-- **Is there one network, or one for each connection?** One, shared by all, so that closures can come from a feed of their own and an app can reconnect without loading again.
-- **Should anything survive a restart?** Nothing does. The app loads its network and sends its closures again.
-- **May a driver make a U-turn at a junction?** Yes, unless the network bans it like any other turn. But banning them everywhere leaves a city to the plain search, where a trip takes 0.2 s and not 1 ms at 250,000 junctions, and a large city would need more bans than are allowed. If your drivers never may, that needs a rule of its own.
-- **How many planners may have large tables open at once?** Any number, since the spec has one connection. Memory is only limited for each: at 2 million junctions, 16 connections that each ask for three tables with 30,000 targets, and don't read, take 6 GB. At the process's memory limit (STET_MEMORY, or a cgroup's), connections that need more are reset. A limit for all of them would stop that, but then planners would wait for each other, or be refused.
+None.
 
 ## Rules that must always hold
-1. No route takes a banned turn, goes the wrong way down a street or uses a closed one.
+1. No route takes a banned turn, goes the wrong way down a street or uses a closed one. Under `no_u_turns`, no route turns back except at a dead end.
 2. A trip gets the quickest such route and its true time, and is told that there is none only if there is none.
 3. A table entry equals the time of the single trip under the same closures, to the second.
 4. Every row of one table uses the same closures, and a finished table has had each row once.
@@ -16,6 +12,12 @@
 6. A driver's trip never waits for a table to finish, and no table waits for another to finish.
 
 ## Other rules that a user would notice
+- Nothing survives a restart. The app loads its network and sends its closures again.
+- Memory is limited for each connection, with no shared limit. At the process's own limit (STET_MEMORY, or a cgroup's), connections that need more are reset.
+- A U-turn is leaving a junction by the street that one came by. It's allowed unless a `ban` or `no_u_turns` forbids it. Going back by a parallel street, or after a street from the junction to itself, isn't one.
+- A dead end is a junction that just one street of the loaded network touches, whichever way its streets run and whatever is closed.
+- Bans alone don't leave a network to the plain search, unless it would need over about 6 GB.
+- The plain search is reported once for each network, even one that has been replaced and only has open calls left.
 - Trips begin and end at junctions. A driver may set off along any street, and turns take no time.
 - A route may pass a junction twice, if that's the quickest way round a ban. Of equally quick routes, any may be given.
 - A closure shuts both directions. To close just one, load the street as two one-way streets.
