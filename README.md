@@ -50,6 +50,7 @@ Junctions are numbered from 0. So are streets, in the order of their lines.
 | `oneway FROM TO SECONDS` | A street that can only be driven from FROM to TO |
 | `twoway FROM TO SECONDS` | A street that takes as long in either direction |
 | `ban STREET JUNCTION ONTO` | Nobody who comes to JUNCTION by STREET may leave by ONTO. It has to follow both streets' lines. Name one street twice to ban a U-turn |
+| `no_u_turns` | Bans every U-turn in this network, except at a dead end, which is a junction that just one street touches. A `ban` still holds there, and closures make no dead ends. It may come anywhere in the load, and uses none of the million bans |
 
 A call that's refused changes nothing, and gets `ID error CODE`. The codes are `no_network`, `no_such_junction`, `no_such_street`, `no_such_version`, `version_forgotten`, `too_many_tables`, `streets_do_not_meet` and `too_large`. A load's error ends with the number of its first faulty line, counting the `load` line as 0.
 

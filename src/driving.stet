@@ -1,6 +1,6 @@
 // The rules of the road, in terms of the map as it was loaded. Only claims use them.
 import bitset { BitSet }
-import ./streets { Junction, Leg, StreetMap, Turn }
+import ./streets { Junction, Leg, StreetMap, Turn, count_at }
 
 // The leg follows a street from end to end, and not against a one-way street.
 pub spec fn can_drive(map: StreetMap, leg: Leg) -> Bool {
@@ -10,10 +10,16 @@ pub spec fn can_drive(map: StreetMap, leg: Leg) -> Bool {
     or (leg.from == street.to and leg.to == street.from and not street.is_one_way)
 }
 
+// A dead end is a junction that just one street touches.
+pub spec fn is_banned(map: StreetMap, turn: Turn) -> Bool {
+  map.bans.has(turn)
+    or (map.bans_u_turns and turn.from == turn.onto and count_at(map.streets, turn.via) != 1)
+}
+
 // The second leg starts where the first ends, and the turn between them isn't banned.
 pub spec fn can_follow(map: StreetMap, first: Leg, second: Leg) -> Bool {
   first.to == second.from
-    and not map.bans.has(Turn { from: first.street, via: first.to, onto: second.street })
+    and not is_banned(map, Turn { from: first.street, via: first.to, onto: second.street })
 }
 
 pub spec fn is_route(

@@ -38,6 +38,7 @@ pub fn Load.add_lines(edit self, input: [u8]) -> Size {
     match protocol.parse_map_line(rest[..end]) else break {
       :street(street) => @add_line(map => map.add_street(street))
       :ban(turn) => @add_line(map => map.ban(turn))
+      :no_u_turns => @add_line(map => map.ban_u_turns())
       :end => break
     }
 

@@ -7,7 +7,12 @@ test "a load builds the map that its lines describe, however they're spelled or 
   street_lines = town.streets.map(
     it => "{if it.is_one_way { "oneway" } else { "twoway" }} {it.from} {it.to} {it.seconds}"
   )
-  for line in street_lines + town.bans.map(it => "ban {it.from} {it.via} {it.onto}") {
+  var lines = street_lines + town.bans.map(it => "ban {it.from} {it.via} {it.onto}")
+  if town.bans_u_turns {
+    for _ in 0..1 + rng.below(2) { lines.insert(rng.below(lines.size + 1), "no_u_turns") }
+  }
+
+  for line in lines {
     text.add(line.replace(" ", [" ", " ", " 0", "  ", " 0000000"][rng.below(5)]))
     text.add(["\n", "\n", "\r\n", " \n"][rng.below(4)])
   }
@@ -20,6 +25,7 @@ test "a load builds the map that its lines describe, however they're spelled or 
   }
 
   :building(map) = load.progress else panic("the town is valid")
-  expect done == text.size and load.line_number == town.streets.size + town.bans.size
+  expect done == text.size and load.line_number == lines.size
   expect map.streets == town.streets and map.bans == Set.of(town.bans)
+  expect map.bans_u_turns == town.bans_u_turns
 }

@@ -3,7 +3,7 @@
 // With turn bans, the quickest way to a junction isn't always the start of the quickest way past
 // it. So a search visits arrivals and not junctions. Each way into a junction that has a banned
 // turn is an arrival of its own, and all the other ways in share one.
-import ./driving { can_drive, leg_seconds }
+import ./driving { can_drive, is_banned, leg_seconds }
 import ./streets { Junction, Leg, StreetId, StreetMap, Turn }
 
 // Arrival number j is the shared one at junction j, where a trip from j starts.
@@ -48,7 +48,7 @@ pub spec fn is_true_exit(map: StreetMap, arrivals: [Arrival], from: Junction, ex
 pub spec fn Arrival.stands_for(self, map: StreetMap, street: StreetId) -> Bool {
   if @street is some(own) { return own == street }
   every onto: StreetId {
-    not map.bans.has(Turn { from: street, via: @junction, onto })
+    not is_banned(map, Turn { from: street, via: @junction, onto })
   }
 }
 
@@ -71,7 +71,7 @@ pub fn Network.new(take map: StreetMap) -> Network {
     invariant every i in 0..done { has_exit_for(arrivals, exits, legs[i]) }
 
     var arrival = leg.to
-    if restricted.has((leg.street, leg.to)) {
+    if map.bans_u_turns_at(leg.to) or restricted.has((leg.street, leg.to)) {
       arrival = u32(arrivals.size)
       arrivals.push(Arrival { junction: leg.to, street: leg.street })
     }
@@ -87,7 +87,7 @@ pub fn Network.new(take map: StreetMap) -> Network {
   Network { map, arrivals, exits }
 }
 
-// The ways into a junction from which some turn is banned.
+// The ways into a junction that some ban is from.
 fn restricted_ways_in(map: StreetMap) -> Set<(StreetId, Junction)> {
   claim every turn: Turn {
     if map.bans.has(turn) { result.has((turn.from, turn.via)) }
@@ -118,5 +118,5 @@ fn legs_of(map: StreetMap) -> List<Leg> {
 
 pub fn Arrival.may_turn(self, map: StreetMap, onto: StreetId) -> Bool {
   from = @street else return true
-  not map.bans.has(Turn { from, via: @junction, onto })
+  not map.forbids(Turn { from, via: @junction, onto })
 }

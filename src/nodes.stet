@@ -19,21 +19,30 @@ pub fn Restrictions.new(map: StreetMap, links: Links) -> Restrictions {
   var bans = map.bans.keys()
   bans.sort_by_int(turn => Int(turn.via) * streets.max_streets + turn.from)
 
-  var starts = List<u32>(), all = List<Restriction>(), turn_count = 0
+  var starts = List<u32>(), all = List<Restriction>(), turn_count = 0, done: Size = 0
   starts.reserve_exact(map.junction_count + 1)
-  for group in bans.chunks_by(turn => (turn.via, turn.from)) {
-    ways_out = links.streets_at(group[0].via)
-    var banned = u64(0)
-    for turn in group {
-      banned |= u64(1) << (ways_out.find(turn.onto) else panic("a ban's streets meet"))
+  for junction in 0..u32(map.junction_count) {
+    (start, ways_out) = (all.size, links.streets_at(junction))
+    starts.push(u32(start))
+    if map.bans_u_turns_at(junction) {
+      for link, id in ways_out {
+        street = map.streets[id]
+        if street.is_one_way and street.from != street.to { continue }
+        all.push(Restriction { way_in: id, banned: u64(1) << link })
+      }
     }
 
-    starts.grow_to(group[0].via + 1, u32(all.size))
-    all.push(Restriction { way_in: group[0].from, banned })
-    turn_count += ways_out.size
+    while bans.get(done) is some(turn) and turn.via == junction {
+      at = start + (all[start..].find_where(it => it.way_in == turn.from) else (all.size - start))
+      all.grow_to(at + 1, Restriction { way_in: turn.from, banned: 0 })
+      all[at].banned |= u64(1) << (ways_out.find(turn.onto) else panic("a ban's streets meet"))
+      done += 1
+    }
+
+    turn_count += (all.size - start) * ways_out.size
   }
 
-  starts.grow_to(map.junction_count + 1, u32(all.size))
+  starts.push(u32(all.size))
   Restrictions { starts, all, turn_count }
 }
 

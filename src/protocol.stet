@@ -29,7 +29,7 @@ pub type Command =
   | cancel
 
 // The lines that follow a `load`.
-pub type MapLine = street(Street) | ban(Turn) | end
+pub type MapLine = street(Street) | ban(Turn) | no_u_turns | end
 
 pub fn parse_call(line: [u8]) -> Call? {
   claim every meant: Call { (result == meant) == says_call(line.word_list(), meant) }
@@ -65,6 +65,7 @@ pub fn parse_map_line(line: [u8]) -> MapLine? {
 
   match line.words().list() {
     ["end"] => :end
+    ["no_u_turns"] => :no_u_turns
     [kind, first, second, third] => {
       (a, b, c) = (try parse_number(first), try parse_number(second), try parse_number(third))
       match kind {

@@ -133,6 +133,15 @@ pub fn Router.trip(self, from: Junction, to: Junction) -> Route? {
     }
   }
 
+  // A van is only sent back the way it came where no other street meets that one.
+  claim if succeeds and result is some(route) and @map().bans_u_turns {
+    every i in 1..route.legs.size {
+      leg = route.legs[i]
+      leg.street != route.legs[i - 1].street
+        or every id, other in @map().streets { id == leg.street or not other.touches(leg.from) }
+    }
+  }
+
   match self {
     :narrow(roads) => trips.trip(roads, from, to)
     :wide(roads) => trips.trip(roads, from, to)

@@ -3,7 +3,7 @@ part proofs/search
 
 import bitset { BitSet }
 import ./driving {
-  Walk, can_drive, is_best_time, is_route, is_travel_time, leg_seconds, no_route_exists,
+  Walk, can_drive, is_banned, is_best_time, is_route, is_travel_time, leg_seconds, no_route_exists,
   total_seconds,
 }
 import ./network { Arrival, ArrivalId, Exit, Network, has_exit_for, is_true_exit }

@@ -65,3 +65,39 @@ test "trips and rows agree with the model, and every route can be driven" (seed:
     }
   }
 }
+
+test "banning U-turns is the same as listing each one that isn't at a dead end" (seed: u64) {
+  town = Town { ..random_town(seed), bans_u_turns: true }
+  var listed = Town { ..town, bans_u_turns: false }
+  for id, street in town.streets {
+    for other_id, other in town.streets {
+      for via in [street.from, street.to] {
+        if other_id != id and other.touches(via) {
+          listed.bans.push(Turn { from: u32(id), via, onto: u32(id) })
+        }
+      }
+    }
+  }
+
+  (net, listed_net) = (Network(town.map()), Network(listed.map()))
+  (closed, junctions) = (BitSet.of(town.closed), town.junctions())
+  for from in junctions {
+    expect row(net, closed, from, junctions) == row(listed_net, closed, from, junctions)
+  }
+}
+
+test "a loop counts as one street, and lets a van turn round" {
+  var map = Town { size: 2, streets: [two_way(0, 0, 1)], bans_u_turns: true }.map()
+  expect not map.forbids(Turn { from: 0, via: 0, onto: 0 })
+  map.add_street(each(one_way(0, 1, 1), one_way(1, 0, 1)))
+  expect map.forbids(Turn { from: 0, via: 0, onto: 0 })
+
+  town = Town {
+    size: 4,
+    streets: [two_way(0, 1, 1), two_way(1, 2, 1), two_way(1, 3, 10), two_way(3, 3, 5)],
+    bans: [Turn { from: 0, via: 1, onto: 1 }],
+    bans_u_turns: true,
+  }
+
+  expect town.directions(0, 2) == (27, [0, 2, 3, 2, 1])
+}

@@ -40,7 +40,7 @@ test "one arc follows another just where the turn is legal" (seed: u64) {
         arrives = first.to == via or (first.from == via and not first.is_one_way)
         leaves = second.from == via or (second.to == via and not second.is_one_way)
         turn = Turn { from: u32(from), via, onto: u32(onto) }
-        if arrives and leaves and not town.bans.has(turn) { legal.add(turn) }
+        if arrives and leaves and not town.forbids(turn) { legal.add(turn) }
       }
     }
   }

@@ -1,5 +1,6 @@
 // A street network as the app describes it.
 import bitset { BitSet }
+import ./driving { is_banned }
 
 pub const max_junctions = 2_000_000
 pub const max_streets = 4_000_000
@@ -25,8 +26,9 @@ pub type StreetMap {
   pub readonly junction_count: Size,
   pub readonly streets: List<Street> = [],
   pub readonly bans: Set<Turn> = Set(),
+  pub readonly bans_u_turns: Bool = false,         // as well as `bans`, except at dead ends
   pub readonly street_counts: List<u8>,            // for each junction
-  pub readonly restricted: BitSet = BitSet.new(),  // the streets from which some turn is banned
+  pub readonly restricted: BitSet = BitSet.new(),  // the streets that some ban is from
 }
   claim every street in @streets {
     street.from < @junction_count and street.to < @junction_count
@@ -47,7 +49,10 @@ pub spec fn count_at(streets: [Street], junction: Int) -> Int {
 pub fn StreetMap.new(junction_count: Size) -> StreetMap {
   claim succeeds == (junction_count <= max_junctions)
   claim if succeeds {
-    result.junction_count == junction_count and result.streets.size == 0 and result.bans.size == 0
+    result.junction_count == junction_count
+      and result.streets.size == 0
+      and result.bans.size == 0
+      and not result.bans_u_turns
   }
 
   if junction_count > max_junctions { fail MapError.too_large }
@@ -62,6 +67,7 @@ pub fn StreetMap.add_street(edit self, street: Street) {
   // The street gets the next number, and nothing else changes.
   claim if succeeds { @streets == old @streets + [street] } else { identical(self, old self) }
   claim @junction_count == old @junction_count and identical(@bans, old @bans)
+  claim @bans_u_turns == old @bans_u_turns
   claim succeeds
     == (old @streets.size < max_streets and every end in [street.from, street.to] {
       end < @junction_count and count_at(old @streets, end) < max_streets_at_junction
@@ -82,6 +88,7 @@ pub fn StreetMap.ban(edit self, turn: Turn) {
   claim if succeeds { @bans.has(turn) and @bans.has_all(old @bans) }
   claim every other: Turn { other == turn or @bans.has(other) == (old @bans).has(other) }
   claim @junction_count == old @junction_count and @streets == old @streets
+  claim @bans_u_turns == old @bans_u_turns
   claim if fails { identical(self, old self) }
   claim succeeds
     == ((old @bans.size < max_bans or (old @bans).has(turn))
@@ -100,11 +107,26 @@ pub fn StreetMap.ban(edit self, turn: Turn) {
   @restricted.add(turn.from)
 }
 
+// This covers the streets that are added later too.
+pub fn StreetMap.ban_u_turns(edit self) {
+  claim @bans_u_turns and identical(@bans, old @bans)
+  claim @junction_count == old @junction_count and @streets == old @streets
+
+  @bans_u_turns = true
+}
+
+pub inline fn StreetMap.bans_u_turns_at(self, junction: Junction) -> Bool {
+  claim result == (@bans_u_turns and count_at(@streets, junction) != 1)
+
+  @bans_u_turns and @street_counts[junction] != 1
+}
+
 // Few streets are restricted, so this seldom has to look among the bans.
 pub inline fn StreetMap.forbids(self, turn: Turn) -> Bool {
-  claim result == @bans.has(turn)
+  claim result == is_banned(self, turn)
 
-  @restricted.has(turn.from) and @bans.has(turn)
+  (turn.from == turn.onto and @bans_u_turns_at(turn.via))
+    or (@restricted.has(turn.from) and @bans.has(turn))
 }
 
 // One step of a route: the whole of a street, driven in one direction.

@@ -108,6 +108,7 @@ fn continue_load(take load: Load, line: protocol.MapLine) -> Load? {
   match line {
     :street(street) => load.add_line(map => map.add_street(street))
     :ban(turn) => load.add_line(map => map.ban(turn))
+    :no_u_turns => load.add_line(map => map.ban_u_turns())
     :end => {
       Calls.reply(load.finish())
       return none

@@ -10,12 +10,19 @@ pub fn two_way(from: Junction, to: Junction, seconds: u32) -> Street {
   Street { from, to, seconds, is_one_way: false }
 }
 
-pub data Town { size: Size, streets: List<Street>, bans: List<Turn> = [], closed: List<Size> = [] }
+pub data Town {
+  size: Size,
+  streets: List<Street>,
+  bans: List<Turn> = [],
+  bans_u_turns: Bool = false,
+  closed: List<Size> = [],
+}
 
 pub fn Town.map(self) -> StreetMap {
   var map = StreetMap(@size)
   for street in @streets { map.add_street(street) }
   for turn in @bans { map.ban(turn) }
+  if @bans_u_turns { map.ban_u_turns() }
   map
 }
 
@@ -24,9 +31,14 @@ pub fn Town.junctions(self) -> List<Junction> { List.filled_by(@size, junction =
 // The model, which shares no code with the search. A driver is at a junction, and came by a street.
 data Driver { at: Junction, came_by: StreetId? = none }
 
+pub fn Town.forbids(self, turn: Turn) -> Bool {
+  if @bans.has(turn) { return true }
+  @bans_u_turns and turn.from == turn.onto and @streets.count(it => it.touches(turn.via)) > 1
+}
+
 fn Town.drive(self, driver: Driver, onto: StreetId) -> Driver? {
   if @closed.has(onto) { return none }
-  if driver.came_by is some(from) and @bans.has(Turn { from, via: driver.at, onto }) { return none }
+  if driver.came_by is some(from) and @forbids(Turn { from, via: driver.at, onto }) { return none }
   street = @streets[onto]
   if street.from == driver.at { return Driver { at: street.to, came_by: onto } }
   if street.to != driver.at or street.is_one_way { return none }
@@ -91,6 +103,7 @@ pub fn random_town(seed: u64) -> Town {
 
   rng.shuffle(edit town.bans)
   town.bans.truncate(rng.below(town.bans.size + 1))
+  town.bans_u_turns = rng.below(3) == 0
   town
 }
 
@@ -116,5 +129,6 @@ pub fn random_grid(seed: u64, width: Size, height: Size, slowest: u32) -> Town {
     town.bans.push(Turn { from, via, onto: rng.choice(streets_at[via]) else continue })
   }
 
+  town.bans_u_turns = rng.below(3) == 0
   town
 }

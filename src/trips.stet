@@ -258,7 +258,7 @@ fn without_loops(map: StreetMap, to: Junction, legs: [Leg]) -> List<Leg> {
     if leg.from == to { break }
     shortcut = copy departures.get_or_insert(leg.from, []).first_where(at => {
       at == 0
-        or not map.bans.has(Turn { from: kept[at - 1].street, via: leg.from, onto: leg.street })
+        or not map.forbids(Turn { from: kept[at - 1].street, via: leg.from, onto: leg.street })
     })
 
     if shortcut is some(at) {

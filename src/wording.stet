@@ -39,6 +39,7 @@ pub spec fn says_map_line(words: [List<u8>], line: MapLine) -> Bool {
       and spells(words[1], turn.from)
       and spells(words[2], turn.via)
       and spells(words[3], turn.onto)
+    :no_u_turns => words.size == 1 and words[0] == "no_u_turns"
     :end => words.size == 1 and words[0] == "end"
   }
 }

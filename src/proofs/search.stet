@@ -35,7 +35,7 @@ spec fn is_step(net: Network, closed: BitSet, from: Int, street: StreetId, to: I
 spec fn may_enter(net: Network, closed: BitSet, arrival: Arrival, onto: StreetId) -> Bool {
   if closed.has(onto) { return false }
   from = arrival.street else return true
-  not net.map.bans.has(Turn { from, via: arrival.junction, onto })
+  not is_banned(net.map, Turn { from, via: arrival.junction, onto })
 }
 
 spec fn Search.time(self, id: Int) -> Int { @labels.item(id).seconds }
