@@ -61,7 +61,7 @@ When the server ends a connection it sends `bye REASON` if it can: `bad_line`, `
 ## How it finds routes
 As a network loads, it's cut in two at a few junctions, and so is each half, down to regions of under 100. Each region keeps matrices of the times between its cut and its border. A trip climbs from both its ends to the regions that have them both, and a batch of rows is a few products of those matrices, in vector instructions. A closure changes only the regions around its street, and versions share the rest. That work is done when a trip or a table first needs the version, so that call waits for it. A connection keeps the matrices that its open trips last needed, so they don't repeat the work when later calls move on to newer closures.
 
-Times are kept in 16 bits, or in 32 if one is over about 4.5 hours, which takes nearly twice the memory. A plain search (Dijkstra's) takes over for times too long for that, and for a map where no short cuts are found or many ways into junctions have bans. That includes a grid of 2 million junctions with no street missing, and a city like the one below with bans on 40% of its ways in, or a full grid with bans on 20%. It gives the same times, but hundreds of times more slowly.
+Times are kept in 16 bits, or in 32 if one is over about 4.5 hours, which takes nearly twice the memory. A plain search (Dijkstra's) takes over for times too long for that, and for a map where no short cuts are found or many ways into junctions have bans. That includes a grid of 2 million junctions with no street missing, and a city like the one below with bans on 40% of its ways in, or a full grid with bans on 20%. It gives the same times, but hundreds of times more slowly. When a network first needs it, as it loads or later, the server writes `network VERSION uses the plain search` on standard error, with the version that its load made.
 
 ## How the effort is shared
 Trips and tables wait in separate lines, for searches and for closures to be worked in, and search on separate threads. Connections take turns, and so do a connection's tables, a batch each. A batch has about 16,000 entries and at least four rows, or with the plain search one row. A finished trip is sent ahead of any unsent batches, and a table pauses while its rows aren't being read. A trip can't overtake rows that are already in TCP's buffers, so read promptly.

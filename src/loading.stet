@@ -54,7 +54,11 @@ pub fn Load.finish(take self) -> Text {
     :refused(reason) => protocol.load_error_line(@id, reason, @line_number)
     :building(map) => {
       loaded = Router(Frozen.of(map)) catch _ { fail listener.EndReason.aborted }
-      protocol.ok_line(@id, shared_state.change(Roads, (roads, _) => roads.load(loaded)))
+      shared_state.change(Roads, (roads, tx) => {
+        version = roads.load(loaded)
+        roads.report_if_plain(version, loaded, edit tx)
+        protocol.ok_line(@id, version)
+      })
     }
   }
 }

@@ -2,7 +2,7 @@
 import bitset { BitSet }
 import random { Rng }
 import tasks
-import server/scenarios { checkpoint, close, send_sigterm, wait, write_bytes }
+import server/scenarios { checkpoint, close, send_sigterm, server_log, wait, write_bytes }
 import ./network { Network }
 import ./search
 import ./streets { Leg, Turn }
@@ -483,5 +483,30 @@ test "more tables than can have plans each keep their closures, as trips run ahe
       expect lines.last() == "{id} done {id + 1}"
       expect lines[..lines.size - 1].sorted() == rows.lines().sorted()
     }
+  })
+}
+
+fn slow_reports() -> List<Text> { server_log(0).filter(line => line.contains("plain")) }
+
+test "each network that loads with the plain search is reported once, by its load's version" {
+  slow = town.replace("end", "twoway 0 1 4294967295\nend")
+  with_server(() => {
+    for load in [slow[..], town, slow[..]] {
+      _ = send("app", load + "2 trip 0 2\n3 close 1\n4 trip 0 2\n5 table 0 to 2\n")
+    }
+
+    expect slow_reports() == ["network 1 uses the plain search", "network 5 uses the plain search"]
+  })
+}
+
+test "a network that several clients find to need the plain search is reported once" {
+  // Each region's times fit in 32 bits, but those from end to end of the chain don't.
+  chain = List.filled_by(300, i => "oneway {i} {i + 1} 7200000\n").join("")
+  calls = ["2 trip 0 300\n", "2 table 0 to 300\n", "2 reopen 0\n3 trip 0 300\n"]
+  with_server(() => {
+    expect send("app", "1 load 301\n{chain}end\n2 reopen 0\n") == "1 ok 1\n2 ok 2\n"
+    expect slow_reports().is_empty()
+    _ = simulate(only: [], () => tasks.map_index(3, i => send("client-{i}", calls[i])))
+    expect slow_reports() == ["network 1 uses the plain search"]
   })
 }

@@ -1,6 +1,6 @@
 // The state that all connections share: the network, and which of its streets are closed.
 import bitset { BitSet }
-import shared_state { SharedState, Visitor }
+import shared_state { SharedState, Table, Tx, Visitor }
 import ./history { History }
 import ./prepared { Prepared }
 import ./router { Router }
@@ -40,6 +40,7 @@ pub type State {
   latest: Snapshot? = none,
   history: History = History(),
   prepared: Frozen<Prepared>? = none,
+  reported: Table<Version, ()> = Table(),  // the networks that are known to use the plain search
 }
   claim if @latest is some(snapshot) {
     snapshot.network.version <= snapshot.version
@@ -61,7 +62,10 @@ pub fn State.new() -> State { State {} }
 
 pub fn new() -> SharedState<State> { shared_state.new(State(), State.visit_tables) }
 
-fn State.visit_tables(edit self, edit visitor: Visitor) { @history.visit_tables(edit visitor) }
+fn State.visit_tables(edit self, edit visitor: Visitor) {
+  @history.visit_tables(edit visitor)
+  @reported.visit(edit visitor)
+}
 
 fn State.version(self) -> Version { @latest?.version else 0 }
 
@@ -151,4 +155,12 @@ pub fn State.offer_router(edit self, offered: Frozen<Prepared>) {
   if @router_for(offered.network) is some(kept) and offered.replaces(kept.value) {
     @prepared = offered
   }
+}
+
+// Tells whoever runs the server that a network is slow, just once. Several connections can each
+// find that out, even after the network has been replaced.
+pub fn State.report_if_plain(edit self, network: Version, router: Router, edit tx: Tx) {
+  if router is not :plain(_, _) or @reported.has(network) { return }
+  @reported.put(network, ())
+  tx.log_after_commit("network {network} uses the plain search")
 }

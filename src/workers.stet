@@ -218,7 +218,11 @@ fn make_router(
     }
   )
 
-  shared_state.change(Roads, (roads, _) => roads.offer_router(prepared))
+  shared_state.change(Roads, (roads, tx) => {
+    roads.offer_router(prepared)
+    roads.report_if_plain(snapshot.network.version, prepared.router, edit tx)
+  })
+
   Calls.keep_router(prepared)
   prepared
 }

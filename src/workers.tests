@@ -161,3 +161,12 @@ test "a job that's dropped ends its connection, and doesn't leave the call unans
   changed = Notify.new()
   expect tasks.isolated(() => tasks.within(1s, () => run(changed))) fails tasks.StopReport { .. }
 }
+
+test "a network that needs the plain search after it's replaced is still reported once" {
+  load_city(1)
+  snapshot = close(0)
+  wide = Frozen.of(newest_router(snapshot.network).widened(snapshot))
+  load_city(1)
+  for _ in 0..2 { _ = make_router(wide, snapshot, 32, TripJobs) }
+  expect Log.line.calls.map(call => "{call.args.s}") == ["network 1 uses the plain search"]
+}
