@@ -3,16 +3,27 @@
 // A map has no coordinates, so each junction gets two levels in their place: how many streets it is
 // from each of two far corners. The junctions at one level separate those below it from those
 // above. A cut starts from a level that has few, and is then moved to a narrower place nearby.
-import ./bands { Band, Side }
-import ./links { Links }
-import ./streets { Junction }
+part street_cuts
 
-// No street joins one half to the other. A region that isn't cut has all its junctions as its own.
-pub data Region { own: List<Junction>, halves: List<Frozen<Region>> = [] }
+import ./bands { Band, Side }
+import ./flows { Ends }
+import ./links { Links }
+import ./streets { Junction, StreetId }
+
+// Only the `crossed` streets join one half to the other. A region that isn't cut has all its
+// junctions as its own.
+pub data Region {
+  own: List<Junction>,
+  crossed: List<StreetId> = [],
+  halves: List<Frozen<Region>> = [],
+}
+
+pub type CutKind = at_junctions | across_streets
 
 pub data Limits {
   leaf_size: Size,  // A region of up to this many junctions isn't cut.
   cut_size: Size,
+  kind: CutKind = :at_junctions,
 }
 
 // The map is too richly connected to be worth cutting up.
@@ -20,7 +31,7 @@ pub data Tangled {}
 
 pub data Point { junction: Junction, levels: [u32; 2] = [0, 0] }
 
-pub data Split { cut: List<Junction>, halves: [List<Point>; 2] }
+pub data Split { cut: List<Junction>, crossed: List<StreetId> = [], halves: [List<Point>; 2] }
 
 // Between calls, `marks` has a 0 for each junction.
 pub type Cutter { links: read Links, limits: Limits, marks: List<u32> }
@@ -38,10 +49,10 @@ pub fn Cutter.dissect(edit self, points: [Point]) -> Frozen<Region> {
     return Frozen.of(Region { own: points.map(point => point.junction) })
   }
 
-  Split { cut, halves } = @split(points)
+  Split { cut, crossed, halves } = @split(points)
 
   // allow(may-not-terminate): a half has at most four fifths of the points.
-  Frozen.of(Region { own: cut, halves: halves.map(half => @dissect(half)) })
+  Frozen.of(Region { own: cut, crossed, halves: halves.map(half => @dissect(half)) })
 }
 
 // Neither half has more than four fifths of the points.
@@ -52,11 +63,18 @@ pub fn Cutter.split(edit self, points: [Point]) -> Split {
   // grid would need, they're measured again.
   line = best_line(points)
   if line.size() * line.size() <= min(4 * points.size, points.size * points.size / 4) {
-    return @split_near(points, line)
+    return @split_by_levels(points, line)
   }
 
   surveyed = @survey(points.map(point => point.junction))
-  @split_near(surveyed, best_line(surveyed))
+  @split_by_levels(surveyed, best_line(surveyed))
+}
+
+fn Cutter.split_by_levels(edit self, points: [Point], line: Line) -> Split {
+  match @limits.kind {
+    :at_junctions => @split_near(points, line)
+    :across_streets => @split_across_streets(points)
+  }
 }
 
 // One level on one axis. `below` counts the points under each level, from `lowest` up.

@@ -10,25 +10,31 @@ fn Region.junctions(self) -> List<Junction> { @own + @halves.flat_map(half => ha
 
 fn Region.is_sound(self, town: Town, leaf_size: Size) -> Bool {
   [first, second] = @halves.map(half => Set.of(half.junctions())) else return @own.size <= leaf_size
+  joining = List.filled_by(town.streets.size, id => u32(id)).filter(id => {
+    ends = [town.streets[id].from, town.streets[id].to]
+    ends.any(end => first.has(end)) and ends.any(end => second.has(end))
+  })
+
   5 * max(first.size, second.size) <= 4 * @junctions().size
-    and not town.streets.any(it => first.has(it.from) and second.has(it.to))
-    and not town.streets.any(it => first.has(it.to) and second.has(it.from))
+    and @crossed.sorted() == joining
     and @halves.all(half => half.is_sound(town, leaf_size))
 }
 
-test "each junction is in one region, and no street joins two halves" (seed: u64) {
+test "each junction is in one region, and just the crossed streets join two halves" (seed: u64) {
   town = if seed % 2 == 0 { random_town(seed) } else { random_grid(seed, 20, 12, 9) }
-  region = dissect(town, Limits { leaf_size: 2, cut_size: 1000 })
+  region = dissect(town, Limits { leaf_size: 2, cut_size: 1000, kind: each(CutKind.all) })
   expect region.junctions().sorted() == town.junctions()
   expect region.is_sound(town, 2)
 }
 
 test "a grid's cut is shorter than its side" {
-  region = dissect(random_grid(1, 40, 40, 9), Limits { leaf_size: 1000, cut_size: 1000 })
-  expect region.own.size < 30
+  limits = Limits { leaf_size: 1000, cut_size: 1000, kind: each(CutKind.all) }
+  region = dissect(random_grid(1, 40, 40, 9), limits)
+  expect region.own.size + region.crossed.size < 30
 }
 
 test "a map with no short cut is given up on" {
   streets = List.filled_by(400, i => two_way(u32(i / 20), u32(i % 20), 1))
-  expect dissect(Town { size: 20, streets }, Limits { leaf_size: 2, cut_size: 9 }) fails Tangled {}
+  limits = Limits { leaf_size: 2, cut_size: 9, kind: each(CutKind.all) }
+  expect dissect(Town { size: 20, streets }, limits) fails Tangled {}
 }
