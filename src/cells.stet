@@ -8,7 +8,7 @@ part repairs
 import bitset { BitSet }
 import ./min_plus { Product, Rows, Time, are_safe, blank, lanes, no_way }
 import ./nodes { Node, Span }
-import ./shapes { Arc, Half, Place, Shape }
+import ./shapes { Arc, Direction, Half, Place, Shape, no_street }
 import ./streets { Street, StreetId }
 
 // `times` has the arcs' times, and then the matrices `across`, `outward` and `inward`.
@@ -59,12 +59,12 @@ pub fn Cell.from_leaf<T: Time>(self, place: Size, edit border: [T]) {
 }
 
 // Moves a time for each of a half's places to the cell's places. Only its border's are needed.
-pub fn Cell.lift<T: Time>(self, half: Size, inner: [T]) -> List<T> {
+pub fn Cell.lift<T: Time>(self, half: Size, direction: Direction, inner: [T]) -> List<T> {
   var times = blank<T>(@shape.place_count())
   border = inner[@halves[half].shape.own_count..]
-  for run in @shape.halves[half].runs {
+  @shape.halves[half].visit_runs(direction, run => {
     times[run.place..][..run.count].copy_from(border[run.position..][..run.count])
-  }
+  })
 
   times
 }
@@ -94,7 +94,7 @@ pub inline fn Cell.prefetch_way<T: Time>(self, from: Size, to: Size) {
     @shape.arc_starts.prefetch(from)
     for i, half in @shape.halves {
       across = @halves[i].across()
-      row = across.times[(half.position_of(from) else continue) * across.stride..]
+      row = across.times[(half.position_of(from, :inward) else continue) * across.stride..]
       for k in 0..across.stride + 31 by 32 { row.prefetch(k) }
     }
   }
@@ -171,7 +171,8 @@ fn add_arc_times<T: Time>(edit times: List<T>, shape: Shape, traffic: Traffic) {
   claim if succeeds and are_safe(old times) { are_safe(times) }
 
   for arc in shape.arcs {
-    time = min_plus.checked<T>(traffic.streets[arc.street].seconds)
+    seconds = if arc.street == no_street { 0 } else { traffic.streets[arc.street].seconds }
+    time = min_plus.checked<T>(seconds)
     times.push(if traffic.closed.has(arc.street) { no_way<T>() } else { time })
   }
 }
@@ -189,7 +190,7 @@ fn add_matrices<T: Time>(edit times: List<T>, shape: Shape, halves: [Frozen<Cell
     if times[i] < time { time = times[i] }
   }
 
-  for place in 0..size { square[place * stride + place] = T.of(0) }
+  for place in 0..shape.standing_count() { square[place * stride + place] = T.of(0) }
   min_plus.close(edit square, size, stride, own)
 
   for from in own..size { times.extend(square[from * stride..][own..size]) }
@@ -200,12 +201,12 @@ fn add_matrices<T: Time>(edit times: List<T>, shape: Shape, halves: [Frozen<Cell
 }
 
 fn add_half<T: Time>(edit square: [T], stride: Size, half: Half, across: Rows<T>) {
-  for from in half.runs {
-    for to in half.runs {
+  half.visit_runs(:inward, from => {
+    half.visit_runs(:outward, to => {
       block = across.from(from.position, to.position)
       block.lower(edit square[from.place * stride + to.place..], stride, from.count, to.count)
-    }
-  }
+    })
+  })
 }
 
 // A leaf has few arcs, so it's quickest to go over them until nothing changes (Bellman-Ford), with
@@ -219,6 +220,9 @@ simd fn add_leaf_matrices<T: Time>(edit times: List<T>, shape: Shape) {
     var rows = List.filled(own + border, [no_way<T>(); lanes])
     for lane in 0..count { rows[own + first + lane][lane] = T.of(0) }
     settle(own_arcs.size, i => follow(edit rows, own_arcs[i], times[i]))
+
+    // So far a gate's row has been its way out. From here on it's the way in.
+    rows[shape.standing_count()..].fill([no_way<T>(); lanes])
     for i in own_arcs.size..shape.arcs.size { _ = follow(edit rows, shape.arcs[i], times[i]) }
 
     edit across = times[shape.arcs.size..]

@@ -1,4 +1,5 @@
 import random
+import ./dissection { CutKind }
 import ./hierarchy { Hierarchy, Layout }
 import ./min_plus { Narrow }
 import ./towns { random_grid, random_town }
@@ -11,7 +12,7 @@ test "cells that are repaired or updated are the same as new ones" (seed: u64) {
   slowest = [u32(0), 1, 30][Int(seed % 3)]
   town = if seed % 4 == 0 { random_town(seed) } else { random_grid(seed, 16, 14, slowest) }
   if town.streets.is_empty() { return }
-  layout = Layout(Frozen.of(town.map()), 1 + Int(seed % 7))
+  layout = Layout(Frozen.of(town.map()), 1 + Int(seed % 7), each(CutKind.all))
   var closed = BitSet.of(town.closed), rng = random.new(seed)
   var roads = Hierarchy<Narrow>.new(layout, Frozen.of(closed))
   streets = List<Size>.filled_by(8, _ => rng.below(town.streets.size))

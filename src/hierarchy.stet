@@ -5,7 +5,7 @@
 import bitset { BitSet }
 import tasks
 import ./cells { Cell, Traffic }
-import ./dissection { Cutter, Limits, Point, Region, Tangled }
+import ./dissection { CutKind, Cutter, Limits, Point, Region, Tangled }
 import ./jobs { compute }
 import ./links { Links }
 import ./min_plus { Time }
@@ -17,7 +17,13 @@ const usual_leaf_size = 96
 
 // A city needs up to about half of each of these. A map that needs more would take too much memory,
 // or too long after each closure, so it's left to the plain search.
-fn max_places(map: StreetMap) -> u16 { u16(128 + 4 * map.junction_count.isqrt()) }
+fn max_places(map: StreetMap, kind: CutKind) -> u16 {
+  match kind {
+    :at_junctions => u16(128 + 4 * map.junction_count.isqrt())
+    :across_streets => u16(128 + 6 * map.streets.size.isqrt())
+  }
+}
+
 fn max_turn_count(map: StreetMap) -> Int { 4096 + 2 * map.streets.size }
 fn max_time_count(map: StreetMap) -> Int { min(65_536 + 400 * map.junction_count, 1 << 28) }
 
@@ -26,29 +32,37 @@ fn shared_depth(map: StreetMap) -> Size { min((map.junction_count / 512).bit_wid
 
 pub data Layout { map: Frozen<StreetMap>, numbering: Frozen<Numbering>, whole: Frozen<Shape> }
 
-pub fn Layout.new(map: Frozen<StreetMap>, leaf_size: Size = usual_leaf_size) -> Layout {
+pub fn Layout.new(
+  map: Frozen<StreetMap>,
+  leaf_size: Size = usual_leaf_size,
+  kind: CutKind = :at_junctions,
+) -> Layout {
   claim if succeeds { identical(result.map, map) }
 
   links = compute(() => Frozen.of(Links(map.value)))
-  limits = Limits { leaf_size, cut_size: max_places(map.value) }
+  limits = Limits { leaf_size, cut_size: max_places(map.value, kind), kind }
   depth = shared_depth(map.value)
   (whole, restrictions) = tasks.all(
     () => dissect(links.value, limits, none, depth),
     () => compute(() => Frozen.of(Restrictions(map.value, links.value))),
   )
 
-  if restrictions.turn_count > max_turn_count(map.value) { fail Tangled {} }
+  if kind is :at_junctions and restrictions.turn_count > max_turn_count(map.value) {
+    fail Tangled {}
+  }
+
   numbering = compute(() => Frozen.of(Numbering(map.value, restrictions.value, whole.value)))
   graph = Graph {
     map: map.value,
     links: links.value,
     restrictions: restrictions.value,
     numbering: numbering.value,
-    max_places: max_places(map.value),
+    max_places: max_places(map.value, kind),
+    kind,
   }
 
   shape = outline(graph, whole.value, Span { start: 0, end: 0 }, depth).shape
-  if shape.time_count > max_time_count(map.value) { fail Tangled {} }
+  if kind is :at_junctions and shape.time_count > max_time_count(map.value) { fail Tangled {} }
   Layout { map, numbering, whole: shape }
 }
 
@@ -66,7 +80,7 @@ fn dissect(links: Links, limits: Limits, part: [Point]?, depth: Size) -> Frozen<
 
   // allow(may-not-terminate): the depth counts down.
   halves = tasks.map(split.halves, half => dissect(links, limits, half, depth - 1))
-  Frozen.of(Region { own: split.cut, halves })
+  Frozen.of(Region { own: split.cut, crossed: split.crossed, halves })
 }
 
 inline fn with_cutter<R: Owned, E>(

@@ -1,11 +1,11 @@
 // Turns a map with banned turns into a plain graph.
 //
 // A junction has a node for each way in from which some turn is banned, and a first node for all
-// the other ways in and for setting off. Nodes are numbered region by region, with a region's own
-// after those of its halves.
+// the other ways in and for setting off. A street that a cut crosses has a node too, its *gate*.
+// Nodes are numbered region by region, with a region's own after those of its halves.
 import ./dissection { Region }
 import ./links { Links }
-import ./streets { Junction, StreetId, StreetMap }
+import ./streets { Junction, Street, StreetId, StreetMap }
 
 pub type Node = u32
 
@@ -63,21 +63,42 @@ pub fn Restrictions.allows(self, junction: Junction, arrival: u32, link: Size) -
   arrival == 0 or (@all[@starts[junction] + arrival - 1].banned >> link) & 1 == 0
 }
 
-pub type Numbering { first_nodes: List<Node>, junctions: List<Junction> }
+// `junctions` has each node's junction, or `no_junction` for a gate.
+pub type Numbering {
+  first_nodes: List<Node>,
+  junctions: List<Junction>,
+  gates: Map<StreetId, Node> = Map(),
+}
+
+const no_junction = u32.max_value()
 
 pub fn Numbering.new(map: StreetMap, restrictions: Restrictions, whole: Region) -> Numbering {
   var numbering = Numbering { first_nodes: List.filled(map.junction_count, u32(0)), junctions: [] }
   numbering.junctions.reserve_exact(map.junction_count + restrictions.all.size)
-  numbering.add(restrictions, whole)
+  numbering.add(map, restrictions, whole)
   numbering
 }
 
-fn Numbering.add(edit self, restrictions: Restrictions, region: Region) {
-  for half in region.halves { @add(restrictions, half.value) }
+fn Numbering.add(edit self, map: StreetMap, restrictions: Restrictions, region: Region) {
+  for half in region.halves { @add(map, restrictions, half.value) }
   for junction in region.own {
     @first_nodes[junction] = u32(@junctions.size)
     for _ in 0..restrictions.node_count(junction) { @junctions.push(junction) }
   }
+
+  // A road that's loaded as two one-way streets needs just one gate.
+  var way_back: (Junction, Junction)? = none
+  for id in region.crossed {
+    Street { from, to, is_one_way, .. } = map.streets[id]
+    shares_gate = is_one_way and way_back == (from, to)
+    if not shares_gate { @junctions.push(no_junction) }
+    @gates[id] = u32(@junctions.size - 1)
+    way_back = if is_one_way and not shares_gate { (to, from) } else { none }
+  }
+}
+
+pub fn Numbering.gate(self, street: StreetId) -> Node {
+  @gates.get(street) else panic("a street that a cut crosses has a gate")
 }
 
 pub fn Numbering.first_node(self, junction: Junction) -> Node { @first_nodes[junction] }

@@ -33,7 +33,7 @@ fn repair_below<T: Time>(
     (half, inner) = repair_below(cell.halves[i].value, street, node, traffic)
     halves[i] = half
     Detour { before, after } = inner else return (cell.with_halves(halves), none)
-    Detour { before: cell.lift(i, before), after: cell.lift(i, after) }
+    Detour { before: cell.lift(i, :inward, before), after: cell.lift(i, :outward, after) }
   }
 
   detour = cell.extend(direct)
@@ -148,12 +148,18 @@ fn direct_times<T: Time>(
   halves: [Frozen<Cell<T>>],
   pairs: [Pair],
 ) -> List<T> {
-  var times = pairs.map(pair => if pair.from == pair.to { T.of(0) } else { no_way<T>() })
+  var times = pairs.map(pair => if pair.from == pair.to < shape.standing_count() {
+    T.of(0)
+  } else {
+    no_way<T>()
+  })
+
   for i, half in shape.halves {
     across = halves[i].across()
-    positions = List.filled_by(shape.place_count(), place => half.position_of(place))
+    rows = List.filled_by(shape.place_count(), place => half.position_of(place, :inward))
+    columns = List.filled_by(shape.place_count(), place => half.position_of(place, :outward))
     for k, pair in pairs {
-      (from, to) = (positions[pair.from] else continue, positions[pair.to] else continue)
+      (from, to) = (rows[pair.from] else continue, columns[pair.to] else continue)
       times[k] = min(times[k], across.at(from, to))
     }
   }

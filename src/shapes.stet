@@ -2,7 +2,11 @@
 //
 // A region's *border* is the nodes outside it that it's joined to. Its own nodes and then its
 // border are numbered from 0, and those numbers are its *places*.
-import ./dissection { Region, Tangled }
+//
+// A driver can't turn round at a gate. So a region's own gates have two places each: first all
+// those for driving into its first half, and then those for its second. A gate on the border has
+// just one, which means the way in where a route starts from it, and the way out where one ends.
+import ./dissection { CutKind, Region, Tangled }
 import ./links { Links }
 import ./nodes { Node, Numbering, Restrictions, Span }
 import ./streets { Junction, StreetId, StreetMap }
@@ -12,24 +16,44 @@ pub type Place = u16
 // A street in one direction. It belongs to the smallest region that owns one of its ends.
 pub data Arc { from: Place, to: Place, street: StreetId }
 
+// A gate stands at its street's higher-numbered end, so that a closure changes just one leaf. The
+// arcs between the gate and that end have this for their street, and take no time.
+pub const no_street = u32.max_value()
+
 // Some consecutive nodes of a half's border, which are at consecutive places of the whole.
 pub data Run { position: Place, place: Place, count: Place }
 
-// A half's first run is all of the whole's own nodes, and the others are on the whole's border.
-pub data Half { shape: Frozen<Shape>, runs: List<Run> }
+// Into a half, or out of it.
+pub type Direction = inward | outward
+
+// A half's border begins with all `cut_size` of the whole's own nodes, whose places start from one
+// of `cut_places`, by direction. The rest is the `runs`, which are on the whole's border.
+pub data Half { shape: Frozen<Shape>, cut_size: Place, cut_places: [Place; 2], runs: List<Run> }
+
+pub inline fn Half.cut(self, direction: Direction) -> Run {
+  Run { position: 0, place: @cut_places[Int(direction)], count: @cut_size }
+}
+
+pub inline fn Half.visit_runs(self, direction: Direction, visit: fn(Run)) {
+  visit(@cut(direction))
+  for run in @runs { visit(run) }
+}
 
 // Where one of the whole's places comes in the half's border.
-pub inline fn Half.position_of(self, place: Size) -> Size? {
-  run = @runs[@runs.count(it => it.place <= place) - 1]
-  if place - run.place < run.count { run.position + place - run.place } else { none }
+pub inline fn Half.position_of(self, place: Size, direction: Direction) -> Size? {
+  count = @runs.count(it => it.place <= place)
+  run = if count == 0 { @cut(direction) } else { @runs[count - 1] }
+  if 0 <= place - run.place < run.count { run.position + place - run.place } else { none }
 }
 
 // The half's place for one of the whole's that's on its border.
-pub fn Half.inner_place(self, place: Size) -> Size {
-  @shape.own_count + (@position_of(place) else panic("the place is on the half's border"))
+pub fn Half.inner_place(self, place: Size, direction: Direction) -> Size {
+  @shape.own_count
+    + (@position_of(place, direction) else panic("the place is on the half's border"))
 }
 
 pub data Shape {
+  kind: CutKind,
   own: Span,
   own_count: Place,
   border_count: Place,
@@ -40,6 +64,12 @@ pub data Shape {
 }
 
 pub fn Shape.place_count(self) -> Size { Int(@own_count) + @border_count }
+
+// How many of the places are no time from themselves. It takes a drive to leave by the gate that
+// one came in by.
+pub fn Shape.standing_count(self) -> Size {
+  if @kind is :across_streets { @own_count } else { @place_count() }
+}
 
 pub fn Shape.is_leaf(self) -> Bool { @halves.is_empty() }
 
@@ -63,9 +93,14 @@ pub data Graph {
   restrictions: read Restrictions,
   numbering: read Numbering,
   max_places: Place,
+  kind: CutKind = :at_junctions,
 }
 
 pub fn Graph.nodes_of(self, region: Region) -> Span {
+  if region.crossed.last() is some(last) {
+    return Span { start: @numbering.gate(region.crossed[0]), end: @numbering.gate(last) + 1 }
+  }
+
   last = region.own.last() else return Span { start: 0, end: 0 }
   Span { start: @numbering.first_node(region.own[0]), end: @numbering.nodes_at(last).end }
 }
@@ -79,7 +114,7 @@ pub fn Graph.outline(self, region: Region, above: Span) -> Outline {
 // Outlines a region whose halves have been outlined.
 pub fn Graph.join(self, region: Region, above: Span, halves: [Outline]) -> Outline {
   inner_end = halves.map(half => half.shape.own.end).max() else 0
-  own = if region.own.is_empty() {
+  own = if region.own.is_empty() and region.crossed.is_empty() {
     Span { start: inner_end, end: inner_end }
   } else {
     @nodes_of(region)
@@ -97,8 +132,13 @@ pub fn Graph.join(self, region: Region, above: Span, halves: [Outline]) -> Outli
   border.sort()
   border.dedup()
 
-  place_count = own.size() + border.size
-  if place_count > @max_places { fail Tangled {} }
+  gate_count = if region.crossed.is_empty() { 0 } else { own.size() }
+  own_count = own.size() + gate_count
+  place_count = own_count + border.size
+
+  // Where only streets are cut, a leaf's size says how many bans it has, and not how long a cut is.
+  is_limited = @kind is :at_junctions or not halves.is_empty()
+  if is_limited and place_count > @max_places { fail Tangled {} }
 
   var arcs = List<Arc>(), arc_starts = List.filled(place_count + 1, u32(0))
   arcs.reserve_exact(outward.size + inward.size)
@@ -115,12 +155,18 @@ pub fn Graph.join(self, region: Region, above: Span, halves: [Outline]) -> Outli
   }
 
   shape = Shape {
+    kind: @kind,
     own,
-    own_count: u16(own.size()),
+    own_count: u16(own_count),
     border_count: u16(border.size),
     arcs,
     arc_starts,
-    halves: halves.map(half => Half { shape: half.shape, runs: runs_of(half.border, own, border) }),
+    halves: List.filled_by(halves.size, i => Half {
+      shape: halves[i].shape,
+      cut_size: u16(own.size()),
+      cut_places: [u16(i * gate_count), u16((1 - i) * gate_count)],
+      runs: runs_of(halves[i].border, own.size(), own_count, border),
+    }),
     time_count: halves.sum(half => half.shape.time_count)
       + place_count * if halves.is_empty() { border.size } else { place_count },
   }
@@ -128,13 +174,12 @@ pub fn Graph.join(self, region: Region, above: Span, halves: [Outline]) -> Outli
   Outline { shape: Frozen.of(shape), border }
 }
 
-fn runs_of(inner: [Node], own: Span, border: [Node]) -> List<Run> {
-  var runs: List<Run> = [Run { position: 0, place: 0, count: u16(own.size()) }]
-  var position = own.size()
+fn runs_of(inner: [Node], cut_size: Size, own_count: Size, border: [Node]) -> List<Run> {
+  var runs = List<Run>(), position = cut_size
   while position < inner.size {
-    place = place_of(inner[position], own, border)
-    count = inner[position..].common_prefix(border[place - own.size()..]).size
-    runs.push(Run { position: u16(position), place, count: u16(count) })
+    start = border.partition_point(node => node < inner[position])
+    count = inner[position..].common_prefix(border[start..]).size
+    runs.push(Run { position: u16(position), place: u16(own_count + start), count: u16(count) })
     position += count
   }
 
@@ -158,6 +203,20 @@ fn Graph.edges_of(self, junctions: [Junction], own: Span) -> (List<Edge>, List<E
       for link, street in @links.streets_at(here) {
         there = neighbors[link]
         first_there = @numbering.first_node(there)
+        if @kind is :across_streets and not own.has(first_there) {
+          gate = @numbering.gate(street)
+          along = if first < first_there { street } else { no_street }
+          if @leads_from(street, there) and @restrictions.arrival(here, street) == arrival {
+            inward.push(Edge { from: gate, to: first + arrival, street: along })
+          }
+
+          if @leads_from(street, here) and @restrictions.allows(here, arrival, link) {
+            outward.push(Edge { from: first + arrival, to: gate, street: along })
+          }
+
+          continue
+        }
+
         if first_there < own.start { continue }
         if first_there >= own.end and arrival == 0 { @add_edges(there, street, here, edit inward) }
         if @leads_from(street, here) and @restrictions.allows(here, arrival, link) {

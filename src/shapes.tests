@@ -8,7 +8,9 @@ fn Shape.edges(self, border: [Node]) -> List<Edge> {
   places = own + border.list()
   @arcs.map(arc => Edge { from: places[arc.from], to: places[arc.to], street: arc.street })
     + @halves.flat_map(
-      half => half.shape.edges(half.runs.flat_map(run => places[run.place..][..run.count].list()))
+      half => half.shape.edges(
+        ([half.cut(:inward)] + half.runs).flat_map(run => places[run.place..][..run.count].list())
+      )
     )
 }
 

@@ -7,7 +7,7 @@ import ./cells { Cell }
 import ./hierarchy { Hierarchy }
 import ./min_plus { Product, Rows, Time, blank, no_way }
 import ./nodes { Node, Span }
-import ./shapes { Half }
+import ./shapes { Direction, Half }
 import ./streets { Junction }
 
 // A table's targets. Each different one has a *slot*, and those in a region are consecutive.
@@ -58,11 +58,19 @@ fn Reach.new<T: Time>(cell: Cell<T>, stop_count: Size) -> Reach<T> {
 }
 
 // Fills in some rows from the times between their stops and a half's border.
-fn Reach.lift<T: Time>(edit self, first_row: Size, count: Size, half: Half, inner: [T]) {
+fn Reach.lift<T: Time>(
+  edit self,
+  first_row: Size,
+  count: Size,
+  half: Half,
+  direction: Direction,
+  inner: [T],
+) {
   if count == 0 { return }
   times = Rows { times: inner, stride: half.shape.border_count }
-  times.lower(edit @own[first_row * @own_count..], @own_count, count, @own_count)
-  for run in half.runs[1..] {
+  cut = half.cut(direction)
+  times.lower(edit @own[first_row * @own_count + cut.place..], @own_count, count, cut.count)
+  for run in half.runs {
     edit border = @border[first_row * @border_count + run.place - @own_count..]
     times.from(0, run.position).lower(edit border, @border_count, count, run.count)
   }
@@ -97,7 +105,7 @@ fn gather<T: Time>(cell: Cell<T>, goals: [Span], first_slot: Size) -> (Block<T>,
     count = max(end - done, 0)
     (inner, border) = gather(half.value, goals[done..][..count], first_slot + done)
     block.halves.push(inner)
-    reach.lift(done, count, shape.halves[i], border)
+    reach.lift(done, count, shape.halves[i], :inward, border)
     done += count
   }
 
@@ -166,7 +174,7 @@ fn Sheet.climb<T: Time>(
     if end <= done { continue }
     inner: read Block<T> = if block.count == 0 { block } else { block.halves[i] }
     border = @climb(half.value, inner, starts[done..end], first_row + done)
-    reach.lift(done, end - done, shape.halves[i], border)
+    reach.lift(done, end - done, shape.halves[i], :outward, border)
     done = end
   }
 

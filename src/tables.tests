@@ -1,13 +1,15 @@
 import bitset { BitSet }
 import random
+import ./dissection { CutKind }
 import ./hierarchy { Layout }
 import ./min_plus { Narrow, TooLong, Wide }
 import ./network { Network }
 import ./search
 import ./towns { Town, one_way, random_grid, random_town }
 
-fn hierarchy_of<T: Time>(town: Town, leaf_size: Size) -> Hierarchy<T> {
-  Hierarchy<T>.new(Layout(Frozen.of(town.map()), leaf_size), Frozen.of(BitSet.of(town.closed)))
+fn hierarchy_of<T: Time>(town: Town, leaf_size: Size, kind: CutKind) -> Hierarchy<T> {
+  layout = Layout(Frozen.of(town.map()), leaf_size, kind)
+  Hierarchy<T>.new(layout, Frozen.of(BitSet.of(town.closed)))
 }
 
 fn rows<T: Time>(
@@ -26,7 +28,8 @@ fn rows<T: Time>(
 
 test "rows agree with the model" (seed: u64) {
   town = random_town(seed)
-  (roads, junctions) = (hierarchy_of<Narrow>(town, 1 + Int(seed % 4)), town.junctions())
+  (roads, junctions) =
+    (hierarchy_of<Narrow>(town, 1 + Int(seed % 4), each(CutKind.all)), town.junctions())
   for (from, times) in rows(roads, junctions + junctions, junctions + junctions) {
     expect times == town.model_times(from).repeat(2)
   }
@@ -35,7 +38,9 @@ test "rows agree with the model" (seed: u64) {
 test "rows agree with the plain search, as streets close and reopen" (seed: u64) {
   town = random_grid(seed, 14, 11, 30)
   net = Network(town.map())
-  var roads = hierarchy_of<Narrow>(town, 8), closed = BitSet.of(town.closed), rng = random.new(seed)
+  var roads = hierarchy_of<Narrow>(town, 8, each(CutKind.all))
+  var closed = BitSet.of(town.closed)
+  var rng = random.new(seed)
   for _ in 0..4 {
     stops = List.filled_by(16, _ => u32(rng.below(town.size)))
     for (from, times) in rows(roads, stops[..5], stops[4..]) {
@@ -52,8 +57,12 @@ test "a time is exact or too long, and never passes for no route" {
   streets = List.filled_by(length, i => one_way(u32(i), u32(i + 1), u32(seconds)))
   town = Town { size: length + 1, streets }
   expected: List<Int?> = [length * seconds]
-  expect rows(hierarchy_of<Wide>(town, 2), [0], [u32(length)])[0].1 == expected
-  found = rows(hierarchy_of<Narrow>(town, each(2, 8)), [0], [u32(length)]) catch TooLong(_) {
+  expect rows(hierarchy_of<Wide>(town, 2, each(CutKind.all)), [0], [u32(length)])[0].1 == expected
+  found = rows(
+    hierarchy_of<Narrow>(town, each(2, 8), each(CutKind.all)),
+    [0],
+    [u32(length)],
+  ) catch TooLong(_) {
     return
   }
 

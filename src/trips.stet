@@ -8,6 +8,7 @@ import ./hierarchy { Hierarchy }
 import ./min_plus { Rows, Time, blank, no_way }
 import ./nodes { Span }
 import ./search { Route }
+import ./shapes { Direction }
 import ./streets { Junction, Leg, StreetId, StreetMap, Turn }
 import ./unpacking { Goal, Hop, Piece }
 import ./vetting
@@ -35,8 +36,8 @@ fn find_route<T: Time>(hierarchy: Hierarchy<T>, from: Junction, to: Junction) ->
 
   numbering = hierarchy.layout.numbering
   start = numbering.first_node(from)
-  var out = Climb(hierarchy.whole.value, Span { start, end: start + 1 })
-  var back = Climb(hierarchy.whole.value, numbering.nodes_at(to))
+  var out = Climb(hierarchy.whole.value, Span { start, end: start + 1 }, :outward)
+  var back = Climb(hierarchy.whole.value, numbering.nodes_at(to), :inward)
   meeting = meet(edit out, edit back) else {
     // A time that fits is exact, so only the lack of one can be down to overflow.
     out.check()
@@ -63,9 +64,9 @@ data Level<T: Time> {
 }
 
 // `levels` go from the whole map down to the cell that owns the nodes at the trip's end.
-type Climb<T: Time> { levels: List<Level<T>>, end_places: Span }
+type Climb<T: Time> { levels: List<Level<T>>, end_places: Span, direction: Direction }
 
-fn Climb.new<T: Time>(whole: read Cell<T>, end: Span) -> Climb<T> {
+fn Climb.new<T: Time>(whole: read Cell<T>, end: Span, direction: Direction) -> Climb<T> {
   var levels = List<Level<T>>(), cell: read Cell<T> = whole
   levels.reserve(20)
   while not cell.shape.own.has(end.start) {
@@ -76,7 +77,7 @@ fn Climb.new<T: Time>(whole: read Cell<T>, end: Span) -> Climb<T> {
 
   levels.push(Level { cell, half: none })
   first = cell.shape.own.start
-  Climb { levels, end_places: Span { start: end.start - first, end: end.end - first } }
+  Climb { levels, end_places: Span { start: end.start - first, end: end.end - first }, direction }
 }
 
 data Meeting { depth: Size, place: Size, seconds: Int }
@@ -136,7 +137,7 @@ inline fn find_place(count: Size, is_wanted: fn(Size) -> Bool) -> Size {
 fn Climb.enter<T: Time>(edit self, depth: Size) {
   cell = @levels[depth].cell
   times = if @levels[depth].half is some(half) {
-    cell.lift(half, @levels[depth + 1].reached)
+    cell.lift(half, @direction, @levels[depth + 1].reached)
   } else {
     var at_end = blank<T>(cell.shape.place_count())
     at_end[@end_places.start..@end_places.end].fill(T.of(0))
@@ -202,7 +203,7 @@ fn Climb.add_pieces_to<T: Time>(self, depth: Size, place: Size, edit pieces: Lis
 
   if half is some(i) {
     // allow(may-not-terminate): each call is a level further down.
-    @add_pieces_to(depth + 1, cell.shape.halves[i].inner_place(entry), edit pieces)
+    @add_pieces_to(depth + 1, cell.shape.halves[i].inner_place(entry, :outward), edit pieces)
   }
 
   if entry != place {
@@ -230,7 +231,7 @@ fn Climb.add_pieces_from<T: Time>(self, depth: Size, place: Size, edit pieces: L
 
   if half is some(i) {
     // allow(may-not-terminate): each call is a level further down.
-    @add_pieces_from(depth + 1, cell.shape.halves[i].inner_place(exit), edit pieces)
+    @add_pieces_from(depth + 1, cell.shape.halves[i].inner_place(exit, :inward), edit pieces)
   }
 }
 

@@ -2,22 +2,23 @@ import bitset { BitSet }
 import random
 import sim
 import tasks
-import ./dissection { Region }
+import ./dissection { CutKind, Region }
 import ./hierarchy { Layout }
 import ./links { Links }
 import ./min_plus { Narrow, TooLong, Wide }
 import ./network { Network }
 import ./nodes { Numbering, Restrictions }
-import ./shapes { Graph }
-import ./towns { Town, one_way, random_grid, random_town }
+import ./shapes { Graph, Shape }
+import ./towns { Town, one_way, random_grid, random_town, two_way }
 
-fn hierarchy_of<T: Time>(town: Town, leaf_size: Size) -> Hierarchy<T> {
-  Hierarchy<T>.new(Layout(Frozen.of(town.map()), leaf_size), Frozen.of(BitSet.of(town.closed)))
+fn hierarchy_of<T: Time>(town: Town, leaf_size: Size, kind: CutKind) -> Hierarchy<T> {
+  layout = Layout(Frozen.of(town.map()), leaf_size, kind)
+  Hierarchy<T>.new(layout, Frozen.of(BitSet.of(town.closed)))
 }
 
 test "trips agree with the model, and every route can be driven" (seed: u64) {
   town = random_town(seed)
-  roads = hierarchy_of<Narrow>(town, 1 + Int(seed % 4))
+  roads = hierarchy_of<Narrow>(town, 1 + Int(seed % 4), each(CutKind.all))
   for from in town.junctions() {
     for to, time in town.model_times(from) {
       found = trip(roads, from, u32(to))
@@ -29,7 +30,7 @@ test "trips agree with the model, and every route can be driven" (seed: u64) {
 
 test "trips agree with the plain search, even if most streets take no time" (seed: u64) {
   town = random_grid(seed, 14, 11, [u32(0), 1, 30][Int(seed % 3)])
-  (roads, net) = (hierarchy_of<Narrow>(town, 8), Network(town.map()))
+  (roads, net) = (hierarchy_of<Narrow>(town, 8, each(CutKind.all)), Network(town.map()))
   var rng = random.new(seed)
   for _ in 0..20 {
     (from, to) = (u32(rng.below(town.size)), u32(rng.below(town.size)))
@@ -43,7 +44,7 @@ test "trips agree with the plain search, even if most streets take no time" (see
 
 test "with no bans, no route passes a junction twice" (seed: u64) {
   town = Town { ..random_grid(seed, 8, 8, u32(seed % 2)), bans: [] }
-  roads = hierarchy_of<Narrow>(town, 4)
+  roads = hierarchy_of<Narrow>(town, 4, each(CutKind.all))
   from = u32(seed % 64)
   for to in town.junctions() {
     route = trip(roads, from, to) else continue
@@ -55,8 +56,16 @@ test "a time is exact or too long, and never passes for no route" {
   (length, seconds) = (each(2..12), each(2000, 4000, 8191, 8192, 16_383, 16_384))
   streets = List.filled_by(length, i => one_way(u32(i), u32(i + 1), u32(seconds)))
   town = Town { size: length + 1, streets }
-  expect trip(hierarchy_of<Wide>(town, 2), 0, u32(length))?.seconds == length * seconds
-  found = trip(hierarchy_of<Narrow>(town, each(2, 8)), 0, u32(length)) catch TooLong(_) { return }
+  expect trip(hierarchy_of<Wide>(town, 2, each(CutKind.all)), 0, u32(length))?.seconds
+    == length * seconds
+  found = trip(
+    hierarchy_of<Narrow>(town, each(2, 8), each(CutKind.all)),
+    0,
+    u32(length),
+  ) catch TooLong(_) {
+    return
+  }
+
   expect found?.seconds == length * seconds
 }
 
@@ -78,7 +87,47 @@ test "a route crosses a region that has a long border and no junctions of its ow
 
 test "a route from matrices that have missed a closure is never returned" {
   town = Town { size: 2, streets: [one_way(0, 1, 1), one_way(0, 1, 9)] }
-  stale = Hierarchy { ..hierarchy_of<Narrow>(town, 2), closed: Frozen.of(BitSet.of([0])) }
+  stale = Hierarchy {
+    ..hierarchy_of<Narrow>(town, 2, each(CutKind.all)),
+    closed: Frozen.of(BitSet.of([0])),
+  }
+
   sim.allow_panics(1)
   expect tasks.isolated(() => trip(stale, 0, 1)) fails tasks.StopReport { .. }
+}
+
+test "a van drives into a region to turn round, and leaves by the same gate" {
+  // The turn from 0 toward 2 is banned, and a long lane from 1 ends at 20.
+  lane = List.filled_by(17, i => two_way(u32(i + 3), u32(i + 4), 10))
+  town = Town {
+    size: 21,
+    streets: [two_way(0, 1, 1), two_way(1, 2, 1), two_way(1, 3, 10)] + lane,
+    bans: [Turn { from: 0, via: 1, onto: 1 }],
+    bans_u_turns: true,
+  }
+
+  route = try trip(hierarchy_of<Narrow>(town, each(1, 2, 5), :across_streets), 0, 2)
+  expect route.seconds == 362 and town.time_along(0, 2, route.legs) == 362
+}
+
+fn gate_count(shape: Shape) -> Int {
+  if shape.is_leaf() { return 0 }
+  shape.own.size() + shape.halves.sum(half => gate_count(half.shape.value))
+}
+
+test "roads that are loaded as two one-way streets share gates, and close one at a time" (
+  seed: u64,
+) {
+  var town = random_grid(seed, 5, 4, 9)
+  undivided = hierarchy_of<Narrow>(town, 2, :across_streets)
+
+  // With each pair together, a junction's neighbors keep their order, and so the cuts are the same.
+  town.streets = town.streets.flat_map(
+    it => [one_way(it.from, it.to, it.seconds), one_way(it.to, it.from, it.seconds / 2)].list()
+  )
+  town.bans = town.bans.map(it => Turn { from: 2 * it.from, via: it.via, onto: 2 * it.onto + 1 })
+  roads = hierarchy_of<Narrow>(town, 2, :across_streets)
+  expect gate_count(roads.layout.whole.value) == gate_count(undivided.layout.whole.value)
+  from = u32(seed % 20)
+  expect town.junctions().map(to => trip(roads, from, to)?.seconds) == town.model_times(from)
 }

@@ -5,7 +5,7 @@
 import ./cells { Cell }
 import ./min_plus { Rows, Time }
 import ./nodes { Span }
-import ./shapes { Place }
+import ./shapes { Place, no_street }
 import ./streets { StreetId }
 
 // The quickest way from one of a cell's places to another.
@@ -69,7 +69,7 @@ fn Unpacking.streets<T: Time>(self, top_count: Size) -> List<StreetId> {
 
     rest.start += 1
     match @parts[rest.start - 1] {
-      :street(street) => streets.push(street)
+      :street(street) => if street != no_street { streets.push(street) }
       :parts(inner) => outer.push(replace(edit rest, inner))
     }
   }
@@ -104,9 +104,12 @@ pub inline fn walk<T: Time>(
   seconds: Int,
   take_step: fn(Step),
 ) {
+  // A walk from the border takes at least one step, even if it ends at the same gate.
+  own = cell.shape.own_count
+  if from < own and goal.places.has(from) { return }
   var at = from, left = seconds
-  while not goal.places.has(at) {
-    step = find_step(cell, at, goal, left, step => step.gets_on(goal)) else {
+  loop {
+    step = find_step(cell, at, goal, left, step => step.gets_on(goal) or at >= own) else {
       var steps = leave_plateau(cell, at, goal, left)
       last = steps.pop() else panic("a step leaves the plateau")
       for step in steps { take_step(step) }
@@ -114,6 +117,7 @@ pub inline fn walk<T: Time>(
     }
 
     take_step(step)
+    if goal.places.has(step.to) { return }
     (at, left) = (step.to, left - step.seconds)
   }
 }
@@ -144,19 +148,19 @@ inline fn find_step<T: Time>(
 
   // Looking for a way straight to the goal reads far less memory, so that comes first.
   for i, half in shape.halves {
-    from = half.position_of(at) else continue
-    to = half.position_of(goal.places.start) else continue
+    from = half.position_of(at, :inward) else continue
+    to = half.position_of(goal.places.start, :outward) else continue
     step = Step { to: goal.places.start, seconds: left, way: :half(i, from, to) }
     if cell.halves[i].across().at(from, to).seconds() == left and accepts(step) { return step }
   }
 
   for i, half in shape.halves {
-    from = half.position_of(at) else continue
-    across = cell.halves[i].across()
-    for to, time in across.times[from * across.stride..][..own] {
-      seconds = time.seconds()
+    from = half.position_of(at, :inward) else continue
+    (across, cut) = (cell.halves[i].across(), half.cut(:outward))
+    for position, time in across.times[from * across.stride..][..cut.count] {
+      (to, seconds) = (cut.place + position, time.seconds())
       if seconds > left or seconds + goal.times.at(to, 0).seconds() != left { continue }
-      step = Step { to, seconds, way: :half(i, from, to) }
+      step = Step { to, seconds, way: :half(i, from, position) }
       if accepts(step) { return step }
     }
   }
