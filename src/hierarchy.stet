@@ -25,7 +25,10 @@ fn max_places(map: StreetMap, kind: CutKind) -> u16 {
 }
 
 fn max_turn_count(map: StreetMap) -> Int { 4096 + 2 * map.streets.size }
-fn max_time_count(map: StreetMap) -> Int { min(65_536 + 400 * map.junction_count, 1 << 28) }
+fn max_time_count(map: StreetMap) -> Int { 65_536 + 400 * map.junction_count }
+
+// With the map itself, a network then takes about 6 GB.
+const max_bytes = 5_800_000_000
 
 // How many times a map is halved to share the work out.
 fn shared_depth(map: StreetMap) -> Size { min((map.junction_count / 512).bit_width(), 4) }
@@ -65,6 +68,9 @@ pub fn Layout.new(
   if kind is :at_junctions and shape.time_count > max_time_count(map.value) { fail Tangled {} }
   Layout { map, numbering, whole: shape }
 }
+
+// Whether there's memory for times of this many bytes.
+pub fn Layout.has_room(self, time_size: Size) -> Bool { @whole.byte_count(time_size) <= max_bytes }
 
 // Dissects some points, or else the whole map.
 fn dissect(links: Links, limits: Limits, part: [Point]?, depth: Size) -> Frozen<Region> {

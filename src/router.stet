@@ -2,7 +2,8 @@
 // exact for it.
 //
 // That's usually a hierarchy with 16-bit times. If a time turns out too long for those, it has
-// 32-bit ones. The plain search is for times too long for either, and for a map with no short cuts.
+// 32-bit ones. The plain search is for times too long for either, and for a map that has no short
+// cuts or would take too much memory.
 import bitset { BitSet }
 import ./dissection { Tangled }
 import ./driving { is_timed_route, is_travel_time }
@@ -29,6 +30,7 @@ pub fn Router.new(take map: Frozen<StreetMap>) -> Router {
 
   closed = Frozen.of(BitSet.new())
   layout = Layout(map) catch Tangled(_) { return plain_router(map, closed) }
+  if not layout.has_room(2) { return plain_router(map, closed) }
   Router.narrow(Hierarchy<Narrow>.new(layout, closed)) catch TooLong(_) {
     wide_router(layout, closed)
   }
@@ -39,6 +41,7 @@ fn wide_router(layout: Layout, closed: Frozen<BitSet>) -> Router {
     result.is_for(layout.map.value, closed.value) and result.time_bits() > 16
   }
 
+  if not layout.has_room(4) { return plain_router(layout.map, closed) }
   Router.wide(Hierarchy<Wide>.new(layout, closed)) catch TooLong(_) {
     plain_router(layout.map, closed)
   }

@@ -1,5 +1,6 @@
 import random
 import ./min_plus { Time }
+import ./shapes { Shape }
 import ./streets { Street }
 import ./towns { Town, random_grid, two_way }
 
@@ -85,4 +86,18 @@ test "a map where most ways into junctions have bans is left to the plain search
   bans = List.filled_by(3000, i => Turn { from: u32(i), via: u32(i / 30), onto: u32(i) })
   router = Router(Frozen.of(Town { size: 101, streets, bans }.map()))
   expect router is :plain(_, _) and router.trip(0, 100)?.seconds == 100
+}
+
+test "a router only takes wider times if they fit in about 6 GB" {
+  (time_count, bits) = each((1_400_000_000, 32), (1_500_000_000, 64))
+  :narrow(roads) =
+    Router(Frozen.of(random_grid(1, 5, 5, 9).map())) else panic("its times are short")
+
+  // Only the estimate of memory reads this count.
+  layout = Layout {
+    ..roads.layout,
+    whole: Frozen.of(Shape { ..roads.layout.whole.value, time_count }),
+  }
+
+  expect Router.narrow(Hierarchy { ..roads, layout }).widened(roads.closed).time_bits() == bits
 }

@@ -73,6 +73,19 @@ pub fn Shape.standing_count(self) -> Size {
 
 pub fn Shape.is_leaf(self) -> Bool { @halves.is_empty() }
 
+// About how much memory the region and its parts take, with times of this many bytes.
+pub fn Shape.byte_count(self, time_size: Size) -> Int {
+  @time_count * time_size + @bytes_beside_matrices(time_size)
+}
+
+fn Shape.bytes_beside_matrices(self, time_size: Size) -> Int {
+  records = 500
+  records
+    + @arcs.size * (8 + time_size)
+    + @arc_starts.size * 4
+    + @halves.sum(half => half.shape.bytes_beside_matrices(time_size))
+}
+
 // Which half has a node that's in the region and isn't its own.
 pub fn Shape.half_with(self, node: Node) -> Size { Int(node >= @halves[0].shape.own.end) }
 
