@@ -101,3 +101,8 @@ test "a router only takes wider times if they fit in about 6 GB" {
 
   expect Router.narrow(Hierarchy { ..roads, layout }).widened(roads.closed).time_bits() == bits
 }
+
+test "a grid with its U-turns banned keeps the fast search" {
+  town = Town { ..random_grid(1, 40, 40, 30), bans_u_turns: true }
+  expect Router(Frozen.of(town.map())).time_bits() == 16
+}

@@ -7,12 +7,16 @@ import streams
 
 pub type Server { process: exec.Child, port: net.Port }
 
-pub fn Server.start() -> Server {
+// Where a server that keeps its log writes its standard error.
+pub const log_file: Path = "server.log"
+
+pub fn Server.start(keeps_log: Bool = false) -> Server {
   program = Env.get("PROGRAM") else panic("PROGRAM isn't set")
   port = settings.port("PORT") else panic("PORT isn't set")
   command = exec.any_program(program, ["--listen", "127.0.0.1:{port}"])
-  :started(process) = exec.start(command, exec.Start { output: :pipe, error: :inherit })
-    else panic("the server didn't start")
+  error: exec.Stdio = if keeps_log { :file(log_file, :truncate) } else { :inherit }
+  :started(process) =
+    exec.start(command, exec.Start { output: :pipe, error }) else panic("the server didn't start")
   if Exec.stream(process, :output)?.next() is none { panic("the server didn't start") }
   Server { process, port }
 }

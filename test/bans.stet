@@ -1,0 +1,141 @@
+// Loads the built server with networks in which many turns are banned, and checks that its answers
+// are right and prompt. It prints their times and its memory.
+import crc
+import io
+import random
+import ./city { City, number }
+import ./server { Client, Server, verify }
+
+const side = 500
+
+type Bans = no_bans | one_at_each_junction | each_u_turn
+
+// A full grid, without the line that ends its load.
+fn grid(bans: Bans) -> Text {
+  var load = "1 load {side * side}\n", count = 0, from_west: Int? = none
+  for here in 0..side * side {
+    way_in = from_west.take()
+    for (next, seconds) in [(here + 1, 10 + here % 7), (here + side, 10 + here % 11)] {
+      is_east = next == here + 1
+      if next >= side * side or (is_east and next % side == 0) { continue }
+      load.add("twoway {here} {next} {seconds}\n")
+      if bans is :each_u_turn {
+        load.add("ban {count} {here} {count}\nban {count} {next} {count}\n")
+      }
+
+      if is_east {
+        from_west = count
+      } else if bans is :one_at_each_junction and way_in is some(street) {
+        load.add("ban {street} {here} {count}\n")
+      }
+
+      count += 1
+    }
+  }
+
+  load
+}
+
+// The table has 1,000 junctions that are evenly spread, as both its sources and its targets.
+fn table_checksum(edit client: Client, junction_count: Size) -> Int {
+  stops = List.filled_by(1000, i => "{i * (junction_count / 1000 - 1)}").join(" ")
+  client.send("3 table {stops} to {stops}\n")
+  var checksum = 0
+  for _ in 0..1000 { checksum += crc.crc32c(0, client.line()) }
+  verify(client.line() == "3 done 1", "the table is whole")
+  checksum
+}
+
+fn timed_trip(edit client: Client, call: Str, edit waits: List<Duration>) -> Text {
+  start = Clock.monotonic()
+  answer = client.ask(call)
+  waits.push(Clock.monotonic() - start)
+  answer
+}
+
+// A trip's median wait: by itself, just after some street is closed, and just after one on its own
+// route is.
+fn trip_waits(edit client: Client, junction_count: Size) -> List<Duration> {
+  var rng = random.new(2), waits = List.filled(3, List<Duration>())
+  for _ in 0..100 {
+    trip = "2 trip {rng.below(junction_count)} {rng.below(junction_count)}\n"
+    _ = timed_trip(edit client, trip, edit waits[0])
+    verify(client.ask("4 close {rng.below(junction_count)}\n").contains("ok"), "a street closes")
+    route = timed_trip(edit client, trip, edit waits[1])
+    step = rng.choice(route.words().filter(word => word.has('>'))) else continue
+    _ = client.ask("4 close {step.cut('>').0}\n")
+    detour = timed_trip(edit client, trip, edit waits[2])
+    verify(not detour.words().has(step), "a route avoids a closed street")
+  }
+
+  waits.map(times => times.sorted()[times.size / 2])
+}
+
+// What the proved plain search gave, for the trip from the first junction to the last and for the
+// table.
+data Known { seconds: Int?, checksum: Int }
+
+fn check_network(name: Str, load: Str, known: Known) {
+  junction_count = number(load.words_n(4)[2])
+  running = Server.start(keeps_log: true)
+  var client = running.connect()
+  start = Clock.monotonic()
+  verify(client.ask(load).ends_with(" ok 1"), "the network loads")
+  (loaded, memory) = (Clock.monotonic(), running.peak_memory())
+  checksum = table_checksum(edit client, junction_count)
+  table_time = Clock.monotonic() - loaded
+  seconds = client.ask("2 trip 0 {junction_count - 1}\n").words().get(3).map(number)
+  waits = trip_waits(edit client, junction_count)
+  running.stop()
+
+  Console.print(
+    "{name}: load {loaded - start}, {memory else 0} MB, table {table_time}; a trip waits "
+      + "{waits[0]}, {waits[1]} after a closure, {waits[2]} after one on its route"
+  )
+
+  verify(Known { seconds, checksum } == known, "the answers are the plain search's")
+  verify(table_time < 5s, "the table is prompt")
+  verify(max(waits[0], waits[1]) < 20ms, "a typical trip is prompt")
+
+  // This one is near 20 ms in the largest city, and other scripts may be sharing the cores.
+  verify(waits[2] < 80ms, "a detour is prompt")
+  if memory is some(megabytes) { verify(megabytes < 1500, "the network is compact") }
+  verify(slow_reports().is_empty(), "nothing is said of the plain search")
+}
+
+fn slow_reports() -> List<Text> {
+  io.read_text(server.log_file)
+    .lines()
+    .filter(line => line.contains("plain search"))
+    .map(line => Text(line))
+}
+
+fn a_slow_network_is_reported() {
+  running = Server.start(keeps_log: true)
+  var client = running.connect()
+  _ = client.ask(grid(:no_bans) + "twoway 0 1 4294967295\nend\n")
+  verify(client.ask("2 trip 0 249999\n").starts_with("2 route 1 11778 "), "the trip is right")
+  _ = client.ask("3 close 5\n")
+  verify(client.ask("2 trip 0 249999\n").starts_with("2 route 2 "), "it's answered again")
+  running.stop()
+  verify(slow_reports() == ["network 1 uses the plain search"], "it's reported once")
+}
+
+fn main() {
+  a_slow_network_is_reported()
+  check_network("one ban at each junction", grid(:one_at_each_junction) + "end\n", Known {
+    seconds: 13_971,
+    checksum: 2_100_066_323_036,
+  })
+
+  no_u_turns = Known { seconds: 11_778, checksum: 2_066_727_527_502 }
+  check_network("each U-turn banned", grid(:each_u_turn) + "end\n", no_u_turns)
+  check_network("no_u_turns", grid(:no_bans) + "no_u_turns\nend\n", no_u_turns)
+
+  // In neither city is there a route from the first junction to the last.
+  for (width, checksum) in [(500, 2_082_126_480_576), (1414, 2_221_938_054_859)] {
+    var rng = random.new(1)
+    load = City(width, 1, edit rng).load.replace("end\n", "no_u_turns\nend\n")
+    check_network("a city {width} wide", load, Known { seconds: none, checksum })
+  }
+}
