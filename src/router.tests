@@ -106,3 +106,20 @@ test "a grid with its U-turns banned keeps the fast search" {
   town = Town { ..random_grid(1, 40, 40, 30), bans_u_turns: true }
   expect Router(Frozen.of(town.map())).time_bits() == 16
 }
+
+test "whichever turns are banned, a town keeps the fast search and the right times" (seed: u64) {
+  var rng = random.new(seed)
+  width = [2, 10, 30][rng.below(3)]
+  var town = random_grid(seed, width, 900 / width, 9)
+
+  // Some streets have a second beside them.
+  for _ in 0..[0, 50, 900][rng.below(3)] { town.streets.push(try rng.choice(town.streets)) }
+  (first, end) = [(0, 900), (0, 450), (400, 500)][rng.below(3)]
+  town.ban_turns(first, end, [5, 15, 40, 100][rng.below(4)], edit rng)
+
+  router = Router(Frozen.of(town.map()))
+  expect router is not :plain(_, _)
+  (from, junctions) = (u32(rng.below(town.size)), town.junctions())
+  expect router.rows([from], junctions)
+    == [search.row(Network(town.map()), BitSet.new(), from, junctions)]
+}

@@ -1,5 +1,5 @@
 // Towns for tests, and a model of driving in them.
-import random
+import random { Rng }
 import ./streets { Junction, Leg, Street, StreetId, StreetMap, Turn }
 
 pub fn one_way(from: Junction, to: Junction, seconds: u32) -> Street {
@@ -131,4 +131,20 @@ pub fn random_grid(seed: u64, width: Size, height: Size, slowest: u32) -> Town {
 
   town.bans_u_turns = rng.below(3) == 0
   town
+}
+
+// Bans about this many in a hundred of the turns at some consecutive junctions.
+pub fn Town.ban_turns(edit self, first: Size, end: Size, percent: Int, edit rng: Rng) {
+  var streets_at = List.filled(@size, List<StreetId>())
+  for id, street in @streets {
+    for junction in [street.from, street.to] { streets_at[junction].push(u32(id)) }
+  }
+
+  for via in first..end {
+    for from in streets_at[via] {
+      for onto in streets_at[via] {
+        if rng.below(100) < percent { @bans.push(Turn { from, via: u32(via), onto }) }
+      }
+    }
+  }
 }
