@@ -16,7 +16,7 @@ import ./streets { StreetMap }
 const usual_leaf_size = 96
 
 // A city needs up to about half of each of these. A map that needs more would take too much memory,
-// or too long after each closure, so it's left to the plain search.
+// or too long after each closure, so it's cut the other way or left to the plain search.
 fn max_places(map: StreetMap, kind: CutKind) -> u16 {
   match kind {
     :at_junctions => u16(128 + 4 * map.junction_count.isqrt())
@@ -24,6 +24,7 @@ fn max_places(map: StreetMap, kind: CutKind) -> u16 {
   }
 }
 
+// These two only limit cuts at junctions.
 fn max_turn_count(map: StreetMap) -> Int { 4096 + 2 * map.streets.size }
 fn max_time_count(map: StreetMap) -> Int { 65_536 + 400 * map.junction_count }
 
@@ -67,6 +68,21 @@ pub fn Layout.new(
   shape = outline(graph, whole.value, Span { start: 0, end: 0 }, depth).shape
   if kind is :at_junctions and shape.time_count > max_time_count(map.value) { fail Tangled {} }
   Layout { map, numbering, whole: shape }
+}
+
+// With up to this many times, it isn't worth a slower load to look for a smaller layout.
+const small_time_count = 1 << 28
+
+// Cuts at junctions are the quicker to find, and with few bans they're the smaller. But they grow
+// with each way in that has a ban, and cuts across streets don't.
+pub fn Layout.best(map: Frozen<StreetMap>) -> Layout {
+  claim if succeeds { identical(result.map, map) }
+
+  if map.bans.is_empty() and not map.bans_u_turns { return Layout(map) }
+  first = Layout(map) catch Tangled(_) { return Layout(map, kind: :across_streets) }
+  if first.whole.time_count <= small_time_count { return first }
+  second = Layout(map, kind: :across_streets) catch Tangled(_) { return first }
+  if second.whole.time_count < first.whole.time_count { second } else { first }
 }
 
 // Whether there's memory for times of this many bytes.

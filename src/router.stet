@@ -29,7 +29,7 @@ pub fn Router.new(take map: Frozen<StreetMap>) -> Router {
   claim if succeeds { result.is_for((old map).value, BitSet.new()) }
 
   closed = Frozen.of(BitSet.new())
-  layout = Layout(map) catch Tangled(_) { return plain_router(map, closed) }
+  layout = Layout.best(map) catch Tangled(_) { return plain_router(map, closed) }
   if not layout.has_room(2) { return plain_router(map, closed) }
   Router.narrow(Hierarchy<Narrow>.new(layout, closed)) catch TooLong(_) {
     wide_router(layout, closed)

@@ -15,6 +15,7 @@ fn odd_town(seed: u64) -> Town {
     town.streets.push(Street { from, to, seconds: slowest, is_one_way: rng.below(2) == 0 })
   }
 
+  town.ban_turns(0, town.size, [0, 0, 15][rng.below(3)], edit rng)
   town.size += [0, 700][rng.below(2)]
   town
 }
@@ -81,11 +82,11 @@ test "a map gets the quickest kind of router that suits it" {
   expect Router(Frozen.of(Town { size: 1000, streets }.map())) is :plain(_, _)
 }
 
-test "a map where most ways into junctions have bans is left to the plain search" {
+test "a map where most ways into junctions have bans keeps the fast search" {
   streets = List.filled_by(3000, i => two_way(u32(i / 30), u32(i / 30 + 1), 1))
   bans = List.filled_by(3000, i => Turn { from: u32(i), via: u32(i / 30), onto: u32(i) })
   router = Router(Frozen.of(Town { size: 101, streets, bans }.map()))
-  expect router is :plain(_, _) and router.trip(0, 100)?.seconds == 100
+  expect router is :narrow(_) and router.trip(0, 100)?.seconds == 100
 }
 
 test "a router only takes wider times if they fit in about 6 GB" {
