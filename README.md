@@ -61,7 +61,28 @@ When the server ends a connection it sends `bye REASON` if it can: `bad_line`, `
 ## How it finds routes
 As a network loads, it's cut in two at a few junctions, and so is each half, down to regions of under 100. Each region keeps matrices of the times between its cut and its border. A trip climbs from both its ends to the regions that have them both, and a batch of rows is a few products of those matrices, in vector instructions. A closure changes only the regions around its street, and versions share the rest. That work is done when a trip or a table first needs the version, so that call waits for it. A connection keeps the matrices that its open trips last needed, so they don't repeat the work when later calls move on to newer closures.
 
-Times are kept in 16 bits, or in 32 if one is over about 4.5 hours, which takes nearly twice the memory. A plain search (Dijkstra's) takes over for times too long for that, and for a map where no short cuts are found or many ways into junctions have bans. That includes a grid of 2 million junctions with no street missing, and a city like the one below with bans on 40% of its ways in, or a full grid with bans on 20%. It gives the same times, but hundreds of times more slowly. When a network first needs it, as it loads or later, the server writes `network VERSION uses the plain search` on standard error, with the version that its load made.
+Each way into a junction that has a ban makes a cut there larger. So a network with many bans, or with `no_u_turns`, is cut across streets instead, where bans only enlarge the smallest regions. That takes longer to load. test/bans.stet measures it on four cores, with a full grid of 250,000 junctions and the two cities below. Trips' waits are medians.
+
+| | Grid, a ban at each junction | Grid, each U-turn banned | Grid, `no_u_turns` | City of 250,000, `no_u_turns` | City of 2 million, `no_u_turns` |
+|-|-|-|-|-|-|
+| Loading | 0.7 s | 1 s | 0.7 s | 0.6 s | 6 s |
+| Memory once loaded | 260 MB | 360 MB | 330 MB | 110 MB | 850 MB |
+| A table of 1,000 by 1,000 | 0.11 s | 0.13 s | 0.1 s | 0.04 s | 0.17 s |
+| A trip | 0.6 ms | 0.7 ms | 0.7 ms | 0.3 ms | 1 ms |
+| Just after some street is closed | 6 ms | 3 ms | 3 ms | 0.5 ms | 1.3 ms |
+| Just after one on its route is | 9 ms | 7 ms | 7 ms | 3 ms | 18 ms |
+
+In the largest city, one in ten of those last waits is over 50 ms.
+
+Times are kept in 16 bits, or in 32 if one is over about 4.5 hours, which takes nearly twice the memory.
+
+### Which networks are slow
+A plain search (Dijkstra's) gives the same times, but hundreds of times more slowly. When a network first needs it, as it loads or later, the server writes `network VERSION uses the plain search` on standard error, with the version that its load made. It takes over for a network:
+- whose times are too long for 32 bits, at about 34 years.
+- where no short cuts are found, such as one whose streets join junctions at random, a bushy tree, or a grid of 2 million whose edges wrap around.
+- that would take over about 6 GB, such as one with 4 million streets, 64 at each junction, and `no_u_turns`.
+
+A dense network can keep the fast search and still be slow just after a closure. A grid of 2 million junctions with no street missing takes 1.7 GB, and a trip then waits about 30 ms. With `no_u_turns` it takes 5.5 GB, and the wait can be over 100 ms. The 6 GB is for one version, and working in a large closure can take nearly as much again.
 
 ## How the effort is shared
 Trips and tables wait in separate lines, for searches and for closures to be worked in, and search on separate threads. Connections take turns, and so do a connection's tables, a batch each. A batch has about 16,000 entries and at least four rows, or with the plain search one row. A finished trip is sent ahead of any unsent batches, and a table pauses while its rows aren't being read. A trip can't overtake rows that are already in TCP's buffers, so read promptly.
@@ -82,9 +103,9 @@ test/morning.stet times a delivery app's morning on one connection. It loads a g
 ## What's proved, and what's tested
 The proofs are about calls that return. That a search finishes is only tested, and indexes and sums that aren't proved safe are checked at run time.
 
-**Checked on every trip, by a check that's proved.** A route leads from its start to its end. It takes no banned turn, never goes the wrong way down a street and uses no closed street, and its time is the sum of its streets'. Each route from the matrices is driven over the loaded map before it's sent. The check is proved to pass just the legal routes, and one that failed it would end its connection and not be sent.
+**Checked on every trip, by a check that's proved.** A route leads from its start to its end. It takes no banned turn, under `no_u_turns` only turns back at a dead end, never goes the wrong way down a street and uses no closed street, and its time is the sum of its streets'. Each route from the matrices is driven over the loaded map before it's sent. The check is proved to pass just the legal routes, and one that failed it would end its connection and not be sent.
 
-**Only tested, for an ordinary city:** that the route is the *quickest*, that `no_route` means that there is none, and that *a table's entries* are right and equal its trips' times. All three rest on the cuts, the matrices and their repair after closures, which aren't proved. Tests compare them with the plain search, on generated maps with bans, closures, streets that take no time and times at each limit, and in two whole mornings.
+**Only tested, for an ordinary city:** that the route is the *quickest*, that `no_route` means that there is none, and that *a table's entries* are right and equal its trips' times. All three rest on the cuts, the matrices and their repair after closures, which aren't proved. Tests compare them with the plain search, with both kinds of cut, on generated maps with bans, `no_u_turns`, closures, streets that take no time and times at each limit. So do two whole mornings, and a large table on each of five networks with many bans.
 
 **Proved of the plain search,** for every network and set of closures: its routes are legal and quickest, a trip gets no route only if there is none, and each entry of a row equals the time of the single trip.
 
@@ -95,20 +116,20 @@ The proofs are about calls that return. That a search finishes is only tested, a
 | A route is checked against the network and closures of the version that its line names. A router holds its version's map and closures however it was made or widened, and each plan of a table comes from a router for that table's version | Routers and calls are matched by version number, at run time. A state is proved never to give a number twice, and that relies on main making just one. That a router's matrices follow its closures is only tested, as is that a call takes the latest version |
 | Closing or reopening changes exactly the streets that were named and adds one to the version, or is refused and changes nothing. A load leaves nothing closed | That `closures` lists an earlier version's streets is only tested |
 | No region keeps a time that's too long for its 16 or 32 bits, and any two that it keeps add up exactly. Each move to wider times, or to the plain search, keeps the map | That a region or a search notices when its totals get too long, and doesn't take one for there being no way, is only tested |
-| A map takes just the street or ban that it's given if that's valid and within the limits, and otherwise stays as it was | Which error it gives is only tested |
-| A line is read as a call, a street or a ban just when its words say so. The quick reader of streets takes one whole line and gives it the same meaning | Splitting the input into lines, and acting on each, are only tested |
+| A map takes just the street or ban that it's given if that's valid and within the limits, and otherwise stays as it was. `no_u_turns` uses none of its bans, and no later street or ban undoes it | Which error it gives is only tested |
+| A line is read as a call, a street, a ban or `no_u_turns` just when its words say so. The quick reader of streets takes one whole line and gives it the same meaning | Splitting the input into lines, and acting on each, are only tested |
 | A `route`, `no_route` or `row` line is written, byte for byte, as what was found, under its call's ID and version | The other lines, and joining lines and passing them on to the socket, are only tested |
 | A table's row order has each source once. Each batch starts where the last ended, and a table only ends as done when every row has been begun and no batch is counted as open, and as canceled when it's marked so | That the workers then send each row once is only tested |
 | A connection's agenda keeps at most six plans. The trips' workers never use the tables' lines or row threads, and the tables' workers never take a trip's turn at searching or its threads | Memory and waiting times are only tested, as is that a table does no work in the trips' line for closures. A worker may hold one more plan while it finishes a batch, and large jobs of both kinds share the helper threads |
 
-**Also only tested:** that trips overtake tables and tables take turns; canceling, limits, slow clients and shutdown.
+**Also only tested:** that trips overtake tables and tables take turns; which search a network gets, and that the plain one is reported once; canceling, limits, slow clients and shutdown.
 
 ## The source
 | In src/ | |
 |-|-|
 | streets, driving | The map as it's loaded, and the rules of the road that the claims are stated in |
 | network, search, sparse, proofs/search | The plain search and its proof |
-| links, dissection, bands, nodes, shapes | Cutting a map into regions, and each region's graph |
+| links, dissection, bands, street_cuts, flows, nodes, shapes | Cutting a map into regions, and each region's graph |
 | min_plus, cells, repairs, hierarchy | The regions' times, and how closures change them |
 | trips, unpacking, tables | Routes and rows from those times |
 | vetting | The check on each route |
@@ -119,4 +140,4 @@ The proofs are about calls that return. That a search finishes is only tested, a
 | protocol, digits, loading, talk, main | The lines, a connection's loop, and starting up |
 | wording, proofs/protocol, proofs/digits | What the lines have to say, and the proofs that they do |
 
-src/main.tests runs the server on a simulated network. test/run.stet runs the built one on the largest network, which needs the plain search, and test/morning.stet checks the answers and the trips' waits of two whole mornings, and drives every route. test/crowds.stet sends many large tables at once, and bounds their time and, on Linux, their memory.
+src/main.tests runs the server on a simulated network. test/run.stet runs the built one on the largest network, which needs the plain search, and test/morning.stet checks the answers and the trips' waits of two whole mornings, and drives every route. test/crowds.stet sends many large tables at once, and bounds their time and, on Linux, their memory. test/bans.stet does the same for networks with many bans. Run the scripts by `stet test --thorough --scripts`, since without `--thorough` the server is too slow for their limits.

@@ -3,6 +3,7 @@
 // A map has no coordinates, so each junction gets two levels in their place: how many streets it is
 // from each of two far corners. The junctions at one level separate those below it from those
 // above. A cut starts from a level that has few, and is then moved to a narrower place nearby.
+// street_cuts.stet uses the same levels to cut across streets.
 part street_cuts
 
 import ./bands { Band, Side }
