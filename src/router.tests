@@ -2,7 +2,7 @@ import random
 import ./min_plus { Time }
 import ./shapes { Shape }
 import ./streets { Street }
-import ./towns { Town, random_grid, two_way }
+import ./towns { Town, dense_grid, random_grid, two_way }
 
 // Large enough to be built by several jobs, and mostly not a plain grid.
 fn odd_town(seed: u64) -> Town {
@@ -123,4 +123,9 @@ test "whichever turns are banned, a town keeps the fast search and the right tim
   (from, junctions) = (u32(rng.below(town.size)), town.junctions())
   expect router.rows([from], junctions)
     == [search.row(Network(town.map()), BitSet.new(), from, junctions)]
+}
+
+test "a grid with 32 streets at a junction keeps the fast search with its U-turns banned" {
+  town = Town { ..dense_grid(16, 4, has_diagonals: true), bans_u_turns: true }
+  expect Router(Frozen.of(town.map())).time_bits() == 16
 }

@@ -148,3 +148,20 @@ pub fn Town.ban_turns(edit self, first: Size, end: Size, percent: Int, edit rng:
     }
   }
 }
+
+// A full square grid, with `copies` parallel streets wherever it has one.
+pub fn dense_grid(width: Size, copies: Size, has_diagonals: Bool) -> Town {
+  var town = Town { size: width * width, streets: [] }
+  for here in 0..town.size {
+    for (east, south) in [(1, 0), (0, 1), (1, 1), (-1, 1)] {
+      (x, y) = (here % width + east, here / width + south)
+      if not (0 <= x < width and y < width) { continue }
+      if east != 0 and south != 0 and not has_diagonals { continue }
+      for _ in 0..copies {
+        town.streets.push(two_way(u32(here), u32(y * width + x), u32(town.streets.size % 11)))
+      }
+    }
+  }
+
+  town
+}
