@@ -20,7 +20,12 @@ const usual_leaf_size = 96
 fn max_places(map: StreetMap, kind: CutKind) -> u16 {
   match kind {
     :at_junctions => u16(128 + 4 * map.junction_count.isqrt())
-    :across_streets => u16(128 + 6 * map.streets.size.isqrt())
+    :across_streets => {
+      // A flat map has cuts whose size is about the square root of its number of turns, however
+      // many streets meet at a junction.
+      turn_count = map.street_counts.sum(count => Int(count) * count)
+      u16(min(128 + 3 * turn_count.isqrt(), Int(u16.max_value())))
+    }
   }
 }
 
@@ -44,7 +49,8 @@ pub fn Layout.new(
   claim if succeeds { identical(result.map, map) }
 
   links = compute(() => Frozen.of(Links(map.value)))
-  limits = Limits { leaf_size, cut_size: max_places(map.value, kind), kind }
+  place_limit = max_places(map.value, kind)
+  limits = Limits { leaf_size, cut_size: place_limit, kind }
   depth = shared_depth(map.value)
   (whole, restrictions) = tasks.all(
     () => dissect(links.value, limits, none, depth),
@@ -61,7 +67,7 @@ pub fn Layout.new(
     links: links.value,
     restrictions: restrictions.value,
     numbering: numbering.value,
-    max_places: max_places(map.value, kind),
+    max_places: place_limit,
     kind,
   }
 
