@@ -16,7 +16,7 @@ None.
 - Memory is limited for each connection, with no shared limit. At the process's own limit (STET_MEMORY, or a cgroup's), connections that need more are reset.
 - A U-turn is leaving a junction by the street that one came by. It's allowed unless a `ban` or `no_u_turns` forbids it. Going back by a parallel street, or after a street from the junction to itself, isn't one.
 - A dead end is a junction that just one street of the loaded network touches, whichever way its streets run and whatever is closed.
-- Bans alone don't leave a network to the plain search, unless it would need over about 6 GB.
+- Bans alone don't leave a network to the plain search, unless it would need over about 6 GB or has no short cuts across its streets.
 - The plain search is reported once for each network, even one that has been replaced and only has open calls left.
 - Trips begin and end at junctions. A driver may set off along any street, and turns take no time.
 - A route may pass a junction twice, if that's the quickest way round a ban. Of equally quick routes, any may be given.

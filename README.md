@@ -72,7 +72,7 @@ Each way into a junction that has a ban makes a cut there larger. So a network w
 | Just after some street is closed | 6 ms | 3 ms | 3 ms | 0.5 ms | 1.3 ms |
 | Just after one on its route is | 9 ms | 7 ms | 7 ms | 3 ms | 18 ms |
 
-In the largest city, one in ten of those last waits is over 50 ms.
+In the largest city, the median of those last waits drifts up to 24 ms with the machine's speed, and one in ten is over 50 ms.
 
 Times are kept in 16 bits, or in 32 if one is over about 4.5 hours, which takes nearly twice the memory.
 
@@ -80,9 +80,11 @@ Times are kept in 16 bits, or in 32 if one is over about 4.5 hours, which takes 
 A plain search (Dijkstra's) gives the same times, but hundreds of times more slowly. When a network first needs it, as it loads or later, the server writes `network VERSION uses the plain search` on standard error, with the version that its load made. It takes over for a network:
 - whose times are too long for 32 bits, at about 34 years.
 - where no short cuts are found, such as one whose streets join junctions at random, a bushy tree, or a grid of 2 million whose edges wrap around.
-- that would take over about 6 GB, such as one with 4 million streets, 64 at each junction, and `no_u_turns`.
+- that would take over about 6 GB, such as one with 4 million streets, 64 at each junction, and `no_u_turns`. Finding that out can take 5 GB while it loads.
 
 A dense network can keep the fast search and still be slow just after a closure. A grid of 2 million junctions with no street missing takes 1.7 GB, and a trip then waits about 30 ms. With `no_u_turns` it takes 5.5 GB, and the wait can be over 100 ms. The 6 GB is for one version, and working in a large closure can take nearly as much again.
+
+Many bans also cost more where many streets meet. With `no_u_turns`, a grid of just 10,000 junctions with 64 streets at each takes 2 to 3.5 GB and 15 to 45 s to load. Its table takes 8 to 17 s, and a trip 15 to 25 ms, or 0.2 to 0.9 s just after a closure.
 
 ## How the effort is shared
 Trips and tables wait in separate lines, for searches and for closures to be worked in, and search on separate threads. Connections take turns, and so do a connection's tables, a batch each. A batch has about 16,000 entries and at least four rows, or with the plain search one row. A finished trip is sent ahead of any unsent batches, and a table pauses while its rows aren't being read. A trip can't overtake rows that are already in TCP's buffers, so read promptly.
