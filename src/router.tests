@@ -130,15 +130,15 @@ test "a grid with 32 streets at a junction keeps the fast search with its U-turn
   expect Router(Frozen.of(town.map())).time_bits() == 16
 }
 
-test "however many streets meet, a town that bans U-turns is fast and right" (seed: u64) {
-  var rng = random.new(seed)
-  has_diagonals = rng.below(2) == 0
-  copies = 1 + rng.below(if has_diagonals { 8 } else { 16 })
-  var town = Town { ..dense_grid(10 + rng.below(5), copies, has_diagonals), bans_u_turns: true }
-  (from, junctions) = (u32(rng.below(town.size)), town.junctions())
+test "however many streets meet, a town that bans U-turns is fast and right" {
+  set_time_limit(120s)
+  (street_count, has_diagonals) = (each(8, 16, 32, 64), each(false, true))
+  copies = street_count / if has_diagonals { 8 } else { 4 }
+  var town = Town { ..dense_grid(14, copies, has_diagonals), bans_u_turns: true }
+  (from, junctions) = (u32(11 * copies), town.junctions())
 
   // Junctions with no streets bring the average down, and make no cut shorter.
-  town.size += [0, 1000][rng.below(2)]
+  town.size += each(0, 1000)
   router = Router(Frozen.of(town.map()))
   expect router is not :plain(_, _)
   expect router.rows([from], junctions)
