@@ -5,14 +5,15 @@ None.
 
 ## Rules that must always hold
 1. No route takes a banned turn, goes the wrong way down a street or uses a closed one. Under `no_u_turns`, no route turns back except at a dead end.
-2. A trip gets the quickest such route and its true time, and is told that there is none only if there is none.
-3. A table entry equals the time of the single trip under the same closures, to the second.
-4. Every row of one table uses the same closures, and a finished table has had each row once.
-5. Each answer says which closures it took into account, and those include every closure that was confirmed before the call was sent.
+2. A trip gets the quickest such route under its version's times, and is told that there is none only if there is none. Its seconds are the sum of what `times` gives for its steps at that version.
+3. A table entry equals the time of the single trip at the same version, to the second.
+4. Every row of one table uses the same closures and times, and a finished table has had each row once.
+5. Each answer names the version that it used, which includes every closure and traffic report that was confirmed before the call was sent. No answer sees part of a report.
 6. A driver's trip never waits for a table to finish, and no table waits for another to finish.
+7. A report never closes or reopens a street, and closing or reopening one never changes its time.
 
 ## Other rules that a user would notice
-- Nothing survives a restart. The app loads its network and sends its closures again.
+- Nothing survives a restart. The app loads its network and sends its closures and traffic again.
 - Memory is limited for each connection, with no shared limit. At the process's own limit (STET_MEMORY, or a cgroup's), connections that need more are reset.
 - A U-turn is leaving a junction by the street that one came by. It's allowed unless a `ban` or `no_u_turns` forbids it. Going back by a parallel street, or after a street from the junction to itself, isn't one.
 - A dead end is a junction that just one street of the loaded network touches, whichever way its streets run and whatever is closed.
@@ -22,15 +23,19 @@ None.
 - A route may pass a junction twice, if that's the quickest way round a ban. Of equally quick routes, any may be given.
 - A closure shuts both directions. To close just one, load the street as two one-way streets.
 - Closing a closed street, or reopening an open one, is accepted and still makes a new version.
-- A load clears all closures, including those sent while it was arriving, and street numbers then mean the new network's. Open calls finish on the old network.
+- A load clears all closures and traffic, including those sent while it was arriving, and street numbers then mean the new network's. Open calls finish on the old network.
 - A connection that is sending a load can make no other call until `end`, and its answers pause while the network is indexed. Other connections carry on.
 - `closures` reaches back 100,000 versions, or a million changes to single streets if that's fewer. An older version's table still finishes with its own closures.
-- The first trip or table after a closure waits while the closure is worked in, and so do others that need a version worked in, on any connection. A trip never waits for a version that's being worked in for a table.
+- `times` reaches back 100,000 versions of any kind, or a million changes to single directions' times if that's fewer. A direction counts once for each report that leaves its time different, by `time`, `usual` or `reset`.
+- A report may have 8 million lines between `traffic` and `end`. A number of 2^32 or more makes a line unreadable, as in a load, so it gets `bye bad_line` and not `too_large`.
+- Each step of `times` needs its `>JUNCTION`, or the line is unreadable.
+- A load that's refused doesn't disturb a report that's arriving.
+- The first trip or table after a closure or a report waits while it's worked in, and so do others that need a version worked in, on any connection. A trip never waits for a version that's being worked in for a table.
 - A connection works on three long tables at a time, and on three short ones of up to 65,536 entries. The others wait for a turn, which lasts four times as long as it took to get that table ready.
 - A table may repeat junctions, or have no sources or no targets.
 - `cancel` does nothing to a trip, or to a table whose rows have all been found. That table still ends with `done`.
 - With 1,024 trips open, a connection's further calls wait until one is answered. While the client isn't reading its answers, its further calls wait and so do its open ones.
 - A client that closes only its sending side still gets its answers. A last line with no newline is ignored.
-- A connection may be idle forever between calls. It's closed after 60 s of silence inside a line or a load, or 60 s of not reading.
+- A connection may be idle forever between calls. It's closed after 60 s of silence inside a line, a load or a report, or 60 s of not reading.
 - A load that doesn't fit in memory resets its connection, and the old network stays in use.
 - After SIGTERM, open calls get about 3 s to finish.
