@@ -17,6 +17,16 @@ pub data Street { from: Junction, to: Junction, seconds: u32, is_one_way: Bool }
 
 pub fn Street.touches(self, junction: Junction) -> Bool { @from == junction or @to == junction }
 
+// A street in one direction. Street s has the way 2s + 1 toward its lower-numbered end, and
+// otherwise 2s, so one from a junction to itself has just that.
+pub type WayId = u32
+
+pub inline fn way_along(street: StreetId, from: Junction, to: Junction) -> WayId {
+  require street < 1 << 31
+
+  2 * street + u32(to < from)
+}
+
 // Arriving at `via` along one street, and leaving along another. In a U-turn they're the same.
 pub data Turn { from: StreetId, via: Junction, onto: StreetId }
 
