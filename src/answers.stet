@@ -28,12 +28,12 @@ pub fn trip_line(prepared: Prepared, trip: Trip) -> Text {
 
 // Only the plain search is proved to find the quickest route, and to miss none.
 pub spec fn may_answer(prepared: Prepared, trip: Trip, found: Route?) -> Bool {
-  (map, closed) = (prepared.network.map, prepared.snapshot.closed.value)
+  (map, conditions) = (prepared.network.map, prepared.snapshot.conditions.value)
   (if found is some(route) {
-    is_timed_route(map, closed, trip.from, trip.to, route.legs, route.seconds)
+    is_timed_route(map, conditions, trip.from, trip.to, route.legs, route.seconds)
   })
     and if prepared.router is :plain(_, _) {
-      is_travel_time(map, closed, trip.from, trip.to, found?.seconds)
+      is_travel_time(map, conditions, trip.from, trip.to, found?.seconds)
     }
 }
 
@@ -82,7 +82,7 @@ pub fn TablePlan.row_lines(self, indexes: [Size]) -> Text {
     times.size == @table.targets.size and index < @table.sources.size and every i in 0..times.size {
       is_travel_time(
         @prepared.network.map,
-        @prepared.snapshot.closed.value,
+        @prepared.snapshot.conditions.value,
         @table.sources[index],
         @table.targets[i],
         times[i],
@@ -97,9 +97,9 @@ pub fn TablePlan.row_lines(self, indexes: [Size]) -> Text {
       protocol.row_lines(id, version, indexes, targets.times_from(sources), targets.slots)
     :wide(targets) =>
       protocol.row_lines(id, version, indexes, targets.times_from(sources), targets.slots)
-    :plain(net, closed) => indexes
+    :plain(net, conditions) => indexes
       .map(index => {
-        times = search.row(net.value, closed.value, @table.sources[index], @table.targets)
+        times = search.row(net.value, conditions.value, @table.sources[index], @table.targets)
         protocol.row_line(id, version, index, times)
       })
       .join("")

@@ -1,4 +1,5 @@
 import random
+import ./conditions { Conditions }
 import ./dissection { CutKind }
 import ./hierarchy { Hierarchy, Layout }
 import ./min_plus { Narrow }
@@ -14,13 +15,14 @@ test "cells that are repaired or updated are the same as new ones" (seed: u64) {
   if town.streets.is_empty() { return }
   layout = Layout(Frozen.of(town.map()), 1 + Int(seed % 7), each(CutKind.all))
   var closed = BitSet.of(town.closed), rng = random.new(seed)
-  var roads = Hierarchy<Narrow>.new(layout, Frozen.of(closed))
+  var roads = Hierarchy<Narrow>.new(layout, Frozen.of(Conditions { closed }))
   streets = List<Size>.filled_by(8, _ => rng.below(town.streets.size))
   for _ in 0..6 {
     closed.toggle_all(BitSet.of(streets.filter(_ => rng.below(2) == 0).first_items(7)))
-    expected = Hierarchy<Narrow>.new(layout, Frozen.of(closed)).whole.all_times()
-    expect roads.under(Frozen.of(closed)).whole.all_times() == expected
-    roads = roads.under_similar(Frozen.of(closed)) else panic("these are few enough changes")
+    expected = Hierarchy<Narrow>.new(layout, Frozen.of(Conditions { closed })).whole.all_times()
+    expect roads.under(Frozen.of(Conditions { closed })).whole.all_times() == expected
+    roads = roads.under_similar(Frozen.of(Conditions { closed }))
+      else panic("these are few enough changes")
     expect roads.whole.all_times() == expected
   }
 }

@@ -1,6 +1,7 @@
-// The rules of the road, in terms of the map as it was loaded. Only claims use them.
-import bitset { BitSet }
-import ./streets { Junction, Leg, StreetMap, Turn, count_at }
+// The rules of the road, in terms of the map as it was loaded and its conditions. Only claims use
+// them.
+import ./conditions { Conditions }
+import ./streets { Junction, Leg, StreetMap, Turn, count_at, way_along }
 
 // The leg follows a street from end to end, and not against a one-way street.
 pub spec fn can_drive(map: StreetMap, leg: Leg) -> Bool {
@@ -24,7 +25,7 @@ pub spec fn can_follow(map: StreetMap, first: Leg, second: Leg) -> Bool {
 
 pub spec fn is_route(
   map: StreetMap,
-  closed: BitSet,
+  conditions: Conditions,
   from: Junction,
   to: Junction,
   legs: [Leg],
@@ -32,64 +33,76 @@ pub spec fn is_route(
   if legs.size == 0 { return from == to }
   legs[0].from == from
     and legs[legs.size - 1].to == to
-    and (every i in 0..legs.size { can_drive(map, legs[i]) and not closed.has(legs[i].street) })
+    and (every i in 0..legs.size {
+      can_drive(map, legs[i]) and not conditions.closed.has(legs[i].street)
+    })
     and (every i in 1..legs.size { can_follow(map, legs[i - 1], legs[i]) })
 }
 
-pub spec fn leg_seconds(map: StreetMap, leg: Leg) -> Int {
+pub spec fn leg_seconds(map: StreetMap, conditions: Conditions, leg: Leg) -> Int {
   claim result >= 0
 
-  if leg.street < map.streets.size { map.streets[leg.street].seconds } else { 0 }
+  if leg.street >= map.streets.size { return 0 }
+  conditions.traffic.reported(way_along(leg.street, leg.from, leg.to))
+    else map.streets[leg.street].seconds
 }
 
-pub spec fn total_seconds(map: StreetMap, legs: [Leg]) -> Int {
+pub spec fn total_seconds(map: StreetMap, conditions: Conditions, legs: [Leg]) -> Int {
   claim result >= 0
 
-  legs.sum(leg => leg_seconds(map, leg))
+  legs.sum(leg => leg_seconds(map, conditions, leg))
 }
 
 // The legs are a route, and take exactly this long.
 pub spec fn is_timed_route(
   map: StreetMap,
-  closed: BitSet,
+  conditions: Conditions,
   from: Junction,
   to: Junction,
   legs: [Leg],
   seconds: Int,
 ) -> Bool {
-  is_route(map, closed, from, to, legs) and seconds == total_seconds(map, legs)
+  is_route(map, conditions, from, to, legs) and seconds == total_seconds(map, conditions, legs)
 }
 
 // Any legs at all, however many.
 pub spec data Walk { legs: List<Leg> }
 
-pub spec fn no_route_exists(map: StreetMap, closed: BitSet, from: Junction, to: Junction) -> Bool {
-  every walk: Walk { not is_route(map, closed, from, to, walk.legs) }
+pub spec fn no_route_exists(
+  map: StreetMap,
+  conditions: Conditions,
+  from: Junction,
+  to: Junction,
+) -> Bool {
+  every walk: Walk { not is_route(map, conditions, from, to, walk.legs) }
 }
 
 // Some route takes this long, and none is quicker.
 pub spec fn is_best_time(
   map: StreetMap,
-  closed: BitSet,
+  conditions: Conditions,
   from: Junction,
   to: Junction,
   seconds: Int,
 ) -> Bool {
   (any walk: Walk {
-    is_route(map, closed, from, to, walk.legs) and total_seconds(map, walk.legs) == seconds
+    is_route(map, conditions, from, to, walk.legs)
+      and total_seconds(map, conditions, walk.legs) == seconds
   })
     and every walk: Walk {
-      if is_route(map, closed, from, to, walk.legs) { seconds <= total_seconds(map, walk.legs) }
+      if is_route(map, conditions, from, to, walk.legs) {
+        seconds <= total_seconds(map, conditions, walk.legs)
+      }
     }
 }
 
 pub spec fn is_travel_time(
   map: StreetMap,
-  closed: BitSet,
+  conditions: Conditions,
   from: Junction,
   to: Junction,
   time: Int?,
 ) -> Bool {
-  seconds = time else return no_route_exists(map, closed, from, to)
-  is_best_time(map, closed, from, to, seconds)
+  seconds = time else return no_route_exists(map, conditions, from, to)
+  is_best_time(map, conditions, from, to, seconds)
 }

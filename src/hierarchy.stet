@@ -5,6 +5,7 @@
 import bitset { BitSet }
 import tasks
 import ./cells { Cell, Traffic }
+import ./conditions { Conditions }
 import ./dissection { CutKind, Cutter, Limits, Point, Region, Tangled }
 import ./jobs { compute }
 import ./links { Links }
@@ -130,16 +131,20 @@ fn outline(graph: Graph, region: Region, above: Span, depth: Size) -> Outline {
   compute(() => graph.join(region, above, halves))
 }
 
-pub data Hierarchy<T: Time> { layout: Layout, closed: Frozen<BitSet>, whole: Frozen<Cell<T>> }
+pub data Hierarchy<T: Time> {
+  layout: Layout,
+  conditions: Frozen<Conditions>,
+  whole: Frozen<Cell<T>>,
+}
 
-pub fn Hierarchy.new<T: Time>(layout: Layout, closed: Frozen<BitSet>) -> Hierarchy<T> {
+pub fn Hierarchy.new<T: Time>(layout: Layout, conditions: Frozen<Conditions>) -> Hierarchy<T> {
   claim if succeeds {
-    identical(result.layout, layout) and identical(result.closed, closed)
+    identical(result.layout, layout) and identical(result.conditions, conditions)
   }
 
-  traffic = Traffic { streets: layout.map.streets, closed: closed.value }
+  traffic = Traffic { streets: layout.map.streets, closed: conditions.closed }
   whole = measure<T>(layout.whole, traffic, shared_depth(layout.map.value))
-  Hierarchy { layout, closed, whole }
+  Hierarchy { layout, conditions, whole }
 }
 
 fn measure<T: Time>(shape: Frozen<Shape>, traffic: Traffic, depth: Size) -> Frozen<Cell<T>> {
@@ -149,37 +154,37 @@ fn measure<T: Time>(shape: Frozen<Shape>, traffic: Traffic, depth: Size) -> Froz
 }
 
 // The same map under other closures, whether they're newer or older.
-pub fn Hierarchy.under<T: Time>(self, closed: Frozen<BitSet>) -> Hierarchy<T> {
+pub fn Hierarchy.under<T: Time>(self, conditions: Frozen<Conditions>) -> Hierarchy<T> {
   claim if succeeds {
-    identical(result.layout, @layout) and identical(result.closed, closed)
+    identical(result.layout, @layout) and identical(result.conditions, conditions)
   }
 
-  traffic = Traffic { streets: @layout.map.streets, closed: closed.value }
-  changed = compute(() => @changes_for(closed.value).map(id => @layout.lower_end(id)).sorted())
+  traffic = Traffic { streets: @layout.map.streets, closed: conditions.closed }
+  changed = compute(() => @changes_for(conditions.closed).map(id => @layout.lower_end(id)).sorted())
   whole = update(@whole, changed, traffic, shared_depth(@layout.map.value))
-  Hierarchy { layout: @layout, closed, whole }
+  Hierarchy { layout: @layout, conditions, whole }
 }
 
 // The same on the caller's thread, or none if so much has changed that it's better shared out.
-pub fn Hierarchy.under_similar<T: Time>(self, closed: Frozen<BitSet>) -> Hierarchy<T>? {
+pub fn Hierarchy.under_similar<T: Time>(self, conditions: Frozen<Conditions>) -> Hierarchy<T>? {
   claim if succeeds and result is some(it) {
-    identical(it.layout, @layout) and identical(it.closed, closed)
+    identical(it.layout, @layout) and identical(it.conditions, conditions)
   }
 
-  changed = @changes_for(closed.value)
+  changed = @changes_for(conditions.closed)
   if changed.size >= min_shared_changes { return none }
-  var whole = @whole, so_far = copy @closed.value
+  var whole = @whole, so_far = copy @conditions.closed
   for id in changed {
     if not so_far.remove(id) { so_far.add(id) }
     traffic = Traffic { streets: @layout.map.streets, closed: so_far }
     whole = cells.repair(whole, u32(id), @layout.lower_end(id), traffic)
   }
 
-  Hierarchy { layout: @layout, closed, whole }
+  Hierarchy { layout: @layout, conditions, whole }
 }
 
 fn Hierarchy.changes_for<T: Time>(self, take closed: BitSet) -> List<Size> {
-  closed.toggle_all(@closed.value)
+  closed.toggle_all(@conditions.closed)
   closed.list()
 }
 

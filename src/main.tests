@@ -1,5 +1,4 @@
 // These tests run the real main on a simulated network and clock.
-import bitset { BitSet }
 import random { Rng }
 import tasks
 import server/scenarios { checkpoint, close, send_sigterm, server_log, wait, write_bytes }
@@ -422,15 +421,15 @@ fn is_confirmed_by(reply: Str, id: u32, version: u32) -> Bool {
 }
 
 fn expect_right(now: Town, net: Network, call: [Str], answer: [Str]) {
-  closed = BitSet.of(now.closed)
+  conditions = now.conditions().value
   if answer[1] == "row" {
-    times = search.row(net, closed, number(call[2 + number(answer[3])]), call[6..].map(number))
+    times = search.row(net, conditions, number(call[2 + number(answer[3])]), call[6..].map(number))
     expect answer[4..].map(it => it.to_int()) == times
     return
   }
 
   (from, to) = (number(call[2]), number(call[3]))
-  seconds = search.trip(net, closed, from, to)?.seconds
+  seconds = search.trip(net, conditions, from, to)?.seconds
   expect answer[1] == if seconds is none { "no_route" } else { "route" }
   if seconds is none { return }
   var at = from

@@ -3,8 +3,8 @@
 // With turn bans, the quickest way to a junction isn't always the start of the quickest way past
 // it. So a search visits arrivals and not junctions. Each way into a junction that has a banned
 // turn is an arrival of its own, and all the other ways in share one.
-import ./driving { can_drive, is_banned, leg_seconds }
-import ./streets { Junction, Leg, StreetId, StreetMap, Turn }
+import ./driving { can_drive, is_banned }
+import ./streets { Junction, Leg, StreetId, StreetMap, Turn, WayId, way_along }
 
 // Arrival number j is the shared one at junction j, where a trip from j starts.
 pub type ArrivalId = u32
@@ -12,8 +12,10 @@ pub type ArrivalId = u32
 // `street` is the way in, or none if every turn is allowed.
 pub data Arrival { junction: Junction, street: StreetId? }
 
-// A way out of a junction.
-pub data Exit { street: StreetId, seconds: u32, arrival: ArrivalId }
+// A way out of a junction, and its loaded time.
+pub data Exit { way: WayId, seconds: u32, arrival: ArrivalId }
+
+pub inline fn Exit.street(self) -> StreetId { @way / 2 }
 
 pub type Network {
   pub readonly map: StreetMap,
@@ -38,10 +40,11 @@ pub spec fn is_index(map: StreetMap, arrivals: [Arrival], exits: [List<Exit>]) -
 
 pub spec fn is_true_exit(map: StreetMap, arrivals: [Arrival], from: Junction, exit: Exit) -> Bool {
   if exit.arrival >= arrivals.size { return false }
-  leg = Leg { street: exit.street, from, to: arrivals[exit.arrival].junction }
+  leg = Leg { street: exit.street(), from, to: arrivals[exit.arrival].junction }
   can_drive(map, leg)
-    and exit.seconds == leg_seconds(map, leg)
-    and arrivals[exit.arrival].stands_for(map, exit.street)
+    and exit.way == way_along(leg.street, leg.from, leg.to)
+    and exit.seconds == map.streets[leg.street].seconds
+    and arrivals[exit.arrival].stands_for(map, exit.street())
 }
 
 // The arrival allows the same turns as coming in by this street does.
@@ -54,7 +57,7 @@ pub spec fn Arrival.stands_for(self, map: StreetMap, street: StreetId) -> Bool {
 
 pub spec fn has_exit_for(arrivals: [Arrival], exits: [List<Exit>], leg: Leg) -> Bool {
   leg.from < exits.size and any exit in exits[leg.from] {
-    exit.street == leg.street
+    exit.street() == leg.street
       and exit.arrival < arrivals.size
       and arrivals[exit.arrival].junction == leg.to
   }
@@ -76,7 +79,8 @@ pub fn Network.new(take map: StreetMap) -> Network {
       arrivals.push(Arrival { junction: leg.to, street: leg.street })
     }
 
-    exit = Exit { street: leg.street, seconds: map.streets[leg.street].seconds, arrival }
+    way = way_along(leg.street, leg.from, leg.to)
+    exit = Exit { way, seconds: map.streets[leg.street].seconds, arrival }
 
     // A way in only shares the junction's arrival if no turn from it is banned.
     prove is_true_exit(map, arrivals, leg.from, exit)

@@ -1,4 +1,4 @@
-// A router that knows which version it's for. There's no way to make one for other closures or
+// A router that knows which version it's for. There's no way to make one for other conditions or
 // another network than that version's.
 import ./router { Router }
 import ./state { Loaded, Snapshot }
@@ -10,10 +10,10 @@ pub type Prepared {
   pub readonly router: Router,
 }
   claim @network.version == @snapshot.network.version
-  claim @router.is_for(@network.map, @snapshot.closed.value)
+  claim @router.is_for(@network.map, @snapshot.conditions.value)
 
 pub fn Prepared.new(take snapshot: Snapshot, take router: Router) -> Prepared {
-  proved require router.is_for(snapshot.network.map, snapshot.closed.value)
+  proved require router.is_for(snapshot.network.map, snapshot.conditions.value)
   claim identical(result.snapshot, old snapshot)
     and identical(result.network, (old snapshot).network)
 
@@ -44,7 +44,7 @@ pub fn Prepared.under(self, snapshot: Snapshot) -> Prepared {
   require @shares_network(snapshot)
   claim if succeeds { identical(result.snapshot, snapshot) }
 
-  Prepared { network: @network, snapshot, router: @router.under(snapshot.closed) }
+  Prepared { network: @network, snapshot, router: @router.under(snapshot.conditions) }
 }
 
 // The same on the caller's thread, if few streets have changed.
@@ -52,7 +52,7 @@ pub fn Prepared.under_similar(self, snapshot: Snapshot) -> Prepared? {
   require @shares_network(snapshot)
   claim if succeeds and result is some(it) { identical(it.snapshot, snapshot) }
 
-  Prepared { network: @network, snapshot, router: try @router.under_similar(snapshot.closed) }
+  Prepared { network: @network, snapshot, router: try @router.under_similar(snapshot.conditions) }
 }
 
 // What to use in place of a router that has failed with TooLong.
@@ -60,5 +60,5 @@ pub fn Prepared.widened(self, snapshot: Snapshot) -> Prepared {
   require @shares_network(snapshot)
   claim if succeeds { identical(result.snapshot, snapshot) }
 
-  Prepared { network: @network, snapshot, router: @router.widened(snapshot.closed) }
+  Prepared { network: @network, snapshot, router: @router.widened(snapshot.conditions) }
 }

@@ -1,10 +1,10 @@
-// Answers trips and tables on one network under one set of closures, by the fastest means that's
+// Answers trips and tables on one network under one set of conditions, by the fastest means that's
 // exact for it.
 //
 // That's usually a hierarchy with 16-bit times. If a time turns out too long for those, it has
 // 32-bit ones. The plain search is for times too long for either, and for a map that has no short
 // cuts or would take too much memory.
-import bitset { BitSet }
+import ./conditions { Conditions }
 import ./dissection { Tangled }
 import ./driving { is_timed_route, is_travel_time }
 import ./hierarchy { Hierarchy, Layout }
@@ -19,76 +19,78 @@ import ./trips
 pub type Router =
   | narrow(Hierarchy<Narrow>)
   | wide(Hierarchy<Wide>)
-  | plain(Frozen<Network>, closed: Frozen<BitSet>)
+  | plain(Frozen<Network>, conditions: Frozen<Conditions>)
 
-pub spec fn Router.is_for(self, map: StreetMap, closed: BitSet) -> Bool {
-  identical(@map(), map) and identical(@closed(), closed)
+pub spec fn Router.is_for(self, map: StreetMap, conditions: Conditions) -> Bool {
+  identical(@map(), map) and identical(@conditions(), conditions)
 }
 
 pub fn Router.new(take map: Frozen<StreetMap>) -> Router {
-  claim if succeeds { result.is_for((old map).value, BitSet.new()) }
+  claim if succeeds { result.is_for((old map).value, Conditions {}) }
 
-  closed = Frozen.of(BitSet.new())
-  layout = Layout.best(map) catch Tangled(_) { return plain_router(map, closed) }
-  if not layout.has_room(2) { return plain_router(map, closed) }
-  Router.narrow(Hierarchy<Narrow>.new(layout, closed)) catch TooLong(_) {
-    wide_router(layout, closed)
+  conditions = Frozen.of(Conditions {})
+  layout = Layout.best(map) catch Tangled(_) { return plain_router(map, conditions) }
+  if not layout.has_room(2) { return plain_router(map, conditions) }
+  Router.narrow(Hierarchy<Narrow>.new(layout, conditions)) catch TooLong(_) {
+    wide_router(layout, conditions)
   }
 }
 
-fn wide_router(layout: Layout, closed: Frozen<BitSet>) -> Router {
+fn wide_router(layout: Layout, conditions: Frozen<Conditions>) -> Router {
   claim if succeeds {
-    result.is_for(layout.map.value, closed.value) and result.time_bits() > 16
+    result.is_for(layout.map.value, conditions.value) and result.time_bits() > 16
   }
 
-  if not layout.has_room(4) { return plain_router(layout.map, closed) }
-  Router.wide(Hierarchy<Wide>.new(layout, closed)) catch TooLong(_) {
-    plain_router(layout.map, closed)
+  if not layout.has_room(4) { return plain_router(layout.map, conditions) }
+  Router.wide(Hierarchy<Wide>.new(layout, conditions)) catch TooLong(_) {
+    plain_router(layout.map, conditions)
   }
 }
 
-fn plain_router(map: Frozen<StreetMap>, closed: Frozen<BitSet>) -> Router {
+fn plain_router(map: Frozen<StreetMap>, conditions: Frozen<Conditions>) -> Router {
   claim if succeeds {
-    result.is_for(map.value, closed.value) and result is :plain(_, _)
+    result.is_for(map.value, conditions.value) and result is :plain(_, _)
   }
 
-  :plain(compute(() => Frozen.of(Network(map.value))), closed)
+  :plain(compute(() => Frozen.of(Network(map.value))), conditions)
 }
 
 // What to use in place of a router that has failed with TooLong.
-pub fn Router.widened(self, closed: Frozen<BitSet>) -> Router {
-  claim if succeeds { result.is_for(@map(), closed.value) }
+pub fn Router.widened(self, conditions: Frozen<Conditions>) -> Router {
+  claim if succeeds { result.is_for(@map(), conditions.value) }
   claim if succeeds { result.time_bits() > @time_bits() or result is :plain(_, _) }
 
   match self {
-    :narrow(roads) => wide_router(roads.layout, closed)
-    :wide(roads) => plain_router(roads.layout.map, closed)
-    :plain(net, _) => :plain(net, closed)
+    :narrow(roads) => wide_router(roads.layout, conditions)
+    :wide(roads) => plain_router(roads.layout.map, conditions)
+    :plain(net, _) => :plain(net, conditions)
   }
 }
 
-pub fn Router.under(self, closed: Frozen<BitSet>) -> Router {
+pub fn Router.under(self, conditions: Frozen<Conditions>) -> Router {
   claim if succeeds {
-    result.is_for(@map(), closed.value) and result.time_bits() >= @time_bits()
+    result.is_for(@map(), conditions.value) and result.time_bits() >= @time_bits()
   }
 
   match self {
-    :narrow(roads) => Router.narrow(roads.under(closed)) catch TooLong(_) { @widened(closed) }
-    :wide(roads) => Router.wide(roads.under(closed)) catch TooLong(_) { @widened(closed) }
-    :plain(net, _) => :plain(net, closed)
+    :narrow(roads) => Router.narrow(roads.under(conditions)) catch TooLong(_) {
+      @widened(conditions)
+    }
+    :wide(roads) => Router.wide(roads.under(conditions)) catch TooLong(_) { @widened(conditions) }
+    :plain(net, _) => :plain(net, conditions)
   }
 }
 
 // The same on the caller's thread, if few streets have changed.
-pub fn Router.under_similar(self, closed: Frozen<BitSet>) -> Router? {
+pub fn Router.under_similar(self, conditions: Frozen<Conditions>) -> Router? {
   claim if succeeds and result is some(it) {
-    it.is_for(@map(), closed.value) and it.time_bits() == @time_bits()
+    it.is_for(@map(), conditions.value) and it.time_bits() == @time_bits()
   }
 
   match self {
-    :narrow(roads) => :narrow(try roads.under_similar(closed))
-    :wide(roads) => :wide(try roads.under_similar(closed))
-    :plain(net, _) => :plain(net, closed)
+    :narrow(roads) => :narrow(try roads.under_similar(conditions))
+    :wide(roads) => :wide(try roads.under_similar(conditions))
+    :plain(net, _) => :plain(net, conditions)
   }
 }
 
@@ -108,28 +110,28 @@ pub fn Router.map(self) -> read StreetMap {
   }
 }
 
-pub fn Router.closed(self) -> read BitSet {
+pub fn Router.conditions(self) -> read Conditions {
   match self {
-    :narrow(roads) => roads.closed.value
-    :wide(roads) => roads.closed.value
-    :plain(_, closed) => closed.value
+    :narrow(roads) => roads.conditions.value
+    :wide(roads) => roads.conditions.value
+    :plain(_, conditions) => conditions.value
   }
 }
 
 pub fn Router.trip(self, from: Junction, to: Junction) -> Route? {
   claim if succeeds and result is some(route) {
-    is_timed_route(@map(), @closed(), from, to, route.legs, route.seconds)
+    is_timed_route(@map(), @conditions(), from, to, route.legs, route.seconds)
   }
 
   claim if succeeds and self is :plain(_, _) {
-    is_travel_time(@map(), @closed(), from, to, result?.seconds)
+    is_travel_time(@map(), @conditions(), from, to, result?.seconds)
   }
 
   // What would harm a driver, said without the help of driving.stet.
   claim if succeeds and result is some(route) {
     every i, leg in route.legs {
       street = @map().streets[leg.street]
-      not @closed().has(leg.street)
+      not @conditions().closed.has(leg.street)
         and not (street.is_one_way and leg.to != street.to)
         and not (i > 0 and @map().bans
           .has(Turn { from: route.legs[i - 1].street, via: leg.from, onto: leg.street }))
@@ -148,7 +150,7 @@ pub fn Router.trip(self, from: Junction, to: Junction) -> Route? {
   match self {
     :narrow(roads) => trips.trip(roads, from, to)
     :wide(roads) => trips.trip(roads, from, to)
-    :plain(net, closed) => search.trip(net.value, closed.value, from, to)
+    :plain(net, conditions) => search.trip(net.value, conditions.value, from, to)
   }
 }
 
@@ -171,13 +173,13 @@ pub fn Router.row_order(self, sources: [Junction]) -> List<Size> {
 pub type Plan =
   | narrow(Targets<Narrow>)
   | wide(Targets<Wide>)
-  | plain(Frozen<Network>, closed: Frozen<BitSet>)
+  | plain(Frozen<Network>, conditions: Frozen<Conditions>)
 
 pub spec fn Plan.is_from(self, router: Router) -> Bool {
   match self {
     :narrow(targets) => identical(router, Router.narrow(targets.hierarchy))
     :wide(targets) => identical(router, Router.wide(targets.hierarchy))
-    :plain(net, closed) => identical(router, Router.plain(net, closed))
+    :plain(net, conditions) => identical(router, Router.plain(net, conditions))
   }
 }
 
@@ -187,6 +189,6 @@ pub fn Router.plan(self, targets: [Junction]) -> Plan {
   match self {
     :narrow(roads) => :narrow(Targets(roads, targets))
     :wide(roads) => :wide(Targets(roads, targets))
-    :plain(net, closed) => :plain(net, closed)
+    :plain(net, conditions) => :plain(net, conditions)
   }
 }

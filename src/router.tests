@@ -32,7 +32,8 @@ fn Router.rows(self, sources: [Junction], junctions: [Junction]) -> List<List<In
   match @plan(junctions) {
     :narrow(targets) => rows_of(targets, sources)
     :wide(targets) => rows_of(targets, sources)
-    :plain(net, closed) => sources.map(from => search.row(net.value, closed.value, from, junctions))
+    :plain(net, conditions) =>
+      sources.map(from => search.row(net.value, conditions.value, from, junctions))
   }
 }
 
@@ -41,8 +42,9 @@ test "on any map, rows and trips agree with the plain search as closures change"
   net = Network(town.map())
   var router = Router(Frozen.of(town.map()))
   for spread in [town.size, 90, 9] {
-    closed = Frozen.of(BitSet.of(town.closed))
-    router = (router.under_similar(closed) catch TooLong(_) { none }) else router.under(closed)
+    conditions = town.conditions(router.conditions().traffic)
+    router =
+      (router.under_similar(conditions) catch TooLong(_) { none }) else router.under(conditions)
     first = rng.below(town.size - spread + 1)
     stops = List.filled_by(12, _ => u32(first + rng.below(spread)))
     sources = router.row_order(stops[..5]).map(index => stops[index])
@@ -51,11 +53,11 @@ test "on any map, rows and trips agree with the plain search as closures change"
         router.rows(sources, stops),
         stops.map(to => router.trip(sources[0], to)),
       ) catch TooLong(_) {
-        router = router.widened(closed)
+        router = router.widened(conditions)
         continue
       }
 
-      expect rows == sources.map(from => search.row(net, closed.value, from, stops))
+      expect rows == sources.map(from => search.row(net, conditions.value, from, stops))
       expect routes.map(route => route?.seconds) == rows[0]
       var used = List<Size>()
       for i, found in routes {
@@ -100,7 +102,7 @@ test "a router only takes wider times if they fit in about 6 GB" {
     whole: Frozen.of(Shape { ..roads.layout.whole.value, time_count }),
   }
 
-  expect Router.narrow(Hierarchy { ..roads, layout }).widened(roads.closed).time_bits() == bits
+  expect Router.narrow(Hierarchy { ..roads, layout }).widened(roads.conditions).time_bits() == bits
 }
 
 test "a grid with its U-turns banned keeps the fast search" {
@@ -122,7 +124,7 @@ test "whichever turns are banned, a town keeps the fast search and the right tim
   expect router is not :plain(_, _)
   (from, junctions) = (u32(rng.below(town.size)), town.junctions())
   expect router.rows([from], junctions)
-    == [search.row(Network(town.map()), BitSet.new(), from, junctions)]
+    == [search.row(Network(town.map()), Conditions {}, from, junctions)]
 }
 
 test "a grid with 32 streets at a junction keeps the fast search with its U-turns banned" {
@@ -142,5 +144,5 @@ test "however many streets meet, a town that bans U-turns is fast and right" {
   router = Router(Frozen.of(town.map()))
   expect router is not :plain(_, _)
   expect router.rows([from], junctions)
-    == [search.row(Network(town.map()), BitSet.new(), from, junctions)]
+    == [search.row(Network(town.map()), Conditions {}, from, junctions)]
 }

@@ -1,7 +1,7 @@
 // Finds quickest routes, by Dijkstra's algorithm over a network's arrivals.
 part proofs/search
 
-import bitset { BitSet }
+import ./conditions { Conditions }
 import ./driving {
   Walk, can_drive, is_banned, is_best_time, is_route, is_travel_time, leg_seconds, no_route_exists,
   total_seconds,
@@ -13,20 +13,20 @@ import ./streets { Junction, Leg, StreetId, Turn }
 pub data Route { seconds: Int, legs: List<Leg> }
 
 // The quickest route that keeps off the closed streets, if there is one.
-pub fn trip(net: Network, closed: BitSet, from: Junction, to: Junction) -> Route? {
+pub fn trip(net: Network, conditions: Conditions, from: Junction, to: Junction) -> Route? {
   require net.map.has_junction(from), net.map.has_junction(to)
 
-  claim is_travel_time(net.map, closed, from, to, result?.seconds)
+  claim is_travel_time(net.map, conditions, from, to, result?.seconds)
   claim if result is some(route) {
-    is_route(net.map, closed, from, to, route.legs)
-      and route.seconds == total_seconds(net.map, route.legs)
+    is_route(net.map, conditions, from, to, route.legs)
+      and route.seconds == total_seconds(net.map, conditions, route.legs)
   }
 
   // What would harm a driver, said without the help of driving.stet.
   claim if result is some(route) {
     every i, leg in route.legs {
       street = net.map.streets[leg.street]
-      not closed.has(leg.street)
+      not conditions.closed.has(leg.street)
         and not (street.is_one_way and leg.to != street.to)
         and not (i > 0 and net.map.bans.has(Turn {
           from: route.legs[i - 1].street,
@@ -36,20 +36,27 @@ pub fn trip(net: Network, closed: BitSet, from: Junction, to: Junction) -> Route
     }
   }
 
-  var search = Search(net, closed, from)
+  var search = Search(net, conditions, from)
   arrival = try search.reach(to)
   legs = search.legs_to(arrival)
   Route { seconds: search.labels.at(arrival).seconds, legs }
 }
 
 // The time to each target, from a single search that goes no further than the last of them.
-pub fn row(net: Network, closed: BitSet, from: Junction, targets: [Junction]) -> List<Int?> {
+pub fn row(
+  net: Network,
+  conditions: Conditions,
+  from: Junction,
+  targets: [Junction],
+) -> List<Int?> {
   require net.map.has_junction(from), targets.all(to => net.map.has_junction(to))
 
   claim result.size == targets.size
-  claim every i in 0..targets.size { is_travel_time(net.map, closed, from, targets[i], result[i]) }
+  claim every i in 0..targets.size {
+    is_travel_time(net.map, conditions, from, targets[i], result[i])
+  }
 
-  var search = Search(net, closed, from), times = List<Int?>()
+  var search = Search(net, conditions, from), times = List<Int?>()
   for to in targets {
     // Each target picks the search up where the last one left it.
     invariant search.is_sound()
@@ -64,7 +71,7 @@ pub fn row(net: Network, closed: BitSet, from: Junction, targets: [Junction]) ->
 // A table entry equals the time of the single trip, and is blank just when the trip has no route.
 pub proof fn entry_is_trip_time(
   net: Network,
-  closed: BitSet,
+  conditions: Conditions,
   from: Junction,
   targets: [Junction],
   column: Size,
@@ -72,8 +79,10 @@ pub proof fn entry_is_trip_time(
   require net.map.has_junction(from), targets.all(to => net.map.has_junction(to))
   require column < targets.size
 
-  claim if row(net, closed, from, targets) returns times {
-    if trip(net, closed, from, targets[column]) returns route { times[column] == route?.seconds }
+  claim if row(net, conditions, from, targets) returns times {
+    if trip(net, conditions, from, targets[column]) returns route {
+      times[column] == route?.seconds
+    }
   }
 }
 
@@ -90,25 +99,27 @@ fn is_earlier(a: Visit, b: Visit) -> Bool { a.seconds < b.seconds }
 
 type Search {
   net: read Network,
-  closed: read BitSet,
+  conditions: read Conditions,
   start: Junction,
   labels: SparseList<Label>,         // for each arrival
   earliest: SparseList<ArrivalId?>,  // for each junction, the first of its arrivals to be visited
   queue: Heap<Visit>,
 }
 
-fn Search.new(net: read Network, closed: read BitSet, start: Junction) -> Search {
+fn Search.new(net: read Network, conditions: read Conditions, start: Junction) -> Search {
   require net.map.has_junction(start)
   claim result.is_sound()
-  claim identical(result.net, net) and identical(result.closed, closed) and result.start == start
+  claim identical(result.net, net)
+    and identical(result.conditions, conditions)
+    and result.start == start
 
-  prove is_reachable(net, closed, start, start, 0)
+  prove is_reachable(net, conditions, start, start, 0)
 
   var labels = SparseList(net.arrivals.size, Label {}), queue = Heap<Visit>()
   labels.set(start, Label { seconds: 0 })
   queue.push(Visit { seconds: 0, arrival: start }, is_earlier)
   earliest = SparseList<ArrivalId?>(net.map.junction_count, none)
-  Search { net, closed, start, labels, earliest, queue }
+  Search { net, conditions, start, labels, earliest, queue }
 }
 
 // Carries the search on until it gets to a junction, and returns the earliest arrival there.
@@ -116,14 +127,14 @@ fn Search.reach(edit self, junction: Junction) -> ArrivalId? {
   proved require @is_sound() and junction < @net.map.junction_count
   claim @is_sound() and @continues(old self)
   claim if result is some(id) {
-    @is_earliest(id, junction) and is_best_time(@net.map, @closed, @start, junction, @time(id))
+    @is_earliest(id, junction) and is_best_time(@net.map, @conditions, @start, junction, @time(id))
   } else {
-    no_route_exists(@net.map, @closed, @start, junction)
+    no_route_exists(@net.map, @conditions, @start, junction)
   }
 
   loop {
     if @earliest.at(junction) is some(arrival) {
-      prove is_reachable(@net, @closed, @start, arrival, @time(arrival))
+      prove is_reachable(@net, @conditions, @start, arrival, @time(arrival))
       return arrival
     }
 
@@ -172,6 +183,10 @@ fn Search.pop_visit(edit self) -> Visit {
   @queue.pop(is_earlier) else panic("the queue isn't empty")
 }
 
+inline fn Search.exit_seconds(self, exit: Exit) -> u32 {
+  @conditions.traffic.reported(exit.way) else exit.seconds
+}
+
 fn Search.try_exit(edit self, visit: Visit, exit: Exit) {
   proved require @is_sound_except(visit.arrival) and visit.arrival < @net.arrivals.size
   proved require @time(visit.arrival) == visit.seconds
@@ -181,14 +196,20 @@ fn Search.try_exit(edit self, visit: Visit, exit: Exit) {
   claim @time(visit.arrival) == visit.seconds and @has_tried(visit.arrival, exit)
   claim @is_sound_except(visit.arrival)
 
-  seconds: Size = visit.seconds + exit.seconds
-  if seconds >= @labels.at(exit.arrival).seconds or @closed.has(exit.street) { return }
-  if not @net.arrivals[visit.arrival].may_turn(@net.map, exit.street) { return }
+  seconds: Size = visit.seconds + @exit_seconds(exit)
+  if seconds >= @labels.at(exit.arrival).seconds or @conditions.closed.has(exit.street()) { return }
+  if not @net.arrivals[visit.arrival].may_turn(@net.map, exit.street()) { return }
 
   proof step_extends_route(
-    @net, @closed, @start, visit.arrival, exit.street, exit.arrival, visit.seconds,
+    @net,
+    @conditions,
+    @start,
+    visit.arrival,
+    exit.street(),
+    exit.arrival,
+    visit.seconds,
   )
-  @labels.set(exit.arrival, Label { seconds, previous: visit.arrival, street: exit.street })
+  @labels.set(exit.arrival, Label { seconds, previous: visit.arrival, street: exit.street() })
   @queue.push(Visit { seconds, arrival: exit.arrival }, is_earlier)
   prove every id in 0..@net.arrivals.size { @time(id) <= (old self).time(id) }
   prove every other in (old @queue).items() { @queue.items().has(other) }
@@ -201,21 +222,21 @@ fn Search.try_exit(edit self, visit: Visit, exit: Exit) {
 
 fn Search.legs_to(self, end: ArrivalId) -> List<Leg> {
   proved require @has_true_labels() and end < @net.arrivals.size and @time(end) != unreached
-  claim is_route(@net.map, @closed, @start, @net.arrivals[end].junction, result)
-  claim total_seconds(@net.map, result) <= @time(end)
+  claim is_route(@net.map, @conditions, @start, @net.arrivals[end].junction, result)
+  claim total_seconds(@net.map, @conditions, result) <= @time(end)
 
   var backward = List<Leg>(), at = end
   while at != @start {
     invariant is_route(
       @net.map,
-      @closed,
+      @conditions,
       @net.arrivals[at].junction,
       @net.arrivals[end].junction,
       backward.reversed(),
     )
-    invariant @time(at) + total_seconds(@net.map, backward.reversed()) <= @time(end)
+    invariant @time(at) + total_seconds(@net.map, @conditions, backward.reversed()) <= @time(end)
     invariant if backward.last() is some(next) {
-      may_enter(@net, @closed, @net.arrivals[at], next.street)
+      may_enter(@net, @conditions, @net.arrivals[at], next.street)
     }
 
     prove @points_back(at)

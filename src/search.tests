@@ -3,7 +3,7 @@ import ./towns { Town, one_way, random_town, two_way }
 
 // A trip's time and streets.
 fn Town.directions(self, from: Junction, to: Junction) -> (Int, List<StreetId>)? {
-  route = try trip(Network(@map()), BitSet.of(@closed), from, to)
+  route = try trip(Network(@map()), @conditions().value, from, to)
   (route.seconds, route.legs.map(leg => leg.street))
 }
 
@@ -51,13 +51,13 @@ test "the longest streets add up exactly" {
 }
 
 test "trips and rows agree with the model, and every route can be driven" (seed: u64) {
-  town = random_town(seed)
-  (net, closed, junctions) = (Network(town.map()), BitSet.of(town.closed), town.junctions())
+  town = each(random_town(seed), random_town(seed).with_traffic(seed, 7))
+  (net, conditions, junctions) = (Network(town.map()), town.conditions().value, town.junctions())
   for from in junctions {
     times = town.model_times(from)
-    expect row(net, closed, from, junctions + junctions) == times + times
+    expect row(net, conditions, from, junctions + junctions) == times + times
     for to in junctions {
-      found = trip(net, closed, from, to)
+      found = trip(net, conditions, from, to)
       expect found?.seconds == times[to]
       if found is some(route) {
         expect town.time_along(from, to, route.legs) == route.seconds
@@ -80,9 +80,9 @@ test "banning U-turns is the same as listing each one that isn't at a dead end" 
   }
 
   (net, listed_net) = (Network(town.map()), Network(listed.map()))
-  (closed, junctions) = (BitSet.of(town.closed), town.junctions())
+  (conditions, junctions) = (town.conditions().value, town.junctions())
   for from in junctions {
-    expect row(net, closed, from, junctions) == row(listed_net, closed, from, junctions)
+    expect row(net, conditions, from, junctions) == row(listed_net, conditions, from, junctions)
   }
 }
 

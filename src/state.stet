@@ -1,6 +1,6 @@
 // The state that all connections share: the network, and which of its streets are closed.
-import bitset { BitSet }
 import shared_state { SharedState, Table, Tx, Visitor }
+import ./conditions { Conditions }
 import ./history { History }
 import ./prepared { Prepared }
 import ./router { Router }
@@ -24,7 +24,7 @@ pub type Loaded {
 pub type Snapshot {
   pub readonly version: Version,
   pub readonly network: Loaded,
-  pub readonly closed: Frozen<BitSet>,
+  pub readonly conditions: Frozen<Conditions>,
 }
 
 pub type Refusal =
@@ -69,11 +69,13 @@ fn State.visit_tables(edit self, edit visitor: Visitor) {
 
 fn State.version(self) -> Version { @latest?.version else 0 }
 
-spec fn State.has_closed(self, id: StreetId) -> Bool { @latest is some(it) and it.closed.has(id) }
+spec fn State.has_closed(self, id: StreetId) -> Bool {
+  @latest is some(it) and it.conditions.closed.has(id)
+}
 
 // Replaces the network. Street numbers now mean something else, so nothing stays closed.
 pub fn State.load(edit self, router: Router) -> Version {
-  proved require identical(router.closed(), BitSet.new())
+  proved require identical(router.conditions(), Conditions {})
   claim result == @version() == old @version() + 1
   claim @latest is some(it) and identical(it.network.map, router.map())
   claim every id: StreetId { not @has_closed(id) }
@@ -87,8 +89,11 @@ pub fn State.load(edit self, router: Router) -> Version {
     map: proof_only(map),
   }
 
-  snapshot = Snapshot { version, network, closed: Frozen.of(BitSet.new()) }
-  if @latest is some(before) { @history.record(before.closed.value, snapshot.closed.value) }
+  snapshot = Snapshot { version, network, conditions: Frozen.of(Conditions {}) }
+  if @latest is some(before) {
+    @history.record(before.conditions.closed, snapshot.conditions.closed)
+  }
+
   @prepared = Frozen.of(Prepared(snapshot, router))
   @latest = snapshot
   version
@@ -109,18 +114,20 @@ pub fn State.set_closed(edit self, ids: [StreetId], is_closed: Bool) -> Version 
   before = @latest else fail Refusal.no_network
   if not ids.all(id => id < before.network.street_count) { fail Refusal.no_such_street }
 
-  var closed = copy before.closed.value
+  var closed = copy before.conditions.closed
   for done, id in ids {
     invariant every other: StreetId {
-      closed.has(other) == if ids[..done].has(other) { is_closed } else { before.closed.has(other) }
+      closed.has(other)
+        == if ids[..done].has(other) { is_closed } else { before.conditions.closed.has(other) }
     }
 
     if is_closed { closed.add(id) } else { closed.remove(id) }
   }
 
   version = before.version + 1
-  @history.record(before.closed.value, closed)
-  @latest = Snapshot { version, network: before.network, closed: Frozen.of(closed) }
+  @history.record(before.conditions.closed, closed)
+  conditions = Frozen.of(Conditions { closed, traffic: before.conditions.traffic })
+  @latest = Snapshot { version, network: before.network, conditions }
   version
 }
 
@@ -128,7 +135,7 @@ pub fn State.set_closed(edit self, ids: [StreetId], is_closed: Bool) -> Version 
 pub fn State.closed_at(self, version: Version) -> List<Size> {
   latest = @latest else fail Refusal.no_network
   if not (1 <= version <= latest.version) { fail Refusal.no_such_version }
-  closed = @history.rewind(latest.closed.value, latest.version - version)
+  closed = @history.rewind(latest.conditions.closed, latest.version - version)
     else fail Refusal.version_forgotten
   closed.list()
 }

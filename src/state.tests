@@ -33,7 +33,7 @@ test "each version keeps meaning the closures that it had when it was new" (step
     }
 
     versions.push(closed.keys().sorted())
-    expect roads.snapshot_for([]).closed.list() == closed.keys().sorted()
+    expect roads.snapshot_for([]).conditions.closed.list() == closed.keys().sorted()
   }
 
   for at, expected in versions { expect roads.closed_at(at + 1) == expected }

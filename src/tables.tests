@@ -1,5 +1,6 @@
 import bitset { BitSet }
 import random
+import ./conditions { Conditions }
 import ./dissection { CutKind }
 import ./hierarchy { Layout }
 import ./min_plus { Narrow, TooLong, Wide }
@@ -9,7 +10,7 @@ import ./towns { Town, one_way, random_grid, random_town }
 
 fn hierarchy_of<T: Time>(town: Town, leaf_size: Size, kind: CutKind) -> Hierarchy<T> {
   layout = Layout(Frozen.of(town.map()), leaf_size, kind)
-  Hierarchy<T>.new(layout, Frozen.of(BitSet.of(town.closed)))
+  Hierarchy<T>.new(layout, town.conditions())
 }
 
 fn rows<T: Time>(
@@ -44,11 +45,11 @@ test "rows agree with the plain search, as streets close and reopen" (seed: u64)
   for _ in 0..4 {
     stops = List.filled_by(16, _ => u32(rng.below(town.size)))
     for (from, times) in rows(roads, stops[..5], stops[4..]) {
-      expect times == search.row(net, closed, from, stops[4..])
+      expect times == search.row(net, roads.conditions.value, from, stops[4..])
     }
 
     closed.toggle_all(BitSet.of(List.filled_by(rng.below(9), _ => rng.below(town.streets.size))))
-    roads = roads.under(Frozen.of(closed))
+    roads = roads.under(Frozen.of(Conditions { closed }))
   }
 }
 

@@ -1,6 +1,9 @@
 // Towns for tests, and a model of driving in them.
+import bitset { BitSet }
 import random { Rng }
-import ./streets { Junction, Leg, Street, StreetId, StreetMap, Turn }
+import ./conditions { Conditions }
+import ./streets { Junction, Leg, Street, StreetId, StreetMap, Turn, way_along }
+import ./traffic { Report, Seconds, Traffic }
 
 pub fn one_way(from: Junction, to: Junction, seconds: u32) -> Street {
   Street { from, to, seconds, is_one_way: true }
@@ -16,6 +19,7 @@ pub data Town {
   bans: List<Turn> = [],
   bans_u_turns: Bool = false,
   closed: List<Size> = [],
+  times: Map<(StreetId, Junction), Seconds> = Map(),  // as reported, toward each junction
 }
 
 pub fn Town.map(self) -> StreetMap {
@@ -24,6 +28,36 @@ pub fn Town.map(self) -> StreetMap {
   for turn in @bans { map.ban(turn) }
   if @bans_u_turns { map.ban_u_turns() }
   map
+}
+
+// The town's closures and times, as a later version than the one that had the `earlier` traffic.
+pub fn Town.conditions(self, earlier: Traffic = Traffic()) -> Frozen<Conditions> {
+  var report = Report()
+  report.reset()
+  for (id, to), seconds in @times {
+    report.set(way_along(id, @streets[id].from ^ @streets[id].to ^ to, to), seconds)
+  }
+
+  Frozen.of(Conditions { closed: BitSet.of(@closed), traffic: earlier.after(report) })
+}
+
+// Gives one direction of a street a time of up to `slowest`, or now and then its usual one.
+pub fn Town.retime(edit self, id: Size, slowest: u32, edit rng: Rng) {
+  street = @streets[id]
+  key = (u32(id), if street.is_one_way or rng.below(2) == 0 { street.to } else { street.from })
+  @times[key] = u32(rng.below(Int(min(slowest, 86_400)) + 1))
+  if rng.below(4) == 0 { @times.swap_remove(key) }
+}
+
+pub fn Town.seconds(self, street: StreetId, toward: Junction) -> Int {
+  if @times.get((street, toward)) is some(seconds) { seconds } else { @streets[street].seconds }
+}
+
+// The same town, with times reported for about half of its streets.
+pub fn Town.with_traffic(take self, seed: u64, slowest: u32) -> Town {
+  var rng = random.new(seed)
+  for _ in 0..@streets.size { @retime(rng.below(@streets.size), slowest, edit rng) }
+  self
 }
 
 pub fn Town.junctions(self) -> List<Junction> { List.filled_by(@size, junction => u32(junction)) }
@@ -54,7 +88,7 @@ pub fn Town.time_along(self, from: Junction, to: Junction, legs: [Leg]) -> Int? 
     if leg.to != driver.at { return none }
   }
 
-  if driver.at == to { legs.sum(leg => Int(@streets[leg.street].seconds)) } else { none }
+  if driver.at == to { legs.sum(leg => @seconds(leg.street, leg.to)) } else { none }
 }
 
 // Tries every street from everywhere that a driver can be, until no time gets any better.
@@ -62,9 +96,9 @@ pub fn Town.model_times(self, from: Junction) -> List<Int?> {
   var best = Map.of_pairs([(Driver { at: from }, 0)]), has_improved = true
   while replace(edit has_improved, false) {
     for entry in best.entry_list() {
-      for id, street in @streets {
+      for id in 0..@streets.size {
         next = @drive(entry.key, u32(id)) else continue
-        seconds = entry.value + street.seconds
+        seconds = entry.value + @seconds(u32(id), next.at)
         if best.get(next) is some(known) and known <= seconds { continue }
         best[next] = seconds
         has_improved = true

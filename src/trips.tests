@@ -1,4 +1,3 @@
-import bitset { BitSet }
 import random
 import sim
 import tasks
@@ -10,10 +9,11 @@ import ./network { Network }
 import ./nodes { Numbering, Restrictions }
 import ./shapes { Graph, Shape }
 import ./towns { Town, one_way, random_grid, random_town, two_way }
+import ./conditions { Conditions }
 
 fn hierarchy_of<T: Time>(town: Town, leaf_size: Size, kind: CutKind) -> Hierarchy<T> {
   layout = Layout(Frozen.of(town.map()), leaf_size, kind)
-  Hierarchy<T>.new(layout, Frozen.of(BitSet.of(town.closed)))
+  Hierarchy<T>.new(layout, town.conditions())
 }
 
 test "trips agree with the model, and every route can be driven" (seed: u64) {
@@ -35,7 +35,7 @@ test "trips agree with the plain search, even if most streets take no time" (see
   for _ in 0..20 {
     (from, to) = (u32(rng.below(town.size)), u32(rng.below(town.size)))
     found = trip(roads, from, to)
-    expect found?.seconds == search.trip(net, roads.closed.value, from, to)?.seconds
+    expect found?.seconds == search.trip(net, roads.conditions.value, from, to)?.seconds
     if found is some(route) {
       expect town.time_along(from, to, route.legs) == route.seconds
     }
@@ -81,7 +81,7 @@ test "a route crosses a region that has a long border and no junctions of its ow
   graph = Graph { map: map.value, links, restrictions, numbering, max_places: 100 }
   shape = graph.outline(whole, Span { start: 0, end: 0 }).shape
   layout = Layout { map, numbering: Frozen.of(numbering), whole: shape }
-  route = try trip(Hierarchy<Narrow>.new(layout, Frozen.of(BitSet.new())), 38, 39)
+  route = try trip(Hierarchy<Narrow>.new(layout, Frozen.of(Conditions {})), 38, 39)
   expect route.legs.map(leg => leg.street) == [0, 1]
 }
 
@@ -89,7 +89,7 @@ test "a route from matrices that have missed a closure is never returned" {
   town = Town { size: 2, streets: [one_way(0, 1, 1), one_way(0, 1, 9)] }
   stale = Hierarchy {
     ..hierarchy_of<Narrow>(town, 2, each(CutKind.all)),
-    closed: Frozen.of(BitSet.of([0])),
+    conditions: Town { ..town, closed: [0] }.conditions(),
   }
 
   sim.allow_panics(1)

@@ -2,15 +2,15 @@ import random
 import ./towns { random_town }
 
 test "a route passes just when the model can drive it" (seed: u64) {
-  town = random_town(seed)
+  town = each(random_town(seed), random_town(seed).with_traffic(seed, 7))
   var rng = random.new(seed)
-  (map, closed) = (town.map(), BitSet.of(town.closed))
+  (map, conditions) = (town.map(), town.conditions().value)
   for from in town.junctions() {
     // A walk that pays no heed to the rules of the road.
     var legs = List<Leg>(), at = from
     for _ in 0..4 {
       for to in town.junctions() {
-        expect time_along(map, closed, from, to, legs) == town.time_along(from, to, legs)
+        expect time_along(map, conditions, from, to, legs) == town.time_along(from, to, legs)
       }
 
       ids = List<Size>.filled_by(town.streets.size, id => id)

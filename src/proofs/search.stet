@@ -2,9 +2,15 @@
 part of search
 
 // The legs are a route from the start, and leave a driver with this arrival's choice of turns.
-spec fn leads_to(net: Network, closed: BitSet, start: Junction, id: Int, legs: [Leg]) -> Bool {
+spec fn leads_to(
+  net: Network,
+  conditions: Conditions,
+  start: Junction,
+  id: Int,
+  legs: [Leg],
+) -> Bool {
   0 <= id < net.arrivals.size
-    and is_route(net.map, closed, start, net.arrivals[id].junction, legs)
+    and is_route(net.map, conditions, start, net.arrivals[id].junction, legs)
     and if legs.size == 0 {
       id == start
     } else {
@@ -12,15 +18,28 @@ spec fn leads_to(net: Network, closed: BitSet, start: Junction, id: Int, legs: [
     }
 }
 
-spec fn is_reachable(net: Network, closed: BitSet, start: Junction, id: Int, seconds: Int) -> Bool {
+spec fn is_reachable(
+  net: Network,
+  conditions: Conditions,
+  start: Junction,
+  id: Int,
+  seconds: Int,
+) -> Bool {
   opaque
   any walk: Walk {
-    leads_to(net, closed, start, id, walk.legs) and total_seconds(net.map, walk.legs) == seconds
+    leads_to(net, conditions, start, id, walk.legs)
+      and total_seconds(net.map, conditions, walk.legs) == seconds
   }
 }
 
 // A driver may get from one arrival to the other by this street.
-spec fn is_step(net: Network, closed: BitSet, from: Int, street: StreetId, to: Int) -> Bool {
+spec fn is_step(
+  net: Network,
+  conditions: Conditions,
+  from: Int,
+  street: StreetId,
+  to: Int,
+) -> Bool {
   0 <= from < net.arrivals.size
     and 0 <= to < net.arrivals.size
     and can_drive(net.map, Leg {
@@ -28,12 +47,25 @@ spec fn is_step(net: Network, closed: BitSet, from: Int, street: StreetId, to: I
       from: net.arrivals[from].junction,
       to: net.arrivals[to].junction,
     })
-    and may_enter(net, closed, net.arrivals[from], street)
+    and may_enter(net, conditions, net.arrivals[from], street)
     and net.arrivals[to].stands_for(net.map, street)
 }
 
-spec fn may_enter(net: Network, closed: BitSet, arrival: Arrival, onto: StreetId) -> Bool {
-  if closed.has(onto) { return false }
+spec fn step_seconds(
+  net: Network,
+  conditions: Conditions,
+  from: Int,
+  street: StreetId,
+  to: Int,
+) -> Int {
+  require 0 <= from < net.arrivals.size, 0 <= to < net.arrivals.size
+
+  leg = Leg { street, from: net.arrivals[from].junction, to: net.arrivals[to].junction }
+  leg_seconds(net.map, conditions, leg)
+}
+
+spec fn may_enter(net: Network, conditions: Conditions, arrival: Arrival, onto: StreetId) -> Bool {
+  if conditions.closed.has(onto) { return false }
   from = arrival.street else return true
   not is_banned(net.map, Turn { from, via: arrival.junction, onto })
 }
@@ -46,7 +78,7 @@ spec fn Search.has_true_labels(self) -> Bool {
     and @start < @net.map.junction_count
     and @time(@start) == 0
     and (every id in 0..@labels.size {
-      if @time(id) != unreached { is_reachable(@net, @closed, @start, id, @time(id)) }
+      if @time(id) != unreached { is_reachable(@net, @conditions, @start, id, @time(id)) }
     })
     and every id in 0..@labels.size {
       if @time(id) != unreached and id != @start { @points_back(id) }
@@ -55,8 +87,9 @@ spec fn Search.has_true_labels(self) -> Bool {
 
 spec fn Search.points_back(self, id: Int) -> Bool {
   label = @labels.item(id)
-  is_step(@net, @closed, label.previous, label.street, id)
-    and @time(label.previous) + @net.map.streets[label.street].seconds <= label.seconds
+  is_step(@net, @conditions, label.previous, label.street, id)
+    and @time(label.previous) + step_seconds(@net, @conditions, label.previous, label.street, id)
+      <= label.seconds
 }
 
 spec fn Search.has_true_queue(self) -> Bool {
@@ -73,8 +106,8 @@ spec fn Search.is_queued(self, id: Int) -> Bool {
 spec fn Search.has_tried(self, id: Int, exit: Exit) -> Bool {
   require 0 <= id < @net.arrivals.size
 
-  not may_enter(@net, @closed, @net.arrivals[id], exit.street)
-    or (@time(exit.arrival) != unreached and @time(exit.arrival) <= @time(id) + exit.seconds)
+  not may_enter(@net, @conditions, @net.arrivals[id], exit.street())
+    or (@time(exit.arrival) != unreached and @time(exit.arrival) <= @time(id) + @exit_seconds(exit))
 }
 
 spec fn Search.is_accounted_for(self, id: Int) -> Bool {
@@ -92,8 +125,8 @@ spec fn Search.is_earliest(self, id: Int, junction: Int) -> Bool {
     and @net.arrivals[id].junction == junction
     and @time(id) != unreached
     and every walk: Walk {
-      if is_route(@net.map, @closed, @start, @net.arrivals[id].junction, walk.legs) {
-        @time(id) <= total_seconds(@net.map, walk.legs)
+      if is_route(@net.map, @conditions, @start, @net.arrivals[id].junction, walk.legs) {
+        @time(id) <= total_seconds(@net.map, @conditions, walk.legs)
       }
     }
 }
@@ -116,40 +149,56 @@ spec fn Search.is_sound_except(self, visited: Int) -> Bool {
 spec fn Search.is_sound(self) -> Bool { @is_sound_except(-1) }
 
 spec fn Search.continues(self, before: Search) -> Bool {
-  identical(@net, before.net) and identical(@closed, before.closed) and @start == before.start
+  identical(@net, before.net)
+    and identical(@conditions, before.conditions)
+    and @start == before.start
 }
 
 proof fn step_extends_route(
   net: Network,
-  closed: BitSet,
+  conditions: Conditions,
   start: Junction,
   from: Int,
   street: StreetId,
   to: Int,
   seconds: Int,
 ) {
-  require is_reachable(net, closed, start, from, seconds), is_step(net, closed, from, street, to)
-  claim is_reachable(net, closed, start, to, seconds + net.map.streets[street].seconds)
+  require is_reachable(net, conditions, start, from, seconds),
+    is_step(net, conditions, from, street, to)
+  claim is_reachable(
+    net,
+    conditions,
+    start,
+    to,
+    seconds + step_seconds(net, conditions, from, street, to),
+  )
 
   leg = Leg { street, from: net.arrivals[from].junction, to: net.arrivals[to].junction }
   prove every walk: Walk {
-    if leads_to(net, closed, start, from, walk.legs)
-        and total_seconds(net.map, walk.legs) == seconds {
-      is_reachable(net, closed, start, to, seconds + net.map.streets[street].seconds)
+    if leads_to(net, conditions, start, from, walk.legs)
+        and total_seconds(net.map, conditions, walk.legs) == seconds {
+      is_reachable(
+        net,
+        conditions,
+        start,
+        to,
+        seconds + step_seconds(net, conditions, from, street, to),
+      )
     }
   } by {
     longer = Walk { legs: walk.legs + [leg] }
-    prove leads_to(net, closed, start, to, longer.legs)
-    prove total_seconds(net.map, longer.legs) == seconds + net.map.streets[street].seconds
+    prove leads_to(net, conditions, start, to, longer.legs)
+    prove total_seconds(net.map, conditions, longer.legs)
+      == seconds + step_seconds(net, conditions, from, street, to)
   }
 }
 
 // Follow a route that's quicker than everything in the queue. No arrival along it can be queued, so
 // each has had its exits tried, and the search has kept up with the route to its end.
 proof fn quick_route_is_known(search: Search, to: Junction, legs: [Leg]) {
-  require search.is_sound(), is_route(search.net.map, search.closed, search.start, to, legs)
+  require search.is_sound(), is_route(search.net.map, search.conditions, search.start, to, legs)
   require every visit in search.queue.items() {
-    total_seconds(search.net.map, legs) < visit.seconds
+    total_seconds(search.net.map, search.conditions, legs) < visit.seconds
   }
 
   claim any id in 0..search.net.arrivals.size { search.keeps_up(id, legs) }
@@ -158,29 +207,31 @@ proof fn quick_route_is_known(search: Search, to: Junction, legs: [Leg]) {
   if legs.size == 0 { return }
 
   (net, before, last) = (search.net, legs[..legs.size - 1], legs[legs.size - 1])
-  prove total_seconds(net.map, legs) == total_seconds(net.map, before) + leg_seconds(net.map, last)
+  prove total_seconds(net.map, search.conditions, legs)
+    == total_seconds(net.map, search.conditions, before)
+      + leg_seconds(net.map, search.conditions, last)
   quick_route_is_known(search, last.from, before)
   prove has_exit_for(net.arrivals, net.exits, last)
 }
 
 spec fn Search.keeps_up(self, id: Int, legs: [Leg]) -> Bool {
-  leads_to(@net, @closed, @start, id, legs)
+  leads_to(@net, @conditions, @start, id, legs)
     and @time(id) != unreached
-    and @time(id) <= total_seconds(@net.map, legs)
+    and @time(id) <= total_seconds(@net.map, @conditions, legs)
 }
 
 // A route to a junction that hasn't been visited takes at least as long as something in the queue.
 proof fn unvisited_is_beyond_queue(search: Search, to: Junction) {
   require search.is_sound(), search.earliest.item(to) is none
   claim every walk: Walk {
-    if is_route(search.net.map, search.closed, search.start, to, walk.legs) {
+    if is_route(search.net.map, search.conditions, search.start, to, walk.legs) {
       any visit in search.queue.items() {
-        visit.seconds <= total_seconds(search.net.map, walk.legs)
+        visit.seconds <= total_seconds(search.net.map, search.conditions, walk.legs)
       }
     }
   } by {
     if every visit in search.queue.items() {
-      total_seconds(search.net.map, walk.legs) < visit.seconds
+      total_seconds(search.net.map, search.conditions, walk.legs) < visit.seconds
     } {
       quick_route_is_known(search, to, walk.legs)
     }
