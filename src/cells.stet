@@ -1,11 +1,12 @@
-// The travel times within each region, under one set of closures.
+// The travel times within each region, under one set of conditions.
 //
 // A cell has the times of routes that only pass through its region. They follow from its own arcs
-// and from the times across its halves. So a closure only changes the cells above its street, as
-// far as one whose times across stay the same, and two versions share all their other cells.
+// and from the times across its halves. So a closure or a new time only changes the cells above its
+// street, as far as one whose times across stay the same, and two versions share all their other
+// cells.
 part repairs
 
-import bitset { BitSet }
+import ./conditions { Conditions }
 import ./min_plus { Product, Rows, Time, are_safe, blank, lanes, no_way }
 import ./nodes { Node, Span }
 import ./shapes { Arc, Direction, Half, Place, Shape, no_street }
@@ -100,22 +101,30 @@ pub inline fn Cell.prefetch_way<T: Time>(self, from: Size, to: Size) {
   }
 }
 
-pub data Traffic { streets: [Street], closed: read BitSet }
+pub data Costs { streets: [Street], conditions: read Conditions }
 
-pub fn measure<T: Time>(shape: Frozen<Shape>, traffic: Traffic) -> Frozen<Cell<T>> {
-  join(shape, shape.halves.map(half => measure<T>(half.shape, traffic)), traffic)
+inline fn Costs.time<T: Time>(self, arc: Arc) -> T {
+  claim if succeeds { min_plus.is_safe(result) }
+
+  if arc.street() == no_street { return T.of(0) }
+  if @conditions.closed.has(arc.street()) { return no_way<T>() }
+  min_plus.checked<T>(@conditions.traffic.reported(arc.way) else @streets[arc.street()].seconds)
+}
+
+pub fn measure<T: Time>(shape: Frozen<Shape>, costs: Costs) -> Frozen<Cell<T>> {
+  join(shape, shape.halves.map(half => measure<T>(half.shape, costs)), costs)
 }
 
 // Measures a region whose halves have been measured.
 pub fn join<T: Time>(
   shape: Frozen<Shape>,
   take halves: List<Frozen<Cell<T>>>,
-  traffic: Traffic,
+  costs: Costs,
 ) -> Frozen<Cell<T>> {
   columns: Int = if shape.is_leaf() { shape.border_count } else { shape.place_count() }
   var times = List<T>()
   times.reserve_exact(shape.arcs.size + shape.place_count() * columns + lanes)
-  add_arc_times(edit times, shape.value, traffic)
+  add_arc_times(edit times, shape.value, costs)
   if shape.is_leaf() {
     add_leaf_matrices(edit times, shape.value)
   } else {
@@ -128,17 +137,13 @@ pub fn join<T: Time>(
 }
 
 // The cell after a change to some streets. `changed` has the lower-numbered end of each, in order.
-pub fn update<T: Time>(
-  cell: Frozen<Cell<T>>,
-  changed: [Node],
-  traffic: Traffic,
-) -> Frozen<Cell<T>> {
+pub fn update<T: Time>(cell: Frozen<Cell<T>>, changed: [Node], costs: Costs) -> Frozen<Cell<T>> {
   if changed.is_empty() { return cell }
   halves = List.filled_by(cell.halves.size, i => {
-    update(cell.halves[i], cell.shape.nodes_in_half(i, changed), traffic)
+    update(cell.halves[i], cell.shape.nodes_in_half(i, changed), costs)
   })
 
-  rejoin(cell.value, halves, changed, traffic)
+  rejoin(cell.value, halves, changed, costs)
 }
 
 // Updates a cell whose halves have been updated.
@@ -146,7 +151,7 @@ pub fn rejoin<T: Time>(
   cell: Cell<T>,
   take halves: List<Frozen<Cell<T>>>,
   changed: [Node],
-  traffic: Traffic,
+  costs: Costs,
 ) -> Frozen<Cell<T>> {
   var is_same = not changed.last_items(1).any(node => cell.shape.own.has(node))
   for i, half in halves {
@@ -155,7 +160,7 @@ pub fn rejoin<T: Time>(
     }
   }
 
-  if is_same { cell.with_halves(halves) } else { join(cell.shape, halves, traffic) }
+  if is_same { cell.with_halves(halves) } else { join(cell.shape, halves, costs) }
 }
 
 fn Cell.with_halves<T: Time>(self, take halves: List<Frozen<Cell<T>>>) -> Frozen<Cell<T>> {
@@ -167,14 +172,10 @@ fn Cell.is_same_across<T: Time>(self, other: Cell<T>) -> Bool {
   @across().times[..count] == other.across().times[..count]
 }
 
-fn add_arc_times<T: Time>(edit times: List<T>, shape: Shape, traffic: Traffic) {
+fn add_arc_times<T: Time>(edit times: List<T>, shape: Shape, costs: Costs) {
   claim if succeeds and are_safe(old times) { are_safe(times) }
 
-  for arc in shape.arcs {
-    seconds = if arc.street == no_street { 0 } else { traffic.streets[arc.street].seconds }
-    time = min_plus.checked<T>(seconds)
-    times.push(if traffic.closed.has(arc.street) { no_way<T>() } else { time })
-  }
+  for arc in shape.arcs { times.push(costs.time<T>(arc)) }
 }
 
 fn add_matrices<T: Time>(edit times: List<T>, shape: Shape, halves: [Frozen<Cell<T>>]) {

@@ -1,3 +1,4 @@
+import bitset { BitSet }
 import random
 import ./conditions { Conditions }
 import ./dissection { CutKind }
@@ -24,5 +25,28 @@ test "cells that are repaired or updated are the same as new ones" (seed: u64) {
     roads = roads.under_similar(Frozen.of(Conditions { closed }))
       else panic("these are few enough changes")
     expect roads.whole.all_times() == expected
+  }
+}
+
+test "cells are also the same as new ones as times change, back or forward" (seed: u64) {
+  slowest = [u32(1), 3, 30][Int(seed % 3)]
+  var town = if seed % 4 == 0 { random_town(seed) } else { random_grid(seed, 16, 14, slowest) }
+  if town.streets.is_empty() { return }
+  layout = Layout(Frozen.of(town.map()), 1 + Int(seed % 7), each(CutKind.all))
+  var roads = Hierarchy<Narrow>.new(layout, town.conditions()), rng = random.new(seed)
+  streets = List<Size>.filled_by(7, _ => rng.below(town.streets.size))
+  for _ in 0..6 {
+    for id in streets {
+      for _ in 0..rng.below(4) { town.retime(id, 2 * slowest, edit rng) }
+      if rng.below(3) == 0 { town.closed.retain(it => it != id) }
+      if rng.below(6) == 0 { town.closed.push(id) }
+    }
+
+    (earlier, now) = (copy roads, town.conditions(roads.conditions.traffic))
+    expected = Hierarchy<Narrow>.new(layout, now).whole.all_times()
+    expect roads.under(now).whole.all_times() == expected
+    roads = roads.under_similar(now) else panic("these are few enough changes")
+    expect roads.whole.all_times() == expected
+    expect roads.under_similar(earlier.conditions)?.whole.all_times() == earlier.whole.all_times()
   }
 }

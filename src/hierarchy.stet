@@ -1,10 +1,9 @@
-// A map's nested regions, and their travel times under one set of closures.
+// A map's nested regions, and their travel times under one set of conditions.
 //
 // Building either takes several cores. Each step works on a region's two halves at once, until
 // they're small enough to be one job each.
-import bitset { BitSet }
 import tasks
-import ./cells { Cell, Traffic }
+import ./cells { Cell, Costs }
 import ./conditions { Conditions }
 import ./dissection { CutKind, Cutter, Limits, Point, Region, Tangled }
 import ./jobs { compute }
@@ -142,26 +141,31 @@ pub fn Hierarchy.new<T: Time>(layout: Layout, conditions: Frozen<Conditions>) ->
     identical(result.layout, layout) and identical(result.conditions, conditions)
   }
 
-  traffic = Traffic { streets: layout.map.streets, closed: conditions.closed }
-  whole = measure<T>(layout.whole, traffic, shared_depth(layout.map.value))
+  costs = Costs { streets: layout.map.streets, conditions: conditions.value }
+  whole = measure<T>(layout.whole, costs, shared_depth(layout.map.value))
   Hierarchy { layout, conditions, whole }
 }
 
-fn measure<T: Time>(shape: Frozen<Shape>, traffic: Traffic, depth: Size) -> Frozen<Cell<T>> {
-  if depth == 0 { return compute(() => cells.measure<T>(shape, traffic)) }
-  halves = tasks.map(shape.halves, half => measure<T>(half.shape, traffic, depth - 1))
-  compute(() => cells.join(shape, halves, traffic))
+fn measure<T: Time>(shape: Frozen<Shape>, costs: Costs, depth: Size) -> Frozen<Cell<T>> {
+  if depth == 0 { return compute(() => cells.measure<T>(shape, costs)) }
+  halves = tasks.map(shape.halves, half => measure<T>(half.shape, costs, depth - 1))
+  compute(() => cells.join(shape, halves, costs))
 }
 
-// The same map under other closures, whether they're newer or older.
+// The same map under other conditions, whether they're newer or older.
 pub fn Hierarchy.under<T: Time>(self, conditions: Frozen<Conditions>) -> Hierarchy<T> {
   claim if succeeds {
     identical(result.layout, @layout) and identical(result.conditions, conditions)
   }
 
-  traffic = Traffic { streets: @layout.map.streets, closed: conditions.closed }
-  changed = compute(() => @changes_for(conditions.closed).map(id => @layout.lower_end(id)).sorted())
-  whole = update(@whole, changed, traffic, shared_depth(@layout.map.value))
+  costs = Costs { streets: @layout.map.streets, conditions: conditions.value }
+  changed = compute(() => {
+    ids = @changes_for(conditions.value, streets.max_streets)
+      else panic("a map has no more streets")
+    ids.map(id => @layout.lower_end(id)).sorted()
+  })
+
+  whole = update(@whole, changed, costs, shared_depth(@layout.map.value))
   Hierarchy { layout: @layout, conditions, whole }
 }
 
@@ -171,21 +175,19 @@ pub fn Hierarchy.under_similar<T: Time>(self, conditions: Frozen<Conditions>) ->
     identical(it.layout, @layout) and identical(it.conditions, conditions)
   }
 
-  changed = @changes_for(conditions.closed)
-  if changed.size >= min_shared_changes { return none }
-  var whole = @whole, so_far = copy @conditions.closed
+  changed = try @changes_for(conditions.value, min_shared_changes - 1)
+  var whole = @whole, so_far = copy @conditions.value
   for id in changed {
-    if not so_far.remove(id) { so_far.add(id) }
-    traffic = Traffic { streets: @layout.map.streets, closed: so_far }
-    whole = cells.repair(whole, u32(id), @layout.lower_end(id), traffic)
+    so_far.copy_street(u32(id), conditions.value)
+    costs = Costs { streets: @layout.map.streets, conditions: so_far }
+    whole = cells.repair(whole, u32(id), @layout.lower_end(id), costs)
   }
 
   Hierarchy { layout: @layout, conditions, whole }
 }
 
-fn Hierarchy.changes_for<T: Time>(self, take closed: BitSet) -> List<Size> {
-  closed.toggle_all(@conditions.closed)
-  closed.list()
+fn Hierarchy.changes_for<T: Time>(self, conditions: Conditions, limit: Size) -> List<Size>? {
+  @conditions.changes(conditions, @layout.map.value, limit)
 }
 
 fn Layout.lower_end(self, id: Size) -> Node {
@@ -199,16 +201,16 @@ const min_shared_changes = 8
 fn update<T: Time>(
   cell: Frozen<Cell<T>>,
   changed: [Node],
-  traffic: Traffic,
+  costs: Costs,
   depth: Size,
 ) -> Frozen<Cell<T>> {
   if depth == 0 or changed.size < min_shared_changes {
-    return compute(() => cells.update(cell, changed, traffic))
+    return compute(() => cells.update(cell, changed, costs))
   }
 
   halves = tasks.map_index(cell.halves.size, i => {
-    update(cell.halves[i], cell.shape.nodes_in_half(i, changed), traffic, depth - 1)
+    update(cell.halves[i], cell.shape.nodes_in_half(i, changed), costs, depth - 1)
   })
 
-  compute(() => cells.rejoin(cell.value, halves, changed, traffic))
+  compute(() => cells.rejoin(cell.value, halves, changed, costs))
 }

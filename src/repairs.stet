@@ -1,4 +1,4 @@
-// Updates the cells for one street that has closed or reopened.
+// Updates the cells for one street that has closed, reopened or been given other times.
 //
 // Measuring a large cell again takes long, and few of its times change. A time can only change if
 // it's at least the time to the street plus the time on from there, so just those are worked out.
@@ -9,9 +9,9 @@ pub fn repair<T: Time>(
   cell: Frozen<Cell<T>>,
   street: StreetId,
   node: Node,
-  traffic: Traffic,
+  costs: Costs,
 ) -> Frozen<Cell<T>> {
-  repair_below(cell.value, street, node, traffic).0
+  repair_below(cell.value, street, node, costs).0
 }
 
 // For some places, the least that it took to get to the street, and along it and on to them.
@@ -22,15 +22,15 @@ fn repair_below<T: Time>(
   cell: Cell<T>,
   street: StreetId,
   node: Node,
-  traffic: Traffic,
+  costs: Costs,
 ) -> (Frozen<Cell<T>>, Detour<T>?) {
   shape = cell.shape
   var halves = copy cell.halves
   direct = if shape.own.has(node) {
-    cell.detour_by_arcs(street, traffic)
+    cell.detour_by_arcs(street, costs)
   } else {
     i = shape.half_with(node)
-    (half, inner) = repair_below(cell.halves[i].value, street, node, traffic)
+    (half, inner) = repair_below(cell.halves[i].value, street, node, costs)
     halves[i] = half
     Detour { before, after } = inner else return (cell.with_halves(halves), none)
     Detour { before: cell.lift(i, :inward, before), after: cell.lift(i, :outward, after) }
@@ -38,23 +38,27 @@ fn repair_below<T: Time>(
 
   detour = cell.extend(direct)
   repaired = if shape.is_leaf() {
-    join(shape, halves, traffic)
+    join(shape, halves, costs)
   } else {
-    cell.reconsider(cell.pairs_in_doubt(detour), halves, traffic)
+    cell.reconsider(cell.pairs_in_doubt(detour), halves, costs)
   }
 
   if repaired.is_same_across(cell) { (repaired, none) } else { (repaired, detour) }
 }
 
-fn Cell.detour_by_arcs<T: Time>(self, street: StreetId, traffic: Traffic) -> Detour<T> {
-  // A street that reopens has to save at least a second to matter.
-  seconds = Int(traffic.streets[street].seconds) + Int(not traffic.closed.has(street))
+fn Cell.detour_by_arcs<T: Time>(self, street: StreetId, costs: Costs) -> Detour<T> {
   size = @shape.place_count()
   var detour = Detour { before: blank<T>(size), after: blank<T>(size) }
-  for arc in @shape.arcs {
-    if arc.street != street { continue }
+  for i, arc in @shape.arcs {
+    if arc.street() != street { continue }
+    (earlier, now) = (@arc_times()[i].seconds(), costs.time<T>(arc).seconds())
+    if earlier == now { continue }
+
+    // A way that's slower only matters to the routes that took it. One that's quicker has to save
+    // at least a second.
+    seconds = min_plus.checked<T>(min(earlier, now + 1))
     detour.before[arc.from] = T.of(0)
-    detour.after[arc.to] = min_plus.checked<T>(seconds)
+    detour.after[arc.to] = min(detour.after[arc.to], seconds)
   }
 
   detour
@@ -117,13 +121,13 @@ fn Cell.reconsider<T: Time>(
   self,
   pairs: [Pair],
   take halves: List<Frozen<Cell<T>>>,
-  traffic: Traffic,
+  costs: Costs,
 ) -> Frozen<Cell<T>> {
   (own, size) = (Int(@shape.own_count), @shape.place_count())
-  if pairs.size * max_share_in_doubt > size * size { return join(@shape, halves, traffic) }
+  if pairs.size * max_share_in_doubt > size * size { return join(@shape, halves, costs) }
 
   var times = List<T>()
-  add_arc_times(edit times, @shape.value, traffic)
+  add_arc_times(edit times, @shape.value, costs)
   if pairs.is_empty() and times == @arc_times() { return @with_halves(halves) }
 
   var found = direct_times(@shape.value, times, halves, pairs)

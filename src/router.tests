@@ -37,7 +37,9 @@ fn Router.rows(self, sources: [Junction], junctions: [Junction]) -> List<List<In
   }
 }
 
-test "on any map, rows and trips agree with the plain search as closures change" (seed: u64) {
+test "on any map, rows and trips agree with the plain search as closures and times change" (
+  seed: u64,
+) {
   var town = odd_town(seed), rng = random.new(seed)
   net = Network(town.map())
   var router = Router(Frozen.of(town.map()))
@@ -66,9 +68,14 @@ test "on any map, rows and trips agree with the plain search as closures change"
         for leg in route.legs { used.push(leg.street) }
       }
 
-      // The next closures are ones that matter.
+      // The next closures and times are ones that matter.
       town.closed.pop()
       for _ in 0..3 { town.closed.push(rng.choice(used) else break) }
+      slowest = [u32(0), 30, 86_400][rng.below(3)]
+      for _ in 0..[0, 3, 300][rng.below(3)] {
+        town.retime(rng.choice(used) else break, slowest, edit rng)
+      }
+
       break
     }
   }

@@ -1,4 +1,5 @@
-// What each region of the graph consists of, apart from its travel times. No closure changes this.
+// What each region of the graph consists of, apart from its travel times. No closure or report
+// changes this.
 //
 // A region's *border* is the nodes outside it that it's joined to. Its own nodes and then its
 // border are numbered from 0, and those numbers are its *places*.
@@ -9,16 +10,18 @@
 import ./dissection { CutKind, Region, Tangled }
 import ./links { Links }
 import ./nodes { Node, Numbering, Restrictions, Span }
-import ./streets { Junction, StreetId, StreetMap }
+import ./streets { Junction, StreetId, StreetMap, WayId, way_along }
 
 pub type Place = u16
 
 // A street in one direction. It belongs to the smallest region that owns one of its ends.
-pub data Arc { from: Place, to: Place, street: StreetId }
+pub data Arc { from: Place, to: Place, way: WayId }
+
+pub inline fn Arc.street(self) -> StreetId { @way / 2 }
 
 // A gate stands at its street's higher-numbered end, so that a closure changes just one leaf. The
 // arcs between the gate and that end have this for their street, and take no time.
-pub const no_street = u32.max_value()
+pub const no_street: StreetId = streets.max_streets
 
 // Some consecutive nodes of a half's border, which are at consecutive places of the whole.
 pub data Run { position: Place, place: Place, count: Place }
@@ -158,7 +161,7 @@ pub fn Graph.join(self, region: Region, above: Span, halves: [Outline]) -> Outli
   for edges in [outward[..], inward[..]] {
     for edge in edges {
       from = place_of(edge.from, own, border)
-      arcs.push(Arc { from, to: place_of(edge.to, own, border), street: edge.street })
+      arcs.push(Arc { from, to: place_of(edge.to, own, border), way: edge.way })
       arc_starts[from + 1] = u32(arcs.size)
     }
   }
@@ -204,7 +207,7 @@ inline fn place_of(node: Node, own: Span, border: [Node]) -> Place {
   u16(own.size() + border.partition_point(it => it < node))
 }
 
-data Edge { from: Node, to: Node, street: StreetId }
+data Edge { from: Node, to: Node, way: WayId }
 
 // A region's arcs from its own nodes, and those from its border, each in order of `from`.
 fn Graph.edges_of(self, junctions: [Junction], own: Span) -> (List<Edge>, List<Edge>) {
@@ -220,11 +223,19 @@ fn Graph.edges_of(self, junctions: [Junction], own: Span) -> (List<Edge>, List<E
           gate = @numbering.gate(street)
           along = if first < first_there { street } else { no_street }
           if @leads_from(street, there) and @restrictions.arrival(here, street) == arrival {
-            inward.push(Edge { from: gate, to: first + arrival, street: along })
+            inward.push(Edge {
+              from: gate,
+              to: first + arrival,
+              way: way_along(along, there, here),
+            })
           }
 
           if @leads_from(street, here) and @restrictions.allows(here, arrival, link) {
-            outward.push(Edge { from: first + arrival, to: gate, street: along })
+            outward.push(Edge {
+              from: first + arrival,
+              to: gate,
+              way: way_along(along, here, there),
+            })
           }
 
           continue
@@ -234,7 +245,7 @@ fn Graph.edges_of(self, junctions: [Junction], own: Span) -> (List<Edge>, List<E
         if first_there >= own.end and arrival == 0 { @add_edges(there, street, here, edit inward) }
         if @leads_from(street, here) and @restrictions.allows(here, arrival, link) {
           to = first_there + @restrictions.arrival(there, street)
-          outward.push(Edge { from: first + arrival, to, street })
+          outward.push(Edge { from: first + arrival, to, way: way_along(street, here, there) })
         }
       }
     }
@@ -247,12 +258,12 @@ fn Graph.edges_of(self, junctions: [Junction], own: Span) -> (List<Edge>, List<E
 fn Graph.add_edges(self, start: Junction, street: StreetId, end: Junction, edit edges: List<Edge>) {
   if not @leads_from(street, start) { return }
   to = @numbering.first_node(end) + @restrictions.arrival(end, street)
-  first = @numbering.first_node(start)
-  edges.push(Edge { from: first, to, street })
+  (first, way) = (@numbering.first_node(start), way_along(street, start, end))
+  edges.push(Edge { from: first, to, way })
   for arrival in 1..@restrictions.node_count(start) {
     link = @links.streets_at(start).find(street) else panic("a street is linked to both its ends")
     if @restrictions.allows(start, arrival, link) {
-      edges.push(Edge { from: first + arrival, to, street })
+      edges.push(Edge { from: first + arrival, to, way })
     }
   }
 }

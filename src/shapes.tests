@@ -6,7 +6,7 @@ import ./towns { random_town }
 fn Shape.edges(self, border: [Node]) -> List<Edge> {
   own = List.filled_by(@own_count, place => @own.start + u32(place))
   places = own + border.list()
-  @arcs.map(arc => Edge { from: places[arc.from], to: places[arc.to], street: arc.street })
+  @arcs.map(arc => Edge { from: places[arc.from], to: places[arc.to], way: arc.way })
     + @halves.flat_map(
       half => half.shape.edges(
         ([half.cut(:inward)] + half.runs).flat_map(run => places[run.place..][..run.count].list())
@@ -29,9 +29,9 @@ test "one arc follows another just where the turn is legal" (seed: u64) {
   for first in edges {
     for second in edges.filter(edge => edge.from == first.to) {
       turns.add(Turn {
-        from: first.street,
+        from: first.way / 2,
         via: try town.junctions().first_where(it => numbering.nodes_at(it).has(first.to)),
-        onto: second.street,
+        onto: second.way / 2,
       })
     }
   }

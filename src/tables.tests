@@ -28,7 +28,7 @@ fn rows<T: Time>(
 }
 
 test "rows agree with the model" (seed: u64) {
-  town = random_town(seed)
+  town = each(random_town(seed), random_town(seed).with_traffic(seed, 7))
   (roads, junctions) =
     (hierarchy_of<Narrow>(town, 1 + Int(seed % 4), each(CutKind.all)), town.junctions())
   for (from, times) in rows(roads, junctions + junctions, junctions + junctions) {

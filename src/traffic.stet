@@ -14,21 +14,19 @@ const page_size = 2048
 const usual = u32.max_value()
 const untouched = usual - 1
 
-fn entry_time(entry: u32) -> u32? {
-  if entry == usual { none } else { entry }
-}
+fn entry_time(entry: u32) -> Seconds? { Seconds.of(entry) }
 
 // What a report's lines come to, when they're taken in order.
 pub type Report { resets: Bool = false, pages: Map<Size, [u32; page_size]> = Map() }
 
 pub fn Report.new() -> Report {
-  claim every way: WayId, before: u32? { result.outcome(way, before) == before }
+  claim every way: WayId, before: Seconds? { result.outcome(way, before) == before }
 
   Report {}
 }
 
 // A way's reported time after the report, given the one that it had before.
-pub spec fn Report.outcome(self, way: WayId, before: u32?) -> u32? {
+pub spec fn Report.outcome(self, way: WayId, before: Seconds?) -> Seconds? {
   if @pages.get(way / page_size) is some(page) and page[way % page_size] != untouched {
     return entry_time(page[way % page_size])
   }
@@ -38,7 +36,7 @@ pub spec fn Report.outcome(self, way: WayId, before: u32?) -> u32? {
 
 // With no seconds, the way takes its loaded time again.
 pub fn Report.set(edit self, way: WayId, seconds: Seconds?) {
-  claim every other: WayId, before: u32? {
+  claim every other: WayId, before: Seconds? {
     @outcome(other, before)
       == if other == way { seconds } else { (old self).outcome(other, before) }
   }
@@ -48,7 +46,7 @@ pub fn Report.set(edit self, way: WayId, seconds: Seconds?) {
 }
 
 pub fn Report.reset(edit self) {
-  claim every way: WayId, before: u32? { @outcome(way, before) is none }
+  claim every way: WayId, before: Seconds? { @outcome(way, before) is none }
 
   self = Report { resets: true }
 }
@@ -65,7 +63,7 @@ pub fn Traffic.new() -> Traffic {
   Traffic {}
 }
 
-pub inline fn Traffic.reported(self, way: WayId) -> u32? {
+pub inline fn Traffic.reported(self, way: WayId) -> Seconds? {
   entry_time((try @page(way / page_size)).entries[way % page_size])
 }
 

@@ -9,11 +9,12 @@ import ./min_plus { Rows, Time, blank, no_way }
 import ./nodes { Span }
 import ./search { Route }
 import ./shapes { Direction }
-import ./streets { Junction, Leg, StreetId, StreetMap, Turn }
+import ./streets { Junction, Leg, StreetId, StreetMap, Turn, way_along }
+import ./traffic { Traffic }
 import ./unpacking { Goal, Hop, Piece }
 import ./vetting
 
-// The matrices aren't proved right, so each route is checked against the map and the closures.
+// The matrices aren't proved right, so each route is checked against the map and its conditions.
 pub fn trip<T: Time>(hierarchy: Hierarchy<T>, from: Junction, to: Junction) -> Route? {
   claim if succeeds and result is some(route) {
     is_timed_route(
@@ -50,7 +51,13 @@ fn find_route<T: Time>(hierarchy: Hierarchy<T>, from: Junction, to: Junction) ->
   back.add_pieces_from(meeting.depth, meeting.place, edit pieces)
   Route {
     seconds: meeting.seconds,
-    legs: legs_along(hierarchy.layout.map.value, from, to, unpacking.streets_of(pieces)),
+    legs: legs_along(
+      hierarchy.layout.map.value,
+      hierarchy.conditions.traffic,
+      from,
+      to,
+      unpacking.streets_of(pieces),
+    ),
   }
 }
 
@@ -239,13 +246,19 @@ fn hop<T: Time>(cell: read Cell<T>, from: Size, to: Size, seconds: Int) -> Piece
   :hop(Hop { cell, from: u16(from), to: u16(to), seconds: T.of(seconds) })
 }
 
-fn legs_along(map: StreetMap, from: Junction, to: Junction, streets: [StreetId]) -> List<Leg> {
+fn legs_along(
+  map: StreetMap,
+  traffic: Traffic,
+  from: Junction,
+  to: Junction,
+  streets: [StreetId],
+) -> List<Leg> {
   for id in streets { map.streets.prefetch(id) }
   var at = from, least_seconds = u32.max_value()
   legs = streets.map(id => {
     street = map.streets[id]
-    least_seconds = min(least_seconds, street.seconds)
     other_end = street.from ^ street.to ^ at
+    least_seconds = min(least_seconds, traffic.seconds(map, way_along(id, at, other_end)))
     Leg { street: id, from: replace(edit at, other_end), to: other_end }
   })
 

@@ -17,7 +17,7 @@ fn hierarchy_of<T: Time>(town: Town, leaf_size: Size, kind: CutKind) -> Hierarch
 }
 
 test "trips agree with the model, and every route can be driven" (seed: u64) {
-  town = random_town(seed)
+  town = each(random_town(seed), random_town(seed).with_traffic(seed, 7))
   roads = hierarchy_of<Narrow>(town, 1 + Int(seed % 4), each(CutKind.all))
   for from in town.junctions() {
     for to, time in town.model_times(from) {
@@ -43,7 +43,14 @@ test "trips agree with the plain search, even if most streets take no time" (see
 }
 
 test "with no bans, no route passes a junction twice" (seed: u64) {
-  town = Town { ..random_grid(seed, 8, 8, u32(seed % 2)), bans: [] }
+  var town = Town { ..random_grid(seed, 8, 8, u32(seed % 2)), bans: [] }
+
+  // Here it's only by a report that any street takes no time.
+  if each(false, true) {
+    for edit street in town.streets { street.seconds += 1 }
+    town = town.with_traffic(seed, 0)
+  }
+
   roads = hierarchy_of<Narrow>(town, 4, each(CutKind.all))
   from = u32(seed % 64)
   for to in town.junctions() {
@@ -85,11 +92,12 @@ test "a route crosses a region that has a long border and no junctions of its ow
   expect route.legs.map(leg => leg.street) == [0, 1]
 }
 
-test "a route from matrices that have missed a closure is never returned" {
+test "a route from matrices that have missed a closure or a report is never returned" {
   town = Town { size: 2, streets: [one_way(0, 1, 1), one_way(0, 1, 9)] }
+  changed = each(Town { ..town, closed: [0] }, Town { ..town, times: Map.of_pairs([((0, 1), 20)]) })
   stale = Hierarchy {
     ..hierarchy_of<Narrow>(town, 2, each(CutKind.all)),
-    conditions: Town { ..town, closed: [0] }.conditions(),
+    conditions: changed.conditions(),
   }
 
   sim.allow_panics(1)

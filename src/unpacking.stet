@@ -142,7 +142,7 @@ inline fn find_step<T: Time>(
       seconds == left and goal.places.has(arc.to)
     }
 
-    step = Step { to: arc.to, seconds, way: :street(arc.street) }
+    step = Step { to: arc.to, seconds, way: :street(arc.street()) }
     if is_quickest and accepts(step) { return step }
   }
 
