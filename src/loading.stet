@@ -51,7 +51,7 @@ pub fn Load.add_lines(edit self, input: [u8]) -> Size {
 // Puts the network into use, unless it was refused, and returns the answer to the call.
 pub fn Load.finish(take self) -> Text {
   match take @progress {
-    :refused(reason) => protocol.load_error_line(@id, reason, @line_number)
+    :refused(reason) => protocol.faulty_line(@id, reason, @line_number)
     :building(map) => {
       loaded = Router(Frozen.of(map)) catch _ { fail listener.EndReason.aborted }
       shared_state.change(Roads, (roads, tx) => {

@@ -509,3 +509,125 @@ test "a network that several clients find to need the plain search is reported o
     expect slow_reports() == ["network 1 uses the plain search"]
   })
 }
+
+// Runs a dialogue on a fresh server. Each line names a connection, what it sends, and after an
+// arrow what it gets, in any order. Commas separate lines, and SQUARE loads the town's square.
+fn expect_dialogue(dialogue: Str) {
+  square = town.replace("load 5", each("load 4", "load 2000")).trim()
+  with_server(() => {
+    for line in dialogue.lines() {
+      (connection, rest) = line.cut(':')
+      (sent, expected) = (rest else panic("a line names its connection")).cut_text(" ->")
+      reply = send(connection, sent.trim().replace("SQUARE", square).replace(", ", "\n") + "\n")
+      expect reply.lines().sorted()
+        == (expected else "").trim().replace(", ", "\n").lines().sorted()
+    }
+  })
+}
+
+test "a report can time one direction of a street" {
+  expect_dialogue("""
+    A: SQUARE -> 1 ok 1
+    A: 2 traffic, time 3>3 250, end -> 2 ok 2
+    A: 3 trip 0 2 -> 3 route 2 290 0 3>3 2>2
+    A: 4 trip 2 0 -> 4 route 2 140 2 2>3 3>0
+    """)
+}
+
+test "a report changes routes and tables" {
+  expect_dialogue("""
+    A: SQUARE -> 1 ok 1
+    A: 2 trip 1 3 -> 2 route 1 70 1 1>2 2>3
+    A: 2 traffic, time 2 200, end -> 2 ok 2
+    A: 3 trip 1 3 -> 3 route 2 160 1 0>0 3>3
+    A: 4 traffic, time 0>0 0, end -> 4 ok 3
+    A: 5 table 1 2 to 3 0 -> 5 row 3 0 100 0, 5 row 3 1 200 300, 5 done 3
+    """)
+}
+
+test "a reported time lasts through a closure, and not through a load" {
+  expect_dialogue("""
+    A: SQUARE -> 1 ok 1
+    A: 2 close 2 -> 2 ok 2
+    A: 3 traffic, time 2 5, end -> 3 ok 3
+    A: 4 trip 0 2 -> 4 no_route 3
+    A: 5 closures 3, 5 closures 1 -> 5 closed 3 2, 5 closed 1
+    A: 7 reopen 2 -> 7 ok 4
+    A: 8 trip 0 2 -> 8 route 4 105 0 3>3 2>2
+    A: SQUARE -> 1 ok 5
+    A: 8 trip 0 2 -> 8 route 5 140 0 3>3 2>2
+    """)
+}
+
+test "a faulty report is refused at its first fault, and changes nothing" {
+  expect_dialogue("""
+    A: 1 traffic, time 0 1, end -> 1 error no_network
+    A: SQUARE -> 1 ok 1
+    A: 2 traffic, time 0 1, time 1>1 5, time 9 5, end -> 2 error no_such_direction 2
+    A: 3 traffic, time 4 86401, end -> 3 error no_such_street 1
+    A: 3 traffic, time 0>2 86401, end -> 3 error no_such_direction 1
+    A: 3 traffic, usual 0, usual 1>1, end -> 3 error no_such_direction 2
+    A: 4 traffic, reset, time 0 86401, end -> 4 error too_large 2
+    A: 6 trip 0 1 -> 6 route 1 60 0 0>1
+    A: 7 traffic, time 0 -> bye bad_line
+    B: 1 traffic, time 9 1, 2 trip 0 1 -> bye bad_line
+    C: 1 traffic, time 0 1, oops, end -> bye bad_line
+    D: 1 trip 0 1 -> 1 route 1 60 0 0>1
+    """)
+}
+
+test "a report applies on top of those that ended first, unless a load came between" {
+  expect_dialogue("""
+    A: SQUARE -> 1 ok 1
+    A: 2 traffic, time 0 1
+    B: 1 trip 0 1 -> 1 route 1 60 0 0>1
+    B: 2 traffic, time 0 2, time 3 3, end -> 2 ok 2
+    B: 3 load 2000001, end -> 3 error too_large 0
+    A: end -> 2 ok 3
+    A: 3 table 0 to 1 3 -> 3 row 3 0 1 3, 3 done 3
+    A: 4 traffic, time 0 9
+    B: SQUARE -> 1 ok 4
+    A: end -> 4 error network_changed
+    A: 5 trip 0 1 -> 5 route 4 60 0 0>1
+    """)
+}
+
+test "a missing or replaced network outranks a report's faulty lines" {
+  expect_dialogue("""
+    A: 1 traffic, time 9 1
+    B: SQUARE -> 1 ok 1
+    A: time 0 1, end -> 1 error no_network
+    A: 2 traffic, time 9 1
+    B: SQUARE -> 1 ok 2
+    A: time 0 1, end -> 2 error network_changed
+    """)
+}
+
+test "a report that's abandoned or falls silent changes nothing" {
+  with_town(() => {
+    expect send("gone", "1 traffic\ntime 1 5\n") + send("silent", "1 traffic\ntime 1 6\n") == ""
+    close("gone")
+    wait(2m)
+    expect send("silent", "") == "bye too_slow\n"
+    expect send("app", "2 trip 1 2\n") == "2 route 1 30 1 1>2\n"
+  })
+}
+
+test "a table keeps its times, and carries on while a report arrives" {
+  with_town(() => {
+    start = send_and_stall("app", long_table(2))
+    expect send("feed", "1 traffic\ntime 1 {each(5, 86_400)}\nend\n2 table 1 to 3\n")
+      .contains("done")
+    expect has_long_table(start + send("app", "3 traffic\ntime 1 7\n"), 2)
+    expect send("app", "end\n4 trip 1 2\n") == "3 ok 3\n4 route 3 7 1 1>2\n"
+  })
+}
+
+test "the plain search uses reported times too" {
+  expect_dialogue("""
+    A: 1 load 3, twoway 0 1 4294967295, twoway 1 2 5, end -> 1 ok 1
+    A: 2 traffic, time 0>1 7, time 1 86400, end -> 2 ok 2
+    A: 3 trip 0 2 -> 3 route 2 86407 0 0>1 1>2
+    A: 4 table 2 to 0 -> 4 row 2 0 4295053695, 4 done 2
+    """)
+}

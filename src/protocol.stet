@@ -8,8 +8,8 @@ import ./state { Refusal, Version }
 import ./streets { Junction, MapError, Street, StreetId, Turn }
 import ./tables { Sheet, entry_at }
 import ./wording {
-  entry_text, kind_of, leg_text, row_text, says_call, says_command, says_map_line, says_street,
-  spell_all, trip_text,
+  entry_text, kind_of, leg_text, row_text, says_call, says_command, says_map_line, says_report_line,
+  says_street, says_stretch, spell_all, trip_text,
 }
 
 pub const max_line_size = 256 << 10
@@ -24,12 +24,19 @@ pub type Command =
   | close(List<StreetId>)
   | reopen(List<StreetId>)
   | closures(Version)
+  | traffic
   | trip(from: Junction, to: Junction)
   | table(sources: List<Junction>, targets: List<Junction>)
   | cancel
 
 // The lines that follow a `load`.
 pub type MapLine = street(Street) | ban(Turn) | no_u_turns | end
+
+// A street toward one junction, or in each way that it can be driven.
+pub data Stretch { street: StreetId, toward: Junction? }
+
+// The lines that follow a `traffic`.
+pub type ReportLine = time(Stretch, seconds: u32) | usual(Stretch) | reset | end
 
 pub fn parse_call(line: [u8]) -> Call? {
   claim every meant: Call { (result == meant) == says_call(line.word_list(), meant) }
@@ -50,6 +57,7 @@ fn parse_command(name: [u8], arguments: [[u8]]) -> Command? {
     ("close", _) => :close(try parse_numbers(arguments))
     ("reopen", _) => :reopen(try parse_numbers(arguments))
     ("closures", [version]) => :closures(try Int.of(try version.to_u64()))
+    ("traffic", []) => :traffic
     ("trip", [from, to]) => :trip(try parse_number(from), try parse_number(to))
     ("cancel", []) => :cancel
     ("table", _) => {
@@ -77,6 +85,27 @@ pub fn parse_map_line(line: [u8]) -> MapLine? {
     }
     else => none
   }
+}
+
+pub fn parse_report_line(line: [u8]) -> ReportLine? {
+  claim every meant: ReportLine {
+    (result == meant) == says_report_line(line.word_list(), meant)
+  }
+
+  match line.words().list() {
+    ["time", stretch, seconds] => :time(try parse_stretch(stretch), try parse_number(seconds))
+    ["usual", stretch] => :usual(try parse_stretch(stretch))
+    ["reset"] => :reset
+    ["end"] => :end
+    else => none
+  }
+}
+
+fn parse_stretch(word: [u8]) -> Stretch? {
+  claim every meant: Stretch { (result == meant) == says_stretch(word, meant) }
+
+  at = word.find('>') else return Stretch { street: try parse_number(word), toward: none }
+  Stretch { street: try parse_number(word[..at]), toward: try parse_number(word[at + 1..]) }
 }
 
 // The street that some input begins with, and the size of its line, if that's written in the usual
@@ -256,8 +285,8 @@ pub fn table_end_line(id: CallId, version: Version, is_canceled: Bool) -> Text {
 
 pub fn error_line(id: CallId, reason: Refusal) -> Text { "{id} error {reason.name}\n" }
 
-// The `load` line itself is line 0.
-pub fn load_error_line(id: CallId, reason: MapError, line_number: Int) -> Text {
+// The `load` or `traffic` line itself is line 0.
+pub fn faulty_line(id: CallId, reason: MapError, line_number: Int) -> Text {
   "{id} error {reason.name} {line_number}\n"
 }
 

@@ -21,6 +21,7 @@ test "a malformed line of a map is rejected" {
 test "no bytes make a parser panic" (line: List<u8>) {
   _ = parse_call(line)
   _ = parse_map_line(line)
+  _ = parse_report_line(line)
 }
 
 expect parse_call("8 trip 3 4") == Call { id: 8, command: :trip(3, 4) }
@@ -44,3 +45,27 @@ test "the quick reader of streets agrees with the plain one" (
 
 expect read_usual_street("twoway 1234567 0 0000007\r\n".repeat(2))
   == (Street { from: 1_234_567, to: 0, seconds: 7, is_one_way: false }, 26)
+
+expect parse_call("2 traffic") == Call { id: 2, command: :traffic }
+expect parse_report_line("time 3>4 250") == :time(Stretch { street: 3, toward: 4 }, 250)
+expect parse_report_line("usual 3") == :usual(Stretch { street: 3, toward: none })
+
+test "a malformed line of a report is rejected" {
+  line = each(
+    "",
+    "time 0",
+    "time 0 -1",
+    "time 0 4294967296",
+    "time 0> 1",
+    "time >0 1",
+    "time 0>1>2 1",
+    "time 0 > 1",
+    "usual",
+    "usual 0 1",
+    "reset 0",
+    "end 1",
+    "twoway 0 1 1",
+  )
+
+  expect parse_report_line(line) is none
+}

@@ -1,14 +1,16 @@
-// The state that all connections share: the network, and which of its streets are closed.
+// The state that all connections share: the network, its closures and its traffic.
 import shared_state { SharedState, Table, Tx, Visitor }
 import ./conditions { Conditions }
 import ./history { History }
 import ./prepared { Prepared }
 import ./router { Router }
-import ./streets { Junction, StreetId, StreetMap }
+import ./streets { Junction, StreetId, StreetMap, WayId }
+import ./traffic { Report, Seconds }
 
 pub shared port Roads = SharedState<State>
 
-// Every load, closure and reopening makes a new version. The first load is version 1.
+// Every load, closure, reopening and traffic report makes a new version. The first load is
+// version 1.
 pub type Version = Int
 
 // A network is known by the version that its load made.
@@ -29,6 +31,7 @@ pub type Snapshot {
 
 pub type Refusal =
   | no_network
+  | network_changed
   | no_such_junction
   | no_such_street
   | no_such_version
@@ -73,12 +76,19 @@ spec fn State.has_closed(self, id: StreetId) -> Bool {
   @latest is some(it) and it.conditions.closed.has(id)
 }
 
-// Replaces the network. Street numbers now mean something else, so nothing stays closed.
+spec fn State.reported(self, way: WayId) -> Seconds? {
+  (try @latest).conditions.traffic.reported(way)
+}
+
+pub fn State.network(self) -> Loaded? { @latest?.network }
+
+// Replaces the network. Street numbers now mean something else, so no closure or traffic stays.
 pub fn State.load(edit self, router: Router) -> Version {
   proved require identical(router.conditions(), Conditions {})
   claim result == @version() == old @version() + 1
   claim @latest is some(it) and identical(it.network.map, router.map())
   claim every id: StreetId { not @has_closed(id) }
+  claim every way: WayId { @reported(way) is none }
 
   version = @version() + 1
   map = router.map()
@@ -104,6 +114,7 @@ pub fn State.set_closed(edit self, ids: [StreetId], is_closed: Bool) -> Version 
   claim succeeds == (old @latest is some(it) and every id in ids { id < it.network.street_count })
   claim if fails { identical(self, old self) }
   claim identical(@latest?.network, old @latest?.network)
+  claim every way: WayId { @reported(way) == (old self).reported(way) }
   claim if succeeds { result == @version() == old @version() + 1 }
   claim if succeeds {
     every id: StreetId {
@@ -127,6 +138,29 @@ pub fn State.set_closed(edit self, ids: [StreetId], is_closed: Bool) -> Version 
   version = before.version + 1
   @history.record(before.conditions.closed, closed)
   conditions = Frozen.of(Conditions { closed, traffic: before.conditions.traffic })
+  @latest = Snapshot { version, network: before.network, conditions }
+  version
+}
+
+// Puts a whole report into effect in one step, if the network that it's about is still loaded.
+pub fn State.add_report(edit self, network: Loaded, report: Report) -> Version {
+  claim succeeds == (old @latest?.network.version == network.version)
+  claim if fails { identical(self, old self) }
+  claim identical(@latest?.network, old @latest?.network)
+  claim every id: StreetId { @has_closed(id) == (old self).has_closed(id) }
+  claim if succeeds { result == @version() == old @version() + 1 }
+  claim if succeeds {
+    every way: WayId {
+      @reported(way) == report.outcome(way, (old self).reported(way))
+    }
+  }
+
+  before = @latest else fail Refusal.no_network
+  if before.network.version != network.version { fail Refusal.network_changed }
+
+  (version, closed) = (before.version + 1, before.conditions.closed)
+  conditions = Frozen.of(Conditions { closed, traffic: before.conditions.traffic.after(report) })
+  @history.record(closed, closed)
   @latest = Snapshot { version, network: before.network, conditions }
   version
 }

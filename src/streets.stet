@@ -1,6 +1,6 @@
 // A street network as the app describes it.
 import bitset { BitSet }
-import ./driving { is_banned }
+import ./driving { can_drive, is_banned }
 
 pub const max_junctions = 2_000_000
 pub const max_streets = 4_000_000
@@ -30,7 +30,12 @@ pub inline fn way_along(street: StreetId, from: Junction, to: Junction) -> WayId
 // Arriving at `via` along one street, and leaving along another. In a U-turn they're the same.
 pub data Turn { from: StreetId, via: Junction, onto: StreetId }
 
-pub type MapError = no_such_junction | no_such_street | streets_do_not_meet | too_large
+pub type MapError =
+  | no_such_junction
+  | no_such_street
+  | no_such_direction
+  | streets_do_not_meet
+  | too_large
 
 pub type StreetMap {
   pub readonly junction_count: Size,
@@ -72,6 +77,24 @@ pub fn StreetMap.new(junction_count: Size) -> StreetMap {
 pub fn StreetMap.has_junction(self, junction: Junction) -> Bool { junction < @junction_count }
 
 pub fn StreetMap.has_street(self, street: StreetId) -> Bool { street < @streets.size }
+
+// None if the street can't be driven toward that junction.
+pub inline fn StreetMap.way_toward(self, id: StreetId, to: Junction) -> WayId? {
+  require @has_street(id)
+  claim every from: Junction {
+    if can_drive(self, Leg { street: id, from, to }) { result == way_along(id, from, to) }
+  }
+
+  claim if result is not none {
+    any from in [@streets[id].from, @streets[id].to] {
+      can_drive(self, Leg { street: id, from, to })
+    }
+  }
+
+  street = @streets[id]
+  if to == street.to { return way_along(id, street.from, to) }
+  if to == street.from and not street.is_one_way { way_along(id, street.to, to) } else { none }
+}
 
 pub fn StreetMap.add_street(edit self, street: Street) {
   // The street gets the next number, and nothing else changes.

@@ -9,6 +9,7 @@ import ./answers { Table, Trip }
 import ./loading { Load }
 import ./prepared { Prepared }
 import ./protocol { Call, CallId, Goodbye }
+import ./reporting { Reporting }
 import ./state { Refusal, Roads, Snapshot }
 import ./streets { Junction, StreetId }
 import ./workers
@@ -20,7 +21,7 @@ const max_lines_per_turn = 256
 // How much a client may send while it isn't reading its answers.
 const max_unread_input = 4 << 20
 
-const silence_timeout = 60s  // in the middle of a line or a load
+const silence_timeout = 60s  // in the middle of a line, a load or a report
 
 pub const options: listener.Options = listener.Options {
   read_timeout: silence_timeout,
@@ -38,8 +39,11 @@ pub fn handle_connection(edit connection: Connection) {
   }
 }
 
+// A call of many lines, whose end has yet to come.
+type Arriving = load(Load) | report(Reporting)
+
 // `changed` is woken when the connection's agenda changes.
-type Session { changed: Notify, load: Load? = none, has_input_ended: Bool = false }
+type Session { changed: Notify, arriving: Arriving? = none, has_input_ended: Bool = false }
 
 fn Session.serve(edit self, edit connection: Connection) {
   loop {
@@ -51,7 +55,7 @@ fn Session.serve(edit self, edit connection: Connection) {
 
     if Calls.is_finished() {
       if @has_input_ended { return }
-      if @load is none { connection.mark_idle() }
+      if @arriving is none { connection.mark_idle() }
     }
 
     // A client that has only closed its sending side still gets its answers.
@@ -69,11 +73,11 @@ fn Session.serve(edit self, edit connection: Connection) {
 // Waits until there's input or output, and handles the lines that have arrived.
 fn Session.read_lines(edit self, edit connection: Connection) {
   // An app keeps its one connection however quiet it is. TCP keepalive drops a dead one.
-  connection.idle_timeout = if @load is none { forever } else { silence_timeout }
+  connection.idle_timeout = if @arriving is none { forever } else { silence_timeout }
   for _ in 0..max_lines_per_turn {
     line = @next_line(edit connection) else break
     @handle_line(line)
-    if edit @load is some(load) { connection.skip(load.add_lines(connection.buffered())) }
+    if edit @arriving is some(call) { connection.skip(call.add_lines(connection.buffered())) }
     if not Calls.has_room() or not connection.buffered().has('\n') { break }
   }
 
@@ -91,8 +95,13 @@ fn Session.next_line(edit self, edit connection: Connection) -> List<u8>? {
 
 // A bad line closes the connection, since the client may be speaking some other protocol.
 fn Session.handle_line(edit self, line: [u8]) {
-  if @load.take() is some(load) {
-    @load = continue_load(load, protocol.parse_map_line(line) else fail Goodbye.bad_line)
+  if @arriving.take() is some(arriving) {
+    @arriving = match take arriving {
+      :load(load) => continue_load(load, protocol.parse_map_line(line) else fail Goodbye.bad_line)
+      :report(report) =>
+        continue_report(report, protocol.parse_report_line(line) else fail Goodbye.bad_line)
+    }
+
     return
   }
 
@@ -104,7 +113,7 @@ fn Session.handle_line(edit self, line: [u8]) {
 }
 
 // Returns none once the load has ended.
-fn continue_load(take load: Load, line: protocol.MapLine) -> Load? {
+fn continue_load(take load: Load, line: protocol.MapLine) -> Arriving? {
   match line {
     :street(street) => load.add_line(map => map.add_street(street))
     :ban(turn) => load.add_line(map => map.ban(turn))
@@ -115,14 +124,33 @@ fn continue_load(take load: Load, line: protocol.MapLine) -> Load? {
     }
   }
 
-  load
+  :load(load)
+}
+
+// Returns none once the report has ended.
+fn continue_report(take report: Reporting, line: protocol.ReportLine) -> Arriving? {
+  if line is :end {
+    Calls.reply(report.finish())
+    return none
+  }
+
+  report.add_line(line)
+  :report(report)
+}
+
+fn Arriving.add_lines(edit self, input: [u8]) -> Size {
+  match edit self {
+    :load(load) => load.add_lines(input)
+    :report(report) => report.add_lines(input)
+  }
 }
 
 // A call takes its snapshot here, so it sees just the changes that were read before it.
 fn Session.start(edit self, call: Call) {
   Call { id, command } = call
   match command {
-    :load(junction_count) => @load = Load(id, junction_count)
+    :load(junction_count) => @arriving = :load(Load(id, junction_count))
+    :traffic => @arriving = :report(Reporting(id))
     :close(ids) => set_closed(id, ids, true)
     :reopen(ids) => set_closed(id, ids, false)
     :closures(version) => {

@@ -1,7 +1,7 @@
 // What the words of each call mean, and what a route or a row has to be, byte for byte. Only claims
 // use this.
 import ./digits { spells }
-import ./protocol { Call, CallId, Command, MapLine }
+import ./protocol { Call, CallId, Command, MapLine, ReportLine, Stretch }
 import ./search { Route }
 import ./state { Version }
 import ./streets { Junction, Leg, Street }
@@ -16,6 +16,7 @@ pub spec fn says_command(name: [u8], rest: [List<u8>], command: Command) -> Bool
     :close(ids) => name == "close" and spell_all(rest, ids)
     :reopen(ids) => name == "reopen" and spell_all(rest, ids)
     :closures(version) => name == "closures" and rest.size == 1 and spells(rest[0], version)
+    :traffic => name == "traffic" and rest.size == 0
     :trip(from, to) =>
       name == "trip" and rest.size == 2 and spells(rest[0], from) and spells(rest[1], to)
     :table(sources, targets) => name == "table"
@@ -54,6 +55,25 @@ pub spec fn says_street(words: [List<u8>], street: Street) -> Bool {
 
 pub spec fn kind_of(street: Street) -> [u8] {
   if street.is_one_way { "oneway" } else { "twoway" }
+}
+
+pub spec fn says_report_line(words: [List<u8>], line: ReportLine) -> Bool {
+  match line {
+    :time(stretch, seconds) => words.size == 3
+      and words[0] == "time"
+      and says_stretch(words[1], stretch)
+      and spells(words[2], seconds)
+    :usual(stretch) => words.size == 2 and words[0] == "usual" and says_stretch(words[1], stretch)
+    :reset => words.size == 1 and words[0] == "reset"
+    :end => words.size == 1 and words[0] == "end"
+  }
+}
+
+pub spec fn says_stretch(word: [u8], stretch: Stretch) -> Bool {
+  junction = stretch.toward else return spells(word, stretch.street)
+  any at in 0..word.size {
+    word[at] == '>' and spells(word[..at], stretch.street) and spells(word[at + 1..], junction)
+  }
 }
 
 pub spec fn trip_text(id: CallId, version: Version, from: Junction, found: Route?) -> [u8] {

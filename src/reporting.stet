@@ -1,0 +1,101 @@
+// A traffic report that is arriving, a line at a time. Nobody sees it until it's whole.
+import shared_state
+import ./protocol { CallId, ReportLine, Stretch }
+import ./state { Loaded, Refusal, Roads }
+import ./streets { MapError, StreetMap }
+import ./traffic { Report, Seconds }
+
+const max_lines = 8_000_000
+
+// `network` is the one that was loaded when the report began. After a fault the remaining lines are
+// still read, since they aren't calls.
+pub type Reporting {
+  id: CallId,
+  network: Loaded?,
+  line_number: Int = 0,
+  fault: MapError? = none,
+  report: Report = Report(),
+}
+
+pub fn Reporting.new(id: CallId) -> Reporting {
+  Reporting { id, network: shared_state.read(Roads, roads => roads.network()) }
+}
+
+pub fn Reporting.add_line(edit self, line: ReportLine) {
+  @with_map((reporting, map) => reporting.add_to(map, line))
+}
+
+// Adds the lines that some input begins with, and returns their size. It leaves the report's end,
+// and any line that's unfinished or can't be read.
+pub fn Reporting.add_lines(edit self, input: [u8]) -> Size {
+  var rest = input
+  @with_map((reporting, map) => {
+    while rest.first_items(protocol.max_line_size).find('\n') is some(end) {
+      line = protocol.parse_report_line(rest[..end]) else break
+      if line is :end { break }
+      reporting.add_to(map, line)
+      rest = rest[end + 1..]
+    }
+  })
+
+  input.size - rest.size
+}
+
+// The map is looked up each time, so that a slow report keeps no old matrices in memory. There's
+// none if the network has been replaced, and then the report is sure to be refused.
+inline fn Reporting.with_map(edit self, add: fn(edit Reporting, read StreetMap?)) {
+  prepared = shared_state.read(Roads, roads => roads.router_for(try @network))
+  if prepared is some(it) { add(edit self, it.router.map()) } else { add(edit self, none) }
+}
+
+fn Reporting.add_to(edit self, map: read StreetMap?, line: ReportLine) {
+  if @fault is not none { return }
+  loaded = map else return
+  @line_number += 1
+  apply(edit @report, loaded, line) catch reason {
+    @fault = reason
+    return
+  }
+
+  if @line_number > max_lines { @fault = :too_large }
+}
+
+fn apply(edit report: Report, map: StreetMap, line: ReportLine) {
+  match line {
+    :time(stretch, seconds) => set_time(edit report, map, stretch, seconds)
+    :usual(stretch) => set_time(edit report, map, stretch, none)
+    :reset => report.reset()
+    :end => panic("a report's end isn't one of its lines")
+  }
+}
+
+fn set_time(edit report: Report, map: StreetMap, stretch: Stretch, seconds: u32?) {
+  if not map.has_street(stretch.street) { fail MapError.no_such_street }
+  street = map.streets[stretch.street]
+  ends = if stretch.toward is some(junction) {
+    [junction, junction]
+  } else {
+    [street.to, if street.is_one_way { street.to } else { street.from }]
+  }
+
+  first = map.way_toward(stretch.street, ends[0]) else fail MapError.no_such_direction
+  second = map.way_toward(stretch.street, ends[1]) else fail MapError.no_such_direction
+  var time: Seconds? = none
+  if seconds is some(given) { time = Seconds.of(given) else fail MapError.too_large }
+  report.set(first, time)
+  if second != first { report.set(second, time) }
+}
+
+// Puts the report into effect, unless it's refused, and returns the answer to the call.
+pub fn Reporting.finish(self) -> Text {
+  network = @network else return protocol.error_line(@id, :no_network)
+  shared_state.change(Roads, (roads, _) => {
+    if @fault is some(reason) and roads.network()?.version == network.version {
+      return protocol.faulty_line(@id, reason, @line_number)
+    }
+
+    protocol.ok_line(@id, roads.add_report(network, @report))
+  }) catch Refusal(reason) {
+    protocol.error_line(@id, reason)
+  }
+}
