@@ -5,11 +5,11 @@ import ./digits { spells }
 import ./min_plus { Time }
 import ./search { Route }
 import ./state { Refusal, Version }
-import ./streets { Junction, MapError, Street, StreetId, Turn }
+import ./streets { Junction, MapError, RouteStep, Street, StreetId, Turn }
 import ./tables { Sheet, entry_at }
 import ./wording {
-  entry_text, kind_of, leg_text, row_text, says_call, says_command, says_map_line, says_report_line,
-  says_street, says_stretch, spell_all, trip_text,
+  entry_text, kind_of, leg_text, row_text, say_steps, says_call, says_command, says_map_line,
+  says_report_line, says_street, says_stretch, spell_all, trip_text,
 }
 
 pub const max_line_size = 256 << 10
@@ -25,6 +25,7 @@ pub type Command =
   | reopen(List<StreetId>)
   | closures(Version)
   | traffic
+  | times(Version, steps: List<RouteStep>)
   | trip(from: Junction, to: Junction)
   | table(sources: List<Junction>, targets: List<Junction>)
   | cancel
@@ -58,6 +59,8 @@ fn parse_command(name: [u8], arguments: [[u8]]) -> Command? {
     ("reopen", _) => :reopen(try parse_numbers(arguments))
     ("closures", [version]) => :closures(try Int.of(try version.to_u64()))
     ("traffic", []) => :traffic
+    ("times", [version, ..]) =>
+      :times(try Int.of(try version.to_u64()), try parse_steps(arguments[1..]))
     ("trip", [from, to]) => :trip(try parse_number(from), try parse_number(to))
     ("cancel", []) => :cancel
     ("table", _) => {
@@ -106,6 +109,21 @@ fn parse_stretch(word: [u8]) -> Stretch? {
 
   at = word.find('>') else return Stretch { street: try parse_number(word), toward: none }
   Stretch { street: try parse_number(word[..at]), toward: try parse_number(word[at + 1..]) }
+}
+
+fn parse_steps(words: [[u8]]) -> List<RouteStep>? {
+  claim if result is some(steps) { say_steps(words, steps) }
+  claim every meant: List<RouteStep> {
+    if say_steps(words, meant) { result == meant }
+  }
+
+  var steps = List<RouteStep>()
+  for word in words {
+    stretch = try parse_stretch(word)
+    steps.push(RouteStep { street: stretch.street, to: try stretch.toward })
+  }
+
+  steps
 }
 
 // The street that some input begins with, and the size of its line, if that's written in the usual
@@ -169,6 +187,12 @@ pub fn ok_line(id: CallId, version: Version) -> Text { "{id} ok {version}\n" }
 pub fn closed_line(id: CallId, version: Version, closed: [Size]) -> Text {
   var line = "{id} closed {version}"
   for street in closed { line.add(" {street}") }
+  line + "\n"
+}
+
+pub fn seconds_line(id: CallId, version: Version, times: [u32]) -> Text {
+  var line = "{id} seconds {version}"
+  for seconds in times { line.add(" {seconds}") }
   line + "\n"
 }
 

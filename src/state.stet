@@ -1,10 +1,12 @@
 // The state that all connections share: the network, its closures and its traffic.
 import shared_state { SharedState, Table, Tx, Visitor }
 import ./conditions { Conditions }
+import ./driving { can_drive, leg_seconds }
 import ./history { History }
 import ./prepared { Prepared }
 import ./router { Router }
-import ./streets { Junction, StreetId, StreetMap, WayId }
+import ./streets { Junction, Leg, RouteStep, StreetId, StreetMap, WayId }
+import ./time_history { TimeHistory }
 import ./traffic { Report, Seconds }
 
 pub shared port Roads = SharedState<State>
@@ -34,6 +36,7 @@ pub type Refusal =
   | network_changed
   | no_such_junction
   | no_such_street
+  | no_such_direction
   | no_such_version
   | version_forgotten
   | too_many_tables
@@ -42,6 +45,7 @@ pub type Refusal =
 pub type State {
   latest: Snapshot? = none,
   history: History = History(),
+  time_history: TimeHistory = TimeHistory(),
   prepared: Frozen<Prepared>? = none,
   reported: Table<Version, ()> = Table(),  // the networks that are known to use the plain search
 }
@@ -67,6 +71,7 @@ pub fn new() -> SharedState<State> { shared_state.new(State(), State.visit_table
 
 fn State.visit_tables(edit self, edit visitor: Visitor) {
   @history.visit_tables(edit visitor)
+  @time_history.visit_tables(edit visitor)
   @reported.visit(edit visitor)
 }
 
@@ -104,6 +109,7 @@ pub fn State.load(edit self, router: Router) -> Version {
     @history.record(before.conditions.closed, snapshot.conditions.closed)
   }
 
+  @time_history.forget_before(version)
   @prepared = Frozen.of(Prepared(snapshot, router))
   @latest = snapshot
   version
@@ -160,7 +166,14 @@ pub fn State.add_report(edit self, network: Loaded, report: Report) -> Version {
 
   (version, closed) = (before.version + 1, before.conditions.closed)
   conditions = Frozen.of(Conditions { closed, traffic: before.conditions.traffic.after(report) })
+  prepared = @prepared else panic("the latest network has a router")
   @history.record(closed, closed)
+  @time_history.record(
+    version,
+    before.conditions.traffic,
+    conditions.traffic,
+    prepared.router.map(),
+  )
   @latest = Snapshot { version, network: before.network, conditions }
   version
 }
@@ -172,6 +185,40 @@ pub fn State.closed_at(self, version: Version) -> List<Size> {
   closed = @history.rewind(latest.conditions.closed, latest.version - version)
     else fail Refusal.version_forgotten
   closed.list()
+}
+
+// Each step's time at a version, whether its street was closed or not.
+pub fn State.times_at(self, version: Version, steps: [RouteStep]) -> List<u32> {
+  claim if succeeds { result.size == steps.size }
+
+  // At the latest version, these are the times that a route's seconds are the sum of.
+  claim if succeeds and @latest is some(now) and version == now.version and @prepared is some(it) {
+    every i in 0..steps.size {
+      every from: Junction {
+        leg = Leg { street: steps[i].street, from, to: steps[i].to }
+        if can_drive(it.network.map, leg) {
+          result[i] == leg_seconds(it.network.map, now.conditions.value, leg)
+        }
+      }
+    }
+  }
+
+  latest = @latest else fail Refusal.no_network
+  if not (1 <= version <= latest.version) { fail Refusal.no_such_version }
+  if not @time_history.reaches(version, latest.version) { fail Refusal.version_forgotten }
+
+  prepared = @prepared else panic("the latest network has a router")
+  (map, traffic) = (prepared.router.map(), latest.conditions.traffic)
+  var ways = List<WayId>()
+  for step in steps {
+    if not map.has_street(step.street) { fail Refusal.no_such_street }
+    ways.push(map.way_toward(step.street, step.to) else fail Refusal.no_such_direction)
+  }
+
+  if version == latest.version { return ways.map(way => traffic.seconds(map, way)) }
+  var times = Map.of(ways, way => (way, traffic.seconds(map, way)))
+  @time_history.rewind(edit times, version)
+  ways.map(way => times.get(way) else panic("each way has a time"))
 }
 
 // The snapshot that a new call about these junctions is to use.

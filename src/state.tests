@@ -39,3 +39,49 @@ test "each version keeps meaning the closures that it had when it was new" (step
   for at, expected in versions { expect roads.closed_at(at + 1) == expected }
   expect roads.closed_at(each(0, versions.size + 1)) fails :no_such_version
 }
+
+type RealStreet = u32 where it < 3
+type Event = load | close(RealStreet) | report(resets: Bool, times: List<(RealStreet, Seconds?)>)
+
+test "each version since the load keeps meaning the times that it had when it was new" (
+  events: List<Event>,
+  asked: List<RealStreet>,
+) {
+  var roads = State(), times = [u32(1); 3], versions = List<[u32; 3]?>()
+  for event in [Event.load] + events {
+    version = match event {
+      :load => {
+        times = [1; 3]
+        versions.fill(none)
+        roads.load(three_streets())
+      }
+      :close(id) => roads.set_closed([id], true)
+      :report(resets, lines) => {
+        var report = Report()
+        if resets {
+          report.reset()
+          times = [1; 3]
+        }
+
+        for (id, seconds) in lines {
+          report.set(2 * id, seconds)
+          times[id] = seconds else 1
+        }
+
+        roads.add_report(try roads.network(), report)
+      }
+    }
+
+    versions.push(times)
+    expect version == versions.size
+  }
+
+  steps = asked.map(street => RouteStep { street, to: 1 })
+  for at, known in versions {
+    if known is some(then) {
+      expect roads.times_at(at + 1, steps) == asked.map(id => then[id])
+    } else {
+      expect roads.times_at(at + 1, steps) fails :version_forgotten
+    }
+  }
+}

@@ -162,5 +162,8 @@ pub inline fn StreetMap.forbids(self, turn: Turn) -> Bool {
     or (@restricted.has(turn.from) and @bans.has(turn))
 }
 
+// A step as a route's line writes it: the street, and the junction that it's driven toward.
+pub data RouteStep { street: StreetId, to: Junction }
+
 // One step of a route: the whole of a street, driven in one direction.
 pub data Leg { street: StreetId, from: Junction, to: Junction }

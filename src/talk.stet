@@ -157,6 +157,10 @@ fn Session.start(edit self, call: Call) {
       closed = shared_state.read(Roads, roads => roads.closed_at(version))
       Calls.reply(protocol.closed_line(id, version, closed))
     }
+    :times(version, steps) => {
+      times = shared_state.read(Roads, roads => roads.times_at(version, steps))
+      Calls.reply(protocol.seconds_line(id, version, times))
+    }
     :trip(from, to) => {
       (snapshot, prepared) = roads_for([from, to])
       Calls.add_trip(Trip { id, snapshot, from, to }, prepared)

@@ -4,7 +4,7 @@ import ./digits { spells }
 import ./protocol { Call, CallId, Command, MapLine, ReportLine, Stretch }
 import ./search { Route }
 import ./state { Version }
-import ./streets { Junction, Leg, Street }
+import ./streets { Junction, Leg, RouteStep, Street }
 
 pub spec fn says_call(words: [List<u8>], call: Call) -> Bool {
   words.size >= 2 and spells(words[0], call.id) and says_command(words[1], words[2..], call.command)
@@ -17,6 +17,10 @@ pub spec fn says_command(name: [u8], rest: [List<u8>], command: Command) -> Bool
     :reopen(ids) => name == "reopen" and spell_all(rest, ids)
     :closures(version) => name == "closures" and rest.size == 1 and spells(rest[0], version)
     :traffic => name == "traffic" and rest.size == 0
+    :times(version, steps) => name == "times"
+      and rest.size >= 1
+      and spells(rest[0], version)
+      and say_steps(rest[1..], steps)
     :trip(from, to) =>
       name == "trip" and rest.size == 2 and spells(rest[0], from) and spells(rest[1], to)
     :table(sources, targets) => name == "table"
@@ -73,6 +77,12 @@ pub spec fn says_stretch(word: [u8], stretch: Stretch) -> Bool {
   junction = stretch.toward else return spells(word, stretch.street)
   any at in 0..word.size {
     word[at] == '>' and spells(word[..at], stretch.street) and spells(word[at + 1..], junction)
+  }
+}
+
+pub spec fn say_steps(words: [List<u8>], steps: [RouteStep]) -> Bool {
+  words.size == steps.size and every i in 0..words.size {
+    says_stretch(words[i], Stretch { street: steps[i].street, toward: steps[i].to })
   }
 }
 
