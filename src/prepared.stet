@@ -36,8 +36,13 @@ pub fn Prepared.replaces(self, other: Prepared) -> Bool {
 pub fn Prepared.is_nearer(self, other: Prepared, snapshot: Snapshot) -> Bool {
   @shares_network(snapshot)
     and @router.time_bits() >= other.router.time_bits()
-    and (@snapshot.version - snapshot.version).abs()
-      < (other.snapshot.version - snapshot.version).abs()
+    and @distance_to(snapshot) < other.distance_to(snapshot)
+}
+
+// A large report is just one version, and far more work than many closures.
+fn Prepared.distance_to(self, snapshot: Snapshot) -> Int {
+  (@snapshot.version - snapshot.version).abs()
+    + @snapshot.conditions.traffic.differing_page_count(snapshot.conditions.traffic)
 }
 
 pub fn Prepared.under(self, snapshot: Snapshot) -> Prepared {

@@ -8,7 +8,7 @@ pub const max_seconds = 86_400
 
 pub type Seconds = u32 where it <= max_seconds
 
-const page_size = 2048
+const page_size = 8192
 
 // A page's entry is a time or one of these. Only a report's are ever `untouched`.
 const usual = u32.max_value()
@@ -93,12 +93,26 @@ pub fn Traffic.after(self, report: Report) -> Traffic {
   Traffic { edition, pages }
 }
 
+// A quick measure of how far apart two editions are.
+pub fn Traffic.differing_page_count(self, other: Traffic) -> Size {
+  var count: Size = 0
+  for index in 0..max(@pages.size, other.pages.size) {
+    if not @shares_page(other, index) { count += 1 }
+  }
+
+  count
+}
+
+fn Traffic.shares_page(self, other: Traffic, index: Size) -> Bool {
+  @page(index)?.edition == other.page(index)?.edition
+}
+
 // The ways whose times differ, in order, or none if there are more than `limit`. One of the two has
 // to have been made from the other, since their pages are compared by edition.
 pub fn Traffic.changes(self, other: Traffic, map: StreetMap, limit: Size) -> List<WayId>? {
   var changed = List<WayId>()
   for index in 0..max(@pages.size, other.pages.size) {
-    if @page(index)?.edition == other.page(index)?.edition { continue }
+    if @shares_page(other, index) { continue }
     for way in u32(index * page_size)..u32((index + 1) * page_size) {
       if @reported(way) == other.reported(way) { continue }
       if @seconds(map, way) != other.seconds(map, way) { changed.push(way) }

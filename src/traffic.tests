@@ -1,7 +1,7 @@
 import ./towns { Town, two_way }
 
 // These are at each end of two pages, with an empty one between them.
-const ways = [u32(0), 1, 2047, 4096, 4097, 6143]
+const ways = [u32(0), 1, 8191, 16_384, 16_385, 24_575]
 
 type Pick = u8 where it < 6
 type Line = time(Pick, Seconds) | same_as_loaded(Pick) | usual(Pick) | reset
@@ -9,8 +9,8 @@ type Line = time(Pick, Seconds) | same_as_loaded(Pick) | usual(Pick) | reset
 test "reports apply line by line, leave earlier traffic alone, and list what they changed" (
   reports: List<List<Line>>,
 ) {
-  streets = List.filled_by(3072, i => two_way(u32(i), u32(i + 1), 7))
-  map = Town { size: 3073, streets }.map()
+  streets = List.filled_by(12_288, i => two_way(u32(i), u32(i + 1), 7))
+  map = Town { size: 12_289, streets }.map()
   var versions: List<(Traffic, [u32; 6])> = [(Traffic(), [7; 6])]
   for lines in reports.first_items(6) {
     var report = Report(), times = versions[versions.size - 1].1
