@@ -1,8 +1,9 @@
 // A traffic report that is arriving, a line at a time. Nobody sees it until it's whole.
 import shared_state
+import ./driving { can_drive }
 import ./protocol { CallId, ReportLine, Stretch }
 import ./state { Loaded, Refusal, Roads }
-import ./streets { MapError, StreetMap }
+import ./streets { Leg, MapError, StreetMap, way_along }
 import ./traffic { Report, Seconds }
 
 const max_lines = 8_000_000
@@ -69,7 +70,27 @@ fn apply(edit report: Report, map: StreetMap, line: ReportLine) {
   }
 }
 
+spec fn covers(stretch: Stretch, leg: Leg) -> Bool {
+  leg.street == stretch.street and (stretch.toward is none or stretch.toward == leg.to)
+}
+
 fn set_time(edit report: Report, map: StreetMap, stretch: Stretch, seconds: u32?) {
+  // The line times each direction that it names, and no other direction of any street.
+  claim if succeeds {
+    every leg: Leg, before: Seconds? {
+      if can_drive(map, leg) {
+        way = way_along(leg.street, leg.from, leg.to)
+        report.outcome(way, before)
+          == if covers(stretch, leg) { seconds } else { (old report).outcome(way, before) }
+      }
+    }
+  }
+
+  claim if succeeds { (seconds else 0) <= 86_400 }
+  claim every leg: Leg {
+    if can_drive(map, leg) and covers(stretch, leg) and (seconds else 0) <= 86_400 { succeeds }
+  }
+
   if not map.has_street(stretch.street) { fail MapError.no_such_street }
   street = map.streets[stretch.street]
   ends = if stretch.toward is some(junction) {

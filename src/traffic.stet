@@ -81,16 +81,37 @@ pub fn Traffic.after(self, report: Report) -> Traffic {
   edition = @edition + 1
   var pages = if report.resets { List<Frozen<Page>?>() } else { copy @pages }
   for index, edits in report.pages {
-    pages.grow_to(index + 1, none)
-    var entries = if pages[index] is some(page) { page.entries } else { [usual; page_size] }
-    for at, entry in edits {
-      if entry != untouched { entries[at] = entry }
+    invariant every way: WayId {
+      (Traffic { edition, pages }).reported(way)
+        == if _rest.has(way / page_size) {
+          if report.resets { none } else { @reported(way) }
+        } else {
+          report.outcome(way, @reported(way))
+        }
     }
 
-    pages[index] = Frozen.of(Page { edition, entries })
+    pages.grow_to(index + 1, none)
+    entries = if pages[index] is some(page) { page.entries } else { [usual; page_size] }
+    pages[index] = Frozen.of(Page { edition, entries: edited(entries, edits) })
   }
 
   Traffic { edition, pages }
+}
+
+fn edited(take entries: [u32; page_size], edits: [u32; page_size]) -> [u32; page_size] {
+  claim every i in 0..page_size {
+    result[i] == if edits[i] == untouched { (old entries)[i] } else { edits[i] }
+  }
+
+  for at, entry in edits {
+    invariant every i in 0..page_size {
+      entries[i] == if i >= at or edits[i] == untouched { (old entries)[i] } else { edits[i] }
+    }
+
+    if entry != untouched { entries[at] = entry }
+  }
+
+  entries
 }
 
 // A quick measure of how far apart two editions are.
