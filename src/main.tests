@@ -384,6 +384,15 @@ fn mixed_calls(edit rng: Rng) -> List<Text> {
 
 fn number(word: Str) -> u32 { u32(word.to_int() else panic("\"{word}\" isn't a number")) }
 
+fn load_ring(ring: Town, seed: u64) {
+  street_lines = ring.streets.map(
+    it => "{if it.is_one_way { "oneway" } else { "twoway" }} {it.from} {it.to} {it.seconds}\n"
+  )
+
+  load = "1 load {[120, 2000][Int(seed % 2)]}\n{street_lines.join("")}ban 0 0 1\nend\n"
+  expect send("app", load) == "1 ok 1\n"
+}
+
 test "while clients close streets at once, each answer is right for the version that it names" (
   seed: u64,
 ) {
@@ -391,14 +400,8 @@ test "while clients close streets at once, each answer is right for the version 
   var rng = random.new(seed)
   ring = ring_town([u32(20), 150, 400, 20_000_000][rng.below(4)], edit rng)
   (net, calls) = (Network(ring.map()), List.filled_by(3, _ => mixed_calls(edit rng)))
-  street_lines = ring.streets.map(
-    it => "{if it.is_one_way { "oneway" } else { "twoway" }} {it.from} {it.to} {it.seconds}\n"
-  )
   with_server(() => {
-    expect send(
-      "app",
-      "1 load {[120, 2000][Int(seed % 2)]}\n{street_lines.join("")}ban 0 0 1\nend\n",
-    ) == "1 ok 1\n"
+    load_ring(ring, seed)
     replies = tasks.map_index(3, i => send("client-{i}", calls[i].join("\n") + "\n"))
     for i, reply in replies {
       expect reply.lines().size == 6 + 3 + 3 * 4
@@ -669,4 +672,97 @@ test "the plain search uses reported times too" {
     A: 3 trip 0 2 -> 3 route 2 86407 0 0>1 1>2
     A: 4 table 2 to 0 -> 4 row 2 0 4295053695, 4 done 2
     """)
+}
+
+fn random_report(id: Size, ring: Town, edit rng: Rng) -> Text {
+  slowest = [1, 200, 200, 86_401][rng.below(4)]
+  lines = List.filled_by([1, 3, 40][rng.below(3)], _ => {
+    at = rng.below([12, ring.streets.size][rng.below(2)])
+    street = ring.streets[at]
+    toward = if street.is_one_way or rng.below(2) == 0 { street.to } else { street.from }
+    stretch = if rng.below(2) == 0 { "{at}" } else { "{at}>{toward}" }
+    match rng.below(30) {
+      0 => "reset\n"
+      1..=5 => "usual {stretch}\n"
+      else => "time {stretch} {rng.below(slowest)}\n"
+    }
+  })
+
+  "{id} traffic\n{lines.join("")}end"
+}
+
+// The model of a closure, a reopening or a report.
+fn after_call(take now: Town, call: Str) -> Town {
+  for line in call.lines() {
+    words = line.words().list()
+    match words {
+      [_, "close", ..] => now.closed.append(words[2..].map(it => Size(number(it))))
+      [_, "reopen", ..] => now.closed.retain(id => not words[2..].any(it => number(it) == id))
+      ["reset"] => now.times.clear()
+      ["time" | "usual", stretch, ..] => {
+        (street, toward) = stretch.cut('>')
+        id = number(street)
+        for end in [now.streets[id].from, now.streets[id].to] {
+          if toward is some(junction) and number(junction) != end { continue }
+          now.times.swap_remove((id, end))
+          if words[0] == "time" { now.times[(id, end)] = number(words[2]) }
+        }
+      }
+      else => {}
+    }
+  }
+
+  now
+}
+
+test "while clients report traffic at once, each answer has the whole reports up to its version" (
+  seed: u64,
+) {
+  set_time_limit(120s)
+  var rng = random.new(seed)
+  ring = ring_town([u32(20), 150, 20_000_000][rng.below(3)], edit rng)
+  (net, plans) = (Network(ring.map()), List.filled_by(3, _ => mixed_calls(edit rng)))
+  calls = plans.map(plan => List.filled_by(plan.size, id => {
+    if id % 2 == 1 and rng.below(4) > 0 { random_report(id, ring, edit rng) } else { plan[id] }
+  }))
+
+  with_server(() => {
+    load_ring(ring, seed)
+
+    // Each client's lines come in two parts, so that the others' can land inside its reports.
+    cuts = calls.map(_ => rng.below(300))
+    replies = tasks.map_index(3, i => {
+      text = calls[i].join("\n") + "\n"
+      start = text.first_bytes(cuts[i])
+      send("client-{i}", start) + send("client-{i}", text[start.size..])
+    })
+
+    var changes = List<(u32, Text)>(), towns: List<Town> = [ring]
+    for i, reply in replies {
+      expect reply.lines().size == 6 + 3 + 3 * 4
+      for line in reply.lines() {
+        if line.words().list() is [id, "ok", version] {
+          changes.push((number(version), calls[i][number(id)]))
+        }
+      }
+    }
+
+    for (version, call) in changes.sorted() {
+      towns.push(after_call(towns[towns.size - 1], call))
+      expect version == towns.size
+    }
+
+    for i, reply in replies {
+      for line in reply.lines() {
+        words = line.words().list()
+        if words[1] is "ok" | "done" { continue }
+        (id, version) = (number(words[0]), number(words[2]))
+        expect id == 0 or is_confirmed_by(reply, id - 1, version)
+        expect_right(towns[version - 1], net, calls[i][id].words().list(), words)
+        if words[1] != "route" { continue }
+        times = send("app", "1 times {version} {words[5..].join(" ")}\n")
+        expect words[3].to_int() == times.words().list()[3..].sum(it => Int(number(it)))
+      }
+    }
+  })
 }
