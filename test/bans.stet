@@ -4,38 +4,8 @@ import crc
 import io
 import random { Rng }
 import tasks
-import ./city { City, number }
+import ./city { City, grid, number }
 import ./server { Client, Server, verify }
-
-const side = 500
-
-type Bans = no_bans | one_at_each_junction | each_u_turn
-
-// A full grid, without the line that ends its load.
-fn grid(bans: Bans) -> Text {
-  var load = "1 load {side * side}\n", count = 0, from_west: Int? = none
-  for here in 0..side * side {
-    way_in = from_west.take()
-    for (next, seconds) in [(here + 1, 10 + here % 7), (here + side, 10 + here % 11)] {
-      is_east = next == here + 1
-      if next >= side * side or (is_east and next % side == 0) { continue }
-      load.add("twoway {here} {next} {seconds}\n")
-      if bans is :each_u_turn {
-        load.add("ban {count} {here} {count}\nban {count} {next} {count}\n")
-      }
-
-      if is_east {
-        from_west = count
-      } else if bans is :one_at_each_junction and way_in is some(street) {
-        load.add("ban {street} {here} {count}\n")
-      }
-
-      count += 1
-    }
-  }
-
-  load
-}
 
 // The table has 1,000 junctions that are evenly spread, as both its sources and its targets.
 fn table_checksum(edit client: Client, junction_count: Size) -> Int {

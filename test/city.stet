@@ -76,3 +76,52 @@ pub fn City.drive(self, closed: Set<Int>, start: Int, steps: [Str]) -> (Int, Int
 
   (at, seconds)
 }
+
+// A street's time at a stage of the rush hour. It's never the loaded one, and on a main road it's
+// up to four times that.
+pub fn City.rush_seconds(self, id: Int, toward: Int, stage: Int) -> Int {
+  (usual, luck) = (@streets[id].seconds, id * 7 + toward * 3 + stage)
+  usual + 1 + luck % if usual < 10 { 3 * usual } else { 4 }
+}
+
+// A report on each direction of every street, without its last line.
+pub fn City.rush_hour(self, stage: Int) -> Text {
+  var report = "2 traffic\n"
+  for id, street in @streets {
+    for toward in [street.to, street.from] {
+      report.add("time {id}>{toward} {@rush_seconds(id, toward, stage)}\n")
+      if street.is_one_way { break }
+    }
+  }
+
+  report
+}
+
+pub type Bans = no_bans | one_at_each_junction | each_u_turn
+
+// A full grid of 250,000 junctions, without the line that ends its load.
+pub fn grid(bans: Bans) -> Text {
+  side = 500
+  var load = "1 load {side * side}\n", count = 0, from_west: Int? = none
+  for here in 0..side * side {
+    way_in = from_west.take()
+    for (next, seconds) in [(here + 1, 10 + here % 7), (here + side, 10 + here % 11)] {
+      is_east = next == here + 1
+      if next >= side * side or (is_east and next % side == 0) { continue }
+      load.add("twoway {here} {next} {seconds}\n")
+      if bans is :each_u_turn {
+        load.add("ban {count} {here} {count}\nban {count} {next} {count}\n")
+      }
+
+      if is_east {
+        from_west = count
+      } else if bans is :one_at_each_junction and way_in is some(street) {
+        load.add("ban {street} {here} {count}\n")
+      }
+
+      count += 1
+    }
+  }
+
+  load
+}

@@ -91,6 +91,24 @@ fn many_clients_agree(running: Server) {
   verify(answers.size == 1 and answers.all(it => it.starts_with("1 route 2 ")), "all get one route")
 }
 
+// It has two lines for each street.
+fn the_longest_report_is_taken(edit client: Client) {
+  var text = "6 traffic\n"
+  for j in 0..junction_count {
+    text.add("usual {2 * j}\ntime {2 * j} 3\n")
+    text.add("time {2 * j + 1}>{j} 86400\ntime {2 * j + 1}>{(j + width) % junction_count} 2\n")
+  }
+
+  verify(client.ask("{text}reset\nend\n") == "6 error too_large 8000001", "one more is too much")
+  verify(client.ask("{text}end\n") == "6 ok 3", "the longest report is taken")
+  verify(client.ask("7 trip 7 40008\n").starts_with("7 route 3 43 7 "), "a trip uses it")
+  verify(client.ask("8 times 2\n") == "8 error version_forgotten", "it's over a million changes")
+
+  // This line is nearly as long as a line may be.
+  steps = List.filled_by(20_000, j => "{2 * j + 1}>{j}").join(" ")
+  verify(client.ask("9 times 3 {steps}\n") == "9 seconds 3{" 86400".repeat(20_000)}", "it's read")
+}
+
 fn main() {
   running = Server.start()
   var client = running.connect()
@@ -98,6 +116,7 @@ fn main() {
   trips_overtake_a_table(edit client)
   answers_follow_a_half_close(running)
   many_clients_agree(running)
+  the_longest_report_is_taken(edit client)
 
   _ = client.ask(endless_table(2))
   running.stop()  // with a table open

@@ -4,6 +4,7 @@ import io
 import net
 import settings
 import streams
+import tasks
 
 pub type Server { process: exec.Child, port: net.Port }
 
@@ -56,6 +57,17 @@ pub fn Client.line(edit self) -> Text { @receive() else panic("the server closed
 pub fn Client.ask(edit self, text: Str) -> Text {
   @send(text)
   @line()
+}
+
+// Reads some lines while it sends, since the server takes little from a client that isn't reading.
+pub fn Client.exchange(edit self, text: Str, line_count: Size) -> List<Text> {
+  tasks.all(
+    () => List.filled_by(line_count, _ => {
+      verify(@socket.next_line(edit @lines), "the connection stays open")
+      @lines.line().utf8_lossy()
+    }),
+    () => @socket.add(text.bytes),
+  ).0
 }
 
 pub fn verify(holds: Bool, what: Str) {
