@@ -1,6 +1,6 @@
 // Works out the lines that answer trips and tables, each from a router for the version it names.
 import ./driving { is_timed_route, is_travel_time }
-import ./min_plus { Narrow, Wide }
+import ./min_plus { Medium, Narrow, Wide }
 import ./prepared { Prepared }
 import ./protocol { CallId }
 import ./router { Plan }
@@ -71,6 +71,10 @@ pub fn TablePlan.row_lines(self, indexes: [Size]) -> Text {
     @is_named(named, at) and rows == indexes
   }
 
+  claim before protocol.row_lines<Medium>(named, at, rows, _, _) {
+    @is_named(named, at) and rows == indexes
+  }
+
   claim before protocol.row_lines<Wide>(named, at, rows, _, _) {
     @is_named(named, at) and rows == indexes
   }
@@ -94,6 +98,8 @@ pub fn TablePlan.row_lines(self, indexes: [Size]) -> Text {
   sources = indexes.map(index => @table.sources[index])
   match @plan {
     :narrow(targets) =>
+      protocol.row_lines(id, version, indexes, targets.times_from(sources), targets.slots)
+    :medium(targets) =>
       protocol.row_lines(id, version, indexes, targets.times_from(sources), targets.slots)
     :wide(targets) =>
       protocol.row_lines(id, version, indexes, targets.times_from(sources), targets.slots)

@@ -766,3 +766,16 @@ test "while clients report traffic at once, each answer has the whole reports up
     }
   })
 }
+
+test "reported totals stay exact as they outgrow each width of time" {
+  seconds = each(50, 100, 110, 200, 220, 400, 86_400)
+  chain = List.filled_by(300, i => "oneway {i} {i + 1} 1\n").join("")
+  report = List.filled_by(300, i => "time {i} {seconds}\n").join("")
+  (table, trip) = ("3 table 0 to 300 301\n", "4 trip 0 300\n")
+  with_server(() => {
+    expect send("app", "1 load 302\n{chain}end\n2 traffic\n{report}end\n") == "1 ok 1\n2 ok 2\n"
+    reply = send("app", each(table + trip, trip + table)).lines().sorted()
+    expect reply[..2] == ["3 done 2", "3 row 2 0 {300 * seconds} -"]
+    expect reply[2].starts_with("4 route 2 {300 * seconds} 0 0>1 ")
+  })
+}

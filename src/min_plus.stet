@@ -1,6 +1,6 @@
 // Matrices of travel times, and the vector loops that combine them.
 
-// A number of seconds, or `no_way`. Its top bit is spare, so any two add up without overflow.
+// A number of seconds, or `no_way`. A sum that would be more than `no_way` counts as that.
 pub trait Time: Plain + Ordered {
   const no_way: Int
   of(seconds: Int) -> Self
@@ -9,8 +9,12 @@ pub trait Time: Plain + Ordered {
   excess_over(self, other: Self) -> Self
 }
 
+// These have their top bit spare, so any two add up without overflow.
 pub type Narrow = u16 where it < 1 << 15
 pub type Wide = u32 where it < 1 << 31
+
+// This holds twice as much as Narrow in the same room, but its sums are a little slower.
+pub type Medium = u16
 
 pub Narrow is Time {
   no_way = (1 << 15) - 1
@@ -18,6 +22,18 @@ pub Narrow is Time {
   inline fn seconds(self) -> Int { self }
   inline fn or_sum(self, first: Narrow, second: Narrow) -> Narrow { min(self, first + second) }
   inline fn excess_over(self, other: Narrow) -> Narrow { self - min(self, other) }
+}
+
+pub Medium is Time {
+  no_way = (1 << 16) - 1
+  inline fn of(seconds: Int) -> Medium { u16(seconds) }
+  inline fn seconds(self) -> Int { self }
+
+  inline fn or_sum(self, first: Medium, second: Medium) -> Medium {
+    min(self, first.saturating_add(second))
+  }
+
+  inline fn excess_over(self, other: Medium) -> Medium { self - min(self, other) }
 }
 
 pub Wide is Time {
@@ -43,9 +59,9 @@ pub spec fn are_safe<T: Time>(times: [T]) -> Bool {
 }
 
 // A sum of safe times is exact, and never passes for there being no way.
-pub proof fn safe_times_add_up(a: Narrow, b: Narrow, c: Wide, d: Wide) {
-  require is_safe(a), is_safe(b), is_safe(c), is_safe(d)
-  claim is_exact_sum(a, b) and is_exact_sum(c, d)
+pub proof fn safe_times_add_up(a: Narrow, b: Narrow, c: Medium, d: Medium, e: Wide, f: Wide) {
+  require is_safe(a), is_safe(b), is_safe(c), is_safe(d), is_safe(e), is_safe(f)
+  claim is_exact_sum(a, b) and is_exact_sum(c, d) and is_exact_sum(e, f)
 }
 
 spec fn is_exact_sum<T: Time>(first: T, second: T) -> Bool {

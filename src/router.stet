@@ -1,15 +1,15 @@
 // Answers trips and tables on one network under one set of conditions, by the fastest means that's
 // exact for it.
 //
-// That's usually a hierarchy with 16-bit times. If a time turns out too long for those, it has
-// 32-bit ones. The plain search is for times too long for either, and for a map that has no short
-// cuts or would take too much memory.
+// That's usually a hierarchy with 15-bit times. If a time turns out too long for those, it has
+// 16-bit or 32-bit ones. The plain search is for times too long for any, and for a map that has no
+// short cuts or would take too much memory.
 import ./conditions { Conditions }
 import ./dissection { Tangled }
 import ./driving { is_timed_route, is_travel_time }
 import ./hierarchy { Hierarchy, Layout }
 import ./jobs { compute }
-import ./min_plus { Narrow, TooLong, Wide }
+import ./min_plus { Medium, Narrow, TooLong, Wide }
 import ./network { Network }
 import ./search { Route }
 import ./streets { Junction, StreetMap, Turn }
@@ -18,6 +18,7 @@ import ./trips
 
 pub type Router =
   | narrow(Hierarchy<Narrow>)
+  | medium(Hierarchy<Medium>)
   | wide(Hierarchy<Wide>)
   | plain(Frozen<Network>, conditions: Frozen<Conditions>)
 
@@ -32,6 +33,18 @@ pub fn Router.new(take map: Frozen<StreetMap>) -> Router {
   layout = Layout.best(map) catch Tangled(_) { return plain_router(map, conditions) }
   if not layout.has_room(2) { return plain_router(map, conditions) }
   Router.narrow(Hierarchy<Narrow>.new(layout, conditions)) catch TooLong(_) {
+    wide_router(layout, conditions)
+  }
+}
+
+// A rush hour often takes a large city just past 15 bits. A network with no traffic skips this,
+// since a try that failed would slow its load.
+fn medium_router(layout: Layout, conditions: Frozen<Conditions>) -> Router {
+  claim if succeeds {
+    result.is_for(layout.map.value, conditions.value) and result.time_bits() > 15
+  }
+
+  Router.medium(Hierarchy<Medium>.new(layout, conditions)) catch TooLong(_) {
     wide_router(layout, conditions)
   }
 }
@@ -61,7 +74,9 @@ pub fn Router.widened(self, conditions: Frozen<Conditions>) -> Router {
   claim if succeeds { result.time_bits() > @time_bits() or result is :plain(_, _) }
 
   match self {
+    :narrow(roads) if conditions.traffic.has_times() => medium_router(roads.layout, conditions)
     :narrow(roads) => wide_router(roads.layout, conditions)
+    :medium(roads) => wide_router(roads.layout, conditions)
     :wide(roads) => plain_router(roads.layout.map, conditions)
     :plain(net, _) => :plain(net, conditions)
   }
@@ -74,6 +89,9 @@ pub fn Router.under(self, conditions: Frozen<Conditions>) -> Router {
 
   match self {
     :narrow(roads) => Router.narrow(roads.under(conditions)) catch TooLong(_) {
+      @widened(conditions)
+    }
+    :medium(roads) => Router.medium(roads.under(conditions)) catch TooLong(_) {
       @widened(conditions)
     }
     :wide(roads) => Router.wide(roads.under(conditions)) catch TooLong(_) { @widened(conditions) }
@@ -89,6 +107,7 @@ pub fn Router.under_similar(self, conditions: Frozen<Conditions>) -> Router? {
 
   match self {
     :narrow(roads) => :narrow(try roads.under_similar(conditions))
+    :medium(roads) => :medium(try roads.under_similar(conditions))
     :wide(roads) => :wide(try roads.under_similar(conditions))
     :plain(net, _) => :plain(net, conditions)
   }
@@ -96,7 +115,8 @@ pub fn Router.under_similar(self, conditions: Frozen<Conditions>) -> Router? {
 
 pub fn Router.time_bits(self) -> Int {
   match self {
-    :narrow(_) => 16
+    :narrow(_) => 15
+    :medium(_) => 16
     :wide(_) => 32
     :plain(_, _) => 64
   }
@@ -105,6 +125,7 @@ pub fn Router.time_bits(self) -> Int {
 pub fn Router.map(self) -> read StreetMap {
   match self {
     :narrow(roads) => roads.layout.map.value
+    :medium(roads) => roads.layout.map.value
     :wide(roads) => roads.layout.map.value
     :plain(net, _) => net.map
   }
@@ -113,6 +134,7 @@ pub fn Router.map(self) -> read StreetMap {
 pub fn Router.conditions(self) -> read Conditions {
   match self {
     :narrow(roads) => roads.conditions.value
+    :medium(roads) => roads.conditions.value
     :wide(roads) => roads.conditions.value
     :plain(_, conditions) => conditions.value
   }
@@ -149,6 +171,7 @@ pub fn Router.trip(self, from: Junction, to: Junction) -> Route? {
 
   match self {
     :narrow(roads) => trips.trip(roads, from, to)
+    :medium(roads) => trips.trip(roads, from, to)
     :wide(roads) => trips.trip(roads, from, to)
     :plain(net, conditions) => search.trip(net.value, conditions.value, from, to)
   }
@@ -161,6 +184,7 @@ pub fn Router.row_order(self, sources: [Junction]) -> List<Size> {
   var order = List<Size>.filled_by(sources.size, index => index)
   numbering = match self {
     :narrow(roads) => roads.layout.numbering
+    :medium(roads) => roads.layout.numbering
     :wide(roads) => roads.layout.numbering
     :plain(_, _) => return order
   }
@@ -172,12 +196,14 @@ pub fn Router.row_order(self, sources: [Junction]) -> List<Size> {
 // The work that all of a table's rows share.
 pub type Plan =
   | narrow(Targets<Narrow>)
+  | medium(Targets<Medium>)
   | wide(Targets<Wide>)
   | plain(Frozen<Network>, conditions: Frozen<Conditions>)
 
 pub spec fn Plan.is_from(self, router: Router) -> Bool {
   match self {
     :narrow(targets) => identical(router, Router.narrow(targets.hierarchy))
+    :medium(targets) => identical(router, Router.medium(targets.hierarchy))
     :wide(targets) => identical(router, Router.wide(targets.hierarchy))
     :plain(net, conditions) => identical(router, Router.plain(net, conditions))
   }
@@ -188,6 +214,7 @@ pub fn Router.plan(self, targets: [Junction]) -> Plan {
 
   match self {
     :narrow(roads) => :narrow(Targets(roads, targets))
+    :medium(roads) => :medium(Targets(roads, targets))
     :wide(roads) => :wide(Targets(roads, targets))
     :plain(net, conditions) => :plain(net, conditions)
   }

@@ -31,6 +31,7 @@ fn rows_of<T: Time>(targets: Targets<T>, sources: [Junction]) -> List<List<Int?>
 fn Router.rows(self, sources: [Junction], junctions: [Junction]) -> List<List<Int?>> {
   match @plan(junctions) {
     :narrow(targets) => rows_of(targets, sources)
+    :medium(targets) => rows_of(targets, sources)
     :wide(targets) => rows_of(targets, sources)
     :plain(net, conditions) =>
       sources.map(from => search.row(net.value, conditions.value, from, junctions))
@@ -71,7 +72,7 @@ test "on any map, rows and trips agree with the plain search as closures and tim
       // The next closures and times are ones that matter.
       town.closed.pop()
       for _ in 0..3 { town.closed.push(rng.choice(used) else break) }
-      slowest = [u32(0), 30, 86_400][rng.below(3)]
+      slowest = [u32(0), 30, 20_000, 86_400][rng.below(4)]
       for _ in 0..[0, 3, 300][rng.below(3)] {
         town.retime(rng.choice(used) else break, slowest, edit rng)
       }
@@ -82,13 +83,22 @@ test "on any map, rows and trips agree with the plain search as closures and tim
 }
 
 test "a map gets the quickest kind of router that suits it" {
-  for (slowest, bits) in [(30, 16), (100_000, 32), (4_000_000_000, 64)] {
+  for (slowest, bits) in [(30, 15), (100_000, 32), (4_000_000_000, 64)] {
     expect Router(Frozen.of(random_grid(1, 20, 20, u32(slowest)).map())).time_bits() == bits
   }
 
   var rng = random.new(1)
   streets = List.filled_by(4000, _ => two_way(u32(rng.below(1000)), u32(rng.below(1000)), 1))
   expect Router(Frozen.of(Town { size: 1000, streets }.map())) is :plain(_, _)
+}
+
+test "a report gets the quickest kind of router that suits it" {
+  town = Town { size: 2, streets: [two_way(0, 1, 1)] }
+  (seconds, bits) = each((16_383, 15), (16_384, 16), (32_767, 16), (32_768, 32), (86_400, 32))
+  slow = Town { ..town, times: Map.of_pairs([((0, 1), u32(seconds))]) }
+  router = Router(Frozen.of(town.map())).under(slow.conditions())
+  expect router.time_bits() == bits and router.rows([0], [1]) == [[seconds]]
+  expect router.trip(0, 1)?.seconds == seconds and router.trip(1, 0)?.seconds == 1
 }
 
 test "a map where most ways into junctions have bans keeps the fast search" {
@@ -114,7 +124,7 @@ test "a router only takes wider times if they fit in about 6 GB" {
 
 test "a grid with its U-turns banned keeps the fast search" {
   town = Town { ..random_grid(1, 40, 40, 30), bans_u_turns: true }
-  expect Router(Frozen.of(town.map())).time_bits() == 16
+  expect Router(Frozen.of(town.map())).time_bits() == 15
 }
 
 test "whichever turns are banned, a town keeps the fast search and the right times" (seed: u64) {
@@ -136,7 +146,7 @@ test "whichever turns are banned, a town keeps the fast search and the right tim
 
 test "a grid with 32 streets at a junction keeps the fast search with its U-turns banned" {
   town = Town { ..dense_grid(16, 4, has_diagonals: true), bans_u_turns: true }
-  expect Router(Frozen.of(town.map())).time_bits() == 16
+  expect Router(Frozen.of(town.map())).time_bits() == 15
 }
 
 test "however many streets meet, a town that bans U-turns is fast and right" {

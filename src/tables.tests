@@ -3,7 +3,7 @@ import random
 import ./conditions { Conditions }
 import ./dissection { CutKind }
 import ./hierarchy { Layout }
-import ./min_plus { Narrow, TooLong, Wide }
+import ./min_plus { Medium, Narrow, TooLong, Wide }
 import ./network { Network }
 import ./search
 import ./towns { Town, one_way, random_grid, random_town }
@@ -68,4 +68,20 @@ test "a time is exact or too long, and never passes for no route" {
   }
 
   expect found[0].1 == expected
+}
+
+test "a 16-bit time is also exact or too long" {
+  (length, seconds) = (each(2..12), each(4000, 8000, 16_383, 16_384, 32_767, 32_768))
+  streets = List.filled_by(length, i => one_way(u32(i), u32(i + 1), u32(seconds)))
+  town = Town { size: length + 1, streets }
+  found = rows(
+    hierarchy_of<Medium>(town, each(2, 8), each(CutKind.all)),
+    [0],
+    [u32(length)],
+  ) catch TooLong(_) {
+    expect length * seconds > 32_767
+    return
+  }
+
+  expect found[0].1 == [length * seconds]
 }

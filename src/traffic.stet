@@ -63,6 +63,9 @@ pub fn Traffic.new() -> Traffic {
   Traffic {}
 }
 
+// Whether any report has had a line for a street, since the load or the last reset.
+pub fn Traffic.has_times(self) -> Bool { not @pages.is_empty() }
+
 pub inline fn Traffic.reported(self, way: WayId) -> Seconds? {
   entry_time((try @page(way / page_size)).entries[way % page_size])
 }
