@@ -1,7 +1,7 @@
 # Notes
 
 ## Open questions for the owner
-None.
+- Will feeds report very long times, such as 86,400 s for a blocked street? The first such report costs as much as a full one, and the network stays on wider, slower times until the next load (README.md, "Traffic"). If that's common, it would be worth going back to the quicker times after a `reset`.
 
 ## Rules that must always hold
 1. No route takes a banned turn, goes the wrong way down a street or uses a closed one. Under `no_u_turns`, no route turns back except at a dead end.
@@ -18,6 +18,7 @@ None.
 - A U-turn is leaving a junction by the street that one came by. It's allowed unless a `ban` or `no_u_turns` forbids it. Going back by a parallel street, or after a street from the junction to itself, isn't one.
 - A dead end is a junction that just one street of the loaded network touches, whichever way its streets run and whatever is closed.
 - Bans alone don't leave a network to the plain search, unless it would need over about 6 GB or has no short cuts across its streets.
+- A network that closures or reports have moved to wider times, or to the plain search, stays there until the next load.
 - The plain search is reported once for each network, even one that has been replaced and only has open calls left.
 - Trips begin and end at junctions. A driver may set off along any street, and turns take no time.
 - A route may pass a junction twice, if that's the quickest way round a ban. Of equally quick routes, any may be given.

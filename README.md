@@ -1,6 +1,6 @@
 # Travel Time Tables
 
-A road routing server that honors one-way streets, turn bans and closures. It answers single trips promptly while large tables of travel times stream out, row by row, on the same TCP connection.
+A road routing server that honors one-way streets, turn bans, closures and live traffic. It answers single trips promptly while large tables of travel times stream out, row by row, on the same TCP connection.
 
     stet build
     tmp/main --listen 127.0.0.1:7400
@@ -28,17 +28,25 @@ Send the lines marked `>`, for instance with `nc 127.0.0.1 7400`. The network is
     4 done 2
     > 5 closures 2
     5 closed 2 2
+    > 6 traffic
+    > time 3>3 250
+    > end
+    6 ok 3
+    > 7 times 3 3>3 3>0
+    7 seconds 3 250 100
 
 ## The protocol
 A call is a line of words that begins with an ID, a number of your choosing. Every line of its answer begins with the same ID. You can send calls without waiting, and their answers come in any order, so keep reading while you send. An ID is free again once its answer is complete.
 
-Every load, closure and reopening makes a new VERSION. A trip or a table uses the version that's current when the server reads the call, and names it in every line.
+Every load, closure, reopening and traffic report makes a new VERSION, which stands for the closures and times together. A trip or a table uses the version that's current when the server reads the call, and names it in every line.
 
 | Call | Answer |
 |-|-|
 | `ID load JUNCTION_COUNT`, the lines below, and `end` | `ID ok VERSION` |
 | `ID close STREET…` or `ID reopen STREET…` | `ID ok VERSION` |
 | `ID closures VERSION` | `ID closed VERSION STREET…` |
+| `ID traffic`, the lines below, and `end` | `ID ok VERSION` |
+| `ID times VERSION STREET>JUNCTION…` | `ID seconds VERSION SECONDS…`, with each step's time, whether it's closed or not |
 | `ID trip FROM TO` | `ID route VERSION SECONDS FROM STREET>JUNCTION…`, or `ID no_route VERSION` |
 | `ID table SOURCE… to TARGET…` | `ID row VERSION INDEX SECONDS…` for each source as it finishes, and then `ID done VERSION`. INDEX is the source's position, from 0, and `-` means no route |
 | `ID cancel`, with an open table's ID | None of its own. The table sends the rows that it had begun, and ends with `ID canceled VERSION` |
@@ -52,14 +60,22 @@ Junctions are numbered from 0. So are streets, in the order of their lines.
 | `ban STREET JUNCTION ONTO` | Nobody who comes to JUNCTION by STREET may leave by ONTO. It has to follow both streets' lines. Name one street twice to ban a U-turn |
 | `no_u_turns` | Bans every U-turn in this network, except at a dead end, which is a junction that just one street touches. A `ban` still holds there, and closures make no dead ends. It may come anywhere in the load, and uses none of the million bans |
 
-A call that's refused changes nothing, and gets `ID error CODE`. The codes are `no_network`, `no_such_junction`, `no_such_street`, `no_such_version`, `version_forgotten`, `too_many_tables`, `streets_do_not_meet` and `too_large`. A load's error ends with the number of its first faulty line, counting the `load` line as 0.
+| Line of a report | Meaning |
+|-|-|
+| `time WHERE SECONDS` | Driving there now takes SECONDS, from 0 to 86,400 |
+| `usual WHERE` | It takes its loaded time again |
+| `reset` | Every street takes its loaded time again |
+
+WHERE is `STREET`, for each way that it can be driven, or `STREET>JUNCTION`, for just the way toward that junction. A street from a junction to itself has one time. A report takes effect at `end`, all at once, and its lines apply in order on top of the traffic that's current then. It never closes or reopens a street, and a street keeps its reported time through a closure. A load clears all traffic. `times` reaches back 100,000 versions, or a million changes to single directions' times if that's fewer, and never to before the latest load.
+
+A call that's refused changes nothing, and gets `ID error CODE`. The codes are `no_network`, `network_changed`, `no_such_junction`, `no_such_street`, `no_such_direction`, `no_such_version`, `version_forgotten`, `too_many_tables`, `streets_do_not_meet` and `too_large`. A load's error ends with the number of its first faulty line, counting the `load` line as 0. A report gets `no_network` if there was none when it began, or else `network_changed` if a load took effect while it was arriving, or else its first faulty line's code and number, counted in the same way.
 
 When the server ends a connection it sends `bye REASON` if it can: `bad_line`, `id_in_use`, `line_too_long`, `too_slow`, `full` or `stopping`. Open calls are dropped, so only take a table as whole after its `done`.
 
-**Limits.** A network has up to 2 million junctions, 4 million streets, 1 million bans, and 64 streets at a junction. A line has up to 256 KiB, which is a table of at least 16,000 by 16,000. A connection has up to 64 open tables. Junctions, streets and a street's seconds are below 2^32, and IDs below 2^64.
+**Limits.** A network has up to 2 million junctions, 4 million streets, 1 million bans, and 64 streets at a junction. A line has up to 256 KiB, which is a table of at least 16,000 by 16,000. A report has up to 8 million lines. A connection has up to 64 open tables. Junctions, streets and a street's seconds are below 2^32, and IDs below 2^64.
 
 ## How it finds routes
-As a network loads, it's cut in two at a few junctions, and so is each half, down to regions of under 100. Each region keeps matrices of the times between its cut and its border. A trip climbs from both its ends to the regions that have them both, and a batch of rows is a few products of those matrices, in vector instructions. A closure changes only the regions around its street, and versions share the rest. That work is done when a trip or a table first needs the version, so that call waits for it. A connection keeps the matrices that its open trips last needed, so they don't repeat the work when later calls move on to newer closures.
+As a network loads, it's cut in two at a few junctions, and so is each half, down to regions of under 100. Each region keeps matrices of the times between its cut and its border. A trip climbs from both its ends to the regions that have them both, and a batch of rows is a few products of those matrices, in vector instructions. A closure or a new time changes only the regions around its street, and versions share the rest. That work is done when a trip or a table first needs the version, so that call waits for it. A connection keeps the matrices that its open trips last needed, so they don't repeat the work when later calls move on to newer closures.
 
 Each way into a junction that has a ban makes a cut there larger. So a network with many bans, or with `no_u_turns`, is cut across streets instead, where bans only enlarge the smallest regions. That takes longer to load. test/bans.stet measures it on four cores, with a full grid of 250,000 junctions and the two cities below. Trips' waits are medians.
 
@@ -74,13 +90,29 @@ Each way into a junction that has a ban makes a cut there larger. So a network w
 
 In the largest city, the median of those last waits drifts up to 24 ms with the machine's speed, and one in ten is over 50 ms.
 
-Times are kept in 16 bits, or in 32 if one is over about 4.5 hours, which takes nearly twice the memory.
+Times are kept in 16 bits, or in 32 if one is over about 4.5 hours, which takes nearly twice the memory. With traffic, 16 bits stretch to about 9 hours, by sums that are a little slower.
+
+### Traffic
+Reported times are kept in pages beside the map, and versions share the pages that haven't changed. A report is worked in as a closure is, with the same cuts. test/traffic.stet measures the two cities on four cores, before and after a rush hour that changes both directions of every street and makes main roads up to four times slower. Trips' waits are medians, for trips between main roads.
+
+| | City of 250,000 | With `no_u_turns` | City of 2 million | With `no_u_turns` |
+|-|-|-|-|-|
+| From the rush hour's `end` to the next trip's answer | 0.06 s | 0.09 s | 0.5 s | 1 s |
+| A table of 1,000 by 1,000, before and after | 22, 21 ms | 37, 39 ms | 84, 87 ms | 120, 150 ms |
+| A trip, before and after | 0.2, 0.2 ms | 0.3, 0.3 ms | 0.9, 0.9 ms | 0.8, 1 ms |
+| Closing a street on a route, and the trip again | 2 ms | 3 ms | 15 ms | 17 ms |
+| Reporting that street, and the trip again | 2 ms | 3 ms | 14 ms | 16 ms |
+| Peak memory, before and after | 80, 110 MB | 130, 200 MB | 500, 800 MB | 900, 1,460 MB |
+
+The peak is higher because the old matrices are kept until the new ones are ready. It levels off: in the smaller city, a day of 72 full reports and 120,000 small ones peaks at 135 MB after six hours and 145 MB in all. An open call keeps its version's times, which are up to 32 MB, so a client that sends full reports and trips faster than they're answered takes more.
+
+The first report that outgrows a network's 16 bits has all its matrices made again, even if it's one street that takes over 4.5 hours. That once, the next trip waits about as long as after a full report. A network that has moved to 32 bits keeps them until the next load, even after `reset`. In the city of 2 million, trips and tables then take about 1.6 times as long, and memory peaks at 1.4 GB, or 2.7 GB with `no_u_turns`.
 
 ### Which networks are slow
 A plain search (Dijkstra's) gives the same times, but hundreds of times more slowly. When a network first needs it, as it loads or later, the server writes `network VERSION uses the plain search` on standard error, with the version that its load made. It takes over for a network:
 - whose times are too long for 32 bits, at about 34 years.
 - where no short cuts are found, such as one whose streets join junctions at random, a bushy tree, or a grid of 2 million whose edges wrap around.
-- that would take over about 6 GB, such as one with 4 million streets, 64 at each junction, and `no_u_turns`. Finding that out can take 5 GB while it loads.
+- that would take over about 6 GB, such as one with 4 million streets, 64 at each junction, and `no_u_turns`. Finding that out can take 5 GB while it loads. A report that calls for 32 bits can do the same to a network that takes over 3 GB in 16, until the next load.
 
 A dense network can keep the fast search and still be slow just after a closure. A grid of 2 million junctions with no street missing takes 1.7 GB, and a trip then waits about 30 ms. With `no_u_turns` it takes 5.5 GB, and the wait can be over 100 ms. The 6 GB is for one version, and working in a large closure can take nearly as much again.
 
@@ -105,21 +137,23 @@ test/morning.stet times a delivery app's morning on one connection. It loads a g
 ## What's proved, and what's tested
 The proofs are about calls that return. That a search finishes is only tested, and indexes and sums that aren't proved safe are checked at run time.
 
-**Checked on every trip, by a check that's proved.** A route leads from its start to its end. It takes no banned turn, under `no_u_turns` only turns back at a dead end, never goes the wrong way down a street and uses no closed street, and its time is the sum of its streets'. Each route from the matrices is driven over the loaded map before it's sent. The check is proved to pass just the legal routes, and one that failed it would end its connection and not be sent.
+**Checked on every trip, by a check that's proved.** A route leads from its start to its end. It takes no banned turn, under `no_u_turns` only turns back at a dead end, never goes the wrong way down a street and uses no closed street, and its time is the sum of its steps' times in its version. Each route from the matrices is driven over the loaded map before it's sent. The check is proved to pass just the legal routes, and one that failed it would end its connection and not be sent.
 
-**Only tested, for an ordinary city:** that the route is the *quickest*, that `no_route` means that there is none, and that *a table's entries* are right and equal its trips' times. All three rest on the cuts, the matrices and their repair after closures, which aren't proved. Tests compare them with the plain search, with both kinds of cut, on generated maps with bans, `no_u_turns`, closures, streets that take no time and times at each limit. So do two whole mornings, and a large table on each of five networks with many bans.
+**Only tested, for an ordinary city:** that the route is the *quickest*, that `no_route` means that there is none, and that *a table's entries* are right and equal its trips' times. All three rest on the cuts, the matrices and their repair after closures and reports, which aren't proved. Tests compare them with the plain search, with both kinds of cut, on generated maps with bans, `no_u_turns`, closures, traffic, streets that take no time and times at each limit. So do two whole mornings, a large table on each of five networks with many bans, and rows in four rush hours.
 
-**Proved of the plain search,** for every network and set of closures: its routes are legal and quickest, a trip gets no route only if there is none, and each entry of a row equals the time of the single trip.
+**Proved of the plain search,** for every network, set of closures and traffic: its routes are legal and quickest, a trip gets no route only if there is none, and each entry of a row equals the time of the single trip.
 
 **Also proved:**
 
 | What | Where the proof stops |
 |-|-|
-| A route is checked against the network and closures of the version that its line names. A router holds its version's map and closures however it was made or widened, and each plan of a table comes from a router for that table's version | Routers and calls are matched by version number, at run time. A state is proved never to give a number twice, and that relies on main making just one. That a router's matrices follow its closures is only tested, as is that a call takes the latest version |
-| Closing or reopening changes exactly the streets that were named and adds one to the version, or is refused and changes nothing. A load leaves nothing closed | That `closures` lists an earlier version's streets is only tested |
+| A route is checked against the network, closures and times of the version that its line names. A router holds its version's map, closures and times however it was made or widened, and each plan of a table comes from a router for that table's version | Routers and calls are matched by version number, at run time. A state is proved never to give a number twice, and that relies on main making just one. That a router's matrices follow its closures and times is only tested, as is that a call takes the latest version |
+| Closing or reopening changes exactly the streets that were named and adds one to the version, or is refused and changes nothing. It changes no time. A load leaves nothing closed and no traffic | That `closures` lists an earlier version's streets is only tested |
+| A `time` or `usual` line sets the directions that it names and no others, and `reset` clears them all. A report applies in one step on top of the current traffic, adds one to the version and changes no closure, or is refused and changes nothing if its network has been replaced | Passing the lines on in order, refusing a faulty report, and which error it gets are only tested |
+| When `times` answers for the current version, it gives each step the time that routes are checked by | Earlier versions, how far back it reaches, and its errors are only tested |
 | No region keeps a time that's too long for its 16 or 32 bits, and any two that it keeps add up exactly. Each move to wider times, or to the plain search, keeps the map | That a region or a search notices when its totals get too long, and doesn't take one for there being no way, is only tested |
 | A map takes just the street or ban that it's given if that's valid and within the limits, and otherwise stays as it was. `no_u_turns` uses none of its bans, and no later street or ban undoes it | Which error it gives is only tested |
-| A line is read as a call, a street, a ban or `no_u_turns` just when its words say so. The quick reader of streets takes one whole line and gives it the same meaning | Splitting the input into lines, and acting on each, are only tested |
+| A line is read as a call, a street, a ban, `no_u_turns` or a line of a report just when its words say so. The quick reader of streets takes one whole line and gives it the same meaning | Splitting the input into lines, and acting on each, are only tested |
 | A `route`, `no_route` or `row` line is written, byte for byte, as what was found, under its call's ID and version | The other lines, and joining lines and passing them on to the socket, are only tested |
 | A table's row order has each source once. Each batch starts where the last ended, and a table only ends as done when every row has been begun and no batch is counted as open, and as canceled when it's marked so | That the workers then send each row once is only tested |
 | A connection's agenda keeps at most six plans. The trips' workers never use the tables' lines or row threads, and the tables' workers never take a trip's turn at searching or its threads | Memory and waiting times are only tested, as is that a table does no work in the trips' line for closures. A worker may hold one more plan while it finishes a batch, and large jobs of both kinds share the helper threads |
@@ -130,16 +164,17 @@ The proofs are about calls that return. That a search finishes is only tested, a
 | In src/ | |
 |-|-|
 | streets, driving | The map as it's loaded, and the rules of the road that the claims are stated in |
+| traffic, conditions | The reported times, and those together with the closures |
 | network, search, sparse, proofs/search | The plain search and its proof |
 | links, dissection, bands, street_cuts, flows, nodes, shapes | Cutting a map into regions, and each region's graph |
-| min_plus, cells, repairs, hierarchy | The regions' times, and how closures change them |
+| min_plus, cells, repairs, hierarchy | The regions' times, and how closures and reports change them |
 | trips, unpacking, tables | Routes and rows from those times |
 | vetting | The check on each route |
 | router | Choosing 16 bits, 32 or the plain search |
 | prepared, answers | A router for one version, and the answers from it |
-| state, history | The shared network, its closures and their versions |
+| state, history, time_history | The shared network, its closures and traffic, and their versions |
 | agenda, workers, searchers, jobs | What a connection is owed, and the tasks and threads that work on it |
-| protocol, digits, loading, talk, main | The lines, a connection's loop, and starting up |
+| protocol, digits, loading, reporting, talk, main | The lines, a connection's loop, and starting up |
 | wording, proofs/protocol, proofs/digits | What the lines have to say, and the proofs that they do |
 
-src/main.tests runs the server on a simulated network. test/run.stet runs the built one on the largest network, which needs the plain search, and test/morning.stet checks the answers and the trips' waits of two whole mornings, and drives every route. test/crowds.stet sends many large tables at once, and bounds their time and, on Linux, their memory. test/bans.stet does the same for networks with many bans. Run the scripts by `stet test --thorough --scripts`, since without `--thorough` the server is too slow for their limits.
+src/main.tests runs the server on a simulated network. test/run.stet runs the built one on the largest network, which needs the plain search, with the longest report, and test/morning.stet checks the answers and the trips' waits of two whole mornings, and drives every route. test/crowds.stet sends many large tables at once, and bounds their time and, on Linux, their memory. test/bans.stet does the same for networks with many bans, and test/traffic.stet for reports. Run the scripts by `stet test --thorough --scripts`, since without `--thorough` the server is too slow for their limits.

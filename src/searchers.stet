@@ -66,7 +66,7 @@ fn Job.is_worth_sending(self) -> Bool {
   }
 }
 
-// This uses no port, so it can't see any closures but those that it's given.
+// This uses no port, so it can't see any closures or times but those that it's given.
 fn Job.reply(self) -> Reply uses nothing {
   {
     match self {

@@ -144,7 +144,7 @@ fn in_turn<R, E>(turns: port Semaphore, work: fn() -> R fails E | Canceled) -> R
   semaphore.with_permit(turns, () => work()) catch tasks.CancelReason(_) { fail Canceled {} }
 }
 
-// Does some work with a router for the snapshot's closures, and one that's wide enough for it.
+// Does some work with a router for the snapshot's version, and one that's wide enough for it.
 fn with_router<R: Owned>(
   snapshot: Snapshot,
   wait_for_router: fn(Snapshot, Int) -> Frozen<Prepared> fails Canceled,
