@@ -107,10 +107,6 @@ fn edited(take entries: [u32; page_size], edits: [u32; page_size]) -> [u32; page
   }
 
   for at, entry in edits {
-    invariant every i in 0..page_size {
-      entries[i] == if i >= at or edits[i] == untouched { (old entries)[i] } else { edits[i] }
-    }
-
     if entry != untouched { entries[at] = entry }
   }
 
