@@ -1,7 +1,7 @@
 # Notes
 
 ## Open questions for the owner
-- Will feeds report very long times, such as 86,400 s for a blocked street? The first such report costs as much as a full one, and the network stays on wider, slower times until the next load (README.md, "Traffic"). If that's common, it would be worth going back to the quicker times after a `reset`.
+- What should a driver get whose street is closed while they're on it? A trip from a step on a closed street gets `no_route`, even if TO is the junction that the step leads to, since rule 1 lets no route use a closed street. The app can then ask from the junction ahead, but that route may begin with a turn that's banned for this driver. Letting them drive off the closed street would need an exception to rule 1.
 
 ## Rules that must always hold
 1. No route takes a banned turn, goes the wrong way down a street or uses a closed one. Under `no_u_turns`, no route turns back except at a dead end.
@@ -11,6 +11,7 @@
 5. Each answer names the version that it used, which includes every closure and traffic report that was confirmed before the call was sent. No answer sees part of a report.
 6. A driver's trip never waits for a table to finish, and no table waits for another to finish.
 7. A report never closes or reopens a street, and closing or reopening one never changes its time.
+8. A route from a step begins with that step, and is the quickest that does. Rules 1 and 2 cover the whole route, including that step and the turn after it.
 
 ## Other rules that a user would notice
 - Nothing survives a restart. The app loads its network and sends its closures and traffic again.
@@ -18,9 +19,10 @@
 - A U-turn is leaving a junction by the street that one came by. It's allowed unless a `ban` or `no_u_turns` forbids it. Going back by a parallel street, or after a street from the junction to itself, isn't one.
 - A dead end is a junction that just one street of the loaded network touches, whichever way its streets run and whatever is closed.
 - Bans alone don't leave a network to the plain search, unless it would need over about 6 GB or has no short cuts across its streets.
-- A network that closures or reports have moved to wider times, or to the plain search, stays there until the next load.
+- A network that closures or reports have moved to wider times, or to the plain search, stays there until the next load. The owner expects very long reported times to be rare.
 - The plain search is reported once for each network, even one that has been replaced and only has open calls left.
-- Trips begin and end at junctions. A driver may set off along any street, and turns take no time.
+- A trip from a junction may set off along any street. Turns take no time.
+- A trip from a step to the junction that the step leaves still drives the step, and then comes back.
 - A route may pass a junction twice, if that's the quickest way round a ban. Of equally quick routes, any may be given.
 - A closure shuts both directions. To close just one, load the street as two one-way streets.
 - Closing a closed street, or reopening an open one, is accepted and still makes a new version.
