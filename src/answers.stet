@@ -30,10 +30,10 @@ pub fn trip_line(prepared: Prepared, trip: Trip) -> Text {
 pub spec fn may_answer(prepared: Prepared, trip: Trip, found: Route?) -> Bool {
   (map, conditions) = (prepared.network.map, prepared.snapshot.conditions.value)
   (if found is some(route) {
-    is_timed_route(map, conditions, trip.from, trip.to, route.legs, route.seconds)
+    is_timed_route(map, conditions, :at(trip.from), trip.to, route.legs, route.seconds)
   })
     and if prepared.router is :plain(_, _) {
-      is_travel_time(map, conditions, trip.from, trip.to, found?.seconds)
+      is_travel_time(map, conditions, :at(trip.from), trip.to, found?.seconds)
     }
 }
 
@@ -87,7 +87,7 @@ pub fn TablePlan.row_lines(self, indexes: [Size]) -> Text {
       is_travel_time(
         @prepared.network.map,
         @prepared.snapshot.conditions.value,
-        @table.sources[index],
+        :at(@table.sources[index]),
         @table.targets[i],
         times[i],
       )

@@ -1,7 +1,7 @@
 // The rules of the road, in terms of the map as it was loaded and its conditions. Only claims use
 // them.
 import ./conditions { Conditions }
-import ./streets { Junction, Leg, StreetMap, Turn, count_at, way_along }
+import ./streets { Junction, Leg, Start, StreetMap, Turn, count_at, way_along }
 
 // The leg follows a street from end to end, and not against a one-way street.
 pub spec fn can_drive(map: StreetMap, leg: Leg) -> Bool {
@@ -23,15 +23,22 @@ pub spec fn can_follow(map: StreetMap, first: Leg, second: Leg) -> Bool {
     and not is_banned(map, Turn { from: first.street, via: first.to, onto: second.street })
 }
 
+pub spec fn can_begin(start: Start, leg: Leg) -> Bool {
+  match start {
+    :at(junction) => leg.from == junction
+    :along(first) => leg == first
+  }
+}
+
 pub spec fn is_route(
   map: StreetMap,
   conditions: Conditions,
-  from: Junction,
+  from: Start,
   to: Junction,
   legs: [Leg],
 ) -> Bool {
-  if legs.size == 0 { return from == to }
-  legs[0].from == from
+  if legs.size == 0 { return from == :at(to) }
+  can_begin(from, legs[0])
     and legs[legs.size - 1].to == to
     and (every i in 0..legs.size {
       can_drive(map, legs[i]) and not conditions.closed.has(legs[i].street)
@@ -57,7 +64,7 @@ pub spec fn total_seconds(map: StreetMap, conditions: Conditions, legs: [Leg]) -
 pub spec fn is_timed_route(
   map: StreetMap,
   conditions: Conditions,
-  from: Junction,
+  from: Start,
   to: Junction,
   legs: [Leg],
   seconds: Int,
@@ -71,7 +78,7 @@ pub spec data Walk { legs: List<Leg> }
 pub spec fn no_route_exists(
   map: StreetMap,
   conditions: Conditions,
-  from: Junction,
+  from: Start,
   to: Junction,
 ) -> Bool {
   every walk: Walk { not is_route(map, conditions, from, to, walk.legs) }
@@ -81,7 +88,7 @@ pub spec fn no_route_exists(
 pub spec fn is_best_time(
   map: StreetMap,
   conditions: Conditions,
-  from: Junction,
+  from: Start,
   to: Junction,
   seconds: Int,
 ) -> Bool {
@@ -99,7 +106,7 @@ pub spec fn is_best_time(
 pub spec fn is_travel_time(
   map: StreetMap,
   conditions: Conditions,
-  from: Junction,
+  from: Start,
   to: Junction,
   time: Int?,
 ) -> Bool {

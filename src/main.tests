@@ -432,7 +432,7 @@ fn expect_right(now: Town, net: Network, call: [Str], answer: [Str]) {
   }
 
   (from, to) = (number(call[2]), number(call[3]))
-  seconds = search.trip(net, conditions, from, to)?.seconds
+  seconds = search.trip(net, conditions, :at(from), to)?.seconds
   expect answer[1] == if seconds is none { "no_route" } else { "route" }
   if seconds is none { return }
   var at = from
@@ -441,7 +441,7 @@ fn expect_right(now: Town, net: Network, call: [Str], answer: [Str]) {
     Leg { street: number(street), from: replace(edit at, number(next else "")), to: at }
   })
 
-  expect answer[3].to_int() == seconds and now.time_along(from, to, legs) == seconds
+  expect answer[3].to_int() == seconds and now.time_along(:at(from), to, legs) == seconds
 }
 
 test "calls whose totals outgrow their router go on with a wider one, under their own closures" {

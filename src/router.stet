@@ -142,11 +142,11 @@ pub fn Router.conditions(self) -> read Conditions {
 
 pub fn Router.trip(self, from: Junction, to: Junction) -> Route? {
   claim if succeeds and result is some(route) {
-    is_timed_route(@map(), @conditions(), from, to, route.legs, route.seconds)
+    is_timed_route(@map(), @conditions(), :at(from), to, route.legs, route.seconds)
   }
 
   claim if succeeds and self is :plain(_, _) {
-    is_travel_time(@map(), @conditions(), from, to, result?.seconds)
+    is_travel_time(@map(), @conditions(), :at(from), to, result?.seconds)
   }
 
   // What would harm a driver, said without the help of driving.stet.
@@ -173,7 +173,7 @@ pub fn Router.trip(self, from: Junction, to: Junction) -> Route? {
     :narrow(roads) => trips.trip(roads, from, to)
     :medium(roads) => trips.trip(roads, from, to)
     :wide(roads) => trips.trip(roads, from, to)
-    :plain(net, conditions) => search.trip(net.value, conditions.value, from, to)
+    :plain(net, conditions) => search.trip(net.value, conditions.value, :at(from), to)
   }
 }
 

@@ -65,7 +65,7 @@ test "on any map, rows and trips agree with the plain search as closures and tim
       var used = List<Size>()
       for i, found in routes {
         route = found else continue
-        expect town.time_along(sources[0], stops[i], route.legs) == route.seconds
+        expect town.time_along(:at(sources[0]), stops[i], route.legs) == route.seconds
         for leg in route.legs { used.push(leg.street) }
       }
 

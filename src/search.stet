@@ -8,13 +8,13 @@ import ./driving {
 }
 import ./network { Arrival, ArrivalId, Exit, Network, has_exit_for, is_true_exit }
 import ./sparse { SparseList }
-import ./streets { Junction, Leg, StreetId, Turn }
+import ./streets { Junction, Leg, Start, StreetId, Turn }
 
 pub data Route { seconds: Int, legs: List<Leg> }
 
 // The quickest route that keeps off the closed streets, if there is one.
-pub fn trip(net: Network, conditions: Conditions, from: Junction, to: Junction) -> Route? {
-  require net.map.has_junction(from), net.map.has_junction(to)
+pub fn trip(net: Network, conditions: Conditions, from: Start, to: Junction) -> Route? {
+  require net.map.has_junction(from.junction()), net.map.has_junction(to)
 
   claim is_travel_time(net.map, conditions, from, to, result?.seconds)
   claim if result is some(route) {
@@ -36,6 +36,7 @@ pub fn trip(net: Network, conditions: Conditions, from: Junction, to: Junction) 
     }
   }
 
+  if from is :along(leg) and conditions.closed.has(leg.street) { return none }
   var search = Search(net, conditions, from)
   arrival = try search.reach(to)
   legs = search.legs_to(arrival)
@@ -53,10 +54,10 @@ pub fn row(
 
   claim result.size == targets.size
   claim every i in 0..targets.size {
-    is_travel_time(net.map, conditions, from, targets[i], result[i])
+    is_travel_time(net.map, conditions, :at(from), targets[i], result[i])
   }
 
-  var search = Search(net, conditions, from), times = List<Int?>()
+  var search = Search(net, conditions, :at(from)), times = List<Int?>()
   for to in targets {
     // Each target picks the search up where the last one left it.
     invariant search.is_sound()
@@ -80,7 +81,7 @@ pub proof fn entry_is_trip_time(
   require column < targets.size
 
   claim if row(net, conditions, from, targets) returns times {
-    if trip(net, conditions, from, targets[column]) returns route {
+    if trip(net, conditions, :at(from), targets[column]) returns route {
       times[column] == route?.seconds
     }
   }
@@ -100,26 +101,36 @@ fn is_earlier(a: Visit, b: Visit) -> Bool { a.seconds < b.seconds }
 type Search {
   net: read Network,
   conditions: read Conditions,
-  start: Junction,
+  start: Start,
+  origin: ArrivalId,                 // where the start leaves a driver
   labels: SparseList<Label>,         // for each arrival
   earliest: SparseList<ArrivalId?>,  // for each junction, the first of its arrivals to be visited
   queue: Heap<Visit>,
 }
 
-fn Search.new(net: read Network, conditions: read Conditions, start: Junction) -> Search {
-  require net.map.has_junction(start)
+fn Search.new(net: read Network, conditions: read Conditions, start: Start) -> Search {
+  require net.map.has_junction(start.junction())
+  proved require if start is :along(leg) { not conditions.closed.has(leg.street) }
   claim result.is_sound()
   claim identical(result.net, net)
     and identical(result.conditions, conditions)
     and result.start == start
 
-  prove is_reachable(net, conditions, start, start, 0)
+  first = first_visit(net, conditions, start)
 
   var labels = SparseList(net.arrivals.size, Label {}), queue = Heap<Visit>()
-  labels.set(start, Label { seconds: 0 })
-  queue.push(Visit { seconds: 0, arrival: start }, is_earlier)
+  labels.set(first.arrival, Label { seconds: first.seconds })
+  queue.push(first, is_earlier)
   earliest = SparseList<ArrivalId?>(net.map.junction_count, none)
-  Search { net, conditions, start, labels, earliest, queue }
+  Search { net, conditions, start, origin: first.arrival, labels, earliest, queue }
+}
+
+fn first_visit(net: Network, conditions: Conditions, start: Start) -> Visit {
+  :along(leg) = start else return Visit { seconds: 0, arrival: start.junction() }
+  exit = net.exits[leg.from].first_where(
+    it => it.street() == leg.street and net.arrivals[it.arrival].junction == leg.to
+  ) else panic("a trip's first leg can be driven")
+  Visit { seconds: conditions.traffic.reported(exit.way) else exit.seconds, arrival: exit.arrival }
 }
 
 // Carries the search on until it gets to a junction, and returns the earliest arrival there.
@@ -226,11 +237,11 @@ fn Search.legs_to(self, end: ArrivalId) -> List<Leg> {
   claim total_seconds(@net.map, @conditions, result) <= @time(end)
 
   var backward = List<Leg>(), at = end
-  while at != @start {
+  while at != @origin {
     invariant is_route(
       @net.map,
       @conditions,
-      @net.arrivals[at].junction,
+      :at(@net.arrivals[at].junction),
       @net.arrivals[end].junction,
       backward.reversed(),
     )
@@ -248,5 +259,6 @@ fn Search.legs_to(self, end: ArrivalId) -> List<Leg> {
     at = previous
   }
 
+  if @start is :along(first) { backward.push(first) }
   backward.reversed()
 }

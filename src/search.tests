@@ -3,7 +3,7 @@ import ./towns { Town, one_way, random_town, two_way }
 
 // A trip's time and streets.
 fn Town.directions(self, from: Junction, to: Junction) -> (Int, List<StreetId>)? {
-  route = try trip(Network(@map()), @conditions().value, from, to)
+  route = try trip(Network(@map()), @conditions().value, :at(from), to)
   (route.seconds, route.legs.map(leg => leg.street))
 }
 
@@ -53,9 +53,12 @@ test "the longest streets add up exactly" {
 test "trips and rows agree with the model, and every route can be driven" (seed: u64) {
   town = each(random_town(seed), random_town(seed).with_traffic(seed, 7))
   (net, conditions, junctions) = (Network(town.map()), town.conditions().value, town.junctions())
-  for from in junctions {
+  for from in town.starts() {
     times = town.model_times(from)
-    expect row(net, conditions, from, junctions + junctions) == times + times
+    if from is :at(source) {
+      expect row(net, conditions, source, junctions + junctions) == times + times
+    }
+
     for to in junctions {
       found = trip(net, conditions, from, to)
       expect found?.seconds == times[to]

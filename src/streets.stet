@@ -167,3 +167,13 @@ pub data RouteStep { street: StreetId, to: Junction }
 
 // One step of a route: the whole of a street, driven in one direction.
 pub data Leg { street: StreetId, from: Junction, to: Junction }
+
+// How a route has to begin: from a junction by any street, or with the whole of one leg.
+pub type Start = at(Junction) | along(Leg)
+
+pub fn Start.junction(self) -> Junction {
+  match self {
+    :at(junction) => junction
+    :along(leg) => leg.from
+  }
+}

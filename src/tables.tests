@@ -32,7 +32,7 @@ test "rows agree with the model" (seed: u64) {
   (roads, junctions) =
     (hierarchy_of<Narrow>(town, 1 + Int(seed % 4), each(CutKind.all)), town.junctions())
   for (from, times) in rows(roads, junctions + junctions, junctions + junctions) {
-    expect times == town.model_times(from).repeat(2)
+    expect times == town.model_times(:at(from)).repeat(2)
   }
 }
 

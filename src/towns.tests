@@ -2,7 +2,7 @@
 import bitset { BitSet }
 import random { Rng }
 import ./conditions { Conditions }
-import ./streets { Junction, Leg, Street, StreetId, StreetMap, Turn, way_along }
+import ./streets { Junction, Leg, Start, Street, StreetId, StreetMap, Turn, way_along }
 import ./traffic { Report, Seconds, Traffic }
 
 pub fn one_way(from: Junction, to: Junction, seconds: u32) -> Street {
@@ -62,6 +62,18 @@ pub fn Town.with_traffic(take self, seed: u64, slowest: u32) -> Town {
 
 pub fn Town.junctions(self) -> List<Junction> { List.filled_by(@size, junction => u32(junction)) }
 
+// Every junction, and each way in which a street can be driven, whether it's closed or not.
+pub fn Town.starts(self) -> List<Start> {
+  var starts = @junctions().map(junction => Start.at(junction))
+  for id, street in @streets {
+    starts.push(:along(Leg { street: u32(id), from: street.from, to: street.to }))
+    if street.is_one_way { continue }
+    starts.push(:along(Leg { street: u32(id), from: street.to, to: street.from }))
+  }
+
+  starts
+}
+
 // The model, which shares no code with the search. A driver is at a junction, and came by a street.
 data Driver { at: Junction, came_by: StreetId? = none }
 
@@ -79,9 +91,10 @@ fn Town.drive(self, driver: Driver, onto: StreetId) -> Driver? {
   Driver { at: street.from, came_by: onto }
 }
 
-// The time that these legs take, or none if they break a rule or don't join the two junctions.
-pub fn Town.time_along(self, from: Junction, to: Junction, legs: [Leg]) -> Int? {
-  var driver = Driver { at: from }
+// The time that these legs take, or none if they break a rule or don't begin and end as asked.
+pub fn Town.time_along(self, from: Start, to: Junction, legs: [Leg]) -> Int? {
+  if from is :along(first) and not legs.starts_with([first]) { return none }
+  var driver = Driver { at: from.junction() }
   for leg in legs {
     if leg.from != driver.at { return none }
     driver = try @drive(driver, leg.street)
@@ -92,8 +105,15 @@ pub fn Town.time_along(self, from: Junction, to: Junction, legs: [Leg]) -> Int? 
 }
 
 // Tries every street from everywhere that a driver can be, until no time gets any better.
-pub fn Town.model_times(self, from: Junction) -> List<Int?> {
-  var best = Map.of_pairs([(Driver { at: from }, 0)]), has_improved = true
+pub fn Town.model_times(self, from: Start) -> List<Int?> {
+  var best = Map<Driver, Int>(), has_improved = true
+  match from {
+    :at(at) => best[Driver { at }] = 0
+    :along(leg) => if @drive(Driver { at: leg.from }, leg.street) is some(driver) {
+      best[driver] = @seconds(leg.street, driver.at)
+    }
+  }
+
   while replace(edit has_improved, false) {
     for entry in best.entry_list() {
       for id in 0..@streets.size {

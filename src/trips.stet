@@ -18,13 +18,23 @@ import ./vetting
 pub fn trip<T: Time>(hierarchy: Hierarchy<T>, from: Junction, to: Junction) -> Route? {
   claim if succeeds and result is some(route) {
     is_timed_route(
-      hierarchy.layout.map.value, hierarchy.conditions.value, from, to, route.legs, route.seconds,
+      hierarchy.layout.map.value,
+      hierarchy.conditions.value,
+      :at(from),
+      to,
+      route.legs,
+      route.seconds,
     )
   }
 
   route = try find_route(hierarchy, from, to)
-  seconds =
-    vetting.time_along(hierarchy.layout.map.value, hierarchy.conditions.value, from, to, route.legs)
+  seconds = vetting.time_along(
+    hierarchy.layout.map.value,
+    hierarchy.conditions.value,
+    :at(from),
+    to,
+    route.legs,
+  )
   if seconds != route.seconds {
     panic("a route can be driven, in the time that was found for it")
   }

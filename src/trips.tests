@@ -20,10 +20,12 @@ test "trips agree with the model, and every route can be driven" (seed: u64) {
   town = each(random_town(seed), random_town(seed).with_traffic(seed, 7))
   roads = hierarchy_of<Narrow>(town, 1 + Int(seed % 4), each(CutKind.all))
   for from in town.junctions() {
-    for to, time in town.model_times(from) {
+    for to, time in town.model_times(:at(from)) {
       found = trip(roads, from, u32(to))
       expect found?.seconds == time
-      if found is some(route) { expect town.time_along(from, u32(to), route.legs) == time }
+      if found is some(route) {
+        expect town.time_along(:at(from), u32(to), route.legs) == time
+      }
     }
   }
 }
@@ -35,9 +37,9 @@ test "trips agree with the plain search, even if most streets take no time" (see
   for _ in 0..20 {
     (from, to) = (u32(rng.below(town.size)), u32(rng.below(town.size)))
     found = trip(roads, from, to)
-    expect found?.seconds == search.trip(net, roads.conditions.value, from, to)?.seconds
+    expect found?.seconds == search.trip(net, roads.conditions.value, :at(from), to)?.seconds
     if found is some(route) {
-      expect town.time_along(from, to, route.legs) == route.seconds
+      expect town.time_along(:at(from), to, route.legs) == route.seconds
     }
   }
 }
@@ -115,7 +117,7 @@ test "a van drives into a region to turn round, and leaves by the same gate" {
   }
 
   route = try trip(hierarchy_of<Narrow>(town, each(1, 2, 5), :across_streets), 0, 2)
-  expect route.seconds == 362 and town.time_along(0, 2, route.legs) == 362
+  expect route.seconds == 362 and town.time_along(:at(0), 2, route.legs) == 362
 }
 
 fn gate_count(shape: Shape) -> Int {
@@ -137,5 +139,5 @@ test "roads that are loaded as two one-way streets share gates, and close one at
   roads = hierarchy_of<Narrow>(town, 2, :across_streets)
   expect gate_count(roads.layout.whole.value) == gate_count(undivided.layout.whole.value)
   from = u32(seed % 20)
-  expect town.junctions().map(to => trip(roads, from, to)?.seconds) == town.model_times(from)
+  expect town.junctions().map(to => trip(roads, from, to)?.seconds) == town.model_times(:at(from))
 }

@@ -1,22 +1,24 @@
 // Drives a route over the map as it was loaded, so that the code that found it needn't be trusted.
 import ./conditions { Conditions }
 import ./driving { can_drive, can_follow, is_route, total_seconds }
-import ./streets { Junction, Leg, StreetMap, Turn, way_along }
+import ./streets { Junction, Leg, Start, StreetMap, Turn, way_along }
 
-// The time that these legs take, or none if they aren't a legal route between the two junctions.
+// The time that these legs take, or none if they aren't a legal route from that start to the
+// junction.
 pub fn time_along(
   map: StreetMap,
   conditions: Conditions,
-  from: Junction,
+  from: Start,
   to: Junction,
   legs: [Leg],
 ) -> Int? {
   claim (result is not none) == is_route(map, conditions, from, to, legs)
   claim if result is some(seconds) { seconds == total_seconds(map, conditions, legs) }
 
-  var at = from, seconds = 0
+  if from is :along(first) and legs.first() != first { return none }
+  var at = from.junction(), seconds = 0
   for i, leg in legs {
-    invariant is_route(map, conditions, from, at, legs[..i])
+    invariant is_route(map, conditions, :at(from.junction()), at, legs[..i])
       and seconds == total_seconds(map, conditions, legs[..i])
 
     street = try map.streets.get(leg.street)

@@ -2,17 +2,11 @@
 part of search
 
 // The legs are a route from the start, and leave a driver with this arrival's choice of turns.
-spec fn leads_to(
-  net: Network,
-  conditions: Conditions,
-  start: Junction,
-  id: Int,
-  legs: [Leg],
-) -> Bool {
+spec fn leads_to(net: Network, conditions: Conditions, start: Start, id: Int, legs: [Leg]) -> Bool {
   0 <= id < net.arrivals.size
     and is_route(net.map, conditions, start, net.arrivals[id].junction, legs)
     and if legs.size == 0 {
-      id == start
+      id == start.junction()
     } else {
       net.arrivals[id].stands_for(net.map, legs[legs.size - 1].street)
     }
@@ -21,7 +15,7 @@ spec fn leads_to(
 spec fn is_reachable(
   net: Network,
   conditions: Conditions,
-  start: Junction,
+  start: Start,
   id: Int,
   seconds: Int,
 ) -> Bool {
@@ -70,18 +64,23 @@ spec fn may_enter(net: Network, conditions: Conditions, arrival: Arrival, onto: 
   not is_banned(net.map, Turn { from, via: arrival.junction, onto })
 }
 
+spec fn first_legs(start: Start) -> [Leg] {
+  if start is :along(leg) { [leg] } else { [] }
+}
+
 spec fn Search.time(self, id: Int) -> Int { @labels.item(id).seconds }
 
 // Each time is that of a real route, and each label points back along a step that's allowed.
 spec fn Search.has_true_labels(self) -> Bool {
   @labels.size == @net.arrivals.size
-    and @start < @net.map.junction_count
-    and @time(@start) == 0
+    and leads_to(@net, @conditions, @start, @origin, first_legs(@start))
+    and @time(@origin) == total_seconds(@net.map, @conditions, first_legs(@start)) < unreached
+    and (every id in 0..@labels.size { @time(@origin) <= @time(id) })
     and (every id in 0..@labels.size {
       if @time(id) != unreached { is_reachable(@net, @conditions, @start, id, @time(id)) }
     })
     and every id in 0..@labels.size {
-      if @time(id) != unreached and id != @start { @points_back(id) }
+      if @time(id) != unreached and id != @origin { @points_back(id) }
     }
 }
 
@@ -157,7 +156,7 @@ spec fn Search.continues(self, before: Search) -> Bool {
 proof fn step_extends_route(
   net: Network,
   conditions: Conditions,
-  start: Junction,
+  start: Start,
   from: Int,
   street: StreetId,
   to: Int,
@@ -204,7 +203,7 @@ proof fn quick_route_is_known(search: Search, to: Junction, legs: [Leg]) {
   claim any id in 0..search.net.arrivals.size { search.keeps_up(id, legs) }
   decreases legs.size
 
-  if legs.size == 0 { return }
+  if legs.size == first_legs(search.start).size { return }
 
   (net, before, last) = (search.net, legs[..legs.size - 1], legs[legs.size - 1])
   prove total_seconds(net.map, search.conditions, legs)
