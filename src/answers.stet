@@ -22,7 +22,7 @@ pub fn trip_line(prepared: Prepared, trip: Trip) -> Text {
     }
   }
 
-  found = prepared.router.trip(trip.from, trip.to)
+  found = prepared.router.trip(:at(trip.from), trip.to)
   protocol.trip_line(trip.id, trip.snapshot.version, trip.from, found)
 }
 

@@ -50,9 +50,13 @@ pub fn Restrictions.node_count(self, junction: Junction) -> u32 {
   1 + @starts[junction + 1] - @starts[junction]
 }
 
+inline fn Restrictions.at(self, junction: Junction) -> [Restriction] {
+  @all[@starts[junction]..@starts[junction + 1]]
+}
+
 // Which of the junction's nodes this street leads to.
 pub inline fn Restrictions.arrival(self, junction: Junction, street: StreetId) -> u32 {
-  for i, restriction in @all[@starts[junction]..@starts[junction + 1]] {
+  for i, restriction in @at(junction) {
     if restriction.way_in == street { return u32(i + 1) }
   }
 
@@ -63,18 +67,18 @@ pub fn Restrictions.allows(self, junction: Junction, arrival: u32, link: Size) -
   arrival == 0 or (@all[@starts[junction] + arrival - 1].banned >> link) & 1 == 0
 }
 
-// `junctions` has each node's junction, or `no_junction` for a gate.
+// `ways_in` has the street that leads to each node, or `no_way_in` for a first node or a gate.
 pub type Numbering {
   first_nodes: List<Node>,
-  junctions: List<Junction>,
+  ways_in: List<StreetId>,
   gates: Map<StreetId, Node> = Map(),
 }
 
-const no_junction = u32.max_value()
+const no_way_in = u32.max_value()
 
 pub fn Numbering.new(map: StreetMap, restrictions: Restrictions, whole: Region) -> Numbering {
-  var numbering = Numbering { first_nodes: List.filled(map.junction_count, u32(0)), junctions: [] }
-  numbering.junctions.reserve_exact(map.junction_count + restrictions.all.size)
+  var numbering = Numbering { first_nodes: List.filled(map.junction_count, u32(0)), ways_in: [] }
+  numbering.ways_in.reserve_exact(map.junction_count + restrictions.all.size)
   numbering.add(map, restrictions, whole)
   numbering
 }
@@ -82,8 +86,9 @@ pub fn Numbering.new(map: StreetMap, restrictions: Restrictions, whole: Region) 
 fn Numbering.add(edit self, map: StreetMap, restrictions: Restrictions, region: Region) {
   for half in region.halves { @add(map, restrictions, half.value) }
   for junction in region.own {
-    @first_nodes[junction] = u32(@junctions.size)
-    for _ in 0..restrictions.node_count(junction) { @junctions.push(junction) }
+    @first_nodes[junction] = u32(@ways_in.size)
+    @ways_in.push(no_way_in)
+    for restriction in restrictions.at(junction) { @ways_in.push(restriction.way_in) }
   }
 
   // A road that's loaded as two one-way streets needs just one gate.
@@ -91,8 +96,8 @@ fn Numbering.add(edit self, map: StreetMap, restrictions: Restrictions, region: 
   for id in region.crossed {
     Street { from, to, is_one_way, .. } = map.streets[id]
     shares_gate = is_one_way and way_back == (from, to)
-    if not shares_gate { @junctions.push(no_junction) }
-    @gates[id] = u32(@junctions.size - 1)
+    if not shares_gate { @ways_in.push(no_way_in) }
+    @gates[id] = u32(@ways_in.size - 1)
     way_back = if is_one_way and not shares_gate { (to, from) } else { none }
   }
 }
@@ -113,6 +118,13 @@ pub fn Span.has(self, item: Int) -> Bool { @start <= item < @end }
 pub fn Numbering.nodes_at(self, junction: Junction) -> Span {
   start = @first_nodes[junction]
   var end = start + 1
-  while @junctions.get(end) == junction { end += 1 }
+  while end < @ways_in.size and @ways_in[end] != no_way_in { end += 1 }
   Span { start, end }
+}
+
+// The node of a driver who has come to the junction by this street, or else is setting off.
+pub fn Numbering.node_for(self, junction: Junction, came_by: StreetId?) -> Node {
+  street = came_by else return @first_nodes[junction]
+  Span { start, end } = @nodes_at(junction)
+  start + u32(@ways_in[start..end].find(street) else 0)
 }

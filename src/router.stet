@@ -12,7 +12,7 @@ import ./jobs { compute }
 import ./min_plus { Medium, Narrow, TooLong, Wide }
 import ./network { Network }
 import ./search { Route }
-import ./streets { Junction, StreetMap, Turn }
+import ./streets { Junction, Start, StreetMap, Turn }
 import ./tables { Targets }
 import ./trips
 
@@ -140,13 +140,13 @@ pub fn Router.conditions(self) -> read Conditions {
   }
 }
 
-pub fn Router.trip(self, from: Junction, to: Junction) -> Route? {
+pub fn Router.trip(self, from: Start, to: Junction) -> Route? {
   claim if succeeds and result is some(route) {
-    is_timed_route(@map(), @conditions(), :at(from), to, route.legs, route.seconds)
+    is_timed_route(@map(), @conditions(), from, to, route.legs, route.seconds)
   }
 
   claim if succeeds and self is :plain(_, _) {
-    is_travel_time(@map(), @conditions(), :at(from), to, result?.seconds)
+    is_travel_time(@map(), @conditions(), from, to, result?.seconds)
   }
 
   // What would harm a driver, said without the help of driving.stet.
@@ -159,6 +159,9 @@ pub fn Router.trip(self, from: Junction, to: Junction) -> Route? {
           .has(Turn { from: route.legs[i - 1].street, via: leg.from, onto: leg.street }))
     }
   }
+
+  // A moving driver's route begins with the leg that they're on.
+  claim if succeeds and result is some(route) and from is :along(leg) { route.legs.first() == leg }
 
   // A van is only sent back the way it came where no other street meets that one.
   claim if succeeds and result is some(route) and @map().bans_u_turns {
@@ -173,7 +176,7 @@ pub fn Router.trip(self, from: Junction, to: Junction) -> Route? {
     :narrow(roads) => trips.trip(roads, from, to)
     :medium(roads) => trips.trip(roads, from, to)
     :wide(roads) => trips.trip(roads, from, to)
-    :plain(net, conditions) => search.trip(net.value, conditions.value, :at(from), to)
+    :plain(net, conditions) => search.trip(net.value, conditions.value, from, to)
   }
 }
 

@@ -51,10 +51,12 @@ test "on any map, rows and trips agree with the plain search as closures and tim
     first = rng.below(town.size - spread + 1)
     stops = List.filled_by(12, _ => u32(first + rng.below(spread)))
     sources = router.row_order(stops[..5]).map(index => stops[index])
+    moving = try rng.choice(town.starts().filter(it => it is :along(_)))
     loop {
-      (rows, routes) = (
+      (rows, routes, onward) = (
         router.rows(sources, stops),
-        stops.map(to => router.trip(sources[0], to)),
+        stops.map(to => router.trip(:at(sources[0]), to)),
+        stops[..3].map(to => router.trip(moving, to)),
       ) catch TooLong(_) {
         router = router.widened(conditions)
         continue
@@ -67,6 +69,12 @@ test "on any map, rows and trips agree with the plain search as closures and tim
         route = found else continue
         expect town.time_along(:at(sources[0]), stops[i], route.legs) == route.seconds
         for leg in route.legs { used.push(leg.street) }
+      }
+
+      for i, found in onward {
+        expect found?.seconds == search.trip(net, conditions.value, moving, stops[i])?.seconds
+        route = found else continue
+        expect town.time_along(moving, stops[i], route.legs) == route.seconds
       }
 
       // The next closures and times are ones that matter.
@@ -98,14 +106,14 @@ test "a report gets the quickest kind of router that suits it" {
   slow = Town { ..town, times: Map.of_pairs([((0, 1), u32(seconds))]) }
   router = Router(Frozen.of(town.map())).under(slow.conditions())
   expect router.time_bits() == bits and router.rows([0], [1]) == [[seconds]]
-  expect router.trip(0, 1)?.seconds == seconds and router.trip(1, 0)?.seconds == 1
+  expect router.trip(:at(0), 1)?.seconds == seconds and router.trip(:at(1), 0)?.seconds == 1
 }
 
 test "a map where most ways into junctions have bans keeps the fast search" {
   streets = List.filled_by(3000, i => two_way(u32(i / 30), u32(i / 30 + 1), 1))
   bans = List.filled_by(3000, i => Turn { from: u32(i), via: u32(i / 30), onto: u32(i) })
   router = Router(Frozen.of(Town { size: 101, streets, bans }.map()))
-  expect router is :narrow(_) and router.trip(0, 100)?.seconds == 100
+  expect router is :narrow(_) and router.trip(:at(0), 100)?.seconds == 100
 }
 
 test "a router only takes wider times if they fit in about 6 GB" {

@@ -9,32 +9,22 @@ import ./min_plus { Rows, Time, blank, no_way }
 import ./nodes { Span }
 import ./search { Route }
 import ./shapes { Direction }
-import ./streets { Junction, Leg, StreetId, StreetMap, Turn, way_along }
+import ./streets { Junction, Leg, Start, StreetId, StreetMap, Turn, way_along }
 import ./traffic { Traffic }
 import ./unpacking { Goal, Hop, Piece }
 import ./vetting
 
 // The matrices aren't proved right, so each route is checked against the map and its conditions.
-pub fn trip<T: Time>(hierarchy: Hierarchy<T>, from: Junction, to: Junction) -> Route? {
+pub fn trip<T: Time>(hierarchy: Hierarchy<T>, from: Start, to: Junction) -> Route? {
   claim if succeeds and result is some(route) {
     is_timed_route(
-      hierarchy.layout.map.value,
-      hierarchy.conditions.value,
-      :at(from),
-      to,
-      route.legs,
-      route.seconds,
+      hierarchy.layout.map.value, hierarchy.conditions.value, from, to, route.legs, route.seconds,
     )
   }
 
   route = try find_route(hierarchy, from, to)
-  seconds = vetting.time_along(
-    hierarchy.layout.map.value,
-    hierarchy.conditions.value,
-    :at(from),
-    to,
-    route.legs,
-  )
+  seconds =
+    vetting.time_along(hierarchy.layout.map.value, hierarchy.conditions.value, from, to, route.legs)
   if seconds != route.seconds {
     panic("a route can be driven, in the time that was found for it")
   }
@@ -42,11 +32,27 @@ pub fn trip<T: Time>(hierarchy: Hierarchy<T>, from: Junction, to: Junction) -> R
   route
 }
 
-fn find_route<T: Time>(hierarchy: Hierarchy<T>, from: Junction, to: Junction) -> Route? {
+fn find_route<T: Time>(hierarchy: Hierarchy<T>, from: Start, to: Junction) -> Route? {
+  :along(first) = from else return route_onward(hierarchy, from.junction(), none, to)
+  if hierarchy.conditions.closed.has(first.street) { return none }
+  var route = try route_onward(hierarchy, first.to, first.street, to)
+  way = way_along(first.street, first.from, first.to)
+  route.seconds += hierarchy.conditions.traffic.seconds(hierarchy.layout.map.value, way)
+  route.legs.insert(0, first)
+  route
+}
+
+// A driver who came by a street keeps to the bans on turning from it.
+fn route_onward<T: Time>(
+  hierarchy: Hierarchy<T>,
+  from: Junction,
+  came_by: StreetId?,
+  to: Junction,
+) -> Route? {
   if from == to { return Route { seconds: 0, legs: [] } }
 
   numbering = hierarchy.layout.numbering
-  start = numbering.first_node(from)
+  start = numbering.node_for(from, came_by)
   var out = Climb(hierarchy.whole.value, Span { start, end: start + 1 }, :outward)
   var back = Climb(hierarchy.whole.value, numbering.nodes_at(to), :inward)
   meeting = meet(edit out, edit back) else {
@@ -65,6 +71,7 @@ fn find_route<T: Time>(hierarchy: Hierarchy<T>, from: Junction, to: Junction) ->
       hierarchy.layout.map.value,
       hierarchy.conditions.traffic,
       from,
+      came_by,
       to,
       unpacking.streets_of(pieces),
     ),
@@ -260,6 +267,7 @@ fn legs_along(
   map: StreetMap,
   traffic: Traffic,
   from: Junction,
+  came_by: StreetId?,
   to: Junction,
   streets: [StreetId],
 ) -> List<Leg> {
@@ -272,17 +280,17 @@ fn legs_along(
     Leg { street: id, from: replace(edit at, other_end), to: other_end }
   })
 
-  if least_seconds == 0 { without_loops(map, to, legs) } else { legs }
+  if least_seconds == 0 { without_loops(map, came_by, to, legs) } else { legs }
 }
 
 // A loop that takes no time leaves a route as quick, but no driver wants it unless a ban does.
-fn without_loops(map: StreetMap, to: Junction, legs: [Leg]) -> List<Leg> {
+fn without_loops(map: StreetMap, came_by: StreetId?, to: Junction, legs: [Leg]) -> List<Leg> {
   var kept = List<Leg>(), departures = Map<Junction, List<Size>>()
   for leg in legs {
     if leg.from == to { break }
     shortcut = copy departures.get_or_insert(leg.from, []).first_where(at => {
-      at == 0
-        or not map.forbids(Turn { from: kept[at - 1].street, via: leg.from, onto: leg.street })
+      way_in = if at == 0 { came_by else return true } else { kept[at - 1].street }
+      not map.forbids(Turn { from: way_in, via: leg.from, onto: leg.street })
     })
 
     if shortcut is some(at) {

@@ -19,13 +19,11 @@ fn hierarchy_of<T: Time>(town: Town, leaf_size: Size, kind: CutKind) -> Hierarch
 test "trips agree with the model, and every route can be driven" (seed: u64) {
   town = each(random_town(seed), random_town(seed).with_traffic(seed, 7))
   roads = hierarchy_of<Narrow>(town, 1 + Int(seed % 4), each(CutKind.all))
-  for from in town.junctions() {
-    for to, time in town.model_times(:at(from)) {
+  for from in town.starts() {
+    for to, time in town.model_times(from) {
       found = trip(roads, from, u32(to))
       expect found?.seconds == time
-      if found is some(route) {
-        expect town.time_along(:at(from), u32(to), route.legs) == time
-      }
+      if found is some(route) { expect town.time_along(from, u32(to), route.legs) == time }
     }
   }
 }
@@ -34,12 +32,14 @@ test "trips agree with the plain search, even if most streets take no time" (see
   town = random_grid(seed, 14, 11, [u32(0), 1, 30][Int(seed % 3)])
   (roads, net) = (hierarchy_of<Narrow>(town, 8, each(CutKind.all)), Network(town.map()))
   var rng = random.new(seed)
-  for _ in 0..20 {
-    (from, to) = (u32(rng.below(town.size)), u32(rng.below(town.size)))
+  legs = town.starts().filter(it => it is :along(_))
+  for i in 0..40 {
+    from = if i < 20 { Start.at(u32(rng.below(town.size))) } else { try rng.choice(legs) }
+    to = u32(rng.below(town.size))
     found = trip(roads, from, to)
-    expect found?.seconds == search.trip(net, roads.conditions.value, :at(from), to)?.seconds
+    expect found?.seconds == search.trip(net, roads.conditions.value, from, to)?.seconds
     if found is some(route) {
-      expect town.time_along(:at(from), to, route.legs) == route.seconds
+      expect town.time_along(from, to, route.legs) == route.seconds
     }
   }
 }
@@ -56,7 +56,7 @@ test "with no bans, no route passes a junction twice" (seed: u64) {
   roads = hierarchy_of<Narrow>(town, 4, each(CutKind.all))
   from = u32(seed % 64)
   for to in town.junctions() {
-    route = trip(roads, from, to) else continue
+    route = trip(roads, :at(from), to) else continue
     expect Set.of(route.legs.map(leg => leg.to) + [from]).size == route.legs.size + 1
   }
 }
@@ -65,11 +65,11 @@ test "a time is exact or too long, and never passes for no route" {
   (length, seconds) = (each(2..12), each(2000, 4000, 8191, 8192, 16_383, 16_384))
   streets = List.filled_by(length, i => one_way(u32(i), u32(i + 1), u32(seconds)))
   town = Town { size: length + 1, streets }
-  expect trip(hierarchy_of<Wide>(town, 2, each(CutKind.all)), 0, u32(length))?.seconds
+  expect trip(hierarchy_of<Wide>(town, 2, each(CutKind.all)), :at(0), u32(length))?.seconds
     == length * seconds
   found = trip(
     hierarchy_of<Narrow>(town, each(2, 8), each(CutKind.all)),
-    0,
+    :at(0),
     u32(length),
   ) catch TooLong(_) {
     return
@@ -90,7 +90,7 @@ test "a route crosses a region that has a long border and no junctions of its ow
   graph = Graph { map: map.value, links, restrictions, numbering, max_places: 100 }
   shape = graph.outline(whole, Span { start: 0, end: 0 }).shape
   layout = Layout { map, numbering: Frozen.of(numbering), whole: shape }
-  route = try trip(Hierarchy<Narrow>.new(layout, Frozen.of(Conditions {})), 38, 39)
+  route = try trip(Hierarchy<Narrow>.new(layout, Frozen.of(Conditions {})), :at(38), 39)
   expect route.legs.map(leg => leg.street) == [0, 1]
 }
 
@@ -103,7 +103,7 @@ test "a route from matrices that have missed a closure or a report is never retu
   }
 
   sim.allow_panics(1)
-  expect tasks.isolated(() => trip(stale, 0, 1)) fails tasks.StopReport { .. }
+  expect tasks.isolated(() => trip(stale, :at(0), 1)) fails tasks.StopReport { .. }
 }
 
 test "a van drives into a region to turn round, and leaves by the same gate" {
@@ -116,8 +116,20 @@ test "a van drives into a region to turn round, and leaves by the same gate" {
     bans_u_turns: true,
   }
 
-  route = try trip(hierarchy_of<Narrow>(town, each(1, 2, 5), :across_streets), 0, 2)
+  route = try trip(hierarchy_of<Narrow>(town, each(1, 2, 5), :across_streets), :at(0), 2)
   expect route.seconds == 362 and town.time_along(:at(0), 2, route.legs) == 362
+}
+
+test "a loop that takes no time is kept if the turn after the first leg needs it" {
+  town = Town {
+    size: 4,
+    streets: [one_way(0, 1, 5), one_way(1, 2, 5), two_way(1, 3, 0)],
+    bans: [Turn { from: 0, via: 1, onto: 1 }],
+  }
+
+  roads = hierarchy_of<Narrow>(town, each(1, 4), each(CutKind.all))
+  route = try trip(roads, :along(Leg { street: 0, from: 0, to: 1 }), 2)
+  expect route.legs.map(leg => leg.street) == [0, 2, 2, 1]
 }
 
 fn gate_count(shape: Shape) -> Int {
@@ -139,5 +151,6 @@ test "roads that are loaded as two one-way streets share gates, and close one at
   roads = hierarchy_of<Narrow>(town, 2, :across_streets)
   expect gate_count(roads.layout.whole.value) == gate_count(undivided.layout.whole.value)
   from = u32(seed % 20)
-  expect town.junctions().map(to => trip(roads, from, to)?.seconds) == town.model_times(:at(from))
+  expect town.junctions().map(to => trip(roads, :at(from), to)?.seconds)
+    == town.model_times(:at(from))
 }
