@@ -67,7 +67,7 @@ test "unsent rows pause a table, and a trip overtakes them" {
   var agenda = Agenda()
   expect agenda.add_table(table_of(1, 100))
   while agenda.begin_row() is not none { agenda.finish_row(1, "row\n") }
-  agenda.add_trip(Trip { id: 2, snapshot: snapshot(), from: 0, to: 0 }, prepared())
+  agenda.add_trip(Trip { id: 2, snapshot: snapshot(), from: :at(0), to: 0 }, prepared())
   trips = try agenda.next_trips(1)
   expect trips.map(trip => trip.id) == [2]
   agenda.finish_trips(trips, "route\n")
@@ -78,7 +78,7 @@ test "unsent rows pause a table, and a trip overtakes them" {
 test "unsent routes pause the trips, until they're taken" {
   var agenda = Agenda()
   for id in [u64(1), 2] {
-    agenda.add_trip(Trip { id, snapshot: snapshot(), from: 0, to: 0 }, prepared())
+    agenda.add_trip(Trip { id, snapshot: snapshot(), from: :at(0), to: 0 }, prepared())
   }
 
   long_route = " 1>1".repeat(100_000)
@@ -143,7 +143,7 @@ test "the last batch has the rows that are left" {
 test "a network's router is kept for just as long as it has open calls" {
   var agenda = Agenda()
   network = snapshot().network
-  agenda.add_trip(Trip { id: 1, snapshot: snapshot(), from: 0, to: 0 }, prepared())
+  agenda.add_trip(Trip { id: 1, snapshot: snapshot(), from: :at(0), to: 0 }, prepared())
   expect agenda.add_table(table_of(2, 1))
   agenda.keep_table_router(prepared())
   expect agenda.last_trip_router() is not none
@@ -200,7 +200,7 @@ test "trips are only searched together if they have the same version" {
   for id in 0..6 {
     if id is 0 | 2 { _ = roads.load(small_router()) }
     agenda.add_trip(
-      Trip { id: u64(id), snapshot: roads.snapshot_for([]), from: 0, to: 0 },
+      Trip { id: u64(id), snapshot: roads.snapshot_for([]), from: :at(0), to: 0 },
       prepared(),
     )
   }
@@ -232,7 +232,7 @@ test "whatever a client asks for, little is kept while it isn't reading, and all
   for at, call in calls {
     match call {
       :trips(count) => for id in 100 * at..100 * at + count % 30 {
-        agenda.add_trip(Trip { id: u64(id), snapshot: roads, from: 0, to: 0 }, router)
+        agenda.add_trip(Trip { id: u64(id), snapshot: roads, from: :at(0), to: 0 }, router)
         answer_count += 1
       }
       :table(rows) => if agenda.add_table(table_of(u64(100 * at), rows % 30)) {

@@ -6,10 +6,10 @@ import ./protocol { CallId }
 import ./router { Plan }
 import ./search { Route }
 import ./state { Snapshot, Version }
-import ./streets { Junction }
+import ./streets { Junction, Start }
 import ./wording { trip_text }
 
-pub data Trip { id: CallId, snapshot: Snapshot, from: Junction, to: Junction }
+pub data Trip { id: CallId, snapshot: Snapshot, from: Start, to: Junction }
 
 pub fn trip_line(prepared: Prepared, trip: Trip) -> Text {
   require prepared.serves(trip.snapshot)
@@ -17,23 +17,23 @@ pub fn trip_line(prepared: Prepared, trip: Trip) -> Text {
   // The line gives a legal route and its true time, in the version that it names, or else none.
   claim if succeeds {
     any found: Route? {
-      result.bytes == trip_text(trip.id, prepared.snapshot.version, trip.from, found)
+      result.bytes == trip_text(trip.id, prepared.snapshot.version, trip.from.junction(), found)
         and may_answer(prepared, trip, found)
     }
   }
 
-  found = prepared.router.trip(:at(trip.from), trip.to)
-  protocol.trip_line(trip.id, trip.snapshot.version, trip.from, found)
+  found = prepared.router.trip(trip.from, trip.to)
+  protocol.trip_line(trip.id, trip.snapshot.version, trip.from.junction(), found)
 }
 
 // Only the plain search is proved to find the quickest route, and to miss none.
 pub spec fn may_answer(prepared: Prepared, trip: Trip, found: Route?) -> Bool {
   (map, conditions) = (prepared.network.map, prepared.snapshot.conditions.value)
   (if found is some(route) {
-    is_timed_route(map, conditions, :at(trip.from), trip.to, route.legs, route.seconds)
+    is_timed_route(map, conditions, trip.from, trip.to, route.legs, route.seconds)
   })
     and if prepared.router is :plain(_, _) {
-      is_travel_time(map, conditions, :at(trip.from), trip.to, found?.seconds)
+      is_travel_time(map, conditions, trip.from, trip.to, found?.seconds)
     }
 }
 

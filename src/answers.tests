@@ -9,7 +9,7 @@ test "a router for one version never answers for another" {
   _ = roads.set_closed([0], true)
   snapshot = roads.snapshot_for([])
   stale = try roads.router_for(snapshot.network)
-  trip = Trip { id: 7, snapshot, from: 0, to: 1 }
+  trip = Trip { id: 7, snapshot, from: :at(0), to: 1 }
   table = Frozen.of(Table { id: 8, snapshot, sources: [0], targets: [1], row_order: [0] })
 
   sim.allow_panics(2)

@@ -8,8 +8,8 @@ import ./state { Refusal, Version }
 import ./streets { Junction, MapError, RouteStep, Street, StreetId, Turn }
 import ./tables { Sheet, entry_at }
 import ./wording {
-  entry_text, kind_of, leg_text, row_text, say_steps, says_call, says_command, says_map_line,
-  says_report_line, says_street, says_stretch, spell_all, trip_text,
+  entry_text, kind_of, leg_text, row_text, say_steps, says_call, says_command, says_departure,
+  says_map_line, says_report_line, says_street, says_stretch, spell_all, trip_text,
 }
 
 pub const max_line_size = 256 << 10
@@ -26,9 +26,12 @@ pub type Command =
   | closures(Version)
   | traffic
   | times(Version, steps: List<RouteStep>)
-  | trip(from: Junction, to: Junction)
+  | trip(from: Departure, to: Junction)
   | table(sources: List<Junction>, targets: List<Junction>)
   | cancel
+
+// A trip's start, as its call writes it.
+pub type Departure = junction(Junction) | step(RouteStep)
 
 // The lines that follow a `load`.
 pub type MapLine = street(Street) | ban(Turn) | no_u_turns | end
@@ -61,7 +64,7 @@ fn parse_command(name: [u8], arguments: [[u8]]) -> Command? {
     ("traffic", []) => :traffic
     ("times", [version, ..]) =>
       :times(try Int.of(try version.to_u64()), try parse_steps(arguments[1..]))
-    ("trip", [from, to]) => :trip(try parse_number(from), try parse_number(to))
+    ("trip", [from, to]) => :trip(try parse_departure(from), try parse_number(to))
     ("cancel", []) => :cancel
     ("table", _) => {
       split = try arguments.find_where(word => word == "to")
@@ -109,6 +112,14 @@ fn parse_stretch(word: [u8]) -> Stretch? {
 
   at = word.find('>') else return Stretch { street: try parse_number(word), toward: none }
   Stretch { street: try parse_number(word[..at]), toward: try parse_number(word[at + 1..]) }
+}
+
+fn parse_departure(word: [u8]) -> Departure? {
+  claim every meant: Departure { (result == meant) == says_departure(word, meant) }
+
+  if parse_number(word) is some(junction) { return :junction(junction) }
+  stretch = try parse_stretch(word)
+  :step(RouteStep { street: stretch.street, to: try stretch.toward })
 }
 
 fn parse_steps(words: [[u8]]) -> List<RouteStep>? {

@@ -24,7 +24,8 @@ test "no bytes make a parser panic" (line: List<u8>) {
   _ = parse_report_line(line)
 }
 
-expect parse_call("8 trip 3 4") == Call { id: 8, command: :trip(3, 4) }
+expect parse_call("8 trip 3 4") == Call { id: 8, command: :trip(:junction(3), 4) }
+expect parse_call("8 trip 2>3 4")?.command == :trip(:step(RouteStep { street: 2, to: 3 }), 4)
 expect parse_call("9 close 3 4") == Call { id: 9, command: :close([3, 4]) }
 expect parse_call("9 reopen 3 x") is none
 expect parse_call("5 table 1 2 to 3") == Call { id: 5, command: :table([1, 2], [3]) }
@@ -68,4 +69,23 @@ test "a malformed line of a report is rejected" {
   )
 
   expect parse_report_line(line) is none
+}
+
+test "a step has to be whole, and only a trip's start may be one" {
+  call = each(
+    "trip 0> 1",
+    "trip >0 1",
+    "trip 0>1>2 1",
+    "trip 0 > 1 2",
+    "trip 0>1",
+    "trip 0>1 1>2 2",
+    "trip 4294967296>1 2",
+    "trip 0>4294967296 2",
+    "trip 0 0>1",
+    "trip 0>1 1>2",
+    "table 0>1 to 2",
+    "table 0 to 0>1",
+  )
+
+  expect parse_call("1 {call}") is none
 }

@@ -5,7 +5,7 @@ import ./driving { can_drive, leg_seconds }
 import ./history { History }
 import ./prepared { Prepared }
 import ./router { Router }
-import ./streets { Junction, Leg, RouteStep, StreetId, StreetMap, WayId }
+import ./streets { Junction, Leg, RouteStep, Street, StreetId, StreetMap, WayId }
 import ./time_history { TimeHistory }
 import ./traffic { Report, Seconds }
 
@@ -219,6 +219,26 @@ pub fn State.times_at(self, version: Version, steps: [RouteStep]) -> List<u32> {
   var times = Map.of(ways, way => (way, traffic.seconds(map, way)))
   @time_history.rewind(edit times, version)
   ways.map(way => times.get(way) else panic("each way has a time"))
+}
+
+// The leg that a step stands for in the latest network, whether its street is closed or not.
+pub fn State.leg_for(self, step: RouteStep) -> Leg {
+  claim if succeeds { result.street == step.street and result.to == step.to }
+  claim if succeeds and @prepared is some(it) { can_drive(it.network.map, result) }
+
+  // No step that can be driven is refused.
+  claim if fails and @prepared is some(it) {
+    every from: Junction {
+      not can_drive(it.network.map, Leg { street: step.street, from, to: step.to })
+    }
+  }
+
+  prepared = @prepared else fail Refusal.no_network
+  map = prepared.router.map()
+  if not map.has_street(step.street) { fail Refusal.no_such_street }
+  if map.way_toward(step.street, step.to) is none { fail Refusal.no_such_direction }
+  Street { from, to, .. } = map.streets[step.street]
+  Leg { street: step.street, from: if step.to == to { from } else { to }, to: step.to }
 }
 
 // The snapshot that a new call about these junctions is to use.

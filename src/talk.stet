@@ -10,8 +10,8 @@ import ./loading { Load }
 import ./prepared { Prepared }
 import ./protocol { Call, CallId, Goodbye }
 import ./reporting { Reporting }
-import ./state { Refusal, Roads, Snapshot }
-import ./streets { Junction, StreetId }
+import ./state { Refusal, Roads, Snapshot, State }
+import ./streets { Junction, Start, StreetId }
 import ./workers
 
 // Reading and sending take turns, so that neither a flood of calls nor one of answers stops the
@@ -161,13 +161,21 @@ fn Session.start(edit self, call: Call) {
       times = shared_state.read(Roads, roads => roads.times_at(version, steps))
       Calls.reply(protocol.seconds_line(id, version, times))
     }
-    :trip(from, to) => {
-      (snapshot, prepared) = roads_for([from, to])
+    :trip(departure, to) => {
+      (from, (snapshot, prepared)) = shared_state.read(Roads, roads => {
+        start: Start = match departure {
+          :junction(junction) => :at(junction)
+          :step(step) => :along(roads.leg_for(step))
+        }
+
+        (start, roads_for(roads, [start.junction(), to]))
+      })
+
       Calls.add_trip(Trip { id, snapshot, from, to }, prepared)
     }
     :cancel => Calls.cancel_table(id)
     :table(sources, targets) => {
-      (snapshot, prepared) = roads_for(sources + targets)
+      (snapshot, prepared) = shared_state.read(Roads, roads => roads_for(roads, sources + targets))
       row_order = prepared.router.row_order(sources)
       is_added = Calls.add_table(Frozen.of(Table { id, snapshot, sources, targets, row_order }))
       if not is_added { fail Refusal.too_many_tables }
@@ -176,12 +184,10 @@ fn Session.start(edit self, call: Call) {
   }
 }
 
-fn roads_for(junctions: [Junction]) -> (Snapshot, Frozen<Prepared>) {
-  shared_state.read(Roads, roads => {
-    snapshot = roads.snapshot_for(junctions)
-    prepared = roads.router_for(snapshot.network) else panic("the latest network has a router")
-    (snapshot, prepared)
-  })
+fn roads_for(roads: State, junctions: [Junction]) -> (Snapshot, Frozen<Prepared>) {
+  snapshot = roads.snapshot_for(junctions)
+  prepared = roads.router_for(snapshot.network) else panic("the latest network has a router")
+  (snapshot, prepared)
 }
 
 fn set_closed(id: CallId, ids: [StreetId], is_closed: Bool) {

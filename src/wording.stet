@@ -1,7 +1,7 @@
 // What the words of each call mean, and what a route or a row has to be, byte for byte. Only claims
 // use this.
 import ./digits { spells }
-import ./protocol { Call, CallId, Command, MapLine, ReportLine, Stretch }
+import ./protocol { Call, CallId, Command, Departure, MapLine, ReportLine, Stretch }
 import ./search { Route }
 import ./state { Version }
 import ./streets { Junction, Leg, RouteStep, Street }
@@ -22,7 +22,7 @@ pub spec fn says_command(name: [u8], rest: [List<u8>], command: Command) -> Bool
       and spells(rest[0], version)
       and say_steps(rest[1..], steps)
     :trip(from, to) =>
-      name == "trip" and rest.size == 2 and spells(rest[0], from) and spells(rest[1], to)
+      name == "trip" and rest.size == 2 and says_departure(rest[0], from) and spells(rest[1], to)
     :table(sources, targets) => name == "table"
       and sources.size < rest.size
       and rest[sources.size] == "to"
@@ -77,6 +77,13 @@ pub spec fn says_stretch(word: [u8], stretch: Stretch) -> Bool {
   junction = stretch.toward else return spells(word, stretch.street)
   any at in 0..word.size {
     word[at] == '>' and spells(word[..at], stretch.street) and spells(word[at + 1..], junction)
+  }
+}
+
+pub spec fn says_departure(word: [u8], departure: Departure) -> Bool {
+  match departure {
+    :junction(junction) => spells(word, junction)
+    :step(step) => says_stretch(word, Stretch { street: step.street, toward: step.to })
   }
 }
 

@@ -22,7 +22,10 @@ fn close(street: u32) -> Snapshot {
 }
 
 fn add_trip(id: Int, snapshot: Snapshot) {
-  Calls.add_trip(Trip { id: u64(id), snapshot, from: 0, to: 1 }, newest_router(snapshot.network))
+  Calls.add_trip(
+    Trip { id: u64(id), snapshot, from: :at(0), to: 1 },
+    newest_router(snapshot.network),
+  )
 }
 
 fn output_after_a_while() -> Text {
