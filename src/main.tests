@@ -4,7 +4,7 @@ import tasks
 import server/scenarios { checkpoint, close, send_sigterm, server_log, wait, write_bytes }
 import ./network { Network }
 import ./search
-import ./streets { Leg, Turn }
+import ./streets { Leg, Start, Turn }
 import ./towns { Town, one_way, two_way }
 
 with scenarios
@@ -369,17 +369,26 @@ fn ring_town(seconds: u32, edit rng: Rng) -> Town {
   Town { ..ring, bans: [Turn { from: 0, via: 0, onto: 1 }] }
 }
 
-// Trips and tables, with a closure after each. A call's id is its position.
-fn mixed_calls(edit rng: Rng) -> List<Text> {
-  List.filled_by(12, id => {
+// Trips and tables, with a closure after each. A call's id is its position, and the last two
+// trips start from steps.
+fn mixed_calls(ring: Town, edit rng: Rng) -> List<Text> {
+  List.filled_by(15, id => {
     stops = List.filled_by(6, _ => "{rng.below(120)}")
     streets = List.filled_by([1, 3, 30][rng.below(3)], _ => "{rng.below(12)}")
     match id % 4 {
+      0 | 2 if id >= 12 => "{id} trip {random_step(ring, edit rng)} {stops[0]}"
       0 => "{id} table {stops[..3].join(" ")} to {stops[3..].join(" ")}"
       2 => "{id} trip {stops[0]} {stops[1]}"
       else => "{id} {["close", "close", "reopen"][rng.below(3)]} {streets.join(" ")}"
     }
   })
+}
+
+// Half of these are on the streets that get closed.
+fn random_step(ring: Town, edit rng: Rng) -> Text {
+  id = rng.below([12, ring.streets.size][rng.below(2)])
+  street = ring.streets[id]
+  "{id}>{if street.is_one_way or rng.below(2) == 0 { street.to } else { street.from }}"
 }
 
 fn number(word: Str) -> u32 { u32(word.to_int() else panic("\"{word}\" isn't a number")) }
@@ -399,12 +408,12 @@ test "while clients close streets at once, each answer is right for the version 
   set_time_limit(120s)
   var rng = random.new(seed)
   ring = ring_town([u32(20), 150, 400, 20_000_000][rng.below(4)], edit rng)
-  (net, calls) = (Network(ring.map()), List.filled_by(3, _ => mixed_calls(edit rng)))
+  (net, calls) = (Network(ring.map()), List.filled_by(3, _ => mixed_calls(ring, edit rng)))
   with_server(() => {
     load_ring(ring, seed)
     replies = tasks.map_index(3, i => send("client-{i}", calls[i].join("\n") + "\n"))
     for i, reply in replies {
-      expect reply.lines().size == 6 + 3 + 3 * 4
+      expect reply.lines().size == 7 + 5 + 3 * 4
       for line in reply.lines() {
         words = line.words().list()
         if words[1] is "ok" | "done" { continue }
@@ -423,6 +432,12 @@ fn is_confirmed_by(reply: Str, id: u32, version: u32) -> Bool {
   reply.lines().any(line => line.strip_prefix("{id} ok ") is some(rest) and number(rest) <= version)
 }
 
+fn start_of(now: Town, word: Str) -> Start {
+  (first, toward) = word.cut('>')
+  (street, to) = (number(first), number(toward else return :at(number(word))))
+  :along(Leg { street, from: now.streets[street].from ^ now.streets[street].to ^ to, to })
+}
+
 fn expect_right(now: Town, net: Network, call: [Str], answer: [Str]) {
   conditions = now.conditions().value
   if answer[1] == "row" {
@@ -431,17 +446,18 @@ fn expect_right(now: Town, net: Network, call: [Str], answer: [Str]) {
     return
   }
 
-  (from, to) = (number(call[2]), number(call[3]))
-  seconds = search.trip(net, conditions, :at(from), to)?.seconds
+  (from, to) = (start_of(now, call[2]), number(call[3]))
+  seconds = search.trip(net, conditions, from, to)?.seconds
   expect answer[1] == if seconds is none { "no_route" } else { "route" }
   if seconds is none { return }
-  var at = from
+  var at = number(answer[4])
+  expect at == from.junction()
   legs = answer[5..].map(step => {
     (street, next) = step.cut('>')
     Leg { street: number(street), from: replace(edit at, number(next else "")), to: at }
   })
 
-  expect answer[3].to_int() == seconds and now.time_along(:at(from), to, legs) == seconds
+  expect answer[3].to_int() == seconds and now.time_along(from, to, legs) == seconds
 }
 
 test "calls whose totals outgrow their router go on with a wider one, under their own closures" {
@@ -721,7 +737,7 @@ test "while clients report traffic at once, each answer has the whole reports up
   set_time_limit(120s)
   var rng = random.new(seed)
   ring = ring_town([u32(20), 150, 20_000_000][rng.below(3)], edit rng)
-  (net, plans) = (Network(ring.map()), List.filled_by(3, _ => mixed_calls(edit rng)))
+  (net, plans) = (Network(ring.map()), List.filled_by(3, _ => mixed_calls(ring, edit rng)))
   calls = plans.map(plan => List.filled_by(plan.size, id => {
     if id % 2 == 1 and rng.below(4) > 0 { random_report(id, ring, edit rng) } else { plan[id] }
   }))
@@ -739,7 +755,7 @@ test "while clients report traffic at once, each answer has the whole reports up
 
     var changes = List<(u32, Text)>(), towns: List<Town> = [ring]
     for i, reply in replies {
-      expect reply.lines().size == 6 + 3 + 3 * 4
+      expect reply.lines().size == 7 + 5 + 3 * 4
       for line in reply.lines() {
         if line.words().list() is [id, "ok", version] {
           changes.push((number(version), calls[i][number(id)]))
