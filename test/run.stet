@@ -102,6 +102,7 @@ fn the_longest_report_is_taken(edit client: Client) {
   verify(client.ask("{text}reset\nend\n") == "6 error too_large 8000001", "one more is too much")
   verify(client.ask("{text}end\n") == "6 ok 3", "the longest report is taken")
   verify(client.ask("7 trip 7 40008\n").starts_with("7 route 3 43 7 "), "a trip uses it")
+  verify(client.ask("7 trip 12>7 40008\n").starts_with("7 route 3 46 6 12>7 "), "so does a step")
   verify(client.ask("8 times 2\n") == "8 error version_forgotten", "it's over a million changes")
 
   // This line is nearly as long as a line may be.
