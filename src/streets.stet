@@ -1,6 +1,6 @@
 // A street network as the app describes it.
 import bitset { BitSet }
-import ./driving { can_drive, is_banned }
+import ./driving { can_begin, can_drive, is_banned }
 
 pub const max_junctions = 2_000_000
 pub const max_streets = 4_000_000
@@ -172,6 +172,11 @@ pub data Leg { street: StreetId, from: Junction, to: Junction }
 pub type Start = at(Junction) | along(Leg)
 
 pub fn Start.junction(self) -> Junction {
+  // A route's line gives this as the junction that its first step leaves.
+  claim every leg: Leg {
+    if can_begin(self, leg) { leg.from == result }
+  }
+
   match self {
     :at(junction) => junction
     :along(leg) => leg.from
