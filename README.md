@@ -34,6 +34,8 @@ Send the lines marked `>`, for instance with `nc 127.0.0.1 7400`. The network is
     6 ok 3
     > 7 times 3 3>3 3>0
     7 seconds 3 250 100
+    > 8 trip 0>1 3
+    8 route 3 370 0 0>1 0>0 3>3
 
 ## The protocol
 A call is a line of words that begins with an ID, a number of your choosing. Every line of its answer begins with the same ID. You can send calls without waiting, and their answers come in any order, so keep reading while you send. An ID is free again once its answer is complete.
@@ -48,10 +50,13 @@ Every load, closure, reopening and traffic report makes a new VERSION, which sta
 | `ID traffic`, the lines below, and `end` | `ID ok VERSION` |
 | `ID times VERSION STREET>JUNCTION…` | `ID seconds VERSION SECONDS…`, with each step's time, whether it's closed or not |
 | `ID trip FROM TO` | `ID route VERSION SECONDS FROM STREET>JUNCTION…`, or `ID no_route VERSION` |
+| `ID trip STREET>JUNCTION TO` | The same, for the quickest route that begins with that step |
 | `ID table SOURCE… to TARGET…` | `ID row VERSION INDEX SECONDS…` for each source as it finishes, and then `ID done VERSION`. INDEX is the source's position, from 0, and `-` means no route |
 | `ID cancel`, with an open table's ID | None of its own. The table sends the rows that it had begun, and ends with `ID canceled VERSION` |
 
 Junctions are numbered from 0. So are streets, in the order of their lines.
+
+A trip from a step is for a driver who's on the way. The route's FROM is the junction that the step leaves, and its SECONDS include the step's whole time. If the step leads to TO, the route is just that step. The turn after it keeps to the bans and to `no_u_turns`, and a step on a closed street gets `no_route`, wherever TO is. The errors, in order, are `no_network`, `no_such_street`, `no_such_direction` and `no_such_junction`. Only a trip's start may be a step.
 
 | Line of a load | Meaning |
 |-|-|
@@ -75,7 +80,7 @@ When the server ends a connection it sends `bye REASON` if it can: `bad_line`, `
 **Limits.** A network has up to 2 million junctions, 4 million streets, 1 million bans, and 64 streets at a junction. A line has up to 256 KiB, which is a table of at least 16,000 by 16,000. A report has up to 8 million lines. A connection has up to 64 open tables. Junctions, streets and a street's seconds are below 2^32, and IDs below 2^64.
 
 ## How it finds routes
-As a network loads, it's cut in two at a few junctions, and so is each half, down to regions of under 100. Each region keeps matrices of the times between its cut and its border. A trip climbs from both its ends to the regions that have them both, and a batch of rows is a few products of those matrices, in vector instructions. A closure or a new time changes only the regions around its street, and versions share the rest. That work is done when a trip or a table first needs the version, so that call waits for it. A connection keeps the matrices that its open trips last needed, so they don't repeat the work when later calls move on to newer closures.
+As a network loads, it's cut in two at a few junctions, and so is each half, down to regions of under 100. Each region keeps matrices of the times between its cut and its border. A trip climbs from both its ends to the regions that have them both, and a batch of rows is a few products of those matrices, in vector instructions. A trip from a step climbs from the step's end, with just the turns that are allowed there, and takes about as long. A closure or a new time changes only the regions around its street, and versions share the rest. That work is done when a trip or a table first needs the version, so that call waits for it. A connection keeps the matrices that its open trips last needed, so they don't repeat the work when later calls move on to newer closures.
 
 Each way into a junction that has a ban makes a cut there larger. So a network with many bans, or with `no_u_turns`, is cut across streets instead, where bans only enlarge the smallest regions. That takes longer to load. test/bans.stet measures it on four cores, with a full grid of 250,000 junctions and the two cities below. Trips' waits are medians.
 
@@ -137,11 +142,11 @@ test/morning.stet times a delivery app's morning on one connection. It loads a g
 ## What's proved, and what's tested
 The proofs are about calls that return. That a search finishes is only tested, and indexes and sums that aren't proved safe are checked at run time.
 
-**Checked on every trip, by a check that's proved.** A route leads from its start to its end. It takes no banned turn, under `no_u_turns` only turns back at a dead end, never goes the wrong way down a street and uses no closed street, and its time is the sum of its steps' times in its version. Each route from the matrices is driven over the loaded map before it's sent. The check is proved to pass just the legal routes, and one that failed it would end its connection and not be sent.
+**Checked on every trip, by a check that's proved.** A route leads from its start to its end, and one from a step begins with that step. It takes no banned turn, under `no_u_turns` only turns back at a dead end, never goes the wrong way down a street and uses no closed street, and its time is the sum of its steps' times in its version. Each route from the matrices is driven over the loaded map before it's sent. The check is proved to pass just the legal routes, and one that failed it would end its connection and not be sent.
 
-**Only tested, for an ordinary city:** that the route is the *quickest*, that `no_route` means that there is none, and that *a table's entries* are right and equal its trips' times. All three rest on the cuts, the matrices and their repair after closures and reports, which aren't proved. Tests compare them with the plain search, with both kinds of cut, on generated maps with bans, `no_u_turns`, closures, traffic, streets that take no time and times at each limit. So do two whole mornings, a large table on each of five networks with many bans, and rows in four rush hours.
+**Only tested, for an ordinary city:** that the route is the *quickest*, that `no_route` means that there is none, and that *a table's entries* are right and equal its trips' times. All three rest on the cuts, the matrices and their repair after closures and reports, which aren't proved. Tests compare them with the plain search, from junctions and from steps, with both kinds of cut, on generated maps with bans, `no_u_turns`, closures, traffic, streets that take no time and times at each limit. So do two whole mornings, a large table on each of five networks with many bans, and rows in four rush hours.
 
-**Proved of the plain search,** for every network, set of closures and traffic: its routes are legal and quickest, a trip gets no route only if there is none, and each entry of a row equals the time of the single trip.
+**Proved of the plain search,** for every network, set of closures and traffic: its routes from junctions and from steps are legal and quickest, a trip gets no route only if there is none, and each entry of a row equals the time of the single trip.
 
 **Also proved:**
 
@@ -151,6 +156,7 @@ The proofs are about calls that return. That a search finishes is only tested, a
 | Closing or reopening changes exactly the streets that were named and adds one to the version, or is refused and changes nothing. It changes no time. A load leaves nothing closed and no traffic | That `closures` lists an earlier version's streets is only tested |
 | A `time` or `usual` line sets the directions that it names and no others, and `reset` clears them all. A report applies in one step on top of the current traffic, adds one to the version and changes no closure, or is refused and changes nothing if its network has been replaced | Passing the lines on in order, refusing a faulty report, and which error it gets are only tested |
 | When `times` answers for the current version, it gives each step the time that routes are checked by | Earlier versions, how far back it reaches, and its errors are only tested |
+| A trip's step is accepted just when its street can be driven toward that junction, whether it's closed or not, and stands for that street in that direction | Which error it gets, and that it's looked up in the trip's own version, are only tested |
 | No region keeps a time that's too long for its 16 or 32 bits, and any two that it keeps add up exactly. Each move to wider times, or to the plain search, keeps the map | That a region or a search notices when its totals get too long, and doesn't take one for there being no way, is only tested |
 | A map takes just the street or ban that it's given if that's valid and within the limits, and otherwise stays as it was. `no_u_turns` uses none of its bans, and no later street or ban undoes it | Which error it gives is only tested |
 | A line is read as a call, a street, a ban, `no_u_turns` or a line of a report just when its words say so. The quick reader of streets takes one whole line and gives it the same meaning | Splitting the input into lines, and acting on each, are only tested |
@@ -177,4 +183,4 @@ The proofs are about calls that return. That a search finishes is only tested, a
 | protocol, digits, loading, reporting, talk, main | The lines, a connection's loop, and starting up |
 | wording, proofs/protocol, proofs/digits | What the lines have to say, and the proofs that they do |
 
-src/main.tests runs the server on a simulated network. test/run.stet runs the built one on the largest network, which needs the plain search, with the longest report, and test/morning.stet checks the answers and the trips' waits of two whole mornings, and drives every route. test/crowds.stet sends many large tables at once, and bounds their time and, on Linux, their memory. test/bans.stet does the same for networks with many bans, and test/traffic.stet for reports. Run the scripts by `stet test --thorough --scripts`, since without `--thorough` the server is too slow for their limits.
+src/main.tests runs the server on a simulated network. test/run.stet runs the built one on the largest network, which needs the plain search, with the longest report, and test/morning.stet checks the answers and the trips' waits of two whole mornings, and drives every route. test/crowds.stet sends many large tables at once, and bounds their time and, on Linux, their memory. test/bans.stet does the same for networks with many bans, and test/traffic.stet for reports. test/steps.stet checks and times trips from steps in the largest city, alone and beside tables. Run the scripts by `stet test --thorough --scripts`, since without `--thorough` the server is too slow for their limits.
