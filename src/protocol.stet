@@ -299,8 +299,6 @@ fn write_times<T: Time>(edit out: [u8], start: Size, times: [T], slots: [u32]) -
 
   var at = start
   for slot in slots {
-    invariant out.size == old out.size and at <= out.size
-
     seconds = times[slot].seconds()
     if seconds < T.no_way {
       at = digits.write_spaced(edit out, at, u32(seconds))

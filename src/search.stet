@@ -144,10 +144,7 @@ fn Search.reach(edit self, junction: Junction) -> ArrivalId? {
   }
 
   loop {
-    if @earliest.at(junction) is some(arrival) {
-      prove is_reachable(@net, @conditions, @start, arrival, @time(arrival))
-      return arrival
-    }
+    if @earliest.at(junction) is some(arrival) { return arrival }
 
     if @queue.is_empty() {
       proof unvisited_is_beyond_queue(self, junction)

@@ -78,6 +78,8 @@ proof fn quads_are_joined(high: u32, low: u32, number: Int) {
   claim eight_digits(u64(high) | (u64(low) << 32)) == number
 
   values = u64(high) | (u64(low) << 32)
+
+  // The first four digits are the bytes of `high`.
   prove byte_of(values, 0) == high % 256
     and byte_of(values, 1) == high / 256 % 256
     and byte_of(values, 2) == high / 65_536 % 256

@@ -32,7 +32,7 @@ proof fn usual_line_says_street(line: [u8], street: Street, second: Int, third: 
 
   // The line's four words, in order.
   first_word(line, 6)
-  word_after_space(line, 6, second)
-  word_after_space(line, second, third)
-  word_after_space(line, third, end)
+  word_after_space(line, 6, second)      // FROM
+  word_after_space(line, second, third)  // TO
+  word_after_space(line, third, end)     // SECONDS
 }
