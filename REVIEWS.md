@@ -1,0 +1,48 @@
+# Reviews
+
+## 2027-01-07, at 91064aa
+One bug, which is about speed. No wrong answer, panic or lost change was seen.
+
+### Bug: an expressway makes a city's tables hundreds of times slower
+**Input.** A full grid, as in the ticket's case 7, but 1,414 by 1,414. Add one straight expressway along its middle row, with an exit every 50 junctions and one street from each exit to the next. That's 28 more streets.
+
+    W = 1414
+    print(f"1 load {W * W}")
+    for j in range(W * W):
+        if (j + 1) % W: print(f"twoway {j} {j + 1} {10 + j % 7}")
+        if j + W < W * W: print(f"twoway {j} {j + W} {10 + j % 11}")
+    for x in range(0, W - 50, 50):
+        j = W // 2 * W + x
+        print(f"twoway {j} {j + 50} 200")
+    print("end")
+    stops = " ".join(str(i * (W * W // 1000)) for i in range(1000))
+    print(f"2 trip 0 {W * W - 1}")
+    print(f"3 table {stops} to {stops}")
+
+**The right answer.** The table should take seconds at most, and the trip milliseconds. This is how a road with few exits appears in an ordinary map, and SPEC.md asks for prompt trips. README.md leaves a network to the plain search where no short cuts are found, and names random streets, bushy trees and grids that wrap around. But this one is as easy to cut as the bare grid: any column and one exit part it. README.md also gives its fast times for "a grid with main roads and expressways", though those have a junction at every block.
+
+**What it did.** It wrote `network 1 uses the plain search`, and the table took three and a half minutes. On four cores:
+
+| Network | Search | The trip | The table |
+|-|-|-|-|
+| 1,414 by 1,414, with no expressway | fast | 8 ms | 0.6 s |
+| With the expressway | plain | 410 ms | 212 s |
+| 500 by 500, with no expressway | fast | 1 ms | 0.06 s |
+| With one along the middle row and one down the middle column (18 streets) | plain | 56 ms | 20 s |
+| The same, and `ban 0 0 0`, which changes no entry | fast | 3 ms | 1.8 s |
+
+Exits every 10 or 20 junctions do the same, as do two or three expressways each way. With that ban, the large grid mostly still gets the plain search, and the load itself can take over a minute and 5.8 GB.
+
+### For the owner to decide
+README.md or NOTES.md names each of these. Each was tried, and could hurt a user.
+- **A driver on a street that closes gets no safe route.** On the square, after `close 0`, both `trip 0>1 1` and `trip 0>1 2` get `no_route`. Asking from the junction ahead, `trip 1 2` gets `1>2`, which is the turn that's banned for that driver. This is NOTES.md's open question.
+- **A load drops a closure that was confirmed while it was arriving.** One client began to load the square again. Another's `close 2` got `ok 3`, and then the load got `ok 4`. The next route used street 2, and only its version told the second client that anything had changed.
+- **Versions start again from 1 after a restart.** `closures 2` then answers for the new run's version 2, so a version that the app saved before the restart can get another version's answer, with no error.
+- **One large report puts every earlier version out of reach of `times`.** After a report on all 718,800 two-way streets of a grid, `times` for the version just before it got `version_forgotten`. So the app can't get the steps' times for a route that it was sent a moment ago.
+- **Connections share no limit on memory.** Ten clients that each asked for three tables of 16,000 by 16,000, and didn't read, took a server from 110 MB to 1.5 GB. Trips stayed prompt.
+
+### What was tried
+- About 1,500 random sessions against a separate Dijkstra's search, which agreed on 115,000 trips (from junctions and from steps) and 156,000 rows, and on `times` and `closures` at earlier versions. The networks had up to 15,000 junctions: grids, rings, strips, islands and hubs, with one-way and parallel streets, loops, bans and `no_u_turns`. Times included 0 and the edges of 15, 16 and 32 bits. Closures, reports, cancels and loads were sent among the calls, often without waiting.
+- Seven clients at once, of which two changed the roads and two kept hanging up in the middle of their calls. Entries equaled trips at each version, and no answer had a stale version.
+- A single road of 2 million junctions, 2 million with almost no streets, a grid whose streets take no time, suburbs, ring roads and linked towns. Full reports on a grid of 2 million, with and without `no_u_turns`.
+- Empty networks and tables, odd spacing, huge numbers and long lines. Clients that send or read slowly for 80 s, fall silent or close their sending side. SIGTERM during a table, and a load and a report that don't fit in memory.
