@@ -140,29 +140,41 @@ test/morning.stet times a delivery app's morning on one connection. It loads a g
 | All the calls, with just the plain search | 120 s | about 40 minutes |
 
 ## What's proved, and what's tested
-The proofs are about calls that return. That a search finishes is only tested, and indexes and sums that aren't proved safe are checked at run time.
+Most networks get the *fast search*, which uses the regions' matrices. The rest get the *plain search* (see "Which networks are slow"). Less is proved of the fast one.
 
-**Checked on every trip, by a check that's proved.** A route leads from its start to its end, and one from a step begins with that step. It takes no banned turn, under `no_u_turns` only turns back at a dead end, never goes the wrong way down a street and uses no closed street, and its time is the sum of its steps' times in its version. Each route from the matrices is driven over the loaded map before it's sent. The check is proved to pass just the legal routes, and one that failed it would end its connection and not be sent.
+**Proved of every route that's sent,** by either search:
+- It leads from its start to its end, and one from a step begins with that step.
+- It takes no banned turn, never goes the wrong way down a street and uses no closed street. Under `no_u_turns`, it only turns back at a dead end.
+- Its time is the sum of its steps' times.
+- All of that holds for the network, closures and traffic of the version that its line names.
 
-**Only tested, for an ordinary city:** that the route is the *quickest*, that `no_route` means that there is none, and that *a table's entries* are right and equal its trips' times. All three rest on the cuts, the matrices and their repair after closures and reports, which aren't proved. Tests compare them with the plain search, from junctions and from steps, with both kinds of cut, on generated maps with bans, `no_u_turns`, closures, traffic, streets that take no time and times at each limit. So do two whole mornings, a large table on each of five networks with many bans, and rows in four rush hours.
+With the fast search, that's because it's checked on every trip. The check is proved to pass just the legal routes. A route that failed it wouldn't be sent, and its connection would end.
 
-**Proved of the plain search,** for every network, set of closures and traffic: its routes from junctions and from steps are legal and quickest, a trip gets no route only if there is none, and each entry of a row equals the time of the single trip.
+**Proved of the plain search, and only tested for the fast one:**
+- A route is the quickest, whether it's from a junction or from a step.
+- A trip gets `no_route` only if there is none.
+- A table's entry is the quickest time, and equals the time of the single trip.
+
+The fast search's entries aren't checked as its routes are. Tests compare its trips and tables with the plain search's, on generated maps with bans, `no_u_turns`, closures, traffic, streets that take no time and times at each limit. So do two whole mornings, a large table on each of five networks with many bans, and rows in four rush hours.
 
 **Also proved:**
 
-| What | Where the proof stops |
+| Proved | Only tested |
 |-|-|
-| A route is checked against the network, closures and times of the version that its line names. A router holds its version's map, closures and times however it was made or widened, and each plan of a table comes from a router for that table's version | Routers and calls are matched by version number, at run time. A state is proved never to give a number twice, and that relies on main making just one. That a router's matrices follow its closures and times is only tested, as is that a call takes the latest version |
-| Closing or reopening changes exactly the streets that were named and adds one to the version, or is refused and changes nothing. It changes no time. A load leaves nothing closed and no traffic | That `closures` lists an earlier version's streets is only tested |
-| A `time` or `usual` line sets the directions that it names and no others, and `reset` clears them all. A report applies in one step on top of the current traffic, adds one to the version and changes no closure, or is refused and changes nothing if its network has been replaced | Passing the lines on in order, refusing a faulty report, and which error it gets are only tested |
-| When `times` answers for the current version, it gives each step the time that routes are checked by | Earlier versions, how far back it reaches, and its errors are only tested |
-| A trip's step is accepted just when its street can be driven toward that junction, whether it's closed or not, and stands for that street in that direction | Which error it gets, and that it's looked up in the trip's own version, are only tested |
-| No region keeps a time that's too long for its 16 or 32 bits, and any two that it keeps add up exactly. Each move to wider times, or to the plain search, keeps the map | That a region or a search notices when its totals get too long, and doesn't take one for there being no way, is only tested |
-| A map takes just the street or ban that it's given if that's valid and within the limits, and otherwise stays as it was. `no_u_turns` uses none of its bans, and no later street or ban undoes it | Which error it gives is only tested |
-| A line is read as a call, a street, a ban, `no_u_turns` or a line of a report just when its words say so. The quick reader of streets takes one whole line and gives it the same meaning | Splitting the input into lines, and acting on each, are only tested |
-| A `route`, `no_route` or `row` line is written, byte for byte, as what was found, under its call's ID and version | The other lines, and joining lines and passing them on to the socket, are only tested |
-| A table's row order has each source once. Each batch starts where the last ended, and a table only ends as done when every row has been begun and no batch is counted as open, and as canceled when it's marked so | That the workers then send each row once is only tested |
-| A connection's agenda keeps at most six plans. The trips' workers never use the tables' lines or row threads, and the tables' workers never take a trip's turn at searching or its threads | Memory and waiting times are only tested, as is that a table does no work in the trips' line for closures. A worker may hold one more plan while it finishes a batch, and large jobs of both kinds share the helper threads |
+| Closing or reopening changes exactly the streets that were named and adds one to the version, or is refused and changes nothing. It changes no time. A load leaves nothing closed and no traffic | What `closures` lists |
+| A `time` or `usual` line sets the directions that it names and no others, and `reset` clears every reported time. A report takes effect all at once, on top of the current traffic. It adds one to the version and changes no closure. If its network has been replaced, it's refused and changes nothing | That its lines are applied in order, and that a faulty line gets it refused |
+| For the current version, `times` finds the same times that routes are added up from | Earlier versions, and how far back it reaches |
+| A trip's step is accepted just when its street can be driven toward that junction, whether it's closed or not. It stands for that street in that direction | That it's looked up in the trip's own version |
+| A load's street or ban is added as it was given if it's valid and within the limits, and otherwise adds nothing. `no_u_turns` uses none of the million bans, and no later street or ban undoes it | That the limits are the numbers given above |
+| A line is read as a call, or as part of a load or a report, just when its words say so | Splitting the input into lines |
+| A `route`, `no_route` or `row` line is written exactly as it was found, under its call's ID and version | How the other lines are written, including those for `times` and `closures` |
+| No version number is given twice in one run of the server. All of a table's rows are worked out from matrices, or by a plain search, made for the table's own version | That the matrices have the right times for that version, and that a call takes the latest one |
+| A table's rows are handed out for searching once each. It's only `done` when all have been handed out and no batch is still counted as open | That each row is then sent once, before `done` |
+| No region keeps a time that's too long for its 16 or 32 bits, and any two that it keeps add up exactly. Moving to wider times, or to the plain search, keeps the same streets and bans | That a total which gets too long is noticed, and isn't taken for there being no route |
+| At most six of a connection's tables hold a plan at once, not counting plans that were given up while a batch was still using them | How much memory that takes |
+| A trip never waits in the tables' own lines, and a table never takes a trip's turn at searching or a thread that's kept for trips | How long trips wait, and that a table does no work in the trips' line for closures. The plain search, networks of under 2,000 junctions and large changes use helper threads that trips and tables share |
+
+**What all these proofs leave out.** They cover single jobs, such as reading a line, making a change or finding a route. The code that passes each call from one job to the next, and its answer to the socket, is only tested. So is which error a refused call gets. Nor is it proved that a call is answered at all: that a search finishes is only tested, and indexes and sums that aren't proved safe are checked at run time.
 
 **Also only tested:** that trips overtake tables and tables take turns; which search a network gets, and that the plain one is reported once; canceling, limits, slow clients and shutdown.
 
