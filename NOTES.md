@@ -1,7 +1,7 @@
 # Notes
 
 ## Open questions for the owner
-- What should a driver get whose street is closed while they're on it? A trip from a step on a closed street gets `no_route`, even if TO is the junction that the step leads to, since rule 1 lets no route use a closed street. The app can then ask from the junction ahead, but that route may begin with a turn that's banned for this driver. Letting them drive off the closed street would need an exception to rule 1.
+None.
 
 ## Rules that must always hold
 1. No route takes a banned turn, goes the wrong way down a street or uses a closed one. Under `no_u_turns`, no route turns back except at a dead end.
@@ -17,11 +17,12 @@
 - Nothing survives a restart. The app loads its network and sends its closures and traffic again.
 - Memory is limited for each connection, with no shared limit. At the process's own limit (STET_MEMORY, or a cgroup's), connections that need more are reset.
 - A U-turn is leaving a junction by the street that one came by. It's allowed unless a `ban` or `no_u_turns` forbids it. Going back by a parallel street, or after a street from the junction to itself, isn't one.
-- A dead end is a junction that just one street of the loaded network touches, whichever way its streets run and whatever is closed.
+- A dead end is a junction that at most one street of the loaded network can be driven away from. A street from a junction to itself counts as one. Closures and bans make no dead ends, and a `ban` still holds at one.
 - Bans alone don't leave a network to the plain search, unless it would need over about 6 GB or has no short cuts across its streets.
 - A network that closures or reports have moved to wider times, or to the plain search, stays there until the next load. The owner expects very long reported times to be rare.
 - The plain search is reported once for each network, even one that has been replaced and only has open calls left.
 - A trip from a junction may set off along any street. Turns take no time.
+- A trip from a step on a closed street gets `no_route`, even to the junction that the step leads to.
 - A trip from a step to the junction that the step leaves still drives the step, and then comes back.
 - A route may pass a junction twice, if that's the quickest way round a ban. Of equally quick routes, any may be given.
 - A closure shuts both directions. To close just one, load the street as two one-way streets.

@@ -880,3 +880,35 @@ test "a trip's step is a street of the network that it was sent to, though a loa
       == ["2 route 1 60 0 0>1", "3 ok 2", "4 route 2 7 2 0>1"]
   })
 }
+
+test "under no_u_turns, a van turns back where that's its only way out" {
+  expect_dialogue("""
+    A: 1 load 4, twoway 0 1 60, oneway 1 2 30, twoway 2 3 40, twoway 3 0 100
+    A: ban 0 1 1, no_u_turns, end -> 1 ok 1
+    A: 2 trip 2>2 0 -> 2 route 1 180 3 2>2 2>3 3>0
+    A: 3 trip 3>3 0 -> 3 route 1 280 0 3>3 2>2 2>3 3>0
+    A: 4 trip 0>1 0 -> 4 no_route 1
+    A: 1 load 4, twoway 0 1 60, oneway 1 2 30, twoway 2 3 40, twoway 3 0 100
+    A: ban 0 1 1, no_u_turns, ban 2 2 2, end -> 1 ok 2
+    A: 2 trip 2>2 0 -> 2 no_route 2
+    """)
+}
+
+test "a van gets round a ban by a dead end that a one-way street leads into" {
+  expect_dialogue("""
+    A: 1 load 5, no_u_turns, twoway 0 1 10, twoway 1 2 10, twoway 1 3 5, oneway 4 3 20
+    A: ban 0 1 1, end -> 1 ok 1
+    A: 2 trip 0 2 -> 2 route 1 30 0 0>1 2>3 2>1 1>2
+    A: 3 table 0 4 to 2 -> 3 row 1 0 30, 3 row 1 1 35, 3 done 1
+    """)
+}
+
+test "closing a one-way street out of a junction doesn't make it a dead end" {
+  expect_dialogue("""
+    A: 1 load 5, no_u_turns, twoway 0 1 10, twoway 1 2 10, twoway 1 3 5, oneway 3 4 20
+    A: ban 0 1 1, end -> 1 ok 1
+    A: 2 close 3 -> 2 ok 2
+    A: 3 trip 0 2 -> 3 no_route 2
+    A: 4 trip 3>4 4 -> 4 no_route 2
+    """)
+}
