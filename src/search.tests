@@ -89,6 +89,19 @@ test "banning U-turns is the same as listing each one that isn't at a dead end" 
   }
 }
 
+test "no_u_turns strands nobody who could drive on without it" (seed: u64) {
+  town = Town { ..random_town(seed), bans: [], bans_u_turns: true, closed: [] }
+  (strict, free) = (Network(town.map()), Network(Town { ..town, bans_u_turns: false }.map()))
+  for from in town.starts() {
+    :along(leg) = from else continue
+    can_go_on = [strict, free].map(net => town.junctions().any(to => {
+      to != leg.to and trip(net, Conditions {}, from, to) is not none
+    }))
+
+    expect can_go_on[0] == can_go_on[1]
+  }
+}
+
 test "a loop counts as one street, and lets a van turn round" {
   var map = Town { size: 2, streets: [two_way(0, 0, 1)], bans_u_turns: true }.map()
   expect not map.forbids(Turn { from: 0, via: 0, onto: 0 })

@@ -17,6 +17,11 @@ pub data Street { from: Junction, to: Junction, seconds: u32, is_one_way: Bool }
 
 pub fn Street.touches(self, junction: Junction) -> Bool { @from == junction or @to == junction }
 
+// Whether it can be driven away from the junction.
+pub fn Street.leaves(self, junction: Junction) -> Bool {
+  @from == junction or (@to == junction and not @is_one_way)
+}
+
 // A street in one direction. Street s has the way 2s + 1 toward its lower-numbered end, and
 // otherwise 2s, so one from a junction to itself has just that.
 pub type WayId = u32
@@ -157,6 +162,11 @@ pub inline fn StreetMap.bans_u_turns_at(self, junction: Junction) -> Bool {
 // Few streets are restricted, so this seldom has to look among the bans.
 pub inline fn StreetMap.forbids(self, turn: Turn) -> Bool {
   claim result == is_banned(self, turn)
+
+  // Only a `ban` can take away a driver's last way out of a junction.
+  claim if result and not @bans.has(turn) {
+    any id in 0..@streets.size { id != turn.onto and @streets[id].leaves(turn.via) }
+  }
 
   (turn.from == turn.onto and @bans_u_turns_at(turn.via))
     or (@restricted.has(turn.from) and @bans.has(turn))
