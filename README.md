@@ -63,7 +63,7 @@ A trip from a step is for a driver who's on the way. The route's FROM is the jun
 | `oneway FROM TO SECONDS` | A street that can only be driven from FROM to TO |
 | `twoway FROM TO SECONDS` | A street that takes as long in either direction |
 | `ban STREET JUNCTION ONTO` | Nobody who comes to JUNCTION by STREET may leave by ONTO. It has to follow both streets' lines. Name one street twice to ban a U-turn |
-| `no_u_turns` | Bans every U-turn in this network, except at a dead end, which is a junction that just one street touches. A `ban` still holds there, and closures make no dead ends. It may come anywhere in the load, and uses none of the million bans |
+| `no_u_turns` | Bans every U-turn in this network, except at a dead end, which is a junction that at most one street can be driven away from. A street from a junction to itself counts as one. A `ban` still holds there, and closures and bans make no dead ends. It may come anywhere in the load, and uses none of the million bans |
 
 | Line of a report | Meaning |
 |-|-|
@@ -144,7 +144,7 @@ Most networks get the *fast search*, which uses the regions' matrices. The rest 
 
 **Proved of every route that's sent,** by either search:
 - It leads from its start to its end, and one from a step begins with that step.
-- It takes no banned turn, never goes the wrong way down a street and uses no closed street. Under `no_u_turns`, it only turns back at a dead end.
+- It takes no banned turn, never goes the wrong way down a street and uses no closed street. Under `no_u_turns`, it only turns back where no other street can be driven away from the junction.
 - Its time is the sum of its steps' times.
 - All of that holds for the network, closures and traffic of the version that its line names.
 

@@ -1,7 +1,7 @@
 // The rules of the road, in terms of the map as it was loaded and its conditions. Only claims use
 // them.
 import ./conditions { Conditions }
-import ./streets { Junction, Leg, Start, StreetMap, Turn, count_at, way_along }
+import ./streets { Junction, Leg, Start, StreetMap, Turn, exit_count_at, way_along }
 
 // The leg follows a street from end to end, and not against a one-way street.
 pub spec fn can_drive(map: StreetMap, leg: Leg) -> Bool {
@@ -11,10 +11,10 @@ pub spec fn can_drive(map: StreetMap, leg: Leg) -> Bool {
     or (leg.from == street.to and leg.to == street.from and not street.is_one_way)
 }
 
-// A dead end is a junction that just one street touches.
+// A dead end is a junction that at most one street can be driven away from.
 pub spec fn is_banned(map: StreetMap, turn: Turn) -> Bool {
   map.bans.has(turn)
-    or (map.bans_u_turns and turn.from == turn.onto and count_at(map.streets, turn.via) != 1)
+    or (map.bans_u_turns and turn.from == turn.onto and exit_count_at(map.streets, turn.via) > 1)
 }
 
 // The second leg starts where the first ends, and the turn between them isn't banned.

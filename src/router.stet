@@ -163,12 +163,12 @@ pub fn Router.trip(self, from: Start, to: Junction) -> Route? {
   // A moving driver's route begins with the leg that they're on.
   claim if succeeds and result is some(route) and from is :along(leg) { route.legs.first() == leg }
 
-  // A van is only sent back the way it came where no other street meets that one.
+  // A van is only sent back the way it came where it could leave by no other street.
   claim if succeeds and result is some(route) and @map().bans_u_turns {
     every i in 1..route.legs.size {
       leg = route.legs[i]
       leg.street != route.legs[i - 1].street
-        or every id, other in @map().streets { id == leg.street or not other.touches(leg.from) }
+        or every id, other in @map().streets { id == leg.street or not other.leaves(leg.from) }
     }
   }
 

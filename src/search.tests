@@ -75,7 +75,7 @@ test "banning U-turns is the same as listing each one that isn't at a dead end" 
   for id, street in town.streets {
     for other_id, other in town.streets {
       for via in [street.from, street.to] {
-        if other_id != id and other.touches(via) {
+        if other_id != id and other.leaves(via) {
           listed.bans.push(Turn { from: u32(id), via, onto: u32(id) })
         }
       }
@@ -105,7 +105,9 @@ test "no_u_turns strands nobody who could drive on without it" (seed: u64) {
 test "a loop counts as one street, and lets a van turn round" {
   var map = Town { size: 2, streets: [two_way(0, 0, 1)], bans_u_turns: true }.map()
   expect not map.forbids(Turn { from: 0, via: 0, onto: 0 })
-  map.add_street(each(one_way(0, 1, 1), one_way(1, 0, 1)))
+  map.add_street(one_way(1, 0, 1))
+  expect not map.forbids(Turn { from: 0, via: 0, onto: 0 })
+  map.add_street(each(one_way(0, 1, 1), two_way(1, 0, 1)))
   expect map.forbids(Turn { from: 0, via: 0, onto: 0 })
 
   town = Town {

@@ -48,6 +48,7 @@ pub type StreetMap {
   pub readonly bans: Set<Turn> = Set(),
   pub readonly bans_u_turns: Bool = false,         // as well as `bans`, except at dead ends
   pub readonly street_counts: List<u8>,            // for each junction
+  pub readonly exit_counts: List<u8>,              // just the streets that leave it
   pub readonly restricted: BitSet = BitSet.new(),  // the streets that some ban is from
 }
   claim every street in @streets {
@@ -58,12 +59,19 @@ pub type StreetMap {
   claim @street_counts.size == @junction_count and every junction in 0..@junction_count {
     @street_counts[junction] == count_at(@streets, junction) <= max_streets_at_junction
   }
+  claim @exit_counts.size == @junction_count and every junction in 0..@junction_count {
+    @exit_counts[junction] == exit_count_at(@streets, junction)
+  }
   claim every turn: Turn {
     if @bans.has(turn) { @restricted.has(turn.from) }
   }
 
 pub spec fn count_at(streets: [Street], junction: Int) -> Int {
   streets.count(street => street.from == junction or street.to == junction)
+}
+
+pub spec fn exit_count_at(streets: [Street], junction: Int) -> Int {
+  streets.count(it => it.from == junction or (it.to == junction and not it.is_one_way))
 }
 
 pub fn StreetMap.new(junction_count: Size) -> StreetMap {
@@ -76,7 +84,8 @@ pub fn StreetMap.new(junction_count: Size) -> StreetMap {
   }
 
   if junction_count > max_junctions { fail MapError.too_large }
-  StreetMap { junction_count, street_counts: List.filled(junction_count, u8(0)) }
+  counts = List.filled(junction_count, u8(0))
+  StreetMap { junction_count, street_counts: counts, exit_counts: counts }
 }
 
 pub fn StreetMap.has_junction(self, junction: Junction) -> Bool { junction < @junction_count }
@@ -118,7 +127,11 @@ pub fn StreetMap.add_street(edit self, street: Street) {
 
   @streets.push(street)
   @street_counts[street.from] += 1
-  if street.to != street.from { @street_counts[street.to] += 1 }
+  @exit_counts[street.from] += 1
+  if street.to != street.from {
+    @street_counts[street.to] += 1
+    if not street.is_one_way { @exit_counts[street.to] += 1 }
+  }
 }
 
 pub fn StreetMap.ban(edit self, turn: Turn) {
@@ -154,9 +167,9 @@ pub fn StreetMap.ban_u_turns(edit self) {
 }
 
 pub inline fn StreetMap.bans_u_turns_at(self, junction: Junction) -> Bool {
-  claim result == (@bans_u_turns and count_at(@streets, junction) != 1)
+  claim result == (@bans_u_turns and exit_count_at(@streets, junction) > 1)
 
-  @bans_u_turns and @street_counts[junction] != 1
+  @bans_u_turns and @exit_counts[junction] > 1
 }
 
 // Few streets are restricted, so this seldom has to look among the bans.

@@ -79,7 +79,10 @@ data Driver { at: Junction, came_by: StreetId? = none }
 
 pub fn Town.forbids(self, turn: Turn) -> Bool {
   if @bans.has(turn) { return true }
-  @bans_u_turns and turn.from == turn.onto and @streets.count(it => it.touches(turn.via)) > 1
+  if not @bans_u_turns or turn.from != turn.onto { return false }
+  ways_out =
+    @streets.filter(it => if it.is_one_way { it.from == turn.via } else { it.touches(turn.via) })
+  ways_out.size > 1
 }
 
 fn Town.drive(self, driver: Driver, onto: StreetId) -> Driver? {

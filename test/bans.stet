@@ -59,7 +59,7 @@ fn unhindered_waits(edit client: Client, junction_count: Size) -> List<Duration>
 }
 
 // What the proved plain search gave, for the trip from the first junction to the last and for the
-// table.
+// table. The largest city's table takes that half an hour, so a separate Dijkstra's search gave it.
 data Known { seconds: Int?, checksum: Int }
 
 fn check_network(name: Str, load: Str, known: Known) {
@@ -117,7 +117,7 @@ fn main() {
   check_network("no_u_turns", grid(:no_bans) + "no_u_turns\nend\n", no_u_turns)
 
   // In neither city is there a route from the first junction to the last.
-  for (width, checksum) in [(500, 2_082_126_480_576), (1414, 2_221_938_054_859)] {
+  for (width, checksum) in [(500, 2_082_126_480_576), (1414, 2_175_964_754_397)] {
     var rng = random.new(1)
     load = City(width, 1, edit rng).load.replace("end\n", "no_u_turns\nend\n")
     check_network("a city {width} wide", load, Known { seconds: none, checksum })

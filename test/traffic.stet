@@ -195,5 +195,5 @@ fn main() {
   check_city(500, "end\n", 22_570_446_392, 1s)
   check_city(500, "no_u_turns\nend\n", 22_789_514_358, 1s)
   check_city(1414, "end\n", 19_958_414_065, 5s)
-  check_city(1414, "no_u_turns\nend\n", 25_725_238_296, 5s)
+  check_city(1414, "no_u_turns\nend\n", 27_043_765_548, 5s)
 }
