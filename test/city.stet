@@ -99,9 +99,8 @@ pub fn City.rush_hour(self, stage: Int) -> Text {
 
 pub type Bans = no_bans | one_at_each_junction | each_u_turn
 
-// A full grid of 250,000 junctions, without the line that ends its load.
-pub fn grid(bans: Bans) -> Text {
-  side = 500
+// A full grid, without the line that ends its load.
+pub fn grid(bans: Bans, side: Size = 500) -> Text {
   var load = "1 load {side * side}\n", count = 0, from_west: Int? = none
   for here in 0..side * side {
     way_in = from_west.take()
