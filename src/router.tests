@@ -2,7 +2,7 @@ import random
 import ./min_plus { Time }
 import ./shapes { Shape }
 import ./streets { Street }
-import ./towns { Town, dense_grid, random_grid, two_way }
+import ./towns { Town, blocks, dense_grid, random_grid, two_way }
 
 // Large enough to be built by several jobs, and mostly not a plain grid.
 fn odd_town(seed: u64) -> Town {
@@ -170,4 +170,44 @@ test "however many streets meet, a town that bans U-turns is fast and right" {
   expect router is not :plain(_, _)
   expect router.rows([from], junctions)
     == [search.row(Network(town.map()), Conditions {}, from, junctions)]
+}
+
+// Along a row, down a column or diagonally, and now and then with others right beside it.
+fn add_random_expressway(edit town: Town, side: Size, edit rng: random.Rng) {
+  (gap, line, first) = (10 + rng.below([3, 41][rng.below(2)]), rng.below(side - 2), rng.below(10))
+  heading = rng.below(3)
+  for lane in line..line + [1, 1, 2, 3][rng.below(4)] {
+    (start, step) = match heading {
+      0 => ((first, lane), (gap, 0))
+      1 => ((lane, first), (0, gap))
+      else => ((lane, 0), (if line < side / 2 { gap / 2 } else { -gap / 2 }, gap / 2))
+    }
+
+    town.add_expressway(start, step, u32(4 * gap))
+  }
+}
+
+test "wherever a few expressways run, a town stays about as small, and has the right times" (
+  seed: u64,
+) {
+  set_time_limit(120s)
+  var rng = random.new(seed)
+  side = 70
+  var town = blocks(side, [0, 15, 30][rng.below(3)], edit rng)
+  town.ban_turns(0, 100, [0, 5][rng.below(2)], edit rng)
+  town.bans_u_turns = rng.below(4) == 0
+  (usual, street_count) = (Layout.best(Frozen.of(town.map())), town.streets.size)
+  for _ in 0..1 + rng.below(6) { add_random_expressway(edit town, side, edit rng) }
+  for edit street in town.streets[street_count..] { street.is_one_way = rng.below(8) == 0 }
+
+  router = Router(Frozen.of(town.map()))
+  :narrow(roads) = router else panic("the town keeps the fast search")
+  expect 2 * roads.layout.whole.time_count < 3 * usual.whole.time_count
+
+  town.closed.push(town.streets.size - 1)
+  (closed, from) = (router.under(town.conditions()), u32(rng.below(town.size)))
+  stops = List.filled_by(20, _ => u32(rng.below(town.size)))
+  times = search.row(Network(town.map()), town.conditions().value, from, stops)
+  expect closed.rows([from], stops) == [times]
+  expect stops.map(to => closed.trip(:at(from), to)?.seconds) == times
 }

@@ -222,3 +222,30 @@ pub fn dense_grid(width: Size, copies: Size, has_diagonals: Bool) -> Town {
 
   town
 }
+
+// A square grid whose blocks take 10 to 20 s. Every tenth line is whole, and the others lack about
+// this many streets in a hundred.
+pub fn blocks(side: Size, percent_missing: Int, edit rng: Rng) -> Town {
+  var town = Town { size: side * side, streets: [] }
+  for here in 0..town.size {
+    (x, y) = (here % side, here / side)
+    for (along, line, next) in [(x, y, here + 1), (y, x, here + side)] {
+      if along == side - 1 or (line % 10 != 0 and rng.below(100) < percent_missing) { continue }
+      town.streets.push(two_way(u32(here), u32(next), u32(10 + rng.below(11))))
+    }
+  }
+
+  town
+}
+
+// Adds a straight expressway to a square grid, from one junction to the edge.
+pub fn Town.add_expressway(edit self, start: (Int, Int), step: (Int, Int), seconds: u32) {
+  side = @size.isqrt()
+  var at = start
+  loop {
+    next = (at.0 + step.0, at.1 + step.1)
+    if not (0 <= next.0 < side and 0 <= next.1 < side) { return }
+    @streets.push(two_way(u32(at.1 * side + at.0), u32(next.1 * side + next.0), seconds))
+    at = next
+  }
+}
