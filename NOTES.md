@@ -19,6 +19,7 @@ None.
 - A U-turn is leaving a junction by the street that one came by. It's allowed unless a `ban` or `no_u_turns` forbids it. Going back by a parallel street, or after a street from the junction to itself, isn't one.
 - A dead end is a junction that at most one street of the loaded network can be driven away from. A street from a junction to itself counts as one. Closures and bans make no dead ends, and a `ban` still holds at one.
 - Bans alone don't leave a network to the plain search, unless it would need over about 6 GB or has no short cuts across its streets.
+- Nor do a few expressways, wherever they run.
 - A network that closures or reports have moved to wider times, or to the plain search, stays there until the next load. The owner expects very long reported times to be rare.
 - The plain search is reported once for each network, even one that has been replaced and only has open calls left.
 - A trip from a junction may set off along any street. Turns take no time.

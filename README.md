@@ -95,6 +95,8 @@ Each way into a junction that has a ban makes a cut there larger. So a network w
 
 In the largest city, the median of those last waits drifts up to 24 ms with the machine's speed, and one in ten is over 50 ms.
 
+An *expressway* is a street with no short way round it, such as one from exit to exit. The cuts are found without those, and then take in the few that cross them. So a city with a few expressways is about as small and as quick as one without. The grid of 2 million with one takes 4 s to load in place of 3. They're looked for among the slowest fiftieth of the streets, and among the rest only if no short cuts are found, which takes a few times as long. With bans, a city whose expressways are as quick as its blocks may keep longer cuts, and take two or three times the memory.
+
 Times are kept in 16 bits, or in 32 if one is over about 4.5 hours, which takes nearly twice the memory. With traffic, 16 bits stretch to about 9 hours, by sums that are a little slower.
 
 ### Traffic
@@ -184,7 +186,7 @@ The fast search's entries aren't checked as its routes are. Tests compare its tr
 | streets, driving | The map as it's loaded, and the rules of the road that the claims are stated in |
 | traffic, conditions | The reported times, and those together with the closures |
 | network, search, sparse, proofs/search | The plain search and its proof |
-| links, dissection, bands, street_cuts, flows, nodes, shapes | Cutting a map into regions, and each region's graph |
+| links, expressways, dissection, bands, street_cuts, flows, nodes, shapes | Cutting a map into regions, and each region's graph |
 | min_plus, cells, repairs, hierarchy | The regions' times, and how closures and reports change them |
 | trips, unpacking, tables | Routes and rows from those times |
 | vetting | The check on each route |

@@ -3,11 +3,13 @@
 // A map has no coordinates, so each junction gets two levels in their place: how many streets it is
 // from each of two far corners. The junctions at one level separate those below it from those
 // above. A cut starts from a level that has few, and is then moved to a narrower place nearby.
-// street_cuts.stet uses the same levels to cut across streets.
+// street_cuts.stet uses the same levels to cut across streets. Expressways play no part in this,
+// and are added to each cut afterward.
 part street_cuts
 
 import ./bands { Band, Side }
 import ./flows { Ends }
+import ./expressways { Wiring }
 import ./links { Links }
 import ./streets { Junction, StreetId }
 
@@ -34,11 +36,17 @@ pub data Point { junction: Junction, levels: [u32; 2] = [0, 0] }
 
 pub data Split { cut: List<Junction>, crossed: List<StreetId> = [], halves: [List<Point>; 2] }
 
-// Between calls, `marks` has a 0 for each junction.
-pub type Cutter { links: read Links, limits: Limits, marks: List<u32> }
+// Between calls, `marks` has a 0 for each junction. `links` has the ordinary streets.
+pub type Cutter {
+  links: read Links,
+  expressways: read Frozen<Links>?,
+  limits: Limits,
+  marks: List<u32>,
+}
 
-pub fn Cutter.new(links: read Links, limits: Limits) -> Cutter {
-  Cutter { links, limits, marks: List.filled(links.junction_count(), u32(0)) }
+pub fn Cutter.new(wiring: read Wiring, limits: Limits) -> Cutter {
+  marks = List.filled(wiring.all.junction_count(), u32(0))
+  Cutter { links: wiring.ordinary.value, expressways: wiring.expressways, limits, marks }
 }
 
 pub fn Cutter.all_points(edit self) -> List<Point> {
@@ -72,10 +80,36 @@ pub fn Cutter.split(edit self, points: [Point]) -> Split {
 }
 
 fn Cutter.split_by_levels(edit self, points: [Point], line: Line) -> Split {
-  match @limits.kind {
+  var split = match @limits.kind {
     :at_junctions => @split_near(points, line)
     :across_streets => @split_across_streets(points)
   }
+
+  if @expressways is some(links) { @cut_expressways(links.value, edit split) }
+  split
+}
+
+// Adds to a cut each expressway that joins its halves, or else that one's exit in the first half.
+fn Cutter.cut_expressways(edit self, expressways: Links, edit split: Split) {
+  for point in split.halves[1] { @marks[point.junction] = 1 }
+  var exits = Set<Junction>()
+  for point in split.halves[0] {
+    for link, neighbor in expressways.neighbors_of(point.junction) {
+      if @marks[neighbor] == 0 { continue }
+      match @limits.kind {
+        :at_junctions => exits.add(point.junction)
+        :across_streets => split.crossed.push(expressways.streets_at(point.junction)[link])
+      }
+    }
+  }
+
+  for point in split.halves[1] { @marks[point.junction] = 0 }
+  if not exits.is_empty() {
+    split.halves[0].retain(point => not exits.has(point.junction))
+  }
+
+  split.cut.append(exits.keys())
+  if split.cut.size + split.crossed.size > @limits.cut_size { fail Tangled {} }
 }
 
 // One level on one axis. `below` counts the points under each level, from `lowest` up.

@@ -1,8 +1,9 @@
-import ./towns { Town, random_grid, random_town, two_way }
+import random
+import ./towns { Town, blocks, random_grid, random_town, two_way }
 
 fn dissect(town: Town, limits: Limits) -> Frozen<Region> {
-  links = Links(town.map())
-  var cutter = Cutter(links, limits)
+  wiring = Wiring(town.map())
+  var cutter = Cutter(wiring, limits)
   cutter.dissect(cutter.all_points())
 }
 
@@ -22,6 +23,18 @@ fn Region.is_sound(self, town: Town, leaf_size: Size) -> Bool {
 
 test "each junction is in one region, and just the crossed streets join two halves" (seed: u64) {
   town = if seed % 2 == 0 { random_town(seed) } else { random_grid(seed, 20, 12, 9) }
+  region = dissect(town, Limits { leaf_size: 2, cut_size: 1000, kind: each(CutKind.all) })
+  expect region.junctions().sorted() == town.junctions()
+  expect region.is_sound(town, 2)
+}
+
+test "no expressway joins two halves either, unless it's crossed" (seed: u64) {
+  var rng = random.new(seed)
+  var town = blocks(24, 10, edit rng)
+  for _ in 0..8 {
+    town.streets.push(two_way(u32(rng.below(576)), u32(rng.below(576)), 99))
+  }
+
   region = dissect(town, Limits { leaf_size: 2, cut_size: 1000, kind: each(CutKind.all) })
   expect region.junctions().sorted() == town.junctions()
   expect region.is_sound(town, 2)

@@ -6,8 +6,8 @@ import tasks
 import ./cells { Cell, Costs }
 import ./conditions { Conditions }
 import ./dissection { CutKind, Cutter, Limits, Point, Region, Tangled }
+import ./expressways { Wiring }
 import ./jobs { compute }
-import ./links { Links }
 import ./min_plus { Time }
 import ./nodes { Node, Numbering, Restrictions, Span }
 import ./shapes { Graph, Outline, Shape }
@@ -48,13 +48,23 @@ pub fn Layout.new(
 ) -> Layout {
   claim if succeeds { identical(result.map, map) }
 
-  links = compute(() => Frozen.of(Links(map.value)))
+  Layout.wired(map, compute(() => Wiring(map.value)), kind, leaf_size)
+}
+
+fn Layout.wired(
+  map: Frozen<StreetMap>,
+  wiring: Wiring,
+  kind: CutKind,
+  leaf_size: Size = usual_leaf_size,
+) -> Layout {
+  claim if succeeds { identical(result.map, map) }
+
   place_limit = max_places(map.value, kind)
   limits = Limits { leaf_size, cut_size: place_limit, kind }
   depth = shared_depth(map.value)
   (whole, restrictions) = tasks.all(
-    () => dissect(links.value, limits, none, depth),
-    () => compute(() => Frozen.of(Restrictions(map.value, links.value))),
+    () => dissect(wiring, limits, none, depth),
+    () => compute(() => Frozen.of(Restrictions(map.value, wiring.all.value))),
   )
 
   if kind is :at_junctions and restrictions.turn_count > max_turn_count(map.value) {
@@ -64,7 +74,7 @@ pub fn Layout.new(
   numbering = compute(() => Frozen.of(Numbering(map.value, restrictions.value, whole.value)))
   graph = Graph {
     map: map.value,
-    links: links.value,
+    links: wiring.all.value,
     restrictions: restrictions.value,
     numbering: numbering.value,
     max_places: place_limit,
@@ -79,15 +89,34 @@ pub fn Layout.new(
 // With up to this many times, it isn't worth a slower load to look for a smaller layout.
 const small_time_count = 1 << 28
 
-// Cuts at junctions are the quicker to find, and with few bans they're the smaller. But they grow
-// with each way in that has a ban, and cuts across streets don't.
+// The slowest streets are nearly always the only expressways, so the rest are only tried when the
+// map would be left to the plain search.
 pub fn Layout.best(map: Frozen<StreetMap>) -> Layout {
   claim if succeeds { identical(result.map, map) }
 
-  if map.bans.is_empty() and not map.bans_u_turns { return Layout(map) }
-  first = Layout(map) catch Tangled(_) { return Layout(map, kind: :across_streets) }
+  first = compute(() => Wiring(map.value))
+  Layout.smallest(map, first) catch Tangled(_) {
+    second = compute(() => Wiring(map.value, :every_street))
+    if second.expressways is none or second == first { fail Tangled {} }
+    Layout.smallest(map, second)
+  }
+}
+
+// Cuts at junctions are the quicker to find, and with few bans they're the smaller. But they grow
+// with each way in that has a ban, and cuts across streets don't.
+fn Layout.smallest(map: Frozen<StreetMap>, wiring: Wiring) -> Layout {
+  claim if succeeds { identical(result.map, map) }
+
+  if map.bans.is_empty() and not map.bans_u_turns {
+    return Layout.wired(map, wiring, :at_junctions)
+  }
+
+  first = Layout.wired(map, wiring, :at_junctions) catch Tangled(_) {
+    return Layout.wired(map, wiring, :across_streets)
+  }
+
   if first.whole.time_count <= small_time_count { return first }
-  second = Layout(map, kind: :across_streets) catch Tangled(_) { return first }
+  second = Layout.wired(map, wiring, :across_streets) catch Tangled(_) { return first }
   if second.whole.time_count < first.whole.time_count { second } else { first }
 }
 
@@ -95,29 +124,29 @@ pub fn Layout.best(map: Frozen<StreetMap>) -> Layout {
 pub fn Layout.has_room(self, time_size: Size) -> Bool { @whole.byte_count(time_size) <= max_bytes }
 
 // Dissects some points, or else the whole map.
-fn dissect(links: Links, limits: Limits, part: [Point]?, depth: Size) -> Frozen<Region> {
-  if depth == 0 or (part?.size else links.junction_count()) <= limits.leaf_size {
+fn dissect(wiring: Wiring, limits: Limits, part: [Point]?, depth: Size) -> Frozen<Region> {
+  if depth == 0 or (part?.size else wiring.all.junction_count()) <= limits.leaf_size {
     return compute(
-      () => with_cutter(links, limits, part, (cutter, points) => cutter.dissect(points))
+      () => with_cutter(wiring, limits, part, (cutter, points) => cutter.dissect(points))
     )
   }
 
   split = compute(
-    () => with_cutter(links, limits, part, (cutter, points) => Frozen.of(cutter.split(points)))
+    () => with_cutter(wiring, limits, part, (cutter, points) => Frozen.of(cutter.split(points)))
   )
 
   // allow(may-not-terminate): the depth counts down.
-  halves = tasks.map(split.halves, half => dissect(links, limits, half, depth - 1))
+  halves = tasks.map(split.halves, half => dissect(wiring, limits, half, depth - 1))
   Frozen.of(Region { own: split.cut, crossed: split.crossed, halves })
 }
 
 inline fn with_cutter<R: Owned, E>(
-  links: Links,
+  wiring: Wiring,
   limits: Limits,
   part: [Point]?,
   cut: fn(edit Cutter, [Point]) -> R fails E,
 ) -> R fails E {
-  var cutter = Cutter(links, limits)
+  var cutter = Cutter(wiring, limits)
   if part is some(points) { return cut(edit cutter, points) }
   points = cutter.all_points()
   cut(edit cutter, points)

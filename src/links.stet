@@ -28,6 +28,23 @@ pub fn Links.new(map: StreetMap) -> Links {
   Links { starts, neighbors, streets }
 }
 
+// The links of just some of the streets.
+pub fn Links.only(self, keeps: fn(StreetId) -> Bool) -> Links {
+  var kept = Links { starts: [0], neighbors: [], streets: [] }
+  for junction in 0..@junction_count() {
+    for link in @starts[junction]..@starts[junction + 1] {
+      if not keeps(@streets[link]) { continue }
+      kept.neighbors.push(@neighbors[link])
+      kept.streets.push(@streets[link])
+    }
+
+    kept.starts.push(u32(kept.streets.size))
+  }
+
+  kept.neighbors.grow_by(usual_count, 0)
+  kept
+}
+
 pub fn Links.junction_count(self) -> Size { @starts.size - 1 }
 
 pub fn Links.neighbors_of(self, junction: Junction) -> [Junction] {

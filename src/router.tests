@@ -211,3 +211,15 @@ test "wherever a few expressways run, a town stays about as small, and has the r
   expect closed.rows([from], stops) == [times]
   expect stops.map(to => closed.trip(:at(from), to)?.seconds) == times
 }
+
+test "a town keeps the fast search even if its expressways are as quick as its blocks" {
+  var rng = random.new(1)
+  var town = blocks(150, 0, edit rng)
+  for line in [30, 70, 110] {
+    town.add_expressway((0, line), (20, 0), 15)
+    town.add_expressway((line, 0), (0, 20), 15)
+  }
+
+  expect Layout(Frozen.of(town.map())) fails Tangled {}
+  expect Router(Frozen.of(town.map())) is :narrow(_)
+}

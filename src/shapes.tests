@@ -1,4 +1,5 @@
 import ./dissection { Cutter, Limits }
+import ./expressways { Wiring }
 import ./streets { Turn }
 import ./towns { random_town }
 
@@ -19,7 +20,8 @@ test "one arc follows another just where the turn is legal" (seed: u64) {
   map = town.map()
   links = Links(map)
   restrictions = Restrictions(map, links)
-  var cutter = Cutter(links, Limits { leaf_size: 2, cut_size: 100 })
+  wiring = Wiring(map)
+  var cutter = Cutter(wiring, Limits { leaf_size: 2, cut_size: 100 })
   whole = cutter.dissect(cutter.all_points())
   numbering = Numbering(map, restrictions, whole.value)
   graph = Graph { map, links, restrictions, numbering, max_places: 1000 }
