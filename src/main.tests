@@ -912,3 +912,19 @@ test "closing a one-way street out of a junction doesn't make it a dead end" {
     A: 4 trip 3>4 4 -> 4 no_route 2
     """)
 }
+
+test "asking about a drive that's too long for 32 bits doesn't give the network the plain search" {
+  // Each region's times fit in 32 bits, but those from end to end of the chain don't.
+  chain = List.filled_by(300, i => "oneway {i} {i + 1} 7200000\n").join("")
+  (call, answer) = each(
+    ("2 trip 0 300\n", "2 route 1 2160000000 0 0>1 "),
+    ("2 table 0 to 300\n", "2 row 1 0 2160000000\n2 done 1\n"),
+  )
+
+  with_server(() => {
+    expect send("app", "1 load 301\n{chain}end\n") == "1 ok 1\n"
+    expect send("app", call).starts_with(answer)
+    expect send("driver", "1 trip 0 1\n") == "1 route 1 7200000 0 0>1\n"
+    expect slow_reports() == []
+  })
+}
