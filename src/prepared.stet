@@ -65,5 +65,8 @@ pub fn Prepared.widened(self, snapshot: Snapshot) -> Prepared {
   require @shares_network(snapshot)
   claim if succeeds { identical(result.snapshot, snapshot) }
 
+  // Other calls come to share this, and all that needed it was one call's question.
+  claim if succeeds and @router is not :plain(_, _) { result.router is not :plain(_, _) }
+
   Prepared { network: @network, snapshot, router: @router.widened(snapshot.conditions) }
 }

@@ -1,7 +1,11 @@
 import sim
 import ./agenda { Agenda }
 import ./answers { Trip }
+import ./conditions { Conditions }
+import ./hierarchy { Hierarchy, Layout }
+import ./min_plus { Medium, Narrow, Wide }
 import ./router { Router }
+import ./shapes { Shape }
 import ./towns { Town, one_way }
 
 with Roads = state.new(),
@@ -172,4 +176,80 @@ test "a network that needs the plain search after it's replaced is still reporte
   load_city(1)
   for _ in 0..2 { _ = make_router(wide, snapshot, 32, TripJobs) }
   expect Log.line.calls.map(call => "{call.args.s}") == ["network 1 uses the plain search"]
+}
+
+// Loads a chain of 300 streets whose regions' times only just fit their width, and returns how long
+// each street takes.
+fn load_chain(time_bits: Int, has_room_for_32: Bool) -> Int {
+  seconds = match time_bits {
+    15 => 200
+    16 => 400
+    else => 14_000_000
+  }
+
+  town = Town {
+    size: 301,
+    streets: List.filled_by(300, i => one_way(u32(i), u32(i + 1), u32(seconds))),
+  }
+
+  var layout = Layout(Frozen.of(town.map()))
+
+  // Only the estimate of memory reads this count.
+  if not has_room_for_32 {
+    layout.whole = Frozen.of(Shape { ..layout.whole.value, time_count: 2_000_000_000 })
+  }
+
+  conditions = Frozen.of(Conditions {})
+  router: Router = match time_bits {
+    15 => :narrow(Hierarchy<Narrow>.new(layout, conditions))
+    16 => :medium(Hierarchy<Medium>.new(layout, conditions))
+    else => :wide(Hierarchy<Wide>.new(layout, conditions))
+  }
+
+  _ = shared_state.change(Roads, (roads, _) => roads.load(router))
+  seconds
+}
+
+fn latest() -> Snapshot { shared_state.read(Roads, roads => roads.snapshot_for([])) }
+
+// It's about the drive from near the chain's start to near its end, or else just about one street.
+data Question { is_table: Bool, is_long: Bool, offset: u8, pause_ms: u8 }
+type Questions = List<Question> where it.size <= 12
+
+test "whatever trips and tables ask, they're right, and later calls keep the fast search" (
+  questions: Questions,
+) {
+  seconds = load_chain(each(15, 16, 32), has_room_for_32: each(true, false))
+  (snapshot, changed) = (latest(), Notify.new())
+  tasks.cancel_when(
+    () => {
+      var expected = List<Text>()
+      for at, question in questions {
+        (id, from) = (u64(at), u32(question.offset % 40))
+        to = if question.is_long { 300 - from } else { from + 1 }
+        total = (to - from) * seconds
+        if question.is_table {
+          table = Table { id, snapshot, sources: [from], targets: [to], row_order: [0] }
+          expect Calls.add_table(Frozen.of(table))
+          expected += ["{id} row 1 0 {total}", "{id} done 1"]
+        } else {
+          Calls.add_trip(
+            Trip { id, snapshot, from: :at(from), to },
+            newest_router(snapshot.network),
+          )
+          steps = List.filled_by(to - from, i => " {from + i}>{from + i + 1}").join("")
+          expected.push("{id} route 1 {total} {from}{steps}")
+        }
+
+        changed.wake_all()
+        if question.pause_ms % 4 == 0 { _ = tasks.sleep(1ms) }
+      }
+
+      expect all_output(changed).lines().sorted() == expected.join("\n").lines().sorted()
+    },
+    () => run(changed),
+  )
+
+  expect newest_router(snapshot.network).router is not :plain(_, _)
+  expect Log.line never called
 }
