@@ -21,8 +21,9 @@ None.
 - A dead end is a junction that at most one street of the loaded network can be driven away from. A street from a junction to itself counts as one. Closures and bans make no dead ends, and a `ban` still holds at one.
 - Bans alone don't leave a network to the plain search, unless it would need over about 6 GB or has no short cuts across its streets.
 - Nor do a few expressways, wherever they run.
-- A network that closures or reports have moved to wider times, or to the plain search, stays there until the next load. The owner expects very long reported times to be rare.
-- The plain search is reported once for each network, even one that has been replaced and only has open calls left.
+- A network that has moved to wider times, or that closures or reports have moved to the plain search, stays there until the next load. The owner expects very long reported times to be rare.
+- The plain search is reported once for each network, even one that has been replaced and only has open calls left. Nothing is said of a single call that takes it.
+- A table with one entry that's too long for its network's widest times takes the plain search for all the rows that it has left.
 - A trip from a junction may set off along any street. Turns take no time.
 - A trip from a step on a closed street gets `no_route`, even to the junction that the step leads to.
 - A trip from a step to the junction that the step leaves still drives the step, and then comes back.

@@ -97,7 +97,9 @@ In the largest city, the median of those last waits drifts up to 24 ms with the 
 
 An *expressway* is a street with no short way round it, such as one from exit to exit. The cuts are found without those, and then take in the few that cross them. So a city with a few expressways is about as small and as quick as one without. The grid of 2 million with one takes 4 s to load in place of 3. They're looked for among the slowest fiftieth of the streets, and among the rest only if no short cuts are found, which takes a few times as long. With bans, a city whose expressways are as quick as its blocks may keep longer cuts, and take two or three times the memory.
 
-Times are kept in 16 bits, or in 32 if one is over about 4.5 hours, which takes nearly twice the memory. With traffic, 16 bits stretch to about 9 hours, by sums that are a little slower.
+Times are kept in 16 bits, or in 32 if one is over about 4.5 hours, which takes nearly twice the memory. With traffic, or if there's no room for 32, 16 bits stretch to about 9 hours, by sums that are a little slower.
+
+A trip or a table that outgrows the network's times moves it to wider ones. If there are none, or no room for them, that call alone takes the plain search, and nothing is logged. Such trips wait in a line of their own, and are searched one at a time. Their connection keeps an index for that, of up to about 600 MB, until its calls on that network have ended.
 
 ### Traffic
 Reported times are kept in pages beside the map, and versions share the pages that haven't changed. A report is worked in as a closure is, with the same cuts. test/traffic.stet measures the two cities on four cores, before and after a rush hour that changes both directions of every street and makes main roads up to four times slower. Trips' waits are medians, for trips between main roads.

@@ -39,4 +39,7 @@ fn main() {
   table = "3 table 1000000 to 999999\n"
   with_server(it => check_calls_after(it, 10_800, table, ["3 row 1 0 20963\n", "3 done 1\n"]))
   with_server(it => check_calls_after(it, 10_800, "3 trip 1000000 999999\n", ["3 route 1 20963 "]))
+
+  // This entry is too long for 16 bits too, so that table alone takes the plain search.
+  with_server(it => check_calls_after(it, 30_000, table, ["3 row 1 0 40163\n", "3 done 1\n"]))
 }

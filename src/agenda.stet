@@ -38,11 +38,17 @@ pub shared port Calls = Agenda {
   last_trip_router,
   keep_table_router,
   last_table_router,
+  keep_plain_router,
+  plain_router_for,
   add_trip,
   next_trips,
+  set_trip_aside,
+  next_long_trip,
   finish_trips,
   add_table,
   next_table_job,
+  leave_to_plain_search,
+  needs_plain_search,
   finish_planning,
   finish_batch,
   cancel_table,
@@ -70,15 +76,18 @@ type OpenTable {
   begun: Size = 0,
   open_batches: Int = 0,
   is_canceled: Bool = false,
+  needs_plain_search: Bool = false,
 }
 
 pub type Agenda {
-  routers: Map<Version, Frozen<Prepared>> = Map(),  // by their networks' versions
-  open_trips: Map<CallId, Version> = Map(),         // each one's network
+  routers: Map<Version, Frozen<Prepared>> = Map(),        // by their networks' versions
+  plain_routers: Map<Version, Frozen<Prepared>> = Map(),  // the same, for calls that are too long
+  open_trips: Map<CallId, Version> = Map(),               // each one's network
   trip_router: Frozen<Prepared>? = none,
   table_router: Frozen<Prepared>? = none,
   waiting_trips: Deque<Trip> = Deque(),
-  tables: List<OpenTable> = [],  // The one that has waited longest for a turn is first.
+  long_trips: Deque<Trip> = Deque(),  // These wait for the plain search.
+  tables: List<OpenTable> = [],       // The one that has waited longest for a turn is first.
   replies: Text = "",
   table_lines: Deque<Text> = Deque(),
 }
@@ -127,11 +136,18 @@ pub fn Agenda.keep_table_router(edit self, made: Frozen<Prepared>) { @table_rout
 
 pub fn Agenda.last_table_router(self) -> Frozen<Prepared>? { @table_router }
 
+// This one is just for the calls whose times are too long for their network's own router.
+pub fn Agenda.keep_plain_router(edit self, made: Frozen<Prepared>) {
+  @plain_routers[made.network.version] = made
+}
+
+pub fn Agenda.plain_router_for(self, network: Loaded) -> Frozen<Prepared>? {
+  @plain_routers.get(network.version)
+}
+
 fn Agenda.drop_unused_routers(edit self) {
-  @routers.retain((network, _) => {
-    @open_trips.any((_, it) => it == network)
-      or @tables.any(it => it.table.snapshot.network.version == network)
-  })
+  @routers.retain((network, _) => has_open_calls(@open_trips, @tables, network))
+  @plain_routers.retain((network, _) => has_open_calls(@open_trips, @tables, network))
 
   if @trip_router is some(kept) and not @open_trips.any((_, it) => it == kept.network.version) {
     @trip_router = none
@@ -140,6 +156,11 @@ fn Agenda.drop_unused_routers(edit self) {
   if @table_router is some(kept) and not @tables.any(it => kept.shares_network(it.table.snapshot)) {
     @table_router = none
   }
+}
+
+fn has_open_calls(trips: Map<CallId, Version>, tables: [OpenTable], network: Version) -> Bool {
+  trips.any((_, it) => it == network)
+    or tables.any(it => it.table.snapshot.network.version == network)
 }
 
 // `newest` is the newest router as the trip arrives. There may be a newer one by its turn.
@@ -164,6 +185,13 @@ pub fn Agenda.next_trips(edit self, worker_count: Size) -> List<Trip>? {
   }
 
   trips
+}
+
+// A trip that needs the plain search waits in a line of its own, so that no other is behind it.
+pub fn Agenda.set_trip_aside(edit self, take trip: Trip) { @long_trips.push_back(trip) }
+
+pub fn Agenda.next_long_trip(edit self) -> Trip? {
+  if @replies.size >= max_unsent_reply_bytes { none } else { @long_trips.pop_front() }
 }
 
 pub fn Agenda.finish_trips(edit self, trips: [Trip], lines: Str) {
@@ -213,6 +241,15 @@ fn Agenda.has_backlog(self) -> Bool {
   }
 
   @table_lines.size >= max_unsent_batches
+}
+
+pub fn Agenda.leave_to_plain_search(edit self, id: CallId) {
+  at = @find_table(id) else panic("a table stays open while it's being worked on")
+  @tables[at].needs_plain_search = true
+}
+
+pub fn Agenda.needs_plain_search(self, id: CallId) -> Bool {
+  @tables.any(it => it.table.id == id and it.needs_plain_search)
 }
 
 // Returns the plan's first batch, unless the table has been canceled.

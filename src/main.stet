@@ -12,7 +12,7 @@ import server/mailbox
 import ./searchers { RowJobs, TripJobs }
 import ./state { Roads }
 import ./talk
-import ./workers { RowTurns, TableRouterTurns, TripRouterTurns, TripTurns }
+import ./workers { LongTripTurns, RowTurns, TableRouterTurns, TripRouterTurns, TripTurns }
 
 data Options is cli.Cli {
   listen: net.Address,  // where clients connect
@@ -38,6 +38,7 @@ fn serve(address: net.Address) {
   with Roads = state.new(),
       TripRouterTurns = Semaphore(1),
       TableRouterTurns = Semaphore(1),
+      LongTripTurns = Semaphore(1),
       TripTurns = Semaphore(workers.trips_at_once()),
       RowTurns = Semaphore(workers.rows_at_once()) {
     has_listened = listener.serve(

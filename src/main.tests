@@ -518,11 +518,12 @@ test "each network that loads with the plain search is reported once, by its loa
 }
 
 test "a network that several clients find to need the plain search is reported once" {
-  // Each region's times fit in 32 bits, but those from end to end of the chain don't.
-  chain = List.filled_by(300, i => "oneway {i} {i + 1} 7200000\n").join("")
+  // With its quick streets closed, this chain's regions have times that are too long for 32 bits.
+  chain = List.filled_by(300, i => "oneway {i} {i + 1} 1\noneway {i} {i + 1} 20000000\n").join("")
+  quick = List.filled_by(300, i => "{2 * i}").join(" ")
   calls = ["2 trip 0 300\n", "2 table 0 to 300\n", "2 reopen 0\n3 trip 0 300\n"]
   with_server(() => {
-    expect send("app", "1 load 301\n{chain}end\n2 reopen 0\n") == "1 ok 1\n2 ok 2\n"
+    expect send("app", "1 load 301\n{chain}end\n2 close {quick}\n") == "1 ok 1\n2 ok 2\n"
     expect slow_reports().is_empty()
     _ = simulate(only: [], () => tasks.map_index(3, i => send("client-{i}", calls[i])))
     expect slow_reports() == ["network 1 uses the plain search"]

@@ -60,13 +60,20 @@ pub fn Prepared.under_similar(self, snapshot: Snapshot) -> Prepared? {
   Prepared { network: @network, snapshot, router: try @router.under_similar(snapshot.conditions) }
 }
 
-// What to use in place of a router that has failed with TooLong.
+// What to use in place of a router that has failed with TooLong, unless this fails with that too.
 pub fn Prepared.widened(self, snapshot: Snapshot) -> Prepared {
   require @shares_network(snapshot)
   claim if succeeds { identical(result.snapshot, snapshot) }
 
   // Other calls come to share this, and all that needed it was one call's question.
-  claim if succeeds and @router is not :plain(_, _) { result.router is not :plain(_, _) }
+  claim if succeeds { result.router is not :plain(_, _) }
 
   Prepared { network: @network, snapshot, router: @router.widened(snapshot.conditions) }
+}
+
+pub fn Prepared.as_plain(self, snapshot: Snapshot) -> Prepared {
+  require @shares_network(snapshot)
+  claim if succeeds { identical(result.snapshot, snapshot) }
+
+  Prepared { network: @network, snapshot, router: @router.as_plain(snapshot.conditions) }
 }

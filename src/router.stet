@@ -33,15 +33,19 @@ pub fn Router.new(take map: Frozen<StreetMap>) -> Router {
   layout = Layout.best(map) catch Tangled(_) { return plain_router(map, conditions) }
   if not layout.has_room(2) { return plain_router(map, conditions) }
   Router.narrow(Hierarchy<Narrow>.new(layout, conditions)) catch TooLong(_) {
-    wide_router(layout, conditions)
+    wider_than_narrow(layout, conditions) catch TooLong(_) { plain_router(map, conditions) }
   }
 }
 
-// A rush hour often takes a large city just past 15 bits. A network with no traffic skips this,
-// since a try that failed would slow its load.
-fn medium_router(layout: Layout, conditions: Frozen<Conditions>) -> Router {
+// A rush hour often takes a large city just past 15 bits. A network with no traffic skips 16 if it
+// has room for 32, since a try that failed would slow its load.
+fn wider_than_narrow(layout: Layout, conditions: Frozen<Conditions>) -> Router {
   claim if succeeds {
-    result.is_for(layout.map.value, conditions.value) and result.time_bits() > 15
+    result.is_for(layout.map.value, conditions.value) and 15 < result.time_bits() <= 32
+  }
+
+  if not conditions.traffic.has_times() and layout.has_room(4) {
+    return wide_router(layout, conditions)
   }
 
   Router.medium(Hierarchy<Medium>.new(layout, conditions)) catch TooLong(_) {
@@ -51,13 +55,11 @@ fn medium_router(layout: Layout, conditions: Frozen<Conditions>) -> Router {
 
 fn wide_router(layout: Layout, conditions: Frozen<Conditions>) -> Router {
   claim if succeeds {
-    result.is_for(layout.map.value, conditions.value) and result.time_bits() > 16
+    result.is_for(layout.map.value, conditions.value) and result is :wide(_)
   }
 
-  if not layout.has_room(4) { return plain_router(layout.map, conditions) }
-  Router.wide(Hierarchy<Wide>.new(layout, conditions)) catch TooLong(_) {
-    plain_router(layout.map, conditions)
-  }
+  if not layout.has_room(4) { fail TooLong {} }
+  :wide(Hierarchy<Wide>.new(layout, conditions))
 }
 
 fn plain_router(map: Frozen<StreetMap>, conditions: Frozen<Conditions>) -> Router {
@@ -68,15 +70,30 @@ fn plain_router(map: Frozen<StreetMap>, conditions: Frozen<Conditions>) -> Route
   :plain(compute(() => Frozen.of(Network(map.value))), conditions)
 }
 
-// What to use in place of a router that has failed with TooLong.
+// What to use in place of a router that has failed with TooLong. This fails in the same way if no
+// wider times will do, or there's no room for them.
 pub fn Router.widened(self, conditions: Frozen<Conditions>) -> Router {
   claim if succeeds { result.is_for(@map(), conditions.value) }
-  claim if succeeds { result.time_bits() > @time_bits() or result is :plain(_, _) }
+  claim if succeeds {
+    result.time_bits() > @time_bits() and result is not :plain(_, _)
+  }
 
   match self {
-    :narrow(roads) if conditions.traffic.has_times() => medium_router(roads.layout, conditions)
-    :narrow(roads) => wide_router(roads.layout, conditions)
+    :narrow(roads) => wider_than_narrow(roads.layout, conditions)
     :medium(roads) => wide_router(roads.layout, conditions)
+    :wide(_) | :plain(_, _) => fail TooLong {}
+  }
+}
+
+// The plain search, for the same map.
+pub fn Router.as_plain(self, conditions: Frozen<Conditions>) -> Router {
+  claim if succeeds {
+    result.is_for(@map(), conditions.value) and result is :plain(_, _)
+  }
+
+  match self {
+    :narrow(roads) => plain_router(roads.layout.map, conditions)
+    :medium(roads) => plain_router(roads.layout.map, conditions)
     :wide(roads) => plain_router(roads.layout.map, conditions)
     :plain(net, _) => :plain(net, conditions)
   }
@@ -87,15 +104,15 @@ pub fn Router.under(self, conditions: Frozen<Conditions>) -> Router {
     result.is_for(@map(), conditions.value) and result.time_bits() >= @time_bits()
   }
 
-  match self {
-    :narrow(roads) => Router.narrow(roads.under(conditions)) catch TooLong(_) {
-      @widened(conditions)
+  {
+    match self {
+      :narrow(roads) => Router.narrow(roads.under(conditions))
+      :medium(roads) => Router.medium(roads.under(conditions))
+      :wide(roads) => Router.wide(roads.under(conditions))
+      :plain(net, _) => Router.plain(net, conditions)
     }
-    :medium(roads) => Router.medium(roads.under(conditions)) catch TooLong(_) {
-      @widened(conditions)
-    }
-    :wide(roads) => Router.wide(roads.under(conditions)) catch TooLong(_) { @widened(conditions) }
-    :plain(net, _) => :plain(net, conditions)
+  } catch TooLong(_) {
+    @widened(conditions) catch TooLong(_) { @as_plain(conditions) }
   }
 }
 

@@ -58,7 +58,7 @@ test "on any map, rows and trips agree with the plain search as closures and tim
         stops.map(to => router.trip(:at(sources[0]), to)),
         stops[..3].map(to => router.trip(moving, to)),
       ) catch TooLong(_) {
-        router = router.widened(conditions)
+        router = router.widened(conditions) catch TooLong(_) { router.as_plain(conditions) }
         continue
       }
 
@@ -117,9 +117,9 @@ test "a map where most ways into junctions have bans keeps the fast search" {
 }
 
 test "a router only takes wider times if they fit in about 6 GB" {
-  (time_count, bits) = each((1_400_000_000, 32), (1_500_000_000, 64))
-  :narrow(roads) =
-    Router(Frozen.of(random_grid(1, 5, 5, 9).map())) else panic("its times are short")
+  (time_count, bits) = each((1_400_000_000, 32), (1_500_000_000, 16))
+  town = random_grid(1, 5, 5, 9)
+  :narrow(roads) = Router(Frozen.of(town.map())) else panic("its times are short")
 
   // Only the estimate of memory reads this count.
   layout = Layout {
@@ -127,7 +127,13 @@ test "a router only takes wider times if they fit in about 6 GB" {
     whole: Frozen.of(Shape { ..roads.layout.whole.value, time_count }),
   }
 
-  expect Router.narrow(Hierarchy { ..roads, layout }).widened(roads.conditions).time_bits() == bits
+  widest = Router.narrow(Hierarchy { ..roads, layout }).widened(roads.conditions)
+  expect widest.time_bits() == bits
+  expect widest.widened(roads.conditions) fails TooLong {}
+
+  // A report that outgrows 16 bits can still call for the plain search.
+  slow = Town { ..town, times: Map.of_pairs([((0, town.streets[0].to), u32(86_400))]), closed: [] }
+  expect widest.under(slow.conditions()).time_bits() == if bits == 32 { 32 } else { 64 }
 }
 
 test "a grid with its U-turns banned keeps the fast search" {

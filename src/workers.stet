@@ -6,7 +6,7 @@ import shared_state
 import tasks { Notify }
 import server/mailbox { Mailbox }
 import ./agenda { Batch, Calls, PlanState, Planned }
-import ./answers { Table, TablePlan }
+import ./answers { Table, TablePlan, Trip }
 import ./jobs { Canceled, compute }
 import ./min_plus { TooLong }
 import ./prepared { Prepared }
@@ -17,6 +17,9 @@ import ./state { Loaded, Roads, Snapshot }
 // get far ahead of the others. Rows have a line of their own, so no trip is behind one.
 pub shared port TripTurns = Semaphore
 pub shared port RowTurns = Semaphore
+
+// The trips that are too long for their network's own router take the plain search, one at a time.
+pub shared port LongTripTurns = Semaphore
 
 // Routers are made one at a time, since those who wait mostly need the same one. A table may need
 // one for a version long past, so tables have their own line for that too.
@@ -48,6 +51,7 @@ pub fn run(changed: Notify) {
   // While some trips are searched, the spare workers get the next version's router ready.
   _ = tasks.all(
     () => tasks.each_index(2 * trips_at_once(), _ => until_canceled(() => work_on_trips(changed))),
+    () => until_canceled(() => work_on_long_trips(changed)),
     () => tasks.each_index(rows_at_once(), _ => until_canceled(() => work_on_tables(changed))),
   )
 }
@@ -68,11 +72,39 @@ fn work_on_trips(changed: Notify) {
 
   worker_count = trips_at_once()
   while changed.wait_for_item(() => Calls.next_trips(worker_count)) is :ok(trips) {
-    lines = with_router(trips[0].snapshot, router_for_trips, router => {
-      in_turn(TripTurns, () => searchers.answer_trips(router, trips))
+    answer_trips(trips) catch TooLong(_) {
+      for trip in trips {
+        answer_trips([trip]) catch TooLong(_) { Calls.set_trip_aside(trip) }
+      }
+    }
+
+    changed.wake_all()
+  }
+}
+
+fn answer_trips(trips: [Trip]) {
+  lines = with_router(trips[0].snapshot, router_for_trips, router => {
+    in_turn(TripTurns, () => searchers.answer_trips(router, trips))
+  })
+
+  Calls.finish_trips(trips, lines.value)
+}
+
+fn work_on_long_trips(changed: Notify) {
+  // These neither wait for tables nor take the other trips' turns.
+  claim never uses RowTurns
+  claim never uses TableRouterTurns
+  claim never uses RowJobs
+  claim never uses TripTurns
+
+  while changed.wait_for_item(() => Calls.next_long_trip()) is :ok(trip) {
+    lines = in_turn(LongTripTurns, () => {
+      searchers.answer_trips(plain_router(trip.snapshot), [trip]) catch TooLong(_) {
+        panic("no time is too long for the plain search")
+      }
     })
 
-    Calls.finish_trips(trips, lines.value)
+    Calls.finish_trips([trip], lines.value)
     changed.wake_all()
   }
 }
@@ -87,8 +119,7 @@ fn work_on_tables(changed: Notify) {
       :rows(batch) => work_on_batch(batch)
       :plan(table) => {
         start = Clock.monotonic()
-        planned =
-          with_router(table.snapshot, router_for_table, router => plan(router, table, start))
+        planned = with_table_router(table.value, router => plan(router, table, start))
         batch = Calls.finish_planning(planned)
         changed.wake_all()
         work_on_batch(batch else continue)
@@ -118,7 +149,7 @@ fn work_on_batch(batch: Batch) {
   var is_too_narrow = false
   lines = find_rows(batch.planned, indexes) catch TooLong(_) {
     is_too_narrow = true
-    with_router(table.snapshot, router_for_table, router => {
+    with_table_router(table.value, router => {
       planned = plan(router, table, Clock.monotonic())
       indexes.chunks(planned.batch_size).map(part => find_rows(planned, part)).join("")
     })
@@ -144,10 +175,36 @@ fn in_turn<R, E>(turns: port Semaphore, work: fn() -> R fails E | Canceled) -> R
   semaphore.with_permit(turns, () => work()) catch tasks.CancelReason(_) { fail Canceled {} }
 }
 
-// Does some work with a router for the snapshot's version, and one that's wide enough for it.
+// A table that's too long for its network's widest times goes on by itself with the plain search.
+fn with_table_router<R: Owned>(
+  table: Table,
+  work: fn(Frozen<Prepared>) -> R fails TooLong | Canceled,
+) -> R {
+  while not Calls.needs_plain_search(table.id) {
+    return with_router(table.snapshot, router_for_table, work) catch TooLong(_) {
+      Calls.leave_to_plain_search(table.id)
+      continue
+    }
+  }
+
+  work(in_turn(TableRouterTurns, () => plain_router(table.snapshot))) catch TooLong(_) {
+    panic("no time is too long for the plain search")
+  }
+}
+
+// This is never offered to the calls that the network's own router can answer.
+fn plain_router(snapshot: Snapshot) -> Frozen<Prepared> {
+  nearest = Calls.plain_router_for(snapshot.network) else newest_router(snapshot.network)
+  made = Frozen.of(nearest.as_plain(snapshot))
+  Calls.keep_plain_router(made)
+  made
+}
+
+// Does some work with a router for the snapshot's version, and one that's wide enough for it. Fails
+// with TooLong if the network can have none.
 fn with_router<R: Owned>(
   snapshot: Snapshot,
-  wait_for_router: fn(Snapshot, Int) -> Frozen<Prepared> fails Canceled,
+  wait_for_router: fn(Snapshot, Int) -> Frozen<Prepared> fails TooLong | Canceled,
   work: fn(Frozen<Prepared>) -> R fails TooLong | Canceled,
 ) -> R {
   var failed_bits = 0

@@ -13,6 +13,7 @@ with Roads = state.new(),
   TripJobs = mailbox.new(),
   RowJobs = mailbox.new(),
   TripTurns = Semaphore(1),
+  LongTripTurns = Semaphore(1),
   RowTurns = Semaphore(1),
   TripRouterTurns = Semaphore(1),
   TableRouterTurns = Semaphore(1)
@@ -170,11 +171,18 @@ test "a job that's dropped ends its connection, and doesn't leave the call unans
 }
 
 test "a network that needs the plain search after it's replaced is still reported once" {
+  // With its quick streets closed, this chain's regions have times that are too long for 32 bits.
+  streets = List.filled_by(
+    600,
+    i => one_way(u32(i % 300), u32(i % 300 + 1), if i < 300 { 1 } else { 20_000_000 }),
+  )
+  router = Router(Frozen.of(Town { size: 301, streets }.map()))
+  _ = shared_state.change(Roads, (roads, _) => roads.load(router))
+  for street in 0..u32(300) { _ = close(street) }
+  snapshot = latest()
+  wide = newest_router(snapshot.network)
   load_city(1)
-  snapshot = close(0)
-  wide = Frozen.of(newest_router(snapshot.network).widened(snapshot))
-  load_city(1)
-  for _ in 0..2 { _ = make_router(wide, snapshot, 32, TripJobs) }
+  for _ in 0..2 { _ = make_router(wide, snapshot, 0, TripJobs) }
   expect Log.line.calls.map(call => "{call.args.s}") == ["network 1 uses the plain search"]
 }
 
@@ -184,7 +192,7 @@ fn load_chain(time_bits: Int, has_room_for_32: Bool) -> Int {
   seconds = match time_bits {
     15 => 200
     16 => 400
-    else => 14_000_000
+    else => 13_000_000
   }
 
   town = Town {
@@ -252,4 +260,24 @@ test "whatever trips and tables ask, they're right, and later calls keep the fas
 
   expect newest_router(snapshot.network).router is not :plain(_, _)
   expect Log.line never called
+}
+
+test "a trip that needs the plain search holds up none that came with it or after it" {
+  seconds = load_chain(32, has_room_for_32: true)
+  (snapshot, changed) = (latest(), Notify.new())
+  for id in 0..100 {
+    trip = Trip { id: u64(id), snapshot, from: :at(0), to: if id % 2 == 0 { 300 } else { 1 } }
+    Calls.add_trip(trip, newest_router(snapshot.network))
+  }
+
+  tasks.cancel_when(
+    () => {
+      early = in_turn(LongTripTurns, () => output_after_a_while())
+      expect early.lines().size == early.count(" route 1 {seconds} ") == 50
+      expect all_output(changed).count(" route 1 {300 * seconds} ") == 50
+    },
+    () => if tasks.sleep(1ms) is :woke { run(changed) },
+  )
+
+  expect Calls.plain_router_for(snapshot.network) is none
 }
