@@ -13,6 +13,7 @@ None.
 7. A report never closes or reopens a street, and closing or reopening one never changes its time.
 8. A route from a step begins with that step, and is the quickest that does. Rules 1 and 2 cover the whole route, including that step and the turn after it.
 9. A trip or a table only asks a question. It may be slow itself, and may move the network to wider times, but it never leaves other calls on the plain search.
+10. No table ends its connection by the memory that it needs. Tables that don't fit together wait for each other's plans, and one that can't fit even alone is refused before any row.
 
 ## Other rules that a user would notice
 - Nothing survives a restart. The app loads its network and sends its closures and traffic again.
