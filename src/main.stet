@@ -19,21 +19,23 @@ data Options is cli.Cli {
 }
 
 // The exit code is 2 for a bad option, and 1 for any other failure.
-fn main() {
+fn main() { run(talk.max_connection_bytes) }
+
+fn run(connection_bytes: Size) {
   Options { listen: address } = cli.read<Options>("travel-times")
   (trip_threads, row_threads) = (workers.trip_thread_count(), workers.row_thread_count())
   with TripJobs = mailbox.new(), RowJobs = mailbox.new() {
     cores.each(1 + trip_threads + row_threads, thread => {
       if thread > trip_threads { return searchers.serve(RowJobs) }
       if thread > 0 { return searchers.serve(TripJobs) }
-      serve(address)
+      serve(address, connection_bytes)
       TripJobs.close()
       RowJobs.close()
     })
   }
 }
 
-fn serve(address: net.Address) {
+fn serve(address: net.Address, connection_bytes: Size) {
   // allow(per-core-state): only one thread serves connections.
   with Roads = state.new(),
       TripRouterTurns = Semaphore(1),
@@ -44,7 +46,7 @@ fn serve(address: net.Address) {
     has_listened = listener.serve(
       address.host,
       address.port,
-      talk.options,
+      talk.options(connection_bytes),
       port => Console.line("listening on {address.line_with_port(port)}"),
       connection => talk.handle_connection(edit connection),
       talk.send_goodbye,

@@ -929,3 +929,53 @@ test "asking about a drive that's too long for 32 bits doesn't give the network 
     expect slow_reports() == []
   })
 }
+
+// A grid whose streets all take as long, so that a time is just a distance. It needs 32 bits.
+const grid_side = 40
+
+fn even_grid() -> Text {
+  var load = "1 load {grid_side * grid_side}\n"
+  for here in 0..grid_side * grid_side {
+    if (here + 1) % grid_side != 0 { load.add("twoway {here} {here + 1} 1000\n") }
+    if here / grid_side < grid_side - 1 { load.add("twoway {here} {here + grid_side} 1000\n") }
+  }
+
+  load + "end\n"
+}
+
+fn with_small_server(connection_bytes: Size, scenario: fn()) {
+  scenarios.run(
+    () => {
+      run(connection_bytes) catch _ { return 1 }
+      0
+    },
+    settings: ["--listen", "127.0.0.1:8090"],
+    scenario,
+  )
+}
+
+test "however wide its tables are, a connection gets its trip, and each table that fits alone" (
+  seed: u64,
+) {
+  set_time_limit(120s)
+  var rng = random.new(seed)
+  counts = List.filled_by(1 + rng.below(6), _ => 1 + rng.below(grid_side * grid_side))
+  calls = List.filled_by(counts.size, id => {
+    "{id} table 0 to {List.filled_by(counts[id], to => "{to}").join(" ")}\n"
+  })
+
+  with_small_server(1 << 20, () => {
+    expect send("loader", even_grid()) == "1 ok 1\n"
+    lines = send("app", calls.join("") + "9 trip 0 1\n").lines().map(line => Text(line))
+    expect lines.has("9 route 1 1000 0 0>1")
+    for id, count in counts {
+      answer = lines.filter(line => line.starts_with("{id} "))
+      if answer == ["{id} error too_large"] {
+        expect count > 100 and send("app", calls[id]) == "{id} error too_large\n"
+      } else {
+        times = List.filled_by(count, to => "{1000 * (to % grid_side + to / grid_side)}")
+        expect answer == ["{id} row 1 0 {times.join(" ")}", "{id} done 1"]
+      }
+    }
+  })
+}

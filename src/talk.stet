@@ -23,12 +23,17 @@ const max_unread_input = 4 << 20
 
 const silence_timeout = 60s  // in the middle of a line, a load or a report
 
-pub const options: listener.Options = listener.Options {
-  read_timeout: silence_timeout,
-  shutdown_timeout: 4s,
-  files_per_connection: 0,
-  memory_per_connection: 1 << 20,
-  limits: tasks.Limits { cpu: :per_slice(10s), memory: 4 << 30 },
+// For one connection's work in progress. Finished networks and plans don't count.
+pub const max_connection_bytes = 4 << 30
+
+pub fn options(connection_bytes: Size) -> listener.Options {
+  listener.Options {
+    read_timeout: silence_timeout,
+    shutdown_timeout: 4s,
+    files_per_connection: 0,
+    memory_per_connection: 1 << 20,
+    limits: tasks.Limits { cpu: :per_slice(10s), memory: connection_bytes },
+  }
 }
 
 pub fn handle_connection(edit connection: Connection) {
