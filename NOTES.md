@@ -40,6 +40,7 @@ None.
 - A load that's refused doesn't disturb a report that's arriving.
 - The first trip or table after a closure or a report waits while it's worked in, and so do others that need a version worked in, on any connection. A trip never waits for a version that's being worked in for a table.
 - A connection works on three long tables at a time, and on three short ones of up to 65,536 entries. The others wait for a turn, which lasts four times as long as it took to get that table ready.
+- A table is measured against its connection's memory as it arrives. If the network's times then get wider and it no longer fits, it goes on with the plain search. One with no sources is never too large.
 - A table may repeat junctions, or have no sources or no targets.
 - `cancel` does nothing to a trip, or to a table whose rows have all been found. That table still ends with `done`.
 - With 1,024 trips open, a connection's further calls wait until one is answered. While the client isn't reading its answers, its further calls wait and so do its open ones.

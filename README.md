@@ -79,6 +79,8 @@ When the server ends a connection it sends `bye REASON` if it can: `bad_line`, `
 
 **Limits.** A network has up to 2 million junctions, 4 million streets, 1 million bans, and 64 streets at a junction. A line has up to 256 KiB, which is a table of at least 16,000 by 16,000. A report has up to 8 million lines. A connection has up to 64 open tables. Junctions, streets and a street's seconds are below 2^32, and IDs below 2^64.
 
+**Memory.** A connection may use 8 GB for work in progress, of which 4 GB is for making its tables' plans (see "How the effort is shared"). Tables that don't fit in that together wait for each other. One that needs more by itself gets `ID error too_large` before any row, and its connection carries on. A plan grows with the number of different targets and with the length of the network's cuts, and not with the number of sources. So that takes tens of thousands of different targets, in a network with longer cuts than the full grid of 2 million junctions has with `no_u_turns`. There, 32,000 targets need about 1.5 GB. A network that uses the plain search refuses no table for its size.
+
 ## How it finds routes
 As a network loads, it's cut in two at a few junctions, and so is each half, down to regions of under 100. Each region keeps matrices of the times between its cut and its border. A trip climbs from both its ends to the regions that have them both, and a batch of rows is a few products of those matrices, in vector instructions. A trip from a step climbs from the step's end, with just the turns that are allowed there, and takes about as long. A closure or a new time changes only the regions around its street, and versions share the rest. That work is done when a trip or a table first needs the version, so that call waits for it. A connection keeps the matrices that its open trips last needed, so they don't repeat the work when later calls move on to newer closures.
 
@@ -130,7 +132,7 @@ Many bans also cost more where many streets meet. With `no_u_turns`, a grid of j
 ## How the effort is shared
 Trips and tables wait in separate lines, for searches and for closures to be worked in, and search on separate threads. Connections take turns, and so do a connection's tables, a batch each. A batch has about 16,000 entries and at least four rows, or with the plain search one row. A finished trip is sent ahead of any unsent batches, and a table pauses while its rows aren't being read. A trip can't overtake rows that are already in TCP's buffers, so read promptly.
 
-A table that's being worked on has a *plan*, which keeps its version's matrices. A connection has plans for at most three long tables and three short ones. If more are open, a table gives its plan up after a turn, which lasts four times as long as making it did. So 60 tables of 2,000 by 2,000, with 200 streets closed after each, peak at 190 MB in a city of 250,000 junctions that loads in 60 MB, and at 1,170 MB in one of 2 million that loads in 450 MB. That limit is for each connection, so more connections can take more. A network that has been replaced also stays in memory until its calls end.
+A table that's being worked on has a *plan*, which keeps its version's matrices. A connection has plans for at most three long tables and three short ones. If more are open, a table gives its plan up after a turn, which lasts four times as long as making it did. So 60 tables of 2,000 by 2,000, with 200 streets closed after each, peak at 190 MB in a city of 250,000 junctions that loads in 60 MB, and at 1,170 MB in one of 2 million that loads in 450 MB. Finished plans are beside a connection's 8 GB, and so is the copy that's made as one is finished. Eight tables of 1 by 32,000 take the full grid of 2 million with `no_u_turns` from 5.5 GB to 9.9 GB, and are done in about three minutes, two at a time. These limits are for each connection, so more connections can take more. A network that has been replaced also stays in memory until its calls end.
 
 test/morning.stet times a delivery app's morning on one connection. It loads a grid with main roads and expressways, and asks for three tables of 1,000 by 1,000, 40 of 150 by 150 and 3,000 trips, 16 at a time, with a closure after every 20. On four cores, whose speed drifts by a third:
 
@@ -195,7 +197,7 @@ The fast search's entries aren't checked as its routes are. Tests compare its tr
 | router | Choosing 16 bits, 32 or the plain search |
 | prepared, answers | A router for one version, and the answers from it |
 | state, history, time_history | The shared network, its closures and traffic, and their versions |
-| agenda, workers, searchers, jobs | What a connection is owed, and the tasks and threads that work on it |
+| agenda, plan_room, workers, searchers, jobs | What a connection is owed, and the tasks and threads that work on it |
 | protocol, digits, loading, reporting, talk, main | The lines, a connection's loop, and starting up |
 | wording, proofs/protocol, proofs/digits | What the lines have to say, and the proofs that they do |
 

@@ -48,7 +48,7 @@ fn serve(address: net.Address, connection_bytes: Size) {
       address.port,
       talk.options(connection_bytes),
       port => Console.line("listening on {address.line_with_port(port)}"),
-      connection => talk.handle_connection(edit connection),
+      connection => talk.handle_connection(edit connection, connection_bytes),
       talk.send_goodbye,
     )
     if not has_listened { tasks.quit(1) }

@@ -979,3 +979,13 @@ test "however wide its tables are, a connection gets its trip, and each table th
     }
   })
 }
+
+test "a table that can't fit is refused, unless it has no rows, and its connection carries on" {
+  everywhere = List.filled_by(grid_side * grid_side, to => "{to}").join(" ")
+  with_small_server(1 << 20, () => {
+    expect send("app", even_grid()) == "1 ok 1\n"
+    expect send("app", "2 table 0 to {everywhere}\n") == "2 error too_large\n"
+    expect send("app", "2 table to {everywhere}\n") == "2 done 1\n"
+    expect send("app", "2 table 0 to{" 1".repeat(2000)}\n").ends_with(" 1000\n2 done 1\n")
+  })
+}

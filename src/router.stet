@@ -229,6 +229,16 @@ pub spec fn Plan.is_from(self, router: Router) -> Bool {
   }
 }
 
+// The most memory that making a plan takes at once.
+pub fn Router.plan_bytes(self, targets: [Junction]) -> Size {
+  match self {
+    :narrow(roads) => 2 * tables.peak_time_count(roads.layout, targets)
+    :medium(roads) => 2 * tables.peak_time_count(roads.layout, targets)
+    :wide(roads) => 4 * tables.peak_time_count(roads.layout, targets)
+    :plain(_, _) => 0
+  }
+}
+
 pub fn Router.plan(self, targets: [Junction]) -> Plan {
   claim if succeeds { result.is_from(self) }
 

@@ -40,6 +40,7 @@ pub type Refusal =
   | no_such_version
   | version_forgotten
   | too_many_tables
+  | too_large
 
 // `prepared` is the newest router that any call has needed for the latest network.
 pub type State {

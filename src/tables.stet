@@ -4,10 +4,10 @@
 // time is the least, over the own nodes of each region that has both its ends, of the time to that
 // node and the time from it. The times from them are worked out once for a whole table.
 import ./cells { Cell }
-import ./hierarchy { Hierarchy }
+import ./hierarchy { Hierarchy, Layout }
 import ./min_plus { Product, Rows, Time, blank, no_way }
 import ./nodes { Node, Span }
-import ./shapes { Direction, Half }
+import ./shapes { Direction, Half, Shape }
 import ./streets { Junction }
 
 // A table's targets. Each different one has a *slot*, and those in a region are consecutive.
@@ -42,6 +42,30 @@ pub fn Targets.new<T: Time>(hierarchy: Hierarchy<T>, junctions: [Junction]) -> T
   }
 
   Targets { hierarchy, whole: gather(hierarchy.whole.value, goals, 0).0, slots }
+}
+
+// The most times that it takes at once to work out these targets.
+pub fn peak_time_count(layout: Layout, junctions: [Junction]) -> Size {
+  var starts = junctions.map(junction => layout.numbering.first_node(junction))
+  starts.sort_by_int(start => start)
+  starts.dedup()
+  footprint(layout.whole.value, starts).peak
+}
+
+// How many times `gather` keeps for some goals, and the most that it has at once.
+data Footprint { kept: Size = 0, peak: Size = 0 }
+
+fn footprint(shape: Shape, starts: [Node]) -> Footprint {
+  if starts.is_empty() { return Footprint {} }
+  var kept: Size = 0, peak: Size = 0
+  for i, half in shape.halves {
+    inner = footprint(half.shape.value, shape.nodes_in_half(i, starts))
+    (kept, peak) = (kept + inner.kept, max(peak, kept + inner.peak))
+  }
+
+  // A block's record and its spare lanes take about as much as four vectors.
+  kept += starts.size * (Int(shape.own_count) + 1) + 4 * min_plus.lanes
+  Footprint { kept, peak: starts.size * shape.place_count() + max(peak, kept) }
 }
 
 // The times between some stops and the places of one cell, with a row for each stop.

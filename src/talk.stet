@@ -7,6 +7,7 @@ import server/listener { Connection }
 import ./agenda { Agenda, Calls }
 import ./answers { Table, Trip }
 import ./loading { Load }
+import ./plan_room { PlanRoom, Room }
 import ./prepared { Prepared }
 import ./protocol { Call, CallId, Goodbye }
 import ./reporting { Reporting }
@@ -23,8 +24,9 @@ const max_unread_input = 4 << 20
 
 const silence_timeout = 60s  // in the middle of a line, a load or a report
 
-// For one connection's work in progress. Finished networks and plans don't count.
-pub const max_connection_bytes = 4 << 30
+// For one connection's work in progress. Finished networks and plans don't count. The plans that
+// are being made get half of it, so they leave the rest for loads, closures and plain searches.
+pub const max_connection_bytes = 8 << 30
 
 pub fn options(connection_bytes: Size) -> listener.Options {
   listener.Options {
@@ -36,10 +38,10 @@ pub fn options(connection_bytes: Size) -> listener.Options {
   }
 }
 
-pub fn handle_connection(edit connection: Connection) {
+pub fn handle_connection(edit connection: Connection, connection_bytes: Size) {
   changed = Notify.new()
   var session = Session { changed }
-  with Calls = Agenda() {
+  with Calls = Agenda(), PlanRoom = Room(connection_bytes / 2) {
     tasks.cancel_when(() => session.serve(edit connection), () => workers.run(changed))
   }
 }
@@ -181,6 +183,11 @@ fn Session.start(edit self, call: Call) {
     :cancel => Calls.cancel_table(id)
     :table(sources, targets) => {
       (snapshot, prepared) = shared_state.read(Roads, roads => roads_for(roads, sources + targets))
+      needs_plan = not sources.is_empty()
+      if needs_plan and not PlanRoom.could_hold(prepared.router.plan_bytes(targets)) {
+        fail Refusal.too_large
+      }
+
       row_order = prepared.router.row_order(sources)
       is_added = Calls.add_table(Frozen.of(Table { id, snapshot, sources, targets, row_order }))
       if not is_added { fail Refusal.too_many_tables }

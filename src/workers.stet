@@ -9,6 +9,7 @@ import ./agenda { Batch, Calls, PlanState, Planned }
 import ./answers { Table, TablePlan, Trip }
 import ./jobs { Canceled, compute }
 import ./min_plus { TooLong }
+import ./plan_room { PlanRoom, with_room }
 import ./prepared { Prepared }
 import ./searchers { Job, Reply, RowJobs, TripJobs }
 import ./state { Loaded, Roads, Snapshot }
@@ -66,6 +67,7 @@ fn until_canceled(work: fn() fails Canceled) {
 
 fn work_on_trips(changed: Notify) {
   // A trip never joins a line that tables wait in.
+  claim never uses PlanRoom
   claim never uses RowTurns
   claim never uses TableRouterTurns
   claim never uses RowJobs
@@ -92,6 +94,7 @@ fn answer_trips(trips: [Trip]) {
 
 fn work_on_long_trips(changed: Notify) {
   // These neither wait for tables nor take the other trips' turns.
+  claim never uses PlanRoom
   claim never uses RowTurns
   claim never uses TableRouterTurns
   claim never uses RowJobs
@@ -131,7 +134,14 @@ fn work_on_tables(changed: Notify) {
 }
 
 fn plan(router: Frozen<Prepared>, table: Frozen<Table>, start: MonotonicTime) -> Planned {
-  made = in_turn(RowTurns, () => compute(() => Frozen.of(TablePlan(router.value, table))))
+  // A table that fitted when it came can outgrow the room if its times get wider. It may have sent
+  // rows by then, so it goes on with the plain search.
+  bytes = router.router.plan_bytes(table.targets)
+  if not PlanRoom.could_hold(bytes) { fail TooLong {} }
+  made = with_room(bytes, () => {
+    in_turn(RowTurns, () => compute(() => Frozen.of(TablePlan(router.value, table))))
+  })
+
   now = Clock.monotonic()
 
   // The vector loops take rows four at a time.

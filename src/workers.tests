@@ -4,12 +4,14 @@ import ./answers { Trip }
 import ./conditions { Conditions }
 import ./hierarchy { Hierarchy, Layout }
 import ./min_plus { Medium, Narrow, Wide }
+import ./plan_room { Room }
 import ./router { Router }
 import ./shapes { Shape }
 import ./towns { Town, one_way }
 
 with Roads = state.new(),
   Calls = Agenda(),
+  PlanRoom = Room(1 << 20),
   TripJobs = mailbox.new(),
   RowJobs = mailbox.new(),
   TripTurns = Semaphore(1),
@@ -280,4 +282,19 @@ test "a trip that needs the plain search holds up none that came with it or afte
   )
 
   expect Calls.plain_router_for(snapshot.network) is none
+}
+
+test "a table whose wider plan wouldn't fit goes on with the plain search" {
+  seconds = load_chain(15, has_room_for_32: true)
+  (snapshot, changed) = (latest(), Notify.new())
+  table = Table { id: 1, snapshot, sources: [0], targets: [300], row_order: [0] }
+  with PlanRoom = Room(newest_router(snapshot.network).router.plan_bytes(table.targets)) {
+    expect Calls.add_table(Frozen.of(table))
+    tasks.cancel_when(
+      () => expect all_output(changed) == "1 row 1 0 {300 * seconds}\n1 done 1\n",
+      () => run(changed),
+    )
+  }
+
+  expect newest_router(snapshot.network).router is :wide(_)
 }
