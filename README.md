@@ -97,7 +97,7 @@ Each way into a junction that has a ban makes a cut there larger. So a network w
 
 In the largest city, the median of those last waits drifts up to 24 ms with the machine's speed, and one in ten is over 50 ms.
 
-An *expressway* is a street with no short way round it, such as one from exit to exit. The cuts are found without those, and then take in the few that cross them. So a city with a few expressways is about as small and as quick as one without. The grid of 2 million with one takes 4 s to load in place of 3. They're looked for among the slowest fiftieth of the streets, and among the rest only if no short cuts are found, which takes a few times as long. With bans, a city whose expressways are as quick as its blocks may keep longer cuts, and take two or three times the memory.
+An *expressway* is a street with no short way round it, such as one from exit to exit. If a map's first cuts are too long, or it has many bans, it's cut without its expressways, and the cuts then take in the few that cross them. So a city with a few expressways keeps the fast search, and the full grid of 2 million is as small and as quick with one as without. It takes about twice as long to load. They're looked for among the slowest fiftieth of the streets, and among the rest only if there are still no short cuts. So with bans, a city whose expressways are as quick as its blocks may keep longer cuts, load slowly and take two or three times the memory.
 
 Times are kept in 16 bits, or in 32 if one is over about 4.5 hours, which takes nearly twice the memory. With traffic, or if there's no room for 32, 16 bits stretch to about 9 hours, by sums that are a little slower.
 

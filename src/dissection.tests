@@ -2,7 +2,7 @@ import random
 import ./towns { Town, blocks, random_grid, random_town, two_way }
 
 fn dissect(town: Town, limits: Limits) -> Frozen<Region> {
-  wiring = Wiring(town.map())
+  wiring = Wiring(town.map()).parted(town.map(), :slowest_streets)
   var cutter = Cutter(wiring, limits)
   cutter.dissect(cutter.all_points())
 }

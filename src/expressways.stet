@@ -20,14 +20,22 @@ const nearby_count = 50
 // A map's links, and the same parted into those of ordinary streets and of expressways, if any.
 pub data Wiring { all: Frozen<Links>, ordinary: Frozen<Links>, expressways: Frozen<Links>? }
 
-pub fn Wiring.new(map: StreetMap, suspects: Suspects = :slowest_streets) -> Wiring {
+// Every street is taken to be ordinary.
+pub fn Wiring.new(map: StreetMap) -> Wiring {
   all = Frozen.of(Links(map))
-  found = find(map, all.value, suspects)
-  if found.is_empty() { return Wiring { all, ordinary: all, expressways: none } }
+  Wiring { all, ordinary: all, expressways: none }
+}
+
+pub fn Wiring.parted(self, map: StreetMap, suspects: Suspects) -> Wiring {
+  found = find(map, @all.value, suspects)
+  if found.is_empty() {
+    return Wiring { all: @all, ordinary: @all, expressways: none }
+  }
+
   Wiring {
-    all,
-    ordinary: Frozen.of(all.only(id => not found.has(id))),
-    expressways: Frozen.of(all.only(id => found.has(id))),
+    all: @all,
+    ordinary: Frozen.of(@all.only(id => not found.has(id))),
+    expressways: Frozen.of(@all.only(id => found.has(id))),
   }
 }
 

@@ -48,7 +48,8 @@ pub fn Layout.new(
 ) -> Layout {
   claim if succeeds { identical(result.map, map) }
 
-  Layout.wired(map, compute(() => Wiring(map.value)), kind, leaf_size)
+  wiring = compute(() => Wiring(map.value).parted(map.value, :slowest_streets))
+  Layout.wired(map, wiring, kind, leaf_size)
 }
 
 fn Layout.wired(
@@ -64,12 +65,12 @@ fn Layout.wired(
   depth = shared_depth(map.value)
   (whole, restrictions) = tasks.all(
     () => dissect(wiring, limits, none, depth),
-    () => compute(() => Frozen.of(Restrictions(map.value, wiring.all.value))),
+    () => compute(() => {
+      found = Restrictions(map.value, wiring.all.value)
+      if kind is :at_junctions and found.turn_count > max_turn_count(map.value) { fail Tangled {} }
+      Frozen.of(found)
+    }),
   )
-
-  if kind is :at_junctions and restrictions.turn_count > max_turn_count(map.value) {
-    fail Tangled {}
-  }
 
   numbering = compute(() => Frozen.of(Numbering(map.value, restrictions.value, whole.value)))
   graph = Graph {
@@ -89,35 +90,52 @@ fn Layout.wired(
 // With up to this many times, it isn't worth a slower load to look for a smaller layout.
 const small_time_count = 1 << 28
 
-// The slowest streets are nearly always the only expressways, so the rest are only tried when the
-// map would be left to the plain search.
+// Looking for expressways slows a load, so it's left until a map turns out to need more than its
+// first cuts. The slowest streets are nearly always the only ones, so the rest are tried last.
 pub fn Layout.best(map: Frozen<StreetMap>) -> Layout {
   claim if succeeds { identical(result.map, map) }
 
-  first = compute(() => Wiring(map.value))
-  Layout.smallest(map, first) catch Tangled(_) {
-    second = compute(() => Wiring(map.value, :every_street))
-    if second.expressways is none or second == first { fail Tangled {} }
-    Layout.smallest(map, second)
+  bare = compute(() => Wiring(map.value))
+  var first = cut_at_junctions(map, bare)
+  if first is some(layout) and layout.will_do() { return layout }
+
+  likely = compute(() => bare.parted(map.value, :slowest_streets))
+  if likely.expressways is not none { first = cut_at_junctions(map, likely) else first }
+  or_across_streets(first, map, likely) catch Tangled(_) {
+    all = compute(() => bare.parted(map.value, :every_street))
+    if all.expressways is none or all == likely { fail Tangled {} }
+    or_across_streets(cut_at_junctions(map, all), map, all)
   }
+}
+
+fn cut_at_junctions(map: Frozen<StreetMap>, wiring: Wiring) -> Layout? {
+  claim if succeeds and result is some(layout) { identical(layout.map, map) }
+
+  Layout.wired(map, wiring, :at_junctions) catch Tangled(_) { return none }
 }
 
 // Cuts at junctions are the quicker to find, and with few bans they're the smaller. But they grow
 // with each way in that has a ban, and cuts across streets don't.
-fn Layout.smallest(map: Frozen<StreetMap>, wiring: Wiring) -> Layout {
-  claim if succeeds { identical(result.map, map) }
+fn or_across_streets(first: Layout?, map: Frozen<StreetMap>, wiring: Wiring) -> Layout {
+  claim if succeeds { identical(result.map, map) or identical(some(result), first) }
 
-  if map.bans.is_empty() and not map.bans_u_turns {
-    return Layout.wired(map, wiring, :at_junctions)
+  if first is some(layout) and layout.will_do() { return layout }
+  if not has_bans(map.value) { fail Tangled {} }
+  second = Layout.wired(map, wiring, :across_streets) catch Tangled(_) {
+    return first else fail Tangled {}
   }
 
-  first = Layout.wired(map, wiring, :at_junctions) catch Tangled(_) {
-    return Layout.wired(map, wiring, :across_streets)
+  if first is some(layout) and layout.whole.time_count <= second.whole.time_count {
+    layout
+  } else {
+    second
   }
+}
 
-  if first.whole.time_count <= small_time_count { return first }
-  second = Layout.wired(map, wiring, :across_streets) catch Tangled(_) { return first }
-  if second.whole.time_count < first.whole.time_count { second } else { first }
+fn has_bans(map: StreetMap) -> Bool { map.bans_u_turns or not map.bans.is_empty() }
+
+fn Layout.will_do(self) -> Bool {
+  @whole.time_count <= small_time_count or not has_bans(@map.value)
 }
 
 // Whether there's memory for times of this many bytes.

@@ -1,4 +1,5 @@
 import random
+import ./dissection { CutKind }
 import ./min_plus { Time }
 import ./shapes { Shape }
 import ./streets { Street }
@@ -202,13 +203,14 @@ test "wherever a few expressways run, a town stays about as small, and has the r
   var town = blocks(side, [0, 15, 30][rng.below(3)], edit rng)
   town.ban_turns(0, 100, [0, 5][rng.below(2)], edit rng)
   town.bans_u_turns = rng.below(4) == 0
-  (usual, street_count) = (Layout.best(Frozen.of(town.map())), town.streets.size)
+  kind: CutKind = if town.bans_u_turns { :across_streets } else { :at_junctions }
+  (usual, street_count) = (Layout(Frozen.of(town.map()), kind: kind), town.streets.size)
   for _ in 0..1 + rng.below(6) { add_random_expressway(edit town, side, edit rng) }
   for edit street in town.streets[street_count..] { street.is_one_way = rng.below(8) == 0 }
 
   router = Router(Frozen.of(town.map()))
-  :narrow(roads) = router else panic("the town keeps the fast search")
-  expect 2 * roads.layout.whole.time_count < 3 * usual.whole.time_count
+  expect router is :narrow(_)
+  expect 2 * Layout(Frozen.of(town.map()), kind: kind).whole.time_count < 3 * usual.whole.time_count
 
   town.closed.push(town.streets.size - 1)
   (closed, from) = (router.under(town.conditions()), u32(rng.below(town.size)))
@@ -218,14 +220,15 @@ test "wherever a few expressways run, a town stays about as small, and has the r
   expect stops.map(to => closed.trip(:at(from), to)?.seconds) == times
 }
 
-test "a town keeps the fast search even if its expressways are as quick as its blocks" {
+test "a town that expressways tangle keeps the fast search, even if they're as quick as a block" {
   var rng = random.new(1)
+  seconds = u32(each(15, 80))
   var town = blocks(150, 0, edit rng)
   for line in [30, 70, 110] {
-    town.add_expressway((0, line), (20, 0), 15)
-    town.add_expressway((line, 0), (0, 20), 15)
+    town.add_expressway((0, line), (20, 0), seconds)
+    town.add_expressway((line, 0), (0, 20), seconds)
   }
 
-  expect Layout(Frozen.of(town.map())) fails Tangled {}
+  if seconds == 15 { expect Layout(Frozen.of(town.map())) fails Tangled {} }
   expect Router(Frozen.of(town.map())) is :narrow(_)
 }
