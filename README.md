@@ -97,11 +97,11 @@ Each way into a junction that has a ban makes a cut there larger. So a network w
 
 In the largest city, the median of those last waits drifts up to 24 ms with the machine's speed, and one in ten is over 50 ms.
 
-An *expressway* is a street with no short way round it, such as one from exit to exit. If a map's first cuts are too long, or it has many bans, it's cut without its expressways, and the cuts then take in the few that cross them. So a city with a few expressways keeps the fast search, and the full grid of 2 million is as small and as quick with one as without. It takes about twice as long to load. They're looked for among the slowest fiftieth of the streets, and among the rest only if there are still no short cuts. So with bans, a city whose expressways are as quick as its blocks may keep longer cuts, load slowly and take two or three times the memory.
+An *expressway* is a street with no short way round it, such as one from exit to exit. If a map's first cuts are too long, or it has many bans, it's cut without its expressways, and the cuts then take in the few that cross them. So a city with a few expressways keeps the fast search. With them, the full grid of 2 million loads in 4 to 11 s and takes 1.7 to 2.8 GB. A trip takes about 6 ms, and a table of 1,000 by 1,000 takes 1 to 2.5 s, or 4 s with `no_u_turns`. They're looked for among the slowest fiftieth of the streets, and among the rest only if there are still no short cuts. So with bans, a city whose expressways are as quick as its blocks may keep longer cuts, load slowly and take two or three times the memory, which can be too much for the fast search.
 
 Times are kept in 16 bits, or in 32 if one is over about 4.5 hours, which takes nearly twice the memory. With traffic, or if there's no room for 32, 16 bits stretch to about 9 hours, by sums that are a little slower.
 
-A trip or a table that outgrows the network's times moves it to wider ones. If there are none, or no room for them, that call alone takes the plain search, and nothing is logged. Such trips wait in a line of their own, and are searched one at a time. Their connection keeps an index for that, of up to about 600 MB, until its calls on that network have ended.
+A trip or a table that outgrows the network's times moves it to wider ones. If there are none, or no room for them, that call alone takes the plain search, and nothing is logged. Such trips wait in a line of their own, and are searched one at a time. Their connection keeps an index for that, which is hundreds of MB in a large network, until its calls on that network have ended.
 
 ### Traffic
 Reported times are kept in pages beside the map, and versions share the pages that haven't changed. A report is worked in as a closure is, with the same cuts. test/traffic.stet measures the two cities on four cores, before and after a rush hour that changes both directions of every street and makes main roads up to four times slower. Trips' waits are medians, for trips between main roads.
@@ -161,7 +161,7 @@ With the fast search, that's because it's checked on every trip. The check is pr
 - A trip gets `no_route` only if there is none.
 - A table's entry is the quickest time, and equals the time of the single trip.
 
-The fast search's entries aren't checked as its routes are. Tests compare its trips and tables with the plain search's, on generated maps with bans, `no_u_turns`, closures, traffic, streets that take no time and times at each limit. So do two whole mornings, a large table on each of five networks with many bans, and rows in four rush hours.
+The fast search's entries aren't checked as its routes are. Tests compare its trips and tables with the plain search's, on generated maps with bans, `no_u_turns`, closures, traffic, streets that take no time and times at each limit. So do two whole mornings, a large table on each of four networks with many bans, rows in four rush hours, and generated grids with expressways.
 
 **Also proved:**
 
@@ -171,12 +171,15 @@ The fast search's entries aren't checked as its routes are. Tests compare its tr
 | A `time` or `usual` line sets the directions that it names and no others, and `reset` clears every reported time. A report takes effect all at once, on top of the current traffic. It adds one to the version and changes no closure. If its network has been replaced, it's refused and changes nothing | That its lines are applied in order, and that a faulty line gets it refused |
 | For the current version, `times` finds the same times that routes are added up from | Earlier versions, and how far back it reaches |
 | A trip's step is accepted just when its street can be driven toward that junction, whether it's closed or not. It stands for that street in that direction | That it's looked up in the trip's own version |
+| `no_u_turns` only forbids turning back where some other street can be driven away from the junction. That street may be closed, or banned for this driver | |
 | A load's street or ban is added as it was given if it's valid and within the limits, and otherwise adds nothing. `no_u_turns` uses none of the million bans, and no later street or ban undoes it | That the limits are the numbers given above |
 | A line is read as a call, or as part of a load or a report, just when its words say so | Splitting the input into lines |
 | A `route`, `no_route` or `row` line is written exactly as it was found, under its call's ID and version | How the other lines are written, including those for `times` and `closures` |
 | No version number is given twice in one run of the server. All of a table's rows are worked out from matrices, or by a plain search, made for the table's own version | That the matrices have the right times for that version, and that a call takes the latest one |
 | A table's rows are handed out for searching once each. It's only `done` when all have been handed out and no batch is still counted as open | That each row is then sent once, before `done` |
 | No region keeps a time that's too long for its 16 or 32 bits, and any two that it keeps add up exactly. Moving to wider times, or to the plain search, keeps the same streets and bans | That a total which gets too long is noticed, and isn't taken for there being no route |
+| Widening a network's times for a trip or a table never gives the plain search | That a call's own plain search is kept from other calls |
+| The plans that a connection is making are never given more than its room for them | That each plan asks for room, that it takes no more than it asked for, and which tables get `too_large` |
 | At most six of a connection's tables hold a plan at once, not counting plans that were given up while a batch was still using them | How much memory that takes |
 | A trip never waits in the tables' own lines, and a table never takes a trip's turn at searching or a thread that's kept for trips | How long trips wait, and that a table does no work in the trips' line for closures. The plain search, networks of under 2,000 junctions and large changes use helper threads that trips and tables share |
 
@@ -201,4 +204,9 @@ The fast search's entries aren't checked as its routes are. Tests compare its tr
 | protocol, digits, loading, reporting, talk, main | The lines, a connection's loop, and starting up |
 | wording, proofs/protocol, proofs/digits | What the lines have to say, and the proofs that they do |
 
-src/main.tests runs the server on a simulated network. test/run.stet runs the built one on the largest network, which needs the plain search, with the longest report, and test/morning.stet checks the answers and the trips' waits of two whole mornings, and drives every route. test/crowds.stet sends many large tables at once, and bounds their time and, on Linux, their memory. test/bans.stet does the same for networks with many bans, and test/traffic.stet for reports. test/steps.stet checks and times trips from steps in the largest city, alone and beside tables. Run the scripts by `stet test --thorough --scripts`, since without `--thorough` the server is too slow for their limits.
+src/main.tests runs the server on a simulated network. test/run.stet runs the built one on the largest network, which needs the plain search, with the longest report, and test/morning.stet checks the answers and the trips' waits of two whole mornings, and drives every route. test/crowds.stet sends many large tables at once, and bounds their time and, on Linux, their memory. test/bans.stet does the same for networks with many bans, and test/traffic.stet for reports. test/steps.stet checks and times trips from steps in the largest city, alone and beside tables. test/expressways.stet checks and times grids with expressways. Run the scripts by `stet test --thorough --scripts`, since without `--thorough` the server is too slow for their limits.
+
+The scripts in slow/ take up to 10 GB and several minutes each, so they're run by hand. They cover the largest grid with an expressway, wide tables, and long drives in a network with no room for 32 bits. Each writes server.log in the folder that it's run from.
+
+    stet build
+    PROGRAM=tmp/main PORT=7400 stet run slow/wide_tables.stet

@@ -41,6 +41,7 @@ fn shared_depth(map: StreetMap) -> Size { min((map.junction_count / 512).bit_wid
 
 pub data Layout { map: Frozen<StreetMap>, numbering: Frozen<Numbering>, whole: Frozen<Shape> }
 
+// Cuts a map in just one way, with its slowest streets tried as expressways.
 pub fn Layout.new(
   map: Frozen<StreetMap>,
   leaf_size: Size = usual_leaf_size,
