@@ -171,7 +171,7 @@ The fast search's entries aren't checked as its routes are. Tests compare its tr
 | A `time` or `usual` line sets the directions that it names and no others, and `reset` clears every reported time. A report takes effect all at once, on top of the current traffic. It adds one to the version and changes no closure. If its network has been replaced, it's refused and changes nothing | That its lines are applied in order, and that a faulty line gets it refused |
 | For the current version, `times` finds the same times that routes are added up from | Earlier versions, and how far back it reaches |
 | A trip's step is accepted just when its street can be driven toward that junction, whether it's closed or not. It stands for that street in that direction | That it's looked up in the trip's own version |
-| `no_u_turns` only forbids turning back where some other street can be driven away from the junction. That street may be closed, or banned for this driver | |
+| `no_u_turns` only forbids turning back where some other street can be driven away from the junction. That street may be closed, or banned for this driver | That the count of ways out is used as the fast search builds its regions |
 | A load's street or ban is added as it was given if it's valid and within the limits, and otherwise adds nothing. `no_u_turns` uses none of the million bans, and no later street or ban undoes it | That the limits are the numbers given above |
 | A line is read as a call, or as part of a load or a report, just when its words say so | Splitting the input into lines |
 | A `route`, `no_route` or `row` line is written exactly as it was found, under its call's ID and version | How the other lines are written, including those for `times` and `closures` |
