@@ -4,10 +4,7 @@ import ./towns { random_town }
 test "a load builds the map that its lines describe, however they're spelled or split" (seed: u64) {
   town = random_town(seed)
   var rng = random.new(seed), text = ""
-  street_lines = town.streets.map(
-    it => "{if it.is_one_way { "oneway" } else { "twoway" }} {it.from} {it.to} {it.seconds}"
-  )
-  var lines = street_lines + town.bans.map(it => "ban {it.from} {it.via} {it.onto}")
+  var lines = town.map_lines()
   if town.bans_u_turns {
     for _ in 0..1 + rng.below(2) { lines.insert(rng.below(lines.size + 1), "no_u_turns") }
   }

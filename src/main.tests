@@ -5,7 +5,7 @@ import server/scenarios { checkpoint, close, send_sigterm, server_log, wait, wri
 import ./network { Network }
 import ./search
 import ./streets { Leg, Start, Turn }
-import ./towns { Town, one_way, two_way }
+import ./towns { Town, chain, double_chain, one_way, two_way }
 
 with scenarios
 
@@ -16,24 +16,24 @@ with scenarios
 //  3: 100 s           1: 30 s
 //    |                   v
 //   (3) --- 2: 40 s --- (2)      (4)
-const town = """
-  1 load 5
+const square_streets = """
   twoway 0 1 60
   oneway 1 2 30
   twoway 2 3 40
   twoway 3 0 100
   ban 0 1 1
-  end
-
   """
+
+// The call that loads the square. No street leads to the junctions from 4 on.
+fn square(junction_count: Size = 5) -> Text { "1 load {junction_count}\n{square_streets}\nend\n" }
 
 fn with_server(scenario: fn()) {
   scenarios.run(main, settings: ["--listen", "127.0.0.1:8090"], scenario)
 }
 
 // With many more junctions, though no more streets, the searches go to threads of their own.
-fn with_town(scenario: fn()) {
-  load = town.replace("load 5", each("load 5", "load 2000"))
+fn with_square(scenario: fn()) {
+  load = square(each(5, 2000))
   with_server(() => {
     expect send("app", load) == "1 ok 1\n"
     scenario()
@@ -46,7 +46,7 @@ fn send(connection: Str, text: Str) -> Text {
 }
 
 test "a trip keeps to one-way streets and turn bans" {
-  with_town(() => {
+  with_square(() => {
     expect send("app", "2 trip 1 2\n") == "2 route 1 30 1 1>2\n"
     expect send("app", "3 trip 2 1\n") == "3 route 1 200 2 2>3 3>0 0>1\n"
     expect send("app", "4 trip 0 2\n") == "4 route 1 140 0 3>3 2>2\n"
@@ -115,9 +115,10 @@ test "no_u_turns counts as a line each time, and takes no number" {
 test "times stay exact however long they get, when loaded, closed or added up" {
   // A ring of one-way streets, and a short cut from its start to its middle.
   seconds = each(60, 120, 150, 400, 4_000_000, 8_000_000, 4_294_967_295)
-  ring = List.filled_by(200, i => "oneway {i} {(i + 1) % 200} {seconds}\n").join("")
+  var ring = Town { ..chain(199, seconds), size: 201 }
+  ring.streets += [one_way(199, 0, u32(seconds)), two_way(0, 100, 1)]
   with_server(() => {
-    expect send("app", "1 load 201\n{ring}twoway 0 100 1\nend\n") == "1 ok 1\n"
+    expect send("app", ring.load_call()) == "1 ok 1\n"
     for (version, time) in [(1, 1 + 99 * seconds), (2, 199 * seconds)] {
       expect send("app", "2 table 0 to 199 200\n")
         == "2 row {version} 0 {time} -\n2 done {version}\n"
@@ -128,7 +129,7 @@ test "times stay exact however long they get, when loaded, closed or added up" {
 }
 
 test "a closure from any connection counts until the street is reopened" {
-  with_town(() => {
+  with_square(() => {
     expect send("feed", "1 close 1 1\n") == "1 ok 2\n"
     expect send("app", "2 trip 1 2\n") == "2 route 2 200 1 0>0 3>3 2>2\n"
     expect send("feed", "2 reopen 1 3\n") == "2 ok 3\n"
@@ -146,7 +147,7 @@ test "clients that close streets at once each get a version, and no closure is l
 }
 
 test "the version in an answer can be looked up" {
-  with_town(() => {
+  with_square(() => {
     _ = send("app", "2 close 3 1\n3 reopen 1\n")
     expect send("app", "4 closures 1\n5 closures 2\n6 closures 3\n7 closures 4\n")
       == "4 closed 1\n5 closed 2 1 3\n6 closed 3 3\n7 error no_such_version\n"
@@ -154,13 +155,14 @@ test "the version in an answer can be looked up" {
 }
 
 test "a new network has no closures" {
-  with_town(() => {
-    expect send("app", "2 close 1\n{town}3 trip 1 2\n") == "2 ok 2\n1 ok 3\n3 route 3 30 1 1>2\n"
+  with_square(() => {
+    expect send("app", "2 close 1\n{square()}3 trip 1 2\n")
+      == "2 ok 2\n1 ok 3\n3 route 3 30 1 1>2\n"
   })
 }
 
 test "calls that were sent just before a load finish on the old network" {
-  with_town(() => {
+  with_square(() => {
     calls = "2 close 1\n3 trip 1 2\n4 table 1 to 2\n5 load 3\noneway 1 2 7\nend\n6 trip 1 2\n"
     expect simulate(only: [], () => send("app", calls)).lines().sorted() == [
       "2 ok 2",
@@ -176,7 +178,7 @@ test "calls that were sent just before a load finish on the old network" {
 test "a call about something that isn't there is refused, and changes nothing" {
   with_server(() => {
     expect send("app", "1 trip 0 0\n2 close 0\n") == "1 error no_network\n2 error no_network\n"
-    _ = send("app", town)
+    _ = send("app", square())
     expect send("app", "3 trip {each("0 5", "5 0")}\n") == "3 error no_such_junction\n"
     expect send("app", "4 close 1 4\n") == "4 error no_such_street\n"
     expect send("app", "5 trip 1 2\n") == "5 route 1 30 1 1>2\n"
@@ -184,7 +186,7 @@ test "a call about something that isn't there is refused, and changes nothing" {
 }
 
 test "a trip uses the closures that were sent before it, and no later ones" {
-  with_town(() => {
+  with_square(() => {
     calls = "2 trip 1 2\n3 close 1\n4 trip 1 2\n5 reopen 1\n"
     expect simulate(only: [], () => send("app", calls)).lines().sorted()
       == ["2 route 1 30 1 1>2", "3 ok 2", "4 route 2 200 1 0>0 3>3 2>2", "5 ok 3"]
@@ -192,7 +194,7 @@ test "a trip uses the closures that were sent before it, and no later ones" {
 }
 
 test "a client may send more trips than can be open at once" {
-  with_town(() => {
+  with_square(() => {
     replies = send("app", List.filled_by(1500, id => "{id} trip 0 4\n").join(""))
     expected = List.filled_by(1500, id => "{id} no_route 1\n").join("")
     expect replies.lines().sorted() == expected.lines().sorted()
@@ -200,7 +202,7 @@ test "a client may send more trips than can be open at once" {
 }
 
 test "a load that's unfinished or abandoned leaves the old network in use" {
-  with_town(() => {
+  with_square(() => {
     expect send("loader", "1 load 3\ntwoway 1 2 5\n") == ""
     expect send("app", "2 trip 1 2\n") == "2 route 1 30 1 1>2\n"
     close("loader")
@@ -209,7 +211,7 @@ test "a load that's unfinished or abandoned leaves the old network in use" {
 }
 
 test "a client may be silent between calls, but not in the middle of one" {
-  with_town(() => {
+  with_square(() => {
     _ = send("stalled", each("1 load 3\n", "1 tri"))
     wait(2m)
     expect send("stalled", "") == "bye too_slow\n"
@@ -218,7 +220,7 @@ test "a client may be silent between calls, but not in the middle of one" {
 }
 
 test "a table has a row for each source, and then ends" {
-  with_town(() => {
+  with_square(() => {
     reply = simulate(only: [], () => send("app", "2 table 0 1 2 0 to 1 2 4\n"))
     expect reply.ends_with("2 done 1\n")
     expect reply.lines().sorted() == [
@@ -230,7 +232,7 @@ test "a table has a row for each source, and then ends" {
 
 test "a table may be empty, and has to name junctions that exist" {
   with_server(() => {
-    _ = send("app", town)
+    _ = send("app", square())
     expect send("app", "2 table to 1\n") == "2 done 1\n"
     expect send("app", "2 table 1 to\n") == "2 row 1 0\n2 done 1\n"
     expect send("app", "2 table {each("0 5 to 0", "0 to 0 5")}\n") == "2 error no_such_junction\n"
@@ -259,7 +261,7 @@ fn has_long_table(output: Str, id: Int) -> Bool {
 }
 
 test "a table keeps its closures, while later calls see new ones and finish first" {
-  with_town(() => {
+  with_square(() => {
     var output = send_and_stall("app", long_table(2))
     wait(1s)
     output += send("app", "3 close 1\n4 trip 1 2\n5 table 1 to 2\n")
@@ -271,7 +273,7 @@ test "a table keeps its closures, while later calls see new ones and finish firs
 }
 
 test "a planner who stops reading holds nobody up, and keeps the table through a new load" {
-  with_town(() => {
+  with_square(() => {
     start = send_and_stall("planner", long_table(1))
     wait(1s)
     expect send("app", "2 load 3\noneway 1 2 7\nend\n") == "2 ok 2\n"
@@ -282,10 +284,9 @@ test "a planner who stops reading holds nobody up, and keeps the table through a
 }
 
 test "a driver who stops reading holds nobody up, and gets every route later" {
-  chain = List.filled_by(300, i => "oneway {i} {i + 1} 1\n").join("")
   route = "route 1 300 0" + List.filled_by(300, i => " {i}>{i + 1}").join("")
   with_server(() => {
-    expect send("app", "1 load {each(301, 2000)}\n{chain}end\n") == "1 ok 1\n"
+    expect send("app", Town { ..chain(300, 1), size: each(301, 2000) }.load_call()) == "1 ok 1\n"
     start = send_and_stall("driver", List.filled_by(200, id => "{id} trip 0 300\n").join(""))
     wait(1s)
     expect send("app", "2 trip 0 300\n") == "2 {route}\n"
@@ -295,7 +296,7 @@ test "a driver who stops reading holds nobody up, and gets every route later" {
 }
 
 test "planners who disconnect leave their turns to the others" {
-  with_town(() => {
+  with_square(() => {
     for _ in 0..4 {
       _ = send_and_stall("planner", long_table(1))
       close("planner")
@@ -306,7 +307,7 @@ test "planners who disconnect leave their turns to the others" {
 }
 
 test "a canceled table stops early, and a late cancel does nothing" {
-  with_town(() => {
+  with_square(() => {
     output = send_and_stall("app", long_table(2)) + send("app", "2 cancel\n")
     expect output.ends_with("2 canceled 1\n") and output.count("row") < long_table_rows
     expect send("app", "2 cancel\n2 table 1 to 2\n") == "2 row 1 0 30\n2 done 1\n"
@@ -314,7 +315,7 @@ test "a canceled table stops early, and a late cancel does nothing" {
 }
 
 test "a 65th open table is refused" {
-  with_town(() => {
+  with_square(() => {
     output = send("app", List.filled_by(65, id => "{id} table 0 1 to 2\n").join(""))
     expect output.lines().filter(line => line.contains("error")) == ["64 error too_many_tables"]
     expect output.count("done") == 64
@@ -322,23 +323,23 @@ test "a 65th open table is refused" {
 }
 
 test "reusing an open call's id closes the connection" {
-  with_town(() => {
+  with_square(() => {
     expect send("app", "2 {each("trip 0 1", "table 0 to 1")}\n2 close 1\n") == "bye id_in_use\n"
   })
 }
 
 test "a faulty network is refused at its first fault, and the connection goes on" {
-  with_town(() => {
+  with_square(() => {
     expect send("app", "2 load 2\ntwoway 0 1 5\noneway 1 2 5\nban 9 9 9\nend\n")
       == "2 error no_such_junction 2\n"
     expect send("app", "3 load 2000001\nend\n") == "3 error too_large 0\n"
-    expect send("app", town) == "1 ok 2\n"
+    expect send("app", square()) == "1 ok 2\n"
   })
 }
 
 test "a line that can't be read closes the connection" {
   with_server(() => {
-    reply = write_bytes("app", each("hello\n", "1 load 2\nroad 0 1 5\n") + town, 1s)
+    reply = write_bytes("app", each("hello\n", "1 load 2\nroad 0 1 5\n") + square(), 1s)
     expect reply.bytes() == "bye bad_line\n"
     expect reply.is_closed()
   })
@@ -351,7 +352,7 @@ test "a line that's too long closes the connection" {
 }
 
 test "a shutdown doesn't wait for an idle client" {
-  with_town(() => {
+  with_square(() => {
     since = checkpoint()
     send_sigterm()
     expect since.exit_codes() == [0]
@@ -394,11 +395,7 @@ fn random_step(ring: Town, edit rng: Rng) -> Text {
 fn number(word: Str) -> u32 { u32(word.to_int() else panic("\"{word}\" isn't a number")) }
 
 fn load_ring(ring: Town, seed: u64) {
-  street_lines = ring.streets.map(
-    it => "{if it.is_one_way { "oneway" } else { "twoway" }} {it.from} {it.to} {it.seconds}\n"
-  )
-
-  load = "1 load {[120, 2000][Int(seed % 2)]}\n{street_lines.join("")}ban 0 0 1\nend\n"
+  load = Town { ..ring, size: [120, 2000][Int(seed % 2)] }.load_call()
   expect send("app", load) == "1 ok 1\n"
 }
 
@@ -463,11 +460,10 @@ fn expect_right(now: Town, net: Network, call: [Str], answer: [Str]) {
 test "calls whose totals outgrow their router go on with a wider one, under their own closures" {
   // Each region's times fit in 16 bits, or in 32, but those from end to end of the chain don't.
   seconds = each(110, 7_200_000)
-  chain = List.filled_by(300, i => "oneway {i} {i + 1} {seconds}\n").join("")
   sources = List.filled_by(300, i => "{i}").join(" ")
   (table, trip) = ("2 table {sources} to 300\n", "3 trip 0 300\n")
   with_server(() => {
-    expect send("app", "1 load 301\n{chain}end\n") == "1 ok 1\n"
+    expect send("app", chain(300, seconds).load_call()) == "1 ok 1\n"
     reply = send(
       "app",
       each(table + "4 close 150\n5 reopen 150\n" + trip, trip + table + "4 close 150\n"),
@@ -485,7 +481,7 @@ test "calls whose totals outgrow their router go on with a wider one, under thei
 }
 
 test "more tables than can have plans each keep their closures, as trips run ahead of them" {
-  with_town(() => {
+  with_square(() => {
     calls = List.filled_by(
       8,
       id => long_table(id) + "9 {if id % 2 == 0 { "close" } else { "reopen" }} 1\n",
@@ -507,9 +503,9 @@ test "more tables than can have plans each keep their closures, as trips run ahe
 fn slow_reports() -> List<Text> { server_log(0).filter(line => line.contains("plain")) }
 
 test "each network that loads with the plain search is reported once, by its load's version" {
-  slow = town.replace("end", "twoway 0 1 4294967295\nend")
+  slow = square().replace("end", "twoway 0 1 4294967295\nend")
   with_server(() => {
-    for load in [slow[..], town, slow[..]] {
+    for load in [slow, square(), slow] {
       _ = send("app", load + "2 trip 0 2\n3 close 1\n4 trip 0 2\n5 table 0 to 2\n")
     }
 
@@ -518,12 +514,10 @@ test "each network that loads with the plain search is reported once, by its loa
 }
 
 test "a network that several clients find to need the plain search is reported once" {
-  // With its quick streets closed, this chain's regions have times that are too long for 32 bits.
-  chain = List.filled_by(300, i => "oneway {i} {i + 1} 1\noneway {i} {i + 1} 20000000\n").join("")
-  quick = List.filled_by(300, i => "{2 * i}").join(" ")
+  quick = List.filled_by(300, i => "{i}").join(" ")
   calls = ["2 trip 0 300\n", "2 table 0 to 300\n", "2 reopen 0\n3 trip 0 300\n"]
   with_server(() => {
-    expect send("app", "1 load 301\n{chain}end\n2 close {quick}\n") == "1 ok 1\n2 ok 2\n"
+    expect send("app", double_chain().load_call() + "2 close {quick}\n") == "1 ok 1\n2 ok 2\n"
     expect slow_reports().is_empty()
     _ = simulate(only: [], () => tasks.map_index(3, i => send("client-{i}", calls[i])))
     expect slow_reports() == ["network 1 uses the plain search"]
@@ -531,14 +525,16 @@ test "a network that several clients find to need the plain search is reported o
 }
 
 // Runs a dialogue on a fresh server. Each line names a connection, what it sends, and after an
-// arrow what it gets, in any order. Commas separate lines, and SQUARE loads the town's square.
+// arrow what it gets, in any order. Commas separate lines. SQUARE loads the square, and STREETS is
+// just its streets and its ban.
 fn expect_dialogue(dialogue: Str) {
-  square = town.replace("load 5", each("load 4", "load 2000")).trim()
+  load = square(each(4, 2000))
   with_server(() => {
     for line in dialogue.lines() {
       (connection, rest) = line.cut(':')
       (sent, expected) = (rest else panic("a line names its connection")).cut_text(" ->")
-      reply = send(connection, sent.trim().replace("SQUARE", square).replace(", ", "\n") + "\n")
+      calls = sent.trim().replace("SQUARE", load.trim()).replace("STREETS", square_streets)
+      reply = send(connection, calls.replace(", ", "\n") + "\n")
       expect reply.lines().sorted()
         == (expected else "").trim().replace(", ", "\n").lines().sorted()
     }
@@ -663,7 +659,7 @@ test "a missing or replaced network outranks a report's faulty lines" {
 }
 
 test "a report that's abandoned or falls silent changes nothing" {
-  with_town(() => {
+  with_square(() => {
     expect send("gone", "1 traffic\ntime 1 5\n") + send("silent", "1 traffic\ntime 1 6\n") == ""
     close("gone")
     wait(2m)
@@ -673,7 +669,7 @@ test "a report that's abandoned or falls silent changes nothing" {
 }
 
 test "a table keeps its times, and carries on while a report arrives" {
-  with_town(() => {
+  with_square(() => {
     start = send_and_stall("app", long_table(2))
     expect send("feed", "1 traffic\ntime 1 {each(5, 86_400)}\nend\n2 table 1 to 3\n")
       .contains("done")
@@ -786,11 +782,11 @@ test "while clients report traffic at once, each answer has the whole reports up
 
 test "reported totals stay exact as they outgrow each width of time" {
   seconds = each(50, 100, 110, 200, 220, 400, 86_400)
-  chain = List.filled_by(300, i => "oneway {i} {i + 1} 1\n").join("")
+  load = Town { ..chain(300, 1), size: 302 }.load_call()
   report = List.filled_by(300, i => "time {i} {seconds}\n").join("")
   (table, trip) = ("3 table 0 to 300 301\n", "4 trip 0 300\n")
   with_server(() => {
-    expect send("app", "1 load 302\n{chain}end\n2 traffic\n{report}end\n") == "1 ok 1\n2 ok 2\n"
+    expect send("app", "{load}2 traffic\n{report}end\n") == "1 ok 1\n2 ok 2\n"
     reply = send("app", each(table + trip, trip + table)).lines().sorted()
     expect reply[..2] == ["3 done 2", "3 row 2 0 {300 * seconds} -"]
     expect reply[2].starts_with("4 route 2 {300 * seconds} 0 0>1 ")
@@ -864,8 +860,7 @@ test "a trip may start on a street from a junction to itself" {
 test "a trip from a step is refused for the first reason that fits" {
   expect_dialogue("""
     A: 1 trip 0>1 2 -> 1 error no_network
-    A: 1 load 4, twoway 0 1 60, oneway 1 2 30, twoway 2 3 40, twoway 3 0 100
-    A: ban 0 1 1, end -> 1 ok 1
+    A: 1 load 4, STREETS, end -> 1 ok 1
     A: 2 trip 4>0 9 -> 2 error no_such_street
     A: 3 trip 1>1 9, 4 trip 0>9 2 -> 3 error no_such_direction, 4 error no_such_direction
     A: 5 trip 1>2 4 -> 5 error no_such_junction
@@ -875,7 +870,7 @@ test "a trip from a step is refused for the first reason that fits" {
 }
 
 test "a trip's step is a street of the network that it was sent to, though a load follows" {
-  with_town(() => {
+  with_square(() => {
     calls = "2 trip 0>1 1\n3 load 3\noneway 2 1 7\nend\n4 trip 0>1 1\n"
     expect simulate(only: [], () => send("app", calls)).lines().sorted()
       == ["2 route 1 60 0 0>1", "3 ok 2", "4 route 2 7 2 0>1"]
@@ -884,13 +879,11 @@ test "a trip's step is a street of the network that it was sent to, though a loa
 
 test "under no_u_turns, a van turns back where that's its only way out" {
   expect_dialogue("""
-    A: 1 load 4, twoway 0 1 60, oneway 1 2 30, twoway 2 3 40, twoway 3 0 100
-    A: ban 0 1 1, no_u_turns, end -> 1 ok 1
+    A: 1 load 4, STREETS, no_u_turns, end -> 1 ok 1
     A: 2 trip 2>2 0 -> 2 route 1 180 3 2>2 2>3 3>0
     A: 3 trip 3>3 0 -> 3 route 1 280 0 3>3 2>2 2>3 3>0
     A: 4 trip 0>1 0 -> 4 no_route 1
-    A: 1 load 4, twoway 0 1 60, oneway 1 2 30, twoway 2 3 40, twoway 3 0 100
-    A: ban 0 1 1, no_u_turns, ban 2 2 2, end -> 1 ok 2
+    A: 1 load 4, STREETS, no_u_turns, ban 2 2 2, end -> 1 ok 2
     A: 2 trip 2>2 0 -> 2 no_route 2
     """)
 }
@@ -916,14 +909,13 @@ test "closing a one-way street out of a junction doesn't make it a dead end" {
 
 test "asking about a drive that's too long for 32 bits doesn't give the network the plain search" {
   // Each region's times fit in 32 bits, but those from end to end of the chain don't.
-  chain = List.filled_by(300, i => "oneway {i} {i + 1} 7200000\n").join("")
   (call, answer) = each(
     ("2 trip 0 300\n", "2 route 1 2160000000 0 0>1 "),
     ("2 table 0 to 300\n", "2 row 1 0 2160000000\n2 done 1\n"),
   )
 
   with_server(() => {
-    expect send("app", "1 load 301\n{chain}end\n") == "1 ok 1\n"
+    expect send("app", chain(300, 7_200_000).load_call()) == "1 ok 1\n"
     expect send("app", call).starts_with(answer)
     expect send("driver", "1 trip 0 1\n") == "1 route 1 7200000 0 0>1\n"
     expect slow_reports() == []

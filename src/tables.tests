@@ -6,7 +6,7 @@ import ./hierarchy { Layout }
 import ./min_plus { Medium, Narrow, TooLong, Wide }
 import ./network { Network }
 import ./search
-import ./towns { Town, one_way, random_grid, random_town }
+import ./towns { Town, chain, random_grid, random_town }
 
 fn hierarchy_of<T: Time>(town: Town, leaf_size: Size, kind: CutKind) -> Hierarchy<T> {
   layout = Layout(Frozen.of(town.map()), leaf_size, kind)
@@ -55,8 +55,7 @@ test "rows agree with the plain search, as streets close and reopen" (seed: u64)
 
 test "a time is exact or too long, and never passes for no route" {
   (length, seconds) = (each(2..12), each(2000, 4000, 8191, 8192, 16_383, 16_384))
-  streets = List.filled_by(length, i => one_way(u32(i), u32(i + 1), u32(seconds)))
-  town = Town { size: length + 1, streets }
+  town = chain(length, seconds)
   expected: List<Int?> = [length * seconds]
   expect rows(hierarchy_of<Wide>(town, 2, each(CutKind.all)), [0], [u32(length)])[0].1 == expected
   found = rows(
@@ -72,8 +71,7 @@ test "a time is exact or too long, and never passes for no route" {
 
 test "a 16-bit time is also exact or too long" {
   (length, seconds) = (each(2..12), each(4000, 8000, 16_383, 16_384, 32_767, 32_768))
-  streets = List.filled_by(length, i => one_way(u32(i), u32(i + 1), u32(seconds)))
-  town = Town { size: length + 1, streets }
+  town = chain(length, seconds)
   found = rows(
     hierarchy_of<Medium>(town, each(2, 8), each(CutKind.all)),
     [0],

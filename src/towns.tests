@@ -30,6 +30,23 @@ pub fn Town.map(self) -> StreetMap {
   map
 }
 
+// The lines of a load for the town's streets and bans, apart from `no_u_turns`.
+pub fn Town.map_lines(self) -> List<Text> {
+  street_lines = @streets.map(
+    it => "{if it.is_one_way { "oneway" } else { "twoway" }} {it.from} {it.to} {it.seconds}"
+  )
+
+  street_lines + @bans.map(it => "ban {it.from} {it.via} {it.onto}")
+}
+
+// The whole call that loads the town, with the id 1.
+pub fn Town.load_call(self) -> Text {
+  var call = "1 load {@size}\n"
+  for line in @map_lines() { call.add("{line}\n") }
+  if @bans_u_turns { call.add("no_u_turns\n") }
+  call + "end\n"
+}
+
 // The town's closures and times, as a later version than the one that had the `earlier` traffic.
 pub fn Town.conditions(self, earlier: Traffic = Traffic()) -> Frozen<Conditions> {
   var report = Report()
@@ -131,6 +148,18 @@ pub fn Town.model_times(self, from: Start) -> List<Int?> {
 
   entries = best.entry_list()
   List.filled_by(@size, to => entries.filter(it => it.key.at == to).map(it => it.value).min())
+}
+
+// Street i is one-way, from junction i to the next.
+pub fn chain(length: Size, seconds: Int) -> Town {
+  streets = List.filled_by(length, i => one_way(u32(i), u32(i + 1), u32(seconds)))
+  Town { size: length + 1, streets }
+}
+
+// Streets 0 to 299 are a chain of quick ones, and each has a slow one beside it. With the quick
+// ones closed, its regions have times that are too long for 32 bits.
+pub fn double_chain() -> Town {
+  Town { size: 301, streets: chain(300, 1).streets + chain(300, 20_000_000).streets }
 }
 
 // Times are short, so that there are ties and streets that take no time. There are also loops.

@@ -8,7 +8,7 @@ import ./min_plus { Narrow, TooLong, Wide }
 import ./network { Network }
 import ./nodes { Numbering, Restrictions }
 import ./shapes { Graph, Shape }
-import ./towns { Town, one_way, random_grid, random_town, two_way }
+import ./towns { Town, chain, one_way, random_grid, random_town, two_way }
 import ./conditions { Conditions }
 
 fn hierarchy_of<T: Time>(town: Town, leaf_size: Size, kind: CutKind) -> Hierarchy<T> {
@@ -63,8 +63,7 @@ test "with no bans, no route passes a junction twice" (seed: u64) {
 
 test "a time is exact or too long, and never passes for no route" {
   (length, seconds) = (each(2..12), each(2000, 4000, 8191, 8192, 16_383, 16_384))
-  streets = List.filled_by(length, i => one_way(u32(i), u32(i + 1), u32(seconds)))
-  town = Town { size: length + 1, streets }
+  town = chain(length, seconds)
   expect trip(hierarchy_of<Wide>(town, 2, each(CutKind.all)), :at(0), u32(length))?.seconds
     == length * seconds
   found = trip(

@@ -7,7 +7,7 @@ import ./min_plus { Medium, Narrow, Wide }
 import ./plan_room { Room }
 import ./router { Router }
 import ./shapes { Shape }
-import ./towns { Town, one_way }
+import ./towns { Town, chain, double_chain, one_way }
 
 with Roads = state.new(),
   Calls = Agenda(),
@@ -173,12 +173,7 @@ test "a job that's dropped ends its connection, and doesn't leave the call unans
 }
 
 test "a network that needs the plain search after it's replaced is still reported once" {
-  // With its quick streets closed, this chain's regions have times that are too long for 32 bits.
-  streets = List.filled_by(
-    600,
-    i => one_way(u32(i % 300), u32(i % 300 + 1), if i < 300 { 1 } else { 20_000_000 }),
-  )
-  router = Router(Frozen.of(Town { size: 301, streets }.map()))
+  router = Router(Frozen.of(double_chain().map()))
   _ = shared_state.change(Roads, (roads, _) => roads.load(router))
   for street in 0..u32(300) { _ = close(street) }
   snapshot = latest()
@@ -197,12 +192,7 @@ fn load_chain(time_bits: Int, has_room_for_32: Bool) -> Int {
     else => 13_000_000
   }
 
-  town = Town {
-    size: 301,
-    streets: List.filled_by(300, i => one_way(u32(i), u32(i + 1), u32(seconds))),
-  }
-
-  var layout = Layout(Frozen.of(town.map()))
+  var layout = Layout(Frozen.of(chain(300, seconds).map()))
 
   // Only the estimate of memory reads this count.
   if not has_room_for_32 {
