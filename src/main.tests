@@ -1,11 +1,11 @@
-// These tests run the real main on a simulated network and clock.
+// Runs the real main on a simulated network and clock, for the tests in scenes/.
 import random { Rng }
 import tasks
-import server/scenarios { checkpoint, close, send_sigterm, server_log, wait, write_bytes }
+import server/scenarios { checkpoint, close, send_sigterm, wait, write_bytes }
 import ./network { Network }
 import ./search
 import ./streets { Leg, Start, Turn }
-import ./towns { Town, chain, double_chain, one_way, two_way }
+import ./towns { Town, chain, one_way, two_way }
 
 with scenarios
 
@@ -25,14 +25,27 @@ const square_streets = """
   """
 
 // The call that loads the square. No street leads to the junctions from 4 on.
-fn square(junction_count: Size = 5) -> Text { "1 load {junction_count}\n{square_streets}\nend\n" }
+pub fn square(junction_count: Size = 5) -> Text {
+  "1 load {junction_count}\n{square_streets}\nend\n"
+}
 
-fn with_server(scenario: fn()) {
+pub fn with_server(scenario: fn()) {
   scenarios.run(main, settings: ["--listen", "127.0.0.1:8090"], scenario)
 }
 
+fn with_small_server(connection_bytes: Size, scenario: fn()) {
+  scenarios.run(
+    () => {
+      run(connection_bytes) catch _ { return 1 }
+      0
+    },
+    settings: ["--listen", "127.0.0.1:8090"],
+    scenario,
+  )
+}
+
 // With many more junctions, though no more streets, the searches go to threads of their own.
-fn with_square(scenario: fn()) {
+pub fn with_square(scenario: fn()) {
   load = square(each(5, 2000))
   with_server(() => {
     expect send("app", load) == "1 ok 1\n"
@@ -41,89 +54,28 @@ fn with_square(scenario: fn()) {
 }
 
 // Sends text on the named connection, which stays open, and returns what arrives within a second.
-fn send(connection: Str, text: Str) -> Text {
+pub fn send(connection: Str, text: Str) -> Text {
   write_bytes(connection, text, 1s).bytes().utf8_lossy()
 }
 
-test "a trip keeps to one-way streets and turn bans" {
-  with_square(() => {
-    expect send("app", "2 trip 1 2\n") == "2 route 1 30 1 1>2\n"
-    expect send("app", "3 trip 2 1\n") == "3 route 1 200 2 2>3 3>0 0>1\n"
-    expect send("app", "4 trip 0 2\n") == "4 route 1 140 0 3>3 2>2\n"
-    expect send("app", "5 trip 0 4\n") == "5 no_route 1\n"
-    expect send("app", "6 trip 4 4\r\n") == "6 route 1 0 4\n"
-  })
+// Sends text, and returns the little that arrives before the client stops reading.
+fn send_and_stall(connection: Str, text: Str) -> Text {
+  write_bytes(connection, text, 0s).bytes().utf8_lossy()
 }
 
-// The turn from street 0 onto street 1 is banned, so a driver from 0 to 2 has to turn round.
-//
-//   (0) --- 0: 10 s --- (1) --- 1: 10 s --- (2)
-//                      /   ^
-//                2: 5 s     4: 30 s
-//                    /       \
-//                  (3) ----- (4)
-//                     3: 20 s
-const block = """
-  1 load 5
-  twoway 0 1 10
-  twoway 1 2 10
-  twoway 1 3 5
-  twoway 3 4 20
-  oneway 4 1 30
-  ban 0 1 1
-  end
-
-  """
-
-test "no_u_turns sends a van round the block, in that network alone" {
+// Runs a dialogue on a fresh server. Each line names a connection, what it sends, and after an
+// arrow what it gets, in any order. Commas separate lines. SQUARE loads the square, and STREETS is
+// just its streets and its ban.
+pub fn expect_dialogue(dialogue: Str) {
+  load = square(each(4, 2000))
   with_server(() => {
-    expect send("app", block.replace("load 5\n", "load 5\nno_u_turns\n")) == "1 ok 1\n"
-    expect send("app", "2 trip 0 2\n") == "2 route 1 75 0 0>1 2>3 3>4 4>1 1>2\n"
-    expect send("app", "3 table 0 2 to 2 0\n").lines().sorted()
-      == ["3 done 1", "3 row 1 0 75 0", "3 row 1 1 0 20"]
-    expect send("app", block) == "1 ok 2\n"
-    expect send("app", "2 trip 0 2\n") == "2 route 2 30 0 0>1 2>3 2>1 1>2\n"
-  })
-}
-
-test "a closure doesn't make a dead end" {
-  with_server(() => {
-    expect send("app", block.replace("end", "no_u_turns\nend")) == "1 ok 1\n"
-    expect send("app", "2 close 4\n3 trip 0 2\n") == "2 ok 2\n3 no_route 2\n"
-    expect send("app", "4 table 0 to 2 4\n") == "4 row 2 0 - 35\n4 done 2\n"
-  })
-}
-
-test "a van may turn at a dead end, unless a ban says otherwise" {
-  load = block.replace("oneway 4 1 30", "no_u_turns")
-  with_server(() => {
-    expect send("app", load) == "1 ok 1\n"
-    expect send("app", "2 trip 0 2\n") == "2 route 1 70 0 0>1 2>3 3>4 3>3 2>1 1>2\n"
-    expect send("app", load.replace("end", "ban 3 4 3\nend")) == "1 ok 2\n"
-    expect send("app", "2 trip 0 2\n") == "2 no_route 2\n"
-  })
-}
-
-test "no_u_turns counts as a line each time, and takes no number" {
-  with_server(() => {
-    expect send("app", "1 load 2\nno_u_turns\nno_u_turns\ntwoway 0 2 1\nend\n")
-      == "1 error no_such_junction 3\n"
-    expect send("app", "2 load 2\nno_u_turns 1\n") == "bye bad_line\n"
-  })
-}
-
-test "times stay exact however long they get, when loaded, closed or added up" {
-  // A ring of one-way streets, and a short cut from its start to its middle.
-  seconds = each(60, 120, 150, 400, 4_000_000, 8_000_000, 4_294_967_295)
-  var ring = Town { ..chain(199, seconds), size: 201 }
-  ring.streets += [one_way(199, 0, u32(seconds)), two_way(0, 100, 1)]
-  with_server(() => {
-    expect send("app", ring.load_call()) == "1 ok 1\n"
-    for (version, time) in [(1, 1 + 99 * seconds), (2, 199 * seconds)] {
-      expect send("app", "2 table 0 to 199 200\n")
-        == "2 row {version} 0 {time} -\n2 done {version}\n"
-      expect send("app", "3 trip 0 199\n").starts_with("3 route {version} {time} 0 ")
-      _ = send("app", "4 close 200\n")
+    for line in dialogue.lines() {
+      (connection, rest) = line.cut(':')
+      (sent, expected) = (rest else panic("a line names its connection")).cut_text(" ->")
+      calls = sent.trim().replace("SQUARE", load.trim()).replace("STREETS", square_streets)
+      reply = send(connection, calls.replace(", ", "\n") + "\n")
+      expect reply.lines().sorted()
+        == (expected else "").trim().replace(", ", "\n").lines().sorted()
     }
   })
 }
@@ -172,16 +124,6 @@ test "calls that were sent just before a load finish on the old network" {
       "5 ok 3",
       "6 route 3 7 1 0>2",
     ]
-  })
-}
-
-test "a call about something that isn't there is refused, and changes nothing" {
-  with_server(() => {
-    expect send("app", "1 trip 0 0\n2 close 0\n") == "1 error no_network\n2 error no_network\n"
-    _ = send("app", square())
-    expect send("app", "3 trip {each("0 5", "5 0")}\n") == "3 error no_such_junction\n"
-    expect send("app", "4 close 1 4\n") == "4 error no_such_street\n"
-    expect send("app", "5 trip 1 2\n") == "5 route 1 30 1 1>2\n"
   })
 }
 
@@ -244,11 +186,6 @@ const long_table_rows = 100
 
 fn long_table(id: Int) -> Text {
   "{id} table{" 1".repeat(long_table_rows)} to{" 2".repeat(2000)}\n"
-}
-
-// Sends text, and returns the little that arrives before the client stops reading.
-fn send_and_stall(connection: Str, text: Str) -> Text {
-  write_bytes(connection, text, 0s).bytes().utf8_lossy()
 }
 
 // Whether the output has each row of `long_table(id)` once, as it is at version 1, and then its
@@ -457,29 +394,6 @@ fn expect_right(now: Town, net: Network, call: [Str], answer: [Str]) {
   expect answer[3].to_int() == seconds and now.time_along(from, to, legs) == seconds
 }
 
-test "calls whose totals outgrow their router go on with a wider one, under their own closures" {
-  // Each region's times fit in 16 bits, or in 32, but those from end to end of the chain don't.
-  seconds = each(110, 7_200_000)
-  sources = List.filled_by(300, i => "{i}").join(" ")
-  (table, trip) = ("2 table {sources} to 300\n", "3 trip 0 300\n")
-  with_server(() => {
-    expect send("app", chain(300, seconds).load_call()) == "1 ok 1\n"
-    reply = send(
-      "app",
-      each(table + "4 close 150\n5 reopen 150\n" + trip, trip + table + "4 close 150\n"),
-    ).lines()
-    rows =
-      List.filled_by(300, row => "2 row 1 {row} {(300 - row) * seconds}\n").join("") + "2 done 1\n"
-    expect reply.filter(line => line.starts_with("2 ")).sorted() == rows.lines().sorted()
-    expect reply.count(
-      line => line.starts_with("3 route ") and line.contains(" {300 * seconds} 0 0>1 ")
-    ) == 1
-
-    _ = send("app", "6 close 150\n")
-    expect send("app", "7 table 0 to 150 300\n").words().list()[4..6] == ["{150 * seconds}", "-"]
-  })
-}
-
 test "more tables than can have plans each keep their closures, as trips run ahead of them" {
   with_square(() => {
     calls = List.filled_by(
@@ -496,47 +410,6 @@ test "more tables than can have plans each keep their closures, as trips run ahe
       lines = output.lines().filter(line => line.starts_with("{id} "))
       expect lines.last() == "{id} done {id + 1}"
       expect lines[..lines.size - 1].sorted() == rows.lines().sorted()
-    }
-  })
-}
-
-fn slow_reports() -> List<Text> { server_log(0).filter(line => line.contains("plain")) }
-
-test "each network that loads with the plain search is reported once, by its load's version" {
-  slow = square().replace("end", "twoway 0 1 4294967295\nend")
-  with_server(() => {
-    for load in [slow, square(), slow] {
-      _ = send("app", load + "2 trip 0 2\n3 close 1\n4 trip 0 2\n5 table 0 to 2\n")
-    }
-
-    expect slow_reports() == ["network 1 uses the plain search", "network 5 uses the plain search"]
-  })
-}
-
-test "a network that several clients find to need the plain search is reported once" {
-  quick = List.filled_by(300, i => "{i}").join(" ")
-  calls = ["2 trip 0 300\n", "2 table 0 to 300\n", "2 reopen 0\n3 trip 0 300\n"]
-  with_server(() => {
-    expect send("app", double_chain().load_call() + "2 close {quick}\n") == "1 ok 1\n2 ok 2\n"
-    expect slow_reports().is_empty()
-    _ = simulate(only: [], () => tasks.map_index(3, i => send("client-{i}", calls[i])))
-    expect slow_reports() == ["network 1 uses the plain search"]
-  })
-}
-
-// Runs a dialogue on a fresh server. Each line names a connection, what it sends, and after an
-// arrow what it gets, in any order. Commas separate lines. SQUARE loads the square, and STREETS is
-// just its streets and its ban.
-fn expect_dialogue(dialogue: Str) {
-  load = square(each(4, 2000))
-  with_server(() => {
-    for line in dialogue.lines() {
-      (connection, rest) = line.cut(':')
-      (sent, expected) = (rest else panic("a line names its connection")).cut_text(" ->")
-      calls = sent.trim().replace("SQUARE", load.trim()).replace("STREETS", square_streets)
-      reply = send(connection, calls.replace(", ", "\n") + "\n")
-      expect reply.lines().sorted()
-        == (expected else "").trim().replace(", ", "\n").lines().sorted()
     }
   })
 }
@@ -678,15 +551,6 @@ test "a table keeps its times, and carries on while a report arrives" {
   })
 }
 
-test "the plain search uses reported times too" {
-  expect_dialogue("""
-    A: 1 load 3, twoway 0 1 4294967295, twoway 1 2 5, end -> 1 ok 1
-    A: 2 traffic, time 0>1 7, time 1 86400, end -> 2 ok 2
-    A: 3 trip 0 2 -> 3 route 2 86407 0 0>1 1>2
-    A: 4 table 2 to 0 -> 4 row 2 0 4295053695, 4 done 2
-    """)
-}
-
 fn random_report(id: Size, ring: Town, edit rng: Rng) -> Text {
   slowest = [1, 200, 200, 86_401][rng.below(4)]
   lines = List.filled_by([1, 3, 40][rng.below(3)], _ => {
@@ -780,148 +644,6 @@ test "while clients report traffic at once, each answer has the whole reports up
   })
 }
 
-test "reported totals stay exact as they outgrow each width of time" {
-  seconds = each(50, 100, 110, 200, 220, 400, 86_400)
-  load = Town { ..chain(300, 1), size: 302 }.load_call()
-  report = List.filled_by(300, i => "time {i} {seconds}\n").join("")
-  (table, trip) = ("3 table 0 to 300 301\n", "4 trip 0 300\n")
-  with_server(() => {
-    expect send("app", "{load}2 traffic\n{report}end\n") == "1 ok 1\n2 ok 2\n"
-    reply = send("app", each(table + trip, trip + table)).lines().sorted()
-    expect reply[..2] == ["3 done 2", "3 row 2 0 {300 * seconds} -"]
-    expect reply[2].starts_with("4 route 2 {300 * seconds} 0 0>1 ")
-  })
-}
-
-test "a route from a step begins with it, and keeps to the bans on turning from it" {
-  expect_dialogue("""
-    A: SQUARE -> 1 ok 1
-    A: 2 trip 1>2 0 -> 2 route 1 170 1 1>2 2>3 3>0
-    A: 3 trip 0>0 2 -> 3 route 1 200 1 0>0 3>3 2>2
-    A: 4 trip 1 2 -> 4 route 1 30 1 1>2
-    A: 5 trip 0>1 2 -> 5 route 1 260 0 0>1 0>0 3>3 2>2
-    """)
-}
-
-test "a route from a step is just that step if it leads to the trip's end" {
-  expect_dialogue("""
-    A: SQUARE -> 1 ok 1
-    A: 2 trip 3>3 3 -> 2 route 1 100 0 3>3
-    A: 3 trip 3>0 0 -> 3 route 1 100 3 3>0
-    A: 4 trip 3>3 0 -> 4 route 1 200 0 3>3 3>0
-    """)
-}
-
-test "a trip's first step takes its whole reported time" {
-  expect_dialogue("""
-    A: SQUARE -> 1 ok 1
-    A: 2 traffic, time 3>3 250, end -> 2 ok 2
-    A: 3 trip 3>3 2 -> 3 route 2 290 0 3>3 2>2
-    A: 4 trip 3>0 1 -> 4 route 2 160 3 3>0 0>1
-    A: 5 traffic, time 3 86400, end, 6 trip 3>3 2 -> 5 ok 3, 6 route 3 86440 0 3>3 2>2
-    """)
-}
-
-test "a step with no way on has no route" {
-  expect_dialogue("""
-    A: SQUARE -> 1 ok 1
-    A: 2 close 2 -> 2 ok 2
-    A: 3 trip 1>2 0 -> 3 no_route 2
-    A: 4 reopen 2 -> 4 ok 3
-    A: 5 trip 1>2 0 -> 5 route 3 170 1 1>2 2>3 3>0
-    """)
-}
-
-test "a step on a closed street has no route, even to its own end" {
-  expect_dialogue("""
-    A: SQUARE -> 1 ok 1
-    A: 2 trip 3>3 3, 3 close 3, 4 trip 3>3 3 -> 2 route 1 100 0 3>3, 3 ok 2, 4 no_route 2
-    A: 5 trip 3>3 2, 6 trip 3>0 1 -> 5 no_route 2, 6 no_route 2
-    A: 7 trip 3>3 2000 -> 7 error no_such_junction
-    """)
-}
-
-test "under no_u_turns, a van on a step only turns back at a dead end" {
-  with_server(() => {
-    expect send("app", block.replace("end", "no_u_turns\nend")) == "1 ok 1\n"
-    expect send("app", "2 trip 2>3 0\n") == "2 route 1 65 1 2>3 3>4 4>1 0>0\n"
-    expect send("app", "3 trip 1>2 0\n") == "3 route 1 30 1 1>2 1>1 0>0\n"
-  })
-}
-
-test "a trip may start on a street from a junction to itself" {
-  expect_dialogue("""
-    A: 1 load 2, oneway 0 0 5, twoway 0 1 7, end -> 1 ok 1
-    A: 2 trip 0>0 1 -> 2 route 1 12 0 0>0 1>1
-    A: 3 trip 0>0 0 -> 3 route 1 5 0 0>0
-    """)
-}
-
-test "a trip from a step is refused for the first reason that fits" {
-  expect_dialogue("""
-    A: 1 trip 0>1 2 -> 1 error no_network
-    A: 1 load 4, STREETS, end -> 1 ok 1
-    A: 2 trip 4>0 9 -> 2 error no_such_street
-    A: 3 trip 1>1 9, 4 trip 0>9 2 -> 3 error no_such_direction, 4 error no_such_direction
-    A: 5 trip 1>2 4 -> 5 error no_such_junction
-    A: 6 trip 0 0>1 -> bye bad_line
-    B: 1 table 0>1 to 2 -> bye bad_line
-    """)
-}
-
-test "a trip's step is a street of the network that it was sent to, though a load follows" {
-  with_square(() => {
-    calls = "2 trip 0>1 1\n3 load 3\noneway 2 1 7\nend\n4 trip 0>1 1\n"
-    expect simulate(only: [], () => send("app", calls)).lines().sorted()
-      == ["2 route 1 60 0 0>1", "3 ok 2", "4 route 2 7 2 0>1"]
-  })
-}
-
-test "under no_u_turns, a van turns back where that's its only way out" {
-  expect_dialogue("""
-    A: 1 load 4, STREETS, no_u_turns, end -> 1 ok 1
-    A: 2 trip 2>2 0 -> 2 route 1 180 3 2>2 2>3 3>0
-    A: 3 trip 3>3 0 -> 3 route 1 280 0 3>3 2>2 2>3 3>0
-    A: 4 trip 0>1 0 -> 4 no_route 1
-    A: 1 load 4, STREETS, no_u_turns, ban 2 2 2, end -> 1 ok 2
-    A: 2 trip 2>2 0 -> 2 no_route 2
-    """)
-}
-
-test "a van gets round a ban by a dead end that a one-way street leads into" {
-  expect_dialogue("""
-    A: 1 load 5, no_u_turns, twoway 0 1 10, twoway 1 2 10, twoway 1 3 5, oneway 4 3 20
-    A: ban 0 1 1, end -> 1 ok 1
-    A: 2 trip 0 2 -> 2 route 1 30 0 0>1 2>3 2>1 1>2
-    A: 3 table 0 4 to 2 -> 3 row 1 0 30, 3 row 1 1 35, 3 done 1
-    """)
-}
-
-test "closing a one-way street out of a junction doesn't make it a dead end" {
-  expect_dialogue("""
-    A: 1 load 5, no_u_turns, twoway 0 1 10, twoway 1 2 10, twoway 1 3 5, oneway 3 4 20
-    A: ban 0 1 1, end -> 1 ok 1
-    A: 2 close 3 -> 2 ok 2
-    A: 3 trip 0 2 -> 3 no_route 2
-    A: 4 trip 3>4 4 -> 4 no_route 2
-    """)
-}
-
-test "asking about a drive that's too long for 32 bits doesn't give the network the plain search" {
-  // Each region's times fit in 32 bits, but those from end to end of the chain don't.
-  (call, answer) = each(
-    ("2 trip 0 300\n", "2 route 1 2160000000 0 0>1 "),
-    ("2 table 0 to 300\n", "2 row 1 0 2160000000\n2 done 1\n"),
-  )
-
-  with_server(() => {
-    expect send("app", chain(300, 7_200_000).load_call()) == "1 ok 1\n"
-    expect send("app", call).starts_with(answer)
-    expect send("driver", "1 trip 0 1\n") == "1 route 1 7200000 0 0>1\n"
-    expect slow_reports() == []
-  })
-}
-
 // A grid whose streets all take as long, so that a time is just a distance. It needs 32 bits.
 const grid_side = 40
 
@@ -933,17 +655,6 @@ fn even_grid() -> Text {
   }
 
   load + "end\n"
-}
-
-fn with_small_server(connection_bytes: Size, scenario: fn()) {
-  scenarios.run(
-    () => {
-      run(connection_bytes) catch _ { return 1 }
-      0
-    },
-    settings: ["--listen", "127.0.0.1:8090"],
-    scenario,
-  )
 }
 
 test "however wide its tables are, a connection gets its trip, and each table that fits alone" (
