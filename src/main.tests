@@ -1,11 +1,11 @@
 // Runs the real main on a simulated network and clock, for the tests in scenes/.
 import random { Rng }
 import tasks
-import server/scenarios { checkpoint, close, send_sigterm, wait, write_bytes }
+import server/scenarios { close, wait, write_bytes }
 import ./network { Network }
 import ./search
 import ./streets { Leg, Start, Turn }
-import ./towns { Town, chain, one_way, two_way }
+import ./towns { Town, one_way, two_way }
 
 with scenarios
 
@@ -59,7 +59,7 @@ pub fn send(connection: Str, text: Str) -> Text {
 }
 
 // Sends text, and returns the little that arrives before the client stops reading.
-fn send_and_stall(connection: Str, text: Str) -> Text {
+pub fn send_and_stall(connection: Str, text: Str) -> Text {
   write_bytes(connection, text, 0s).bytes().utf8_lossy()
 }
 
@@ -77,87 +77,6 @@ pub fn expect_dialogue(dialogue: Str) {
       expect reply.lines().sorted()
         == (expected else "").trim().replace(", ", "\n").lines().sorted()
     }
-  })
-}
-
-test "a closure from any connection counts until the street is reopened" {
-  with_square(() => {
-    expect send("feed", "1 close 1 1\n") == "1 ok 2\n"
-    expect send("app", "2 trip 1 2\n") == "2 route 2 200 1 0>0 3>3 2>2\n"
-    expect send("feed", "2 reopen 1 3\n") == "2 ok 3\n"
-    expect send("app", "3 trip 1 2\n") == "3 route 3 30 1 1>2\n"
-  })
-}
-
-test "clients that close streets at once each get a version, and no closure is lost" {
-  with_server(() => {
-    _ = send("app", "1 load 2\noneway 0 1 1\noneway 0 1 2\noneway 0 1 3\noneway 0 1 4\nend\n")
-    replies = simulate(only: [], () => tasks.map_index(3, i => send("feed-{i}", "1 close {i}\n")))
-    expect replies.sorted() == ["1 ok 2\n", "1 ok 3\n", "1 ok 4\n"]
-    expect send("app", "2 trip 0 1\n") == "2 route 4 4 0 3>1\n"
-  })
-}
-
-test "the version in an answer can be looked up" {
-  with_square(() => {
-    _ = send("app", "2 close 3 1\n3 reopen 1\n")
-    expect send("app", "4 closures 1\n5 closures 2\n6 closures 3\n7 closures 4\n")
-      == "4 closed 1\n5 closed 2 1 3\n6 closed 3 3\n7 error no_such_version\n"
-  })
-}
-
-test "a new network has no closures" {
-  with_square(() => {
-    expect send("app", "2 close 1\n{square()}3 trip 1 2\n")
-      == "2 ok 2\n1 ok 3\n3 route 3 30 1 1>2\n"
-  })
-}
-
-test "calls that were sent just before a load finish on the old network" {
-  with_square(() => {
-    calls = "2 close 1\n3 trip 1 2\n4 table 1 to 2\n5 load 3\noneway 1 2 7\nend\n6 trip 1 2\n"
-    expect simulate(only: [], () => send("app", calls)).lines().sorted() == [
-      "2 ok 2",
-      "3 route 2 200 1 0>0 3>3 2>2",
-      "4 done 2",
-      "4 row 2 0 200",
-      "5 ok 3",
-      "6 route 3 7 1 0>2",
-    ]
-  })
-}
-
-test "a trip uses the closures that were sent before it, and no later ones" {
-  with_square(() => {
-    calls = "2 trip 1 2\n3 close 1\n4 trip 1 2\n5 reopen 1\n"
-    expect simulate(only: [], () => send("app", calls)).lines().sorted()
-      == ["2 route 1 30 1 1>2", "3 ok 2", "4 route 2 200 1 0>0 3>3 2>2", "5 ok 3"]
-  })
-}
-
-test "a client may send more trips than can be open at once" {
-  with_square(() => {
-    replies = send("app", List.filled_by(1500, id => "{id} trip 0 4\n").join(""))
-    expected = List.filled_by(1500, id => "{id} no_route 1\n").join("")
-    expect replies.lines().sorted() == expected.lines().sorted()
-  })
-}
-
-test "a load that's unfinished or abandoned leaves the old network in use" {
-  with_square(() => {
-    expect send("loader", "1 load 3\ntwoway 1 2 5\n") == ""
-    expect send("app", "2 trip 1 2\n") == "2 route 1 30 1 1>2\n"
-    close("loader")
-    expect send("app", "3 trip 1 2\n") == "3 route 1 30 1 1>2\n"
-  })
-}
-
-test "a client may be silent between calls, but not in the middle of one" {
-  with_square(() => {
-    _ = send("stalled", each("1 load 3\n", "1 tri"))
-    wait(2m)
-    expect send("stalled", "") == "bye too_slow\n"
-    expect send("app", "2 trip 0 4\n") == "2 no_route 1\n"
   })
 }
 
@@ -220,18 +139,6 @@ test "a planner who stops reading holds nobody up, and keeps the table through a
   })
 }
 
-test "a driver who stops reading holds nobody up, and gets every route later" {
-  route = "route 1 300 0" + List.filled_by(300, i => " {i}>{i + 1}").join("")
-  with_server(() => {
-    expect send("app", Town { ..chain(300, 1), size: each(301, 2000) }.load_call()) == "1 ok 1\n"
-    start = send_and_stall("driver", List.filled_by(200, id => "{id} trip 0 300\n").join(""))
-    wait(1s)
-    expect send("app", "2 trip 0 300\n") == "2 {route}\n"
-    expected = List.filled_by(200, id => "{id} {route}\n").join("")
-    expect (start + send("driver", "")).lines().sorted() == expected.lines().sorted()
-  })
-}
-
 test "planners who disconnect leave their turns to the others" {
   with_square(() => {
     for _ in 0..4 {
@@ -256,44 +163,6 @@ test "a 65th open table is refused" {
     output = send("app", List.filled_by(65, id => "{id} table 0 1 to 2\n").join(""))
     expect output.lines().filter(line => line.contains("error")) == ["64 error too_many_tables"]
     expect output.count("done") == 64
-  })
-}
-
-test "reusing an open call's id closes the connection" {
-  with_square(() => {
-    expect send("app", "2 {each("trip 0 1", "table 0 to 1")}\n2 close 1\n") == "bye id_in_use\n"
-  })
-}
-
-test "a faulty network is refused at its first fault, and the connection goes on" {
-  with_square(() => {
-    expect send("app", "2 load 2\ntwoway 0 1 5\noneway 1 2 5\nban 9 9 9\nend\n")
-      == "2 error no_such_junction 2\n"
-    expect send("app", "3 load 2000001\nend\n") == "3 error too_large 0\n"
-    expect send("app", square()) == "1 ok 2\n"
-  })
-}
-
-test "a line that can't be read closes the connection" {
-  with_server(() => {
-    reply = write_bytes("app", each("hello\n", "1 load 2\nroad 0 1 5\n") + square(), 1s)
-    expect reply.bytes() == "bye bad_line\n"
-    expect reply.is_closed()
-  })
-}
-
-test "a line that's too long closes the connection" {
-  with_server(() => {
-    expect send("app", "1".repeat((256 << 10) + 1) + "\n") == "bye line_too_long\n"
-  })
-}
-
-test "a shutdown doesn't wait for an idle client" {
-  with_square(() => {
-    since = checkpoint()
-    send_sigterm()
-    expect since.exit_codes() == [0]
-    expect checkpoint().at - since.at < 1000
   })
 }
 
@@ -411,133 +280,6 @@ test "more tables than can have plans each keep their closures, as trips run ahe
       expect lines.last() == "{id} done {id + 1}"
       expect lines[..lines.size - 1].sorted() == rows.lines().sorted()
     }
-  })
-}
-
-test "a report can time one direction of a street" {
-  expect_dialogue("""
-    A: SQUARE -> 1 ok 1
-    A: 2 traffic, time 3>3 250, end -> 2 ok 2
-    A: 3 trip 0 2 -> 3 route 2 290 0 3>3 2>2
-    A: 4 trip 2 0 -> 4 route 2 140 2 2>3 3>0
-    A: 5 times 2 3>3 2>2 3>0 -> 5 seconds 2 250 40 100
-    A: 6 times 1 3>3 -> 6 seconds 1 100
-    A: 7 times 2 -> 7 seconds 2
-    """)
-}
-
-test "a report changes routes and tables" {
-  expect_dialogue("""
-    A: SQUARE -> 1 ok 1
-    A: 2 trip 1 3 -> 2 route 1 70 1 1>2 2>3
-    A: 2 traffic, time 2 200, end -> 2 ok 2
-    A: 3 trip 1 3 -> 3 route 2 160 1 0>0 3>3
-    A: 4 traffic, time 0>0 0, end -> 4 ok 3
-    A: 5 table 1 2 to 3 0 -> 5 row 3 0 100 0, 5 row 3 1 200 300, 5 done 3
-    """)
-}
-
-test "a report's lines apply in order" {
-  expect_dialogue("""
-    A: SQUARE -> 1 ok 1
-    A: 2 traffic, time 0 7, time 3 8, usual 3>0, time 1 9, time 1>2 86400, end -> 2 ok 2
-    A: 3 times 2 0>0 0>1 3>3 3>0 1>2 -> 3 seconds 2 7 7 8 100 86400
-    A: 4 traffic, time 2 1, reset, time 0>1 5, end -> 4 ok 3
-    A: 5 times 3 0>0 0>1 3>3 2>3 1>2 -> 5 seconds 3 60 5 100 40 30
-    A: 6 traffic, end -> 6 ok 4
-    """)
-}
-
-test "times are refused for the first reason that fits" {
-  expect_dialogue("""
-    A: 1 times 0 9>9 -> 1 error no_network
-    A: SQUARE, SQUARE -> 1 ok 1, 1 ok 2
-    A: 2 times 0 9>9, 3 times 3 -> 2 error no_such_version, 3 error no_such_version
-    A: 4 times 1 9>9, 5 times 1 -> 4 error version_forgotten, 5 error version_forgotten
-    A: 6 times 2 0>1 4>0 1>1, 7 times 2 1>1 4>0 -> 6 error no_such_street, 7 error no_such_direction
-    A: 8 times 2 0 -> bye bad_line
-    """)
-}
-
-test "a street from a junction to itself has one time" {
-  expect_dialogue("""
-    A: 1 load 3, twoway 0 1 1, twoway 1 1 5, twoway 1 2 1, ban 0 1 2, end -> 1 ok 1
-    A: 2 traffic, time 1>1 9, end, 3 trip 0 2 -> 2 ok 2, 3 route 2 11 0 0>1 1>1 2>2
-    A: 4 traffic, time 1 0, end, 5 trip 0 2 -> 4 ok 3, 5 route 3 2 0 0>1 1>1 2>2
-    A: 6 times 1 1>1, 7 times 2 1>1 1>1 -> 6 seconds 1 5, 7 seconds 2 9 9
-    """)
-}
-
-test "a reported time lasts through a closure, and not through a load" {
-  expect_dialogue("""
-    A: SQUARE -> 1 ok 1
-    A: 2 close 2 -> 2 ok 2
-    A: 3 traffic, time 2 5, end -> 3 ok 3
-    A: 4 trip 0 2 -> 4 no_route 3
-    A: 5 closures 3, 5 closures 1 -> 5 closed 3 2, 5 closed 1
-    A: 6 times 3 2>2 -> 6 seconds 3 5
-    A: 7 reopen 2 -> 7 ok 4
-    A: 8 trip 0 2 -> 8 route 4 105 0 3>3 2>2
-    A: SQUARE -> 1 ok 5
-    A: 8 trip 0 2 -> 8 route 5 140 0 3>3 2>2
-    A: 9 times 4 2>2 -> 9 error version_forgotten
-    A: 9 times 6 2>2 -> 9 error no_such_version
-    """)
-}
-
-test "a faulty report is refused at its first fault, and changes nothing" {
-  expect_dialogue("""
-    A: 1 traffic, time 0 1, end -> 1 error no_network
-    A: SQUARE -> 1 ok 1
-    A: 2 traffic, time 0 1, time 1>1 5, time 9 5, end -> 2 error no_such_direction 2
-    A: 3 traffic, time 4 86401, end -> 3 error no_such_street 1
-    A: 3 traffic, time 0>2 86401, end -> 3 error no_such_direction 1
-    A: 3 traffic, usual 0, usual 1>1, end -> 3 error no_such_direction 2
-    A: 4 traffic, reset, time 0 86401, end -> 4 error too_large 2
-    A: 5 times 1 0>1 0>9 4>0 -> 5 error no_such_direction
-    A: 6 trip 0 1 -> 6 route 1 60 0 0>1
-    A: 7 traffic, time 0 -> bye bad_line
-    B: 1 traffic, time 9 1, 2 trip 0 1 -> bye bad_line
-    C: 1 traffic, time 0 1, oops, end -> bye bad_line
-    D: 1 trip 0 1 -> 1 route 1 60 0 0>1
-    """)
-}
-
-test "a report applies on top of those that ended first, unless a load came between" {
-  expect_dialogue("""
-    A: SQUARE -> 1 ok 1
-    A: 2 traffic, time 0 1
-    B: 1 trip 0 1 -> 1 route 1 60 0 0>1
-    B: 2 traffic, time 0 2, time 3 3, end -> 2 ok 2
-    B: 3 load 2000001, end -> 3 error too_large 0
-    A: end -> 2 ok 3
-    A: 3 times 3 0>1 3>3 -> 3 seconds 3 1 3
-    A: 3 table 0 to 1 3 -> 3 row 3 0 1 3, 3 done 3
-    A: 4 traffic, time 0 9
-    B: SQUARE -> 1 ok 4
-    A: end -> 4 error network_changed
-    A: 5 trip 0 1 -> 5 route 4 60 0 0>1
-    """)
-}
-
-test "a missing or replaced network outranks a report's faulty lines" {
-  expect_dialogue("""
-    A: 1 traffic, time 9 1
-    B: SQUARE -> 1 ok 1
-    A: time 0 1, end -> 1 error no_network
-    A: 2 traffic, time 9 1
-    B: SQUARE -> 1 ok 2
-    A: time 0 1, end -> 2 error network_changed
-    """)
-}
-
-test "a report that's abandoned or falls silent changes nothing" {
-  with_square(() => {
-    expect send("gone", "1 traffic\ntime 1 5\n") + send("silent", "1 traffic\ntime 1 6\n") == ""
-    close("gone")
-    wait(2m)
-    expect send("silent", "") == "bye too_slow\n"
-    expect send("app", "2 trip 1 2\n") == "2 route 1 30 1 1>2\n"
   })
 }
 
