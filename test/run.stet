@@ -83,6 +83,19 @@ fn answers_follow_a_half_close(running: Server) {
   verify(count == 1103, "every call is answered")
 }
 
+fn an_unfinished_last_line_is_ignored() {
+  running = Server.start()
+  var client = running.connect(), other = running.connect()
+  streets = "twoway 0 1 60\noneway 1 2 30\ntwoway 2 3 40\ntwoway 3 0 100\nban 0 1 1\n"
+  verify(client.ask("1 load 4\n{streets}end\n") == "1 ok 1", "the square loads")
+  client.send("2 trip 0 1\n3 close 0")
+  client.stop_sending()
+  verify(client.line() == "2 route 1 60 0 0>1", "the whole line is answered")
+  verify(client.receive() is none, "the unfinished one isn't")
+  verify(other.ask("4 trip 0 1\n") == "4 route 1 60 0 0>1", "nothing is closed")
+  running.stop()
+}
+
 fn many_clients_agree(running: Server) {
   var clients = List<Client>(), answers = Set<Text>()
   for _ in 0..100 { clients.push(running.connect()) }
@@ -111,6 +124,8 @@ fn the_longest_report_is_taken(edit client: Client) {
 }
 
 fn main() {
+  an_unfinished_last_line_is_ignored()
+
   running = Server.start()
   var client = running.connect()
   load_largest_network(edit client)

@@ -1,6 +1,6 @@
 // Clients that send too much, too little or the wrong thing, and shutting down.
 import server/scenarios { checkpoint, send_sigterm, wait, write_bytes }
-import ../main { send, send_and_stall, square, with_server, with_square }
+import ../main { expect_dialogue, send, send_and_stall, square, with_server, with_square }
 import ../towns { Town, chain }
 
 with scenarios
@@ -38,6 +38,15 @@ test "reusing an open call's id closes the connection" {
   with_square(() => {
     expect send("app", "2 {each("trip 0 1", "table 0 to 1")}\n2 close 1\n") == "bye id_in_use\n"
   })
+}
+
+test "canceling a trip does nothing, and an id has up to 64 bits" {
+  expect_dialogue("""
+    A: SQUARE -> 1 ok 1
+    A: 2 trip 0 2, 2 cancel -> 2 route 1 140 0 3>3 2>2
+    A: 18446744073709551615 trip 0 1 -> 18446744073709551615 route 1 60 0 0>1
+    A: 18446744073709551616 trip 0 1 -> bye bad_line
+    """)
 }
 
 test "a line that can't be read closes the connection" {

@@ -6,6 +6,8 @@ import ../towns { Town, chain, double_chain, one_way, two_way }
 
 with scenarios
 
+fn plain_search_log() -> List<Text> { server_log(0).filter(line => line.contains("plain")) }
+
 test "times stay exact however long they get, when loaded, closed or added up" {
   // A ring of one-way streets, and a short cut from its start to its middle.
   seconds = each(60, 120, 150, 400, 4_000_000, 8_000_000, 4_294_967_295)
@@ -69,7 +71,28 @@ test "asking about a drive that's too long for 32 bits doesn't give the network 
     expect send("app", chain(300, 7_200_000).load_call()) == "1 ok 1\n"
     expect send("app", call).starts_with(answer)
     expect send("driver", "1 trip 0 1\n") == "1 route 1 7200000 0 0>1\n"
-    expect slow_reports() == []
+    expect plain_search_log() == []
+  })
+}
+
+test "very long drives keep their own versions" {
+  calls = "2 trip 0>1 300\n3 traffic\ntime 0 5\nend\n4 table 0 299 to 300\n5 close 299\n"
+    + "6 trip 0 299\n7 trip 0 300\n"
+  steps = List.filled_by(300, i => "{i}>{i + 1}")
+  with_server(() => {
+    expect send("app", chain(300, 7_200_000).load_call()) == "1 ok 1\n"
+    expect send("app", calls).lines().sorted() == [
+      "2 route 1 2160000000 0 {steps.join(" ")}",
+      "3 ok 2",
+      "4 done 2",
+      "4 row 2 0 2152800005",
+      "4 row 2 1 7200000",
+      "5 ok 3",
+      "6 route 3 2145600005 0 {steps[..299].join(" ")}",
+      "7 no_route 3",
+    ]
+
+    expect plain_search_log() == []
   })
 }
 
@@ -82,8 +105,6 @@ test "the plain search uses reported times too" {
     """)
 }
 
-fn slow_reports() -> List<Text> { server_log(0).filter(line => line.contains("plain")) }
-
 test "each network that loads with the plain search is reported once, by its load's version" {
   slow = square().replace("end", "twoway 0 1 4294967295\nend")
   with_server(() => {
@@ -91,7 +112,8 @@ test "each network that loads with the plain search is reported once, by its loa
       _ = send("app", load + "2 trip 0 2\n3 close 1\n4 trip 0 2\n5 table 0 to 2\n")
     }
 
-    expect slow_reports() == ["network 1 uses the plain search", "network 5 uses the plain search"]
+    expect plain_search_log()
+      == ["network 1 uses the plain search", "network 5 uses the plain search"]
   })
 }
 
@@ -100,8 +122,8 @@ test "a network that several clients find to need the plain search is reported o
   calls = ["2 trip 0 300\n", "2 table 0 to 300\n", "2 reopen 0\n3 trip 0 300\n"]
   with_server(() => {
     expect send("app", double_chain().load_call() + "2 close {quick}\n") == "1 ok 1\n2 ok 2\n"
-    expect slow_reports().is_empty()
+    expect plain_search_log().is_empty()
     _ = simulate(only: [], () => tasks.map_index(3, i => send("client-{i}", calls[i])))
-    expect slow_reports() == ["network 1 uses the plain search"]
+    expect plain_search_log() == ["network 1 uses the plain search"]
   })
 }

@@ -51,6 +51,16 @@ test "under no_u_turns, a van on a step only turns back at a dead end" {
   })
 }
 
+test "going back by a parallel street is no U-turn" {
+  expect_dialogue("""
+    A: 1 load 4, no_u_turns, oneway 0 1 10, oneway 1 0 10
+    A: twoway 1 2 10, twoway 2 3 10, twoway 3 0 10, end -> 1 ok 1
+    A: 2 trip 0>1 0 -> 2 route 1 20 0 0>1 1>0
+    A: 3 close 1 -> 3 ok 2
+    A: 4 trip 0>1 0 -> 4 route 2 40 0 0>1 2>2 3>3 4>0
+    """)
+}
+
 test "a van may turn at a dead end, unless a ban says otherwise" {
   load = block.replace("oneway 4 1 30", "no_u_turns")
   with_server(() => {
