@@ -2,7 +2,8 @@ import bitset { BitSet }
 import random
 import ./conditions { Conditions }
 import ./dissection { CutKind }
-import ./hierarchy { Hierarchy, Layout }
+import ./hierarchy { Hierarchy }
+import ./layouts { cut_town }
 import ./min_plus { Narrow }
 import ./towns { random_grid, random_town }
 
@@ -14,7 +15,7 @@ test "cells that are repaired or updated are the same as new ones" (seed: u64) {
   slowest = [u32(0), 1, 30][Int(seed % 3)]
   town = if seed % 4 == 0 { random_town(seed) } else { random_grid(seed, 16, 14, slowest) }
   if town.streets.is_empty() { return }
-  layout = Layout(Frozen.of(town.map()), 1 + Int(seed % 7), each(CutKind.all))
+  layout = cut_town(town, each(CutKind.all), 1 + Int(seed % 7))
   var closed = BitSet.of(town.closed), rng = random.new(seed)
   var roads = Hierarchy<Narrow>.new(layout, Frozen.of(Conditions { closed }))
   streets = List<Size>.filled_by(8, _ => rng.below(town.streets.size))
@@ -32,7 +33,7 @@ test "cells are also the same as new ones as times change, back or forward" (see
   slowest = [u32(1), 3, 30][Int(seed % 3)]
   var town = if seed % 4 == 0 { random_town(seed) } else { random_grid(seed, 16, 14, slowest) }
   if town.streets.is_empty() { return }
-  layout = Layout(Frozen.of(town.map()), 1 + Int(seed % 7), each(CutKind.all))
+  layout = cut_town(town, each(CutKind.all), 1 + Int(seed % 7))
   var roads = Hierarchy<Narrow>.new(layout, town.conditions()), rng = random.new(seed)
   streets = List<Size>.filled_by(7, _ => rng.below(town.streets.size))
   for _ in 0..6 {

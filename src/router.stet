@@ -7,8 +7,9 @@
 import ./conditions { Conditions }
 import ./dissection { Tangled }
 import ./driving { is_timed_route, is_travel_time }
-import ./hierarchy { Hierarchy, Layout }
+import ./hierarchy { Hierarchy }
 import ./jobs { compute }
+import ./layouts { Layout }
 import ./min_plus { Medium, Narrow, TooLong, Wide }
 import ./network { Network }
 import ./search { Route }
@@ -26,12 +27,20 @@ pub spec fn Router.is_for(self, map: StreetMap, conditions: Conditions) -> Bool 
   identical(@map(), map) and identical(@conditions(), conditions)
 }
 
+// With the map itself, a network then takes about 6 GB.
+const max_bytes = 5_800_000_000
+
+// Whether there's memory for times of this many bytes.
+fn has_room(layout: Layout, time_size: Size) -> Bool {
+  layout.whole.byte_count(time_size) <= max_bytes
+}
+
 pub fn Router.new(take map: Frozen<StreetMap>) -> Router {
   claim if succeeds { result.is_for((old map).value, Conditions {}) }
 
   conditions = Frozen.of(Conditions {})
-  layout = Layout.best(map) catch Tangled(_) { return plain_router(map, conditions) }
-  if not layout.has_room(2) { return plain_router(map, conditions) }
+  layout = Layout(map) catch Tangled(_) { return plain_router(map, conditions) }
+  if not has_room(layout, 2) { return plain_router(map, conditions) }
   Router.narrow(Hierarchy<Narrow>.new(layout, conditions)) catch TooLong(_) {
     wider_than_narrow(layout, conditions) catch TooLong(_) { plain_router(map, conditions) }
   }
@@ -44,7 +53,7 @@ fn wider_than_narrow(layout: Layout, conditions: Frozen<Conditions>) -> Router {
     result.is_for(layout.map.value, conditions.value) and 15 < result.time_bits() <= 32
   }
 
-  if not conditions.traffic.has_times() and layout.has_room(4) {
+  if not conditions.traffic.has_times() and has_room(layout, 4) {
     return wide_router(layout, conditions)
   }
 
@@ -58,7 +67,7 @@ fn wide_router(layout: Layout, conditions: Frozen<Conditions>) -> Router {
     result.is_for(layout.map.value, conditions.value) and result is :wide(_)
   }
 
-  if not layout.has_room(4) { fail TooLong {} }
+  if not has_room(layout, 4) { fail TooLong {} }
   :wide(Hierarchy<Wide>.new(layout, conditions))
 }
 

@@ -1,5 +1,6 @@
 import random
 import ./dissection { CutKind }
+import ./layouts { cut_town }
 import ./min_plus { Time }
 import ./shapes { Shape }
 import ./streets { Street }
@@ -204,13 +205,13 @@ test "wherever a few expressways run, a town stays about as small, and has the r
   town.ban_turns(0, 100, [0, 5][rng.below(2)], edit rng)
   town.bans_u_turns = rng.below(4) == 0
   kind: CutKind = if town.bans_u_turns { :across_streets } else { :at_junctions }
-  (usual, street_count) = (Layout(Frozen.of(town.map()), kind: kind), town.streets.size)
+  (usual, street_count) = (cut_town(town, kind), town.streets.size)
   for _ in 0..1 + rng.below(6) { add_random_expressway(edit town, side, edit rng) }
   for edit street in town.streets[street_count..] { street.is_one_way = rng.below(8) == 0 }
 
   router = Router(Frozen.of(town.map()))
   expect router is :narrow(_)
-  expect 2 * Layout(Frozen.of(town.map()), kind: kind).whole.time_count < 3 * usual.whole.time_count
+  expect 2 * cut_town(town, kind).whole.time_count < 3 * usual.whole.time_count
 
   town.closed.push(town.streets.size - 1)
   (closed, from) = (router.under(town.conditions()), u32(rng.below(town.size)))
@@ -229,6 +230,6 @@ test "a town that expressways tangle keeps the fast search, even if they're as q
     town.add_expressway((line, 0), (0, 20), seconds)
   }
 
-  if seconds == 15 { expect Layout(Frozen.of(town.map())) fails Tangled {} }
+  if seconds == 15 { expect cut_town(town, :at_junctions) fails Tangled {} }
   expect Router(Frozen.of(town.map())) is :narrow(_)
 }

@@ -4,7 +4,8 @@
 // time is the least, over the own nodes of each region that has both its ends, of the time to that
 // node and the time from it. The times from them are worked out once for a whole table.
 import ./cells { Cell }
-import ./hierarchy { Hierarchy, Layout }
+import ./hierarchy { Hierarchy }
+import ./layouts { Layout }
 import ./min_plus { Product, Rows, Time, blank, no_way }
 import ./nodes { Node, Span }
 import ./shapes { Direction, Half, Shape }

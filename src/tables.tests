@@ -2,16 +2,11 @@ import bitset { BitSet }
 import random
 import ./conditions { Conditions }
 import ./dissection { CutKind }
-import ./hierarchy { Layout }
+import ./hierarchy { hierarchy_of }
 import ./min_plus { Medium, Narrow, TooLong, Wide }
 import ./network { Network }
 import ./search
 import ./towns { Town, chain, random_grid, random_town }
-
-fn hierarchy_of<T: Time>(town: Town, leaf_size: Size, kind: CutKind) -> Hierarchy<T> {
-  layout = Layout(Frozen.of(town.map()), leaf_size, kind)
-  Hierarchy<T>.new(layout, town.conditions())
-}
 
 fn rows<T: Time>(
   roads: Hierarchy<T>,

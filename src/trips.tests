@@ -2,7 +2,8 @@ import random
 import sim
 import tasks
 import ./dissection { CutKind, Region }
-import ./hierarchy { Layout }
+import ./hierarchy { hierarchy_of }
+import ./layouts { Layout }
 import ./links { Links }
 import ./min_plus { Narrow, TooLong, Wide }
 import ./network { Network }
@@ -10,11 +11,6 @@ import ./nodes { Numbering, Restrictions }
 import ./shapes { Graph, Shape }
 import ./towns { Town, chain, one_way, random_grid, random_town, two_way }
 import ./conditions { Conditions }
-
-fn hierarchy_of<T: Time>(town: Town, leaf_size: Size, kind: CutKind) -> Hierarchy<T> {
-  layout = Layout(Frozen.of(town.map()), leaf_size, kind)
-  Hierarchy<T>.new(layout, town.conditions())
-}
 
 test "trips agree with the model, and every route can be driven" (seed: u64) {
   town = each(random_town(seed), random_town(seed).with_traffic(seed, 7))

@@ -2,7 +2,8 @@ import sim
 import ./agenda { Agenda }
 import ./answers { Trip }
 import ./conditions { Conditions }
-import ./hierarchy { Hierarchy, Layout }
+import ./hierarchy { Hierarchy }
+import ./layouts { Layout }
 import ./min_plus { Medium, Narrow, Wide }
 import ./plan_room { Room }
 import ./router { Router }
