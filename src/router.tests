@@ -1,9 +1,9 @@
 import random
 import ./dissection { CutKind }
 import ./layouts { cut_town }
-import ./min_plus { Time }
 import ./shapes { Shape }
 import ./streets { Street }
+import ./tables { rows_of }
 import ./towns { Town, blocks, dense_grid, random_grid, two_way }
 
 // Large enough to be built by several jobs, and mostly not a plain grid.
@@ -20,14 +20,6 @@ fn odd_town(seed: u64) -> Town {
   town.ban_turns(0, town.size, [0, 0, 15][rng.below(3)], edit rng)
   town.size += [0, 700][rng.below(2)]
   town
-}
-
-fn rows_of<T: Time>(targets: Targets<T>, sources: [Junction]) -> List<List<Int?>> {
-  sheet = targets.times_from(sources)
-  List.filled_by(sources.size, row => targets.slots.map(slot => {
-    time = sheet.times[row * sheet.slot_count + slot].seconds()
-    if time == T.no_way { none } else { some(time) }
-  }))
 }
 
 fn Router.rows(self, sources: [Junction], junctions: [Junction]) -> List<List<Int?>> {

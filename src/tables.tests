@@ -8,18 +8,23 @@ import ./network { Network }
 import ./search
 import ./towns { Town, chain, random_grid, random_town }
 
+pub fn rows_of<T: Time>(targets: Targets<T>, sources: [Junction]) -> List<List<Int?>> {
+  sheet = targets.times_from(sources)
+  List.filled_by(sources.size, row => targets.slots.map(slot => {
+    time = sheet.times[row * sheet.slot_count + slot].seconds()
+    if time == T.no_way { none } else { some(time) }
+  }))
+}
+
+// Each source with its row. They're put in the order that their rows have to be found in.
 fn rows<T: Time>(
   roads: Hierarchy<T>,
   sources: [Junction],
   junctions: [Junction],
 ) -> List<(Junction, List<Int?>)> {
-  targets = Targets(roads, junctions)
   ordered = sources.sorted_by(source => roads.layout.numbering.first_node(source))
-  sheet = targets.times_from(ordered)
-  List.filled_by(ordered.size, row => {
-    times = targets.slots.map(slot => sheet.times[row * sheet.slot_count + slot].seconds())
-    (ordered[row], times.map(time => if time == T.no_way { none } else { some(time) }))
-  })
+  found = rows_of(Targets(roads, junctions), ordered)
+  List.filled_by(ordered.size, row => (ordered[row], found[row]))
 }
 
 test "rows agree with the model" (seed: u64) {
