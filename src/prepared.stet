@@ -28,14 +28,14 @@ pub fn Prepared.shares_network(self, snapshot: Snapshot) -> Bool {
 
 // Once a network has needed wider times, it keeps them.
 pub fn Prepared.replaces(self, other: Prepared) -> Bool {
-  (@router.time_bits(), @snapshot.version) > (other.router.time_bits(), other.snapshot.version)
+  (@router.width().bits, @snapshot.version) > (other.router.width().bits, other.snapshot.version)
 }
 
 // Whether this is the better one to make the snapshot's router from. It's never the narrower, since
 // a table's rows are only in order for its first router and wider ones.
 pub fn Prepared.is_nearer(self, other: Prepared, snapshot: Snapshot) -> Bool {
   @shares_network(snapshot)
-    and @router.time_bits() >= other.router.time_bits()
+    and @router.width().bits >= other.router.width().bits
     and @distance_to(snapshot) < other.distance_to(snapshot)
 }
 

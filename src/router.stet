@@ -23,6 +23,26 @@ pub type Router =
   | wide(Hierarchy<Wide>)
   | plain(Frozen<Network>, conditions: Frozen<Conditions>)
 
+// The size of each of a router's times. The plain search's are Ints, which no drive can outgrow.
+pub table Width | bits: Int | bytes: Size {
+  narrow        | 15        | 2
+  medium        | 16        | 2
+  wide          | 32        | 4
+  unlimited     | 64        | 8
+}
+
+// What a router keeps of its map, whatever its width and its conditions.
+type Basis = regions(read Layout) | index(read Frozen<Network>)
+
+fn Router.basis(self) -> Basis {
+  match self {
+    :narrow(roads) => :regions(roads.layout)
+    :medium(roads) => :regions(roads.layout)
+    :wide(roads) => :regions(roads.layout)
+    :plain(net, _) => :index(net)
+  }
+}
+
 pub spec fn Router.is_for(self, map: StreetMap, conditions: Conditions) -> Bool {
   identical(@map(), map) and identical(@conditions(), conditions)
 }
@@ -30,9 +50,8 @@ pub spec fn Router.is_for(self, map: StreetMap, conditions: Conditions) -> Bool 
 // With the map itself, a network then takes about 6 GB.
 const max_bytes = 5_800_000_000
 
-// Whether there's memory for times of this many bytes.
-fn has_room(layout: Layout, time_size: Size) -> Bool {
-  layout.whole.byte_count(time_size) <= max_bytes
+fn has_room(layout: Layout, width: Width) -> Bool {
+  layout.whole.byte_count(width.bytes) <= max_bytes
 }
 
 pub fn Router.new(take map: Frozen<StreetMap>) -> Router {
@@ -40,7 +59,7 @@ pub fn Router.new(take map: Frozen<StreetMap>) -> Router {
 
   conditions = Frozen.of(Conditions {})
   layout = Layout(map) catch Tangled(_) { return plain_router(map, conditions) }
-  if not has_room(layout, 2) { return plain_router(map, conditions) }
+  if not has_room(layout, :narrow) { return plain_router(map, conditions) }
   Router.narrow(Hierarchy<Narrow>.new(layout, conditions)) catch TooLong(_) {
     wider_than_narrow(layout, conditions) catch TooLong(_) { plain_router(map, conditions) }
   }
@@ -50,10 +69,10 @@ pub fn Router.new(take map: Frozen<StreetMap>) -> Router {
 // has room for 32, since a try that failed would slow its load.
 fn wider_than_narrow(layout: Layout, conditions: Frozen<Conditions>) -> Router {
   claim if succeeds {
-    result.is_for(layout.map.value, conditions.value) and 15 < result.time_bits() <= 32
+    result.is_for(layout.map.value, conditions.value) and result.width() is :medium | :wide
   }
 
-  if not conditions.traffic.has_times() and has_room(layout, 4) {
+  if not conditions.traffic.has_times() and has_room(layout, :wide) {
     return wide_router(layout, conditions)
   }
 
@@ -67,7 +86,7 @@ fn wide_router(layout: Layout, conditions: Frozen<Conditions>) -> Router {
     result.is_for(layout.map.value, conditions.value) and result is :wide(_)
   }
 
-  if not has_room(layout, 4) { fail TooLong {} }
+  if not has_room(layout, :wide) { fail TooLong {} }
   :wide(Hierarchy<Wide>.new(layout, conditions))
 }
 
@@ -84,7 +103,7 @@ fn plain_router(map: Frozen<StreetMap>, conditions: Frozen<Conditions>) -> Route
 pub fn Router.widened(self, conditions: Frozen<Conditions>) -> Router {
   claim if succeeds { result.is_for(@map(), conditions.value) }
   claim if succeeds {
-    result.time_bits() > @time_bits() and result is not :plain(_, _)
+    result.width().bits > @width().bits and result is not :plain(_, _)
   }
 
   match self {
@@ -100,17 +119,15 @@ pub fn Router.as_plain(self, conditions: Frozen<Conditions>) -> Router {
     result.is_for(@map(), conditions.value) and result is :plain(_, _)
   }
 
-  match self {
-    :narrow(roads) => plain_router(roads.layout.map, conditions)
-    :medium(roads) => plain_router(roads.layout.map, conditions)
-    :wide(roads) => plain_router(roads.layout.map, conditions)
-    :plain(net, _) => :plain(net, conditions)
+  match @basis() {
+    :regions(layout) => plain_router(layout.map, conditions)
+    :index(net) => :plain(net, conditions)
   }
 }
 
 pub fn Router.under(self, conditions: Frozen<Conditions>) -> Router {
   claim if succeeds {
-    result.is_for(@map(), conditions.value) and result.time_bits() >= @time_bits()
+    result.is_for(@map(), conditions.value) and result.width().bits >= @width().bits
   }
 
   {
@@ -128,7 +145,7 @@ pub fn Router.under(self, conditions: Frozen<Conditions>) -> Router {
 // The same on the caller's thread, if few streets have changed.
 pub fn Router.under_similar(self, conditions: Frozen<Conditions>) -> Router? {
   claim if succeeds and result is some(it) {
-    it.is_for(@map(), conditions.value) and it.time_bits() == @time_bits()
+    it.is_for(@map(), conditions.value) and it.width() == @width()
   }
 
   match self {
@@ -139,21 +156,19 @@ pub fn Router.under_similar(self, conditions: Frozen<Conditions>) -> Router? {
   }
 }
 
-pub fn Router.time_bits(self) -> Int {
+pub fn Router.width(self) -> Width {
   match self {
-    :narrow(_) => 15
-    :medium(_) => 16
-    :wide(_) => 32
-    :plain(_, _) => 64
+    :narrow(_) => :narrow
+    :medium(_) => :medium
+    :wide(_) => :wide
+    :plain(_, _) => :unlimited
   }
 }
 
 pub fn Router.map(self) -> read StreetMap {
-  match self {
-    :narrow(roads) => roads.layout.map.value
-    :medium(roads) => roads.layout.map.value
-    :wide(roads) => roads.layout.map.value
-    :plain(net, _) => net.map
+  match @basis() {
+    :regions(layout) => layout.map.value
+    :index(net) => net.map
   }
 }
 
@@ -211,14 +226,10 @@ pub fn Router.row_order(self, sources: [Junction]) -> List<Size> {
   claim is_permutation(result, range_list(0, sources.size))
 
   var order = List<Size>.filled_by(sources.size, index => index)
-  numbering = match self {
-    :narrow(roads) => roads.layout.numbering
-    :medium(roads) => roads.layout.numbering
-    :wide(roads) => roads.layout.numbering
-    :plain(_, _) => return order
+  if @basis() is :regions(layout) {
+    order.sort_by_int(index => layout.numbering.first_node(sources[index]))
   }
 
-  order.sort_by_int(index => numbering.first_node(sources[index]))
   order
 }
 
@@ -240,11 +251,9 @@ pub spec fn Plan.is_from(self, router: Router) -> Bool {
 
 // The most memory that making a plan takes at once.
 pub fn Router.plan_bytes(self, targets: [Junction]) -> Size {
-  match self {
-    :narrow(roads) => 2 * tables.peak_time_count(roads.layout, targets)
-    :medium(roads) => 2 * tables.peak_time_count(roads.layout, targets)
-    :wide(roads) => 4 * tables.peak_time_count(roads.layout, targets)
-    :plain(_, _) => 0
+  match @basis() {
+    :regions(layout) => @width().bytes * tables.peak_time_count(layout, targets)
+    :index(_) => 0
   }
 }
 

@@ -85,8 +85,8 @@ test "on any map, rows and trips agree with the plain search as closures and tim
 }
 
 test "a map gets the quickest kind of router that suits it" {
-  for (slowest, bits) in [(30, 15), (100_000, 32), (4_000_000_000, 64)] {
-    expect Router(Frozen.of(random_grid(1, 20, 20, u32(slowest)).map())).time_bits() == bits
+  for (slowest, width) in [(30, Width.narrow), (100_000, :wide), (4_000_000_000, :unlimited)] {
+    expect Router(Frozen.of(random_grid(1, 20, 20, u32(slowest)).map())).width() == width
   }
 
   var rng = random.new(1)
@@ -96,10 +96,16 @@ test "a map gets the quickest kind of router that suits it" {
 
 test "a report gets the quickest kind of router that suits it" {
   town = Town { size: 2, streets: [two_way(0, 1, 1)] }
-  (seconds, bits) = each((16_383, 15), (16_384, 16), (32_767, 16), (32_768, 32), (86_400, 32))
+  (seconds, width) = each(
+    (16_383, Width.narrow),
+    (16_384, Width.medium),
+    (32_767, Width.medium),
+    (32_768, Width.wide),
+    (86_400, Width.wide),
+  )
   slow = Town { ..town, times: Map.of_pairs([((0, 1), u32(seconds))]) }
   router = Router(Frozen.of(town.map())).under(slow.conditions())
-  expect router.time_bits() == bits and router.rows([0], [1]) == [[seconds]]
+  expect router.width() == width and router.rows([0], [1]) == [[seconds]]
   expect router.trip(:at(0), 1)?.seconds == seconds and router.trip(:at(1), 0)?.seconds == 1
 }
 
@@ -111,7 +117,7 @@ test "a map where most ways into junctions have bans keeps the fast search" {
 }
 
 test "a router only takes wider times if they fit in about 6 GB" {
-  (time_count, bits) = each((1_400_000_000, 32), (1_500_000_000, 16))
+  (time_count, width) = each((1_400_000_000, Width.wide), (1_500_000_000, Width.medium))
   town = random_grid(1, 5, 5, 9)
   :narrow(roads) = Router(Frozen.of(town.map())) else panic("its times are short")
 
@@ -122,17 +128,17 @@ test "a router only takes wider times if they fit in about 6 GB" {
   }
 
   widest = Router.narrow(Hierarchy { ..roads, layout }).widened(roads.conditions)
-  expect widest.time_bits() == bits
+  expect widest.width() == width
   expect widest.widened(roads.conditions) fails TooLong {}
 
   // A report that outgrows 16 bits can still call for the plain search.
   slow = Town { ..town, times: Map.of_pairs([((0, town.streets[0].to), u32(86_400))]), closed: [] }
-  expect widest.under(slow.conditions()).time_bits() == if bits == 32 { 32 } else { 64 }
+  expect widest.under(slow.conditions()).width() == if width is :wide { :wide } else { :unlimited }
 }
 
 test "a grid with its U-turns banned keeps the fast search" {
   town = Town { ..random_grid(1, 40, 40, 30), bans_u_turns: true }
-  expect Router(Frozen.of(town.map())).time_bits() == 15
+  expect Router(Frozen.of(town.map())).width() == :narrow
 }
 
 test "whichever turns are banned, a town keeps the fast search and the right times" (seed: u64) {
@@ -154,7 +160,7 @@ test "whichever turns are banned, a town keeps the fast search and the right tim
 
 test "a grid with 32 streets at a junction keeps the fast search with its U-turns banned" {
   town = Town { ..dense_grid(16, 4, has_diagonals: true), bans_u_turns: true }
-  expect Router(Frozen.of(town.map())).time_bits() == 15
+  expect Router(Frozen.of(town.map())).width() == :narrow
 }
 
 test "however many streets meet, a town that bans U-turns is fast and right" {

@@ -11,6 +11,7 @@ import ./jobs { Canceled, compute }
 import ./min_plus { TooLong }
 import ./plan_room { PlanRoom, with_room }
 import ./prepared { Prepared }
+import ./router { Width }
 import ./searchers { Job, Reply, RowJobs, TripJobs }
 import ./state { Loaded, Roads, Snapshot }
 
@@ -214,42 +215,42 @@ fn plain_router(snapshot: Snapshot) -> Frozen<Prepared> {
 // with TooLong if the network can have none.
 fn with_router<R: Owned>(
   snapshot: Snapshot,
-  wait_for_router: fn(Snapshot, Int) -> Frozen<Prepared> fails TooLong | Canceled,
+  wait_for_router: fn(Snapshot, Width?) -> Frozen<Prepared> fails TooLong | Canceled,
   work: fn(Frozen<Prepared>) -> R fails TooLong | Canceled,
 ) -> R {
-  var failed_bits = 0
+  var outgrown: Width? = none
   loop {
     newest = newest_router(snapshot.network)
-    prepared = if is_ready(newest.value, snapshot, failed_bits) {
+    prepared = if is_ready(newest.value, snapshot, outgrown) {
       newest
     } else {
-      wait_for_router(snapshot, failed_bits)
+      wait_for_router(snapshot, outgrown)
     }
 
-    failed_bits = prepared.router.time_bits()
+    outgrown = prepared.router.width()
     return work(prepared) catch TooLong(_) { continue }
   }
 }
 
-fn router_for_trips(snapshot: Snapshot, failed_bits: Int) -> Frozen<Prepared> {
-  if Calls.last_trip_router() is some(last) and is_ready(last.value, snapshot, failed_bits) {
+fn router_for_trips(snapshot: Snapshot, outgrown: Width?) -> Frozen<Prepared> {
+  if Calls.last_trip_router() is some(last) and is_ready(last.value, snapshot, outgrown) {
     return last
   }
 
   in_turn(TripRouterTurns, () => {
     nearest = nearest_router(Calls.last_trip_router(), snapshot)
-    made = make_router(nearest, snapshot, failed_bits, TripJobs)
+    made = make_router(nearest, snapshot, outgrown, TripJobs)
     Calls.keep_trip_router(made)
     made
   })
 }
 
-fn router_for_table(snapshot: Snapshot, failed_bits: Int) -> Frozen<Prepared> {
+fn router_for_table(snapshot: Snapshot, outgrown: Width?) -> Frozen<Prepared> {
   // A router that's being made for trips is often the one that's needed.
   in_turn(TripRouterTurns, () => {})
   in_turn(TableRouterTurns, () => {
     nearest = nearest_router(Calls.last_table_router(), snapshot)
-    made = make_router(nearest, snapshot, failed_bits, RowJobs)
+    made = make_router(nearest, snapshot, outgrown, RowJobs)
     Calls.keep_table_router(made)
     made
   })
@@ -266,19 +267,24 @@ fn newest_router(network: Loaded) -> Frozen<Prepared> {
     else panic("an open call's network has a router")
 }
 
-fn is_ready(prepared: Prepared, snapshot: Snapshot, failed_bits: Int) -> Bool {
-  prepared.serves(snapshot) and prepared.router.time_bits() > failed_bits
+fn is_ready(prepared: Prepared, snapshot: Snapshot, outgrown: Width?) -> Bool {
+  prepared.serves(snapshot) and is_wide_enough(prepared, outgrown)
+}
+
+// `outgrown` is the width that the call has found too narrow, if any.
+fn is_wide_enough(prepared: Prepared, outgrown: Width?) -> Bool {
+  if outgrown is some(width) { prepared.router.width().bits > width.bits } else { true }
 }
 
 fn make_router(
   nearest: Frozen<Prepared>,
   snapshot: Snapshot,
-  failed_bits: Int,
+  outgrown: Width?,
   jobs: port Mailbox<Job, Reply>,
 ) -> Frozen<Prepared> {
-  if is_ready(nearest.value, snapshot, failed_bits) { return nearest }
+  if is_ready(nearest.value, snapshot, outgrown) { return nearest }
   prepared = Frozen.of(
-    if nearest.router.time_bits() > failed_bits {
+    if is_wide_enough(nearest.value, outgrown) {
       searchers.router_under(jobs, nearest, snapshot)
     } else {
       nearest.widened(snapshot)

@@ -180,16 +180,16 @@ test "a network that needs the plain search after it's replaced is still reporte
   snapshot = latest()
   wide = newest_router(snapshot.network)
   load_city(1)
-  for _ in 0..2 { _ = make_router(wide, snapshot, 0, TripJobs) }
+  for _ in 0..2 { _ = make_router(wide, snapshot, none, TripJobs) }
   expect Log.line.calls.map(call => "{call.args.s}") == ["network 1 uses the plain search"]
 }
 
 // Loads a chain of 300 streets whose regions' times only just fit their width, and returns how long
 // each street takes.
-fn load_chain(time_bits: Int, has_room_for_32: Bool) -> Int {
-  seconds = match time_bits {
-    15 => 200
-    16 => 400
+fn load_chain(width: Width, has_room_for_32: Bool) -> Int {
+  seconds = match width {
+    :narrow => 200
+    :medium => 400
     else => 13_000_000
   }
 
@@ -201,9 +201,9 @@ fn load_chain(time_bits: Int, has_room_for_32: Bool) -> Int {
   }
 
   conditions = Frozen.of(Conditions {})
-  router: Router = match time_bits {
-    15 => :narrow(Hierarchy<Narrow>.new(layout, conditions))
-    16 => :medium(Hierarchy<Medium>.new(layout, conditions))
+  router: Router = match width {
+    :narrow => :narrow(Hierarchy<Narrow>.new(layout, conditions))
+    :medium => :medium(Hierarchy<Medium>.new(layout, conditions))
     else => :wide(Hierarchy<Wide>.new(layout, conditions))
   }
 
@@ -220,7 +220,7 @@ type Questions = List<Question> where it.size <= 12
 test "whatever trips and tables ask, they're right, and later calls keep the fast search" (
   questions: Questions,
 ) {
-  seconds = load_chain(each(15, 16, 32), has_room_for_32: each(true, false))
+  seconds = load_chain(each(:narrow, :medium, :wide), has_room_for_32: each(true, false))
   (snapshot, changed) = (latest(), Notify.new())
   tasks.cancel_when(
     () => {
@@ -256,7 +256,7 @@ test "whatever trips and tables ask, they're right, and later calls keep the fas
 }
 
 test "a trip that needs the plain search holds up none that came with it or after it" {
-  seconds = load_chain(32, has_room_for_32: true)
+  seconds = load_chain(:wide, has_room_for_32: true)
   (snapshot, changed) = (latest(), Notify.new())
   for id in 0..100 {
     trip = Trip { id: u64(id), snapshot, from: :at(0), to: if id % 2 == 0 { 300 } else { 1 } }
@@ -276,7 +276,7 @@ test "a trip that needs the plain search holds up none that came with it or afte
 }
 
 test "a table whose wider plan wouldn't fit goes on with the plain search" {
-  seconds = load_chain(15, has_room_for_32: true)
+  seconds = load_chain(:narrow, has_room_for_32: true)
   (snapshot, changed) = (latest(), Notify.new())
   table = Table { id: 1, snapshot, sources: [0], targets: [300], row_order: [0] }
   with PlanRoom = Room(newest_router(snapshot.network).router.plan_bytes(table.targets)) {
