@@ -60,7 +60,7 @@ pub fn Prepared.under_similar(self, snapshot: Snapshot) -> Prepared? {
   Prepared { network: @network, snapshot, router: try @router.under_similar(snapshot.conditions) }
 }
 
-// What to use in place of a router that has failed with TooLong, unless this fails with that too.
+// What to use in place of a router that has failed with TooLong. This can fail with NoWiderTimes.
 pub fn Prepared.widened(self, snapshot: Snapshot) -> Prepared {
   require @shares_network(snapshot)
   claim if succeeds { identical(result.snapshot, snapshot) }

@@ -31,6 +31,10 @@ pub table Width | bits: Int | bytes: Size {
   unlimited     | 64        | 8
 }
 
+// A router can't be widened: it has the widest times, or there's no room for wider ones, or even
+// those are too narrow. Only the plain search is left.
+pub data NoWiderTimes {}
+
 // What a router keeps of its map, whatever its width and its conditions.
 type Basis = regions(read Layout) | index(read Frozen<Network>)
 
@@ -58,10 +62,10 @@ pub fn Router.new(take map: Frozen<StreetMap>) -> Router {
   claim if succeeds { result.is_for((old map).value, Conditions {}) }
 
   conditions = Frozen.of(Conditions {})
-  layout = Layout(map) catch Tangled(_) { return plain_router(map, conditions) }
-  if not has_room(layout, :narrow) { return plain_router(map, conditions) }
+  layout = Layout(map) catch Tangled(_) { return plain_search(map, conditions) }
+  if not has_room(layout, :narrow) { return plain_search(map, conditions) }
   Router.narrow(Hierarchy<Narrow>.new(layout, conditions)) catch TooLong(_) {
-    wider_than_narrow(layout, conditions) catch TooLong(_) { plain_router(map, conditions) }
+    wider_than_narrow(layout, conditions) catch NoWiderTimes(_) { plain_search(map, conditions) }
   }
 }
 
@@ -86,11 +90,11 @@ fn wide_router(layout: Layout, conditions: Frozen<Conditions>) -> Router {
     result.is_for(layout.map.value, conditions.value) and result is :wide(_)
   }
 
-  if not has_room(layout, :wide) { fail TooLong {} }
-  :wide(Hierarchy<Wide>.new(layout, conditions))
+  if not has_room(layout, :wide) { fail NoWiderTimes {} }
+  Router.wide(Hierarchy<Wide>.new(layout, conditions)) catch TooLong(_) { fail NoWiderTimes {} }
 }
 
-fn plain_router(map: Frozen<StreetMap>, conditions: Frozen<Conditions>) -> Router {
+fn plain_search(map: Frozen<StreetMap>, conditions: Frozen<Conditions>) -> Router {
   claim if succeeds {
     result.is_for(map.value, conditions.value) and result is :plain(_, _)
   }
@@ -98,8 +102,7 @@ fn plain_router(map: Frozen<StreetMap>, conditions: Frozen<Conditions>) -> Route
   :plain(compute(() => Frozen.of(Network(map.value))), conditions)
 }
 
-// What to use in place of a router that has failed with TooLong. This fails in the same way if no
-// wider times will do, or there's no room for them.
+// What to use in place of a router that has failed with TooLong. This can fail with NoWiderTimes.
 pub fn Router.widened(self, conditions: Frozen<Conditions>) -> Router {
   claim if succeeds { result.is_for(@map(), conditions.value) }
   claim if succeeds {
@@ -109,7 +112,7 @@ pub fn Router.widened(self, conditions: Frozen<Conditions>) -> Router {
   match self {
     :narrow(roads) => wider_than_narrow(roads.layout, conditions)
     :medium(roads) => wide_router(roads.layout, conditions)
-    :wide(_) | :plain(_, _) => fail TooLong {}
+    :wide(_) | :plain(_, _) => fail NoWiderTimes {}
   }
 }
 
@@ -120,7 +123,7 @@ pub fn Router.as_plain(self, conditions: Frozen<Conditions>) -> Router {
   }
 
   match @basis() {
-    :regions(layout) => plain_router(layout.map, conditions)
+    :regions(layout) => plain_search(layout.map, conditions)
     :index(net) => :plain(net, conditions)
   }
 }
@@ -138,7 +141,7 @@ pub fn Router.under(self, conditions: Frozen<Conditions>) -> Router {
       :plain(net, _) => Router.plain(net, conditions)
     }
   } catch TooLong(_) {
-    @widened(conditions) catch TooLong(_) { @as_plain(conditions) }
+    @widened(conditions) catch NoWiderTimes(_) { @as_plain(conditions) }
   }
 }
 

@@ -52,7 +52,7 @@ test "on any map, rows and trips agree with the plain search as closures and tim
         stops.map(to => router.trip(:at(sources[0]), to)),
         stops[..3].map(to => router.trip(moving, to)),
       ) catch TooLong(_) {
-        router = router.widened(conditions) catch TooLong(_) { router.as_plain(conditions) }
+        router = router.widened(conditions) catch NoWiderTimes(_) { router.as_plain(conditions) }
         continue
       }
 
@@ -129,7 +129,7 @@ test "a router only takes wider times if they fit in about 6 GB" {
 
   widest = Router.narrow(Hierarchy { ..roads, layout }).widened(roads.conditions)
   expect widest.width() == width
-  expect widest.widened(roads.conditions) fails TooLong {}
+  expect widest.widened(roads.conditions) fails NoWiderTimes {}
 
   // A report that outgrows 16 bits can still call for the plain search.
   slow = Town { ..town, times: Map.of_pairs([((0, town.streets[0].to), u32(86_400))]), closed: [] }

@@ -11,7 +11,7 @@ import ./jobs { Canceled, compute }
 import ./min_plus { TooLong }
 import ./plan_room { PlanRoom, with_room }
 import ./prepared { Prepared }
-import ./router { Width }
+import ./router { NoWiderTimes, Width }
 import ./searchers { Job, Reply, RowJobs, TripJobs }
 import ./state { Loaded, Roads, Snapshot }
 
@@ -75,9 +75,9 @@ fn work_on_trips(changed: Notify) {
 
   worker_count = trips_at_once()
   while changed.wait_for_item(() => Calls.next_trips(worker_count)) is :ok(trips) {
-    answer_trips(trips) catch TooLong(_) {
+    answer_trips(trips) catch NoWiderTimes(_) {
       for trip in trips {
-        answer_trips([trip]) catch TooLong(_) { Calls.set_trip_aside(trip) }
+        answer_trips([trip]) catch NoWiderTimes(_) { Calls.set_trip_aside(trip) }
       }
     }
 
@@ -122,9 +122,7 @@ fn work_on_tables(changed: Notify) {
     match job {
       :rows(batch) => work_on_batch(batch)
       :plan(table) => {
-        start = Clock.monotonic()
-        planned = with_table_router(table.value, router => plan(router, table, start))
-        batch = Calls.finish_planning(planned)
+        batch = Calls.finish_planning(with_plan(table, planned => planned))
         changed.wake_all()
         work_on_batch(batch else continue)
       }
@@ -134,11 +132,38 @@ fn work_on_tables(changed: Notify) {
   }
 }
 
-fn plan(router: Frozen<Prepared>, table: Frozen<Table>, start: MonotonicTime) -> Planned {
-  // A table that fitted when it came can outgrow the room if its times get wider. It may have sent
-  // rows by then, so it goes on with the plain search.
+// Plans a table, and does some work with the plan. If a time is too long for either, both are done
+// again with wider times. Where there are none, or their plan wouldn't fit in the connection's
+// memory, the table goes on by itself with the plain search. It can't be refused, since it may have
+// sent rows.
+fn with_plan<R: Copy + Owned>(
+  table: Frozen<Table>,
+  work: fn(Planned) -> R fails TooLong | Canceled,
+) -> R {
+  start = Clock.monotonic()
+  if not Calls.needs_plain_search(table.id) {
+    outcome = with_router(table.snapshot, router_for_table, router => {
+      some(work(try plan(router, table, start)))
+    }) catch NoWiderTimes(_) {
+      none
+    }
+
+    if outcome is some(done) { return done }
+    Calls.leave_to_plain_search(table.id)
+  }
+
+  router = in_turn(TableRouterTurns, () => plain_router(table.snapshot))
+  work(
+    plan(router, table, start) else panic("the plain search's plan takes no room")
+  ) catch TooLong(_) {
+    panic("no time is too long for the plain search")
+  }
+}
+
+// Returns none if the plan wouldn't fit even by itself.
+fn plan(router: Frozen<Prepared>, table: Frozen<Table>, start: MonotonicTime) -> Planned? {
   bytes = router.router.plan_bytes(table.targets)
-  if not PlanRoom.could_hold(bytes) { fail TooLong {} }
+  if not PlanRoom.could_hold(bytes) { return none }
   made = with_room(bytes, () => {
     in_turn(RowTurns, () => compute(() => Frozen.of(TablePlan(router.value, table))))
   })
@@ -160,8 +185,7 @@ fn work_on_batch(batch: Batch) {
   var is_too_narrow = false
   lines = find_rows(batch.planned, indexes) catch TooLong(_) {
     is_too_narrow = true
-    with_table_router(table.value, router => {
-      planned = plan(router, table, Clock.monotonic())
+    with_plan(table, planned => {
       indexes.chunks(planned.batch_size).map(part => find_rows(planned, part)).join("")
     })
   }
@@ -186,23 +210,6 @@ fn in_turn<R, E>(turns: port Semaphore, work: fn() -> R fails E | Canceled) -> R
   semaphore.with_permit(turns, () => work()) catch tasks.CancelReason(_) { fail Canceled {} }
 }
 
-// A table that's too long for its network's widest times goes on by itself with the plain search.
-fn with_table_router<R: Owned>(
-  table: Table,
-  work: fn(Frozen<Prepared>) -> R fails TooLong | Canceled,
-) -> R {
-  while not Calls.needs_plain_search(table.id) {
-    return with_router(table.snapshot, router_for_table, work) catch TooLong(_) {
-      Calls.leave_to_plain_search(table.id)
-      continue
-    }
-  }
-
-  work(in_turn(TableRouterTurns, () => plain_router(table.snapshot))) catch TooLong(_) {
-    panic("no time is too long for the plain search")
-  }
-}
-
 // This is never offered to the calls that the network's own router can answer.
 fn plain_router(snapshot: Snapshot) -> Frozen<Prepared> {
   nearest = Calls.plain_router_for(snapshot.network) else newest_router(snapshot.network)
@@ -212,10 +219,10 @@ fn plain_router(snapshot: Snapshot) -> Frozen<Prepared> {
 }
 
 // Does some work with a router for the snapshot's version, and one that's wide enough for it. Fails
-// with TooLong if the network can have none.
+// with NoWiderTimes if the network can have none.
 fn with_router<R: Owned>(
   snapshot: Snapshot,
-  wait_for_router: fn(Snapshot, Width?) -> Frozen<Prepared> fails TooLong | Canceled,
+  wait_for_router: fn(Snapshot, Width?) -> Frozen<Prepared> fails NoWiderTimes | Canceled,
   work: fn(Frozen<Prepared>) -> R fails TooLong | Canceled,
 ) -> R {
   var outgrown: Width? = none
