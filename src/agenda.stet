@@ -3,9 +3,8 @@
 must only panic explicitly  // A panic in a shared value would end the whole server.
 
 import ./answers { Table, TablePlan, Trip }
-import ./prepared { Prepared }
 import ./protocol { CallId }
-import ./state { Loaded, Version }
+import ./state { Version }
 
 // At this limit, the connection's input waits.
 const max_open_trips = 1024
@@ -30,16 +29,9 @@ const max_short_table_entries = 1 << 16
 
 pub shared port Calls = Agenda {
   is_open,
+  has_open,
   has_room,
   is_finished,
-  keep_router,
-  router_for,
-  keep_trip_router,
-  last_trip_router,
-  keep_table_router,
-  last_table_router,
-  keep_plain_router,
-  plain_router_for,
   add_trip,
   next_trips,
   set_trip_aside,
@@ -56,6 +48,8 @@ pub shared port Calls = Agenda {
   has_output,
   take_output,
 }
+
+pub type CallKind = trip | table
 
 pub data Planned { plan: Frozen<TablePlan>, batch_size: Size, turn_end: MonotonicTime }
 
@@ -80,11 +74,7 @@ type OpenTable {
 }
 
 pub type Agenda {
-  routers: Map<Version, Frozen<Prepared>> = Map(),        // by their networks' versions
-  plain_routers: Map<Version, Frozen<Prepared>> = Map(),  // the same, for calls that are too long
-  open_trips: Map<CallId, Version> = Map(),               // each one's network
-  trip_router: Frozen<Prepared>? = none,
-  table_router: Frozen<Prepared>? = none,
+  open_trips: Map<CallId, Version> = Map(),  // each one's network
   waiting_trips: Deque<Trip> = Deque(),
   long_trips: Deque<Trip> = Deque(),  // These wait for the plain search.
   tables: List<OpenTable> = [],       // The one that has waited longest for a turn is first.
@@ -106,6 +96,13 @@ pub fn Agenda.is_open(self, id: CallId) -> Bool {
   @open_trips.has(id) or @find_table(id) is not none
 }
 
+pub fn Agenda.has_open(self, kind: CallKind, network: Version) -> Bool {
+  match kind {
+    :trip => @open_trips.any((_, it) => it == network)
+    :table => @tables.any(it => it.table.snapshot.network.version == network)
+  }
+}
+
 pub fn Agenda.has_room(self) -> Bool {
   @open_trips.size < max_open_trips and @replies.size < max_unsent_reply_bytes
 }
@@ -114,70 +111,18 @@ pub fn Agenda.is_finished(self) -> Bool {
   @open_trips.is_empty() and @tables.is_empty() and not @has_output()
 }
 
-// Open calls need a router even if their network is replaced. They share one for each network, as
-// keeping one for each version could take a great deal of memory.
-pub fn Agenda.keep_router(edit self, offered: Frozen<Prepared>) {
-  edit kept = @routers.get_or_insert(offered.network.version, offered)
-  if offered.replaces(kept.value) { kept = offered }
-  @drop_unused_routers()
-}
-
-pub fn Agenda.router_for(self, network: Loaded) -> Frozen<Prepared>? {
-  @routers.get(network.version)
-}
-
-// Trips and tables can each fall behind the newest router, so the next one's is often the last
-// one's, or best made from it.
-pub fn Agenda.keep_trip_router(edit self, made: Frozen<Prepared>) { @trip_router = made }
-
-pub fn Agenda.last_trip_router(self) -> Frozen<Prepared>? { @trip_router }
-
-pub fn Agenda.keep_table_router(edit self, made: Frozen<Prepared>) { @table_router = made }
-
-pub fn Agenda.last_table_router(self) -> Frozen<Prepared>? { @table_router }
-
-// This one is just for the calls whose times are too long for their network's own router.
-pub fn Agenda.keep_plain_router(edit self, made: Frozen<Prepared>) {
-  @plain_routers[made.network.version] = made
-}
-
-pub fn Agenda.plain_router_for(self, network: Loaded) -> Frozen<Prepared>? {
-  @plain_routers.get(network.version)
-}
-
-fn Agenda.drop_unused_routers(edit self) {
-  @routers.retain((network, _) => has_open_calls(@open_trips, @tables, network))
-  @plain_routers.retain((network, _) => has_open_calls(@open_trips, @tables, network))
-
-  if @trip_router is some(kept) and not @open_trips.any((_, it) => it == kept.network.version) {
-    @trip_router = none
-  }
-
-  if @table_router is some(kept) and not @tables.any(it => kept.shares_network(it.table.snapshot)) {
-    @table_router = none
-  }
-}
-
-fn has_open_calls(trips: Map<CallId, Version>, tables: [OpenTable], network: Version) -> Bool {
-  trips.any((_, it) => it == network)
-    or tables.any(it => it.table.snapshot.network.version == network)
-}
-
-// `newest` is the newest router as the trip arrives. There may be a newer one by its turn.
-pub fn Agenda.add_trip(edit self, take trip: Trip, newest: Frozen<Prepared>) {
+pub fn Agenda.add_trip(edit self, take trip: Trip) {
   @open_trips[trip.id] = trip.snapshot.network.version
   @waiting_trips.push_back(trip)
-  if @trip_router is none { @trip_router = newest }
-  @keep_router(newest)
 }
 
-// One worker's share of the oldest trips, which all have the same version.
-pub fn Agenda.next_trips(edit self, worker_count: Size) -> List<Trip>? {
+// One worker's share of the oldest trips, which all have the same version. In the slow networks,
+// a search takes too long for one trip to wait for another.
+pub fn Agenda.next_trips(edit self, worker_count: Size, slow_networks: [Version]) -> List<Trip>? {
   if @replies.size >= max_unsent_reply_bytes { return none }
   var trips: List<Trip> = [try @waiting_trips.pop_front()]
+  if slow_networks.has(trips[0].snapshot.network.version) { return trips }
 
-  // The plain search is too slow for one trip to wait for another.
-  if @router_for(trips[0].snapshot.network)?.router is some(:plain(_, _)) { return trips }
   version = trips[0].snapshot.version
   for _ in 0..min(@waiting_trips.size / max(worker_count, 1), max_trips_at_once - 1) {
     if @waiting_trips.first()?.snapshot.version != version { break }
@@ -196,7 +141,6 @@ pub fn Agenda.next_long_trip(edit self) -> Trip? {
 
 pub fn Agenda.finish_trips(edit self, trips: [Trip], lines: Str) {
   for trip in trips { @open_trips.swap_remove(trip.id) }
-  @drop_unused_routers()
   @reply(lines)
 }
 
@@ -320,7 +264,6 @@ fn Agenda.end_if_finished(edit self, at: Size) {
     protocol.table_end_line(open.table.id, open.table.snapshot.version, open.is_canceled)
   )
   _ = @tables.remove(at)
-  @drop_unused_routers()
 }
 
 pub fn Agenda.reply(edit self, line: Str) { @replies.add(line) }

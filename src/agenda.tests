@@ -1,3 +1,4 @@
+import ./prepared { Prepared }
 import ./router { Router }
 import ./state { Snapshot }
 import ./streets { StreetMap }
@@ -67,8 +68,8 @@ test "unsent rows pause a table, and a trip overtakes them" {
   var agenda = Agenda()
   expect agenda.add_table(table_of(1, 100))
   while agenda.begin_row() is not none { agenda.finish_row(1, "row\n") }
-  agenda.add_trip(Trip { id: 2, snapshot: snapshot(), from: :at(0), to: 0 }, prepared())
-  trips = try agenda.next_trips(1)
+  agenda.add_trip(Trip { id: 2, snapshot: snapshot(), from: :at(0), to: 0 })
+  trips = try agenda.next_trips(1, [])
   expect trips.map(trip => trip.id) == [2]
   agenda.finish_trips(trips, "route\n")
   expect agenda.all_output() == "route\n" + "row\n".repeat(16)
@@ -78,14 +79,14 @@ test "unsent rows pause a table, and a trip overtakes them" {
 test "unsent routes pause the trips, until they're taken" {
   var agenda = Agenda()
   for id in [u64(1), 2] {
-    agenda.add_trip(Trip { id, snapshot: snapshot(), from: :at(0), to: 0 }, prepared())
+    agenda.add_trip(Trip { id, snapshot: snapshot(), from: :at(0), to: 0 })
   }
 
   long_route = " 1>1".repeat(100_000)
-  agenda.finish_trips(try agenda.next_trips(8), long_route)
-  expect agenda.next_trips(8)?.size is none
+  agenda.finish_trips(try agenda.next_trips(8, []), long_route)
+  expect agenda.next_trips(8, [])?.size is none
   expect agenda.take_output() == long_route
-  expect (try agenda.next_trips(8)).map(trip => trip.id) == [2]
+  expect (try agenda.next_trips(8, [])).map(trip => trip.id) == [2]
 }
 
 test "a canceled table ends after the rows that it had begun" {
@@ -140,21 +141,6 @@ test "the last batch has the rows that are left" {
   expect agenda.next_table_job() is some(:rows(Batch { first: 4, count: 2, .. }))
 }
 
-test "a network's router is kept for just as long as it has open calls" {
-  var agenda = Agenda()
-  network = snapshot().network
-  agenda.add_trip(Trip { id: 1, snapshot: snapshot(), from: :at(0), to: 0 }, prepared())
-  expect agenda.add_table(table_of(2, 1))
-  agenda.keep_table_router(prepared())
-  expect agenda.last_trip_router() is not none
-  trips = try agenda.next_trips(1)
-  agenda.finish_trips(trips, "route\n")
-  expect agenda.last_trip_router() is none
-  expect agenda.router_for(network) is not none and agenda.last_table_router() is not none
-  agenda.cancel_table(2)
-  expect agenda.router_for(network) is none and agenda.last_table_router() is none
-}
-
 type Step = add(rows: u8) | begin | finish(pick: u8) | cancel(pick: u8) | send
 
 test "in any order of events, a table ends once, and if it's done it has had each row once" (
@@ -199,14 +185,21 @@ test "trips are only searched together if they have the same version" {
   var roads = state.State(), agenda = Agenda()
   for id in 0..6 {
     if id is 0 | 2 { _ = roads.load(small_router()) }
-    agenda.add_trip(
-      Trip { id: u64(id), snapshot: roads.snapshot_for([]), from: :at(0), to: 0 },
-      prepared(),
-    )
+    agenda.add_trip(Trip { id: u64(id), snapshot: roads.snapshot_for([]), from: :at(0), to: 0 })
   }
 
-  expect (try agenda.next_trips(1)).map(trip => trip.id) == [0, 1]
-  expect (try agenda.next_trips(1)).map(trip => trip.id) == [2, 3, 4, 5]
+  expect (try agenda.next_trips(1, [])).map(trip => trip.id) == [0, 1]
+  expect (try agenda.next_trips(1, [])).map(trip => trip.id) == [2, 3, 4, 5]
+}
+
+test "in a slow network, each trip is searched by itself" {
+  var agenda = Agenda()
+  for id in 0..u64(6) {
+    agenda.add_trip(Trip { id, snapshot: snapshot(), from: :at(0), to: 0 })
+  }
+
+  expect (try agenda.next_trips(1, [1])).map(trip => trip.id) == [0]
+  expect (try agenda.next_trips(1, [7])).map(trip => trip.id) == [1, 2, 3, 4]
 }
 
 type Asked = trips(count: u8) | table(rows: u8)
@@ -214,7 +207,7 @@ type Asked = trips(count: u8) | table(rows: u8)
 // Does all the work that the agenda gives out, a job at a time, with this for each route and row.
 fn Agenda.work_until_paused(edit self, answer: Str) {
   loop {
-    if @next_trips(1) is some(trips) {
+    if @next_trips(1, []) is some(trips) {
       @finish_trips(trips, answer.repeat(trips.size))
     } else {
       (id, _) = @begin_row() else return
@@ -228,11 +221,11 @@ test "whatever a client asks for, little is kept while it isn't reading, and all
   answer_size: u16,
 ) {
   var agenda = Agenda(), answer_count = 0
-  (roads, router, answer) = (snapshot(), prepared(), "x".repeat(answer_size) + "!")
+  (roads, answer) = (snapshot(), "x".repeat(answer_size) + "!")
   for at, call in calls {
     match call {
       :trips(count) => for id in 100 * at..100 * at + count % 30 {
-        agenda.add_trip(Trip { id: u64(id), snapshot: roads, from: :at(0), to: 0 }, router)
+        agenda.add_trip(Trip { id: u64(id), snapshot: roads, from: :at(0), to: 0 })
         answer_count += 1
       }
       :table(rows) => if agenda.add_table(table_of(u64(100 * at), rows % 30)) {

@@ -5,7 +5,8 @@ import shared_state
 import tasks { Notify }
 import server/listener { Connection }
 import ./agenda { Agenda, Calls }
-import ./answers { Table, Trip }
+import ./answers { Trip }
+import ./kept_routers { KeptRouters, Shelf }
 import ./loading { Load }
 import ./plan_room { PlanRoom, Room }
 import ./prepared { Prepared }
@@ -41,7 +42,7 @@ pub fn options(connection_bytes: Size) -> listener.Options {
 pub fn handle_connection(edit connection: Connection, connection_bytes: Size) {
   changed = Notify.new()
   var session = Session { changed }
-  with Calls = Agenda(), PlanRoom = Room(connection_bytes / 2) {
+  with Calls = Agenda(), KeptRouters = Shelf(), PlanRoom = Room(connection_bytes / 2) {
     tasks.cancel_when(() => session.serve(edit connection), () => workers.run(changed))
   }
 }
@@ -178,20 +179,12 @@ fn Session.start(edit self, call: Call) {
         (start, roads_for(roads, [start.junction(), to]))
       })
 
-      Calls.add_trip(Trip { id, snapshot, from, to }, prepared)
+      workers.add_trip(Trip { id, snapshot, from, to }, prepared)
     }
-    :cancel => Calls.cancel_table(id)
+    :cancel => workers.cancel_table(id)
     :table(sources, targets) => {
       (snapshot, prepared) = shared_state.read(Roads, roads => roads_for(roads, sources + targets))
-      needs_plan = not sources.is_empty()
-      if needs_plan and not PlanRoom.could_hold(prepared.router.plan_bytes(targets)) {
-        fail Refusal.too_large
-      }
-
-      row_order = prepared.router.row_order(sources)
-      is_added = Calls.add_table(Frozen.of(Table { id, snapshot, sources, targets, row_order }))
-      if not is_added { fail Refusal.too_many_tables }
-      Calls.keep_router(prepared)
+      workers.add_table(id, snapshot, sources, targets, prepared)
     }
   }
 }

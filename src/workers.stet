@@ -8,12 +8,15 @@ import server/mailbox { Mailbox }
 import ./agenda { Batch, Calls, PlanState, Planned }
 import ./answers { Table, TablePlan, Trip }
 import ./jobs { Canceled, compute }
+import ./kept_routers { KeptRouters }
 import ./min_plus { TooLong }
 import ./plan_room { PlanRoom, with_room }
 import ./prepared { Prepared }
+import ./protocol { CallId }
 import ./router { NoWiderTimes, Width }
 import ./searchers { Job, Reply, RowJobs, TripJobs }
-import ./state { Loaded, Roads, Snapshot }
+import ./state { Loaded, Refusal, Roads, Snapshot }
+import ./streets { Junction }
 
 // All connections wait in one line. Each has just a few workers, so one with a long backlog can't
 // get far ahead of the others. Rows have a line of their own, so no trip is behind one.
@@ -66,6 +69,14 @@ fn until_canceled(work: fn() fails Canceled) {
   }
 }
 
+// `newest` is the network's newest router as the trip arrives. There may be a newer one by its
+// turn.
+pub fn add_trip(take trip: Trip, newest: Frozen<Prepared>) {
+  Calls.add_trip(trip)
+  KeptRouters.keep(:newest(newest.network.version), newest)
+  if KeptRouters.get(:last(:trip)) is none { KeptRouters.keep(:last(:trip), newest) }
+}
+
 fn work_on_trips(changed: Notify) {
   // A trip never joins a line that tables wait in.
   claim never uses PlanRoom
@@ -74,7 +85,8 @@ fn work_on_trips(changed: Notify) {
   claim never uses RowJobs
 
   worker_count = trips_at_once()
-  while changed.wait_for_item(() => Calls.next_trips(worker_count)) is :ok(trips) {
+  while changed.wait_for_item(() => Calls.next_trips(worker_count, KeptRouters.slow_networks()))
+      is :ok(trips) {
     answer_trips(trips) catch NoWiderTimes(_) {
       for trip in trips {
         answer_trips([trip]) catch NoWiderTimes(_) { Calls.set_trip_aside(trip) }
@@ -90,7 +102,7 @@ fn answer_trips(trips: [Trip]) {
     in_turn(TripTurns, () => searchers.answer_trips(router, trips))
   })
 
-  Calls.finish_trips(trips, lines.value)
+  finish_trips(trips, lines.value)
 }
 
 fn work_on_long_trips(changed: Notify) {
@@ -108,9 +120,40 @@ fn work_on_long_trips(changed: Notify) {
       }
     })
 
-    Calls.finish_trips([trip], lines.value)
+    finish_trips([trip], lines.value)
     changed.wake_all()
   }
+}
+
+fn finish_trips(trips: [Trip], lines: Str) {
+  Calls.finish_trips(trips, lines)
+  kept_routers.drop_unused()
+}
+
+// Opens a table, unless it's refused. `newest` is the network's newest router as it arrives.
+pub fn add_table(
+  id: CallId,
+  snapshot: Snapshot,
+  sources: [Junction],
+  targets: [Junction],
+  newest: Frozen<Prepared>,
+) {
+  // A table with no rows needs no plan, and is done at once.
+  needs_plan = not sources.is_empty()
+  if needs_plan and not PlanRoom.could_hold(newest.router.plan_bytes(targets)) {
+    fail Refusal.too_large
+  }
+
+  row_order = newest.router.row_order(sources)
+  is_added = Calls.add_table(Frozen.of(Table { id, snapshot, sources, targets, row_order }))
+  if not is_added { fail Refusal.too_many_tables }
+  KeptRouters.keep(:newest(newest.network.version), newest)
+  kept_routers.drop_unused()
+}
+
+pub fn cancel_table(id: CallId) {
+  Calls.cancel_table(id)
+  kept_routers.drop_unused()
 }
 
 fn work_on_tables(changed: Notify) {
@@ -124,10 +167,11 @@ fn work_on_tables(changed: Notify) {
       :plan(table) => {
         batch = Calls.finish_planning(with_plan(table, planned => planned))
         changed.wake_all()
-        work_on_batch(batch else continue)
+        if batch is some(first) { work_on_batch(first) }
       }
     }
 
+    kept_routers.drop_unused()
     changed.wake_all()
   }
 }
@@ -212,9 +256,9 @@ fn in_turn<R, E>(turns: port Semaphore, work: fn() -> R fails E | Canceled) -> R
 
 // This is never offered to the calls that the network's own router can answer.
 fn plain_router(snapshot: Snapshot) -> Frozen<Prepared> {
-  nearest = Calls.plain_router_for(snapshot.network) else newest_router(snapshot.network)
+  nearest = KeptRouters.get(:plain(snapshot.network.version)) else newest_router(snapshot.network)
   made = Frozen.of(nearest.as_plain(snapshot))
-  Calls.keep_plain_router(made)
+  KeptRouters.keep(:plain(snapshot.network.version), made)
   made
 }
 
@@ -240,14 +284,14 @@ fn with_router<R: Owned>(
 }
 
 fn router_for_trips(snapshot: Snapshot, outgrown: Width?) -> Frozen<Prepared> {
-  if Calls.last_trip_router() is some(last) and is_ready(last.value, snapshot, outgrown) {
+  if KeptRouters.get(:last(:trip)) is some(last) and is_ready(last.value, snapshot, outgrown) {
     return last
   }
 
   in_turn(TripRouterTurns, () => {
-    nearest = nearest_router(Calls.last_trip_router(), snapshot)
+    nearest = nearest_router(KeptRouters.get(:last(:trip)), snapshot)
     made = make_router(nearest, snapshot, outgrown, TripJobs)
-    Calls.keep_trip_router(made)
+    KeptRouters.keep(:last(:trip), made)
     made
   })
 }
@@ -256,9 +300,9 @@ fn router_for_table(snapshot: Snapshot, outgrown: Width?) -> Frozen<Prepared> {
   // A router that's being made for trips is often the one that's needed.
   in_turn(TripRouterTurns, () => {})
   in_turn(TableRouterTurns, () => {
-    nearest = nearest_router(Calls.last_table_router(), snapshot)
+    nearest = nearest_router(KeptRouters.get(:last(:table)), snapshot)
     made = make_router(nearest, snapshot, outgrown, RowJobs)
-    Calls.keep_table_router(made)
+    KeptRouters.keep(:last(:table), made)
     made
   })
 }
@@ -270,7 +314,7 @@ fn nearest_router(last: Frozen<Prepared>?, snapshot: Snapshot) -> Frozen<Prepare
 
 fn newest_router(network: Loaded) -> Frozen<Prepared> {
   shared_state.read(Roads, roads => roads.router_for(network))
-    else Calls.router_for(network)
+    else KeptRouters.get(:newest(network.version))
     else panic("an open call's network has a router")
 }
 
@@ -303,6 +347,6 @@ fn make_router(
     roads.report_if_plain(snapshot.network.version, prepared.router, edit tx)
   })
 
-  Calls.keep_router(prepared)
+  KeptRouters.keep(:newest(snapshot.network.version), prepared)
   prepared
 }

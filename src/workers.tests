@@ -3,6 +3,7 @@ import ./agenda { Agenda }
 import ./answers { Trip }
 import ./conditions { Conditions }
 import ./hierarchy { Hierarchy }
+import ./kept_routers { Shelf, Slot }
 import ./layouts { Layout }
 import ./min_plus { Medium, Narrow, Wide }
 import ./plan_room { Room }
@@ -12,6 +13,7 @@ import ./towns { Town, chain, double_chain, one_way }
 
 with Roads = state.new(),
   Calls = Agenda(),
+  KeptRouters = Shelf(),
   PlanRoom = Room(1 << 20),
   TripJobs = mailbox.new(),
   RowJobs = mailbox.new(),
@@ -29,11 +31,12 @@ fn close(street: u32) -> Snapshot {
   })
 }
 
-fn add_trip(id: Int, snapshot: Snapshot) {
-  Calls.add_trip(
-    Trip { id: u64(id), snapshot, from: :at(0), to: 1 },
-    newest_router(snapshot.network),
-  )
+fn ask_trip(id: Int, snapshot: Snapshot, from: Junction = 0, to: Junction = 1) {
+  add_trip(Trip { id: u64(id), snapshot, from: :at(from), to }, newest_router(snapshot.network))
+}
+
+fn ask_table(id: Int, snapshot: Snapshot, from: Junction = 0, to: Junction = 1) {
+  add_table(u64(id), snapshot, [from], [to], newest_router(snapshot.network))
 }
 
 fn output_after_a_while() -> Text {
@@ -47,8 +50,7 @@ test "a trip is answered while a table waits for its router or its rows" {
   town = Town { size: 2, streets: [one_way(0, 1, 1), one_way(0, 1, 2), one_way(0, 1, 3)] }
   router = Router(Frozen.of(town.map()))
   _ = shared_state.change(Roads, (roads, _) => roads.load(router))
-  table = Table { id: 1, snapshot: close(0), sources: [0], targets: [1], row_order: [0] }
-  expect Calls.add_table(Frozen.of(table))
+  ask_table(1, close(0))
 
   changed = Notify.new()
   is_router_late = each(true, false)
@@ -68,7 +70,7 @@ test "a trip is answered while a table waits for its router or its rows" {
 
 fn expect_trip_first(changed: Notify) {
   expect output_after_a_while() == ""
-  add_trip(2, close(1))
+  ask_trip(2, close(1))
   changed.wake_all()
   expect output_after_a_while() == "2 route 3 3 0 2>1\n"
 }
@@ -100,10 +102,8 @@ fn versions_worked_in(changed: Notify, scene: concurrent fn()) -> List<Int> {
 test "trips that a later table has passed have their closures worked in just once" {
   load_city(3)
   snapshot = close(0)
-  for id in 0..100 { add_trip(id, snapshot) }
-
-  table = Table { id: 100, snapshot: close(1), sources: [0], targets: [1], row_order: [0] }
-  expect Calls.add_table(Frozen.of(table))
+  for id in 0..100 { ask_trip(id, snapshot) }
+  ask_table(100, close(1))
 
   versions = versions_worked_in(Notify.new(), () => {
     expect output_after_a_while().count(" route 2 1 0 1>1\n") == 100
@@ -128,14 +128,13 @@ test "whatever else is asked for, a connection's trips have no version worked in
       (version, street) = (snapshot.version, snapshot.version - 1)
       match event {
         :trips(count) => for id in 100 * at..100 * at + count % 40 {
-          add_trip(id, snapshot)
+          ask_trip(id, snapshot)
           expected.add("{id} route {version} {street} 0 {street}>1\n")
         }
         :closure => _ = close(u32(street))
         :table => {
-          id = u64(100 * at)
-          table = Table { id, snapshot, sources: [0], targets: [1], row_order: [0] }
-          expect Calls.add_table(Frozen.of(table))
+          id = 100 * at
+          ask_table(id, snapshot)
           expected.add("{id} row {version} 0 {street}\n{id} done {version}\n")
         }
         :trip_elsewhere => {
@@ -152,6 +151,7 @@ test "whatever else is asked for, a connection's trips have no version worked in
   })
 
   expect Set.of(versions).size == versions.size
+  expect KeptRouters.slots() == []
 }
 
 fn all_output(changed: Notify) -> Text {
@@ -164,9 +164,40 @@ fn all_output(changed: Notify) -> Text {
   output
 }
 
+fn kept_slots() -> Set<Slot> { Set.of(KeptRouters.slots().map(it => it.0)) }
+
+test "a network's router is kept for just as long as it has open calls" {
+  load_city(1)
+  snapshot = latest()
+  ask_trip(1, snapshot)
+  ask_table(2, snapshot)
+  KeptRouters.keep(:last(:table), newest_router(snapshot.network))
+  expect kept_slots() == Set.of([Slot.newest(1), :last(:trip), :last(:table)])
+  finish_trips(try Calls.next_trips(1, []), "route\n")
+  expect kept_slots() == Set.of([Slot.newest(1), :last(:table)])
+  cancel_table(2)
+  expect kept_slots().is_empty()
+
+  add_table(3, snapshot, [], [1], newest_router(snapshot.network))
+  expect kept_slots().is_empty()
+}
+
+test "a network is slow if its own router is the plain search, and not just one call's" {
+  load_city(1)
+  snapshot = latest()
+  ask_trip(1, snapshot)
+  plain = plain_router(snapshot)
+  expect KeptRouters.slow_networks() == []
+  KeptRouters.keep(:newest(1), plain)
+
+  // A narrower router doesn't take its place.
+  ask_trip(2, snapshot)
+  expect KeptRouters.slow_networks() == [1]
+}
+
 test "a job that's dropped ends its connection, and doesn't leave the call unanswered" {
   load_city(1)
-  add_trip(1, close(0))
+  ask_trip(1, close(0))
   TripJobs.close()
   sim.allow_panics(1)
   changed = Notify.new()
@@ -225,19 +256,15 @@ test "whatever trips and tables ask, they're right, and later calls keep the fas
   tasks.cancel_when(
     () => {
       var expected = List<Text>()
-      for at, question in questions {
-        (id, from) = (u64(at), u32(question.offset % 40))
+      for id, question in questions {
+        from = u32(question.offset % 40)
         to = if question.is_long { 300 - from } else { from + 1 }
         total = (to - from) * seconds
         if question.is_table {
-          table = Table { id, snapshot, sources: [from], targets: [to], row_order: [0] }
-          expect Calls.add_table(Frozen.of(table))
+          ask_table(id, snapshot, from, to)
           expected += ["{id} row 1 0 {total}", "{id} done 1"]
         } else {
-          Calls.add_trip(
-            Trip { id, snapshot, from: :at(from), to },
-            newest_router(snapshot.network),
-          )
+          ask_trip(id, snapshot, from, to)
           steps = List.filled_by(to - from, i => " {from + i}>{from + i + 1}").join("")
           expected.push("{id} route 1 {total} {from}{steps}")
         }
@@ -253,14 +280,14 @@ test "whatever trips and tables ask, they're right, and later calls keep the fas
 
   expect newest_router(snapshot.network).router is not :plain(_, _)
   expect Log.line never called
+  expect KeptRouters.slots() == []
 }
 
 test "a trip that needs the plain search holds up none that came with it or after it" {
   seconds = load_chain(:wide, has_room_for_32: true)
   (snapshot, changed) = (latest(), Notify.new())
   for id in 0..100 {
-    trip = Trip { id: u64(id), snapshot, from: :at(0), to: if id % 2 == 0 { 300 } else { 1 } }
-    Calls.add_trip(trip, newest_router(snapshot.network))
+    ask_trip(id, snapshot, to: if id % 2 == 0 { 300 } else { 1 })
   }
 
   tasks.cancel_when(
@@ -272,15 +299,14 @@ test "a trip that needs the plain search holds up none that came with it or afte
     () => if tasks.sleep(1ms) is :woke { run(changed) },
   )
 
-  expect Calls.plain_router_for(snapshot.network) is none
+  expect KeptRouters.slots() == []
 }
 
 test "a table whose wider plan wouldn't fit goes on with the plain search" {
   seconds = load_chain(:narrow, has_room_for_32: true)
   (snapshot, changed) = (latest(), Notify.new())
-  table = Table { id: 1, snapshot, sources: [0], targets: [300], row_order: [0] }
-  with PlanRoom = Room(newest_router(snapshot.network).router.plan_bytes(table.targets)) {
-    expect Calls.add_table(Frozen.of(table))
+  with PlanRoom = Room(newest_router(snapshot.network).router.plan_bytes([300])) {
+    ask_table(1, snapshot, to: 300)
     tasks.cancel_when(
       () => expect all_output(changed) == "1 row 1 0 {300 * seconds}\n1 done 1\n",
       () => run(changed),
