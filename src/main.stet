@@ -12,7 +12,8 @@ import server/mailbox
 import ./searchers { RowJobs, TripJobs }
 import ./state { Roads }
 import ./talk
-import ./workers { LongTripTurns, RowTurns, TableRouterTurns, TripRouterTurns, TripTurns }
+import ./turns { LongTripTurns, RowTurns, TableRouterTurns, TripRouterTurns, TripTurns }
+import ./workers
 
 data Options is cli.Cli {
   listen: net.Address,  // where clients connect

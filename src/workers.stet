@@ -1,10 +1,10 @@
 // The tasks that search for one connection. They take turns with those of other connections, and
 // search on other threads, so that no search holds up reading or sending.
+//
+// A trip's way through here starts at `add_trip`, and a table's at `add_table`. routing.stet says
+// which router each gets.
 import cores
-import semaphore { Semaphore }
-import shared_state
 import tasks { Notify }
-import server/mailbox { Mailbox }
 import ./agenda { Batch, Calls, PlanState, Planned }
 import ./answers { Table, TablePlan, Trip }
 import ./jobs { Canceled, compute }
@@ -13,23 +13,12 @@ import ./min_plus { TooLong }
 import ./plan_room { PlanRoom, with_room }
 import ./prepared { Prepared }
 import ./protocol { CallId }
-import ./router { NoWiderTimes, Width }
-import ./searchers { Job, Reply, RowJobs, TripJobs }
-import ./state { Loaded, Refusal, Roads, Snapshot }
+import ./router { NoWiderTimes }
+import ./routing
+import ./searchers { RowJobs, TripJobs }
+import ./state { Refusal, Snapshot }
 import ./streets { Junction }
-
-// All connections wait in one line. Each has just a few workers, so one with a long backlog can't
-// get far ahead of the others. Rows have a line of their own, so no trip is behind one.
-pub shared port TripTurns = Semaphore
-pub shared port RowTurns = Semaphore
-
-// The trips that are too long for their network's own router take the plain search, one at a time.
-pub shared port LongTripTurns = Semaphore
-
-// Routers are made one at a time, since those who wait mostly need the same one. A table may need
-// one for a version long past, so tables have their own line for that too.
-pub shared port TripRouterTurns = Semaphore
-pub shared port TableRouterTurns = Semaphore
+import ./turns { LongTripTurns, RowTurns, TableRouterTurns, TripTurns, in_turn }
 
 // A batch of rows has about this many entries.
 const batch_entries = 16_384
@@ -98,7 +87,7 @@ fn work_on_trips(changed: Notify) {
 }
 
 fn answer_trips(trips: [Trip]) {
-  lines = with_router(trips[0].snapshot, router_for_trips, router => {
+  lines = routing.with_trip_router(trips[0].snapshot, router => {
     in_turn(TripTurns, () => searchers.answer_trips(router, trips))
   })
 
@@ -115,7 +104,7 @@ fn work_on_long_trips(changed: Notify) {
 
   while changed.wait_for_item(() => Calls.next_long_trip()) is :ok(trip) {
     lines = in_turn(LongTripTurns, () => {
-      searchers.answer_trips(plain_router(trip.snapshot), [trip]) catch TooLong(_) {
+      searchers.answer_trips(routing.private_plain_search(trip.snapshot), [trip]) catch TooLong(_) {
         panic("no time is too long for the plain search")
       }
     })
@@ -176,53 +165,6 @@ fn work_on_tables(changed: Notify) {
   }
 }
 
-// Plans a table, and does some work with the plan. If a time is too long for either, both are done
-// again with wider times. Where there are none, or their plan wouldn't fit in the connection's
-// memory, the table goes on by itself with the plain search. It can't be refused, since it may have
-// sent rows.
-fn with_plan<R: Copy + Owned>(
-  table: Frozen<Table>,
-  work: fn(Planned) -> R fails TooLong | Canceled,
-) -> R {
-  start = Clock.monotonic()
-  if not Calls.needs_plain_search(table.id) {
-    outcome = with_router(table.snapshot, router_for_table, router => {
-      some(work(try plan(router, table, start)))
-    }) catch NoWiderTimes(_) {
-      none
-    }
-
-    if outcome is some(done) { return done }
-    Calls.leave_to_plain_search(table.id)
-  }
-
-  router = in_turn(TableRouterTurns, () => plain_router(table.snapshot))
-  work(
-    plan(router, table, start) else panic("the plain search's plan takes no room")
-  ) catch TooLong(_) {
-    panic("no time is too long for the plain search")
-  }
-}
-
-// Returns none if the plan wouldn't fit even by itself.
-fn plan(router: Frozen<Prepared>, table: Frozen<Table>, start: MonotonicTime) -> Planned? {
-  bytes = router.router.plan_bytes(table.targets)
-  if not PlanRoom.could_hold(bytes) { return none }
-  made = with_room(bytes, () => {
-    in_turn(RowTurns, () => compute(() => Frozen.of(TablePlan(router.value, table))))
-  })
-
-  now = Clock.monotonic()
-
-  // The vector loops take rows four at a time.
-  row_count = 4 * max(batch_entries / 4 / max(table.targets.size, 1), 1)
-  Planned {
-    plan: made,
-    batch_size: if made.plan is :plain(_, _) { 1 } else { min(row_count, max_batch_size) },
-    turn_end: now + (now - start) * turn_length,
-  }
-}
-
 fn work_on_batch(batch: Batch) {
   table = batch.planned.plan.table
   indexes = table.row_order[batch.first..][..batch.count]
@@ -249,104 +191,49 @@ fn find_rows(planned: Planned, indexes: [Size]) -> Text {
   in_turn(RowTurns, () => searchers.answer_rows(planned.plan, indexes).value)
 }
 
-fn in_turn<R, E>(turns: port Semaphore, work: fn() -> R fails E | Canceled) -> R
-    fails E | Canceled {
-  semaphore.with_permit(turns, () => work()) catch tasks.CancelReason(_) { fail Canceled {} }
-}
-
-// This is never offered to the calls that the network's own router can answer.
-fn plain_router(snapshot: Snapshot) -> Frozen<Prepared> {
-  nearest = KeptRouters.get(:plain(snapshot.network.version)) else newest_router(snapshot.network)
-  made = Frozen.of(nearest.as_plain(snapshot))
-  KeptRouters.keep(:plain(snapshot.network.version), made)
-  made
-}
-
-// Does some work with a router for the snapshot's version, and one that's wide enough for it. Fails
-// with NoWiderTimes if the network can have none.
-fn with_router<R: Owned>(
-  snapshot: Snapshot,
-  wait_for_router: fn(Snapshot, Width?) -> Frozen<Prepared> fails NoWiderTimes | Canceled,
-  work: fn(Frozen<Prepared>) -> R fails TooLong | Canceled,
+// Plans a table, and does some work with the plan. If a time is too long for either, both are done
+// again with wider times. Where there are none, or their plan wouldn't fit in the connection's
+// memory, the table goes on by itself with the plain search. It can't be refused, since it may have
+// sent rows.
+fn with_plan<R: Copy + Owned>(
+  table: Frozen<Table>,
+  work: fn(Planned) -> R fails TooLong | Canceled,
 ) -> R {
-  var outgrown: Width? = none
-  loop {
-    newest = newest_router(snapshot.network)
-    prepared = if is_ready(newest.value, snapshot, outgrown) {
-      newest
-    } else {
-      wait_for_router(snapshot, outgrown)
+  start = Clock.monotonic()
+  if not Calls.needs_plain_search(table.id) {
+    outcome = routing.with_table_router(table.snapshot, router => {
+      some(work(try plan(router, table, start)))
+    }) catch NoWiderTimes(_) {
+      none
     }
 
-    outgrown = prepared.router.width()
-    return work(prepared) catch TooLong(_) { continue }
+    if outcome is some(done) { return done }
+    Calls.leave_to_plain_search(table.id)
+  }
+
+  router = in_turn(TableRouterTurns, () => routing.private_plain_search(table.snapshot))
+  work(
+    plan(router, table, start) else panic("the plain search's plan takes no room")
+  ) catch TooLong(_) {
+    panic("no time is too long for the plain search")
   }
 }
 
-fn router_for_trips(snapshot: Snapshot, outgrown: Width?) -> Frozen<Prepared> {
-  if KeptRouters.get(:last(:trip)) is some(last) and is_ready(last.value, snapshot, outgrown) {
-    return last
+// Returns none if the plan wouldn't fit even by itself.
+fn plan(router: Frozen<Prepared>, table: Frozen<Table>, start: MonotonicTime) -> Planned? {
+  bytes = router.router.plan_bytes(table.targets)
+  if not PlanRoom.could_hold(bytes) { return none }
+  made = with_room(bytes, () => {
+    in_turn(RowTurns, () => compute(() => Frozen.of(TablePlan(router.value, table))))
+  })
+
+  now = Clock.monotonic()
+
+  // The vector loops take rows four at a time.
+  row_count = 4 * max(batch_entries / 4 / max(table.targets.size, 1), 1)
+  Planned {
+    plan: made,
+    batch_size: if made.plan is :plain(_, _) { 1 } else { min(row_count, max_batch_size) },
+    turn_end: now + (now - start) * turn_length,
   }
-
-  in_turn(TripRouterTurns, () => {
-    nearest = nearest_router(KeptRouters.get(:last(:trip)), snapshot)
-    made = make_router(nearest, snapshot, outgrown, TripJobs)
-    KeptRouters.keep(:last(:trip), made)
-    made
-  })
-}
-
-fn router_for_table(snapshot: Snapshot, outgrown: Width?) -> Frozen<Prepared> {
-  // A router that's being made for trips is often the one that's needed.
-  in_turn(TripRouterTurns, () => {})
-  in_turn(TableRouterTurns, () => {
-    nearest = nearest_router(KeptRouters.get(:last(:table)), snapshot)
-    made = make_router(nearest, snapshot, outgrown, RowJobs)
-    KeptRouters.keep(:last(:table), made)
-    made
-  })
-}
-
-fn nearest_router(last: Frozen<Prepared>?, snapshot: Snapshot) -> Frozen<Prepared> {
-  newest = newest_router(snapshot.network)
-  if last is some(it) and it.is_nearer(newest.value, snapshot) { it } else { newest }
-}
-
-fn newest_router(network: Loaded) -> Frozen<Prepared> {
-  shared_state.read(Roads, roads => roads.router_for(network))
-    else KeptRouters.get(:newest(network.version))
-    else panic("an open call's network has a router")
-}
-
-fn is_ready(prepared: Prepared, snapshot: Snapshot, outgrown: Width?) -> Bool {
-  prepared.serves(snapshot) and is_wide_enough(prepared, outgrown)
-}
-
-// `outgrown` is the width that the call has found too narrow, if any.
-fn is_wide_enough(prepared: Prepared, outgrown: Width?) -> Bool {
-  if outgrown is some(width) { prepared.router.width().bits > width.bits } else { true }
-}
-
-fn make_router(
-  nearest: Frozen<Prepared>,
-  snapshot: Snapshot,
-  outgrown: Width?,
-  jobs: port Mailbox<Job, Reply>,
-) -> Frozen<Prepared> {
-  if is_ready(nearest.value, snapshot, outgrown) { return nearest }
-  prepared = Frozen.of(
-    if is_wide_enough(nearest.value, outgrown) {
-      searchers.router_under(jobs, nearest, snapshot)
-    } else {
-      nearest.widened(snapshot)
-    }
-  )
-
-  shared_state.change(Roads, (roads, tx) => {
-    roads.offer_router(prepared)
-    roads.report_if_plain(snapshot.network.version, prepared.router, edit tx)
-  })
-
-  KeptRouters.keep(:newest(snapshot.network.version), prepared)
-  prepared
 }

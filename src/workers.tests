@@ -1,4 +1,7 @@
+import semaphore { Semaphore }
+import shared_state
 import sim
+import server/mailbox
 import ./agenda { Agenda }
 import ./answers { Trip }
 import ./conditions { Conditions }
@@ -7,9 +10,12 @@ import ./kept_routers { Shelf, Slot }
 import ./layouts { Layout }
 import ./min_plus { Medium, Narrow, Wide }
 import ./plan_room { Room }
-import ./router { Router }
+import ./router { Router, Width }
+import ./routing { newest_router }
 import ./shapes { Shape }
-import ./towns { Town, chain, double_chain, one_way }
+import ./state { Roads }
+import ./towns { Town, chain, one_way }
+import ./turns { TripRouterTurns }
 
 with Roads = state.new(),
   Calls = Agenda(),
@@ -186,7 +192,7 @@ test "a network is slow if its own router is the plain search, and not just one 
   load_city(1)
   snapshot = latest()
   ask_trip(1, snapshot)
-  plain = plain_router(snapshot)
+  plain = routing.private_plain_search(snapshot)
   expect KeptRouters.slow_networks() == []
   KeptRouters.keep(:newest(1), plain)
 
@@ -202,17 +208,6 @@ test "a job that's dropped ends its connection, and doesn't leave the call unans
   sim.allow_panics(1)
   changed = Notify.new()
   expect tasks.isolated(() => tasks.within(1s, () => run(changed))) fails tasks.StopReport { .. }
-}
-
-test "a network that needs the plain search after it's replaced is still reported once" {
-  router = Router(Frozen.of(double_chain().map()))
-  _ = shared_state.change(Roads, (roads, _) => roads.load(router))
-  for street in 0..u32(300) { _ = close(street) }
-  snapshot = latest()
-  wide = newest_router(snapshot.network)
-  load_city(1)
-  for _ in 0..2 { _ = make_router(wide, snapshot, none, TripJobs) }
-  expect Log.line.calls.map(call => "{call.args.s}") == ["network 1 uses the plain search"]
 }
 
 // Loads a chain of 300 streets whose regions' times only just fit their width, and returns how long
