@@ -1,26 +1,29 @@
 // A network that is arriving, a line at a time. Nobody sees it until it's whole.
 import shared_state
 import server/listener
-import ./protocol { CallId }
+import ./drafts { Draft }
+import ./protocol { CallId, MapLine }
 import ./router { Router }
 import ./state { Roads }
-import ./streets { MapError, StreetMap }
+import ./streets { StreetMap }
 
-pub type Load { id: CallId, line_number: Int = 0, progress: Progress }
-
-// After a fault the remaining lines are still read, since they aren't calls.
-type Progress = building(StreetMap) | refused(MapError)
+pub type Load { id: CallId, draft: Draft<StreetMap> }
 
 pub fn Load.new(id: CallId, junction_count: Size) -> Load {
-  map = StreetMap(junction_count) catch reason { return Load { id, progress: :refused(reason) } }
-  Load { id, progress: :building(map) }
+  map = StreetMap(junction_count) catch reason {
+    return Load { id, draft: Draft { progress: :refused(reason) } }
+  }
+
+  Load { id, draft: Draft { progress: :building(map) } }
 }
 
-pub fn Load.add_line(edit self, change: fn(edit StreetMap) fails MapError) {
-  if edit @progress is :building(map) {
-    @line_number += 1
-    change(edit map) catch reason { @progress = :refused(reason) }
-  }
+pub inline fn Load.add_line(edit self, line: MapLine) {
+  @draft.add_line(map => match line {
+    :street(street) => map.add_street(street)
+    :ban(turn) => map.ban(turn)
+    :no_u_turns => map.ban_u_turns()
+    :end => panic("a load's end isn't one of its lines")
+  })
 }
 
 // Adds the lines that some input begins with, and returns their size. It leaves the load's end, and
@@ -29,19 +32,15 @@ pub fn Load.add_lines(edit self, input: [u8]) -> Size {
   var rest = input
   loop {
     if protocol.read_usual_street(rest) is some((street, size)) {
-      @add_line(map => map.add_street(street))
+      @add_line(:street(street))
       rest = rest[size..]
       continue
     }
 
     end = rest.first_items(protocol.max_line_size).find('\n') else break
-    match protocol.parse_map_line(rest[..end]) else break {
-      :street(street) => @add_line(map => map.add_street(street))
-      :ban(turn) => @add_line(map => map.ban(turn))
-      :no_u_turns => @add_line(map => map.ban_u_turns())
-      :end => break
-    }
-
+    line = protocol.parse_map_line(rest[..end]) else break
+    if line is :end { break }
+    @add_line(line)
     rest = rest[end + 1..]
   }
 
@@ -50,8 +49,8 @@ pub fn Load.add_lines(edit self, input: [u8]) -> Size {
 
 // Puts the network into use, unless it was refused, and returns the answer to the call.
 pub fn Load.finish(take self) -> Text {
-  match take @progress {
-    :refused(reason) => protocol.faulty_line(@id, reason, @line_number)
+  match take @draft.progress {
+    :refused(reason) => protocol.faulty_line(@id, reason, @draft.line_number)
     :building(map) => {
       loaded = Router(Frozen.of(map)) catch _ { fail listener.EndReason.aborted }
       shared_state.change(Roads, (roads, tx) => {

@@ -21,8 +21,8 @@ test "a load builds the map that its lines describe, however they're spelled or 
     done += load.add_lines(input[done..arrived])
   }
 
-  :building(map) = load.progress else panic("the town is valid")
-  expect done == text.size and load.line_number == lines.size
+  :building(map) = load.draft.progress else panic("the town is valid")
+  expect done == text.size and load.draft.line_number == lines.size
   expect map.streets == town.streets and map.bans == Set.of(town.bans)
   expect map.bans_u_turns == town.bans_u_turns
 }

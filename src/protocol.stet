@@ -2,10 +2,11 @@
 part proofs/protocol
 
 import ./digits { spells }
+import ./drafts { LineFault }
 import ./min_plus { Time }
 import ./search { Route }
 import ./state { Refusal, Version }
-import ./streets { Junction, MapError, RouteStep, Street, StreetId, Turn }
+import ./streets { Junction, RouteStep, Street, StreetId, Turn }
 import ./tables { Sheet, entry_at }
 import ./wording {
   entry_text, kind_of, leg_text, row_text, say_steps, says_call, says_command, says_departure,
@@ -319,7 +320,7 @@ pub fn table_end_line(id: CallId, version: Version, is_canceled: Bool) -> Text {
 pub fn error_line(id: CallId, reason: Refusal) -> Text { "{id} error {reason.name}\n" }
 
 // The `load` or `traffic` line itself is line 0.
-pub fn faulty_line(id: CallId, reason: MapError, line_number: Int) -> Text {
+pub fn faulty_line(id: CallId, reason: LineFault, line_number: Int) -> Text {
   "{id} error {reason.name} {line_number}\n"
 }
 

@@ -1,25 +1,20 @@
 // A traffic report that is arriving, a line at a time. Nobody sees it until it's whole.
 import shared_state
+import ./drafts { Draft, LineFault }
 import ./driving { can_drive }
 import ./protocol { CallId, ReportLine, Stretch }
 import ./state { Loaded, Refusal, Roads }
-import ./streets { Leg, MapError, StreetMap, way_along }
+import ./streets { Leg, StreetMap, way_along }
 import ./traffic { Report, Seconds }
 
 const max_lines = 8_000_000
 
-// `network` is the one that was loaded when the report began. After a fault the remaining lines are
-// still read, since they aren't calls.
-pub type Reporting {
-  id: CallId,
-  network: Loaded?,
-  line_number: Int = 0,
-  fault: MapError? = none,
-  report: Report = Report(),
-}
+// `network` is the one that was loaded when the report began.
+pub type Reporting { id: CallId, network: Loaded?, draft: Draft<Report> }
 
 pub fn Reporting.new(id: CallId) -> Reporting {
-  Reporting { id, network: shared_state.read(Roads, roads => roads.network()) }
+  network = shared_state.read(Roads, roads => roads.network())
+  Reporting { id, network, draft: Draft { progress: :building(Report()) } }
 }
 
 pub fn Reporting.add_line(edit self, line: ReportLine) {
@@ -50,15 +45,12 @@ inline fn Reporting.with_map(edit self, add: fn(edit Reporting, read StreetMap?)
 }
 
 fn Reporting.add_to(edit self, map: read StreetMap?, line: ReportLine) {
-  if @fault is not none { return }
   loaded = map else return
-  @line_number += 1
-  apply(edit @report, loaded, line) catch reason {
-    @fault = reason
-    return
-  }
-
-  if @line_number > max_lines { @fault = :too_large }
+  is_one_too_many = @draft.line_number >= max_lines
+  @draft.add_line(report => {
+    apply(edit report, loaded, line)
+    if is_one_too_many { fail LineFault.too_large }
+  })
 }
 
 fn apply(edit report: Report, map: StreetMap, line: ReportLine) {
@@ -91,7 +83,7 @@ fn set_time(edit report: Report, map: StreetMap, stretch: Stretch, seconds: u32?
     if can_drive(map, leg) and covers(stretch, leg) and (seconds else 0) <= 86_400 { succeeds }
   }
 
-  if not map.has_street(stretch.street) { fail MapError.no_such_street }
+  if not map.has_street(stretch.street) { fail LineFault.no_such_street }
   street = map.streets[stretch.street]
   ends = if stretch.toward is some(junction) {
     [junction, junction]
@@ -99,10 +91,10 @@ fn set_time(edit report: Report, map: StreetMap, stretch: Stretch, seconds: u32?
     [street.to, if street.is_one_way { street.to } else { street.from }]
   }
 
-  first = map.way_toward(stretch.street, ends[0]) else fail MapError.no_such_direction
-  second = map.way_toward(stretch.street, ends[1]) else fail MapError.no_such_direction
+  first = map.way_toward(stretch.street, ends[0]) else fail LineFault.no_such_direction
+  second = map.way_toward(stretch.street, ends[1]) else fail LineFault.no_such_direction
   var time: Seconds? = none
-  if seconds is some(given) { time = Seconds.of(given) else fail MapError.too_large }
+  if seconds is some(given) { time = Seconds.of(given) else fail LineFault.too_large }
   report.set(first, time)
   if second != first { report.set(second, time) }
 }
@@ -110,12 +102,12 @@ fn set_time(edit report: Report, map: StreetMap, stretch: Stretch, seconds: u32?
 // Puts the report into effect, unless it's refused, and returns the answer to the call.
 pub fn Reporting.finish(self) -> Text {
   network = @network else return protocol.error_line(@id, :no_network)
-  shared_state.change(Roads, (roads, _) => {
-    if @fault is some(reason) and roads.network()?.version == network.version {
-      return protocol.faulty_line(@id, reason, @line_number)
+  shared_state.change(Roads, (roads, _) => match @draft.progress {
+    :building(report) => protocol.ok_line(@id, roads.add_report(network, report))
+    :refused(reason) => {
+      if roads.network()?.version != network.version { fail Refusal.network_changed }
+      protocol.faulty_line(@id, reason, @draft.line_number)
     }
-
-    protocol.ok_line(@id, roads.add_report(network, @report))
   }) catch Refusal(reason) {
     protocol.error_line(@id, reason)
   }

@@ -12,7 +12,8 @@ test "a report may have 8 million lines, and the next one's own fault comes firs
     ("reset\nusual 1\n", "1 error no_such_street 8000001\n"),
   )
 
-  var report = Reporting { ..Reporting(1), line_number: 7_999_999 }
+  var report = Reporting(1)
+  report.draft.line_number = 7_999_999
   expect report.add_lines(lines + "end\nreset\n") == lines.size
   expect report.finish() == answer
 }

@@ -1,5 +1,6 @@
 // A street network as the app describes it.
 import bitset { BitSet }
+import ./drafts { LineFault }
 import ./driving { can_begin, can_drive, is_banned }
 
 pub const max_junctions = 2_000_000
@@ -34,13 +35,6 @@ pub inline fn way_along(street: StreetId, from: Junction, to: Junction) -> WayId
 
 // Arriving at `via` along one street, and leaving along another. In a U-turn they're the same.
 pub data Turn { from: StreetId, via: Junction, onto: StreetId }
-
-pub type MapError =
-  | no_such_junction
-  | no_such_street
-  | no_such_direction
-  | streets_do_not_meet
-  | too_large
 
 pub type StreetMap {
   pub readonly junction_count: Size,
@@ -83,7 +77,7 @@ pub fn StreetMap.new(junction_count: Size) -> StreetMap {
       and not result.bans_u_turns
   }
 
-  if junction_count > max_junctions { fail MapError.too_large }
+  if junction_count > max_junctions { fail LineFault.too_large }
   counts = List.filled(junction_count, u8(0))
   StreetMap { junction_count, street_counts: counts, exit_counts: counts }
 }
@@ -121,9 +115,9 @@ pub fn StreetMap.add_street(edit self, street: Street) {
     })
 
   ends = [street.from, street.to]
-  if not ends.all(end => @has_junction(end)) { fail MapError.no_such_junction }
+  if not ends.all(end => @has_junction(end)) { fail LineFault.no_such_junction }
   is_crowded = ends.any(end => @street_counts[end] >= max_streets_at_junction)
-  if is_crowded or @streets.size >= max_streets { fail MapError.too_large }
+  if is_crowded or @streets.size >= max_streets { fail LineFault.too_large }
 
   @streets.push(street)
   @street_counts[street.from] += 1
@@ -147,13 +141,13 @@ pub fn StreetMap.ban(edit self, turn: Turn) {
         id < @streets.size and @streets[id].touches(turn.via)
       })
 
-  if not @has_junction(turn.via) { fail MapError.no_such_junction }
+  if not @has_junction(turn.via) { fail LineFault.no_such_junction }
   for street in [turn.from, turn.onto] {
-    if not @has_street(street) { fail MapError.no_such_street }
-    if not @streets[street].touches(turn.via) { fail MapError.streets_do_not_meet }
+    if not @has_street(street) { fail LineFault.no_such_street }
+    if not @streets[street].touches(turn.via) { fail LineFault.streets_do_not_meet }
   }
 
-  if @bans.size >= max_bans and not @bans.has(turn) { fail MapError.too_large }
+  if @bans.size >= max_bans and not @bans.has(turn) { fail LineFault.too_large }
   @bans.add(turn)
   @restricted.add(turn.from)
 }

@@ -122,16 +122,12 @@ fn Session.handle_line(edit self, line: [u8]) {
 
 // Returns none once the load has ended.
 fn continue_load(take load: Load, line: protocol.MapLine) -> Arriving? {
-  match line {
-    :street(street) => load.add_line(map => map.add_street(street))
-    :ban(turn) => load.add_line(map => map.ban(turn))
-    :no_u_turns => load.add_line(map => map.ban_u_turns())
-    :end => {
-      Calls.reply(load.finish())
-      return none
-    }
+  if line is :end {
+    Calls.reply(load.finish())
+    return none
   }
 
+  load.add_line(line)
   :load(load)
 }
 
