@@ -55,7 +55,7 @@ pub fn Load.finish(take self) -> Text {
       loaded = Router(Frozen.of(map)) catch _ { fail listener.EndReason.aborted }
       shared_state.change(Roads, (roads, tx) => {
         version = roads.load(loaded)
-        roads.report_if_plain(version, loaded, edit tx)
+        roads.log_if_plain(version, loaded, edit tx)
         protocol.ok_line(@id, version)
       })
     }

@@ -124,7 +124,7 @@ fn make_router(
   network = need.snapshot.network.version
   shared_state.change(Roads, (roads, tx) => {
     roads.offer_router(made)
-    roads.report_if_plain(network, made.router, edit tx)
+    roads.log_if_plain(network, made.router, edit tx)
   })
 
   KeptRouters.keep(:newest(network), made)

@@ -9,7 +9,7 @@ fn load(town: Town) {
   _ = shared_state.change(Roads, (roads, _) => roads.load(router))
 }
 
-test "a network that needs the plain search after it's replaced is still reported once" {
+test "a network that needs the plain search after it's replaced is still logged once" {
   load(double_chain())
   snapshot = shared_state.change(Roads, (roads, _) => {
     for street in 0..u32(300) { _ = roads.set_closed([street], true) }

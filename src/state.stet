@@ -2,7 +2,7 @@
 import shared_state { SharedState, Table, Tx, Visitor }
 import ./conditions { Conditions }
 import ./driving { can_drive, leg_seconds }
-import ./history { History }
+import ./closure_history { ClosureHistory }
 import ./prepared { Prepared }
 import ./router { Router }
 import ./streets { Junction, Leg, RouteStep, Street, StreetId, StreetMap, WayId }
@@ -45,10 +45,10 @@ pub type Refusal =
 // `prepared` is the newest router that any call has needed for the latest network.
 pub type State {
   latest: Snapshot? = none,
-  history: History = History(),
+  closure_history: ClosureHistory = ClosureHistory(),
   time_history: TimeHistory = TimeHistory(),
   prepared: Frozen<Prepared>? = none,
-  reported: Table<Version, ()> = Table(),  // the networks that are known to use the plain search
+  logged_as_plain: Table<Version, ()> = Table(),  // networks, by their versions
 }
   claim if @latest is some(snapshot) {
     snapshot.network.version <= snapshot.version
@@ -71,9 +71,9 @@ pub fn State.new() -> State { State {} }
 pub fn new() -> SharedState<State> { shared_state.new(State(), State.visit_tables) }
 
 fn State.visit_tables(edit self, edit visitor: Visitor) {
-  @history.visit_tables(edit visitor)
+  @closure_history.visit_tables(edit visitor)
   @time_history.visit_tables(edit visitor)
-  @reported.visit(edit visitor)
+  @logged_as_plain.visit(edit visitor)
 }
 
 fn State.version(self) -> Version { @latest?.version else 0 }
@@ -107,7 +107,7 @@ pub fn State.load(edit self, router: Router) -> Version {
 
   snapshot = Snapshot { version, network, conditions: Frozen.of(Conditions {}) }
   if @latest is some(before) {
-    @history.record(before.conditions.closed, snapshot.conditions.closed)
+    @closure_history.record(before.conditions.closed, snapshot.conditions.closed)
   }
 
   @time_history.forget_before(version)
@@ -143,7 +143,7 @@ pub fn State.set_closed(edit self, ids: [StreetId], is_closed: Bool) -> Version 
   }
 
   version = before.version + 1
-  @history.record(before.conditions.closed, closed)
+  @closure_history.record(before.conditions.closed, closed)
   conditions = Frozen.of(Conditions { closed, traffic: before.conditions.traffic })
   @latest = Snapshot { version, network: before.network, conditions }
   version
@@ -168,7 +168,7 @@ pub fn State.add_report(edit self, network: Loaded, report: Report) -> Version {
   (version, closed) = (before.version + 1, before.conditions.closed)
   conditions = Frozen.of(Conditions { closed, traffic: before.conditions.traffic.after(report) })
   prepared = @prepared else panic("the latest network has a router")
-  @history.record(closed, closed)
+  @closure_history.record(closed, closed)
   @time_history.record(
     version,
     before.conditions.traffic,
@@ -183,7 +183,7 @@ pub fn State.add_report(edit self, network: Loaded, report: Report) -> Version {
 pub fn State.closed_at(self, version: Version) -> List<Size> {
   latest = @latest else fail Refusal.no_network
   if not (1 <= version <= latest.version) { fail Refusal.no_such_version }
-  closed = @history.rewind(latest.conditions.closed, latest.version - version)
+  closed = @closure_history.rewind(latest.conditions.closed, latest.version - version)
     else fail Refusal.version_forgotten
   closed.list()
 }
@@ -268,8 +268,8 @@ pub fn State.offer_router(edit self, offered: Frozen<Prepared>) {
 
 // Tells whoever runs the server that a network is slow, just once. Several connections can each
 // find that out, even after the network has been replaced.
-pub fn State.report_if_plain(edit self, network: Version, router: Router, edit tx: Tx) {
-  if router is not :plain(_, _) or @reported.has(network) { return }
-  @reported.put(network, ())
+pub fn State.log_if_plain(edit self, network: Version, router: Router, edit tx: Tx) {
+  if router is not :plain(_, _) or @logged_as_plain.has(network) { return }
+  @logged_as_plain.put(network, ())
   tx.log_after_commit("network {network} uses the plain search")
 }

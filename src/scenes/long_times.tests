@@ -105,7 +105,7 @@ test "the plain search uses reported times too" {
     """)
 }
 
-test "each network that loads with the plain search is reported once, by its load's version" {
+test "each network that loads with the plain search is logged once, by its load's version" {
   slow = square().replace("end", "twoway 0 1 4294967295\nend")
   with_server(() => {
     for load in [slow, square(), slow] {
@@ -117,7 +117,7 @@ test "each network that loads with the plain search is reported once, by its loa
   })
 }
 
-test "a network that several clients find to need the plain search is reported once" {
+test "a network that several clients find to need the plain search is logged once" {
   quick = List.filled_by(300, i => "{i}").join(" ")
   calls = ["2 trip 0 300\n", "2 table 0 to 300\n", "2 reopen 0\n3 trip 0 300\n"]
   with_server(() => {

@@ -6,13 +6,15 @@ const max_changes = 100_000
 const max_flips = 1_000_000
 
 // Each change lists the streets that it flipped, from open to closed or back. The oldest is first.
-pub type History { changes: Queue<List<Size>> = Queue(), flip_count: Size = 0 }
+pub type ClosureHistory { changes: Queue<List<Size>> = Queue(), flip_count: Size = 0 }
 
-pub fn History.new() -> History { History {} }
+pub fn ClosureHistory.new() -> ClosureHistory { ClosureHistory {} }
 
-pub fn History.visit_tables(edit self, edit visitor: Visitor) { @changes.visit(edit visitor) }
+pub fn ClosureHistory.visit_tables(edit self, edit visitor: Visitor) {
+  @changes.visit(edit visitor)
+}
 
-pub fn History.record(edit self, before: BitSet, after: BitSet) {
+pub fn ClosureHistory.record(edit self, before: BitSet, after: BitSet) {
   var difference = copy before
   difference.toggle_all(after)
   flipped = difference.list()
@@ -25,7 +27,7 @@ pub fn History.record(edit self, before: BitSet, after: BitSet) {
 }
 
 // The closures as they were some changes ago, or none if that's been forgotten.
-pub fn History.rewind(self, take closed: BitSet, steps: Size) -> BitSet? {
+pub fn ClosureHistory.rewind(self, take closed: BitSet, steps: Size) -> BitSet? {
   if steps > @changes.size() { return none }
   for at in @changes.size() - steps..@changes.size() {
     flipped = @changes.get(at) else panic("the index is in range")

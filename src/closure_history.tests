@@ -1,5 +1,5 @@
 test "the last 100,000 changes can be undone, and no more" {
-  var history = History()
+  var history = ClosureHistory()
   history.record(BitSet.of([1]), BitSet.of([2]))
   history.record(BitSet.of([2]), BitSet.of([3]))
   latest = BitSet.of([3])
@@ -9,7 +9,7 @@ test "the last 100,000 changes can be undone, and no more" {
 }
 
 test "large changes are forgotten sooner" {
-  var history = History()
+  var history = ClosureHistory()
   (open, closed) = (BitSet.new(), BitSet.new().complement(500_000))
   history.record(open, closed)
   history.record(closed, open)
