@@ -1,7 +1,7 @@
 // Asks the built server about long drives in a network that has no room for 32-bit times, and
 // checks that later calls are as quick as before. This takes about 10 GB.
-import /test/grids { ask_table, check_trip, with_server }
-import /test/server { Server, verify }
+import /test/grids { ask_table, check_trip }
+import /test/server { Server, verify, verify_fast_search, with_fast_server }
 
 // A grid of a million junctions with diagonals, and a depot that's some way from its first corner.
 fn diagonal_grid(depot_seconds: Int) -> Text {
@@ -26,7 +26,7 @@ fn check_calls_after(running: Server, depot_seconds: Int, question: Str, answer:
     verify("{asker.line()}\n".starts_with(start), "the long drive is right")
   }
 
-  grids.verify_fast_search()
+  verify_fast_search()
 
   (later_trip, later_table) =
     (check_trip(edit other, 0, 999_999, 10_163), ask_table(edit other, 1001))
@@ -37,9 +37,11 @@ fn check_calls_after(running: Server, depot_seconds: Int, question: Str, answer:
 
 fn main() {
   table = "3 table 1000000 to 999999\n"
-  with_server(it => check_calls_after(it, 10_800, table, ["3 row 1 0 20963\n", "3 done 1\n"]))
-  with_server(it => check_calls_after(it, 10_800, "3 trip 1000000 999999\n", ["3 route 1 20963 "]))
+  with_fast_server(it => check_calls_after(it, 10_800, table, ["3 row 1 0 20963\n", "3 done 1\n"]))
+  with_fast_server(it => check_calls_after(it, 10_800, "3 trip 1000000 999999\n", [
+    "3 route 1 20963 ",
+  ]))
 
   // This entry is too long for 16 bits too, so that table alone takes the plain search.
-  with_server(it => check_calls_after(it, 30_000, table, ["3 row 1 0 40163\n", "3 done 1\n"]))
+  with_fast_server(it => check_calls_after(it, 30_000, table, ["3 row 1 0 40163\n", "3 done 1\n"]))
 }

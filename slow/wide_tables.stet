@@ -1,8 +1,8 @@
 // Sends the built server tables whose plans take gigabytes, together on one connection with a trip.
 // This takes about 10 GB and several minutes.
-import /test/city { grid, number }
-import /test/grids { with_server }
-import /test/server { Server, verify }
+import /test/city { number }
+import /test/grids { grid }
+import /test/server { Server, verify, with_fast_server }
 
 // For the tables from the first three junctions: how each row begins, and its last entry.
 const known_rows = [("0 803 1607 ", "21808"), ("10 793 1597 ", "21807"), ("21 782 1586 ", "21803")]
@@ -38,7 +38,7 @@ fn ask_together(running: Server, count: Size) {
 }
 
 fn main() {
-  with_server(running => {
+  with_fast_server(running => {
     var loader = running.connect()
     verify(loader.ask(grid(:no_bans, side: 1414) + "no_u_turns\nend\n") == "1 ok 1", "it loads")
     for count in [3, 8] { ask_together(running, count) }

@@ -1,11 +1,11 @@
 // Loads the built server with networks in which many turns are banned, and checks that its answers
 // are right and prompt. It prints their times and its memory.
 import crc
-import io
 import random { Rng }
 import tasks
-import ./city { City, grid, number }
-import ./server { Client, Server, verify }
+import ./city { City, number }
+import ./grids { Bans, grid }
+import ./server { Client, Server, plain_search_log, verify, with_fast_server }
 
 // The table has 1,000 junctions that are evenly spread, as both its sources and its targets.
 fn table_checksum(edit client: Client, junction_count: Size) -> Int {
@@ -62,9 +62,8 @@ fn unhindered_waits(edit client: Client, junction_count: Size) -> List<Duration>
 // table. The largest city's table takes that half an hour, so a separate Dijkstra's search gave it.
 data Known { seconds: Int?, checksum: Int }
 
-fn check_network(name: Str, load: Str, known: Known) {
+fn check_network(running: Server, name: Str, load: Str, known: Known) {
   junction_count = number(load.words_n(4)[2])
-  running = Server.start(keeps_log: true)
   var client = running.connect()
   start = Clock.monotonic()
   verify(client.ask(load).ends_with(" ok 1"), "the network loads")
@@ -73,7 +72,6 @@ fn check_network(name: Str, load: Str, known: Known) {
   table_time = Clock.monotonic() - loaded
   seconds = client.ask("2 trip 0 {junction_count - 1}\n").words().get(3).map(number)
   waits = unhindered_waits(edit client, junction_count)
-  running.stop()
 
   Console.print(
     "{name}: load {loaded - start}, {memory else 0} MB, table {table_time}; a trip waits "
@@ -84,17 +82,9 @@ fn check_network(name: Str, load: Str, known: Known) {
   verify(table_time < 5s, "the table is prompt")
   verify(are_prompt(waits), "a typical trip is prompt")
   if memory is some(megabytes) { verify(megabytes < 1500, "the network is compact") }
-  verify(slow_reports().is_empty(), "nothing is said of the plain search")
 }
 
-fn slow_reports() -> List<Text> {
-  io.read_text(server.log_file)
-    .lines()
-    .filter(line => line.contains("plain search"))
-    .map(line => Text(line))
-}
-
-fn a_slow_network_is_reported() {
+fn a_slow_network_is_logged() {
   running = Server.start(keeps_log: true)
   var client = running.connect()
   _ = client.ask(grid(:no_bans) + "twoway 0 1 4294967295\nend\n")
@@ -102,24 +92,27 @@ fn a_slow_network_is_reported() {
   _ = client.ask("3 close 5\n")
   verify(client.ask("2 trip 0 249999\n").starts_with("2 route 2 "), "it's answered again")
   running.stop()
-  verify(slow_reports() == ["network 1 uses the plain search"], "it's reported once")
+  verify(plain_search_log() == ["network 1 uses the plain search"], "it's logged once")
 }
 
 fn main() {
-  a_slow_network_is_reported()
-  check_network("one ban at each junction", grid(:one_at_each_junction) + "end\n", Known {
-    seconds: 13_971,
-    checksum: 2_100_066_323_036,
-  })
+  a_slow_network_is_logged()
 
+  one_each = Known { seconds: 13_971, checksum: 2_100_066_323_036 }
   no_u_turns = Known { seconds: 11_778, checksum: 2_066_727_527_502 }
-  check_network("each U-turn banned", grid(:each_u_turn) + "end\n", no_u_turns)
-  check_network("no_u_turns", grid(:no_bans) + "no_u_turns\nend\n", no_u_turns)
+  for (name, bans, last_lines, known) in [
+    ("one ban at each junction", Bans.one_at_each_junction, "end\n", one_each),
+    ("each U-turn banned", Bans.each_u_turn, "end\n", no_u_turns),
+    ("no_u_turns", Bans.no_bans, "no_u_turns\nend\n", no_u_turns),
+  ] {
+    with_fast_server(running => check_network(running, name, grid(bans) + last_lines, known))
+  }
 
   // In neither city is there a route from the first junction to the last.
   for (width, checksum) in [(500, 2_082_126_480_576), (1414, 2_175_964_754_397)] {
     var rng = random.new(1)
     load = City(width, 1, edit rng).load.replace("end\n", "no_u_turns\nend\n")
-    check_network("a city {width} wide", load, Known { seconds: none, checksum })
+    known = Known { seconds: none, checksum }
+    with_fast_server(running => check_network(running, "a city {width} wide", load, known))
   }
 }

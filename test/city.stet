@@ -1,5 +1,5 @@
-// A city for the scripts: a grid with main roads and expressways. It shares no code with the
-// server.
+// A city for the scripts: a grid of side streets, with main roads every ten blocks and quicker
+// ones every fifty. It shares no code with the server.
 import random { Rng }
 
 data Street { from: Int, to: Int, seconds: Int, is_one_way: Bool }
@@ -95,32 +95,4 @@ pub fn City.rush_hour(self, stage: Int) -> Text {
   }
 
   report
-}
-
-pub type Bans = no_bans | one_at_each_junction | each_u_turn
-
-// A full grid, without the line that ends its load.
-pub fn grid(bans: Bans, side: Size = 500) -> Text {
-  var load = "1 load {side * side}\n", count = 0, from_west: Int? = none
-  for here in 0..side * side {
-    way_in = from_west.take()
-    for (next, seconds) in [(here + 1, 10 + here % 7), (here + side, 10 + here % 11)] {
-      is_east = next == here + 1
-      if next >= side * side or (is_east and next % side == 0) { continue }
-      load.add("twoway {here} {next} {seconds}\n")
-      if bans is :each_u_turn {
-        load.add("ban {count} {here} {count}\nban {count} {next} {count}\n")
-      }
-
-      if is_east {
-        from_west = count
-      } else if bans is :one_at_each_junction and way_in is some(street) {
-        load.add("ban {street} {here} {count}\n")
-      }
-
-      count += 1
-    }
-  }
-
-  load
 }

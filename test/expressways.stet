@@ -1,7 +1,6 @@
 // Loads the built server with grids that have expressways, and checks that it stays prompt.
-import ./city { grid }
-import ./grids { check_grid, check_trip, expressway, with_server }
-import ./server { Server, verify }
+import ./grids { check_grid, check_trip, expressway, grid }
+import ./server { Server, verify, with_fast_server }
 
 // An expressway along each of these rows, and down the same columns.
 fn grid_with(lines: [Size], gap: Size) -> Text {
@@ -28,6 +27,6 @@ fn three_each_way(running: Server) {
 }
 
 fn main() {
-  with_server(running => crossing_expressways(running))
-  with_server(running => three_each_way(running))
+  with_fast_server(running => crossing_expressways(running))
+  with_fast_server(running => three_each_way(running))
 }

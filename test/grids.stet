@@ -1,8 +1,35 @@
-// Full grids with expressways, and checks that a server answers promptly on them.
+// Full grids with bans or expressways, and a check that a server answers promptly on one.
 import crc
-import io
 import ./city { number }
-import ./server { Client, Server, verify }
+import ./server { Client, verify, verify_fast_search }
+
+pub type Bans = no_bans | one_at_each_junction | each_u_turn
+
+// A full grid, without the line that ends its load.
+pub fn grid(bans: Bans, side: Size = 500) -> Text {
+  var load = "1 load {side * side}\n", count = 0, from_west: Int? = none
+  for here in 0..side * side {
+    way_in = from_west.take()
+    for (next, seconds) in [(here + 1, 10 + here % 7), (here + side, 10 + here % 11)] {
+      is_east = next == here + 1
+      if next >= side * side or (is_east and next % side == 0) { continue }
+      load.add("twoway {here} {next} {seconds}\n")
+      if bans is :each_u_turn {
+        load.add("ban {count} {here} {count}\nban {count} {next} {count}\n")
+      }
+
+      if is_east {
+        from_west = count
+      } else if bans is :one_at_each_junction and way_in is some(street) {
+        load.add("ban {street} {here} {count}\n")
+      }
+
+      count += 1
+    }
+  }
+
+  load
+}
 
 pub type Heading = along_row | down_column
 
@@ -41,10 +68,6 @@ pub fn ask_table(edit client: Client, step: Size) -> TableOutcome {
   TableOutcome { checksum, wait: Clock.monotonic() - start }
 }
 
-pub fn verify_fast_search() {
-  verify(not io.read_text(server.log_file).contains("plain"), "nothing is said of the plain search")
-}
-
 // Loads a grid, and checks the trip from corner to corner and the table. Returns its checksum.
 pub fn check_grid(edit client: Client, side: Size, load: Str, seconds: Int) -> Int {
   start = Clock.monotonic()
@@ -56,11 +79,4 @@ pub fn check_grid(edit client: Client, side: Size, load: Str, seconds: Int) -> I
   Console.print("{side} wide: load {loaded - start}, trip {trip}, table {table.wait}")
   verify(trip < 20ms and table.wait < 5s, "the trip and the table are prompt")
   table.checksum
-}
-
-pub fn with_server<E>(scene: fn(Server) fails E) {
-  running = Server.start(keeps_log: true)
-  scene(running)
-  running.stop()
-  verify_fast_search()
 }

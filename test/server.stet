@@ -9,7 +9,7 @@ import tasks
 pub type Server { process: exec.Child, port: net.Port }
 
 // Where a server that keeps its log writes its standard error.
-pub const log_file: Path = "server.log"
+const log_file: Path = "server.log"
 
 pub fn Server.start(keeps_log: Bool = false) -> Server {
   program = Env.get("PROGRAM") else panic("PROGRAM isn't set")
@@ -24,6 +24,23 @@ pub fn Server.start(keeps_log: Bool = false) -> Server {
 
 pub fn Server.stop(self) {
   verify(exec.stop(@process, :term, 20s) is :exited(0), "the server stops cleanly")
+}
+
+// What the latest server that kept its log has said of the plain search.
+pub fn plain_search_log() -> List<Text> {
+  io.read_text(log_file).lines().filter(line => line.contains("plain")).map(line => Text(line))
+}
+
+pub fn verify_fast_search() {
+  verify(plain_search_log().is_empty(), "nothing is said of the plain search")
+}
+
+// Runs a scene on a fresh server, whose networks all have to keep the fast search.
+pub fn with_fast_server<E>(scene: fn(Server) fails E) {
+  running = Server.start(keeps_log: true)
+  scene(running)
+  running.stop()
+  verify_fast_search()
 }
 
 // The most memory that the server has had so far, in megabytes. Only Linux tells us.

@@ -1,26 +1,19 @@
 // Asks the built server for trips from steps in large networks, and checks that they're right and
 // about as prompt as trips from junctions. It prints their waits.
-import io
 import random { Rng }
-import ./city { City, grid, number, stops }
-import ./server { Client, Server, verify }
+import ./city { City, number, stops }
+import ./grids { grid }
+import ./server { Client, Server, verify, with_fast_server }
 
 const side = 1414  // of the largest city
 
-fn stop_with_fast_search(running: Server) {
-  running.stop()
-  verify(not io.read_text(server.log_file).contains("plain"), "nothing is said of the plain search")
-}
-
-fn trips_across_a_grid() {
-  running = Server.start(keeps_log: true)
+fn trips_across_a_grid(running: Server) {
   var client = running.connect()
   verify(client.ask(grid(:no_bans) + "end\n") == "1 ok 1", "the grid loads")
   start = Clock.monotonic()
   verify(client.ask("2 trip 0>1 249999\n").starts_with("2 route 1 11778 0 0>1 "), "it goes east")
   verify(client.ask("3 trip 1>500 249999\n").starts_with("3 route 1 11782 0 1>500 "), "or south")
   verify(Clock.monotonic() - start < 1s, "both are prompt")
-  stop_with_fast_search(running)
 }
 
 // Passes over the rows of open tables.
@@ -89,13 +82,12 @@ fn check_city(name: Str, running: Server, load: Str, roads: City, edit rng: Rng)
 }
 
 fn main() {
-  trips_across_a_grid()
+  with_fast_server(running => trips_across_a_grid(running))
 
   var rng = random.new(1)
   roads = City(side, 1, edit rng)
   for (name, last_lines) in [("U-turns allowed", "end\n"), ("no_u_turns", "no_u_turns\nend\n")] {
-    running = Server.start(keeps_log: true)
-    check_city(name, running, roads.load.replace("end\n", last_lines), roads, edit rng)
-    stop_with_fast_search(running)
+    load = roads.load.replace("end\n", last_lines)
+    with_fast_server(running => check_city(name, running, load, roads, edit rng))
   }
 }

@@ -1,11 +1,11 @@
 // Sends the built server traffic reports for whole cities, and checks that its answers are right
 // and prompt and that its memory levels off. It prints their times.
 import crc
-import io
 import random { Rng }
 import tasks
-import ./city { City, grid, number }
-import ./server { Client, Server, verify }
+import ./city { City, number }
+import ./grids { grid }
+import ./server { Client, Server, verify, with_fast_server }
 
 fn table_call(junction_count: Size, source_count: Size) -> Text {
   stops = List.filled_by(1000, i => "{i * (junction_count / 1000 - 1)}")
@@ -23,18 +23,12 @@ fn corner_and_rest(lines: [Text], version: Int) -> (Int, List<Text>) {
   (corner, others.sorted())
 }
 
-fn stop_with_fast_search(running: Server) {
-  running.stop()
-  verify(not io.read_text(server.log_file).contains("plain"), "nothing is said of the plain search")
-}
-
-fn rush_hour_with_a_table_open(load: Str) {
+fn rush_hour_with_a_table_open(running: Server, load: Str) {
   var report = "2 traffic\n"
   for id, line in load.lines()[1..].filter(line => line.starts_with("twoway")) {
     report.add("time {id}>{line.words_n(4)[2]} {10 + id % 29}\n")
   }
 
-  running = Server.start(keeps_log: true)
   var client = running.connect()
   verify(client.ask(load) == "1 ok 1", "the grid loads")
   (start, table) = (Clock.monotonic(), table_call(250_000, 1000))
@@ -47,7 +41,6 @@ fn rush_hour_with_a_table_open(load: Str) {
   verify(client.ask("2 traffic\nreset\nend\n") == "2 ok 3", "the traffic clears")
   verify(client.ask("4 trip 0 249999\n").starts_with("4 route 3 11778 "), "it's quick again")
   verify(Clock.monotonic() - start < 10s, "all of that is prompt")
-  stop_with_fast_search(running)
 }
 
 // From sending the first call to the answer to the last.
@@ -121,11 +114,10 @@ fn check_rows(edit client: Client, side: Size, known_checksum: Int) {
   verify(checksum == known_checksum, "the rows are the plain search's")
 }
 
-fn check_city(side: Size, last_lines: Str, known_checksum: Int, limit: Duration) {
+fn check_city(running: Server, side: Size, last_lines: Str, known_checksum: Int, limit: Duration) {
   var rng = random.new(1)
   roads = City(side, 1, edit rng)
   report = roads.rush_hour(0)
-  running = Server.start(keeps_log: true)
   var client = running.connect()
   verify(client.ask(roads.load.replace("end\n", last_lines)) == "0 ok 1", "the city loads")
   (before, memory_before) = (measure_waits(edit client, side, edit rng), running.peak_memory())
@@ -150,8 +142,6 @@ fn check_city(side: Size, last_lines: Str, known_checksum: Int, limit: Duration)
     _ = wait_for(edit client, ["2 traffic\nreset\nend\n", long_trip(side, edit rng)])
     _ = tasks.sleep(10s)
   }
-
-  stop_with_fast_search(running)
 }
 
 // Each hour has full reports, and enough small ones that the day has more versions than are kept.
@@ -188,12 +178,12 @@ fn memory_levels_off() {
 
 fn main() {
   for last_lines in ["end\n", "no_u_turns\nend\n"] {
-    rush_hour_with_a_table_open(grid(:no_bans) + last_lines)
+    with_fast_server(running => rush_hour_with_a_table_open(running, grid(:no_bans) + last_lines))
   }
 
   memory_levels_off()
-  check_city(500, "end\n", 22_570_446_392, 1s)
-  check_city(500, "no_u_turns\nend\n", 22_789_514_358, 1s)
-  check_city(1414, "end\n", 19_958_414_065, 5s)
-  check_city(1414, "no_u_turns\nend\n", 27_043_765_548, 5s)
+  with_fast_server(running => check_city(running, 500, "end\n", 22_570_446_392, 1s))
+  with_fast_server(running => check_city(running, 500, "no_u_turns\nend\n", 22_789_514_358, 1s))
+  with_fast_server(running => check_city(running, 1414, "end\n", 19_958_414_065, 5s))
+  with_fast_server(running => check_city(running, 1414, "no_u_turns\nend\n", 27_043_765_548, 5s))
 }
