@@ -1,6 +1,6 @@
 // Asks the built server about long drives in a network that has no room for 32-bit times, and
 // checks that later calls are as quick as before. This takes about 10 GB.
-import /test/grids { ask_table, check_trip }
+import /test/calls { ask_table, check_trip }
 import /test/server { Server, verify, verify_fast_search, with_fast_server }
 
 // A grid of a million junctions with diagonals, and a depot that's some way from its first corner.
@@ -31,7 +31,7 @@ fn check_calls_after(running: Server, depot_seconds: Int, question: Str, answer:
   (later_trip, later_table) =
     (check_trip(edit other, 0, 999_999, 10_163), ask_table(edit other, 1001))
   Console.print("trip {trip} and then {later_trip}, table {table.wait} and then {later_table.wait}")
-  verify(later_table.checksum == table.checksum, "the table has the same entries")
+  verify(later_table.checksum() == table.checksum(), "the table has the same entries")
   verify(later_trip < 3 * trip and later_table.wait < 3 * table.wait, "both are about as quick")
 }
 

@@ -2,86 +2,60 @@
 // are right and prompt. It prints their times and its memory.
 import crc
 import random { Rng }
-import tasks
+import ./calls { ask_table, timed_trip }
 import ./city { City, number }
 import ./grids { Bans, grid }
 import ./server { Client, Server, plain_search_log, verify, with_fast_server }
-
-// The table has 1,000 junctions that are evenly spread, as both its sources and its targets.
-fn table_checksum(edit client: Client, junction_count: Size) -> Int {
-  stops = List.filled_by(1000, i => "{i * (junction_count / 1000 - 1)}").join(" ")
-  client.send("3 table {stops} to {stops}\n")
-  var checksum = 0
-  for _ in 0..1000 { checksum += crc.crc32c(0, client.line()) }
-  verify(client.line() == "3 done 1", "the table is whole")
-  checksum
-}
-
-fn timed_trip(edit client: Client, call: Str, edit waits: List<Duration>) -> Text {
-  start = Clock.monotonic()
-  answer = client.ask(call)
-  waits.push(Clock.monotonic() - start)
-  answer
-}
+import ./timing { median, timed, verify_prompt }
 
 // A trip's median wait: by itself, just after some street is closed, and just after one on its own
 // route is.
 fn trip_waits(edit client: Client, junction_count: Size, edit rng: Rng) -> List<Duration> {
   var waits = List.filled(3, List<Duration>())
   for _ in 0..100 {
-    trip = "2 trip {rng.below(junction_count)} {rng.below(junction_count)}\n"
-    _ = timed_trip(edit client, trip, edit waits[0])
+    (from, to) = ("{rng.below(junction_count)}", "{rng.below(junction_count)}")
+    _ = timed_trip(edit client, from, to, edit waits[0])
     verify(client.ask("4 close {rng.below(junction_count)}\n").contains("ok"), "a street closes")
-    route = timed_trip(edit client, trip, edit waits[1])
+    route = timed_trip(edit client, from, to, edit waits[1])
     step = rng.choice(route.words().filter(word => word.has('>'))) else continue
     _ = client.ask("4 close {step.cut('>').0}\n")
-    detour = timed_trip(edit client, trip, edit waits[2])
+    detour = timed_trip(edit client, from, to, edit waits[2])
     verify(not detour.words().has(step), "a route avoids a closed street")
   }
 
-  waits.map(times => times.sorted()[times.size / 2])
-}
-
-// A detour's wait is near 20 ms in the largest city, and drifts with the machine's speed.
-fn are_prompt(waits: [Duration]) -> Bool { max(waits[0], waits[1]) < 20ms and waits[2] < 80ms }
-
-// The limits are for four cores, and the other scripts share those for about a minute. So waits
-// that are too long are measured again, with new trips and closures.
-fn unhindered_waits(edit client: Client, junction_count: Size) -> List<Duration> {
-  var rng = random.new(2)
-  for _ in 0..8 {
-    waits = trip_waits(edit client, junction_count, edit rng)
-    if are_prompt(waits) { return waits }
-    _ = tasks.sleep(10s)
-  }
-
-  trip_waits(edit client, junction_count, edit rng)
+  waits.map(times => median(times))
 }
 
 // What the proved plain search gave, for the trip from the first junction to the last and for the
 // table. The largest city's table takes that half an hour, so a separate Dijkstra's search gave it.
+// The checksum is of the rows' whole lines.
 data Known { seconds: Int?, checksum: Int }
 
 fn check_network(running: Server, name: Str, load: Str, known: Known) {
   junction_count = number(load.words_n(4)[2])
   var client = running.connect()
-  start = Clock.monotonic()
-  verify(client.ask(load).ends_with(" ok 1"), "the network loads")
-  (loaded, memory) = (Clock.monotonic(), running.peak_memory())
-  checksum = table_checksum(edit client, junction_count)
-  table_time = Clock.monotonic() - loaded
+  load_time = timed(() => verify(client.ask(load).ends_with(" ok 1"), "the network loads"))
+  memory = running.peak_memory()
+  table = ask_table(edit client, junction_count / 1000 - 1)
+  checksum = table.rows.sum(row => Int(crc.crc32c(0, row)))
   seconds = client.ask("2 trip 0 {junction_count - 1}\n").words().get(3).map(number)
-  waits = unhindered_waits(edit client, junction_count)
-
-  Console.print(
-    "{name}: load {loaded - start}, {memory else 0} MB, table {table_time}; a trip waits "
-      + "{waits[0]}, {waits[1]} after a closure, {waits[2]} after one on its route"
-  )
+  Console.print("{name}: load {load_time}, {memory else 0} MB, table {table.wait}")
 
   verify(Known { seconds, checksum } == known, "the answers are the plain search's")
-  verify(table_time < 5s, "the table is prompt")
-  verify(are_prompt(waits), "a typical trip is prompt")
+  verify(table.version == 1 and table.wait < 5s, "the table is whole and prompt")
   if memory is some(megabytes) { verify(megabytes < 1500, "the network is compact") }
+
+  // Each try has new trips and closures.
+  var rng = random.new(2)
+  verify_prompt("a typical trip is prompt", () => {
+    waits = trip_waits(edit client, junction_count, edit rng)
+    Console.print(
+      "  a trip waits {waits[0]}, {waits[1]} after a closure, {waits[2]} after one on its route"
+    )
+
+    // A detour's wait is near 20 ms in the largest city, and drifts with the machine's speed.
+    max(waits[0], waits[1]) < 20ms and waits[2] < 80ms
+  })
 }
 
 fn a_slow_network_is_logged() {

@@ -5,6 +5,7 @@ import settings
 import tasks
 import ./city { City, number, stops }
 import ./server { Client, Server, verify }
+import ./timing { timed }
 
 data Table { version: Int, source_count: Size, target_count: Size }
 
@@ -35,12 +36,6 @@ fn ask_for_tables(running: Server, calls: Str, tables: [Table]) {
 
 fn closure(count: Size, roads: City, edit rng: Rng) -> Text {
   "1000 close {List.filled_by(count, _ => "{rng.below(roads.street_count())}").join(" ")}\n"
-}
-
-fn timed<E>(work: fn() fails E) -> Duration fails E {
-  start = Clock.monotonic()
-  work()
-  Clock.monotonic() - start
 }
 
 // Once the planner's closures are in, closes one more street before each trip.

@@ -1,5 +1,6 @@
 // Loads the built server with grids that have expressways, and checks that it stays prompt.
-import ./grids { check_grid, check_trip, expressway, grid }
+import ./calls { check_trip }
+import ./grids { check_grid, expressway, grid }
 import ./server { Server, verify, with_fast_server }
 
 // An expressway along each of these rows, and down the same columns.

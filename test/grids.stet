@@ -1,7 +1,7 @@
 // Full grids with bans or expressways, and a check that a server answers promptly on one.
-import crc
-import ./city { number }
+import ./calls { ask_table, check_trip }
 import ./server { Client, verify, verify_fast_search }
+import ./timing { timed, verify_prompt }
 
 pub type Bans = no_bans | one_at_each_junction | each_u_turn
 
@@ -43,40 +43,19 @@ pub fn expressway(side: Size, heading: Heading, line: Size, gap: Size) -> Text {
     .join("")
 }
 
-// Asks for a trip several times, and returns its median wait.
-pub fn check_trip(edit client: Client, from: Int, to: Int, seconds: Int) -> Duration {
-  waits = List.filled_by(9, _ => {
-    start = Clock.monotonic()
-    words = client.ask("2 trip {from} {to}\n").words_n(5).map(word => Text(word))
-    verify(words[1] == "route" and number(words[3]) == seconds, "the trip takes {seconds} seconds")
-    Clock.monotonic() - start
-  })
-
-  waits.sorted()[4]
-}
-
-// `checksum` covers each row's index and entries.
-pub data TableOutcome { checksum: Int, wait: Duration }
-
-// The table is from and to 1,000 junctions that are `step` apart.
-pub fn ask_table(edit client: Client, step: Size) -> TableOutcome {
-  (start, stops) = (Clock.monotonic(), List.filled_by(1000, i => "{i * step}").join(" "))
-  client.send("3 table {stops} to {stops}\n")
-  var checksum = 0
-  for _ in 0..1000 { checksum += crc.crc32c(0, client.line().words_n(4)[3]) }
-  verify(client.line().starts_with("3 done "), "the table is whole")
-  TableOutcome { checksum, wait: Clock.monotonic() - start }
-}
-
 // Loads a grid, and checks the trip from corner to corner and the table. Returns its checksum.
 pub fn check_grid(edit client: Client, side: Size, load: Str, seconds: Int) -> Int {
-  start = Clock.monotonic()
-  verify(client.ask(load).starts_with("1 ok "), "the grid loads")
-  loaded = Clock.monotonic()
+  load_time = timed(() => verify(client.ask(load).starts_with("1 ok "), "the grid loads"))
   verify_fast_search()
-  trip = check_trip(edit client, 0, side * side - 1, seconds)
-  table = ask_table(edit client, side * side / 1000)
-  Console.print("{side} wide: load {loaded - start}, trip {trip}, table {table.wait}")
-  verify(trip < 20ms and table.wait < 5s, "the trip and the table are prompt")
-  table.checksum
+  var checksums = List<Int>()
+  verify_prompt("the trip and the table are prompt", () => {
+    trip = check_trip(edit client, 0, side * side - 1, seconds)
+    table = ask_table(edit client, side * side / 1000)
+    checksums.push(table.checksum())
+    Console.print("{side} wide: load {load_time}, trip {trip}, table {table.wait}")
+    trip < 20ms and table.wait < 5s
+  })
+
+  verify(Set.of(checksums).size == 1, "the table is the same each time")
+  checksums[0]
 }

@@ -1,9 +1,11 @@
 // Asks the built server for trips from steps in large networks, and checks that they're right and
 // about as prompt as trips from junctions. It prints their waits.
 import random { Rng }
+import ./calls { ask_trip, timed_trip }
 import ./city { City, number, stops }
 import ./grids { grid }
 import ./server { Client, Server, verify, with_fast_server }
+import ./timing { median, verify_prompt }
 
 const side = 1414  // of the largest city
 
@@ -16,23 +18,6 @@ fn trips_across_a_grid(running: Server) {
   verify(Clock.monotonic() - start < 1s, "both are prompt")
 }
 
-// Passes over the rows of open tables.
-fn ask_trip(edit client: Client, from: Str, to: Str) -> Text {
-  var line = client.ask("1 trip {from} {to}\n")
-  while line.words_n(3)[1] == "row" { line = client.line() }
-  verify(line.starts_with("1 route 1 ") or line == "1 no_route 1", "no trip waits for a table")
-  line
-}
-
-fn timed_trip(edit client: Client, from: Str, to: Str, edit waits: List<Duration>) -> Text {
-  start = Clock.monotonic()
-  line = ask_trip(edit client, from, to)
-  waits.push(Clock.monotonic() - start)
-  line
-}
-
-fn median(waits: [Duration]) -> Duration { waits.sorted()[waits.size / 2] }
-
 // Each driver asks again from a step of their route. The rest of a quickest route is the quickest
 // that begins with that step, so the new one has to take just as long. Returns the median waits
 // from the step's junction and from the step.
@@ -41,13 +26,15 @@ fn follow_drivers(edit client: Client, roads: City, edit rng: Rng) -> (Duration,
   while from_steps.size < 100 {
     ends = stops(side, side, 2, edit rng)
     route = ask_trip(edit client, ends[0], ends[1]).words().list()
+    verify(route[2] == "1", "a trip has the load's version")
     if route.size <= 5 { continue }
     steps = route[5..]
     done = rng.below(steps.size)
     (here, spent) = roads.drive(Set(), number(ends[0]), steps[..done])
 
     rest = timed_trip(edit client, steps[done], ends[1], edit from_steps).words().list()
-    _ = timed_trip(edit client, "{here}", ends[1], edit from_junctions)
+    other = timed_trip(edit client, "{here}", ends[1], edit from_junctions)
+    verify(rest[2] == other.words_n(4)[2] == "1", "so do those from its step and its junction")
     verify(rest[4..6] == ["{here}", steps[done]], "a route begins with its step")
     verify(number(rest[3]) == number(route[3]) - spent, "it's as quick as the rest of the last one")
     verify(
@@ -59,15 +46,13 @@ fn follow_drivers(edit client: Client, roads: City, edit rng: Rng) -> (Duration,
   (median(from_junctions), median(from_steps))
 }
 
-// The other scripts share the cores, so waits that are too far apart are measured again.
+// There's no pause between tries, as open tables would stop while their rows weren't read.
 fn check_drivers(name: Str, edit client: Client, roads: City, edit rng: Rng) {
-  for _ in 0..3 {
+  verify_prompt("a trip from a step is about as prompt as one from a junction", () => {
     (usual, moving) = follow_drivers(edit client, roads, edit rng)
     Console.print("{name}: a trip waits {usual} from a junction, and {moving} from a step")
-    if moving < 2 * usual + 1ms { return }
-  }
-
-  panic("expected that a trip from a step is about as prompt as one from a junction")
+    moving < 2 * usual + 1ms
+  }, tries: 3, pause: 0s)
 }
 
 fn check_city(name: Str, running: Server, load: Str, roads: City, edit rng: Rng) {

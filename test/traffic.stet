@@ -1,16 +1,14 @@
 // Sends the built server traffic reports for whole cities, and checks that its answers are right
 // and prompt and that its memory levels off. It prints their times.
-import crc
 import random { Rng }
-import tasks
+import ./calls { ask_table, table_call }
 import ./city { City, number }
 import ./grids { grid }
 import ./server { Client, Server, verify, with_fast_server }
+import ./timing { median, timed, verify_prompt }
 
-fn table_call(junction_count: Size, source_count: Size) -> Text {
-  stops = List.filled_by(1000, i => "{i * (junction_count / 1000 - 1)}")
-  "3 table {stops[..source_count].join(" ")} to {stops.join(" ")}\n"
-}
+// This spreads a table's stops over the whole of a grid or a city.
+fn table_step(side: Size) -> Size { side * side / 1000 - 1 }
 
 // The last entry of row 0, and the lines that aren't rows of this version.
 fn corner_and_rest(lines: [Text], version: Int) -> (Int, List<Text>) {
@@ -31,7 +29,7 @@ fn rush_hour_with_a_table_open(running: Server, load: Str) {
 
   var client = running.connect()
   verify(client.ask(load) == "1 ok 1", "the grid loads")
-  (start, table) = (Clock.monotonic(), table_call(250_000, 1000))
+  (start, table) = (Clock.monotonic(), table_call(table_step(500)))
   first = corner_and_rest(client.exchange("{table}{report}end\n", 1002), 1)
   verify(first == (8848, ["2 ok 2", "3 done 1"]), "the open table keeps its times")
   verify(client.ask("4 trip 0 249999\n").starts_with("4 route 2 16892 "), "one way is slower")
@@ -45,12 +43,11 @@ fn rush_hour_with_a_table_open(running: Server, load: Str) {
 
 // From sending the first call to the answer to the last.
 fn wait_for(edit client: Client, calls: [Str]) -> Duration {
-  start = Clock.monotonic()
-  for call in calls {
-    verify(not client.ask(call).contains("error"), "no call is refused")
-  }
-
-  Clock.monotonic() - start
+  timed(() => {
+    for call in calls {
+      verify(not client.ask(call).contains("error"), "no call is refused")
+    }
+  })
 }
 
 // Both ends are on main roads, so there's a route.
@@ -62,11 +59,7 @@ fn long_trip(side: Size, edit rng: Rng) -> Text {
 data Waits { table: Duration, trip: Duration, closure: Duration, report: Duration }
 
 fn measure_waits(edit client: Client, side: Size, edit rng: Rng) -> Waits {
-  start = Clock.monotonic()
-  client.send(table_call(side * side, 1000))
-  for _ in 0..1001 { _ = client.line() }
-  table = Clock.monotonic() - start
-
+  table = ask_table(edit client, table_step(side)).wait
   var waits = List.filled(3, List<Duration>())
   for _ in 0..40 {
     trip = long_trip(side, edit rng)
@@ -80,7 +73,7 @@ fn measure_waits(edit client: Client, side: Size, edit rng: Rng) -> Waits {
     _ = wait_for(edit client, ["5 traffic\nusual {street}\nend\n", trip])
   }
 
-  medians = waits.map(times => times.sorted()[times.size / 2])
+  medians = waits.map(times => median(times))
   Waits { table, trip: medians[0], closure: medians[1], report: medians[2] }
 }
 
@@ -107,10 +100,7 @@ fn check_routes(edit client: Client, roads: City, side: Size, edit rng: Rng) {
 
 // What the proved plain search gave for ten rows in the rush hour, without their version.
 fn check_rows(edit client: Client, side: Size, known_checksum: Int) {
-  client.send(table_call(side * side, 10))
-  var checksum = 0
-  for _ in 0..10 { checksum += crc.crc32c(0, client.line().words_n(4)[3]) }
-  verify(client.line().starts_with("3 done"), "the table is whole")
+  checksum = ask_table(edit client, table_step(side), source_count: 10).checksum()
   verify(checksum == known_checksum, "the rows are the plain search's")
 }
 
@@ -122,9 +112,7 @@ fn check_city(running: Server, side: Size, last_lines: Str, known_checksum: Int,
   verify(client.ask(roads.load.replace("end\n", last_lines)) == "0 ok 1", "the city loads")
   (before, memory_before) = (measure_waits(edit client, side, edit rng), running.peak_memory())
 
-  // The limits are for four cores, and the other scripts share those for about a minute. So waits
-  // that are too long are measured again.
-  for tries_left in reverse 0..9 {
+  verify_prompt("reports and the calls after them are prompt", () => {
     client.send(report)
     wait = wait_for(edit client, ["end\n", long_trip(side, edit rng)])
     check_routes(edit client, roads, side, edit rng)
@@ -137,11 +125,12 @@ fn check_city(running: Server, side: Size, last_lines: Str, known_checksum: Int,
     )
 
     are_later_calls_prompt = after.trip < 3 * before.trip and after.table < 3 * before.table
-    if wait < limit and are_later_calls_prompt and after.report < 2 * after.closure { break }
-    verify(tries_left > 0, "reports and the calls after them are prompt")
+    if wait < limit and are_later_calls_prompt and after.report < 2 * after.closure { return true }
+
+    // The next try has to change every street again.
     _ = wait_for(edit client, ["2 traffic\nreset\nend\n", long_trip(side, edit rng)])
-    _ = tasks.sleep(10s)
-  }
+    false
+  })
 }
 
 // Each hour has full reports, and enough small ones that the day has more versions than are kept.
