@@ -36,8 +36,8 @@ README.md explains the terms that are used here.
 - A table is short, and so takes its turns apart from the long ones, if it has up to 65,536 entries.
 
 ### The plain search
-- Bans alone don't leave a network to the plain search, unless it would need over about 6 GB or has no short cuts across its streets. Expressways can do so, if they're as quick as ordinary streets and a large network keeps long cuts because of them.
-- A network that has moved to wider times, or that closures or reports have moved to the plain search, stays there until the next load. The owner expects very long reported times to be rare.
+- Neither bans nor expressways leave a network to the plain search, unless it then has no cuts within the limits or would need over about 6 GB. Even a few expressways can cause that in a large network, above all if they're as quick as its blocks.
+- A network that has moved to wider times, or that closures or reports have moved to the plain search, stays there until the next load, even after `reset`. The owner expects very long reported times to be rare.
 - The plain search is logged just once for each network, even one that has been replaced and only has open calls left.
 - A table takes the plain search for all the rows that it has left if one of its entries is too long for the network's widest times. So does one that fitted in memory when it arrived, and no longer does because the times have got wider.
 
